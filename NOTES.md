@@ -1,0 +1,49 @@
+# Notes
+
+## Open questions
+- **What if a count is below the range when the next checkpoint passes?** The brief measures each
+  limit from the saved count, and also says that a drop never lowers the number billed. We keep both.
+  Say the range is 80 to 120, the host drops to 50, and a 10% checkpoint passes. They're still billed
+  for 80, and have to ask for more than 55, since the kitchen has planned on 50. Should they be free
+  to go back up to the 80 that they pay for?
+- **Does an earlier checkpoint still count after a later one?** We say yes, so the range only narrows.
+  A host who has gone from 100 to the top of 80 to 120 gets 108 to 120 from a 10% checkpoint, and not
+  108 to 132.
+- **Does an accepted request raise the least that's billed?** We say no, until the next checkpoint
+  measures from it.
+- **What does a canceled event cost?** The brief doesn't say. The app keeps the number that would have
+  been billed when it was canceled, and leaves the fee to the caterer.
+
+## Rules that always hold
+A *host* is a client. The *caterer* is anyone on the staff, or an admin. One server is one business.
+
+**Who may do what**
+- A host sees and changes only their own events. Someone else's looks as if it doesn't exist.
+- The caterer sees every event. Only they book, edit, cancel or delete one, or answer a request.
+- Only its host moves an event's count. All that the caterer can do to it is accept the very number
+  that the host asked for.
+- Nobody answers their own request. A host who joins the staff is still just the host of their events.
+- An event keeps its host.
+
+**The count and the bill**
+- Each limit is measured from the count saved before its checkpoint, so small changes can't creep
+  past it.
+- The range never widens, except that an accepted request lifts its top to the accepted count.
+- A count within the range is saved at once. A rise beyond it becomes a request, and changes neither
+  the meals nor the bill until it's accepted.
+- Dropping below the range lowers the meals prepared, but never the number billed. That's the count,
+  or the bottom of the range if that's higher.
+
+**The record**
+- A checkpoint that has passed can't be changed or removed, and none can be added in the past.
+- Nothing about an event changes once it has begun or been canceled.
+- Every change is in the event's history, which is never rewritten. Only a canceled event can be
+  deleted, and its history goes with it.
+
+## Other rules
+- Until its first checkpoint, a count moves freely. It's from 0 to 100,000.
+- A checkpoint takes effect at the midnight that ends its day, in the event's time zone.
+- An event has up to six checkpoints, each on its own day, before the day of the event.
+- A limit is a percentage or a number of guests. A percentage is rounded down to whole guests.
+- An event has at most one request waiting. Any new number from the host replaces it. One that's
+  unanswered when the event begins lapses.
