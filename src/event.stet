@@ -1,0 +1,4 @@
+// An event as it's saved.
+import ../share/details { Details }
+
+pub data Event { details: Details, starts: Moment }
