@@ -1,0 +1,98 @@
+// How checkpoints narrow the range that a count may move in, and how many guests are billed. The
+// server decides with these functions, and the page uses the same ones to look ahead.
+import time
+
+pub const max_guests = 100_000
+
+pub type Guests = Int where 0 <= it <= max_guests, "Enter a number of guests from 0 to 100,000."
+pub type Amount = Int where 0 <= it <= max_guests, "Enter a whole number from 0 to 100,000."
+pub type Unit = percent | guests
+
+// How far a count may fall or rise from its value at a checkpoint.
+pub data Limit { fall: Amount, rise: Amount, unit: Unit = :percent }
+
+// `at` is the midnight that ends `day`, in the event's time zone.
+pub data Checkpoint { day: time.Date, at: Moment, limit: Limit }
+
+// The range is from `floor` to `ceiling`, and has no top until the first checkpoint. The count can
+// be below the floor. If a checkpoint then measures from it, the ceiling can be too.
+pub data Standing { count: Guests, floor: Guests = 0, ceiling: Guests? = none }
+  where count <= (ceiling else max_guests)
+
+fn Unit.in_guests(self, amount: Amount, count: Guests) -> Int {
+  match self {
+    :percent => count * amount / 100
+    :guests => amount
+  }
+}
+
+// Whether a move of `distance` guests from `count` is within `amount`. This has no rounding, so the
+// claims that use it would notice a mistake in the code's.
+spec fn is_within(distance: Int, amount: Int, unit: Unit, count: Int) -> Bool {
+  if unit is :percent { distance * 100 <= amount * count } else { distance <= amount }
+}
+
+pub fn Limit.lowest(self, count: Guests) -> Guests {
+  claim every n: Guests { (n >= result) == is_within(count - n, @fall, @unit, count) }
+
+  max(0, count - @unit.in_guests(@fall, count))
+}
+
+pub fn Limit.highest(self, count: Guests) -> Guests {
+  claim every n: Guests { (n <= result) == is_within(n - count, @rise, @unit, count) }
+
+  min(max_guests, count + @unit.in_guests(@rise, count))
+}
+
+pub fn Standing.billed(self) -> Guests {
+  claim result == if @count < @floor { @floor } else { @count }
+
+  max(@count, @floor)
+}
+
+// The highest count that the host can save without asking.
+pub fn Standing.top(self) -> Guests { @ceiling else max_guests }
+
+// Moves the count. The top of the range is lifted if that's needed, so the caller has to have the
+// caterer's leave for a count that's above it.
+pub fn Standing.with_count(self, count: Guests) -> Standing {
+  claim result.count == count and result.floor == @floor and result.top() == max(@top(), count)
+
+  Standing { count, floor: @floor, ceiling: @ceiling.map(ceiling => max(ceiling, count)) }
+}
+
+// Passes one checkpoint. The earlier ones still count, so the range can't widen.
+pub fn Standing.narrowed(self, limit: Limit) -> Standing {
+  Standing {
+    count: @count,
+    floor: max(@floor, limit.lowest(@count)),
+    ceiling: min(@top(), limit.highest(@count)),
+  }
+}
+
+// Passes the checkpoints that are due by `now`, with the count staying as it is.
+pub fn Standing.as_of(self, checkpoints: [Checkpoint], now: Moment) -> Standing {
+  // The range is inside the old one and inside each limit that's due.
+  claim result.count == @count and result.floor >= @floor and result.top() <= @top()
+  claim every due in checkpoints {
+    if due.at <= now {
+      result.floor >= due.limit.lowest(@count) and result.top() <= due.limit.highest(@count)
+    }
+  }
+
+  // It's no narrower than those make it, so a checkpoint can't take effect early.
+  claim result.floor == @floor
+    or any due in checkpoints { due.at <= now and result.floor == due.limit.lowest(@count) }
+  claim result.top() == @top()
+    or any due in checkpoints { due.at <= now and result.top() == due.limit.highest(@count) }
+
+  // A host who does nothing never finds that their bill has changed.
+  claim result.billed() == @billed()
+
+  var standing = copy self
+  for checkpoint in checkpoints {
+    if checkpoint.at <= now { standing = standing.narrowed(checkpoint.limit) }
+  }
+
+  standing
+}
