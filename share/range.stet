@@ -96,3 +96,11 @@ pub fn Standing.as_of(self, checkpoints: [Checkpoint], now: Moment) -> Standing 
 
   standing
 }
+
+// A checkpoint, with the count that it measures from and the range that it leaves.
+pub data Stage { checkpoint: Checkpoint, standing: Standing }
+
+// What each of these checkpoints does if the count stays as it is.
+pub fn Standing.stages(self, checkpoints: [Checkpoint]) -> List<Stage> {
+  checkpoints.map(checkpoint => Stage { checkpoint, standing: @as_of(checkpoints, checkpoint.at) })
+}
