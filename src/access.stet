@@ -1,13 +1,19 @@
 // Who may see and do what. Events are private rows, so queries and mutations can only get them from
 // these functions, and don't test the user themselves.
+import calls
 import server/backend { User }
 import server/private_rows { Private }
 import ./event { Event }
 import ./roles
-import ./state { State }
+import ./state { Entry, State }
 
-// An event that the user may see.
-pub data Found { id: Text, host_id: Text, saved: Event }
+// An event that the user may see, with the checkpoints that are due already passed.
+pub data Found { id: Text, host_id: Text, event: Event }
+
+pub type Side = host | caterer
+
+// Someone else's event gets the same answer as one that doesn't exist.
+const no_such_event = "We can't find that event."
 
 // Looks inside a row for the host who owns it or for the caterer, and for nobody else.
 pub fn open<T>(user: User, stored: Private<T>) -> read T? {
@@ -19,18 +25,33 @@ pub fn open<T>(user: User, stored: Private<T>) -> read T? {
   stored.read(private_rows.read_as(reads_for))
 }
 
-fn find(db: State, user: User, id: Str) -> Found? {
+fn find(db: State, user: User, id: Str, now: Moment) -> Found? {
   stored = try db.events.get(id)
-  Found { id, host_id: stored.owner, saved: try open(user, stored) }
+  Found { id, host_id: stored.owner, event: (try open(user, stored)).as_of(now) }
+}
+
+pub fn event(db: State, user: User, id: Str, now: Moment) -> Found {
+  find(db, user, id, now) else fail calls.not_found(no_such_event)
 }
 
 // A host's own events, or all of them for the caterer.
-pub fn events(db: State, user: User) -> List<Found> {
+pub fn events(db: State, user: User, now: Moment) -> List<Found> {
   ids = if roles.is_caterer(user.role) {
     db.events.all().keys()
   } else {
     db.events.all_with_key(it => it.host, user.id).keys()
   }
 
-  ids.filter_map(id => find(db, user, id))
+  ids.filter_map(id => find(db, user, id, now))
+}
+
+pub fn history(db: State, user: User, id: Str) -> List<Entry> {
+  stored = db.events.get(id) else fail calls.not_found(no_such_event)
+  if open(user, stored) is none { fail calls.not_found(no_such_event) }
+  db.history.all().under(id).values().filter_map(entry => open(user, entry))
+}
+
+// A host who has joined the staff is still just the host of their own events.
+pub fn side(user: User, found: Found) -> Side {
+  if found.host_id == user.id { :host } else { :caterer }
 }

@@ -1,18 +1,53 @@
 // What hosts and the caterer read about events.
-import server/backend { User }
+import server/backend { Now, User }
 import ../share/details { Details }
-import ./access
-import ./access { Found }
+import ../share/history { HistoryLine }
+import ../share/range { Checkpoint, Stage, Standing }
+import ./access { Found, Side }
 import ./account
 import ./state { State }
 
-pub data Summary { key id: Text, host: Text, details: Details }
-
-// Gives the soonest events first.
-export query list(user: User, db: State) -> List<Summary> {
-  access.events(db, user).sorted_by(found => found.saved.starts).map(found => summarize(db, found))
+// An event as it stands now. `side` is the reader's.
+pub data Summary {
+  key id: Text,
+  host: Text,
+  side: Side,
+  details: Details,
+  starts: Moment,
+  standing: Standing,
+  passed: List<Stage>,
+  upcoming: List<Checkpoint>,
 }
 
-fn summarize(db: State, found: Found) -> Summary {
-  Summary { id: found.id, host: account.name_of(db, found.host_id), details: found.saved.details }
+// Gives the soonest events first.
+export query list(user: User, now: Now, db: State) -> List<Summary> {
+  access.events(db, user, now).map(found => summarize(db, user, found)).sorted_by(it => it.starts)
+}
+
+export query one(user: User, now: Now, db: State, id: Text) -> Summary {
+  summarize(db, user, access.event(db, user, id, now))
+}
+
+// Gives the oldest entry first, which is always the booking.
+export query history(user: User, db: State, id: Text) -> List<HistoryLine> {
+  access.history(db, user, id).map(entry => HistoryLine {
+    at: entry.at,
+    by: account.name_of(db, entry.user_id),
+    change: entry.change,
+    standing: entry.standing,
+  })
+}
+
+fn summarize(db: State, user: User, found: Found) -> Summary {
+  event = found.event
+  Summary {
+    id: found.id,
+    host: account.name_of(db, found.host_id),
+    side: access.side(user, found),
+    details: event.details,
+    starts: event.starts,
+    standing: event.standing,
+    passed: event.passed,
+    upcoming: event.upcoming,
+  }
 }

@@ -4,12 +4,17 @@ import server/members
 import server/private_rows { Private }
 import server/saved_state
 import server/store
+import ../share/history { Change }
+import ../share/range { Standing }
 import ./event { Event }
 import ./roles { Role }
 
 // A form shows the message that follows each `where`.
 pub type UserName = Text
   where not it.is_blank() and it.char_count() <= 100, "Enter a name of up to 100 characters."
+
+// `standing` is how the change left the count and its range.
+pub data Entry { at: Moment, user_id: Text, change: Change, standing: Standing }
 
 pub data EventIndexes { host: store.Index<Text> }
 
@@ -22,6 +27,9 @@ pub type State {
   // By user id. Show these to others, and not email addresses.
   pub names: store.Table<Text, UserName> = store.Table(),
   pub events: store.Table<Text, Private<Event>, store.InMemory, EventIndexes> = store.Table(),
+
+  // By event id, and then in order, counting from 0.
+  pub history: store.Table<(Text, Int), Private<Entry>> = store.Table(),
 }
 
 pub State is store.Tables
@@ -48,7 +56,7 @@ pub State is saved_state.Stored {
   // nothing is saved. To add a rule, copy one of these, and test it in state.tests.
   fn rules(before: State, after: State, edit tx: saved_state.Tx) {
     // A new table won't compile until it's listed here. Give it a rule, or write `name: _`.
-    State { names, events } = after
+    State { names, events, history } = after
 
     only_own_name = names.all_changes(before.names, (member_id, _, _) => member_id == tx.user_id)
     tx.guard_rule(
@@ -61,5 +69,8 @@ pub State is saved_state.Stored {
     })
 
     tx.guard_rule("only the caterer books an event", only_caterer_books)
+
+    is_fixed = history.all_old_rows(before.history, _ => false)
+    tx.guard_rule("an event's history is never rewritten", is_fixed)
   }
 }
