@@ -47,3 +47,4 @@ A *host* is a client. The *caterer* is anyone on the staff, or an admin. One ser
 - A limit is a percentage or a number of guests. A percentage is rounded down to whole guests.
 - An event has at most one request waiting. Any new number from the host replaces it. One that's
   unanswered when the event begins lapses.
+- A host can't send another number once their event has had 50 changes in 24 hours.

@@ -1,7 +1,9 @@
 // What an event's history records.
-import ./range { Standing }
+import ./range { Guests, Standing }
 
-pub type Change = booked
+pub type Note = Text where it.char_count() <= 300, "Keep the note to 300 characters."
+
+pub type Change = booked | counted(was: Guests) | asked(Guests)
 
 // `by` is a person's name, and `standing` is how the change left the count and its range.
-pub data HistoryLine { at: Moment, by: Text, change: Change, standing: Standing }
+pub data HistoryLine { at: Moment, by: Text, change: Change, note: Note, standing: Standing }

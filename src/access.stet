@@ -3,14 +3,13 @@
 import calls
 import server/backend { User }
 import server/private_rows { Private }
+import ../share/summary { Side }
 import ./event { Event }
 import ./roles
 import ./state { Entry, State }
 
 // An event that the user may see, with the checkpoints that are due already passed.
 pub data Found { id: Text, host_id: Text, event: Event }
-
-pub type Side = host | caterer
 
 // Someone else's event gets the same answer as one that doesn't exist.
 const no_such_event = "We can't find that event."
@@ -54,4 +53,26 @@ pub fn history(db: State, user: User, id: Str) -> List<Entry> {
 // A host who has joined the staff is still just the host of their own events.
 pub fn side(user: User, found: Found) -> Side {
   if found.host_id == user.id { :host } else { :caterer }
+}
+
+// Returns the event if the user is on that side of it.
+pub fn event_as(db: State, user: User, id: Str, needed: Side, now: Moment) -> Found {
+  found = event(db, user, id, now)
+  if side(user, found) != needed { fail calls.forbidden(wrong_side(needed)) }
+  found
+}
+
+table wrong_side(needed: Side) -> Str {
+  :host    => "Only the event's host can do that."
+  :caterer => "You're this event's host, so someone else on the staff has to do that."
+}
+
+// The same, but only while the event can still be changed.
+pub fn event_to_change(db: State, user: User, id: Str, needed: Side, now: Moment) -> Found {
+  found = event_as(db, user, id, needed, now)
+  match found.event.status(now) {
+    :open => found
+    :begun => fail calls.invalid("This event has begun, so its numbers are final.")
+    :canceled => fail calls.invalid("This event has been canceled.")
+  }
 }

@@ -1,6 +1,8 @@
 // An event as it's saved, and what can happen to it. access.stet says who may do each thing.
 import ../share/details { Details }
-import ../share/range { Checkpoint, Stage, Standing }
+import ../share/history { Change, Note }
+import ../share/range { Checkpoint, Guests, Stage, Standing }
+import ../share/summary { Request, Status }
 
 // Nothing has to run at midnight for a checkpoint to count. It stays in `upcoming` until the next
 // change, and whoever reads or changes the event first brings it up to date with `as_of`.
@@ -10,6 +12,12 @@ pub data Event {
   standing: Standing,
   passed: List<Stage> = [],
   upcoming: List<Checkpoint>,  // soonest first
+  request: Request? = none,
+  is_canceled: Bool = false,
+}
+
+pub fn Event.status(self, now: Moment) -> Status {
+  if @is_canceled { :canceled } else if now >= @starts { :begun } else { :open }
 }
 
 // The count hasn't moved since this was saved, so it's what each due checkpoint measures from.
@@ -20,5 +28,28 @@ pub fn Event.as_of(self, now: Moment) -> Event {
     standing: @standing.as_of(@upcoming, now),
     passed: @passed + @standing.stages(due),
     upcoming: @upcoming.filter(checkpoint => checkpoint.at > now),
+    request: if now < @starts { @request } else { none },
   }
+}
+
+// Takes a number from the host, in place of any that they were waiting on.
+pub fn Event.submit(edit self, guests: Guests, note: Note, now: Moment) -> Change {
+  claim if guests <= old @standing.top() {
+    @standing == Standing { ..old @standing, count: guests } and @request is none
+  } else {
+    @standing == old @standing and @request?.guests == guests
+  }
+
+  // Telling the caterer of fewer guests never costs a host more.
+  claim if guests <= old @standing.count { @standing.billed() <= old @standing.billed() }
+
+  if guests > @standing.top() {
+    @request = Request { guests, note, at: now }
+    return :asked(guests)
+  }
+
+  was = @standing.count
+  @standing = @standing.with_count(guests)
+  @request = none
+  :counted(was)
 }

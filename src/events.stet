@@ -1,31 +1,21 @@
 // What hosts and the caterer read about events.
 import server/backend { Now, User }
-import ../share/details { Details }
 import ../share/history { HistoryLine }
-import ../share/range { Checkpoint, Stage, Standing }
-import ./access { Found, Side }
+import ../share/summary { Summary }
+import ./access { Found }
 import ./account
+import ./ledger
 import ./state { State }
-
-// An event as it stands now. `side` is the reader's.
-pub data Summary {
-  key id: Text,
-  host: Text,
-  side: Side,
-  details: Details,
-  starts: Moment,
-  standing: Standing,
-  passed: List<Stage>,
-  upcoming: List<Checkpoint>,
-}
 
 // Gives the soonest events first.
 export query list(user: User, now: Now, db: State) -> List<Summary> {
-  access.events(db, user, now).map(found => summarize(db, user, found)).sorted_by(it => it.starts)
+  access.events(db, user, now)
+    .map(found => summarize(db, user, found, now))
+    .sorted_by(it => it.starts)
 }
 
 export query one(user: User, now: Now, db: State, id: Text) -> Summary {
-  summarize(db, user, access.event(db, user, id, now))
+  summarize(db, user, access.event(db, user, id, now), now)
 }
 
 // Gives the oldest entry first, which is always the booking.
@@ -34,19 +24,21 @@ export query history(user: User, db: State, id: Text) -> List<HistoryLine> {
     at: entry.at,
     by: account.name_of(db, entry.user_id),
     change: entry.change,
+    note: entry.note,
     standing: entry.standing,
   })
 }
 
-fn summarize(db: State, user: User, found: Found) -> Summary {
+fn summarize(db: State, user: User, found: Found, now: Moment) -> Summary {
   event = found.event
   Summary {
     id: found.id,
     host: account.name_of(db, found.host_id),
     side: access.side(user, found),
+    status: event.status(now),
     details: event.details,
     starts: event.starts,
-    standing: event.standing,
+    position: ledger.position(db, found),
     passed: event.passed,
     upcoming: event.upcoming,
   }

@@ -1,13 +1,24 @@
 // Saves an event along with the line of history that explains the change.
 import server/backend { Tx }
 import server/private_rows { Private }
-import ../share/history { Change }
+import ../share/history { Change, Note }
+import ../share/summary { Position }
 import ./access { Found }
 import ./state { Entry, State }
 
-pub fn record(edit db: State, edit tx: Tx, found: Found, change: Change) {
+pub fn record(edit db: State, edit tx: Tx, found: Found, change: Change, note: Note = "") {
   Found { id, host_id, event, .. } = found
-  entry = Entry { at: tx.now, user_id: tx.user_id, change, standing: event.standing }
+  entry = Entry { at: tx.now, user_id: tx.user_id, change, note, standing: event.standing }
   db.history.insert((id, db.history.count_under(id)), Private(host_id, entry))
   db.events.put(id, Private(host_id, event))
+}
+
+pub fn position(db: State, found: Found) -> Position {
+  Found { id, event, .. } = found
+  Position {
+    id,
+    revision: db.history.count_under(id),
+    standing: event.standing,
+    request: event.request,
+  }
 }

@@ -4,7 +4,7 @@ import server/members
 import server/private_rows { Private }
 import server/saved_state
 import server/store
-import ../share/history { Change }
+import ../share/history { Change, Note }
 import ../share/range { Standing }
 import ./event { Event }
 import ./roles { Role }
@@ -14,7 +14,7 @@ pub type UserName = Text
   where not it.is_blank() and it.char_count() <= 100, "Enter a name of up to 100 characters."
 
 // `standing` is how the change left the count and its range.
-pub data Entry { at: Moment, user_id: Text, change: Change, standing: Standing }
+pub data Entry { at: Moment, user_id: Text, change: Change, note: Note, standing: Standing }
 
 pub data EventIndexes { host: store.Index<Text> }
 

@@ -1,0 +1,27 @@
+// An event as the page is given it.
+import ./details { Details }
+import ./history { Note }
+import ./range { Checkpoint, Guests, Stage, Standing }
+
+pub type Side = host | caterer
+pub type Status = open | begun | canceled
+
+// A rise beyond the range, which is waiting for the caterer's answer.
+pub data Request { guests: Guests, note: Note, at: Moment }
+
+// What someone was looking at when they acted. `revision` goes up with each saved change, and
+// `standing` also moves as checkpoints pass.
+pub data Position { id: Text, revision: Int, standing: Standing, request: Request? }
+
+// `side` is the reader's.
+pub data Summary {
+  key id: Text,
+  host: Text,
+  side: Side,
+  status: Status,
+  details: Details,
+  starts: Moment,
+  position: Position,
+  passed: List<Stage>,
+  upcoming: List<Checkpoint>,
+}

@@ -1,0 +1,46 @@
+// A host's changes to their count.
+import calls { Seen }
+import server/backend { Tx, User }
+import ../share/history { Change, Note }
+import ../share/range { Guests }
+import ../share/summary { Position }
+import ./access
+import ./ledger
+import ./state { State }
+
+// What became of a number that the host sent.
+pub data Receipt { change: Change, billed: Guests }
+
+// This keeps one host from filling the disk, or the caterer's mailbox.
+const max_changes_a_day = 50
+
+// `seen` is compared so that nobody commits to a number against a range that has since narrowed,
+// and so that a save which arrives late can't undo a newer one.
+export mutation submit(
+  user: User,
+  edit db: State,
+  edit tx: Tx,
+  seen: Seen<Position>,
+  guests: Guests,
+  note: Note,
+) -> Receipt {
+  var found = access.event_to_change(db, user, seen.value.id, :host, tx.now)
+  seen.check_unchanged(
+    ledger.position(db, found),
+    message: "This event has changed since you looked. Check the new figures, and try again.",
+  )
+  check_pace(db, user, found.id, tx.now)
+
+  change = found.event.submit(guests, note, tx.now)
+  ledger.record(edit db, edit tx, found, change, note: note)
+  Receipt { change, billed: found.event.standing.billed() }
+}
+
+fn check_pace(db: State, user: User, id: Str, now: Moment) {
+  stored = db.history.get((id, db.history.count_under(id) - max_changes_a_day)) else return
+  if access.open(user, stored) is some(entry) and now - entry.at < 24h {
+    fail calls.invalid(
+      "This event has had {max_changes_a_day} changes in a day. Please try again tomorrow."
+    )
+  }
+}

@@ -1,0 +1,117 @@
+import tasks
+import server/scenarios { TestClient, kill, start, wait }
+import ./account { joined }
+import ./bookings { anns_wedding }
+import ./event { march }
+import ./events
+import ./main { play }
+
+with scenarios
+
+pub fn wait_until(moment: Moment) { wait(moment - Clock.now()) }
+
+pub fn position(client: TestClient, id: Str) -> Position {
+  client.send(Server.events.one(id)).position
+}
+
+pub fn send_count(host: TestClient, id: Str, guests: Guests, note: Note = "") {
+  _ = host.send(Server.counts.submit(Seen.of(position(host, id)), guests, note))
+}
+
+// Returns the meals, the number billed, and the number that's been asked for.
+pub fn figures(client: TestClient, id: Str) -> (Int, Int, Int?) {
+  Position { standing, request, .. } = position(client, id)
+  (standing.count, standing.billed(), request?.guests)
+}
+
+test "a count moves freely until the first checkpoint, which measures from the last one saved" {
+  play(() => {
+    (_, ann, id) = anns_wedding()
+    send_count(ann, id, 10)
+    expect figures(ann, id) == (10, 10, none)
+    wait_until(march(6) - 1m)
+    send_count(ann, id, 200)
+    wait(2m)
+    send_count(ann, id, 10)
+    expect figures(ann, id) == (10, 160, none)
+  })
+}
+
+test "small changes can't creep past a limit, either way" {
+  play(() => {
+    (_, ann, id) = anns_wedding()
+    wait_until(march(6))
+    for guests in [107, 114, 120, 121] { send_count(ann, id, guests) }
+    expect figures(ann, id) == (120, 120, 121)
+    for guests in [105, 90, 80, 79, 70] { send_count(ann, id, guests) }
+    expect figures(ann, id) == (70, 80, none)
+  })
+}
+
+test "a checkpoint counts even if the server was down as it passed" {
+  play(() => {
+    (_, ann, id) = anns_wedding()
+    send_count(ann, id, 150)
+    kill()
+    wait_until(march(12))
+    start([])
+    send_count(ann, id, 100)
+    expect figures(ann, id) == (100, 135, none)
+  })
+}
+
+test "a count isn't saved from a screen that has missed a checkpoint" {
+  play(() => {
+    (_, ann, id) = anns_wedding()
+    seen = Seen.of(position(ann, id))
+    wait_until(march(6))
+    expect ann.send(Server.counts.submit(seen, 60, "")) fails e
+      and e.message.contains("has changed since you looked")
+    expect figures(ann, id) == (100, 100, none)
+  })
+}
+
+test "of several counts that are sent at once, one is saved and the rest are refused" {
+  play(() => {
+    (_, ann, id) = anns_wedding()
+    seen = Seen.of(position(ann, id))
+    replies = simulate(only: [], () => {
+      tasks.map_index(3, i => ann.post_call(Server.counts.submit(seen, 110 + i, "")))
+    })
+
+    expect replies.count(it => it.status() == 200) == 1
+    expect replies[figures(ann, id).0 - 110].status() == 200
+  })
+}
+
+test "a count is saved once, even if the server crashes or its disk fails" {
+  play(() => {
+    (_, ann, id) = anns_wedding()
+    saving = Server.counts.submit(Seen.of(position(ann, id)), 90, "")
+    same_call = ann.with_header("idempotency-key", "k1")
+    _ = simulate(() => same_call.post_call(saving))
+    expect same_call.send(saving).billed == 90
+    expect ann.send(Server.events.history(id)).size == 2
+  })
+}
+
+test "only its host moves a count, and only until the event begins" {
+  play(() => {
+    (caterer, ann, id) = anns_wedding()
+    saving = Server.counts.submit(Seen.of(position(ann, id)), 90, "")
+    expect joined("bo").send(saving) fails e and e.kind is :not_found
+    expect caterer.send(saving) fails e and e.message == "Only the event's host can do that."
+    wait_until(march(20, 18))
+    expect send_count(ann, id, 90) fails e and e.message.contains("has begun")
+  })
+}
+
+test "an event takes fifty changes a day" {
+  play(() => {
+    (_, ann, id) = anns_wedding()
+    for guests in 1..50 { send_count(ann, id, guests) }
+    expect send_count(ann, id, 50) fails e and e.message.contains("50 changes in a day")
+    wait(24h)
+    send_count(ann, id, 50)
+  })
+}
