@@ -3,7 +3,13 @@ import ./range { Guests, Standing }
 
 pub type Note = Text where it.char_count() <= 300, "Keep the note to 300 characters."
 
-pub type Change = booked | counted(was: Guests) | asked(Guests)
+pub type Change =
+  | booked
+  | counted(was: Guests)
+  | asked(Guests)
+  | withdrew(Guests)
+  | accepted
+  | declined(Guests)
 
 // `by` is a person's name, and `standing` is how the change left the count and its range.
 pub data HistoryLine { at: Moment, by: Text, change: Change, note: Note, standing: Standing }

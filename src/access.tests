@@ -1,10 +1,15 @@
+import calls { Seen }
+import time
 import server/access_test { Customer }
-import server/scenarios { anonymous }
+import server/scenarios { TestClient, anonymous, wait }
 import server/two_worlds
 import ./account { joined, signed_in }
 import ./bookings { wedding_for }
+import ./counts { position, send_count }
+import ./event { planned }
 import ./main { play }
 import ./people { invited }
+import ./requests
 
 // This fails if a user can see or change what's another's, or use what's only for staff. It finds
 // each export by itself, so keep it when you replace the example. If the app is meant to share
@@ -46,12 +51,27 @@ fn set_up_users(name: Str) -> Customer {
   expect signed_out.post("/_calls/sign_out", "").status() == 204
   ((clerk, _), (leaver, leaver_id)) =
     (invited("clerk-{name}", :staff), invited("left-{name}", :staff))
-  _ = admin.send(Server.bookings.book(wedding_for(name)))
+  book_and_ask(admin, user, name)
   Customer {
     people: [user],
     staff: [copy admin, copy clerk],  // They may see every user's data.
-    staff_only: ["/_calls/people/*", "/_calls/bookings/*"],
+    staff_only: [
+      "/_calls/people/*", "/_calls/bookings/*", "/_calls/requests/accept",
+      "/_calls/requests/decline",
+    ],
     refused: [(signed_out, "/_calls/account/my_name"), (clerk, only_for_admins)],
     leavers: [(leaver, admin.new_call(Server.people.set_disabled(leaver_id, true)))],
   }
+}
+
+// Leaves the host with an event that has passed a checkpoint, and has a request waiting.
+fn book_and_ask(caterer: TestClient, host: TestClient, name: Str) {
+  var booking = wedding_for(name)
+  booking.terms.details.title = "{name}'s wedding"
+  booking.terms.checkpoints[0] = planned(time.date(Clock.now()).day, 20)
+  id = caterer.send(Server.bookings.book(booking))
+  wait(24h)
+  send_count(host, id, 130)
+  host.send(Server.requests.withdraw(Seen.of(position(host, id))))
+  send_count(host, id, 140, note: "{name}'s cousins")
 }

@@ -25,10 +25,7 @@ export mutation submit(
   note: Note,
 ) -> Receipt {
   var found = access.event_to_change(db, user, seen.value.id, :host, tx.now)
-  seen.check_unchanged(
-    ledger.position(db, found),
-    message: "This event has changed since you looked. Check the new figures, and try again.",
-  )
+  seen.check_unchanged(ledger.position(db, found), message: ledger.out_of_date)
   check_pace(db, user, found.id, tx.now)
 
   change = found.event.submit(guests, note, tx.now)

@@ -13,6 +13,10 @@ pub fn record(edit db: State, edit tx: Tx, found: Found, change: Change, note: N
   db.events.put(id, Private(host_id, event))
 }
 
+// What a person is told if the position that they saw is no longer the current one.
+pub const out_of_date =
+  "This event has changed since you looked. Check the new figures, and try again."
+
 pub fn position(db: State, found: Found) -> Position {
   Found { id, event, .. } = found
   Position {
