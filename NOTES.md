@@ -48,3 +48,5 @@ A *host* is a client. The *caterer* is anyone on the staff, or an admin. One ser
 - An event has at most one request waiting. Any new number from the host replaces it. One that's
   unanswered when the event begins lapses.
 - A host can't send another number once their event has had 50 changes in 24 hours.
+- The caterer can change an event's details, its price and its coming checkpoints without the host's
+  consent. The history shows the host what changed.

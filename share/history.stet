@@ -1,5 +1,6 @@
 // What an event's history records.
 import ./range { Guests, Standing }
+import ./terms { Terms }
 
 pub type Note = Text where it.char_count() <= 300, "Keep the note to 300 characters."
 
@@ -10,6 +11,8 @@ pub type Change =
   | withdrew(Guests)
   | accepted
   | declined(Guests)
+  | revised(was: Terms, saved: Terms)
+  | canceled
 
 // `by` is a person's name, and `standing` is how the change left the count and its range.
 pub data HistoryLine { at: Moment, by: Text, change: Change, note: Note, standing: Standing }

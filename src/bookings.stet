@@ -1,4 +1,4 @@
-// What only the caterer does to an event.
+// Booking an event, which only the caterer does.
 import calls
 import codec
 import server/backend { After, Staff, Tx }

@@ -3,6 +3,7 @@ import ../share/details { Details }
 import ../share/history { Change, Note }
 import ../share/range { Checkpoint, Guests, Stage, Standing }
 import ../share/summary { Request, Status }
+import ../share/terms { Planned, Terms }
 
 // Nothing has to run at midnight for a checkpoint to count. It stays in `upcoming` until the next
 // change, and whoever reads or changes the event first brings it up to date with `as_of`.
@@ -30,6 +31,12 @@ pub fn Event.as_of(self, now: Moment) -> Event {
     upcoming: @upcoming.filter(checkpoint => checkpoint.at > now),
     request: if now < @starts { @request } else { none },
   }
+}
+
+pub fn Event.terms(self) -> Terms {
+  checkpoints =
+    @upcoming.map(it => Planned { id: it.day.day_number(), day: it.day, limit: it.limit })
+  Terms { details: @details, checkpoints }
 }
 
 // Takes a number from the host, in place of any that they were waiting on.

@@ -2,7 +2,6 @@
 // after March 5, 10% after March 10, and no change after March 17.
 import time
 import ../share/range { Amount, Limit }
-import ../share/terms { Planned, Terms }
 import ./schedule
 
 pub fn on_march(day: time.Day) -> time.Date { time.Date.of(2027, 3, day) else never }

@@ -70,7 +70,10 @@ pub State is saved_state.Stored {
 
     tx.guard_rule("only the caterer books an event", only_caterer_books)
 
-    is_fixed = history.all_old_rows(before.history, _ => false)
+    is_fixed = history.all_changes(before.history, (key, old_row, new_row) => {
+      old_row is none or (new_row is none and not events.has(key.0))
+    })
+
     tx.guard_rule("an event's history is never rewritten", is_fixed)
   }
 }

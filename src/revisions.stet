@@ -1,0 +1,53 @@
+// The caterer's changes to an event that's already booked.
+import calls { Edit, Seen }
+import server/backend { Now, Staff, Tx, User }
+import ../share/summary { Position }
+import ../share/terms { Terms }
+import ./access
+import ./ledger
+import ./schedule { Schedule }
+import ./state { State }
+
+export query current_terms(staff: Staff, now: Now, db: State, id: Text) -> Terms {
+  access.event_to_change(db, User.of_staff(staff), id, :caterer, now).event.terms()
+}
+
+// A checkpoint leaves the terms as it passes, so a form that was open at that midnight is refused.
+export mutation revise(
+  staff: Staff,
+  edit db: State,
+  edit tx: Tx,
+  id: Text,
+  change: Edit<Terms>,
+) -> Terms {
+  var found = access.event_to_change(db, User.of_staff(staff), id, :caterer, tx.now)
+  was = found.event.terms()
+  wanted = change.over(was)
+  passed_days = found.event.passed.map(stage => stage.checkpoint.day)
+  Schedule { starts, upcoming } = schedule.plan(wanted, passed_days, tx.now)
+  found.event.details = wanted.details
+  found.event.starts = starts
+  found.event.upcoming = upcoming
+
+  saved = found.event.terms()
+  if saved != was { ledger.record(edit db, edit tx, found, :revised(was, saved)) }
+  saved
+}
+
+// The checkpoints that were still to come are dropped, so the numbers stay as they are now.
+export mutation cancel(staff: Staff, edit db: State, edit tx: Tx, seen: Seen<Position>) {
+  var found = access.event_to_change(db, User.of_staff(staff), seen.value.id, :caterer, tx.now)
+  seen.check_unchanged(ledger.position(db, found), message: ledger.out_of_date)
+  found.event.is_canceled = true
+  found.event.request = none
+  found.event.upcoming = []
+  ledger.record(edit db, edit tx, found, :canceled)
+}
+
+// For an event that was booked by mistake. A canceled one never changes, so its id is enough.
+export mutation delete(staff: Staff, edit db: State, edit tx: Tx, id: Text) {
+  found = access.event_as(db, User.of_staff(staff), id, :caterer, tx.now)
+  if not found.event.is_canceled { fail calls.invalid("Cancel the event before you delete it.") }
+  db.events.remove(id)
+  for key in db.history.all().under(id).keys() { db.history.remove(key) }
+}
