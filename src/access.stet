@@ -1,7 +1,7 @@
 // Who may see and do what. Events are private rows, so queries and mutations can only get them from
 // these functions, and don't test the user themselves.
 import calls
-import server/backend { User }
+import server/backend { Tx, User }
 import server/private_rows { Private }
 import ../share/summary { Side }
 import ./event { Event }
@@ -51,15 +51,12 @@ pub fn history(db: State, user: User, id: Str) -> List<Entry> {
 }
 
 // A host who has joined the staff is still just the host of their own events.
-pub fn side(user: User, found: Found) -> Side {
-  if found.host_id == user.id { :host } else { :caterer }
+pub fn Found.side_of(self, user_id: Str) -> Side {
+  if @host_id == user_id { :host } else { :caterer }
 }
 
-// Returns the event if the user is on that side of it.
-pub fn event_as(db: State, user: User, id: Str, needed: Side, now: Moment) -> Found {
-  found = event(db, user, id, now)
-  if side(user, found) != needed { fail calls.forbidden(wrong_side(needed)) }
-  found
+pub fn Found.check_side(self, user_id: Str, needed: Side) {
+  if @side_of(user_id) != needed { fail calls.forbidden(wrong_side(needed)) }
 }
 
 table wrong_side(needed: Side) -> Str {
@@ -67,12 +64,18 @@ table wrong_side(needed: Side) -> Str {
   :caterer => "You're this event's host, so someone else on the staff has to do that."
 }
 
-// The same, but only while the event can still be changed.
-pub fn event_to_change(db: State, user: User, id: Str, needed: Side, now: Moment) -> Found {
-  found = event_as(db, user, id, needed, now)
-  match found.event.status(now) {
-    :open => found
+pub fn Found.check_open(self, now: Moment) {
+  match @event.status(now) {
+    :open => {}
     :begun => fail calls.invalid("This event has begun, so its numbers are final.")
     :canceled => fail calls.invalid("This event has been canceled.")
   }
+}
+
+// Returns the event if the user is on that side of it, and it can still be changed.
+pub fn event_to_change(db: State, user: User, id: Str, needed: Side, tx: Tx) -> Found {
+  found = event(db, user, id, tx.now)
+  found.check_side(tx.user_id, needed)
+  found.check_open(tx.now)
+  found
 }

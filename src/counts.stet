@@ -24,7 +24,7 @@ export mutation submit(
   guests: Guests,
   note: Note,
 ) -> Receipt {
-  var found = access.event_to_change(db, user, seen.value.id, :host, tx.now)
+  var found = access.event_to_change(db, user, seen.value.id, :host, tx)
   seen.check_unchanged(ledger.position(db, found), message: ledger.out_of_date)
   check_pace(db, user, found.id, tx.now)
 

@@ -34,7 +34,7 @@ fn summarize(db: State, user: User, found: Found, now: Moment) -> Summary {
   Summary {
     id: found.id,
     host: account.name_of(db, found.host_id),
-    side: access.side(user, found),
+    side: found.side_of(user.id),
     status: event.status(now),
     details: event.details,
     starts: event.starts,

@@ -8,7 +8,7 @@ import ./ledger
 import ./state { State }
 
 export mutation accept(staff: Staff, edit db: State, edit tx: Tx, seen: Seen<Position>) {
-  var found = access.event_to_change(db, User.of_staff(staff), seen.value.id, :caterer, tx.now)
+  var found = access.event_to_change(db, User.of_staff(staff), seen.value.id, :caterer, tx)
   request = take_request(db, edit found, seen)
   found.event.standing = found.event.standing.with_count(request.guests)
   ledger.record(edit db, edit tx, found, :accepted)
@@ -21,22 +21,26 @@ export mutation decline(
   seen: Seen<Position>,
   note: Note,
 ) {
-  var found = access.event_to_change(db, User.of_staff(staff), seen.value.id, :caterer, tx.now)
+  var found = access.event_to_change(db, User.of_staff(staff), seen.value.id, :caterer, tx)
   request = take_request(db, edit found, seen)
   ledger.record(edit db, edit tx, found, :declined(request.guests), note: note)
 }
 
 export mutation withdraw(user: User, edit db: State, edit tx: Tx, seen: Seen<Position>) {
-  var found = access.event_to_change(db, user, seen.value.id, :host, tx.now)
+  var found = access.event_to_change(db, user, seen.value.id, :host, tx)
   request = take_request(db, edit found, seen)
   ledger.record(edit db, edit tx, found, :withdrew(request.guests))
 }
 
 // Takes the request off the event, as long as it's the one that the person was looking at.
 fn take_request(db: State, edit found: Found, seen: Seen<Position>) -> Request {
-  current = ledger.position(db, found)
-  request = found.event.request.take()
+  claim if succeeds {
+    (old found).event.request?.guests == result.guests and found.event.request is none
+  }
+
+  request = found.event.request
     else fail calls.invalid("That request has already been answered or withdrawn.")
-  seen.check_unchanged(current, message: ledger.out_of_date)
+  seen.check_unchanged(ledger.position(db, found), message: ledger.out_of_date)
+  found.event.request = none
   request
 }

@@ -9,7 +9,10 @@ import ./schedule { Schedule }
 import ./state { State }
 
 export query current_terms(staff: Staff, now: Now, db: State, id: Text) -> Terms {
-  access.event_to_change(db, User.of_staff(staff), id, :caterer, now).event.terms()
+  found = access.event(db, User.of_staff(staff), id, now)
+  found.check_side(staff.id, :caterer)
+  found.check_open(now)
+  found.event.terms()
 }
 
 // A checkpoint leaves the terms as it passes, so a form that was open at that midnight is refused.
@@ -20,7 +23,7 @@ export mutation revise(
   id: Text,
   change: Edit<Terms>,
 ) -> Terms {
-  var found = access.event_to_change(db, User.of_staff(staff), id, :caterer, tx.now)
+  var found = access.event_to_change(db, User.of_staff(staff), id, :caterer, tx)
   was = found.event.terms()
   wanted = change.over(was)
   passed_days = found.event.passed.map(stage => stage.checkpoint.day)
@@ -36,7 +39,7 @@ export mutation revise(
 
 // The checkpoints that were still to come are dropped, so the numbers stay as they are now.
 export mutation cancel(staff: Staff, edit db: State, edit tx: Tx, seen: Seen<Position>) {
-  var found = access.event_to_change(db, User.of_staff(staff), seen.value.id, :caterer, tx.now)
+  var found = access.event_to_change(db, User.of_staff(staff), seen.value.id, :caterer, tx)
   seen.check_unchanged(ledger.position(db, found), message: ledger.out_of_date)
   found.event.is_canceled = true
   found.event.request = none
@@ -46,8 +49,9 @@ export mutation cancel(staff: Staff, edit db: State, edit tx: Tx, seen: Seen<Pos
 
 // For an event that was booked by mistake. A canceled one never changes, so its id is enough.
 export mutation delete(staff: Staff, edit db: State, edit tx: Tx, id: Text) {
-  found = access.event_as(db, User.of_staff(staff), id, :caterer, tx.now)
+  found = access.event(db, User.of_staff(staff), id, tx.now)
+  found.check_side(tx.user_id, :caterer)
   if not found.event.is_canceled { fail calls.invalid("Cancel the event before you delete it.") }
   db.events.remove(id)
-  for key in db.history.all().under(id).keys() { db.history.remove(key) }
+  _ = db.history.remove_range(:under(id))
 }

@@ -7,6 +7,7 @@ import server/store
 import ../share/history { Change, Note }
 import ../share/range { Standing }
 import ./event { Event }
+import ./event_rules { EventEdit }
 import ./roles { Role }
 
 // A form shows the message that follows each `where`.
@@ -64,16 +65,94 @@ pub State is saved_state.Stored {
       only_own_name or tx.role >= Role.staff.rank(),
     )
 
-    only_caterer_books = events.all_changes(before.events, (_, old_row, _) => {
-      old_row is not none or roles.is_caterer(tx.role)
+    is_caterer = roles.is_caterer(tx.role)
+    is_booked_afresh = events.all_changes(before.events, (_, old_row, new_row) => {
+      (none, some(booked)) = (old_row, new_row) else return true
+      is_caterer and event_rules.starts_afresh(contents(booked), tx.now)
     })
 
-    tx.guard_rule("only the caterer books an event", only_caterer_books)
+    kept_booking = tx.keeps_rule(
+      "only the caterer books an event, and it starts with no limits",
+      is_booked_afresh,
+    )
+    proved require kept_booking
+
+    was_canceled = events.all_changes(before.events, (_, old_row, new_row) => {
+      (some(deleted), none) = (old_row, new_row) else return true
+      is_caterer and deleted.owner != tx.user_id and contents(deleted).is_canceled
+    })
+
+    kept_deleting =
+      tx.keeps_rule("only the caterer deletes an event, once it's canceled", was_canceled)
+    proved require kept_deleting
+
+    is_theirs = events.all_changes(before.events, (_, old_row, new_row) => {
+      (some(was), some(saved)) = (old_row, new_row) else return true
+      saved.owner == was.owner and (was.owner == tx.user_id or is_caterer)
+    })
+
+    kept_hosts = tx.keeps_rule("an event keeps its host, and no other host changes it", is_theirs)
+    proved require kept_hosts
+
+    keeps_floor = all_edits(before, after, tx, it => it.keeps_floor())
+    kept_floor =
+      tx.keeps_rule("nothing but a checkpoint moves the least that's billed", keeps_floor)
+    proved require kept_floor
+
+    keeps_ceiling = all_edits(before, after, tx, it => it.keeps_ceiling())
+    kept_ceiling = tx.keeps_rule("a rise beyond the range has to be accepted", keeps_ceiling)
+    proved require kept_ceiling
+
+    leaves_count_to_host = all_edits(before, after, tx, it => it.leaves_count_to_host())
+    kept_count = tx.keeps_rule("only the host chooses the count", leaves_count_to_host)
+    proved require kept_count
+
+    leaves_terms_to_caterer = all_edits(before, after, tx, it => it.leaves_terms_to_caterer())
+    kept_terms = tx.keeps_rule("only the caterer changes the terms", leaves_terms_to_caterer)
+    proved require kept_terms
+
+    keeps_the_past = all_edits(before, after, tx, it => it.keeps_the_past())
+    kept_past = tx.keeps_rule("no checkpoint is backdated or undone", keeps_the_past)
+    proved require kept_past
+
+    is_in_time = all_edits(before, after, tx, it => it.is_in_time())
+    kept_closed = tx.keeps_rule("an event is final once it has begun or been canceled", is_in_time)
+    proved require kept_closed
+
+    is_recorded = events.all_changes(before.events, (id, _, new_row) => {
+      new_row is none or history.count_under(id) > before.history.count_under(id)
+    })
+
+    kept_recorded = tx.keeps_rule("every change is in the event's history", is_recorded)
+    proved require kept_recorded
 
     is_fixed = history.all_changes(before.history, (key, old_row, new_row) => {
       old_row is none or (new_row is none and not events.has(key.0))
     })
 
-    tx.guard_rule("an event's history is never rewritten", is_fixed)
+    kept_history = tx.keeps_rule("an event's history is never rewritten", is_fixed)
+    proved require kept_history
   }
+}
+
+// This looks inside anyone's event, so a claim in main.stet keeps it for the rules.
+fn contents(stored: Private<Event>) -> Event {
+  stored.read(private_rows.read_as(stored.owner)) else panic("an owner can read their own row")
+}
+
+fn all_edits(
+  before: State,
+  after: State,
+  tx: saved_state.Tx,
+  is_allowed: pure fn(EventEdit) -> Bool,
+) -> Bool {
+  after.events.all_changes(before.events, (_, old_row, new_row) => {
+    (some(was), some(saved)) = (old_row, new_row) else return true
+    is_allowed(EventEdit {
+      was: contents(was).as_of(tx.now),
+      saved: contents(saved),
+      by_host: was.owner == tx.user_id,
+      now: tx.now,
+    })
+  })
 }

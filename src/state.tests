@@ -1,26 +1,120 @@
 // These tests break each rule in `State.rules` on purpose. The mutations never do, so nothing else
 // would notice if a rule were weakened or removed.
-import ./event { wedding }
+import ../share/summary { Request }
+import ./event { march, wedding }
 
-// Returns whether the rules let `user_id` make this edit, starting from a State in which Ann has
-// one event.
-fn is_allowed(user_id: Str, role: Int = 0, make_edit: fn(edit State)) -> Bool {
+// Ann's wedding has passed one checkpoint, and she has asked for 140. By March 12 a second one is
+// due, which narrows her range from 80–120 to 90–110.
+fn saved_wedding() -> Event {
+  Event { ..wedding().as_of(march(7)), request: Request { guests: 140, note: "", at: march(7) } }
+}
+
+fn entry_by(user_id: Str) -> Private<Entry> {
+  standing = Standing { count: 100 }
+  Private("ann", Entry { at: march(1), user_id, change: :booked, note: "", standing })
+}
+
+fn put(edit current: State, id: Str, event: Event, host_id: Str = "ann") {
+  current.events.put(id, Private(host_id, event))
+  current.history.put((id, current.history.count_under(id)), entry_by("cook"))
+}
+
+// Returns the rule that the edit breaks, or "". Only "cook" is on the staff.
+fn broken_rule(
+  user_id: Str,
+  saved: Event = saved_wedding(),
+  now: Moment = march(12),
+  make_edit: fn(edit State),
+) -> Text {
   var before = State {}
-  before.events.insert("1", Private("ann", wedding()))
-  var after = copy before, tx = saved_state.fake_tx(user_id, Moment.epoch(), role)
+  put(edit before, "1", saved)
+  role = if user_id == "cook" { Role.staff } else { Role.host }
+  var after = copy before, tx = saved_state.fake_tx(user_id, now, role.rank())
   make_edit(edit after)
   saved_state.run_rules(before, after, edit tx)
-  tx.broken_rule is none  // It's an Error, whose text() is the rule's message, or else its name.
+  if tx.broken_rule is some(rule) { "{rule.text()}" } else { "" }
+}
+
+fn broken_by_edit(user_id: Str, now: Moment = march(12), make_edit: fn(edit Event)) -> Text {
+  var event = saved_wedding().as_of(now)
+  make_edit(edit event)
+  broken_rule(user_id, now: now, current => put(edit current, "1", event))
+}
+
+fn set_count(edit event: Event, count: Int) {
+  event.standing = event.standing.with_count(count)
+  event.request = none
 }
 
 test "only staff can set someone else's name" {
-  expect is_allowed("ann", current => current.names.put("ann", "Ann"))
-  expect not is_allowed("bo", current => current.names.put("ann", "Ann"))
-  expect is_allowed("bo", Role.staff.rank(), current => current.names.put("ann", "Ann"))
+  expect broken_rule(each("ann", "cook"), current => current.names.put("ann", "Ann")) == ""
+  expect broken_rule("bo", current => current.names.put("ann", "Ann")).contains("name")
 }
 
-test "only the caterer books an event" {
-  booked = Private("ann", wedding())
-  expect is_allowed("cook", Role.staff.rank(), current => current.events.put("2", booked))
-  expect not is_allowed("ann", current => current.events.put("2", booked))
+test "only the caterer books an event, and it starts with no limits" {
+  fresh = Event { ..wedding(), upcoming: [] }
+  expect broken_rule("cook", current => put(edit current, "2", fresh)) == ""
+  expect broken_rule("ann", current => put(edit current, "2", fresh)).contains("books")
+  unfair = each(wedding(), Event { ..fresh, standing: Standing { count: 100, floor: 100 } })
+  expect broken_rule("cook", current => put(edit current, "2", unfair)).contains("books")
+}
+
+test "only the caterer deletes an event, once it's canceled" {
+  canceled = Event { ..wedding(), is_canceled: true }
+  expect broken_rule("cook", canceled, current => current.events.remove("1")) == ""
+  expect broken_rule("ann", canceled, current => current.events.remove("1")).contains("deletes")
+  expect broken_rule("cook", current => current.events.remove("1")).contains("deletes")
+}
+
+test "an event keeps its host, and no other host changes it" {
+  expect broken_by_edit("bo", event => set_count(edit event, 95)).contains("other host")
+  moved = saved_wedding().as_of(march(12))
+  expect broken_rule("cook", current => put(edit current, "1", moved, "bo")).contains("its host")
+}
+
+test "nothing but a checkpoint moves the least that's billed" {
+  expect broken_by_edit("ann", event => set_count(edit event, 10)) == ""
+  floor = each(80, 95)
+  expect broken_by_edit(each("ann", "cook"), event => { event.standing.floor = floor })
+    .contains("billed")
+}
+
+test "a rise beyond the range has to be accepted" {
+  expect broken_by_edit("ann", event => set_count(edit event, 110)) == ""
+  expect broken_by_edit("cook", event => set_count(edit event, 140)) == ""
+  (user_id, count) = each(("ann", 111), ("ann", 140), ("cook", 141))
+  expect broken_by_edit(user_id, event => set_count(edit event, count)).contains("accepted")
+}
+
+test "only the host chooses the count" {
+  expect broken_by_edit("cook", event => set_count(edit event, 105)).contains("chooses")
+  made_up = Request { guests: 500, note: "", at: march(12) }
+  expect broken_by_edit("cook", event => { event.request = made_up }).contains("chooses")
+}
+
+test "only the caterer changes the terms" {
+  expect broken_by_edit("cook", event => event.upcoming.clear()) == ""
+  expect broken_by_edit("ann", event => event.upcoming.clear()).contains("terms")
+  expect broken_by_edit("ann", event => { event.details.price = 0 }).contains("terms")
+}
+
+test "no checkpoint is backdated or undone" {
+  expect broken_by_edit("cook", event => event.passed.clear()).contains("undone")
+  expect broken_by_edit("cook", event => { event.upcoming[0].at = march(12) }).contains("backdated")
+}
+
+test "an event is final once it has begun or been canceled" {
+  expect broken_by_edit("ann", march(20, 18), event => set_count(edit event, 95)).contains("final")
+  reopened = saved_wedding().as_of(march(12))
+  canceled = Event { ..reopened, is_canceled: true }
+  expect broken_rule("cook", canceled, current => put(edit current, "1", reopened))
+    .contains("final")
+}
+
+test "every change is in the event's history, which is never rewritten" {
+  changed = Private("ann", saved_wedding().as_of(march(12)))
+  expect broken_rule("ann", current => current.events.put("1", changed)).contains("every change")
+  expect broken_rule("cook", current => current.history.remove(("1", 0))).contains("rewritten")
+  forged = entry_by("ann")
+  expect broken_rule("cook", current => current.history.put(("1", 0), forged)).contains("rewritten")
 }

@@ -1,0 +1,40 @@
+// What any edit of a saved event has to respect. `State.rules` asks these after every change.
+import ./event { Event }
+
+// `was` is the event just before the edit, with the checkpoints that were due by `now` passed.
+pub data EventEdit { was: Event, saved: Event, by_host: Bool, now: Moment }
+
+pub fn EventEdit.is_in_time(self) -> Bool { not @was.is_canceled and @now < @was.starts }
+
+fn EventEdit.accepts_request(self) -> Bool {
+  not @by_host and @was.request?.guests == @saved.standing.count and @saved.request is none
+}
+
+pub fn EventEdit.keeps_floor(self) -> Bool { @saved.standing.floor == @was.standing.floor }
+
+// A Standing's count is never above its top, so this limits the count too.
+pub fn EventEdit.keeps_ceiling(self) -> Bool {
+  top = @saved.standing.top()
+  top == @was.standing.top()
+    or (@accepts_request() and top == @saved.standing.count and top > @was.standing.top())
+}
+
+pub fn EventEdit.leaves_count_to_host(self) -> Bool {
+  if @by_host or @accepts_request() { return true }
+  asks_nothing = @saved.request is none or @saved.request == @was.request
+  @saved.standing.count == @was.standing.count and asks_nothing
+}
+
+pub fn EventEdit.leaves_terms_to_caterer(self) -> Bool {
+  not @by_host or @saved == Event { ..@was, standing: @saved.standing, request: @saved.request }
+}
+
+pub fn EventEdit.keeps_the_past(self) -> Bool {
+  @saved.passed == @was.passed and @saved.upcoming.all(it => it.at > @now)
+}
+
+// Whether a new event has no limits yet, and nothing that's dated in the past.
+pub fn starts_afresh(event: Event, now: Moment) -> Bool {
+  has_no_limits = event.standing.floor == 0 and event.standing.ceiling is none
+  has_no_limits and event.passed.is_empty() and event.upcoming.all(it => it.at > now)
+}
