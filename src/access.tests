@@ -4,7 +4,7 @@ import server/access_test { Customer }
 import server/scenarios { TestClient, anonymous, wait }
 import server/two_worlds
 import ./account { joined, signed_in }
-import ./bookings { wedding_for }
+import ./bookings { anns_wedding, wedding_for }
 import ./counts { position, send_count }
 import ./event { planned }
 import ./main { play }
@@ -12,8 +12,7 @@ import ./people { invited }
 import ./requests
 
 // This fails if a user can see or change what's another's, or use what's only for staff. It finds
-// each export by itself, so keep it when you replace the example. If the app is meant to share
-// something, list that here.
+// each export by itself.
 test "each route keeps users apart" with scenarios {
   set_time_limit(5m)
   access_test.run(play, set_up_users, [
@@ -23,8 +22,7 @@ test "each route keeps users apart" with scenarios {
 }
 
 // The test above lets a `:shared` route send anything. This one plays a scene twice, changing only
-// a secret, and fails if any route then sends an outsider something different. Copy it for each
-// thing that your app hides, such as a private title or a bid.
+// a secret, and fails if any route then sends an outsider something different.
 test "only staff can tell what a member's email address is" with scenarios {
   set_time_limit(5m)
   two_worlds.run(play, worlds => {
@@ -35,6 +33,23 @@ test "only staff can tell what a member's email address is" with scenarios {
       () => admin.post_call(Server.people.invite("Ann", "ann@example.com", :host)),
       () => admin.post_call(Server.people.invite("Ann", "amy@example.com", :host)),
     )
+  })
+}
+
+test "one host learns nothing from what another does" with scenarios {
+  set_time_limit(5m)
+  two_worlds.run(play, worlds => {
+    ((caterer, ann, id), bo) = (anns_wedding(), joined("bo"))
+    book_and_ask(caterer, bo, "bo")
+    seen = Seen.of(position(ann, id))
+    _ = worlds.secretly_either(
+      owner: ann,
+      outsiders: [bo, anonymous()],
+      () => ann.post_call(Server.counts.submit(seen, 61, "Fewer")),
+      () => ann.post_call(Server.counts.submit(seen, 187, "More")),
+    )
+    expect bo.send(Server.counts.submit(seen, 61, "")) fails e and e.kind is :not_found
+    expect bo.send(Server.requests.withdraw(seen)) fails e and e.kind is :not_found
   })
 }
 

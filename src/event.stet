@@ -23,6 +23,13 @@ pub fn Event.status(self, now: Moment) -> Status {
 
 // The count hasn't moved since this was saved, so it's what each due checkpoint measures from.
 pub fn Event.as_of(self, now: Moment) -> Event {
+  // The rules and the mutations both call this, so only these claims would notice a mistake in it.
+  claim result.standing == @standing.as_of(@upcoming, now)
+  claim result.upcoming == @upcoming.filter(it => now < it.at)
+  claim result.passed[..@passed.size] == @passed
+  claim result.request is none or result.request?.guests == @request?.guests
+  claim (result.details, result.starts, result.is_canceled) == (@details, @starts, @is_canceled)
+
   due = @upcoming.filter(checkpoint => checkpoint.at <= now)
   Event {
     ..self,

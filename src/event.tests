@@ -48,3 +48,45 @@ test "a clock that's set back doesn't undo a checkpoint that's been recorded" {
   event = wedding().as_of(march(6))
   expect event.as_of(march(5)) == event
 }
+
+// ## A plain model
+// It keeps every saved count, and works the range out from scratch each time.
+
+type Hours = Int where 0 <= it <= 72
+type Sent = Int where 40 <= it <= 160
+data Move { hours_later: Hours, guests: Sent, is_accepted: Bool }
+data SavedCount { at: Moment, guests: Int, was_accepted: Bool }
+
+fn model_range(counts: [SavedCount], now: Moment) -> (Int, Int) {
+  var low = 0, high = 100_000
+  for (at, percent) in [(march(6), 20), (march(11), 10), (march(18), 0)] {
+    if at > now { continue }
+    base = (counts.last_where(it => it.at < at) else never).guests
+    accepted = counts.filter(it => it.was_accepted and it.at >= at).map(it => it.guests).max()
+    low = max(low, (base * (100 - percent)).ceil_div(100))
+    high = min(high, max(base * (100 + percent) / 100, accepted else 0))
+  }
+
+  (low, high)
+}
+
+test "the meals, the bill and the range match the model's" (moves: List<Move>) {
+  var event = wedding(), now = march(1)
+  var counts: List<SavedCount> = [SavedCount { at: now, guests: 100, was_accepted: false }]
+  for move in moves {
+    now += 1h * move.hours_later
+    event = event.as_of(now)
+    if event.submit(move.guests, "", now) is :asked(_) and move.is_accepted {
+      event.standing = event.standing.with_count(move.guests)
+    }
+
+    is_beyond = move.guests > model_range(counts, now).1
+    if move.is_accepted or not is_beyond {
+      counts.push(SavedCount { at: now, guests: move.guests, was_accepted: is_beyond })
+    }
+
+    ((low, high), meals) = (model_range(counts, now), counts[counts.size - 1].guests)
+    expect (event.standing.floor, event.standing.top()) == (low, high)
+    expect event.standing.count == meals and event.standing.billed() == max(meals, low)
+  }
+}
