@@ -1,0 +1,47 @@
+// One event, as its host and the caterer both see it.
+import ../../share/summary { Summary }
+import ../../src/events
+import ./checkpoint_table { CheckpointTable }
+import ./history_list { HistoryList }
+import ./layout { Shell }
+import ./tally { Tally }
+import ./wording
+
+view EventScreen(id: Text) at "/events/{id}" in Shell {
+  live summary = await Server.events.one(id)
+  live lines = await Server.events.history(id)
+
+  <title>"{@summary.details.title} · Head Count"</title>
+  <header>
+    <Heading summary={@summary}/>
+  </header>
+  <Tally summary={@summary}/>
+  match @summary.status {
+    :open => {}
+    :begun => <p class="alert">
+      "The count closed when the event began, so these numbers are final."
+    </p>
+    :canceled => <p class="alert danger">"This event has been canceled."</p>
+  }
+  <div class="columns">
+    <section>
+      <h2>"Checkpoints"</h2>
+      <CheckpointTable summary={@summary}/>
+    </section>
+    <section>
+      <h2>"History"</h2>
+      <HistoryList summary={@summary} lines={@lines}/>
+    </section>
+  </div>
+}
+
+view Heading(summary: Summary) {
+  <hgroup>
+    <h1>{summary.details.title}</h1>
+    <p>
+      {wording.start(summary.details)}
+      if not summary.details.venue.is_blank() { " · {summary.details.venue}" }
+      if summary.side is :caterer { " · Hosted by {summary.host}" }
+    </p>
+  </hgroup>
+}

@@ -1,0 +1,94 @@
+// Everything that has happened to an event, newest first.
+import locale
+import ../../share/history { HistoryLine }
+import ../../share/range { Stage }
+import ../../share/summary { Summary }
+import ../../share/terms { Terms }
+import ./wording
+
+const shown_at_first = 6
+
+data Happening { at: Moment, when: Text, text: Text, note: Text = "", billed: Int }
+
+pub view HistoryList(summary: Summary, lines: List<HistoryLine>) {
+  live happenings = (
+    summary.passed.map(stage => passing(stage))
+      + lines.map(line => happening(line, summary.details.zone))
+  )
+    .sorted_by(it => it.at)
+    .reversed()
+  var shows_all = false
+
+  <ol class="list history">
+    for i, item in @happenings if @shows_all or i < shown_at_first key i {
+      <li>
+        <div>
+          <p>{item.text}</p>
+          if not item.note.is_blank() { <q>{item.note}</q> }
+          <small>{item.when}</small>
+        </div>
+        <span class="muted number">"{item.billed.with_commas()} billed"</span>
+      </li>
+    }
+  </ol>
+  if not @shows_all and @happenings.size > shown_at_first {
+    <p><button class="link" on.click={@shows_all = true}>"Show all {@happenings.size}"</button></p>
+  }
+}
+
+fn passing(stage: Stage) -> Happening {
+  Happening {
+    at: stage.checkpoint.at,
+    when: "{locale.date(stage.checkpoint.day)}, end of day",
+    text: "A checkpoint passed at {wording.guests(stage.standing.count)}",
+    billed: stage.standing.billed(),
+  }
+}
+
+fn happening(line: HistoryLine, zone: Str) -> Happening {
+  Happening {
+    at: line.at,
+    when: locale.date_time(line.at, zone: zone),
+    text: "{line.by} {deed(line)}",
+    note: line.note,
+    billed: line.standing.billed(),
+  }
+}
+
+fn deed(line: HistoryLine) -> Text {
+  count = line.standing.count
+  match line.change {
+    :booked => "booked the event for {wording.guests(count)}"
+    :counted(was) if was == count => "confirmed {wording.guests(count)}"
+    :counted(was) => "changed the count from {was.with_commas()} to {count.with_commas()}"
+    :asked(guests) => "asked for {wording.guests(guests)}"
+    :withdrew(guests) => "withdrew the request for {wording.guests(guests)}"
+    :accepted => "accepted the request for {wording.guests(count)}"
+    :declined(guests) => "declined the request for {wording.guests(guests)}"
+    :revised(was, saved) => "changed {differences(was, saved).join(", and ")}"
+    :canceled => "canceled the event"
+  }
+}
+
+fn differences(was: Terms, saved: Terms) -> List<Text> {
+  old_parts = parts(was)
+  var changes = List<Text>()
+  for i, (name, text) in parts(saved) {
+    if text != old_parts[i].1 { changes.push("the {name} from {old_parts[i].1} to {text}") }
+  }
+
+  changes
+}
+
+fn parts(terms: Terms) -> List<(Text, Text)> {
+  details = terms.details
+  limits = terms.checkpoints.map(it => "{locale.date(it.day)} ({wording.leeway(it.limit)})")
+  [
+    ("name", "“{details.title}”"),
+    ("venue", "“{details.venue}”"),
+    ("start", wording.start(details)),
+    ("time zone", wording.zone_name(details.zone)),
+    ("price", wording.cost(details, 1)),
+    ("coming checkpoints", if limits.is_empty() { "none" } else { limits.join("; ") }),
+  ]
+}

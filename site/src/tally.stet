@@ -1,0 +1,59 @@
+// An event's main figures, which stay at the top of the window as its screen scrolls.
+import ../../share/summary { Status, Summary }
+import ./page_clock
+import ./wording
+
+pub table billed_label(status: Status) -> Str {
+  :open     => "Billed today"
+  :begun    => "Final number billed"
+  :canceled => "Billable when canceled"
+}
+
+pub view Tally(summary: Summary) {
+  live standing = summary.position.standing
+  live extra = @standing.billed() - @standing.count
+
+  <dl class="tally">
+    <div class="billed">
+      <dt>{billed_label(summary.status)}</dt>
+      <dd class="figure">{wording.guests(@standing.billed())}</dd>
+      <dd>
+        "{wording.cost(summary.details, @standing.billed())} at {wording.cost(summary.details, 1)} each"
+      </dd>
+    </div>
+    <div class="meals">
+      <dt>
+        if summary.status is :open { "Meals to prepare" } else { "Last count" }
+      </dt>
+      <dd class="figure">{@standing.count.with_commas()}</dd>
+      <dd>
+        if @extra > 0 { "{@extra.with_commas()} fewer than billed" } else { "The same as billed" }
+      </dd>
+    </div>
+    if summary.status is :open {
+      <div class="range wide-only">
+        <dt>"Allowed range"</dt>
+        <dd class="figure">{wording.allowed(@standing)}</dd>
+        <dd>
+          if summary.passed.last() is some(stage) {
+            "Since the {wording.day(stage.checkpoint.day)} checkpoint"
+          } else {
+            "No checkpoint has passed"
+          }
+        </dd>
+      </div>
+      <div class="next wide-only">
+        <dt>"Next checkpoint"</dt>
+        if summary.upcoming.first() is some(next) {
+          <dd class="figure">{wording.day(next.day)}</dd>
+          <dd>
+            "At midnight, {wording.days_until(next.day, page_clock.today(summary.details.zone))}"
+          </dd>
+        } else {
+          <dd class="figure">"None"</dd>
+          <dd>"The range narrows no further"</dd>
+        }
+      </div>
+    }
+  </dl>
+}

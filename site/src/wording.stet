@@ -1,0 +1,44 @@
+// How figures are put into words, so that every screen says them alike.
+import locale
+import time
+import ../../share/details { Details }
+import ../../share/range { Limit, Standing }
+
+pub fn guests(count: Int) -> Text { count.with_noun("guest", "guests") }
+
+pub fn cost(details: Details, count: Int) -> Text {
+  locale.money(details.price * count, details.currency.code)
+}
+
+pub fn day(date: time.Date) -> Text { locale.date(date, :month_and_day) }
+
+pub fn start(details: Details) -> Text {
+  "{locale.date(details.day, :full)} at {locale.time(details.start_time)}"
+}
+
+pub fn zone_name(zone: Str) -> Text { zone.replace("_", " ") }
+
+pub fn days_until(date: time.Date, today: time.Date) -> Text {
+  match time.days_between(today, date) {
+    1 => "tomorrow"
+    days if days > 1 => "in {days} days"
+    else => "today"
+  }
+}
+
+pub fn allowed(standing: Standing) -> Text {
+  ceiling = standing.ceiling else return "Any number"
+  (low, high) = (standing.floor.with_commas(), ceiling.with_commas())
+  if standing.floor > ceiling { return "Up to {high}" }
+  if standing.floor == ceiling { "Fixed at {high}" } else { "{low}–{high}" }
+}
+
+pub fn leeway(limit: Limit) -> Text {
+  if limit.fall == 0 and limit.rise == 0 { return "No change" }
+  suffix = if limit.unit is :percent { "%" } else { "" }
+  if limit.fall == limit.rise { return "±{limit.rise}{suffix}" }
+  "−{limit.fall}{suffix} / +{limit.rise}{suffix}"
+}
+
+expect allowed(Standing { count: 50, floor: 80, ceiling: 55 }) == "Up to 55"
+expect leeway(Limit { fall: 2, rise: 5, unit: :guests }) == "−2 / +5"
