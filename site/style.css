@@ -6,6 +6,7 @@
 :root {
   --font-heading: "Iowan Old Style", "Palatino Linotype", Palatino, Georgia, serif;
   --billed: light-dark(#9a4a14, #f0a868);
+  --asked: light-dark(#6a3d8f, #cfa9f0);
   --billed-wash: light-dark(#fbf1e4, #33251a);
 }
 

@@ -1,15 +1,27 @@
 // One event, as its host and the caterer both see it.
+import ../../share/range { Guests }
 import ../../share/summary { Summary }
 import ../../src/events
 import ./checkpoint_table { CheckpointTable }
+import ./count_form { CountForm }
 import ./history_list { HistoryList }
 import ./layout { Shell }
+import ./request_card { RequestCard }
 import ./tally { Tally }
 import ./wording
 
 view EventScreen(id: Text) at "/events/{id}" in Shell {
   live summary = await Server.events.one(id)
   live lines = await Server.events.history(id)
+  live count = @summary.position.standing.count
+  live may_count = @summary.side is :host and @summary.status is :open
+  var typed: Guests? = @count
+
+  task follow_saved_count {
+    restart on @count
+
+    @typed = @count
+  }
 
   <title>"{@summary.details.title} · Head Count"</title>
   <header>
@@ -23,6 +35,10 @@ view EventScreen(id: Text) at "/events/{id}" in Shell {
     </p>
     :canceled => <p class="alert danger">"This event has been canceled."</p>
   }
+  if @summary.position.request is some(request) {
+    <RequestCard summary={@summary} request={request}/>
+  }
+  if @may_count { <CountForm summary={@summary} typed={edit @typed}/> }
   <div class="columns">
     <section>
       <h2>"Checkpoints"</h2>

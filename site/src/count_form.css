@@ -1,0 +1,8 @@
+.stepper { display: grid; grid-template-columns: auto 1fr auto; align-items: start; gap: 0.5rem }
+.stepper button { width: 3.5rem; height: 3.5rem }
+.stepper input { width: 100%; height: 3.5rem; text-align: center; font: 600 1.9rem var(--font-heading) }
+button.primary { width: 100% }
+
+/* It has room for its longest wording, so the button below doesn't move as a number is typed. */
+.effect { min-height: calc(3lh + 1.2rem); padding: 0.6rem 0.8rem; border-radius: var(--radius); background: var(--muted); align-content: center }
+.effect.outside { background: var(--billed-wash); color: var(--billed) }

@@ -1,0 +1,123 @@
+// A host and the caterer, each with the event open, as the count changes.
+import test_tabs { BrowserTab, css }
+import server/scenarios { becomes_true, wait }
+import ../bookings { anns_wedding }
+import ../counts { figures, send_count, wait_until }
+import ../event { march }
+import ../events
+import ../main { play }
+import ../requests { ann_has_asked }
+import ./event_screen { tally }
+
+with scenarios, test_tabs
+
+fn effect_of(tab: BrowserTab, guests: Int) -> Text {
+  tab.type("Guests", "{guests}")
+  tab.texts(css(".effect")).join("")
+}
+
+test "a host is told what a number will do before they send it" {
+  play(() => {
+    (_, ann, id) = anns_wedding()
+    wait_until(march(6))
+    tab = ann.open_tab("/events/{id}")
+    expect effect_of(tab, 80) == "At this count, you'll be billed for 80 guests ($3,400.00)."
+    expect effect_of(tab, 120).starts_with("At this count") and tab.is_visible("Save count")
+    tab.click("One more")
+    expect tab.value("Guests") == "121" and tab.is_visible("Send request")
+    expect effect_of(tab, 130)
+      == "More than 120 needs your caterer's approval. If they accept, you'll be billed for 130 guests ($5,525.00)."
+    expect effect_of(tab, 79)
+      == "That's below the range. We'll prepare 79 meals, but you'll still be billed for 80 guests ($3,400.00)."
+    tab.click("One fewer")
+    tab.click("Save count")
+    expect tab.is_visible("Saved. You're billed for 80 guests today.")
+    expect tally(tab) == ["80 guests", "78", "80–120", "Mar 10"]
+  })
+}
+
+test "a number that isn't a count is explained, and not saved" {
+  play(() => {
+    (_, ann, id) = anns_wedding()
+    tab = ann.open_tab("/events/{id}")
+    tab.type("Guests", each("-4", "100001"))
+    tab.click("Save count")
+    expect tab.is_visible("Enter a number of guests from 0 to 100,000.")
+    expect figures(ann, id) == (100, 100, none)
+  })
+}
+
+test "a count is saved once, whatever the network does" {
+  play(() => {
+    (_, ann, id) = anns_wedding()
+    tab = ann.open_tab("/events/{id}")
+    tab.type("Guests", "104")
+    tab.set_network(each(:lost_request(1), :lost_reply(1), :repeat(5s)))
+    tab.click("Save count")
+    wait(45s)
+    expect tally(tab)[0] == "104 guests" and ann.send(Server.events.history(id)).size == 2
+  })
+}
+
+test "a request reaches the caterer's open screen, and their answer reaches the host's" {
+  play(() => {
+    (caterer, ann, id) = anns_wedding()
+    wait_until(march(6))
+    (office, home) = (caterer.open_tab("/events/{id}"), ann.open_tab("/events/{id}"))
+    home.type("Guests", "130")
+    home.click("Send request")
+    expect home.is_visible("Your request for 130 guests is with your caterer")
+    expect tally(home)[0] == "100 guests" and home.value("Guests") == "100"
+    expect becomes_true(15s, () => office.is_visible("ann asks for 130 guests"))
+    expect office.has_text(
+      css(".request"),
+      "10 above the range, and would add 30 meals and $1,275.00",
+    )
+    expect not office.is_visible("Save count") and not home.is_visible("Accept 130 for Wedding")
+
+    office.click("Accept 130 for Wedding")
+    expect becomes_true(15s, () => tally(home) == ["130 guests", "130", "80–130", "Mar 10"])
+    expect home.value("Guests") == "130"
+  })
+}
+
+test "the host reads why a request was declined" {
+  play(() => {
+    (caterer, ann, id) = ann_has_asked()
+    office = caterer.open_tab("/events/{id}")
+    office.click("Decline for Wedding")
+    office.type("Reason for ann (optional)", "The room holds 125")
+    office.click("Decline request")
+    home = ann.open_tab("/events/{id}")
+    expect home.is_visible("Admin declined the request for 140 guests")
+    expect home.is_visible("The room holds 125") and home.count(css(".request")) == 0
+  })
+}
+
+test "Accept is stopped once if the request has changed under the caterer's eyes" {
+  play(() => {
+    (caterer, ann, id) = ann_has_asked()
+    office = caterer.open_tab("/events/{id}")
+    send_count(ann, id, 400)
+    expect becomes_true(15s, () => office.is_visible("ann asks for 400 guests"))
+    office.click("Accept 400 for Wedding")
+    expect figures(ann, id) == (100, 100, 400)
+    office.click("Accept 400 for Wedding")
+    expect figures(ann, id) == (400, 400, none)
+  })
+}
+
+test "the caterer is told if a withdrawal overtakes their answer" {
+  play(() => {
+    (caterer, ann, id) = ann_has_asked()
+    (office, home) = (caterer.open_tab("/events/{id}"), ann.open_tab("/events/{id}"))
+    office.set_network(:late_request(2s))
+    office.click("Accept 140 for Wedding")
+    home.click("Withdraw request")
+    expect becomes_true(
+      5s,
+      () => office.is_visible("That request has already been answered or withdrawn."),
+    )
+    expect figures(ann, id) == (100, 100, none)
+  })
+}
