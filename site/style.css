@@ -7,6 +7,7 @@
   --font-heading: "Iowan Old Style", "Palatino Linotype", Palatino, Georgia, serif;
   --billed: light-dark(#9a4a14, #f0a868);
   --asked: light-dark(#6a3d8f, #cfa9f0);
+  --billed-line: light-dark(#efb071, #b06a2c);
   --billed-wash: light-dark(#fbf1e4, #33251a);
 }
 

@@ -6,6 +6,7 @@ import ./checkpoint_table { CheckpointTable }
 import ./count_form { CountForm }
 import ./history_list { HistoryList }
 import ./layout { Shell }
+import ./range_chart { RangeChart }
 import ./request_card { RequestCard }
 import ./tally { Tally }
 import ./wording
@@ -16,6 +17,7 @@ view EventScreen(id: Text) at "/events/{id}" in Shell {
   live count = @summary.position.standing.count
   live may_count = @summary.side is :host and @summary.status is :open
   var typed: Guests? = @count
+  live supposed = if @may_count { @typed else @count } else { @count }
 
   task follow_saved_count {
     restart on @count
@@ -38,7 +40,18 @@ view EventScreen(id: Text) at "/events/{id}" in Shell {
   if @summary.position.request is some(request) {
     <RequestCard summary={@summary} request={request}/>
   }
-  if @may_count { <CountForm summary={@summary} typed={edit @typed}/> }
+  <div class="overview">
+    if @may_count {
+      <div class="entry"><CountForm summary={@summary} typed={edit @typed}/></div>
+    }
+    <div class="drawing">
+      <h2>"How the range narrows"</h2>
+      if not @summary.upcoming.is_empty() {
+        <p class="muted">"The dashed part shows what's ahead with {wording.guests(@supposed)}."</p>
+      }
+      <RangeChart summary={@summary} lines={@lines} supposed={@supposed}/>
+    </div>
+  </div>
   <div class="columns">
     <section>
       <h2>"Checkpoints"</h2>

@@ -13,7 +13,7 @@ pub view RequestCard(summary: Summary, request: Request, children: view()) {
   live title = summary.details.title
   var is_declining = false
 
-  <article class="request">
+  <div class="request">
     <div>
       children()
       <h3>{headline(summary, request)}</h3>
@@ -45,7 +45,7 @@ pub view RequestCard(summary: Summary, request: Request, children: view()) {
         </form>
       </dialog.Dialog>
     }
-  </article>
+  </div>
 }
 
 fn headline(summary: Summary, request: Request) -> Text {

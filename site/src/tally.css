@@ -26,3 +26,16 @@ dt, dd { margin: 0; font-size: 0.82rem; color: var(--muted-foreground) }
   .figure { font-size: 1.35rem }
   dt, dd:not(.figure) { font-size: 0.75rem }
 }
+
+@media (width < 40rem) {
+  .tally { grid-auto-flow: row; grid-template-columns: 1.2fr 1fr }
+  .tally > .range { border-inline-start: 0 }
+  .tally > :is(.range, .next) { padding-block: 0.35rem; border-top: 1px solid var(--border) }
+  :is(.range, .next) .figure { font-size: 1.1rem }
+  :is(.range, .next) dd:not(.figure) { display: none }
+}
+
+/* In a short window, as on a phone that's on its side, it would cover too much. */
+@media (height < 30rem) {
+  .tally { position: static }
+}

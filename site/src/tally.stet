@@ -21,7 +21,7 @@ pub view Tally(summary: Summary) {
         "{wording.cost(summary.details, @standing.billed())} at {wording.cost(summary.details, 1)} each"
       </dd>
     </div>
-    <div class="meals">
+    <div>
       <dt>
         if summary.status is :open { "Meals to prepare" } else { "Last count" }
       </dt>
@@ -31,7 +31,7 @@ pub view Tally(summary: Summary) {
       </dd>
     </div>
     if summary.status is :open {
-      <div class="range wide-only">
+      <div class="range">
         <dt>"Allowed range"</dt>
         <dd class="figure">{wording.allowed(@standing)}</dd>
         <dd>
@@ -42,7 +42,7 @@ pub view Tally(summary: Summary) {
           }
         </dd>
       </div>
-      <div class="next wide-only">
+      <div class="next">
         <dt>"Next checkpoint"</dt>
         if summary.upcoming.first() is some(next) {
           <dd class="figure">{wording.day(next.day)}</dd>
