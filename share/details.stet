@@ -31,3 +31,5 @@ pub data Details {
   price: Price,  // for each guest
   currency: Currency,
 }
+
+pub fn Details.cost(self, guests: Int) -> Money { @price * guests }

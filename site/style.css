@@ -14,6 +14,9 @@
 h1 { font-size: 1.9rem; overflow-wrap: anywhere }
 .brand, .wordmark { font-family: var(--font-heading) }
 
+.billed-extra { color: var(--billed) }
+.badge.asking { color: var(--asked); background: color-mix(in srgb, var(--asked) 12%, transparent) }
+
 .doorway { max-width: 28rem; padding-top: 10vh }
 .doorway > hgroup { text-align: center }
 .doorway .wordmark {

@@ -1,3 +1,8 @@
 .overview { display: flex; flex-wrap: wrap; align-items: start; gap: 2rem; margin-top: 1.75rem }
 .overview > .entry { flex: 1 1 19rem }
 .overview > .drawing { flex: 4 1 30rem; min-width: 0 }
+
+/* The billed number stays in view as the screen scrolls, unless it would cover most of the window. */
+@media (height >= 30rem) {
+  .pinned { position: sticky; top: 3.5rem; z-index: 3 }
+}

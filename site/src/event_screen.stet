@@ -29,7 +29,7 @@ view EventScreen(id: Text) at "/events/{id}" in Shell {
   <header>
     <Heading summary={@summary}/>
   </header>
-  <Tally summary={@summary}/>
+  <div class="pinned"><Tally summary={@summary}/></div>
   match @summary.status {
     :open => {}
     :begun => <p class="alert">

@@ -1,13 +1,48 @@
-// The first screen.
+// The first screen, which is a host's own events, or the caterer's view of them all.
+import icons { Icon }
+import ../../share/summary { Summary }
+import ../../src/account
 import ../../src/events
+import ./dashboard { Dashboard }
 import ./layout { Shell }
+import ./tally { Tally }
+import ./wording
 
 view HomeScreen() at "/" in Shell {
   live summaries = await Server.events.list()
+  live is_staff = await Server.account.is_staff()
 
-  <h1>"Your events"</h1>
-  if @summaries.is_empty() { <p class="empty">"No events yet"</p> }
-  <ul class="list">
-    for summary in @summaries { <li>{summary.details.title}</li> }
-  </ul>
+  if @is_staff { <Dashboard summaries={@summaries}/> } else { <HostEvents summaries={@summaries}/> }
+}
+
+view HostEvents(summaries: List<Summary>) {
+  live open_first = summaries.sorted_by(it => it.status is not :open)
+
+  <header><h1>"Your events"</h1></header>
+  if summaries.is_empty() {
+    <div class="empty">
+      <Icon name={icons.calendar_days}/>
+      <h2>"No events yet"</h2>
+      <p>"When your caterer books one under your email address, it will be here."</p>
+    </div>
+  }
+  for summary in @open_first { <HostEvent summary={summary}/> }
+}
+
+view HostEvent(summary: Summary) {
+  <section>
+    <header>
+      <hgroup>
+        <h2><a href="/events/{summary.id}">{summary.details.title}</a></h2>
+        <p>{wording.start(summary.details)}</p>
+      </hgroup>
+      if summary.position.request is some(request) {
+        <span class="badge asking">"You've asked for {request.guests.with_commas()}"</span>
+      }
+      if summary.status is :open {
+        <a class="button primary" href="/events/{summary.id}">"Update the count"</a>
+      }
+    </header>
+    <Tally summary={summary}/>
+  </section>
 }

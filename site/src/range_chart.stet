@@ -159,7 +159,7 @@ fn steps(
   var points = List<Text>()
   for i, line in lines {
     y = scale.y(figure(line.standing)).to_fixed(1)
-    until_x = lines.get(i + 1).map(next => times.x(next.at)) else end_x
+    until_x = if lines.get(i + 1) is some(next) { times.x(next.at) } else { end_x }
     points.push("{times.x(line.at).to_fixed(1)},{y} {until_x.to_fixed(1)},{y}")
   }
 

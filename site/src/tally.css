@@ -1,7 +1,4 @@
 .tally {
-  position: sticky;
-  top: 3.75rem;
-  z-index: 3;
   display: grid;
   grid-auto-flow: column;
   grid-auto-columns: 1fr;
@@ -33,9 +30,4 @@ dt, dd { margin: 0; font-size: 0.82rem; color: var(--muted-foreground) }
   .tally > :is(.range, .next) { padding-block: 0.35rem; border-top: 1px solid var(--border) }
   :is(.range, .next) .figure { font-size: 1.1rem }
   :is(.range, .next) dd:not(.figure) { display: none }
-}
-
-/* In a short window, as on a phone that's on its side, it would cover too much. */
-@media (height < 30rem) {
-  .tally { position: static }
 }

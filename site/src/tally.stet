@@ -1,4 +1,4 @@
-// An event's main figures, which stay at the top of the window as its screen scrolls.
+// An event's main figures.
 import ../../share/summary { Status, Summary }
 import ./page_clock
 import ./wording

@@ -7,7 +7,7 @@ import ../../share/range { Limit, Standing }
 pub fn guests(count: Int) -> Text { count.with_noun("guest", "guests") }
 
 pub fn cost(details: Details, count: Int) -> Text {
-  locale.money(details.price * count, details.currency.code)
+  locale.money(details.cost(count), details.currency.code)
 }
 
 pub fn day(date: time.Date) -> Text { locale.date(date, :month_and_day) }

@@ -1,0 +1,1 @@
+.listing { margin-top: 1.75rem }

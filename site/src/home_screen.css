@@ -1,0 +1,1 @@
+section h2 { font: 600 1.4rem var(--font-heading); overflow-wrap: anywhere }
