@@ -17,6 +17,9 @@ h1 { font-size: 1.9rem; overflow-wrap: anywhere }
 .billed-extra { color: var(--billed) }
 .badge.asking { color: var(--asked); background: color-mix(in srgb, var(--asked) 12%, transparent) }
 
+.long-form { width: 100%; max-width: 46rem; margin-inline: auto }
+.fields { display: grid; grid-template-columns: repeat(auto-fit, minmax(11rem, 1fr)); align-items: start; gap: 1rem }
+
 .doorway { max-width: 28rem; padding-top: 10vh }
 .doorway > hgroup { text-align: center }
 .doorway .wordmark {

@@ -1,6 +1,7 @@
 // Booking an event, which only the caterer does.
 import calls
 import codec
+import tzdata
 import server/backend { After, Staff, Tx }
 import server/members
 import server/password_reset
@@ -16,6 +17,8 @@ import ./schedule { Schedule }
 import ./state { database, State }
 
 pub data Booking { host_name: UserName, host_email: Text, guests: Guests, terms: Terms }
+
+export query time_zones(_: Staff) -> List<Text> { tzdata.names() }
 
 // Returns the new event's id. That's random, so it doesn't tell a host how many others there are.
 export mutation book(_: Staff, booking: Booking) -> After<NewEvent, Text> {

@@ -1,0 +1,55 @@
+// Where the caterer books an event.
+import editing { Draft }
+import locale
+import router
+import ../../src/account
+import ../../src/bookings { Booking }
+import ./layout { Field, Shell }
+import ./terms_fields { TermsFields }
+
+view BookingScreen() at "/book" in Shell {
+  live is_staff = await Server.account.is_staff()
+
+  <title>"Book an event"</title>
+  if @is_staff { <BookingForm/> } else { <h1>"Only your caterer can book an event."</h1> }
+}
+
+view BookingForm() {
+  live own_zone = locale.zone_name() else "UTC"
+  var draft = Draft<Booking>.blank().preset((edit new) => {
+    new.terms.details.zone.set(@own_zone)
+    new.terms.details.currency.set(:usd)
+  })
+
+  <form
+    class="long-form"
+    edits={edit @draft}
+    key={1}
+    on.submit={
+      id = await Server.bookings.book(form)
+      router.push("/events/{id}")
+    }
+  >
+    <h1>"Book an event"</h1>
+    <div class="card stack">
+      <h2>"The host"</h2>
+      <div class="fields">
+        <Field label="Host's name" value={edit @draft.host_name} required autocomplete="off"/>
+        <Field
+          label="Host's email"
+          type="email"
+          value={edit @draft.host_email}
+          required
+          autocomplete="off"
+        />
+        <Field label="Guests expected" inputmode="numeric" value={edit @draft.guests} required/>
+      </div>
+      <p class="muted">"If that address has no account yet, we'll email an invitation."</p>
+    </div>
+    <TermsFields terms={edit @draft.terms} first_template={:standard}/>
+    <footer>
+      <button type="button" on.click={router.push("/")}>"Cancel"</button>
+      <button class="primary">"Book event"</button>
+    </footer>
+  </form>
+}

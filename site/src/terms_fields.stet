@@ -1,0 +1,178 @@
+// The fields that the forms for booking and for editing an event share.
+import editing { Draft }
+import icons { Icon }
+import text_search
+import widgets/combobox { Combobox }
+import ../../share/details { Currency, Details }
+import ../../share/terms { Planned, Terms, max_checkpoints }
+import ../../src/bookings
+import ./layout { Field }
+import ./page_clock
+import ./templates { Template }
+import ./wording
+
+// While a template is chosen, the checkpoints follow the event's date. Editing one lets go of it.
+pub view TermsFields(edit terms: Draft<Terms>, first_template: Template? = none) {
+  var template = first_template
+
+  fn follow_template() {
+    (some(chosen), some(event_day)) = (@template, @terms.details.day.value()) else return
+    var checkpoints = List<Planned>()
+    for (day, limit) in chosen.checkpoints(
+      event_day,
+      page_clock.today(@terms.details.zone.text()),
+    ) {
+      checkpoints.push(Planned { id: new_row_id(), day, limit })
+    }
+
+    @terms.checkpoints.set(checkpoints)
+  }
+
+  fn add_checkpoint() {
+    @template = none
+    @terms.checkpoints.add().id.set(new_row_id())
+  }
+
+  fn remove_checkpoint(index: Int) {
+    @template = none
+    _ = @terms.checkpoints.remove(index)
+  }
+
+  <DetailsFields details={edit @terms.details} on.move={follow_template()}/>
+  <div class="card stack">
+    <div class="row">
+      <h2>"Checkpoints"</h2>
+      <div class="segmented end" role="group" aria-label="Templates">
+        for choice in Template.all {
+          <button
+            type="button"
+            aria-pressed={@template == choice}
+            on.click={
+              @template = choice
+              follow_template()
+            }
+          >
+            {choice.label}
+          </button>
+        }
+      </div>
+    </div>
+    <p class="muted">
+      "As each of these days ends, it limits how far the count may then fall or rise from where it stands."
+    </p>
+    for i, planned in @terms.checkpoints {
+      <CheckpointFields
+        planned={edit @terms.checkpoints[i]}
+        number={i + 1}
+        on.edit={@template = none}
+        on.remove={remove_checkpoint(i)}
+      />
+    }
+    if @terms.checkpoints.is_empty() {
+      <p class="alert">
+        if @terms.details.day.value() is none {
+          "Choose the event's date, and a template will fill these in."
+        } else {
+          "With no checkpoints to come, the range won't narrow."
+        }
+      </p>
+    }
+    if @terms.checkpoints.size < max_checkpoints {
+      <div>
+        <button type="button" on.click={add_checkpoint()}>
+          <Icon name={icons.plus}/>"Add a checkpoint"
+        </button>
+      </div>
+    }
+  </div>
+}
+
+fn new_row_id() -> Int { Random.below(1 << 50) }
+
+// `on.move` says that the event's date has changed.
+view DetailsFields(edit details: Draft<Details>, on.move) {
+  <div class="card stack">
+    <h2>"The event"</h2>
+    <div class="fields">
+      <Field label="Event name" value={edit @details.title} required/>
+      <Field label="Venue" value={edit @details.venue}/>
+    </div>
+    <div class="fields">
+      <Field label="Date" type="date" value={edit @details.day} required on.change={on.move()}/>
+      <Field label="Starts at" type="time" value={edit @details.start_time} required/>
+      <ZoneField zone={edit @details.zone}/>
+    </div>
+    <div class="fields">
+      <Field label="Price per guest" inputmode="decimal" value={edit @details.price} required/>
+      <label>
+        "Currency"
+        <select value={edit @details.currency}>
+          for currency in Currency.all { <option value={currency.name}>{currency.code}</option> }
+        </select>
+      </label>
+    </div>
+  </div>
+}
+
+view ZoneField(edit zone: Draft<Text>) {
+  live names = Server.bookings.time_zones()
+  live typed = wording.zone_name(@zone.text())
+  live matches =
+    (@names else []).filter(name => text_search.contains(wording.zone_name(name), @typed))
+
+  <label>
+    "Time zone"
+    <Combobox
+      aria-label="Time zone"
+      text={@zone.text()}
+      options={@matches}
+      mode={:auto_highlight}
+      required
+      on.input={@zone.set(value)}
+      on.pick={@zone.set(value)}
+    >
+      view row(name) { {name} }
+    </Combobox>
+  </label>
+}
+
+view CheckpointFields(edit planned: Draft<Planned>, number: Int, on.edit, on.remove) {
+  <div class="checkpoint" on.input={on.edit()}>
+    <Field
+      label="End of"
+      aria-label="Day of checkpoint {number}"
+      type="date"
+      value={edit @planned.day}
+      required
+    />
+    <Field
+      label="May fall"
+      aria-label="Checkpoint {number} may fall"
+      inputmode="numeric"
+      value={edit @planned.limit.fall}
+      required
+    />
+    <Field
+      label="May rise"
+      aria-label="Checkpoint {number} may rise"
+      inputmode="numeric"
+      value={edit @planned.limit.rise}
+      required
+    />
+    <label>
+      "Unit"
+      <select aria-label="Unit of checkpoint {number}" value={edit @planned.limit.unit}>
+        <option value="percent">"percent"</option>
+        <option value="guests">"guests"</option>
+      </select>
+    </label>
+    <button
+      type="button"
+      class="icon ghost"
+      aria-label="Remove checkpoint {number}"
+      on.click={on.remove()}
+    >
+      <Icon name={icons.x}/>
+    </button>
+  </div>
+}

@@ -1,0 +1,75 @@
+// The caterer books an event through the page.
+import test_tabs { BrowserTab, css, open_blank_tab }
+import server/scenarios
+import ../account { joined, sign_in_by_form, signed_in }
+import ../events
+import ../main { play }
+import ./event_screen { tally }
+
+with scenarios, test_tabs
+
+fn fill_in_gala() -> BrowserTab {
+  tab = open_blank_tab()
+  tab.set_time_zone("America/Chicago")
+  tab.visit("/")
+  sign_in_by_form(tab, "admin", "a-password")
+  tab.click("Book an event")
+  tab.type("Host's name", "Bo")
+  tab.type("Host's email", "bo@example.com")
+  tab.type("Guests expected", "200")
+  tab.type("Event name", "Gala")
+  tab.type("Date", "2027-03-25")
+  tab.type("Starts at", "19:00")
+  tab.type("Price per guest", "61.25")
+  tab
+}
+
+test "a booking gets the standard checkpoints, apart from those whose days have passed" {
+  play(() => {
+    tab = fill_in_gala()
+    tab.click("Book event")
+    expect tally(tab) == ["200 guests", "200", "Any number", "Mar 11"]
+    expect tab.is_visible("$12,250.00 at $61.25 each")
+    expect tab.texts(css("tbody td:last-child")) == ["180–220", "190–210", "Fixed at 200"]
+    expect signed_in("admin").send(Server.events.list())[0].details.zone == "America/Chicago"
+  })
+}
+
+test "checkpoints follow the event's date until the caterer edits one" {
+  play(() => {
+    tab = fill_in_gala()
+    tab.click("Flexible")
+    tab.type("Date", "2027-03-26")
+    expect tab.value("Day of checkpoint 1") == "2027-03-12"
+    tab.type("Checkpoint 2 may fall", "0")
+    tab.type("Unit of checkpoint 2", "guests")
+    tab.type("Date", "2027-03-28")
+    tab.type("Time zone", "new york")
+    tab.press("enter")
+    tab.click("Book event")
+    expect tab.texts(css("tbody tr:last-child > *"))
+      == ["Mar 23", "−0 / +10", "200 guests", "200–210"]
+    expect tab.has_text(css("main"), "America/New York time")
+  })
+}
+
+test "a checkpoint that's in the past is explained, and what was typed stays" {
+  play(() => {
+    tab = fill_in_gala()
+    tab.click("Add a checkpoint")
+    tab.type("Day of checkpoint 4", "2027-02-20")
+    tab.type("Checkpoint 4 may fall", "30")
+    tab.type("Checkpoint 4 may rise", "30")
+    tab.click("Book event")
+    expect tab.is_visible("A checkpoint can't be set on a day that has already passed.")
+    tab.click("Remove checkpoint 4")
+    tab.click("Book event")
+    expect tab.texts(css("h1")) == ["Gala"]
+  })
+}
+
+test "a host isn't offered the form" {
+  play(() => {
+    expect joined("ann").open_tab("/book").is_visible("Only your caterer can book an event.")
+  })
+}
