@@ -5,6 +5,7 @@ import site
 import ./layout { Doorway }
 import ./account_screen
 import ./booking_screen
+import ./edit_screen
 import ./event_screen
 import ./home_screen
 import ./people_screen

@@ -4,6 +4,7 @@ import ../../share/summary { Summary }
 import ../../src/events
 import ./checkpoint_table { CheckpointTable }
 import ./count_form { CountForm }
+import ./event_actions { EventActions }
 import ./history_list { HistoryList }
 import ./layout { Shell }
 import ./range_chart { RangeChart }
@@ -28,6 +29,7 @@ view EventScreen(id: Text) at "/events/{id}" in Shell {
   <title>"{@summary.details.title} · Head Count"</title>
   <header>
     <Heading summary={@summary}/>
+    if @summary.side is :caterer { <EventActions summary={@summary}/> }
   </header>
   <div class="pinned"><Tally summary={@summary}/></div>
   match @summary.status {

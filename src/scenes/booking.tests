@@ -1,7 +1,10 @@
-// The caterer books an event through the page.
+// The caterer books, edits and cancels an event through the page.
 import test_tabs { BrowserTab, css, open_blank_tab }
 import server/scenarios
 import ../account { joined, sign_in_by_form, signed_in }
+import ../bookings { anns_wedding }
+import ../counts { wait_until }
+import ../event { march }
 import ../events
 import ../main { play }
 import ./event_screen { tally }
@@ -71,5 +74,52 @@ test "a checkpoint that's in the past is explained, and what was typed stays" {
 test "a host isn't offered the form" {
   play(() => {
     expect joined("ann").open_tab("/book").is_visible("Only your caterer can book an event.")
+  })
+}
+
+test "the caterer edits the checkpoints that are still to come" {
+  play(() => {
+    (caterer, _, id) = anns_wedding()
+    wait_until(march(7))
+    tab = caterer.open_tab("/events/{id}")
+    tab.click("Edit event")
+    expect tab.value("Day of checkpoint 1") == "2027-03-10"
+    tab.type("Checkpoint 1 may rise", "3")
+    tab.click("Remove checkpoint 2")
+    tab.click("Save changes")
+    expect tab.texts(css("tbody td:last-child")) == ["80–120", "90–103"]
+    expect tab.has_text(css(".history"), "(No change) to Mar 10, 2027 (−10% / +3%)")
+  })
+}
+
+test "two people who edit an event at once don't undo each other's changes" {
+  play(() => {
+    (caterer, _, id) = anns_wedding()
+    editor = "/events/{id}/edit"
+    (desk, phone) = (caterer.open_tab(editor), caterer.open_tab(editor, browser: "phone"))
+    desk.type("Price per guest", "50")
+    phone.type("Venue", "The Barn")
+    desk.click("Save changes")
+    phone.click("Save changes")
+    expect phone.address() == editor
+    phone.click("Save changes")
+    details = caterer.send(Server.events.one(id)).details
+    expect details.price == 50 and details.venue == "The Barn"
+  })
+}
+
+test "the caterer cancels an event, which closes the host's form, and then deletes it" {
+  play(() => {
+    (caterer, ann, id) = anns_wedding()
+    office = caterer.open_tab("/events/{id}")
+    office.click("Cancel event")
+    office.click("Keep it")
+    office.click("Cancel event")
+    office.click("Yes, cancel it")
+    home = ann.open_tab("/events/{id}")
+    expect home.is_visible("This event has been canceled.") and not home.is_visible("Save count")
+    office.click("Delete event")
+    office.click("Yes, delete it")
+    expect office.address() == "/" and ann.send(Server.events.list()).is_empty()
   })
 }
