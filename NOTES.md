@@ -50,3 +50,5 @@ A *host* is a client. The *caterer* is anyone on the staff, or an admin. One ser
 - A host can't send another number once their event has had 50 changes in 24 hours.
 - The caterer can change an event's details, its price and its coming checkpoints without the host's
   consent. The history shows the host what changed.
+- A request is mailed to all the staff. A host is mailed a booking, an answer, an edit or a
+  cancellation, once they've accepted their invitation.

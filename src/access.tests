@@ -64,8 +64,11 @@ const only_for_admins = """
 fn set_up_users(name: Str) -> Customer {
   (user, signed_out, admin) = (joined(name), joined("old-{name}"), signed_in("admin"))
   expect signed_out.post("/_calls/sign_out", "").status() == 204
+
+  // Staff are mailed every host's requests, so their names mustn't pass for either host's.
+  initial = name.first_bytes(1)
   ((clerk, _), (leaver, leaver_id)) =
-    (invited("clerk-{name}", :staff), invited("left-{name}", :staff))
+    (invited("clerk-{initial}", :staff), invited("left-{initial}", :staff))
   book_and_ask(admin, user, name)
   Customer {
     people: [user],

@@ -1,9 +1,10 @@
-// Saves an event along with the line of history that explains the change.
+// Saves an event along with the line of history that explains the change, and tells the other side.
 import server/backend { Tx }
 import server/private_rows { Private }
 import ../share/history { Change, Note }
 import ../share/summary { Position }
 import ./access { Found }
+import ./notices
 import ./state { Entry, State }
 
 pub fn record(edit db: State, edit tx: Tx, found: Found, change: Change, note: Note = "") {
@@ -11,6 +12,7 @@ pub fn record(edit db: State, edit tx: Tx, found: Found, change: Change, note: N
   entry = Entry { at: tx.now, user_id: tx.user_id, change, note, standing: event.standing }
   db.history.insert((id, db.history.count_under(id)), Private(host_id, entry))
   db.events.put(id, Private(host_id, event))
+  notices.announce(edit tx, found, change, note)
 }
 
 // What a person is told if the position that they saw is no longer the current one.

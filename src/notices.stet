@@ -1,0 +1,87 @@
+// The mail that tells one side what the other has done. Each is queued in the change that causes
+// it, so a crash can't lose it.
+import error
+import json { Json }
+import smtp
+import server/backend { Tx }
+import server/jobs
+import server/mail
+import ../share/history { Change, Note }
+import ./access { Found }
+import ./mail_settings
+import ./roles
+import ./state { database }
+
+data Notice { user_id: Text, event_id: Text, subject: Text, text: Text }
+Notice is Json { is_saved = true }
+
+data Notices {}
+
+Notices is jobs.Queue {
+  name = "notices"
+  Value = Notice
+}
+
+pub fn queue(edit tx: Tx, user_id: Str, event_id: Str, subject: Str, text: Str) {
+  Notices {}.add(edit tx, user_id, Notice { user_id, event_id, subject, text })
+}
+
+pub fn announce(edit tx: Tx, found: Found, change: Change, note: Note) {
+  news = headline(change) else return
+  standing = found.event.standing
+
+  // A subject has to be one line, whatever the title has in it.
+  title = found.event.details.title.words().list().join(" ")
+  quote = if note.is_blank() { "" } else { "“{note}”\n\n" }
+  figures = "The count is {standing.count}, and the billable number is {standing.billed()}."
+  for user_id in recipients(tx, found.host_id, change) {
+    queue(edit tx, user_id, found.id, "{title}: {news}", "{quote}{figures}")
+  }
+}
+
+// Returns none for a change that isn't worth a mail.
+fn headline(change: Change) -> Text? {
+  match change {
+    :booked => "your event is booked"
+    :asked(guests) => "a request for {guests} guests"
+    :accepted => "your request was accepted"
+    :declined(_) => "your request was declined"
+    :revised(_, _) => "your caterer has changed the booking"
+    :canceled => "your event has been canceled"
+    :counted(_) | :withdrew(_) => none
+  }
+}
+
+// A host who has only been invited gets just their invitation, since they can't sign in yet.
+fn recipients(tx: Tx, host_id: Str, change: Change) -> List<Text> {
+  if change is :asked(_) {
+    staff = tx.members.list().items.filter(it => roles.is_caterer(it.role) and it.id != host_id)
+    return staff.filter(it => not it.invited).map(it => it.id)
+  }
+
+  if tx.members.get(host_id)?.invited == false { [host_id] } else { [] }
+}
+
+// Sends the notices until the server stops.
+pub fn send_queued() { Notices {}.run_calls(database, :one_peer, job => send(job)) }
+
+fn send(job: jobs.Job<Notice>) {
+  notice = job.value
+  member = database.members().get(notice.user_id) else return
+  if member.disabled { return }
+
+  mailer = mail_settings.mailer()
+  address =
+    smtp.Address.parse_international(member.name) else fail jobs.give_up(error.other("bad address"))
+  link: Href = "{mail_settings.site_url()}/events/{notice.event_id}"
+  message = smtp.Mail {
+    sender: smtp.Mailbox { name: "Head Count", address: mailer.sender },
+    to: [smtp.Mailbox { name: "", address }],
+    subject: notice.subject,
+    text: "{notice.subject}.\n\n{notice.text}\n\n{link}\n",
+  }
+
+  with mail.Transport = mailer.relay {
+    jobs.require_sent(mail.try_send(job.idempotency_key, message))
+  }
+}

@@ -1,0 +1,56 @@
+import calls { Seen }
+import server/scenarios { Checkpoint, checkpoint, last_as_reply, wait }
+import ./account { joined }
+import ./bookings { anns_wedding, wedding_for }
+import ./counts { position, send_count }
+import ./main { play }
+import ./people { invited }
+import ./requests { ann_has_asked }
+
+with scenarios
+
+// Returns the text of the newest mail to them, or "".
+pub fn last_mail(name: Str, since: Checkpoint) -> Text {
+  wait(1m)
+  mails = since.outgoing_calls("MAIL {name}@example.com")
+  if mails.is_empty() { "" } else { last_as_reply(mails).body }
+}
+
+test "a request is mailed to the staff who are still there, and its answer to the host" {
+  play(() => {
+    ((caterer, ann, id), _) = (ann_has_asked(), joined("bo"))
+    (_, (_, left_id)) = (invited("cook", :staff), invited("left", :staff))
+    caterer.send(Server.people.set_disabled(left_id, true))
+    since = checkpoint()
+    send_count(ann, id, 150, note: "And the choir")
+    for name in ["admin", "cook"] {
+      expect last_mail(name, since).contains("Wedding: a request for 150 guests")
+    }
+
+    expect ["ann", "bo", "left"].all(name => last_mail(name, since) == "")
+    caterer.send(Server.requests.accept(Seen.of(position(caterer, id))))
+    answer = last_mail("ann", since)
+    expect answer.contains("your request was accepted") and answer.contains("number is 150")
+    expect answer.contains("https://app.example/events/{id}")
+  })
+}
+
+test "a count within the range isn't mailed" {
+  play(() => {
+    ((_, ann, id), since) = (anns_wedding(), checkpoint())
+    send_count(ann, id, 104)
+    expect last_mail("admin", since) == ""
+  })
+}
+
+test "a host hears of a booking, even if its title has a line break" {
+  play(() => {
+    (caterer, _, _) = anns_wedding()
+    wait(1m)
+    since = checkpoint()
+    var booking = wedding_for("ann")
+    booking.terms.details.title = "Spring\r\nlunch"
+    _ = caterer.send(Server.bookings.book(booking))
+    expect last_mail("ann", since).contains("Spring lunch: your event is booked")
+  })
+}
