@@ -52,3 +52,4 @@ A *host* is a client. The *caterer* is anyone on the staff, or an admin. One ser
   consent. The history shows the host what changed.
 - A request is mailed to all the staff. A host is mailed a booking, an answer, an edit or a
   cancellation, once they've accepted their invitation.
+- A host is reminded by mail two days before each checkpoint.

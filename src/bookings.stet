@@ -10,6 +10,7 @@ import ../share/terms { Terms }
 import ./access { Found }
 import ./account { UserName }
 import ./account_mail
+import ./alarms
 import ./event { Event }
 import ./ledger
 import ./roles
@@ -36,7 +37,9 @@ NewEvent is backend.Change {
     Schedule { starts, upcoming } = schedule.plan(terms, [], tx.now)
     host_id = @find_or_invite_host(staff, edit db, edit tx)
     event = Event { details: terms.details, starts, upcoming, standing: Standing { count: guests } }
-    ledger.record(edit db, edit tx, Found { id: @id, host_id, event }, :booked)
+    found = Found { id: @id, host_id, event }
+    ledger.record(edit db, edit tx, found, :booked)
+    alarms.set(edit db, found, tx.now)
     @id
   }
 }

@@ -4,6 +4,7 @@ import server/backend { Now, Staff, Tx, User }
 import ../share/summary { Position }
 import ../share/terms { Terms }
 import ./access
+import ./alarms
 import ./ledger
 import ./schedule { Schedule }
 import ./state { State }
@@ -34,6 +35,7 @@ export mutation revise(
 
   saved = found.event.terms()
   if saved != was { ledger.record(edit db, edit tx, found, :revised(was, saved)) }
+  alarms.set(edit db, found, tx.now)
   saved
 }
 
@@ -45,6 +47,7 @@ export mutation cancel(staff: Staff, edit db: State, edit tx: Tx, seen: Seen<Pos
   found.event.request = none
   found.event.upcoming = []
   ledger.record(edit db, edit tx, found, :canceled)
+  alarms.set(edit db, found, tx.now)
 }
 
 // For an event that was booked by mistake. A canceled one never changes, so its id is enough.

@@ -8,7 +8,7 @@ import ./requests { ann_has_asked }
 
 with scenarios
 
-fn change_terms(caterer: TestClient, id: Str, make_edit: fn(edit Terms)) {
+pub fn change_terms(caterer: TestClient, id: Str, make_edit: fn(edit Terms)) {
   was = caterer.send(Server.revisions.current_terms(id))
   var wanted = copy was
   make_edit(edit wanted)

@@ -3,6 +3,7 @@ import server/backend
 import server/http
 import ./account
 import ./account_mail
+import ./alarms
 import ./bookings
 import ./counts
 import ./events
@@ -34,6 +35,7 @@ pub fn add(edit router: backend.Router) {
   router.background(() => account_mail.send_codes(database))
   router.background(() => account_mail.send_links(database))
   router.background(() => notices.send_queued())
+  router.background(() => alarms.ring_when_due())
 }
 
 // Says who sent each request.

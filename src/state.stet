@@ -5,7 +5,7 @@ import server/private_rows { Private }
 import server/saved_state
 import server/store
 import ../share/history { Change, Note }
-import ../share/range { Standing }
+import ../share/range { Checkpoint, Standing }
 import ./event { Event }
 import ./event_rules { EventEdit }
 import ./roles { Role }
@@ -23,14 +23,22 @@ pub EventIndexes is store.Indexes<Text, Private<Event>> {
   fn add_keys(edit self, _id: Text, stored: Private<Event>) { @host.add(stored.owner) }
 }
 
+pub data Alarm { at: Moment, host_id: Text, reminds_of: Checkpoint? = none }
+pub data AlarmIndexes { due: store.Due }
+
+pub AlarmIndexes is store.Indexes<(Text, Int), Alarm> {
+  fn add_keys(edit self, _key: (Text, Int), alarm: Alarm) { @due.add(alarm.at) }
+}
+
 // A private row's owner is the event's host.
 pub type State {
   // By user id. Show these to others, and not email addresses.
   pub names: store.Table<Text, UserName> = store.Table(),
   pub events: store.Table<Text, Private<Event>, store.InMemory, EventIndexes> = store.Table(),
 
-  // By event id, and then in order, counting from 0.
+  // These two are by event id, and then by a number that counts from 0.
   pub history: store.Table<(Text, Int), Private<Entry>> = store.Table(),
+  pub alarms: store.Table<(Text, Int), Alarm, store.InMemory, AlarmIndexes> = store.Table(),
 }
 
 pub State is store.Tables
@@ -54,10 +62,10 @@ pub State is saved_state.Stored {
   staff_role = Role.staff.rank()  // The lowest rank for an export that takes `Staff`.
 
   // This runs after every change, whichever mutation, job or sign-up made it. If a rule is broken,
-  // nothing is saved. To add a rule, copy one of these, and test it in state.tests.
+  // nothing is saved. `stet prove` shows that no mutation breaks those that are `proved`.
   fn rules(before: State, after: State, edit tx: saved_state.Tx) {
     // A new table won't compile until it's listed here. Give it a rule, or write `name: _`.
-    State { names, events, history } = after
+    State { names, events, history, alarms: _ } = after
 
     only_own_name = names.all_changes(before.names, (member_id, _, _) => member_id == tx.user_id)
     tx.guard_rule(

@@ -1,0 +1,48 @@
+// Wakes the server as an event's dates come round. No limit depends on these, so one that's late
+// does no harm.
+import time
+import server/backend { Tx }
+import server/jobs
+import ./access { Found }
+import ./notices
+import ./state { Alarm, database, State }
+
+// A checkpoint is at midnight, so this is about nine in the morning, two days before its day.
+const reminder_lead = 63h
+
+pub fn set(edit db: State, found: Found, now: Moment) {
+  _ = db.alarms.remove_range(:under(found.id))
+  if found.event.is_canceled { return }
+  for i, alarm in alarms_for(found).filter(it => it.at > now) {
+    db.alarms.put((found.id, i), alarm)
+  }
+}
+
+fn alarms_for(found: Found) -> List<Alarm> {
+  Found { host_id, event, .. } = found
+  var alarms: List<Alarm> = [Alarm { at: event.starts, host_id }]
+  for checkpoint in event.upcoming {
+    alarms.push(Alarm { at: checkpoint.at - reminder_lead, host_id, reminds_of: checkpoint })
+    alarms.push(Alarm { at: checkpoint.at, host_id })
+  }
+
+  alarms
+}
+
+// Goes on until the server stops.
+pub fn ring_when_due() {
+  jobs.when_due(database, db => db.alarms.times(it => it.due), ring)
+}
+
+// Removing an alarm is a save, and any save refreshes the screens that are open. That's how they
+// come to show that a checkpoint has passed.
+fn ring(edit db: State, edit tx: Tx, key: (Text, Int)) {
+  alarm = db.alarms.get(key) else panic("an alarm that's due is there")
+  db.alarms.remove(key)
+  if alarm.reminds_of is some(checkpoint) and tx.now < checkpoint.at {
+    day = "{time.month_names[checkpoint.day.month - 1]} {checkpoint.day.day}"
+    advice =
+      "When that day ends, the count that you've saved sets how far it can still rise or fall."
+    notices.queue(edit tx, alarm.host_id, key.0, "Check your guest count by {day}", advice)
+  }
+}

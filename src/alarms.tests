@@ -1,0 +1,52 @@
+import calls { Seen }
+import test_tabs { css }
+import server/scenarios { becomes_true, checkpoint, kill, start }
+import ./bookings { anns_wedding }
+import ./counts { position, wait_until }
+import ./event { march, planned }
+import ./main { play }
+import ./notices { last_mail }
+import ./revisions { change_terms }
+
+with scenarios
+
+test "a host is reminded two days before a checkpoint, wherever it's been moved to" {
+  play(() => {
+    (caterer, _, id) = anns_wedding()
+    change_terms(caterer, id, terms => { terms.checkpoints = [planned(12, 5)] })
+    wait_until(march(2))
+    since = checkpoint()
+    wait_until(march(10, 8))
+    expect last_mail("ann", since) == ""
+    wait_until(march(10, 9))
+    expect last_mail("ann", since).starts_with("Check your guest count by March 12.")
+  })
+}
+
+test "no reminder is sent for a canceled event, or after its checkpoint has passed" {
+  play(() => {
+    (caterer, _, id) = anns_wedding()
+    is_canceled = each(true, false)
+    if is_canceled {
+      caterer.send(Server.revisions.cancel(Seen.of(position(caterer, id))))
+    }
+
+    wait_until(march(2))
+    since = checkpoint()
+    kill()
+    wait_until(if is_canceled { march(4) } else { march(6) })
+    start([])
+    expect last_mail("ann", since) == ""
+  })
+}
+
+test "an open screen follows as a checkpoint passes, and as the event begins" with test_tabs {
+  play(() => {
+    (_, ann, id) = anns_wedding()
+    (moment, shown) = each((march(6), "80–120"), (march(20, 18), "Final number billed"))
+    wait_until(moment - 1m)
+    tab = ann.open_tab("/events/{id}")
+    expect not tab.has_text(css(".tally"), shown)
+    expect becomes_true(90s, () => tab.has_text(css(".tally"), shown))
+  })
+}
