@@ -58,3 +58,13 @@ test "an admin can disable another, even the first, but not themselves" with sce
     expect ann.send(Server.people.set_disabled(ann_id, true)) fails e and e.kind is :forbidden
   })
 }
+
+test "an admin is asked before a host is let see every event" with scenarios, test_tabs {
+  play(() => {
+    ((ann, _), office) = (invited("ann"), signed_in("admin").open_tab("/people"))
+    office.click("Make ann@example.com staff")
+    expect not ann.send(Server.account.is_staff())
+    office.click("Yes, make them staff")
+    expect signed_in("ann").send(Server.account.is_staff())
+  })
+}

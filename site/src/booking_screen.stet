@@ -2,23 +2,31 @@
 import editing { Draft }
 import locale
 import router
+import ../../share/details { Currency }
 import ../../src/account
 import ../../src/bookings { Booking }
+import ../../src/events
 import ./layout { Field, Shell }
 import ./terms_fields { TermsFields }
 
 view BookingScreen() at "/book" in Shell {
   live is_staff = await Server.account.is_staff()
+  live summaries = await Server.events.list()
+  live usual_currency = @summaries.last()?.details.currency else Currency.usd
 
   <title>"Book an event"</title>
-  if @is_staff { <BookingForm/> } else { <h1>"Only your caterer can book an event."</h1> }
+  if @is_staff {
+    <BookingForm currency={@usual_currency}/>
+  } else {
+    <h1>"Only your caterer can book an event."</h1>
+  }
 }
 
-view BookingForm() {
+view BookingForm(currency: Currency) {
   live own_zone = locale.zone_name() else "UTC"
   var draft = Draft<Booking>.blank().preset((edit new) => {
     new.terms.details.zone.set(@own_zone)
-    new.terms.details.currency.set(:usd)
+    new.terms.details.currency.set(currency)
   })
 
   <form

@@ -73,7 +73,13 @@ fn effect(summary: Summary, guests: Guests) -> Text {
   if guests > standing.top() {
     "More than {standing.top().with_commas()} needs your caterer's approval. If they accept, you'll be {bill}."
   } else if guests < standing.floor {
-    "That's below the range. We'll prepare {guests.with_noun("meal", "meals")}, but you'll still be {bill}."
+    reason = if standing.floor > standing.top() {
+      "An earlier checkpoint set your minimum."
+    } else {
+      "That's below the range."
+    }
+
+    "{reason} We'll prepare {guests.with_noun("meal", "meals")}, but you'll still be {bill}."
   } else {
     "At this count, you'll be {bill}."
   }

@@ -75,6 +75,7 @@ pub view EventTable(status: Status, summaries: List<Summary>) {
         } else {
           "None"
         }
+        "meals" => "{row.meals.with_commas()}"
         "billed" => <strong class.billed-extra={row.billed > row.meals}>
           {row.billed.with_commas()}
         </strong>

@@ -1,4 +1,5 @@
 // The staff's list of accounts. For anyone else the query is refused, and they get the error page.
+import widgets/dialog
 import ../../src/account
 import ../../src/people { Person }
 import ../../src/roles { Role }
@@ -39,6 +40,15 @@ view PeopleScreen() at "/people" in Shell {
 }
 
 view PersonRow(person: Person, is_admin: Bool) {
+  fn give_role(role: Role) {
+    if person.role is :host {
+      question = "Let {person.name} see and manage every client's events?"
+      if not await dialog.confirm(question, accept: "Yes, make them {role.name}") { return }
+    }
+
+    await Server.people.set_role(person.id, role)
+  }
+
   <li tabindex="-1">
     <div>
       "{person.name} ({person.email})"
@@ -49,10 +59,7 @@ view PersonRow(person: Person, is_admin: Bool) {
     </div>
     if person.may_change {
       for role in Role.all.filter(it => is_admin and it != person.role) key role {
-        <button
-          aria-label="Make {person.email} {role.name}"
-          on.click={await Server.people.set_role(person.id, role)}
-        >
+        <button aria-label="Make {person.email} {role.name}" on.click={await give_role(role)}>
           "Make {role.name}"
         </button>
       }

@@ -20,6 +20,9 @@ pub view RangeChart(summary: Summary, lines: List<HistoryLine>, supposed: Guests
         <line class="grid" x1="0" x2="100%" y1="{@scale.y(tick)}%" y2="{@scale.y(tick)}%"/>
         <text class="tick" x="-8" y="{@scale.y(tick)}%" dy="4">{tick.with_commas()}</text>
       }
+      if summary.status is :open {
+        <line class="today" x1="{@now_x}%" x2="{@now_x}%" y1="0" y2="100%"/>
+      }
       <rect class="unlimited" x="0" y="0" width="{@times.edge_x(1)}%" height="100%"/>
       <text x="{@times.edge_x(1) / 2.0}%" y="100%" dy="-8">"No limit"</text>
       for i, stage in @stages key i {
@@ -94,7 +97,6 @@ view Floor(standing: Standing, left: F64, right: F64, scale: GuestScale) {
 view Today(summary: Summary, ahead: Standing, x: F64, scale: GuestScale) {
   (count_y, billed_y) = (scale.y(ahead.count), scale.y(ahead.billed()))
 
-  <line class="today" x1="{x}%" x2="{x}%" y1="0" y2="100%"/>
   <text class="date" x="{x}%" y="-8">"Today"</text>
   <line class="billed ahead" x1="{x}%" x2="100%" y1="{billed_y}%" y2="{billed_y}%"/>
   <line class="count ahead" x1="{x}%" x2="100%" y1="{count_y}%" y2="{count_y}%"/>

@@ -9,6 +9,7 @@
   background: color-mix(in srgb, var(--asked) 6%, var(--card));
 }
 
-.request > div { display: grid; flex: 1 1 22rem; gap: 0.15rem; overflow-wrap: anywhere }
+.request > div { display: grid; flex: 1 1 22rem; gap: 0.3rem; overflow-wrap: anywhere }
+.request > div > :global(*) { max-width: none; margin: 0 }
 h3 { font-size: 1.15rem; color: var(--asked) }
 q { font-style: italic }
