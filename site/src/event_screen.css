@@ -4,5 +4,5 @@
 
 /* The billed number stays in view as the screen scrolls, unless it would cover most of the window. */
 @media (height >= 30rem) {
-  .pinned { position: sticky; top: 3.5rem; z-index: 3 }
+  .pinned { position: sticky; top: 3rem; z-index: 3; margin-top: 0; padding-top: 0.75rem; background: var(--background) }
 }

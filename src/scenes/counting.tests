@@ -121,3 +121,18 @@ test "the caterer is told if a withdrawal overtakes their answer" {
     expect figures(ann, id) == (100, 100, none)
   })
 }
+
+test "a rise from below the range only costs the guests who aren't billed already" {
+  play(() => {
+    (_, ann, id) = anns_wedding()
+    wait_until(march(7))
+    send_count(ann, id, 60)
+    wait_until(march(12))
+    tab = ann.open_tab("/events/{id}")
+    expect effect_of(tab, 66).starts_with("An earlier checkpoint set your minimum.")
+    expect effect_of(tab, 70).ends_with("billed for 80 guests ($3,400.00).")
+    tab.type("Guests", "85")
+    tab.click("Send request")
+    expect tab.has_text(css(".request"), "19 above the range, and would add 25 meals and $212.50")
+  })
+}

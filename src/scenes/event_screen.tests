@@ -77,3 +77,15 @@ test "another host who follows the link is told that there's no such event" {
     expect joined("bo").open_tab("/events/{id}").is_visible("We can't find that event.")
   })
 }
+
+test "a long history shows its newest lines until it's opened" {
+  play(() => {
+    (_, ann, id) = anns_wedding()
+    for guests in [101, 102, 103, 104, 105, 106, 106] { send_count(ann, id, guests) }
+    tab = ann.open_tab("/events/{id}")
+    newest = tab.texts(css(".history p"))
+    expect newest.size == 6 and newest[0] == "ann confirmed 106 guests"
+    tab.click("Show all 8")
+    expect tab.count(css(".history p")) == 8
+  })
+}
