@@ -7,6 +7,7 @@ import ../counts { position, send_count, wait_until }
 import ../event { march }
 import ../main { play }
 import ../requests { ann_has_asked }
+import ../revisions
 
 with scenarios, test_tabs
 
@@ -35,6 +36,8 @@ test "the chart draws each range, and the billed line stays up when the count dr
       == "0.0,42.9 30.0,42.9 30.0,85.7 40.0,85.7"
     expect tab.attribute(css("polyline.billed"), "points")
       == "0.0,42.9 30.0,42.9 30.0,71.4 40.0,71.4"
+    expect (tab.attribute(css(".billed.ahead"), "y1") else "").starts_with("71.4")
+    expect (tab.attribute(css(".count.ahead"), "y1") else "").starts_with("85.7")
   })
 }
 
@@ -58,5 +61,21 @@ test "a request is marked, and lifts the band once it's accepted" {
     tab = ann.open_tab("/events/{id}")
     expect box(tab, ".band ~ .band") == [27.0, 14.0, 23.0, 71.0]
     expect tab.texts(css(".bound")) == ["120", "140", "80", "140", "126", "140"]
+  })
+}
+
+test "the count's line ends at the event, or where it was canceled" {
+  play(() => {
+    (caterer, ann, id) = anns_wedding()
+    wait_until(march(13, 9))  // That's 57 of the 234 hours in what will be the last third.
+    (is_canceled, end) = each((false, "100.0"), (true, "74.8"))
+    if is_canceled {
+      caterer.send(Server.revisions.cancel(Seen.of(position(caterer, id))))
+    }
+
+    wait_until(march(22))
+    tab = ann.open_tab("/events/{id}")
+    expect (tab.attribute(css("polyline.count"), "points") else "").ends_with(" {end},50.0")
+    expect tab.count(css(".today")) == 0
   })
 }

@@ -32,6 +32,7 @@ test "after a drop below the range, both sides see the same bill, meals and hist
     wait_until(march(12))
     tab = each(ann, caterer).open_tab("/events/{id}")
     expect tally(tab) == ["88 guests", "60", "Up to 66", "Mar 17"]
+    expect tab.is_visible("Since the Mar 10 checkpoint")
     expect tab.is_visible("$3,740.00 at $42.50 each") and tab.is_visible("28 fewer than billed")
     expect tab.texts(css("tbody tr:first-child > *"))
       == ["Mar 5 Passed", "±20%", "110 guests", "88–132"]
