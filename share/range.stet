@@ -102,5 +102,11 @@ pub data Stage { checkpoint: Checkpoint, standing: Standing }
 
 // What each of these checkpoints does if the count stays as it is.
 pub fn Standing.stages(self, checkpoints: [Checkpoint]) -> List<Stage> {
+  claim result.size == checkpoints.size
+  claim every i in 0..result.size {
+    result[i].checkpoint == checkpoints[i]
+      and result[i].standing == @as_of(checkpoints, checkpoints[i].at)
+  }
+
   checkpoints.map(checkpoint => Stage { checkpoint, standing: @as_of(checkpoints, checkpoint.at) })
 }

@@ -26,9 +26,26 @@ pub fn Event.as_of(self, now: Moment) -> Event {
   // The rules and the mutations both call this, so only these claims would notice a mistake in it.
   claim result.standing == @standing.as_of(@upcoming, now)
   claim result.upcoming == @upcoming.filter(it => now < it.at)
-  claim result.passed[..@passed.size] == @passed
-  claim result.request is none or result.request?.guests == @request?.guests
   claim (result.details, result.starts, result.is_canceled) == (@details, @starts, @is_canceled)
+
+  // A request waits, however many checkpoints pass, and lapses only as the event begins.
+  claim if now < @starts { result.request == @request } else { result.request is none }
+
+  // Each checkpoint that's due gets one stage, with the range as it stood at its own moment.
+  spec passing = @upcoming.filter(it => it.at <= now)
+  claim result.passed.size == @passed.size + passing.size
+  claim result.passed[..@passed.size] == @passed
+  claim every i in 0..passing.size {
+    result.passed[@passed.size + i].checkpoint == passing[i]
+      and result.passed[@passed.size + i].standing == @standing.as_of(passing, passing[i].at)
+  }
+
+  // No checkpoint is lost or counted twice, and none shows a count or a bill that the host never
+  // had.
+  claim result.passed.size + result.upcoming.size == @passed.size + @upcoming.size
+  claim every stage in result.passed[@passed.size..] {
+    stage.standing.count == @standing.count and stage.standing.billed() == @standing.billed()
+  }
 
   due = @upcoming.filter(checkpoint => checkpoint.at <= now)
   Event {

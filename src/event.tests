@@ -41,7 +41,16 @@ test "a checkpoint passes at the midnight that ends its day" {
 test "checkpoints that pass unseen are each recorded once, with their own ranges" {
   event = wedding().as_of(march(each(1, 6, 12, 18))).as_of(march(18))
   expect event.passed.map(stage => stage.standing.floor) == [80, 90, 100]
+  expect event.passed.map(stage => stage.standing.top()) == [120, 110, 100]
+  expect event.passed.map(stage => stage.checkpoint) == wedding().upcoming
   expect event.upcoming.is_empty()
+}
+
+test "a request waits until the event begins, however many checkpoints pass at once" {
+  request = Request { guests: 140, note: "The cousins", at: march(7) }
+  event = Event { ..wedding().as_of(march(7)), request }
+  expect event.as_of(each(march(7), march(11), march(18), march(20, 18) - 1ms)).request == request
+  expect event.as_of(march(20, 18)).request is none
 }
 
 test "a clock that's set back doesn't undo a checkpoint that's been recorded" {
