@@ -30,11 +30,16 @@ pub fn EventEdit.leaves_terms_to_caterer(self) -> Bool {
 }
 
 pub fn EventEdit.keeps_the_past(self) -> Bool {
-  @saved.passed == @was.passed and @saved.upcoming.all(it => it.at > @now)
+  @saved.passed == @was.passed and lies_ahead(@saved, @now)
 }
 
-// Whether a new event has no limits yet, and nothing that's dated in the past.
+// Whether a new event is open, with no limits or request yet, and nothing that's dated in the past.
 pub fn starts_afresh(event: Event, now: Moment) -> Bool {
   has_no_limits = event.standing.floor == 0 and event.standing.ceiling is none
-  has_no_limits and event.passed.is_empty() and event.upcoming.all(it => it.at > now)
+  has_no_past = event.passed.is_empty() and event.request is none and not event.is_canceled
+  has_no_limits and has_no_past and lies_ahead(event, now)
+}
+
+fn lies_ahead(event: Event, now: Moment) -> Bool {
+  event.starts > now and event.upcoming.all(it => it.at > now)
 }

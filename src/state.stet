@@ -80,7 +80,7 @@ pub State is saved_state.Stored {
     })
 
     kept_booking = tx.keeps_rule(
-      "only the caterer books an event, and it starts with no limits",
+      "only the caterer books an event, and it starts with no limits or request",
       is_booked_afresh,
     )
     proved require kept_booking
@@ -119,13 +119,13 @@ pub State is saved_state.Stored {
     kept_terms = tx.keeps_rule("only the caterer changes the terms", leaves_terms_to_caterer)
     proved require kept_terms
 
-    keeps_the_past = all_edits(before, after, tx, it => it.keeps_the_past())
-    kept_past = tx.keeps_rule("no checkpoint is backdated or undone", keeps_the_past)
-    proved require kept_past
-
     is_in_time = all_edits(before, after, tx, it => it.is_in_time())
     kept_closed = tx.keeps_rule("an event is final once it has begun or been canceled", is_in_time)
     proved require kept_closed
+
+    keeps_the_past = all_edits(before, after, tx, it => it.keeps_the_past())
+    kept_past = tx.keeps_rule("nothing is backdated, and no checkpoint is undone", keeps_the_past)
+    proved require kept_past
 
     is_recorded = events.all_changes(before.events, (id, _, new_row) => {
       new_row is none or history.count_under(id) > before.history.count_under(id)

@@ -51,11 +51,19 @@ test "only staff can set someone else's name" {
   expect broken_rule("bo", current => current.names.put("ann", "Ann")).contains("name")
 }
 
-test "only the caterer books an event, and it starts with no limits" {
+test "only the caterer books an event, and it starts with no limits or request" {
   fresh = Event { ..wedding(), upcoming: [] }
   expect broken_rule("cook", current => put(edit current, "2", fresh)) == ""
   expect broken_rule("ann", current => put(edit current, "2", fresh)).contains("books")
-  unfair = each(wedding(), Event { ..fresh, standing: Standing { count: 100, floor: 100 } })
+  unfair = each(
+    wedding(),  // Two of its checkpoints are already due.
+    Event { ..fresh, standing: Standing { count: 100, floor: 100 } },
+    Event { ..fresh, standing: Standing { count: 100, ceiling: 100 } },
+    Event { ..fresh, passed: saved_wedding().passed },
+    Event { ..fresh, request: Request { guests: 500, note: "", at: march(12) } },
+    Event { ..fresh, starts: march(12) },
+    Event { ..fresh, is_canceled: true },
+  )
   expect broken_rule("cook", current => put(edit current, "2", unfair)).contains("books")
 }
 
@@ -98,9 +106,14 @@ test "only the caterer changes the terms" {
   expect broken_by_edit("ann", event => { event.details.price = 0 }).contains("terms")
 }
 
-test "no checkpoint is backdated or undone" {
+test "nothing is backdated, and no checkpoint is undone" {
   expect broken_by_edit("cook", event => event.passed.clear()).contains("undone")
   expect broken_by_edit("cook", event => { event.upcoming[0].at = march(12) }).contains("backdated")
+  starts = each(march(11), march(12))
+  expect broken_by_edit("cook", event => {
+    event.upcoming = []
+    event.starts = starts
+  }).contains("backdated")
 }
 
 test "an event is final once it has begun or been canceled" {
