@@ -86,6 +86,9 @@ pub fn Standing.as_of(self, checkpoints: [Checkpoint], now: Moment) -> Standing 
   claim result.top() == @top()
     or any due in checkpoints { due.at <= now and result.top() == due.limit.highest(@count) }
 
+  // The range has a top from its first checkpoint on, and not before.
+  claim (result.ceiling is none) == (@ceiling is none and checkpoints.all(it => now < it.at))
+
   // A host who does nothing never finds that their bill has changed.
   claim result.billed() == @billed()
 

@@ -43,3 +43,24 @@ pub fn starts_afresh(event: Event, now: Moment) -> Bool {
 fn lies_ahead(event: Event, now: Moment) -> Bool {
   event.starts > now and event.upcoming.all(it => it.at > now)
 }
+
+// Whether time has nothing left to do to this event once it has begun or been canceled. An event
+// that begins at midnight passes the checkpoint of its eve at that very moment.
+pub fn comes_to_rest(event: Event) -> Bool {
+  if event.is_canceled { return event.upcoming.is_empty() and event.request is none }
+  event.upcoming.all(it => it.at <= event.starts)
+}
+
+// Such an event then reads the same for ever, even though `as_of` goes on being applied to it.
+pub proof fn stays_final(event: Event, now: Moment, later: Moment) {
+  require comes_to_rest(event) and now <= later
+  require event.is_canceled or event.starts <= now
+  claim event.as_of(later) == event.as_of(now)
+
+  prove every it in event.upcoming { it.at <= now }
+  prove event.upcoming.filter(it => it.at <= now) == event.upcoming
+  prove event.upcoming.filter(it => it.at <= later) == event.upcoming
+  prove event.as_of(later).upcoming == event.as_of(now).upcoming
+  prove event.as_of(later).standing == event.as_of(now).standing
+  prove event.as_of(later).passed == event.as_of(now).passed
+}

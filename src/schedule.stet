@@ -9,10 +9,12 @@ import ../share/terms { Planned, Terms, max_checkpoints }
 
 pub data Schedule { starts: Moment, upcoming: List<Checkpoint> }
 
+const too_late = "Each checkpoint has to be before the day of the event."
+
 // `passed_days` are those of the checkpoints that the event has already passed.
 pub fn plan(terms: Terms, passed_days: [time.Date], now: Moment) -> Schedule {
   claim if succeeds {
-    result.starts > now and result.upcoming.all(it => it.at > now)
+    result.starts > now and result.upcoming.all(it => now < it.at <= result.starts)
   }
 
   local = tzdata.load(terms.details.zone)
@@ -29,6 +31,9 @@ pub fn plan(terms: Terms, passed_days: [time.Date], now: Moment) -> Schedule {
     fail calls.invalid("A checkpoint can't be set on a day that has already passed.")
   }
 
+  // The days were compared above, but only the zone's data says that their moments are in order.
+  if upcoming.any(it => it.at > starts) { fail calls.invalid(too_late) }
+
   Schedule { starts, upcoming }
 }
 
@@ -37,9 +42,7 @@ fn check_days(days: [time.Date], event_day: time.Date) {
     fail calls.invalid("An event can have up to {max_checkpoints} checkpoints.")
   }
 
-  if days.any(day => day >= event_day) {
-    fail calls.invalid("Each checkpoint has to be before the day of the event.")
-  }
+  if days.any(day => day >= event_day) { fail calls.invalid(too_late) }
 
   if Set.of(days).size < days.size { fail calls.invalid("Give each checkpoint a day of its own.") }
 }

@@ -39,3 +39,23 @@ test "an event is in the future, however far, and in a real time zone" {
   terms.details.zone = "Atlantis"
   expect refusal(terms).starts_with("Choose a time zone")
 }
+
+test "a checkpoint can be on the eve of a midnight start, wherever the clocks change that night" {
+  var tried = 0
+  for name in tzdata.names() {
+    local = tzdata.load(name) else never
+    spring = local.next_change(march(3)) else continue
+    for change in [spring, local.next_change(spring) else spring] {
+      var terms = wedding_terms()
+      day = local.to_local(change + 2h).date
+      terms.details = Details { ..terms.details, zone: name, day, start_time: midnight() }
+      terms.checkpoints = [Planned { ..planned(1, 10), day: day.plus_days(-1) else never }]
+      expect refusal(terms) == ""
+      tried += 1
+    }
+  }
+
+  expect tried > 200
+}
+
+fn midnight() -> time.TimeOfDay { time.TimeOfDay.of(0, 0, 0) else never }

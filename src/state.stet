@@ -123,6 +123,17 @@ pub State is saved_state.Stored {
     kept_closed = tx.keeps_rule("an event is final once it has begun or been canceled", is_in_time)
     proved require kept_closed
 
+    // A proof starts from any rows at all, even those that `invariants` won't let a server start
+    // on.
+    comes_to_rest = events.all_changes(before.events, (_, old_row, new_row) => {
+      saved = new_row else return true
+      if old_row is some(was) and not event_rules.comes_to_rest(contents(was)) { return true }
+      event_rules.comes_to_rest(contents(saved))
+    })
+
+    kept_rest = tx.keeps_rule("no checkpoint or request outlasts its event", comes_to_rest)
+    proved require kept_rest
+
     keeps_the_past = all_edits(before, after, tx, it => it.keeps_the_past())
     kept_past = tx.keeps_rule("nothing is backdated, and no checkpoint is undone", keeps_the_past)
     proved require kept_past
@@ -140,6 +151,16 @@ pub State is saved_state.Stored {
 
     kept_history = tx.keeps_rule("an event's history is never rewritten", is_fixed)
     proved require kept_history
+  }
+
+  // This runs after every change too, and on the rows that another release or a backup has left.
+  fn invariants(before: State, after: State, edit checks: saved_state.Checks) {
+    are_at_rest = after.events.all_changes(before.events, (_, _, new_row) => {
+      saved = new_row else return true
+      event_rules.comes_to_rest(contents(saved))
+    })
+
+    checks.guard_rule("no stored event goes on changing after it closes", are_at_rest)
   }
 }
 

@@ -124,6 +124,32 @@ test "an event is final once it has begun or been canceled" {
     .contains("final")
 }
 
+test "no checkpoint or request outlasts its event" {
+  starts = wedding().starts
+  expect broken_by_edit("cook", event => { event.upcoming[0].at = starts }) == ""
+  expect broken_by_edit("cook", event => { event.upcoming[0].at = starts + 1ms })
+    .contains("outlasts")
+  expect broken_by_edit("cook", event => { event.starts = march(15) }).contains("outlasts")
+  early = Event { ..wedding(), starts: march(15) }
+  expect broken_rule("cook", now: march(1), current => put(edit current, "2", early))
+    .contains("outlasts")
+
+  waiting = saved_wedding().as_of(march(12))
+  canceled = Event { ..waiting, is_canceled: true, upcoming: [], request: none }
+  expect broken_by_edit("cook", event => { event = canceled }) == ""
+  restless = each(
+    Event { ..canceled, upcoming: waiting.upcoming },
+    Event { ..canceled, request: waiting.request },
+  )
+  expect broken_by_edit("cook", event => { event = restless }).contains("outlasts")
+}
+
+test "no stored event goes on changing after it closes, whoever saved it" {
+  stored = Event { ..saved_wedding(), starts: march(15) }
+  expect broken_rule("cook", stored, current => put(edit current, "1", stored.as_of(march(12))))
+    == "no stored event goes on changing after it closes"
+}
+
 test "every change is in the event's history, which is never rewritten" {
   changed = Private("ann", saved_wedding().as_of(march(12)))
   expect broken_rule("ann", current => current.events.put("1", changed)).contains("every change")
