@@ -38,6 +38,7 @@ NewEvent is backend.Change {
     host_id = @find_or_invite_host(staff, edit db, edit tx)
     event = Event { details: terms.details, starts, upcoming, standing: Standing { count: guests } }
     found = Found { id: @id, host_id, event }
+    found.check_side(tx.user_id, :caterer)
     ledger.record(edit db, edit tx, found, :booked)
     alarms.set(edit db, found, tx.now)
     @id

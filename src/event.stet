@@ -58,6 +58,12 @@ pub fn Event.as_of(self, now: Moment) -> Event {
 }
 
 pub fn Event.terms(self) -> Terms {
+  claim result.details == @details and result.checkpoints.size == @upcoming.size
+  claim every i in 0..@upcoming.size {
+    result.checkpoints[i].day == @upcoming[i].day
+      and result.checkpoints[i].limit == @upcoming[i].limit
+  }
+
   checkpoints =
     @upcoming.map(it => Planned { id: it.day.day_number(), day: it.day, limit: it.limit })
   Terms { details: @details, checkpoints }

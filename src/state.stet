@@ -8,6 +8,7 @@ import ../share/history { Change, Note }
 import ../share/range { Checkpoint, Standing }
 import ./event { Event }
 import ./event_rules { EventEdit }
+import ./history_rules { NewLine }
 import ./roles { Role }
 
 // A form shows the message that follows each `where`.
@@ -145,12 +146,48 @@ pub State is saved_state.Stored {
     kept_recorded = tx.keeps_rule("every change is in the event's history", is_recorded)
     proved require kept_recorded
 
+    is_appended = history.all_changes(before.history, (key, old_row, new_row) => {
+      (none, some(line)) = (old_row, new_row) else return true
+      stored = events.get(key.0) else return false
+      line.owner == stored.owner and key.1 == before.history.count_under(key.0)
+    })
+
+    kept_order = tx.keeps_rule("a line goes at the end of a real event's history", is_appended)
+    proved require kept_order
+
+    is_signed = history.all_changes(before.history, (_, old_row, new_row) => {
+      (none, some(line)) = (old_row, new_row) else return true
+      (entry, by_host) = (contents(line), line.owner == tx.user_id)
+      may_write = if history_rules.is_hosts(entry) { by_host } else { is_caterer and not by_host }
+      may_write and entry.user_id == tx.user_id and entry.at == tx.now
+    })
+
+    kept_authors = tx.keeps_rule("a line has its time, and an author who may write it", is_signed)
+    proved require kept_authors
+
+    is_true = history.all_changes(before.history, (key, old_row, new_row) => {
+      (none, some(line)) = (old_row, new_row) else return true
+      saved = events.get(key.0) else return false
+      was = before.events.get(key.0).map(stored => contents(stored).as_of(tx.now))
+      NewLine { entry: contents(line), was, saved: contents(saved) }.is_true()
+    })
+
+    kept_truth = tx.keeps_rule("a line says just what happened", is_true)
+    proved require kept_truth
+
     is_fixed = history.all_changes(before.history, (key, old_row, new_row) => {
       old_row is none or (new_row is none and not events.has(key.0))
     })
 
     kept_history = tx.keeps_rule("an event's history is never rewritten", is_fixed)
     proved require kept_history
+
+    leaves_nothing = events.all_changes(before.events, (id, _, new_row) => {
+      new_row is not none or history.count_under(id) == 0
+    })
+
+    kept_clearing = tx.keeps_rule("a deleted event's history goes with it", leaves_nothing)
+    proved require kept_clearing
   }
 
   // This runs after every change too, and on the rows that another release or a backup has left.
@@ -164,8 +201,8 @@ pub State is saved_state.Stored {
   }
 }
 
-// This looks inside anyone's event, so a claim in main.stet keeps it for the rules.
-fn contents(stored: Private<Event>) -> Event {
+// This looks inside anyone's row, so a claim in main.stet keeps it for the rules.
+fn contents<T: Copy>(stored: Private<T>) -> T {
   stored.read(private_rows.read_as(stored.owner)) else panic("an owner can read their own row")
 }
 

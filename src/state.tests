@@ -5,22 +5,25 @@ import ./event { march, wedding }
 
 // Ann's wedding has passed one checkpoint, and she has asked for 140. By March 12 a second one is
 // due, which narrows her range from 80–120 to 90–110.
-fn saved_wedding() -> Event {
+pub fn saved_wedding() -> Event {
   Event { ..wedding().as_of(march(7)), request: Request { guests: 140, note: "", at: march(7) } }
 }
 
-fn entry_by(user_id: Str) -> Private<Entry> {
-  standing = Standing { count: 100 }
-  Private("ann", Entry { at: march(1), user_id, change: :booked, note: "", standing })
+pub fn entry_by(user_id: Str, change: Change, event: Event, at: Moment = march(12)) -> Entry {
+  Entry { at, user_id, change, note: "", standing: event.standing }
+}
+
+pub fn add_line(edit current: State, id: Str, entry: Entry) {
+  current.history.put((id, current.history.count_under(id)), Private("ann", entry))
 }
 
 fn put(edit current: State, id: Str, event: Event, host_id: Str = "ann") {
   current.events.put(id, Private(host_id, event))
-  current.history.put((id, current.history.count_under(id)), entry_by("cook"))
+  add_line(edit current, id, entry_by("cook", :booked, event))
 }
 
 // Returns the rule that the edit breaks, or "". Only "cook" is on the staff.
-fn broken_rule(
+pub fn broken_rule(
   user_id: Str,
   saved: Event = saved_wedding(),
   now: Moment = march(12),
@@ -35,13 +38,36 @@ fn broken_rule(
   if tx.broken_rule is some(rule) { "{rule.text()}" } else { "" }
 }
 
-fn broken_by_edit(user_id: Str, now: Moment = march(12), make_edit: fn(edit Event)) -> Text {
+// `saying` is the edit's line of history. That's judged last, so an unfair edit needn't give one.
+pub fn broken_by_edit(
+  user_id: Str,
+  now: Moment = march(12),
+  saying: Change = :booked,
+  make_edit: fn(edit Event),
+) -> Text {
   var event = saved_wedding().as_of(now)
   make_edit(edit event)
-  broken_rule(user_id, now: now, current => put(edit current, "1", event))
+  broken_rule(user_id, now: now, current => {
+    current.events.put("1", Private("ann", event))
+    add_line(edit current, "1", entry_by(user_id, saying, event, now))
+  })
 }
 
-fn set_count(edit event: Event, count: Int) {
+pub fn broken_by_revising(make_edit: fn(edit Event)) -> Text {
+  was = saved_wedding().as_of(march(12))
+  var revised = copy was
+  make_edit(edit revised)
+  broken_by_edit("cook", saying: :revised(was.terms(), revised.terms()), event => {
+    event = copy revised
+  })
+}
+
+fn delete(edit current: State) {
+  current.events.remove("1")
+  current.history.remove(("1", 0))
+}
+
+pub fn set_count(edit event: Event, count: Int) {
   event.standing = event.standing.with_count(count)
   event.request = none
 }
@@ -69,9 +95,12 @@ test "only the caterer books an event, and it starts with no limits or request" 
 
 test "only the caterer deletes an event, once it's canceled" {
   canceled = Event { ..wedding(), is_canceled: true }
-  expect broken_rule("cook", canceled, current => current.events.remove("1")) == ""
-  expect broken_rule("ann", canceled, current => current.events.remove("1")).contains("deletes")
-  expect broken_rule("cook", current => current.events.remove("1")).contains("deletes")
+  expect broken_rule("cook", canceled, delete) == ""
+  expect broken_rule("ann", canceled, delete).contains("deletes")
+  expect broken_rule("bo", canceled, delete).contains("deletes")
+  expect broken_rule("cook", delete).contains("deletes")
+  expect broken_rule("cook", canceled, current => current.events.remove("1"))
+    .contains("goes with it")
 }
 
 test "an event keeps its host, and no other host changes it" {
@@ -81,15 +110,15 @@ test "an event keeps its host, and no other host changes it" {
 }
 
 test "nothing but a checkpoint moves the least that's billed" {
-  expect broken_by_edit("ann", event => set_count(edit event, 10)) == ""
+  expect broken_by_edit("ann", saying: :counted(100), event => set_count(edit event, 10)) == ""
   floor = each(80, 95)
   expect broken_by_edit(each("ann", "cook"), event => { event.standing.floor = floor })
     .contains("billed")
 }
 
 test "a rise beyond the range has to be accepted" {
-  expect broken_by_edit("ann", event => set_count(edit event, 110)) == ""
-  expect broken_by_edit("cook", event => set_count(edit event, 140)) == ""
+  expect broken_by_edit("ann", saying: :counted(100), event => set_count(edit event, 110)) == ""
+  expect broken_by_edit("cook", saying: :accepted, event => set_count(edit event, 140)) == ""
   (user_id, count) = each(("ann", 111), ("ann", 140), ("cook", 141))
   expect broken_by_edit(user_id, event => set_count(edit event, count)).contains("accepted")
 }
@@ -101,7 +130,7 @@ test "only the host chooses the count" {
 }
 
 test "only the caterer changes the terms" {
-  expect broken_by_edit("cook", event => event.upcoming.clear()) == ""
+  expect broken_by_revising(event => event.upcoming.clear()) == ""
   expect broken_by_edit("ann", event => event.upcoming.clear()).contains("terms")
   expect broken_by_edit("ann", event => { event.details.price = 0 }).contains("terms")
 }
@@ -126,7 +155,7 @@ test "an event is final once it has begun or been canceled" {
 
 test "no checkpoint or request outlasts its event" {
   starts = wedding().starts
-  expect broken_by_edit("cook", event => { event.upcoming[0].at = starts }) == ""
+  expect broken_by_revising(event => { event.upcoming[0].at = starts }) == ""
   expect broken_by_edit("cook", event => { event.upcoming[0].at = starts + 1ms })
     .contains("outlasts")
   expect broken_by_edit("cook", event => { event.starts = march(15) }).contains("outlasts")
@@ -136,7 +165,7 @@ test "no checkpoint or request outlasts its event" {
 
   waiting = saved_wedding().as_of(march(12))
   canceled = Event { ..waiting, is_canceled: true, upcoming: [], request: none }
-  expect broken_by_edit("cook", event => { event = canceled }) == ""
+  expect broken_by_edit("cook", saying: :canceled, event => { event = canceled }) == ""
   restless = each(
     Event { ..canceled, upcoming: waiting.upcoming },
     Event { ..canceled, request: waiting.request },
@@ -145,15 +174,20 @@ test "no checkpoint or request outlasts its event" {
 }
 
 test "no stored event goes on changing after it closes, whoever saved it" {
-  stored = Event { ..saved_wedding(), starts: march(15) }
-  expect broken_rule("cook", stored, current => put(edit current, "1", stored.as_of(march(12))))
-    == "no stored event goes on changing after it closes"
+  stored = Event { ..wedding(), starts: march(15) }
+  confirmed = stored.as_of(march(12))
+  broken = broken_rule("ann", stored, current => {
+    current.events.put("1", Private("ann", confirmed))
+    add_line(edit current, "1", entry_by("ann", :counted(100), confirmed))
+  })
+
+  expect broken == "no stored event goes on changing after it closes"
 }
 
 test "every change is in the event's history, which is never rewritten" {
   changed = Private("ann", saved_wedding().as_of(march(12)))
   expect broken_rule("ann", current => current.events.put("1", changed)).contains("every change")
   expect broken_rule("cook", current => current.history.remove(("1", 0))).contains("rewritten")
-  forged = entry_by("ann")
+  forged = Private("ann", entry_by("ann", :booked, saved_wedding()))
   expect broken_rule("cook", current => current.history.put(("1", 0), forged)).contains("rewritten")
 }
