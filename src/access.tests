@@ -1,15 +1,21 @@
-import calls { Seen }
+import calls { CallErrorKind, Edit, Seen }
+import json
 import time
 import server/access_test { Customer }
-import server/scenarios { TestClient, anonymous, wait }
+import server/scenarios { TestClient, anonymous, checkpoint, wait }
 import server/two_worlds
-import ./account { joined, signed_in }
+import ../share/range { Standing }
+import ../share/summary { Position }
+import ./account { joined, mailed_code, signed_in }
 import ./bookings { anns_wedding, wedding_for }
 import ./counts { position, send_count }
 import ./event { planned }
 import ./main { play }
 import ./people { invited }
 import ./requests
+import ./reset
+import ./revisions
+import ../share/terms { Terms }
 
 // This fails if a user can see or change what's another's, or use what's only for staff. It finds
 // each export by itself.
@@ -27,20 +33,45 @@ test "only staff can tell what a member's email address is" with scenarios {
   set_time_limit(5m)
   two_worlds.run(play, worlds => {
     (admin, (bo, _)) = (signed_in("admin"), invited("bo"))
+    id = book_and_ask(admin, bo, "bo")
+    (seen, terms) = (Seen.of(position(bo, id)), admin.send(Server.revisions.current_terms(id)))
     _ = worlds.secretly_either(
       owner: admin,
       outsiders: [bo, anonymous()],
       () => admin.post_call(Server.people.invite("Ann", "ann@example.com", :host)),
       () => admin.post_call(Server.people.invite("Ann", "amy@example.com", :host)),
     )
+
+    for name in ["ann", "amy"] {
+      try_staff_calls(bo, name, seen, terms, :forbidden)
+      try_staff_calls(anonymous(), name, seen, terms, :signed_out)
+    }
   })
+}
+
+// two_worlds can't make up arguments for these. `name` is a guess at the secret.
+fn try_staff_calls(
+  outsider: TestClient,
+  name: Str,
+  seen: Seen<Position>,
+  terms: Terms,
+  refusal: CallErrorKind,
+) {
+  var guess = copy terms
+  guess.details.venue = "{name}@example.com"
+  revising = Server.revisions.revise(seen.value.id, Edit.of(terms, guess))
+  expect outsider.send(revising) fails e and e.kind == refusal
+  expect outsider.send(Server.bookings.book(wedding_for(name))) fails e and e.kind == refusal
+  for call in [Server.requests.accept(seen), Server.revisions.delete(seen.value.id)] {
+    expect outsider.send(call) fails e and e.kind == refusal
+  }
 }
 
 test "one host learns nothing from what another does" with scenarios {
   set_time_limit(5m)
   two_worlds.run(play, worlds => {
     ((caterer, ann, id), bo) = (anns_wedding(), joined("bo"))
-    book_and_ask(caterer, bo, "bo")
+    _ = book_and_ask(caterer, bo, "bo")
     seen = Seen.of(position(ann, id))
     _ = worlds.secretly_either(
       owner: ann,
@@ -50,7 +81,38 @@ test "one host learns nothing from what another does" with scenarios {
     )
     expect bo.send(Server.counts.submit(seen, 61, "")) fails e and e.kind is :not_found
     expect bo.send(Server.requests.withdraw(seen)) fails e and e.kind is :not_found
+    try_password_links(bo)
   })
+}
+
+test "a host can't tell that another's event exists" with scenarios {
+  set_time_limit(5m)
+  two_worlds.run(play, worlds => {
+    (caterer, ann, bo) = (signed_in("admin"), joined("ann"), joined("bo"))
+    _ = book_and_ask(caterer, bo, "bo")
+    booked = worlds.secretly(
+      owner: ann,
+      outsiders: [bo, anonymous()],
+      () => caterer.post_call(Server.bookings.book(wedding_for("ann"))),
+    )
+    id = json.decode<Text>(booked.body)
+    seen = Seen.of(Position { id, revision: 1, standing: Standing { count: 100 }, request: none })
+    expect bo.send(Server.counts.submit(seen, 61, "")) fails e and e.kind is :not_found
+    expect bo.send(Server.requests.withdraw(seen)) fails e and e.kind is :not_found
+    try_password_links(bo)
+  })
+}
+
+// The host and a visitor each use a real link, and then a spent one. The links are for a spare
+// account, since a new password would sign the host out of the rest of the test.
+fn try_password_links(host: TestClient) {
+  for (outsider, name) in [(host, "cy"), (anonymous(), "di")] {
+    (_, since) = (joined(name), checkpoint())
+    outsider.send(Server.reset.send_link("{name}@example.com"))
+    setting = Server.reset.set_password(mailed_code(name, since), "another-password")
+    outsider.send(setting)
+    expect outsider.send(setting) fails e and e.kind is :invalid
+  }
 }
 
 // List what a lower role may use after `except`, so that a route that's added later is refused too.
@@ -69,7 +131,7 @@ fn set_up_users(name: Str) -> Customer {
   initial = name.first_bytes(1)
   ((clerk, _), (leaver, leaver_id)) =
     (invited("clerk-{initial}", :staff), invited("left-{initial}", :staff))
-  book_and_ask(admin, user, name)
+  _ = book_and_ask(admin, user, name)
   Customer {
     people: [user],
     staff: [copy admin, copy clerk],  // They may see every user's data.
@@ -83,7 +145,8 @@ fn set_up_users(name: Str) -> Customer {
 }
 
 // Leaves the host with an event that has passed a checkpoint, and has a request waiting.
-fn book_and_ask(caterer: TestClient, host: TestClient, name: Str) {
+// Returns its id.
+fn book_and_ask(caterer: TestClient, host: TestClient, name: Str) -> Text {
   var booking = wedding_for(name)
   booking.terms.details.title = "{name}'s wedding"
   booking.terms.checkpoints[0] = planned(time.date(Clock.now()).day, 20)
@@ -92,4 +155,5 @@ fn book_and_ask(caterer: TestClient, host: TestClient, name: Str) {
   send_count(host, id, 130)
   host.send(Server.requests.withdraw(Seen.of(position(host, id))))
   send_count(host, id, 140, note: "{name}'s cousins")
+  id
 }
