@@ -24,6 +24,10 @@ pub fn open<T>(user: User, stored: Private<T>) -> read T? {
   stored.read(private_rows.read_as(reads_for))
 }
 
+pub spec fn may_see(db: State, user: User, id: Str) -> Bool {
+  db.events.row(id) is some(stored) and (stored.owner == user.id or user.role >= 1)
+}
+
 fn find(db: State, user: User, id: Str, now: Moment) -> Found? {
   stored = try db.events.get(id)
   Found { id, host_id: stored.owner, event: (try open(user, stored)).as_of(now) }
@@ -35,6 +39,8 @@ pub fn event(db: State, user: User, id: Str, now: Moment) -> Found {
 
 // A host's own events, or all of them for the caterer.
 pub fn events(db: State, user: User, now: Moment) -> List<Found> {
+  claim every found in result { may_see(db, user, found.id) }
+
   ids = if roles.is_caterer(user.role) {
     db.events.all().keys()
   } else {

@@ -6,6 +6,7 @@ import server/scenarios { TestClient, anonymous, checkpoint, wait }
 import server/two_worlds
 import ../share/range { Standing }
 import ../share/summary { Position }
+import ../share/terms { Terms }
 import ./account { joined, mailed_code, signed_in }
 import ./bookings { anns_wedding, wedding_for }
 import ./counts { position, send_count }
@@ -15,7 +16,6 @@ import ./people { invited }
 import ./requests
 import ./reset
 import ./revisions
-import ../share/terms { Terms }
 
 // This fails if a user can see or change what's another's, or use what's only for staff. It finds
 // each export by itself.

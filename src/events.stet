@@ -9,17 +9,23 @@ import ./state { State }
 
 // Gives the soonest events first.
 export query list(user: User, now: Now, db: State) -> List<Summary> {
+  claim succeeds and every listed in result { access.may_see(db, user, listed.id) }
+
   access.events(db, user, now)
     .map(found => summarize(db, user, found, now))
     .sorted_by(it => it.starts)
 }
 
 export query one(user: User, now: Now, db: State, id: Text) -> Summary {
+  claim succeeds == access.may_see(db, user, id)
+
   summarize(db, user, access.event(db, user, id, now), now)
 }
 
 // Gives the oldest entry first, which is always the booking.
 export query history(user: User, db: State, id: Text) -> List<HistoryLine> {
+  claim succeeds == access.may_see(db, user, id)
+
   access.history(db, user, id).map(entry => HistoryLine {
     at: entry.at,
     by: account.name_of(db, entry.user_id),
