@@ -32,4 +32,8 @@ pub data Details {
   currency: Currency,
 }
 
-pub fn Details.cost(self, guests: Int) -> Money { @price * guests }
+pub fn Details.cost(self, guests: Int) -> Money {
+  claim result.units == @price.units * guests
+
+  @price * guests
+}

@@ -24,6 +24,16 @@ export mutation submit(
   guests: Guests,
   note: Note,
 ) -> Receipt {
+  // A host is never surprised: the outcome follows from the range that they were looking at.
+  spec shown = seen.value.standing
+  claim if succeeds and guests <= shown.top() {
+    result.change == :counted(shown.count) and result.billed == max(guests, shown.floor)
+  }
+
+  claim if succeeds and guests > shown.top() {
+    result.change == :asked(guests) and result.billed == shown.billed()
+  }
+
   var found = access.event_to_change(db, user, seen.value.id, :host, tx)
   seen.check_unchanged(ledger.position(db, found), message: ledger.out_of_date)
   check_pace(db, user, found.id, tx.now)

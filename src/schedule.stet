@@ -17,6 +17,22 @@ pub fn plan(terms: Terms, passed_days: [time.Date], now: Moment) -> Schedule {
     result.starts > now and result.upcoming.all(it => now < it.at <= result.starts)
   }
 
+  // The checkpoints are the ones that were entered, in order, and before the event's day.
+  claim if succeeds {
+    result.upcoming.size == terms.checkpoints.size and passed_days.size + result.upcoming.size <= 6
+  }
+
+  claim if succeeds {
+    every planned in terms.checkpoints {
+      planned.day < terms.details.day
+        and any it in result.upcoming { it.day == planned.day and it.limit == planned.limit }
+    }
+  }
+
+  claim if succeeds {
+    every i in 1..result.upcoming.size { result.upcoming[i - 1].day <= result.upcoming[i].day }
+  }
+
   local = tzdata.load(terms.details.zone)
     else fail calls.invalid("Choose a time zone from the list, such as America/Chicago.")
   starts = start_of(terms.details, local)
