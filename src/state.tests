@@ -22,16 +22,17 @@ fn put(edit current: State, id: Str, event: Event, host_id: Str = "ann") {
   add_line(edit current, id, entry_by("cook", :booked, event))
 }
 
-// Returns the rule that the edit breaks, or "". Only "cook" is on the staff.
+// Returns the rule that the edit breaks, or "". Only `staff_id` is on the staff.
 pub fn broken_rule(
   user_id: Str,
   saved: Event = saved_wedding(),
   now: Moment = march(12),
+  staff_id: Str = "cook",
   make_edit: fn(edit State),
 ) -> Text {
   var before = State {}
   put(edit before, "1", saved)
-  role = if user_id == "cook" { Role.staff } else { Role.host }
+  role = if user_id == staff_id { Role.staff } else { Role.host }
   var after = copy before, tx = saved_state.fake_tx(user_id, now, role.rank())
   make_edit(edit after)
   saved_state.run_rules(before, after, edit tx)
@@ -127,6 +128,22 @@ test "only the host chooses the count" {
   expect broken_by_edit("cook", event => set_count(edit event, 105)).contains("chooses")
   made_up = Request { guests: 500, note: "", at: march(12) }
   expect broken_by_edit("cook", event => { event.request = made_up }).contains("chooses")
+}
+
+test "a host who joins the staff is still just the host of their events" {
+  canceled = Event { ..wedding(), is_canceled: true }
+  expect broken_rule("ann", canceled, staff_id: "ann", delete).contains("deletes")
+
+  (answer, count, rule) =
+    each((Change.accepted, 140, "accepted"), (Change.declined(140), 100, "author"))
+  var answered = saved_wedding().as_of(march(12))
+  set_count(edit answered, count)
+  broken = broken_rule("ann", staff_id: "ann", current => {
+    current.events.put("1", Private("ann", answered))
+    add_line(edit current, "1", entry_by("ann", answer, answered))
+  })
+
+  expect broken.contains(rule)
 }
 
 test "only the caterer changes the terms" {
