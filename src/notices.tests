@@ -1,11 +1,12 @@
 import calls { Seen }
 import server/scenarios { Checkpoint, checkpoint, last_as_reply, wait }
-import ./account { joined }
+import ./account { joined, signed_in }
 import ./bookings { anns_wedding, wedding_for }
 import ./counts { position, send_count }
 import ./main { play }
 import ./people { invited }
 import ./requests { ann_has_asked }
+import ./revisions { change_terms }
 
 with scenarios
 
@@ -32,6 +33,30 @@ test "a request is mailed to the staff who are still there, and its answer to th
     answer = last_mail("ann", since)
     expect answer.contains("your request was accepted") and answer.contains("number is 150")
     expect answer.contains("https://app.example/events/{id}")
+  })
+}
+
+test "a refusal, an edit and a cancellation are each mailed to the host, and to no other" {
+  play(() => {
+    ((caterer, _, id), _) = (ann_has_asked(), joined("bo"))
+    since = checkpoint()
+    caterer.send(Server.requests.decline(Seen.of(position(caterer, id)), "The room is full"))
+    refusal = last_mail("ann", since)
+    expect refusal.contains("your request was declined") and refusal.contains("The room is full")
+    change_terms(caterer, id, terms => { terms.details.price = 45 })
+    expect last_mail("ann", since).contains("your caterer has changed the booking")
+    caterer.send(Server.revisions.cancel(Seen.of(position(caterer, id))))
+    expect last_mail("ann", since).contains("your event has been canceled")
+    expect last_mail("bo", since) == ""
+  })
+}
+
+test "a host who hasn't accepted their invitation is mailed nothing else" {
+  play(() => {
+    (caterer, since) = (signed_in("admin"), checkpoint())
+    _ = caterer.send(Server.bookings.book(wedding_for("cy")))
+    expect last_mail("cy", since).contains("To choose a password")
+    expect since.outgoing_calls("MAIL cy@example.com").size == 1
   })
 }
 
