@@ -56,11 +56,4 @@ pub proof fn stays_final(event: Event, now: Moment, later: Moment) {
   require comes_to_rest(event) and now <= later
   require event.is_canceled or event.starts <= now
   claim event.as_of(later) == event.as_of(now)
-
-  prove every it in event.upcoming { it.at <= now }
-  prove event.upcoming.filter(it => it.at <= now) == event.upcoming
-  prove event.upcoming.filter(it => it.at <= later) == event.upcoming
-  prove event.as_of(later).upcoming == event.as_of(now).upcoming
-  prove event.as_of(later).standing == event.as_of(now).standing
-  prove event.as_of(later).passed == event.as_of(now).passed
 }
