@@ -31,14 +31,18 @@ A *host* is a client. The *caterer* is anyone on the staff, or an admin. One ser
 - The range never widens, except that an accepted request lifts its top to the accepted count.
 - A count within the range is saved at once. A rise beyond it becomes a request, and changes neither
   the meals nor the bill until it's accepted.
+- A request waits until it's answered, withdrawn or replaced, or the event begins or is canceled. A new
+  booking has none.
 - Dropping below the range lowers the meals prepared, but never the number billed. That's the count,
   or the bottom of the range if that's higher.
 
 **The record**
 - A checkpoint that has passed can't be changed or removed, and none can be added in the past.
+- An event's start can't be set in the past, or before one of its checkpoints. If it begins at midnight,
+  a checkpoint on its eve passes as it begins.
 - Nothing about an event changes once it has begun or been canceled.
-- Every change is in the event's history, which is never rewritten. Only a canceled event can be
-  deleted, and its history goes with it.
+- Every change is in the event's history, with who made it, when, and just what it did. That's never
+  rewritten. Only a canceled event can be deleted, and its history goes with it.
 
 ## Other rules
 - Until its first checkpoint, a count moves freely. It's from 0 to 100,000.
