@@ -1,5 +1,5 @@
 import calls { Seen }
-import server/scenarios { Checkpoint, checkpoint, last_as_reply, wait }
+import server/scenarios { Checkpoint, checkpoint, last_as_reply, set_peer, wait }
 import ./account { joined, signed_in }
 import ./bookings { anns_wedding, wedding_for }
 import ./counts { position, send_count }
@@ -77,5 +77,18 @@ test "a host hears of a booking, even if its title has a line break" {
     booking.terms.details.title = "Spring\r\nlunch"
     _ = caterer.send(Server.bookings.book(booking))
     expect last_mail("ann", since).contains("Spring lunch: your event is booked")
+  })
+}
+
+test "a request isn't mailed to someone who left the staff while the relay was down" {
+  play(() => {
+    ((caterer, ann, id), (_, cook_id)) = (ann_has_asked(), invited("cook", :staff))
+    set_peer("smtp", :down)
+    send_count(ann, id, 150, note: "And the choir")
+    caterer.send(Server.people.set_role(cook_id, :host))
+    since = checkpoint()
+    set_peer("smtp", :ok)
+    expect last_mail("admin", since).contains("And the choir")
+    expect last_mail("cook", since) == ""
   })
 }
