@@ -2,6 +2,7 @@
 // these functions, and don't test the user themselves.
 import calls
 import server/backend { Tx, User }
+import server/members { Member }
 import server/private_rows { Private }
 import ../share/summary { Side }
 import ./event { Event }
@@ -54,6 +55,11 @@ pub fn history(db: State, user: User, id: Str) -> List<Entry> {
   stored = db.events.get(id) else fail calls.not_found(no_such_event)
   if open(user, stored) is none { fail calls.not_found(no_such_event) }
   db.history.all().under(id).values().filter_map(entry => open(user, entry))
+}
+
+// Mail about an event is only for those who could open it.
+pub fn may_be_mailed(member: Member, host_id: Text?) -> Bool {
+  not member.disabled and (host_id == member.id or roles.is_caterer(member.role))
 }
 
 // A host who has joined the staff is still just the host of their own events.

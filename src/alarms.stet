@@ -4,11 +4,14 @@ import time
 import server/backend { Tx }
 import server/jobs
 import ./access { Found }
-import ./notices
+import ./notices { Notice }
 import ./state { Alarm, database, State }
 
 // A checkpoint is at midnight, so this is about nine in the morning, two days before its day.
 const reminder_lead = 63h
+
+const advice =
+  "When that day ends, the count that you've saved sets how far it can still rise or fall."
 
 pub fn set(edit db: State, found: Found, now: Moment) {
   _ = db.alarms.remove_range(:under(found.id))
@@ -41,8 +44,12 @@ fn ring(edit db: State, edit tx: Tx, key: (Text, Int)) {
   db.alarms.remove(key)
   if alarm.reminds_of is some(checkpoint) and tx.now < checkpoint.at {
     day = "{time.month_names[checkpoint.day.month - 1]} {checkpoint.day.day}"
-    advice =
-      "When that day ends, the count that you've saved sets how far it can still rise or fall."
-    notices.queue(edit tx, alarm.host_id, key.0, "Check your guest count by {day}", advice)
+    notices.queue(edit tx, Notice {
+      user_id: alarm.host_id,
+      event_id: key.0,
+      host_id: alarm.host_id,
+      subject: "Check your guest count by {day}",
+      text: advice,
+    })
   }
 }

@@ -7,12 +7,14 @@ import server/backend { Tx }
 import server/jobs
 import server/mail
 import ../share/history { Change, Note }
+import ./access
 import ./access { Found }
 import ./mail_settings
 import ./roles
 import ./state { database }
 
-data Notice { user_id: Text, event_id: Text, subject: Text, text: Text }
+// A notice can outlive its event, so it has the host's id. Those of the first release don't.
+pub data Notice { user_id: Text, event_id: Text, host_id: Text? = none, subject: Text, text: Text }
 Notice is Json { is_saved = true }
 
 data Notices {}
@@ -22,9 +24,7 @@ Notices is jobs.Queue {
   Value = Notice
 }
 
-pub fn queue(edit tx: Tx, user_id: Str, event_id: Str, subject: Str, text: Str) {
-  Notices {}.add(edit tx, user_id, Notice { user_id, event_id, subject, text })
-}
+pub fn queue(edit tx: Tx, notice: Notice) { Notices {}.add(edit tx, notice.user_id, notice) }
 
 pub fn announce(edit tx: Tx, found: Found, change: Change, note: Note) {
   news = headline(change) else return
@@ -35,7 +35,13 @@ pub fn announce(edit tx: Tx, found: Found, change: Change, note: Note) {
   quote = if note.is_blank() { "" } else { "“{note}”\n\n" }
   figures = "The count is {standing.count}, and the billable number is {standing.billed()}."
   for user_id in recipients(tx, found.host_id, change) {
-    queue(edit tx, user_id, found.id, "{title}: {news}", "{quote}{figures}")
+    queue(edit tx, Notice {
+      user_id,
+      event_id: found.id,
+      host_id: found.host_id,
+      subject: "{title}: {news}",
+      text: "{quote}{figures}",
+    })
   }
 }
 
@@ -65,10 +71,12 @@ fn recipients(tx: Tx, host_id: Str, change: Change) -> List<Text> {
 // Sends the notices until the server stops.
 pub fn send_queued() { Notices {}.run_calls(database, :one_peer, job => send(job)) }
 
+// If the relay is down, this runs up to three days after the notice was queued.
 fn send(job: jobs.Job<Notice>) {
   notice = job.value
   member = database.members().get(notice.user_id) else return
-  if member.disabled { return }
+  host_id = notice.host_id else database.state().events.get(notice.event_id)?.owner
+  if not access.may_be_mailed(member, host_id) { return }
 
   mailer = mail_settings.mailer()
   address =
