@@ -1,6 +1,6 @@
 import calls { Seen }
 import test_tabs { css }
-import server/scenarios { becomes_true, checkpoint, kill, start }
+import server/scenarios { becomes_true, checkpoint, kill, set_peer, start, wait }
 import ./bookings { anns_wedding }
 import ./counts { position, wait_until }
 import ./event { march, planned }
@@ -37,6 +37,21 @@ test "no reminder is sent for a canceled event, or after its checkpoint has pass
     wait_until(if is_canceled { march(4) } else { march(6) })
     start([])
     expect last_mail("ann", since) == ""
+  })
+}
+
+test "a reminder that the relay held up isn't sent once the event is canceled" {
+  play(() => {
+    (caterer, _, id) = anns_wedding()
+    wait_until(march(3, 9) - 1m)
+    set_peer("smtp", :down)
+    wait(2m)
+    caterer.send(Server.revisions.cancel(Seen.of(position(caterer, id))))
+    since = checkpoint()
+    set_peer("smtp", :ok)
+    wait(15m)
+    expect since.outgoing_calls("MAIL ann").map(mail => copy mail.body.lines()[0])
+      == ["Wedding: your event has been canceled."]
   })
 }
 
