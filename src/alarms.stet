@@ -23,13 +23,21 @@ pub fn set(edit db: State, found: Found, now: Moment) {
 
 fn alarms_for(found: Found) -> List<Alarm> {
   Found { host_id, event, .. } = found
-  var alarms: List<Alarm> = [Alarm { at: event.starts, host_id }]
+
+  // This is just after the start, so that at midnight it isn't taken for a checkpoint's.
+  var alarms: List<Alarm> = [Alarm { at: event.starts + 1ms, host_id }]
   for checkpoint in event.upcoming {
     alarms.push(Alarm { at: checkpoint.at - reminder_lead, host_id, reminds_of: checkpoint })
     alarms.push(Alarm { at: checkpoint.at, host_id })
   }
 
   alarms
+}
+
+// Whether the event still has a checkpoint at that moment. A job can't look inside an event, so
+// this goes by its alarms.
+pub fn is_to_come(db: State, id: Str, at: Moment, now: Moment) -> Bool {
+  now < at and db.alarms.all().under(id).values().any(it => it.at == at and it.reminds_of is none)
 }
 
 // Goes on until the server stops.
@@ -42,7 +50,7 @@ pub fn ring_when_due() {
 fn ring(edit db: State, edit tx: Tx, key: (Text, Int)) {
   alarm = db.alarms.get(key) else panic("an alarm that's due is there")
   db.alarms.remove(key)
-  if alarm.reminds_of is some(checkpoint) and tx.now < checkpoint.at {
+  if alarm.reminds_of is some(checkpoint) {
     day = "{time.month_names[checkpoint.day.month - 1]} {checkpoint.day.day}"
     notices.queue(edit tx, Notice {
       user_id: alarm.host_id,
@@ -50,6 +58,7 @@ fn ring(edit db: State, edit tx: Tx, key: (Text, Int)) {
       host_id: alarm.host_id,
       subject: "Check your guest count by {day}",
       text: advice,
+      checkpoint_at: checkpoint.at,
     })
   }
 }
