@@ -1,6 +1,6 @@
 import calls { Seen }
 import test_tabs { css }
-import server/scenarios { becomes_true, checkpoint, kill, set_peer, start, wait }
+import server/scenarios { Checkpoint, becomes_true, checkpoint, kill, set_peer, start, wait }
 import ./bookings { anns_wedding }
 import ./counts { position, wait_until }
 import ./event { march, planned }
@@ -9,6 +9,10 @@ import ./notices { last_mail }
 import ./revisions { change_terms }
 
 with scenarios
+
+fn count_reminders(day: Int, since: Checkpoint) -> Int {
+  since.outgoing_calls("MAIL ann").count(mail => mail.body.contains("count by March {day}."))
+}
 
 test "a host is reminded two days before a checkpoint, wherever it's been moved to" {
   play(() => {
@@ -20,6 +24,15 @@ test "a host is reminded two days before a checkpoint, wherever it's been moved 
     expect last_mail("ann", since) == ""
     wait_until(march(10, 9))
     expect last_mail("ann", since).starts_with("Check your guest count by March 12.")
+  })
+}
+
+test "a host is reminded at once of a checkpoint that's set for tonight" {
+  play(() => {
+    ((caterer, _, id), since) = (anns_wedding(), checkpoint())
+    change_terms(caterer, id, terms => { terms.checkpoints = [planned(1, 0)] })
+    wait(1m)
+    expect count_reminders(1, since) == 1
   })
 }
 
