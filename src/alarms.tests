@@ -1,12 +1,14 @@
 import calls { Seen }
 import test_tabs { css }
 import server/scenarios { Checkpoint, becomes_true, checkpoint, kill, set_peer, start, wait }
-import ./bookings { anns_wedding }
+import ./account { joined, signed_in }
+import ./bookings { anns_wedding, wedding_for }
 import ./counts { position, wait_until }
-import ./event { march, planned }
+import ./event { march, on_march, planned }
 import ./main { play }
 import ./notices { last_mail }
 import ./revisions { change_terms }
+import ./schedule { midnight }
 
 with scenarios
 
@@ -33,6 +35,28 @@ test "a host is reminded at once of a checkpoint that's set for tonight" {
     change_terms(caterer, id, terms => { terms.checkpoints = [planned(1, 0)] })
     wait(1m)
     expect count_reminders(1, since) == 1
+  })
+}
+
+test "each checkpoint gets one reminder, however and whenever it's set, whatever else is edited" {
+  play(() => {
+    (caterer, _, since) = (signed_in("admin"), joined("ann"), checkpoint())
+    (day, is_booked_with_it) = (each(1..6), each(true, false))
+    var booking = wedding_for("ann")
+    booking.terms.details.day = on_march(day + 1)
+    booking.terms.details.start_time = midnight()  // the same moment as the checkpoint
+    booking.terms.checkpoints = if is_booked_with_it { [planned(day, 5)] } else { [] }
+    id = caterer.send(Server.bookings.book(booking))
+    for today in 1..=day {
+      wait_until(march(today, 12))
+      change_terms(caterer, id, terms => {
+        terms.details.venue = "Room {today}"
+        terms.checkpoints = [planned(day, 5)]
+      })
+
+      wait(1m)
+      expect count_reminders(day, since) == if today < day - 2 { 0 } else { 1 }
+    }
   })
 }
 

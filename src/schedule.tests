@@ -58,4 +58,4 @@ test "a checkpoint can be on the eve of a midnight start, wherever the clocks ch
   expect tried > 200
 }
 
-fn midnight() -> time.TimeOfDay { time.TimeOfDay.of(0, 0, 0) else never }
+pub fn midnight() -> time.TimeOfDay { time.TimeOfDay.of(0, 0, 0) else never }
