@@ -56,4 +56,6 @@ A *host* is a client. The *caterer* is anyone on the staff, or an admin. One ser
   consent. The history shows the host what changed.
 - A request is mailed to all the staff. A host is mailed a booking, an answer, an edit or a
   cancellation, once they've accepted their invitation.
-- A host is reminded by mail two days before each checkpoint.
+- A host is reminded by mail two days before each checkpoint, or at once if it's set later than that.
+- Mail waits for up to three days if the relay is down. It's dropped if its reader may no longer see
+  the event, or if it's a reminder of a checkpoint that has gone.

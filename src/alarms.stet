@@ -14,24 +14,32 @@ const advice =
   "When that day ends, the count that you've saved sets how far it can still rise or fall."
 
 pub fn set(edit db: State, found: Found, now: Moment) {
+  alarms = alarms_for(db, found, now)
   _ = db.alarms.remove_range(:under(found.id))
-  if found.event.is_canceled { return }
-  for i, alarm in alarms_for(found).filter(it => it.at > now) {
-    db.alarms.put((found.id, i), alarm)
-  }
+  for i, alarm in alarms { db.alarms.put((found.id, i), alarm) }
 }
 
-fn alarms_for(found: Found) -> List<Alarm> {
-  Found { host_id, event, .. } = found
+fn alarms_for(db: State, found: Found, now: Moment) -> List<Alarm> {
+  Found { id, host_id, event } = found
+  if event.is_canceled { return [] }
 
   // This is just after the start, so that at midnight it isn't taken for a checkpoint's.
   var alarms: List<Alarm> = [Alarm { at: event.starts + 1ms, host_id }]
   for checkpoint in event.upcoming {
-    alarms.push(Alarm { at: checkpoint.at - reminder_lead, host_id, reminds_of: checkpoint })
     alarms.push(Alarm { at: checkpoint.at, host_id })
+    if not has_reminded(db, id, checkpoint.at, now) {
+      at = max(now, checkpoint.at - reminder_lead)
+      alarms.push(Alarm { at, host_id, reminds_of: checkpoint })
+    }
   }
 
   alarms
+}
+
+// An alarm is removed as it rings, so a checkpoint that's had its reminder has just its own left.
+fn has_reminded(db: State, id: Str, at: Moment, now: Moment) -> Bool {
+  is_to_come(db, id, at, now)
+    and db.alarms.all().under(id).values().all(it => it.reminds_of?.at != at)
 }
 
 // Whether the event still has a checkpoint at that moment. A job can't look inside an event, so

@@ -15,9 +15,15 @@ import ./roles
 import ./state { database }
 
 // A notice can outlive its event, so it has the host's id. Those of the first release don't.
-pub data Notice { user_id: Text, event_id: Text, host_id: Text? = none, subject: Text, text: Text,
+pub data Notice {
+  user_id: Text,
+  event_id: Text,
+  host_id: Text? = none,
+  subject: Text,
+  text: Text,
   checkpoint_at: Moment? = none,  // for a reminder
 }
+
 Notice is Json { is_saved = true }
 
 data Notices {}
@@ -81,7 +87,10 @@ fn send(job: jobs.Job<Notice>) {
   db = database.state()
   host_id = notice.host_id else db.events.get(notice.event_id)?.owner
   if not access.may_be_mailed(member, host_id) { return }
-  if notice.checkpoint_at is some(at) and not alarms.is_to_come(db, notice.event_id, at, Clock.now()) { return }
+  if notice.checkpoint_at is some(at)
+      and not alarms.is_to_come(db, notice.event_id, at, Clock.now()) {
+    return
+  }
 
   mailer = mail_settings.mailer()
   address =
