@@ -5,6 +5,7 @@ import ./bookings { anns_wedding }
 import ./event { march }
 import ./events
 import ./main { play }
+import ./revisions { change_terms }
 
 with scenarios
 
@@ -113,5 +114,32 @@ test "an event takes fifty changes a day" {
     expect send_count(ann, id, 50) fails e and e.message.contains("50 changes in a day")
     wait(24h)
     send_count(ann, id, 50)
+  })
+}
+
+test "the caterer's edits don't stop a host from lowering their count before a checkpoint" {
+  play(() => {
+    (caterer, ann, id) = anns_wedding()
+    wait_until(march(5, 20))
+    send_count(ann, id, 90)
+    for room in 0..50 {
+      change_terms(caterer, id, terms => { terms.details.venue = "{room}" })
+    }
+
+    send_count(ann, id, 60)
+    wait_until(march(6))
+    expect figures(ann, id) == (60, 60, none)
+  })
+}
+
+test "a host who has entered fifty replies in an evening can still meet that night's checkpoint" {
+  play(() => {
+    (_, ann, id) = anns_wedding()
+    wait_until(march(5, 20))
+    for regrets in 1..=50 { send_count(ann, id, 300 - regrets) }
+    wait_until(march(5, 23))
+    send_count(ann, id, 180)
+    wait_until(march(6))
+    expect figures(ann, id) == (180, 180, none)
   })
 }
