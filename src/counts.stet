@@ -34,6 +34,12 @@ export mutation submit(
     result.change == :asked(guests) and result.billed == shown.billed()
   }
 
+  // Nor are they locked out: only what they did themselves in the last ten minutes can delay them.
+  claim if is_up_to_date(old db, user, old tx, seen.value)
+      and has_rested(old db, user, seen.value.id, old tx.now) {
+    succeeds
+  }
+
   var found = access.event_to_change(db, user, seen.value.id, :host, tx)
   seen.check_unchanged(ledger.position(db, found), message: ledger.out_of_date)
   check_pace(db, user, found.id, tx.now)
@@ -41,6 +47,28 @@ export mutation submit(
   change = found.event.submit(guests, note, tx.now)
   ledger.record(edit db, edit tx, found, change, note: note)
   Receipt { change, billed: found.event.standing.billed() }
+}
+
+// Whether the user is the host of an open event, and is looking at its current position.
+spec fn is_up_to_date(db: State, user: User, tx: Tx, shown: Position) -> Bool {
+  stored = db.events.row(shown.id) else return false
+  saved = access.open(user, stored) else return false
+  event = saved.as_of(tx.now)
+  is_host = stored.owner == user.id and stored.owner == tx.user_id
+  is_open = not event.is_canceled and tx.now < event.starts
+  is_host
+    and is_open
+    and shown.revision == db.history.count_under(shown.id)
+    and shown.standing == event.standing
+    and shown.request == event.request
+}
+
+spec fn has_rested(db: State, user: User, id: Text, now: Moment) -> Bool {
+  every number: Int {
+    if db.history.row((id, number)) is some(stored) and access.open(user, stored) is some(entry) {
+      entry.user_id != user.id or now - entry.at >= 10m
+    }
+  }
 }
 
 fn check_pace(db: State, user: User, id: Str, now: Moment) {
