@@ -51,7 +51,7 @@ A *host* is a client. The *caterer* is anyone on the staff, or an admin. One ser
 - A limit is a percentage or a number of guests. A percentage is rounded down to whole guests.
 - An event has at most one request waiting. Any new number from the host replaces it. One that's
   unanswered when the event begins lapses.
-- A host can't send another number once their event has had 50 changes in 24 hours.
+- A host who has made 50 changes to an event in 24 hours has to wait ten minutes before each new number.
 - The caterer can change an event's details, its price and its coming checkpoints without the host's
   consent. The history shows the host what changed.
 - A request is mailed to all the staff. A host is mailed a booking, an answer, an edit or a

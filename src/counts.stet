@@ -11,8 +11,10 @@ import ./state { State }
 // What became of a number that the host sent.
 pub data Receipt { change: Change, billed: Guests }
 
-// This keeps one host from filling the disk, or the caterer's mailbox.
-const max_changes_a_day = 50
+// To keep one host from filling the disk or the caterer's mailbox, they have to pause between any
+// further changes. They aren't stopped, since a checkpoint could then pass on the wrong count.
+const quick_changes_a_day = 50
+const pause = 10m
 
 // `seen` is compared so that nobody commits to a number against a range that has since narrowed,
 // and so that a save which arrives late can't undo a newer one.
@@ -71,11 +73,24 @@ spec fn has_rested(db: State, user: User, id: Text, now: Moment) -> Bool {
   }
 }
 
-fn check_pace(db: State, user: User, id: Str, now: Moment) {
-  stored = db.history.get((id, db.history.count_under(id) - max_changes_a_day)) else return
-  if access.open(user, stored) is some(entry) and now - entry.at < 24h {
-    fail calls.invalid(
-      "This event has had {max_changes_a_day} changes in a day. Please try again tomorrow."
-    )
+fn check_pace(db: State, user: User, id: Text, now: Moment) {
+  claim if has_rested(db, user, id, now) { succeeds }
+
+  var own_changes = 0
+  for number in reverse 0..db.history.count_under(id) {
+    invariant own_changes == 0 or not has_rested(db, user, id, now)
+
+    stored = db.history.get((id, number)) else panic("a history has no gaps")
+    entry = access.open(user, stored) else panic("a host can read their own history")
+
+    // The rest of the day only matters if their latest change is within the pause.
+    looks_back = if own_changes == 0 { pause } else { 24h }
+    if now - entry.at >= looks_back { return }
+    if entry.user_id == user.id { own_changes += 1 }
+    if own_changes == quick_changes_a_day {
+      fail calls.invalid(
+        "You've made a lot of changes today. Please wait ten minutes, and then send your total."
+      )
+    }
   }
 }

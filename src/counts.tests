@@ -107,13 +107,22 @@ test "only its host moves a count, and only until the event begins" {
   })
 }
 
-test "an event takes fifty changes a day" {
+test "after fifty changes in a day, a host has to wait ten minutes for each of the rest" {
   play(() => {
     (_, ann, id) = anns_wedding()
-    for guests in 1..50 { send_count(ann, id, guests) }
-    expect send_count(ann, id, 50) fails e and e.message.contains("50 changes in a day")
-    wait(24h)
-    send_count(ann, id, 50)
+    for guests in 1..=50 { send_count(ann, id, guests) }
+    for guests in [51, 52] {
+      wait(9m)
+      expect send_count(ann, id, guests) fails e and e.message.contains("wait ten minutes")
+      wait(1m)
+      send_count(ann, id, guests)
+    }
+
+    wait(23h)
+    send_count(ann, id, 53)
+    expect send_count(ann, id, 54) fails e and e.message.contains("wait ten minutes")
+    wait(1h)
+    for guests in [54, 55] { send_count(ann, id, guests) }
   })
 }
 
