@@ -71,6 +71,21 @@ test "a checkpoint that's in the past is explained, and what was typed stays" {
   })
 }
 
+test "a booking keeps its date and checkpoints while the caterer looks at another screen" {
+  play(() => {
+    tab = fill_in_gala()
+    tab.type("Checkpoint 1 may fall", "7")
+    tab.click("People")
+    tab.back()
+    expect tab.value("Date") == "2027-03-25" and tab.value("Checkpoint 1 may fall") == "7"
+
+    // The template mustn't take over again.
+    tab.type("Date", "2027-03-26")
+    tab.click("Book event")
+    expect tab.texts(css("tbody td:last-child")) == ["186–220", "190–210", "Fixed at 200"]
+  })
+}
+
 test "a host isn't offered the form" {
   play(() => {
     expect joined("ann").open_tab("/book").is_visible("Only your caterer can book an event.")
