@@ -86,6 +86,52 @@ test "a booking keeps its date and checkpoints while the caterer looks at anothe
   })
 }
 
+fn entries(tab: BrowserTab) -> List<Text> {
+  var labels: List<Text> = [
+    "Event name", "Venue", "Date", "Starts at", "Time zone", "Price per guest", "Currency",
+  ]
+  if tab.address() == "/book" {
+    labels.extend(["Host's name", "Host's email", "Guests expected"])
+  }
+
+  for n in 1..=tab.count(css(".checkpoint")) {
+    labels.extend(["Day of checkpoint {n}", "Unit of checkpoint {n}"])
+    labels.extend(["Checkpoint {n} may fall", "Checkpoint {n} may rise"])
+  }
+
+  labels.map(label => tab.value(label))
+}
+
+test "each form keeps all that's entered in it until it's saved or canceled" {
+  play(() => {
+    tab = fill_in_gala()
+    button = each("Book event", "Save changes")
+    if button == "Save changes" {
+      tab.click("Book event")
+      tab.click("Edit event")
+    }
+
+    tab.type("Venue", "The Barn")
+    tab.type("Currency", "EUR")
+    tab.type("Time zone", "new york")
+    tab.press("enter")
+    tab.click("Flexible")
+    tab.click("Remove checkpoint 1")
+    tab.type("Unit of checkpoint 1", "guests")
+    (address, entered) = (tab.address(), entries(tab))
+    tab.click("People")
+    tab.back()
+    expect entries(tab) == entered
+    tab.reload()
+    expect entries(tab) == entered
+
+    ending = each(button, "Cancel")
+    tab.click(ending)
+    tab.visit(address)
+    expect tab.value("Venue") == if ending == "Save changes" { "The Barn" } else { "" }
+  })
+}
+
 test "a host isn't offered the form" {
   play(() => {
     expect joined("ann").open_tab("/book").is_visible("Only your caterer can book an event.")
