@@ -59,3 +59,5 @@ A *host* is a client. The *caterer* is anyone on the staff, or an admin. One ser
 - A host is reminded by mail two days before each checkpoint, or at once if it's set later than that.
 - Mail waits for up to three days if the relay is down. It's dropped if its reader may no longer see
   the event, or if it's a reminder of a checkpoint that has gone.
+- A booking or an edit that's half entered stays on that device until it's saved or canceled, or its
+  author signs out.

@@ -1,4 +1,5 @@
 // Where the caterer books an event.
+import drafts
 import editing { Draft }
 import locale
 import router
@@ -39,6 +40,7 @@ view BookingForm(currency: Currency) {
     }
   >
     <h1>"Book an event"</h1>
+    <drafts.Autosave name="booking"/>
     <div class="card stack">
       <h2>"The host"</h2>
       <div class="fields">
@@ -56,7 +58,15 @@ view BookingForm(currency: Currency) {
     </div>
     <TermsFields terms={edit @draft.terms} first_template={:standard}/>
     <footer>
-      <button type="button" on.click={router.push("/")}>"Cancel"</button>
+      <button
+        type="button"
+        on.click={
+          form.reset()
+          router.push("/")
+        }
+      >
+        "Cancel"
+      </button>
       <button class="primary">"Book event"</button>
     </footer>
   </form>

@@ -1,4 +1,5 @@
 // Where the caterer changes an event's details and its coming checkpoints.
+import drafts
 import editing { Draft }
 import router
 import ../../src/revisions
@@ -25,9 +26,18 @@ view EditScreen(id: Text) at "/events/{id}/edit" in Shell {
         "The host will see what you change. Checkpoints that have passed are fixed, and aren't listed."
       </p>
     </hgroup>
+    <drafts.Autosave name="terms"/>
     <TermsFields terms={edit @draft}/>
     <footer>
-      <button type="button" on.click={router.push("/events/{id}")}>"Cancel"</button>
+      <button
+        type="button"
+        on.click={
+          form.reset()
+          router.push("/events/{id}")
+        }
+      >
+        "Cancel"
+      </button>
       <button class="primary">"Save changes"</button>
     </footer>
   </form>

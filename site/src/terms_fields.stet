@@ -13,45 +13,37 @@ import ./wording
 
 // While a template is chosen, the checkpoints follow the event's date. Editing one lets go of it.
 pub view TermsFields(edit terms: Draft<Terms>, first_template: Template? = none) {
-  var template = first_template
+  var picked = first_template
+  var filled_in: List<Planned> = []
 
-  fn follow_template() {
-    (some(chosen), some(event_day)) = (@template, @terms.details.day.value()) else return
-    var checkpoints = List<Planned>()
-    for (day, limit) in chosen.checkpoints(
-      event_day,
-      page_clock.today(@terms.details.zone.text()),
-    ) {
-      checkpoints.push(Planned { id: new_row_id(), day, limit })
+  // This goes by the rows, since a draft that's brought back has those but not these vars.
+  live template = if @terms.checkpoints.value() == @filled_in { @picked } else { none }
+
+  fn fill_in(choice: Template) {
+    @picked = choice
+    @filled_in = []
+    if @terms.details.day.value() is some(event_day) {
+      today = page_clock.today(@terms.details.zone.text())
+      for (day, limit) in choice.checkpoints(event_day, today) {
+        @filled_in.push(Planned { id: new_row_id(), day, limit })
+      }
     }
 
-    @terms.checkpoints.set(checkpoints)
+    @terms.checkpoints.set(@filled_in)
   }
 
-  fn add_checkpoint() {
-    @template = none
-    @terms.checkpoints.add().id.set(new_row_id())
-  }
+  fn add_checkpoint() { @terms.checkpoints.add().id.set(new_row_id()) }
 
-  fn remove_checkpoint(index: Int) {
-    @template = none
-    _ = @terms.checkpoints.remove(index)
-  }
-
-  <DetailsFields details={edit @terms.details} on.move={follow_template()}/>
+  <DetailsFields
+    details={edit @terms.details}
+    on.move={if @template is some(chosen) { fill_in(chosen) }}
+  />
   <div class="card stack">
     <div class="row">
       <h2>"Checkpoints"</h2>
       <div class="segmented end" role="group" aria-label="Templates">
         for choice in Template.all {
-          <button
-            type="button"
-            aria-pressed={@template == choice}
-            on.click={
-              @template = choice
-              follow_template()
-            }
-          >
+          <button type="button" aria-pressed={@template == choice} on.click={fill_in(choice)}>
             {choice.label}
           </button>
         }
@@ -64,8 +56,7 @@ pub view TermsFields(edit terms: Draft<Terms>, first_template: Template? = none)
       <CheckpointFields
         planned={edit @terms.checkpoints[i]}
         number={i + 1}
-        on.edit={@template = none}
-        on.remove={remove_checkpoint(i)}
+        on.remove={_ = @terms.checkpoints.remove(i)}
       />
     }
     if @terms.checkpoints.is_empty() {
@@ -136,8 +127,8 @@ view ZoneField(edit zone: Draft<Text>) {
   </label>
 }
 
-view CheckpointFields(edit planned: Draft<Planned>, number: Int, on.edit, on.remove) {
-  <div class="checkpoint" on.input={on.edit()}>
+view CheckpointFields(edit planned: Draft<Planned>, number: Int, on.remove) {
+  <div class="checkpoint">
     <Field
       label="End of"
       aria-label="Day of checkpoint {number}"

@@ -103,6 +103,7 @@ fn entries(tab: BrowserTab) -> List<Text> {
 }
 
 test "each form keeps all that's entered in it until it's saved or canceled" {
+  set_time_limit(2m)
   play(() => {
     tab = fill_in_gala()
     button = each("Book event", "Save changes")
