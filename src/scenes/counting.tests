@@ -1,8 +1,9 @@
 // A host and the caterer, each with the event open, as the count changes.
+import calls { Seen }
 import test_tabs { BrowserTab, css }
 import server/scenarios { becomes_true, wait }
 import ../bookings { anns_wedding }
-import ../counts { figures, send_count, wait_until }
+import ../counts { figures, position, send_count, wait_until }
 import ../event { march }
 import ../events
 import ../main { play }
@@ -78,6 +79,17 @@ test "a request reaches the caterer's open screen, and their answer reaches the 
     office.click("Accept 130 for Wedding")
     expect becomes_true(15s, () => tally(home) == ["130 guests", "130", "80–130", "Mar 10"])
     expect home.value("Guests") == "130"
+  })
+}
+
+test "what a host is typing stays as their event changes" {
+  play(() => {
+    (caterer, ann, id) = ann_has_asked()
+    tab = ann.open_tab("/events/{id}")
+    tab.type("Guests", "133")
+    caterer.send(Server.requests.accept(Seen.of(position(caterer, id))))
+    wait(15s)
+    expect tab.value("Guests") == "133"
   })
 }
 
