@@ -8,6 +8,7 @@ import ../event { march }
 import ../events
 import ../main { play }
 import ../requests { ann_has_asked }
+import ../revisions { change_terms }
 import ./event_screen { tally }
 
 with scenarios, test_tabs
@@ -85,11 +86,22 @@ test "a request reaches the caterer's open screen, and their answer reaches the 
 test "what a host is typing stays as their event changes" {
   play(() => {
     (caterer, ann, id) = ann_has_asked()
-    tab = ann.open_tab("/events/{id}")
+    wait_until(march(11) - 30s)
+    (tab, seen) = (ann.open_tab("/events/{id}"), Seen.of(position(ann, id)))
+    note_field = "Note for your caterer (optional)"
     tab.type("Guests", "133")
-    caterer.send(Server.requests.accept(Seen.of(position(caterer, id))))
-    wait(15s)
-    expect tab.value("Guests") == "133"
+    tab.type(note_field, "Seven can't come")
+    history = tab.texts(css(".history p"))
+    match each(0..5) {
+      0 => caterer.send(Server.requests.accept(seen))
+      1 => caterer.send(Server.requests.decline(seen, ""))
+      2 => change_terms(caterer, id, terms => { terms.details.price = 45 })
+      3 => send_count(ann, id, 90)  // from another device
+      else => wait(30s)             // for the checkpoint
+    }
+
+    expect becomes_true(15s, () => tab.texts(css(".history p")) != history)
+    expect tab.value("Guests") == "133" and tab.value(note_field) == "Seven can't come"
   })
 }
 
