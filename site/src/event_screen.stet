@@ -18,12 +18,15 @@ view EventScreen(id: Text) at "/events/{id}" in Shell {
   live count = @summary.position.standing.count
   live may_count = @summary.side is :host and @summary.status is :open
   var typed: Guests? = @count
+  var last_count = @count
   live supposed = if @may_count { @typed else @count } else { @count }
 
+  // The field follows the saved count, unless the host has typed another.
   task follow_saved_count {
     restart on @count
 
-    @typed = @count
+    if @typed == @last_count { @typed = @count }
+    @last_count = @count
   }
 
   <title>"{@summary.details.title} · Head Count"</title>
