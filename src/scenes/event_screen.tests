@@ -7,7 +7,7 @@ import ../bookings { anns_wedding }
 import ../counts { send_count, wait_until }
 import ../event { march }
 import ../main { play }
-import ../revisions
+import ../revisions { change_terms }
 
 with scenarios, test_tabs
 
@@ -58,6 +58,14 @@ test "the history tells the host what the caterer changed" {
     dearer.details.price = 45
     _ = caterer.send(Server.revisions.revise(id, Edit.of(was, dearer)))
     expect ann.open_tab("/events/{id}").is_visible("Admin changed the price from $42.50 to $45.00")
+  })
+}
+
+test "the history describes a change of unit, even if the limit is 0" {
+  play(() => {
+    (caterer, ann, id) = anns_wedding()
+    change_terms(caterer, id, terms => { terms.checkpoints[2].limit.unit = :guests })
+    expect ann.open_tab("/events/{id}").texts(css(".history p"))[0].ends_with("Mar 17, 2027 (±0)")
   })
 }
 
