@@ -2,10 +2,11 @@
 import calls { Edit }
 import test_tabs { BrowserTab, css }
 import server/scenarios
+import ../../share/terms { Terms }
 import ../account { joined }
 import ../bookings { anns_wedding }
 import ../counts { send_count, wait_until }
-import ../event { march }
+import ../event { march, on_march }
 import ../main { play }
 import ../revisions { change_terms }
 
@@ -67,6 +68,46 @@ test "the history describes a change of unit, even if the limit is 0" {
     change_terms(caterer, id, terms => { terms.checkpoints[2].limit.unit = :guests })
     expect ann.open_tab("/events/{id}").texts(css(".history p"))[0].ends_with("Mar 17, 2027 (±0)")
   })
+}
+
+test "the history describes the smallest change that can be saved to each of the terms" {
+  play(() => {
+    (caterer, ann, id) = anns_wedding()
+    var saved = 0
+    for field in 0..13 {
+      change_terms(caterer, id, terms => nudge(edit terms, field)) catch e {
+        expect e.message == "Enter the start in hours and minutes."
+        continue
+      }
+
+      saved += 1
+    }
+
+    tab = ann.open_tab("/events/{id}")
+    tab.click("Show all {saved + 1}")
+    expect saved >= 11
+    expect tab.texts(css(".history p")).count(it => it.starts_with("Admin changed the ")) == saved
+  })
+}
+
+fn nudge(edit terms: Terms, field: Int) {
+  edit details = terms.details
+  edit last = terms.checkpoints[2]
+  match field {
+    0 => details.title.add("s")
+    1 => details.venue.clear()
+    2 => details.day = on_march(21)
+    3 => details.zone = "Etc/UTC"
+    4 => details.price = 42.51
+    5 => details.currency = :cad
+    6 => last.day = on_march(18)
+    7 => last.limit.unit = :guests
+    8 => last.limit.fall = 1
+    9 => last.limit.rise = 1
+    10 => details.start_time = details.start_time.plus(1m)
+    11 => details.start_time = details.start_time.plus(1s)
+    else => details.start_time = details.start_time.plus(1ms)
+  }
 }
 
 test "once an event has begun, its numbers are shown as final" {
