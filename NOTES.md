@@ -46,6 +46,7 @@ A *host* is a client. The *caterer* is anyone on the staff, or an admin. One ser
 
 ## Other rules
 - Until its first checkpoint, a count moves freely. It's from 0 to 100,000.
+- An event starts on a whole minute.
 - A checkpoint takes effect at the midnight that ends its day, in the event's time zone.
 - An event has up to six checkpoints, each on its own day, before the day of the event.
 - A limit is a percentage or a number of guests. A percentage is rounded down to whole guests.

@@ -64,6 +64,10 @@ fn check_days(days: [time.Date], event_day: time.Date) {
 }
 
 fn start_of(details: Details, local: Zone) -> Moment {
+  if details.start_time.second != 0 or details.start_time.ms != 0 {
+    fail calls.invalid("Enter the start in hours and minutes.")
+  }
+
   match local.to_moment(LocalTime { date: details.day, time: details.start_time }) {
     :unique(moment) | :ambiguous(moment, _) | :skipped(_, moment) => moment
   }

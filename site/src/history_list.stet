@@ -80,9 +80,10 @@ fn differences(was: Terms, saved: Terms) -> List<Text> {
   changes
 }
 
+// Terms are compared by these words, so no two values may be worded alike.
 fn parts(terms: Terms) -> List<(Text, Text)> {
   details = terms.details
-  limits = terms.checkpoints.map(it => "{locale.date(it.day)} ({wording.leeway(it.limit)})")
+  limits = terms.checkpoints.map(it => "{locale.date(it.day)} ({wording.exact_leeway(it.limit)})")
   [
     ("name", "“{details.title}”"),
     ("venue", "“{details.venue}”"),

@@ -34,7 +34,10 @@ pub fn allowed(standing: Standing) -> Text {
 }
 
 pub fn leeway(limit: Limit) -> Text {
-  if limit.fall == 0 and limit.rise == 0 { return "No change" }
+  if limit.fall == 0 and limit.rise == 0 { "No change" } else { exact_leeway(limit) }
+}
+
+pub fn exact_leeway(limit: Limit) -> Text {
   suffix = if limit.unit is :percent { "%" } else { "" }
   if limit.fall == limit.rise { return "±{limit.rise}{suffix}" }
   "−{limit.fall}{suffix} / +{limit.rise}{suffix}"

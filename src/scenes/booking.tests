@@ -150,7 +150,7 @@ test "the caterer edits the checkpoints that are still to come" {
     tab.click("Remove checkpoint 2")
     tab.click("Save changes")
     expect tab.texts(css("tbody td:last-child")) == ["80–120", "90–103"]
-    expect tab.has_text(css(".history"), "(No change) to Mar 10, 2027 (−10% / +3%)")
+    expect tab.has_text(css(".history"), "(±0%) to Mar 10, 2027 (−10% / +3%)")
   })
 }
 

@@ -85,7 +85,7 @@ test "the history describes the smallest change that can be saved to each of the
 
     tab = ann.open_tab("/events/{id}")
     tab.click("Show all {saved + 1}")
-    expect saved >= 11
+    expect saved == 11
     expect tab.texts(css(".history p")).count(it => it.starts_with("Admin changed the ")) == saved
   })
 }
