@@ -3,10 +3,12 @@ import calls { Seen }
 import test_tabs { BrowserTab, css }
 import time
 import server/scenarios { TestClient }
+import ../account { signed_in }
 import ../bookings { wedding_for }
 import ../counts { position, send_count, wait_until }
 import ../event { march, on_march }
 import ../main { play }
+import ../people { id_of }
 import ../requests { ann_has_asked }
 import ../revisions
 import ./event_screen { tally }
@@ -68,5 +70,16 @@ test "the caterer answers a request from the first screen" {
       and tab.is_visible("The cousins are coming")
     tab.click("Accept 140 for Wedding")
     expect tab.count(css(".request")) == 0 and tab.is_visible("$5,950.00")
+  })
+}
+
+test "the requests to answer are those that the reader can answer" {
+  play(() => {
+    (caterer, _, _) = ann_has_asked()
+    caterer.send(Server.people.set_role(id_of(caterer, "ann"), :staff))
+    (name, answerable) = each(("admin", 1), ("ann", 0))
+    tab = signed_in(name).open_tab("/")
+    expect tab.count(css(".request .primary")) == answerable
+    expect tab.texts(css(".stats dd"))[2] == "{answerable}"
   })
 }
