@@ -31,7 +31,7 @@ pub view Dashboard(summaries: List<Summary>) {
       <dt>"Meals in the next 7 days"</dt>
       <dd>{@this_week.sum(it => it.position.standing.count).with_commas()}</dd>
     </div>
-    <div><dt>"Requests to answer"</dt><dd>{@asking.size}</dd></div>
+    <div><dt>"Requests to answer"</dt><dd>{@asking.count(it => it.side is :caterer)}</dd></div>
   </dl>
   for summary in @asking {
     request = summary.position.request else continue
