@@ -41,6 +41,19 @@ test "a checkpoint can't be backdated, or edited by a form that was open as it p
   })
 }
 
+test "a new time zone moves the start and the checkpoints to come, but not one that has passed" {
+  play(() => {
+    (caterer, ann, id) = anns_wedding()
+    wait_until(march(7))
+    (zone, later) = each(("Pacific/Honolulu", 10h), ("Asia/Kolkata", -330m))
+    change_terms(caterer, id, terms => { terms.details.zone = zone })
+    summary = ann.send(Server.events.one(id))
+    expect summary.passed.map(it => it.checkpoint.at) == [march(6)]
+    expect summary.upcoming.map(it => it.at) == [march(11) + later, march(18) + later]
+    expect summary.starts == march(20, 18) + later
+  })
+}
+
 test "a revision is in the history, unless it changes nothing" {
   play(() => {
     (caterer, ann, id) = anns_wedding()
