@@ -69,10 +69,11 @@ pub State is saved_state.Stored {
     State { names, events, history, alarms: _ } = after
 
     only_own_name = names.all_changes(before.names, (member_id, _, _) => member_id == tx.user_id)
-    tx.guard_rule(
+    kept_names = tx.keeps_rule(
       "only staff can set someone else's name",
       only_own_name or tx.role >= Role.staff.rank(),
     )
+    proved require kept_names
 
     is_caterer = roles.is_caterer(tx.role)
     is_booked_afresh = events.all_changes(before.events, (_, old_row, new_row) => {
