@@ -133,6 +133,22 @@ test "each form keeps all that's entered in it until it's saved or canceled" {
   })
 }
 
+test "an unsaved edit can still be read once the event has begun, but not after a sign-out" {
+  play(() => {
+    (caterer, _, id) = anns_wedding()
+    wait_until(march(20, 18) - 10s)
+    tab = caterer.open_tab("/events/{id}/edit")
+    tab.type("Venue", "The Barn")
+    wait_until(march(20, 18) + 5s)
+    tab.reload()
+    expect tab.screen().contains("The Barn")
+    tab.click("Sign out")
+    sign_in_by_form(tab, "admin", "a-password")
+    tab.visit("/events/{id}/edit")
+    expect not tab.screen().contains("The Barn")
+  })
+}
+
 test "a host isn't offered the form" {
   play(() => {
     expect joined("ann").open_tab("/book").is_visible("Only your caterer can book an event.")
