@@ -1,6 +1,21 @@
 # Notes
 
 ## Open questions
+Please settle the first four before a release. Each is a harm that the rules allow today.
+
+- **May the caterer change the price once a checkpoint has passed?** Today they can, without the host's
+  consent. An hour before a wedding that's fixed at 100 guests, $42.50 can become $425, and the host
+  can't get out of $42,500. They can also add a checkpoint for tonight that allows no change. We could
+  freeze the price at the first checkpoint, and require some days' notice of a new one.
+- **Does an accepted request raise the least that's billed?** We say no, until the next checkpoint
+  measures from it. So after the last one, a host who is fixed at 100 can be granted 300, drop back a
+  minute before the start, and pay for 100. We could apply the latest limit to the accepted count.
+- **Do checkpoints bind a host who has never signed in?** Today they do, from the caterer's own number.
+  An invitation lasts a week. After that the host is still sent reminders, but can't join or reset a
+  password until they're invited again. We could send a new invitation with each reminder.
+- **What if the server's clock is set back?** Today the app follows it. An event that's over then
+  reopens, and its host can lower a final bill of 100 to 5. We could save each checkpoint and start as
+  it passes, but then a clock that jumped ahead by mistake would close events for good.
 - **What if a count is below the range when the next checkpoint passes?** The brief measures each
   limit from the saved count, and also says that a drop never lowers the number billed. We keep both.
   Say the range is 80 to 120, the host drops to 50, and a 10% checkpoint passes. They're still billed
@@ -9,8 +24,15 @@
 - **Does an earlier checkpoint still count after a later one?** We say yes, so the range only narrows.
   A host who has gone from 100 to the top of 80 to 120 gets 108 to 120 from a 10% checkpoint, and not
   108 to 132.
-- **Does an accepted request raise the least that's billed?** We say no, until the next checkpoint
-  measures from it.
+- **Should a request also take the count to the top of the range?** We say no. A host with 100 guests
+  and a range up to 120, who asks for 140, is measured from 100 if a checkpoint passes before the answer.
+- **Should postponing an event reopen its range?** We say no, so one that's fixed at 100 stays fixed
+  even if it's put off for a year. The caterer has to cancel it and book it again.
+- **Can a mistake be put right after the start?** We say no. An event that's moved to today by a slip,
+  or called off but never canceled here, stays billed.
+- **Should strangers be able to join?** Today they can, though booking invites a host anyway. They see
+  nothing, but the store keeps about 400 bytes for each of their refused saves, up to 100,000 a day for
+  each account. Setting `anyone_may_join` to false in share/joining.stet would close that.
 - **What does a canceled event cost?** The brief doesn't say. The app keeps the number that would have
   been billed when it was canceled, and leaves the fee to the caterer.
 
@@ -55,6 +77,8 @@ A *host* is a client. The *caterer* is anyone on the staff, or an admin. One ser
 - A host who has made 50 changes to an event in 24 hours has to wait ten minutes before each new number.
 - The caterer can change an event's details, its price and its coming checkpoints without the host's
   consent. The history shows the host what changed.
+- A booking for an address that has an account keeps that account's name. If its invitation hasn't
+  been used, the booking renames it and sends a new link, which ends the old one.
 - A request is mailed to all the staff. A host is mailed a booking, an answer, an edit or a
   cancellation, once they've accepted their invitation.
 - A host is reminded by mail two days before each checkpoint, or at once if it's set later than that.

@@ -19,34 +19,39 @@ These hold for every input, and for every change that this build can save.
 - A checkpoint narrows the range to within its limit of the count saved before it, no further, and not before its moment. Its passing never changes the number billed. It's recorded once, with that count and the range that it left.
 - The number billed is the count, or the bottom of the range if that's higher. Only a checkpoint moves that bottom, and never down. A cost is exactly the price times the guests.
 - Given a host's number, an event takes it as the count if it's no higher than the range, and otherwise as a request. Their receipt follows from the range that they were looking at.
+- A host's number isn't refused if their event is open, their screen is up to date, and they haven't changed that event themselves in the last ten minutes.
 - The top of the range only rises when someone on the staff, other than the host, accepts that very number.
 - A request waits, however many checkpoints pass, until the event begins or a line of history says what ended it.
 
 **Who may do what**
 - No host changes another's event or adds to its history, or changes the terms of their own.
 - The caterer can't choose a count after booking, or make up a request, even in a new booking.
+- Only staff can set someone else's name.
 - An event and its history open for its host and the staff, and for nobody else. No one else's list has it. The compiler checks that queries have no other way into the private rows.
 - When a host asks for an event or a history, the reply or refusal is the same whether or not another host's event is saved, and whatever is in it.
 
 **The record**
 - No checkpoint or start is set in the past, and no checkpoint is undone. None is after the start, and a canceled event has no checkpoint or request left.
 - Once an event has begun or been canceled, neither an edit nor the passing of time changes it. Only a canceled one is deleted, and its history goes with it.
-- Every booking or edit adds one line to the end of the event's history. That has the real author, time and figures, and says what changed, with nothing else changed beside it. No line is changed or removed while the event exists.
+- Every booking or edit adds one line to the end of the event's history. That has its author's account, and the real time and figures. It says what changed, and nothing else changes beside it, apart from the moments that an edit's dates stand for. No line is changed or removed while the event exists.
 - A schedule that's accepted has the days and limits that were entered, in order and before the event's day, and no more than six.
 
 ## Where the proofs stop
 - They trust Stet's store, its sign-in and the machine's clock. If the clock is set back, an event that had begun is open again, and a checkpoint that has passed since the event's last change is still to come.
-- They say what can't be saved, and not that a fair change is accepted.
+- Apart from a host's number, they say what can't be saved, and not that a fair change is accepted.
+- They go by the saved moment of a checkpoint or a start, and don't tie that to the date and time zone that people are shown.
+- They put no limit on the price or the coming checkpoints that the caterer may set in an edit.
+- History shows an account by its name, and two people can have the same one.
 - The proof that replies are the same covers the two queries for one event, and varies only the other event's own row. It leaves out lists, mutations, the other tables, mail and timing.
 
 ## What's checked at run time
-- All of `State.rules`, on every change. One of those isn't proved: only staff can set someone else's name.
+- All of `State.rules`, on every change. Each is proved too.
 - That a checkpoint's moment is after now and no later than the start, each time a schedule is worked out from a time zone. It's refused otherwise.
 - That no stored event has a checkpoint after its start, or anything left to come once it's canceled. A new release won't start on such rows. The other rules aren't checked on what an earlier release saved.
 
 ## What's only tested
-- Turning the caterer's dates into moments in a time zone, that each checkpoint has its own day, and the limit of 50 changes a day.
-- That a fair change is accepted and does what was asked, and that a query sends the figures and history that are saved. src/scenes/life_of_an_event.tests compares those with a plain model.
+- Turning the caterer's dates into moments in a time zone, that each checkpoint has its own day, and that a host is slowed down after 50 changes in a day, and no sooner.
+- That any other fair change is accepted, that a change saves what was asked, and that a query sends the figures and history that are saved. src/scenes/life_of_an_event.tests compares those with a plain model.
 - That hosts learn nothing of each other from any other reply or refusal.
 - Screens that are out of date, people acting at once, lost replies, crashes and restarts.
 - Accounts and roles, all mail and reminders, and everything on the page.
@@ -54,7 +59,7 @@ These hold for every input, and for every change that this build can save.
 ## Reading the code
 Start with share/range.stet, which has the arithmetic, and src/event.stet. src/state.stet has the tables and the rules, which src/event_rules.stet and src/history_rules.stet spell out. src/access.stet says who may do what. The page starts in site/src/app.stet, and src/scenes/ tests it against the real server. Run `stet accept` after changing a saved type.
 
-The page uses Stet's look, data_table, tabs, dialog, toasts, combobox, avatar and icons. The chart is our own SVG, since there's no part for one. We left tooltips, since the chart prints its numbers where a phone can read them.
+The page uses Stet's look, data_table, tabs, dialog, toasts, combobox, drafts, avatar and icons. The chart is our own SVG, since there's no part for one. We left tooltips, since the chart prints its numbers where a phone can read them.
 
 ## Putting it online
 Stet's pages are experimental, and `stet doc KNOWN.pages` lists their known bugs.

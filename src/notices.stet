@@ -67,7 +67,7 @@ fn headline(change: Change) -> Text? {
   }
 }
 
-// A host who has only been invited gets just their invitation, since they can't sign in yet.
+// A host who has only been invited isn't told of changes, since they can't sign in yet.
 fn recipients(tx: Tx, host_id: Str, change: Change) -> List<Text> {
   if change is :asked(_) {
     staff = tx.members.list().items.filter(it => roles.is_caterer(it.role) and it.id != host_id)

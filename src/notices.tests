@@ -51,7 +51,7 @@ test "a refusal, an edit and a cancellation are each mailed to the host, and to 
   })
 }
 
-test "a host who hasn't accepted their invitation is mailed nothing else" {
+test "a host who hasn't accepted their invitation isn't mailed the booking too" {
   play(() => {
     (caterer, since) = (signed_in("admin"), checkpoint())
     _ = caterer.send(Server.bookings.book(wedding_for("cy")))
