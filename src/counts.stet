@@ -11,8 +11,8 @@ import ./state { State }
 // What became of a number that the host sent.
 pub data Receipt { change: Change, billed: Guests }
 
-// To keep one host from filling the disk or the caterer's mailbox, they have to pause between any
-// further changes. They aren't stopped, since a checkpoint could then pass on the wrong count.
+// After this many, a host has to pause before each number, so that they can't fill the disk or the
+// caterer's mailbox. They aren't stopped, since a checkpoint could then pass on the wrong count.
 const quick_changes_a_day = 50
 const pause = 10m
 

@@ -7,7 +7,6 @@ import server/backend { Tx }
 import server/jobs
 import server/mail
 import ../share/history { Change, Note }
-import ./access
 import ./access { Found }
 import ./alarms
 import ./mail_settings
