@@ -53,7 +53,7 @@ pub fn send_links<D: members.Database>(database: D) {
       database,
       code => link_text(site_url, code, "an hour"),
       subject: "Reset your password",
-      invitation_text: code => link_text(site_url, code, "a week of being invited"),
+      invitation_text: code => "{link_text(site_url, code, "a week of being invited")}{only_newest}",
       invitation_subject: "Your caterer has invited you to Head Count",
     )
   }
@@ -66,3 +66,4 @@ fn link_text(site_url: Href, code: Str, limit: Str) -> Text {
 }
 
 const closing = "If you didn't expect this email, ignore it.\n"
+const only_newest = "\nIf you've had more than one invitation, only the newest works.\n"

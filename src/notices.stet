@@ -6,12 +6,13 @@ import smtp
 import server/backend { Tx }
 import server/jobs
 import server/mail
+import server/password_reset
 import ../share/history { Change, Note }
 import ./access { Found }
 import ./alarms
 import ./mail_settings
 import ./roles
-import ./state { database }
+import ./state { database, State }
 
 // A notice can outlive its event, so it has the host's id. Those of the first release don't.
 pub data Notice {
@@ -77,18 +78,22 @@ fn recipients(tx: Tx, host_id: Str, change: Change) -> List<Text> {
 }
 
 // Sends the notices until the server stops.
-pub fn send_queued() { Notices {}.run_calls(database, :one_peer, job => send(job)) }
+pub fn send_queued() {
+  Notices {}.run(database, :one_peer, send, invite_after_reminder)
+}
+
+type Outcome = sent | dropped
 
 // If the relay is down, this runs up to three days after the notice was queued.
-fn send(job: jobs.Job<Notice>) {
+fn send(job: jobs.Job<Notice>) -> Outcome {
   notice = job.value
-  member = database.members().get(notice.user_id) else return
+  member = database.members().get(notice.user_id) else return :dropped
   db = database.state()
   host_id = notice.host_id else db.events.get(notice.event_id)?.owner
-  if not access.may_be_mailed(member, host_id) { return }
+  if not access.may_be_mailed(member, host_id) { return :dropped }
   if notice.checkpoint_at is some(at)
       and not alarms.is_to_come(db, notice.event_id, at, Clock.now()) {
-    return
+    return :dropped
   }
 
   mailer = mail_settings.mailer()
@@ -104,5 +109,16 @@ fn send(job: jobs.Job<Notice>) {
 
   with mail.Transport = mailer.relay {
     jobs.require_sent(mail.try_send(job.idempotency_key, message))
+  }
+
+  :sent
+}
+
+// A host who hasn't joined needs a way in, and their invitation may have expired. A new one ends
+// the old, so it waits until the reminder has shown that mail is getting through.
+fn invite_after_reminder(edit _db: State, edit tx: Tx, notice: Notice, outcome: Outcome) {
+  was_reminded = outcome is :sent and notice.checkpoint_at is not none
+  if was_reminded and tx.members.get(notice.user_id)?.invited == true {
+    password_reset.queue_code(edit tx, notice.user_id, database)
   }
 }
