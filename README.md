@@ -10,7 +10,7 @@ It's written in Stet, and its tests and `stet run` need Node 22.15 or later.
     ADMIN_EMAIL=you@example.com ADMIN_PASSWORD=… stet run --watch    # http://127.0.0.1:8081
     stet prove --thorough && stet test --thorough --scripts          # checks everything
 
-Sign in as that admin, and book an event. Its host is invited by mail, which `stet run` prints. Anyone can also join by themselves, and sees nothing until an event is booked for their address. Add your staff under People. Admins give roles, and can demote or disable each other.
+Sign in as that admin, and book an event. Its host is invited by mail, which `stet run` prints. Nobody can join without an invitation. Add your staff under People. Admins give roles, and can demote or disable each other.
 
 ## What's proved
 These hold for every input, and for every change that this build can save.
