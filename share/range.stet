@@ -53,12 +53,24 @@ pub fn Standing.billed(self) -> Guests {
 // The highest count that the host can save without asking.
 pub fn Standing.top(self) -> Guests { @ceiling else max_guests }
 
-// Moves the count. The top of the range is lifted if that's needed, so the caller has to have the
-// caterer's leave for a count that's above it.
+// Moves the count. One that's above the range lifts both of its ends, so the caller has to have the
+// caterer's leave for that.
 pub fn Standing.with_count(self, count: Guests) -> Standing {
-  claim result.count == count and result.floor == @floor and result.top() == max(@top(), count)
+  claim result.count == count and result.top() == max(@top(), count)
 
-  Standing { count, floor: @floor, ceiling: @ceiling.map(ceiling => max(ceiling, count)) }
+  // The bottom rises as far as the top does, unless it reaches the count first or is above it.
+  spec top_rise = result.top() - @top()
+  spec floor_rise = result.floor - @floor
+  claim 0 <= floor_rise <= top_rise
+  claim if @floor > count {
+    floor_rise == 0
+  } else {
+    result.floor == count or (result.floor < count and floor_rise == top_rise)
+  }
+
+  if count <= @top() { return Standing { ..self, count } }
+  lifted = min(count, @floor + count - @top())
+  Standing { count, floor: max(@floor, lifted), ceiling: count }
 }
 
 // Passes one checkpoint. The earlier ones still count, so the range can't widen.

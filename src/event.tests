@@ -66,17 +66,39 @@ type Sent = Int where 40 <= it <= 160
 data Move { hours_later: Hours, guests: Sent, is_accepted: Bool }
 data SavedCount { at: Moment, guests: Int, was_accepted: Bool }
 
-fn model_range(counts: [SavedCount], now: Moment) -> (Int, Int) {
-  var low = 0, high = 100_000
-  for (at, percent) in [(march(6), 20), (march(11), 10), (march(18), 0)] {
+fn model_checkpoints() -> List<(Moment, Int)> { [(march(6), 20), (march(11), 10), (march(18), 0)] }
+
+fn model_top(counts: [SavedCount], now: Moment) -> Int {
+  var high = 100_000
+  for (at, percent) in model_checkpoints() {
     if at > now { continue }
     base = (counts.last_where(it => it.at < at) else never).guests
     accepted = counts.filter(it => it.was_accepted and it.at >= at).map(it => it.guests).max()
-    low = max(low, (base * (100 - percent)).ceil_div(100))
     high = min(high, max(base * (100 + percent) / 100, accepted else 0))
   }
 
-  (low, high)
+  high
+}
+
+fn model_bottom(counts: [SavedCount], now: Moment) -> Int {
+  var low = 0
+  for i, saved in counts {
+    // Each guest that's granted above the top adds one, until the bottom reaches the count.
+    if saved.was_accepted {
+      for _ in model_top(counts[..i], saved.at)..saved.guests {
+        if low < saved.guests { low += 1 }
+      }
+    }
+
+    until = counts.get(i + 1)?.at else now
+    for (at, percent) in model_checkpoints() {
+      if saved.at < at <= until {
+        low = max(low, (saved.guests * (100 - percent)).ceil_div(100))
+      }
+    }
+  }
+
+  low
 }
 
 test "the meals, the bill and the range match the model's" (moves: List<Move>) {
@@ -89,12 +111,13 @@ test "the meals, the bill and the range match the model's" (moves: List<Move>) {
       event.standing = event.standing.with_count(move.guests)
     }
 
-    is_beyond = move.guests > model_range(counts, now).1
+    is_beyond = move.guests > model_top(counts, now)
     if move.is_accepted or not is_beyond {
       counts.push(SavedCount { at: now, guests: move.guests, was_accepted: is_beyond })
     }
 
-    ((low, high), meals) = (model_range(counts, now), counts[counts.size - 1].guests)
+    (low, high) = (model_bottom(counts, now), model_top(counts, now))
+    meals = counts[counts.size - 1].guests
     expect (event.standing.floor, event.standing.top()) == (low, high)
     expect event.standing.count == meals and event.standing.billed() == max(meals, low)
   }

@@ -10,7 +10,18 @@ fn EventEdit.accepts_request(self) -> Bool {
   not @by_host and @was.request?.guests == @saved.standing.count and @saved.request is none
 }
 
-pub fn EventEdit.keeps_floor(self) -> Bool { @saved.standing.floor == @was.standing.floor }
+pub fn EventEdit.keeps_floor(self) -> Bool {
+  floor = @saved.standing.floor
+  floor == @was.standing.floor
+    or (@accepts_request() and @was.standing.floor < floor <= @saved.standing.count)
+}
+
+// The bottom of the range rises with its top, as far as the count.
+pub fn EventEdit.commits_host(self) -> Bool {
+  (was, saved) = (@was.standing, @saved.standing)
+  room = max(0, saved.count - was.floor)
+  saved.floor - was.floor == min(saved.top() - was.top(), room)
+}
 
 // A Standing's count is never above its top, so this limits the count too.
 pub fn EventEdit.keeps_ceiling(self) -> Bool {

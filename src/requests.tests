@@ -6,6 +6,7 @@ import ./counts { figures, position, send_count, wait_until }
 import ./event { march }
 import ./main { play }
 import ./people { id_of }
+import ./events
 
 with scenarios
 
@@ -15,6 +16,53 @@ pub fn ann_has_asked() -> (TestClient, TestClient, Text) {
   wait_until(march(6, 9))
   send_count(ann, id, 140, note: "The cousins are coming")
   (caterer, ann, id)
+}
+
+pub fn grant(caterer: TestClient, host: TestClient, id: Str, guests: Int) {
+  send_count(host, id, guests)
+  caterer.send(Server.requests.accept(Seen.of(position(caterer, id))))
+}
+
+pub fn range_of(client: TestClient, id: Str) -> (Int, Int) {
+  standing = position(client, id).standing
+  (standing.floor, standing.top())
+}
+
+test "a host who is fixed at 100, is granted 300 and drops back, pays for 300" {
+  play(() => {
+    (caterer, ann, id) = anns_wedding()
+    wait_until(march(18, 9))
+    grant(caterer, ann, id, 300)
+    send_count(ann, id, 100)
+    expect figures(ann, id) == (100, 300, none)
+    expect ann.send(Server.events.one(id)).details.cost(300) == 12_750
+  })
+}
+
+test "the bottom of the range rises as far as its top, in one request or two" {
+  play(() => {
+    (caterer, ann, id) = anns_wedding()
+    wait_until(march(7, 9))
+    if each(false, true) { grant(caterer, ann, id, 130) }
+    grant(caterer, ann, id, 150)
+    expect range_of(ann, id) == (110, 150)
+    send_count(ann, id, 90)
+    expect figures(ann, id) == (90, 110, none)
+  })
+}
+
+test "the bottom doesn't rise above the accepted count, and stays if it's there already" {
+  play(() => {
+    (caterer, ann, id) = anns_wedding()
+    wait_until(march(7, 9))
+    send_count(ann, id, 50)
+    wait_until(march(11, 9))
+    expect range_of(ann, id) == (80, 55)
+    grant(caterer, ann, id, 70)
+    expect range_of(ann, id) == (80, 70)
+    grant(caterer, ann, id, 90)
+    expect range_of(ann, id) == (90, 90)
+  })
 }
 
 test "an accepted request sets the count, and lifts the range just that far" {

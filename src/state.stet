@@ -106,12 +106,16 @@ pub State is saved_state.Stored {
 
     keeps_floor = all_edits(before, after, tx, it => it.keeps_floor())
     kept_floor =
-      tx.keeps_rule("nothing but a checkpoint moves the least that's billed", keeps_floor)
+      tx.keeps_rule("the least billed only rises, at a checkpoint or by a request", keeps_floor)
     proved require kept_floor
 
     keeps_ceiling = all_edits(before, after, tx, it => it.keeps_ceiling())
     kept_ceiling = tx.keeps_rule("a rise beyond the range has to be accepted", keeps_ceiling)
     proved require kept_ceiling
+
+    commits_host = all_edits(before, after, tx, it => it.commits_host())
+    kept_commitment = tx.keeps_rule("a request that's granted commits its host", commits_host)
+    proved require kept_commitment
 
     leaves_count_to_host = all_edits(before, after, tx, it => it.leaves_count_to_host())
     kept_count = tx.keeps_rule("only the host chooses the count", leaves_count_to_host)

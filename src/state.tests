@@ -63,6 +63,13 @@ pub fn broken_by_revising(make_edit: fn(edit Event)) -> Text {
   })
 }
 
+fn broken_by_accepting(floor: Int) -> Text {
+  broken_by_edit("cook", saying: :accepted, event => {
+    set_count(edit event, 140)
+    event.standing.floor = floor
+  })
+}
+
 fn delete(edit current: State) {
   current.events.remove("1")
   current.history.remove(("1", 0))
@@ -110,18 +117,28 @@ test "an event keeps its host, and no other host changes it" {
   expect broken_rule("cook", current => put(edit current, "1", moved, "bo")).contains("its host")
 }
 
-test "nothing but a checkpoint moves the least that's billed" {
+test "the least billed only rises, at a checkpoint or by a request" {
   expect broken_by_edit("ann", saying: :counted(100), event => set_count(edit event, 10)) == ""
   floor = each(80, 95)
   expect broken_by_edit(each("ann", "cook"), event => { event.standing.floor = floor })
     .contains("billed")
+  expect broken_by_accepting(floor: each(89, 141)).contains("billed")
+}
+
+test "a request that's granted commits its host" {
+  expect broken_by_accepting(floor: 120) == ""
+  expect broken_by_accepting(floor: each(90, 119, 121, 140)).contains("commits")
 }
 
 test "a rise beyond the range has to be accepted" {
   expect broken_by_edit("ann", saying: :counted(100), event => set_count(edit event, 110)) == ""
   expect broken_by_edit("cook", saying: :accepted, event => set_count(edit event, 140)) == ""
   (user_id, count) = each(("ann", 111), ("ann", 140), ("cook", 141))
-  expect broken_by_edit(user_id, event => set_count(edit event, count)).contains("accepted")
+  expect broken_by_edit(user_id, event => set_count(edit event, count)).contains("billed")
+  expect broken_by_edit(user_id, event => {
+    set_count(edit event, count)
+    event.standing.floor = 90
+  }).contains("accepted")
 }
 
 test "only the host chooses the count" {
@@ -138,6 +155,7 @@ test "a host who joins the staff is still just the host of their events" {
     each((Change.accepted, 140, "accepted"), (Change.declined(140), 100, "author"))
   var answered = saved_wedding().as_of(march(12))
   set_count(edit answered, count)
+  answered.standing.floor = 90
   broken = broken_rule("ann", staff_id: "ann", current => {
     current.events.put("1", Private("ann", answered))
     add_line(edit current, "1", entry_by("ann", answer, answered))

@@ -31,8 +31,8 @@ pub view RangeChart(summary: Summary, lines: List<HistoryLine>, supposed: Guests
         <g class="stage" class.projected={not has_passed}>
           for j, span in spans(stage, lines, @times, right) key j {
             <Band span={span} scale={@scale}/>
+            <Floor span={span} scale={@scale}/>
           }
-          <Floor standing={stage.standing} left={left} right={right} scale={@scale}/>
         </g>
         <line class="grid" x1="{left}%" x2="{left}%" y1="0" y2="100%"/>
         <text class="date" x="{left}%" y="100%" dy="18">{wording.day(stage.checkpoint.day)}</text>
@@ -55,7 +55,7 @@ pub view RangeChart(summary: Summary, lines: List<HistoryLine>, supposed: Guests
 // A part of a stage in which the range stays the same.
 data Span { left: F64, right: F64, standing: Standing }
 
-// Splits a stage wherever an accepted request has lifted its top.
+// Splits a stage wherever an accepted request has lifted its range.
 fn spans(stage: Stage, lines: [HistoryLine], times: TimeScale, right: F64) -> List<Span> {
   var finished = List<Span>()
   var current = Span { left: times.x(stage.checkpoint.at), right, standing: stage.standing }
@@ -82,7 +82,8 @@ view Band(span: Span, scale: GuestScale) {
   </text>
 }
 
-view Floor(standing: Standing, left: F64, right: F64, scale: GuestScale) {
+view Floor(span: Span, scale: GuestScale) {
+  Span { left, right, standing } = span
   (floor, middle) = (standing.floor, (left + right) / 2.0)
   y = scale.y(floor)
 

@@ -59,8 +59,8 @@ test "a request is marked, and lifts the band once it's accepted" {
 
     // The scale runs from 152 down to 68, and it's nine hours into the second quarter's five days.
     tab = ann.open_tab("/events/{id}")
-    expect box(tab, ".band ~ .band") == [27.0, 14.0, 23.0, 71.0]
-    expect tab.texts(css(".bound")) == ["120", "140", "80", "140", "126", "140"]
+    expect box(tab, ".band ~ .band") == [27.0, 14.0, 23.0, 48.0]
+    expect tab.texts(css(".bound")) == ["120", "80", "140", "100", "140", "126", "140"]
   })
 }
 

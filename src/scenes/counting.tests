@@ -78,7 +78,7 @@ test "a request reaches the caterer's open screen, and their answer reaches the 
     expect not office.is_visible("Save count") and not home.is_visible("Accept 130 for Wedding")
 
     office.click("Accept 130 for Wedding")
-    expect becomes_true(15s, () => tally(home) == ["130 guests", "130", "80–130", "Mar 10"])
+    expect becomes_true(15s, () => tally(home) == ["130 guests", "130", "90–130", "Mar 10"])
     expect home.value("Guests") == "130"
   })
 }

@@ -65,6 +65,7 @@ fn Model.act(edit self, action: Action) -> Bool {
     :ask_for_one_more => @take_number(@one_more())
     :accept => {
       @count = @asked.take() else never
+      if @low < @count { @low += min(@count - @high, @count - @low) }
       @high = @count
     }
     :decline | :withdraw => @asked = none
