@@ -43,13 +43,19 @@ pub fn announce(edit tx: Tx, found: Found, change: Change, note: Note) {
   title = found.event.details.title.words().list().join(" ")
   quote = if note.is_blank() { "" } else { "“{note}”\n\n" }
   figures = "The count is {standing.count}, and the billable number is {standing.billed()}."
+  commitment = if change is :accepted {
+    " At least {standing.floor} will be billed, even if the count drops."
+  } else {
+    ""
+  }
+
   for user_id in recipients(tx, found.host_id, change) {
     queue(edit tx, Notice {
       user_id,
       event_id: found.id,
       host_id: found.host_id,
       subject: "{title}: {news}",
-      text: "{quote}{figures}",
+      text: "{quote}{figures}{commitment}",
     })
   }
 }

@@ -32,6 +32,7 @@ test "a request is mailed to the staff who are still there, and its answer to th
     caterer.send(Server.requests.accept(Seen.of(position(caterer, id))))
     answer = last_mail("ann", since)
     expect answer.contains("your request was accepted") and answer.contains("number is 150")
+    expect answer.contains("At least 110 will be billed")
     expect answer.contains("https://app.example/events/{id}")
   })
 }

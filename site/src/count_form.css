@@ -4,5 +4,5 @@
 button.primary { width: 100% }
 
 /* It has room for its longest wording, so the button below doesn't move as a number is typed. */
-.effect { min-height: calc(3lh + 1.2rem); padding: 0.6rem 0.8rem; border-radius: var(--radius); background: var(--muted); align-content: center }
+.effect { min-height: calc(4lh + 1.2rem); padding: 0.6rem 0.8rem; border-radius: var(--radius); background: var(--muted); align-content: center }
 .effect.outside { background: var(--billed-wash); color: var(--billed) }

@@ -68,10 +68,11 @@ pub view CountForm(summary: Summary, edit typed: Guests?) {
 
 fn effect(summary: Summary, guests: Guests) -> Text {
   standing = summary.position.standing
-  billed = standing.with_count(guests).billed()
+  moved = standing.with_count(guests)
+  billed = moved.billed()
   bill = "billed for {wording.guests(billed)} ({wording.cost(summary.details, billed)})"
   if guests > standing.top() {
-    "More than {standing.top().with_commas()} needs your caterer's approval. If they accept, you'll be {bill}."
+    "More than {standing.top().with_commas()} needs your caterer's approval. If they accept, you'll be {bill}, and for at least {moved.floor.with_commas()} even if your count drops."
   } else if guests < standing.floor {
     reason = if standing.floor > standing.top() {
       "An earlier checkpoint set your minimum."

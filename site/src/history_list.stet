@@ -63,7 +63,7 @@ fn deed(line: HistoryLine) -> Text {
     :counted(was) => "changed the count from {was.with_commas()} to {count.with_commas()}"
     :asked(guests) => "asked for {wording.guests(guests)}"
     :withdrew(guests) => "withdrew the request for {wording.guests(guests)}"
-    :accepted => "accepted the request for {wording.guests(count)}"
+    :accepted => "accepted the request for {wording.guests(count)}, with at least {line.standing.floor.with_commas()} to be billed"
     :declined(guests) => "declined the request for {wording.guests(guests)}"
     :revised(was, saved) => "changed {differences(was, saved).join(", and ")}"
     :canceled => "canceled the event"

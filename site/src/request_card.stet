@@ -19,6 +19,7 @@ pub view RequestCard(summary: Summary, request: Request, children: view()) {
       <h3>{headline(summary, request)}</h3>
       if not request.note.is_blank() { <q>{request.note}</q> }
       <p>{consequence(summary, request)}</p>
+      <p>{commitment(summary, request)}</p>
       <small class="muted">"Sent {locale.date_time(request.at, zone: summary.details.zone)}"</small>
     </div>
     if summary.side is :host {
@@ -62,4 +63,9 @@ fn consequence(summary: Summary, request: Request) -> Text {
   cost =
     wording.cost(summary.details, standing.with_count(request.guests).billed() - standing.billed())
   "That's {beyond} above the range, and would add {meals} and {cost}. Until it's accepted, the count stays at {standing.count.with_commas()}."
+}
+
+fn commitment(summary: Summary, request: Request) -> Text {
+  least = summary.position.standing.with_count(request.guests).floor
+  "If it's accepted, at least {wording.guests(least)} will be billed, even if the count drops."
 }

@@ -28,7 +28,7 @@ test "a host is told what a number will do before they send it" {
     tab.click("One more")
     expect tab.value("Guests") == "121" and tab.is_visible("Send request")
     expect effect_of(tab, 130)
-      == "More than 120 needs your caterer's approval. If they accept, you'll be billed for 130 guests ($5,525.00)."
+      == "More than 120 needs your caterer's approval. If they accept, you'll be billed for 130 guests ($5,525.00), and for at least 90 even if your count drops."
     expect effect_of(tab, 79)
       == "That's below the range. We'll prepare 79 meals, but you'll still be billed for 80 guests ($3,400.00)."
     tab.click("One fewer")
@@ -154,9 +154,51 @@ test "a rise from below the range only costs the guests who aren't billed alread
     wait_until(march(12))
     tab = ann.open_tab("/events/{id}")
     expect effect_of(tab, 66).starts_with("An earlier checkpoint set your minimum.")
-    expect effect_of(tab, 70).ends_with("billed for 80 guests ($3,400.00).")
+    expect effect_of(tab, 70)
+      .ends_with("billed for 80 guests ($3,400.00), and for at least 80 even if your count drops.")
     tab.type("Guests", "85")
     tab.click("Send request")
     expect tab.has_text(css(".request"), "19 above the range, and would add 25 meals and $212.50")
+  })
+}
+
+test "a host is told the least that a request would bill, and it binds them only if it's accepted" {
+  play(() => {
+    (caterer, ann, id) = anns_wedding()
+    wait_until(march(7, 9))
+    tab = ann.open_tab("/events/{id}")
+    expect effect_of(tab, 150).contains("for at least 110 ")
+    tab.click("Send request")
+    (is_accepted, seen) = (each(false, true), Seen.of(position(caterer, id)))
+    caterer.send(
+      if is_accepted { Server.requests.accept(seen) } else { Server.requests.decline(seen, "") }
+    )
+
+    tab.reload()
+    expect tally(tab)[2] == if is_accepted { "110–150" } else { "80–120" }
+    expect tab.texts(css(".stage:not(.projected) .bound")).has("110") == is_accepted
+    line = "Admin accepted the request for 150 guests, with at least 110 to be billed"
+    expect tab.is_visible(line) == is_accepted
+  })
+}
+
+test "both sides see the least that a waiting request would bill, as the range narrows" {
+  play(() => {
+    (caterer, ann, id) = anns_wedding()
+    wait_until(march(7, 9))
+    send_count(ann, id, 150)
+    wait_until(march(11) - 30s)
+    tabs = [ann.open_tab("/events/{id}"), caterer.open_tab("/events/{id}"), caterer.open_tab("/")]
+    for tab in tabs {
+      expect tab.has_text(css(".request"), "at least 110 guests will be billed")
+    }
+
+    wait(1m)
+    for tab in tabs {
+      expect tab.has_text(css(".request"), "at least 130 guests will be billed")
+    }
+
+    caterer.send(Server.requests.accept(Seen.of(position(caterer, id))))
+    expect becomes_true(15s, () => tally(tabs[0])[2] == "130–150")
   })
 }
