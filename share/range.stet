@@ -14,6 +14,8 @@ pub data Limit { fall: Amount, rise: Amount, unit: Unit = :percent }
 // `at` is the midnight that ends `day`, in the event's time zone.
 pub data Checkpoint { day: time.Date, at: Moment, limit: Limit }
 
+pub fn Checkpoint.day_name(self) -> Text { "{time.month_names[@day.month - 1]} {@day.day}" }
+
 // The range is from `floor` to `ceiling`, and has no top until the first checkpoint. The count can
 // be below the floor. If a checkpoint then measures from it, the ceiling can be too.
 pub data Standing { count: Guests, floor: Guests = 0, ceiling: Guests? = none }

@@ -1,6 +1,5 @@
 // Wakes the server as an event's dates come round. No limit depends on these, so one that's late
 // does no harm.
-import time
 import server/backend { Tx }
 import server/jobs
 import ./access { Found }
@@ -59,12 +58,11 @@ fn ring(edit db: State, edit tx: Tx, key: (Text, Int)) {
   alarm = db.alarms.get(key) else panic("an alarm that's due is there")
   db.alarms.remove(key)
   if alarm.reminds_of is some(checkpoint) {
-    day = "{time.month_names[checkpoint.day.month - 1]} {checkpoint.day.day}"
     notices.queue(edit tx, Notice {
       user_id: alarm.host_id,
       event_id: key.0,
       host_id: alarm.host_id,
-      subject: "Check your guest count by {day}",
+      subject: "Check your guest count by {checkpoint.day_name()}",
       text: advice,
       checkpoint_at: checkpoint.at,
     })

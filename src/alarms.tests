@@ -31,8 +31,10 @@ test "a host is reminded two days before a checkpoint, wherever it's been moved 
 
 test "a host is reminded at once of a checkpoint that's set for tonight" {
   play(() => {
-    ((caterer, _, id), since) = (anns_wedding(), checkpoint())
-    change_terms(caterer, id, terms => { terms.checkpoints = [planned(1, 0)] })
+    (caterer, _, since) = (signed_in("admin"), joined("ann"), checkpoint())
+    var booking = wedding_for("ann")
+    booking.terms.checkpoints = [planned(1, 0)]
+    _ = caterer.send(Server.bookings.book(booking))
     wait(1m)
     expect count_reminders(1, since) == 1
   })
@@ -41,7 +43,8 @@ test "a host is reminded at once of a checkpoint that's set for tonight" {
 test "each checkpoint gets one reminder, however and whenever it's set, whatever else is edited" {
   play(() => {
     (caterer, _, since) = (signed_in("admin"), joined("ann"), checkpoint())
-    (day, is_booked_with_it) = (each(1..6), each(true, false))
+    day = each(1..6)
+    is_booked_with_it = day < 3 or each(true, false)  // An edit has to give 48 hours' notice.
     var booking = wedding_for("ann")
     booking.terms.details.day = on_march(day + 1)
     booking.terms.details.start_time = midnight()  // the same moment as the checkpoint

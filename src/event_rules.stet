@@ -1,4 +1,5 @@
 // What any edit of a saved event has to respect. `State.rules` asks these after every change.
+import ../share/range { Limit }
 import ./event { Event }
 
 // `was` is the event just before the edit, with the checkpoints that were due by `now` passed.
@@ -42,6 +43,20 @@ pub fn EventEdit.leaves_terms_to_caterer(self) -> Bool {
 
 pub fn EventEdit.keeps_the_past(self) -> Bool {
   @saved.passed == @was.passed and lies_ahead(@saved, @now)
+}
+
+// Within the next 48 hours, a host meets no checkpoint that's earlier or stricter than they
+// expected.
+pub fn EventEdit.gives_notice(self) -> Bool {
+  @saved.upcoming.all(left => {
+    left.at - @now >= 48h
+      or @was.upcoming.any(had => had.at <= left.at and allows_as_much(left.limit, had.limit))
+  })
+}
+
+fn allows_as_much(limit: Limit, expected: Limit) -> Bool {
+  if limit.unit != expected.unit { return max(expected.fall, expected.rise) == 0 }
+  limit.fall >= expected.fall and limit.rise >= expected.rise
 }
 
 // Whether a new event is open, with no limits or request yet, and nothing that's dated in the past.

@@ -4,6 +4,7 @@ import server/backend { Now, Staff, Tx, User }
 import ../share/summary { Position }
 import ../share/terms { Terms }
 import ./access
+import ./agreement
 import ./alarms
 import ./ledger
 import ./schedule { Schedule }
@@ -29,6 +30,7 @@ export mutation revise(
   wanted = change.over(was)
   passed_days = found.event.passed.map(stage => stage.checkpoint.day)
   Schedule { starts, upcoming } = schedule.plan(wanted, passed_days, tx.now)
+  agreement.check_notice(found.event.upcoming, upcoming, tx.now)
   found.event.details = wanted.details
   found.event.starts = starts
   found.event.upcoming = upcoming

@@ -144,6 +144,10 @@ pub State is saved_state.Stored {
     kept_past = tx.keeps_rule("nothing is backdated, and no checkpoint is undone", keeps_the_past)
     proved require kept_past
 
+    gives_notice = all_edits(before, after, tx, it => it.gives_notice())
+    kept_notice = tx.keeps_rule("an earlier or stricter checkpoint needs notice", gives_notice)
+    proved require kept_notice
+
     is_recorded = events.all_changes(before.events, (id, _, new_row) => {
       new_row is none or history.count_under(id) > before.history.count_under(id)
     })

@@ -54,11 +54,11 @@ pub fn broken_by_edit(
   })
 }
 
-pub fn broken_by_revising(make_edit: fn(edit Event)) -> Text {
-  was = saved_wedding().as_of(march(12))
+pub fn broken_by_revising(now: Moment = march(12), make_edit: fn(edit Event)) -> Text {
+  was = saved_wedding().as_of(now)
   var revised = copy was
   make_edit(edit revised)
-  broken_by_edit("cook", saying: :revised(was.terms(), revised.terms()), event => {
+  broken_by_edit("cook", now, saying: :revised(was.terms(), revised.terms()), event => {
     event = copy revised
   })
 }
@@ -178,6 +178,24 @@ test "nothing is backdated, and no checkpoint is undone" {
     event.upcoming = []
     event.starts = starts
   }).contains("backdated")
+}
+
+test "an earlier or stricter checkpoint needs notice" {
+  expect broken_by_revising(event => { event.upcoming[0].at = march(14) }) == ""
+  expect broken_by_revising(event => { event.upcoming[0].at = march(14) - 1ms }).contains("notice")
+
+  // On March 10, that night's checkpoint allows 10%, and the next allows no change.
+  now = march(10)
+  expect broken_by_revising(now, event => { event.upcoming[0].limit.fall = 11 }) == ""
+  surprise = each(0..4)
+  expect broken_by_revising(now, event => {
+    match surprise {
+      0 => event.upcoming[0].limit.fall = 9
+      1 => event.upcoming[0].limit.rise = 9
+      2 => event.upcoming[0].limit.unit = :guests
+      else => event.upcoming[0].at -= 1ms
+    }
+  }).contains("notice")
 }
 
 test "an event is final once it has begun or been canceled" {

@@ -12,6 +12,7 @@ import ../revisions { change_terms }
 
 type Sent = Int where 40 <= it <= 160
 type Percent = Int where 0 <= it <= 30
+type Ahead = Int where 0 <= it <= 3
 type Days = Int where 0 <= it <= 7
 
 type Action =
@@ -20,7 +21,7 @@ type Action =
   | accept
   | decline
   | withdraw
-  | tighten(Percent)
+  | reschedule(days_ahead: Ahead, percent: Percent)
   | cancel
   | restart
 
@@ -54,6 +55,9 @@ fn Model.end_day(edit self) {
 
 fn Model.one_more(self) -> Int { min(@high, 200) + 1 }
 
+// A step is taken just after midnight, so tomorrow ends in a little under 48 hours.
+fn Model.is_near(self, day: Int) -> Bool { day <= @today + 1 }
+
 // Returns whether the server should allow it.
 fn Model.act(edit self, action: Action) -> Bool {
   if action is :restart { return true }
@@ -69,10 +73,15 @@ fn Model.act(edit self, action: Action) -> Bool {
       @high = @count
     }
     :decline | :withdraw => @asked = none
-    :tighten(percent) => {
-      if @today == 20 or @passed.size == 6 { return false }
-      if @coming == [(@today, percent)] { return true }
-      @coming = [(@today, percent)]
+    :reschedule(days_ahead, percent) => {
+      day = @today + days_ahead
+      if day >= 20 or @passed.size == 6 { return false }
+      if @is_near(day) and not @coming.any(had => had.0 <= day and had.1 <= percent) {
+        return false
+      }
+
+      if @coming == [(day, percent)] { return true }
+      @coming = [(day, percent)]
     }
     :cancel => self = Model { ..self, is_canceled: true, asked: none, coming: [] }
     :restart => {}
@@ -96,8 +105,9 @@ fn perform(caterer: TestClient, ann: TestClient, id: Str, model: Model, action: 
     :accept => caterer.send(Server.requests.accept(seen))
     :decline => caterer.send(Server.requests.decline(seen, ""))
     :withdraw => ann.send(Server.requests.withdraw(seen))
-    :tighten(percent) =>
-      change_terms(caterer, id, terms => { terms.checkpoints = [planned(model.today, percent)] })
+    :reschedule(days_ahead, percent) => change_terms(caterer, id, terms => {
+      terms.checkpoints = [planned(model.today + days_ahead, percent)]
+    })
     :cancel => caterer.send(Server.revisions.cancel(seen))
     :restart => {
       kill()
@@ -136,7 +146,7 @@ fn compare(steps: [Step]) {
   var model = Model {}
   for step in steps {
     today = min(model.today + step.days_later, 22)
-    if today > model.today { wait_until(march(today)) }
+    if today > model.today { wait_until(march(today) + 1s) }
     while model.today < today { model.end_day() }
 
     var was_allowed = true
@@ -161,8 +171,9 @@ test "a request outlives two checkpoints, an edit and a restart, and is then set
   play(() => compare([
     Step { days_later: 5, action: :send(140) },
     Step { days_later: 4, action: :restart },
-    Step { days_later: 7, action: :restart },
-    Step { days_later: 1, action: :tighten(5) },
+    Step { days_later: 4, action: :reschedule(3, 5) },
+    Step { days_later: 3, action: :restart },
+    Step { days_later: 1, action: :reschedule(0, 5) },  // This one is too late.
     Step { days_later: 0, action: ending },
     Step { days_later: 7, action: :send(90) },
   ]))
