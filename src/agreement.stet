@@ -1,8 +1,48 @@
 // What the caterer may still change, now that the host is relying on the booking.
 import calls
+import locale
+import messages { Intl }
+import ../share/details { Details, Price }
 import ../share/range { Checkpoint, Guests }
+import ./event { Event }
+import ./schedule { Schedule }
 
 const notice = 48h
+
+// Gives the event new terms. The checkpoints that are due have to be passed already.
+pub fn revise(edit event: Event, details: Details, schedule: Schedule, now: Moment) {
+  spec was = old event
+  spec is_free = was.passed.is_empty() and schedule.upcoming.all(it => it.at - now >= 48h)
+  spec is_as_agreed =
+    details.currency == was.details.currency and details.price <= was.agreed_price()
+
+  // A fair edit is never refused, and only one that's made in time agrees a new price.
+  claim succeeds
+    == (is_expected(was.upcoming, schedule.upcoming, now) and (is_free or is_as_agreed))
+  claim if succeeds {
+    event.details == details
+      and event.agreed_price() == if is_free { details.price } else { was.agreed_price() }
+  }
+
+  check_notice(event.upcoming, schedule.upcoming, now)
+  is_bound = not event.passed.is_empty() or schedule.upcoming.any(it => is_near(it, now))
+  event.discount = if is_bound { discount_for(event, details) } else { 0 }
+  event.details = details
+  event.starts = schedule.starts
+  event.upcoming = schedule.upcoming
+}
+
+fn discount_for(event: Event, wanted: Details) -> Price {
+  (agreed, currency) = (event.agreed_price(), event.details.currency)
+  if wanted.price > agreed or wanted.currency != currency {
+    amount = with Intl = messages.English {} { locale.money(agreed, currency.code) }
+    fail calls.invalid(
+      "The agreed price is {amount} per guest. It's too late to charge more, or to change the currency."
+    )
+  }
+
+  agreed - wanted.price
+}
 
 fn is_near(checkpoint: Checkpoint, now: Moment) -> Bool { checkpoint.at - now < notice }
 
@@ -23,10 +63,14 @@ fn is_as_strict(had: Checkpoint, wanted: Checkpoint) -> Bool {
 }
 
 // `had` and `wanted` are the coming checkpoints before and after an edit.
-pub fn check_notice(had: [Checkpoint], wanted: [Checkpoint], now: Moment) {
-  claim succeeds == every checkpoint in wanted {
+spec fn is_expected(had: [Checkpoint], wanted: [Checkpoint], now: Moment) -> Bool {
+  every checkpoint in wanted {
     checkpoint.at - now >= 48h or any earlier in had { is_as_strict(earlier, checkpoint) }
   }
+}
+
+fn check_notice(had: [Checkpoint], wanted: [Checkpoint], now: Moment) {
+  claim succeeds == is_expected(had, wanted, now)
 
   // Keeping a checkpoint, or removing one, never needs notice.
   claim if every checkpoint in wanted { had.has(checkpoint) } { succeeds }

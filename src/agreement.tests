@@ -1,5 +1,6 @@
 import test_tabs { css }
-import server/scenarios { checkpoint, stored_rows }
+import server/scenarios { TestClient, checkpoint, kill, start, stored_rows }
+import ../share/details { Currency }
 import ../share/range { Limit }
 import ./account { signed_in }
 import ./bookings { anns_wedding, wedding_for }
@@ -108,5 +109,81 @@ test "the form says why a checkpoint is refused, and keeps what was typed"
     tab.type("Checkpoint 1 may fall", "15")
     tab.click("Save changes")
     expect caterer.send(Server.events.one(id)).details.venue == "The Barn"
+  })
+}
+
+// ## The agreed price
+
+// Returns the refusal, or "" if the new price is saved.
+fn charge(caterer: TestClient, id: Str, price: Price, currency: Currency = :usd) -> Text {
+  was = caterer.send(Server.events.one(id))
+  wanted = Details { ..was.details, price, currency }
+  change_terms(caterer, id, terms => { terms.details = copy wanted }) catch e {
+    expect caterer.send(Server.events.one(id)) == was
+    return e.message
+  }
+
+  expect caterer.send(Server.events.one(id)).details == wanted
+  ""
+}
+
+test "a price that's agreed in time can be discounted and restored, but not raised" with scenarios {
+  play(() => {
+    (caterer, _, id) = anns_wedding()
+    wait_until(march(3, 23))
+    expect charge(caterer, id, 45) == ""
+    for now in [march(4, 12), march(18, 12)] {
+      wait_until(now)
+      expect charge(caterer, id, 45.01).starts_with("The agreed price is $45.00 per guest.")
+      expect charge(caterer, id, 40, :gbp).contains("$45.00")
+      expect charge(caterer, id, 40) == ""
+      kill()
+      start([])
+      expect charge(caterer, id, 45.01).contains("$45.00")
+      expect charge(caterer, id, 45) == ""
+    }
+  })
+}
+
+test "a lower price or another currency that's set in time is the agreed one" with scenarios {
+  play(() => {
+    (caterer, _, id) = anns_wedding()
+    expect charge(caterer, id, 30, :gbp) == ""
+    wait_until(march(7))
+    expect charge(caterer, id, 42.50, :gbp).contains("£30.00")
+    expect charge(caterer, id, 30, :usd).contains("£30.00")
+  })
+}
+
+test "it's the checkpoints that an edit leaves that say whether it may raise the price"
+    with scenarios {
+  play(() => {
+    (caterer, _, id) = anns_wedding()
+    wait_until(march(4, 12))
+    expect charge(caterer, id, 40) == ""
+    change_terms(caterer, id, terms => {
+      terms.details.price = 50
+      terms.checkpoints[0].day = on_march(6)
+    })
+
+    wait_until(march(7, 12))
+    expect change_terms(caterer, id, terms => {
+      terms.details.price = 50.01
+      terms.checkpoints = []
+    }) fails e and e.message.contains("$50.00")
+  })
+}
+
+test "the form gives the agreed price, and keeps what was typed" with scenarios, test_tabs {
+  play(() => {
+    (caterer, _, id) = anns_wedding()
+    wait_until(march(20, 17))
+    tab = caterer.open_tab("/events/{id}/edit")
+    tab.type("Venue", "The Barn")
+    tab.type("Price per guest", "425")
+    tab.click("Save changes")
+    expect tab.has_text(css("form"), "The agreed price is $42.50 per guest.")
+    expect tab.value("Venue") == "The Barn" and tab.value("Price per guest") == "425"
+    expect caterer.send(Server.events.one(id)).details.venue == "The Old Mill"
   })
 }

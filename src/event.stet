@@ -1,5 +1,5 @@
 // An event as it's saved, and what can happen to it. access.stet says who may do each thing.
-import ../share/details { Details }
+import ../share/details { Details, Money, Price }
 import ../share/history { Change, Note }
 import ../share/range { Checkpoint, Guests, Stage, Standing }
 import ../share/summary { Request, Status }
@@ -15,7 +15,11 @@ pub data Event {
   upcoming: List<Checkpoint>,  // soonest first
   request: Request? = none,
   is_canceled: Bool = false,
+  discount: Price = 0,  // how far the price is below the agreed one
 }
+
+// The agreed currency is always the one in `details`.
+pub fn Event.agreed_price(self) -> Money { @details.price + @discount }
 
 pub fn Event.status(self, now: Moment) -> Status {
   if @is_canceled { :canceled } else if now >= @starts { :begun } else { :open }

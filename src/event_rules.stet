@@ -45,6 +45,14 @@ pub fn EventEdit.keeps_the_past(self) -> Bool {
   @saved.passed == @was.passed and lies_ahead(@saved, @now)
 }
 
+// The agreed price is settled once a checkpoint has passed, or is less than 48 hours away.
+pub fn EventEdit.keeps_agreed_price(self) -> Bool {
+  if @was.passed.is_empty() and @saved.upcoming.all(it => it.at - @now >= 48h) { return true }
+  @saved.agreed_price() == @was.agreed_price()
+    and @saved.details.price <= @was.agreed_price()
+    and @saved.details.currency == @was.details.currency
+}
+
 // Within the next 48 hours, a host meets no checkpoint that's earlier or stricter than they
 // expected.
 pub fn EventEdit.gives_notice(self) -> Bool {
@@ -59,11 +67,13 @@ fn allows_as_much(limit: Limit, expected: Limit) -> Bool {
   limit.fall >= expected.fall and limit.rise >= expected.rise
 }
 
-// Whether a new event is open, with no limits or request yet, and nothing that's dated in the past.
+// Whether a new event is open at its agreed price, with no limits or request yet, and nothing
+// that's dated in the past.
 pub fn starts_afresh(event: Event, now: Moment) -> Bool {
   has_no_limits = event.standing.floor == 0 and event.standing.ceiling is none
   has_no_past = event.passed.is_empty() and event.request is none and not event.is_canceled
-  has_no_limits and has_no_past and lies_ahead(event, now)
+  is_as_agreed = event.agreed_price() == event.details.price
+  has_no_limits and has_no_past and is_as_agreed and lies_ahead(event, now)
 }
 
 fn lies_ahead(event: Event, now: Moment) -> Bool {

@@ -35,8 +35,13 @@ pub fn NewLine.is_true(self) -> Bool {
     :accepted => asked_for == saved.standing.count and saved == recounted
     :revised(old_terms, new_terms) => are_terms_of(old_terms, was)
       and are_terms_of(new_terms, saved)
-      and saved
-        == Event { ..was, details: saved.details, starts: saved.starts, upcoming: saved.upcoming }
+      and saved == Event {
+        ..was,
+        details: saved.details,
+        starts: saved.starts,
+        upcoming: saved.upcoming,
+        discount: saved.discount,
+      }
     :canceled => saved == Event { ..settled, upcoming: [], is_canceled: true }
   }
 }

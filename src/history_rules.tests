@@ -95,9 +95,9 @@ test "a revision's line has the terms as they were, and as they're saved" {
 test "nothing else happens under cover of a true line" {
   expect broken_by_revising(event => { event.request = none }) == untrue
   for deed in deeds().filter(it => it.by == "cook") {
-    var dearer = copy deed.saved
-    dearer.details.price = 99
-    expect broken_by("cook", deed.change, dearer) == untrue
+    var cheaper = Event { ..deed.saved, discount: 2.50 }
+    cheaper.details.price = 40
+    expect broken_by("cook", deed.change, cheaper) == untrue
   }
 }
 

@@ -44,7 +44,7 @@ test "a refusal, an edit and a cancellation are each mailed to the host, and to 
     caterer.send(Server.requests.decline(Seen.of(position(caterer, id)), "The room is full"))
     refusal = last_mail("ann", since)
     expect refusal.contains("your request was declined") and refusal.contains("The room is full")
-    change_terms(caterer, id, terms => { terms.details.price = 45 })
+    change_terms(caterer, id, terms => { terms.details.price = 40 })
     expect last_mail("ann", since).contains("your caterer has changed the booking")
     caterer.send(Server.revisions.cancel(Seen.of(position(caterer, id))))
     expect last_mail("ann", since).contains("your event has been canceled")

@@ -7,7 +7,7 @@ import ./access
 import ./agreement
 import ./alarms
 import ./ledger
-import ./schedule { Schedule }
+import ./schedule
 import ./state { State }
 
 export query current_terms(staff: Staff, now: Now, db: State, id: Text) -> Terms {
@@ -29,11 +29,8 @@ export mutation revise(
   was = found.event.terms()
   wanted = change.over(was)
   passed_days = found.event.passed.map(stage => stage.checkpoint.day)
-  Schedule { starts, upcoming } = schedule.plan(wanted, passed_days, tx.now)
-  agreement.check_notice(found.event.upcoming, upcoming, tx.now)
-  found.event.details = wanted.details
-  found.event.starts = starts
-  found.event.upcoming = upcoming
+  planned = schedule.plan(wanted, passed_days, tx.now)
+  agreement.revise(edit found.event, wanted.details, planned, tx.now)
 
   saved = found.event.terms()
   if saved != was { ledger.record(edit db, edit tx, found, :revised(was, saved)) }

@@ -148,6 +148,10 @@ pub State is saved_state.Stored {
     kept_notice = tx.keeps_rule("an earlier or stricter checkpoint needs notice", gives_notice)
     proved require kept_notice
 
+    keeps_agreed_price = all_edits(before, after, tx, it => it.keeps_agreed_price())
+    kept_price = tx.keeps_rule("the price is agreed before the count is bound", keeps_agreed_price)
+    proved require kept_price
+
     is_recorded = events.all_changes(before.events, (id, _, new_row) => {
       new_row is none or history.count_under(id) > before.history.count_under(id)
     })

@@ -97,6 +97,7 @@ test "only the caterer books an event, and it starts with no limits or request" 
     Event { ..fresh, request: Request { guests: 500, note: "", at: march(12) } },
     Event { ..fresh, starts: march(12) },
     Event { ..fresh, is_canceled: true },
+    Event { ..fresh, discount: 400 },
   )
   expect broken_rule("cook", current => put(edit current, "2", unfair)).contains("books")
 }
@@ -196,6 +197,35 @@ test "an earlier or stricter checkpoint needs notice" {
       else => event.upcoming[0].at -= 1ms
     }
   }).contains("notice")
+}
+
+test "the price is agreed before the count is bound" {
+  expect broken_by_revising(event => {
+    event.details.price = 40
+    event.discount = 2.50
+  }) == ""
+
+  slip = each(0..4)
+  expect broken_by_revising(event => {
+    match slip {
+      0 => event.details.price = 42.51
+      1 => event.details.price = 40  // The discount couldn't be taken back.
+      2 => event.discount = 400      // A later edit could charge that much more.
+      else => event.details.currency = :gbp
+    }
+  }).contains("agreed")
+}
+
+test "a new price is agreed at least 48 hours before the first checkpoint" {
+  var dearer = wedding()
+  dearer.details.price = 45
+  (now, rule) =
+    each((march(4), ""), (march(4) + 1ms, "the price is agreed before the count is bound"))
+  line = entry_by("cook", :revised(wedding().terms(), dearer.terms()), dearer, now)
+  expect broken_rule("cook", wedding(), now, current => {
+    current.events.put("1", Private("ann", dearer))
+    add_line(edit current, "1", line)
+  }) == rule
 }
 
 test "an event is final once it has begun or been canceled" {

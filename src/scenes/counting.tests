@@ -95,7 +95,7 @@ test "what a host is typing stays as their event changes" {
     match each(0..5) {
       0 => caterer.send(Server.requests.accept(seen))
       1 => caterer.send(Server.requests.decline(seen, ""))
-      2 => change_terms(caterer, id, terms => { terms.details.price = 45 })
+      2 => change_terms(caterer, id, terms => { terms.details.price = 40 })
       3 => send_count(ann, id, 90)  // from another device
       else => wait(30s)             // for the checkpoint
     }

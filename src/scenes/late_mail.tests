@@ -32,7 +32,7 @@ fn cause(upset: Upset, caterer: TestClient, id: Str, cook_id: Str) {
       caterer.send(Server.revisions.cancel(Seen.of(position(caterer, id))))
       if upset is :delete { caterer.send(Server.revisions.delete(id)) }
     }
-    :change_price => change_terms(caterer, id, terms => { terms.details.price = 45 })
+    :change_price => change_terms(caterer, id, terms => { terms.details.price = 40 })
     :move_checkpoint =>
       change_terms(caterer, id, terms => { terms.checkpoints[0].day = on_march(15) })
     :pass_checkpoint => {

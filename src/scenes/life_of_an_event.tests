@@ -2,6 +2,7 @@
 // proofs would pass a server that refused everything, or sent the wrong figures, and this wouldn't.
 import calls { Seen }
 import server/scenarios { TestClient, kill, start }
+import ../../share/details { Money }
 import ../bookings { anns_wedding }
 import ../counts { position, send_count, wait_until }
 import ../event { march, planned }
@@ -12,6 +13,7 @@ import ../revisions { change_terms }
 
 type Sent = Int where 40 <= it <= 160
 type Percent = Int where 0 <= it <= 30
+type Dollars = Int where 38 <= it <= 47
 type Ahead = Int where 0 <= it <= 3
 type Days = Int where 0 <= it <= 7
 
@@ -22,6 +24,7 @@ type Action =
   | decline
   | withdraw
   | reschedule(days_ahead: Ahead, percent: Percent)
+  | charge(Dollars)
   | cancel
   | restart
 
@@ -35,6 +38,8 @@ data Model {
   low: Int = 0,
   high: Int = 100_000,
   asked: Int? = none,
+  cents: Int = 4250,
+  agreed_cents: Int = 4250,
   is_canceled: Bool = false,
   coming: List<(Int, Int)> = [(5, 20), (10, 10), (17, 0)],  // a day and a percentage
   passed: List<(Int, Int, Int, Int)> = [],  // a day, its count, and the range that it left
@@ -57,6 +62,8 @@ fn Model.one_more(self) -> Int { min(@high, 200) + 1 }
 
 // A step is taken just after midnight, so tomorrow ends in a little under 48 hours.
 fn Model.is_near(self, day: Int) -> Bool { day <= @today + 1 }
+
+fn Model.may_agree(self) -> Bool { @passed.is_empty() and not @coming.any(it => @is_near(it.0)) }
 
 // Returns whether the server should allow it.
 fn Model.act(edit self, action: Action) -> Bool {
@@ -82,6 +89,13 @@ fn Model.act(edit self, action: Action) -> Bool {
 
       if @coming == [(day, percent)] { return true }
       @coming = [(day, percent)]
+      if @may_agree() { @agreed_cents = @cents }
+    }
+    :charge(dollars) => {
+      if @may_agree() { @agreed_cents = dollars * 100 }
+      if dollars * 100 > @agreed_cents { return false }
+      if dollars * 100 == @cents { return true }
+      @cents = dollars * 100
     }
     :cancel => self = Model { ..self, is_canceled: true, asked: none, coming: [] }
     :restart => {}
@@ -108,6 +122,8 @@ fn perform(caterer: TestClient, ann: TestClient, id: Str, model: Model, action: 
     :reschedule(days_ahead, percent) => change_terms(caterer, id, terms => {
       terms.checkpoints = [planned(model.today + days_ahead, percent)]
     })
+    :charge(dollars) =>
+      change_terms(caterer, id, terms => { terms.details.price = Money.units(dollars * 100) })
     :cancel => caterer.send(Server.revisions.cancel(seen))
     :restart => {
       kill()
@@ -117,12 +133,14 @@ fn perform(caterer: TestClient, ann: TestClient, id: Str, model: Model, action: 
 }
 
 // What the server tells this person, in the model's terms.
-fn shown_to(reader: TestClient, id: Str, today: Int) -> Model {
+fn shown_to(reader: TestClient, id: Str, model: Model) -> Model {
   summary = reader.send(Server.events.one(id))
   expect reader.send(Server.events.list()) == [summary]
   standing = summary.position.standing
   Model {
-    today,
+    today: model.today,
+    agreed_cents: model.agreed_cents,  // This only shows in what's refused.
+    cents: summary.details.price.units,
     count: standing.count,
     low: standing.floor,
     high: standing.top(),
@@ -156,7 +174,7 @@ fn compare(steps: [Step]) {
     }
 
     expect was_allowed == model.act(step.action)
-    for reader in [ann, caterer] { expect shown_to(reader, id, today) == model }
+    for reader in [ann, caterer] { expect shown_to(reader, id, model) == model }
   }
 }
 
