@@ -1,0 +1,83 @@
+// Measures the chart in a real browser, to see that each of its numbers can be read.
+import test_tabs { BoundingBox, BrowserTab, css }
+import server/scenarios
+import ../bookings { anns_wedding }
+import ../counts { send_count, wait_until }
+import ../event { march }
+import ../main { play }
+import ../requests { grant }
+
+with scenarios, test_tabs
+
+fn grown(box: BoundingBox, by: F64) -> BoundingBox {
+  BoundingBox {
+    x: box.x - by,
+    y: box.y - by,
+    width: box.width + 2.0 * by,
+    height: box.height + 2.0 * by,
+  }
+}
+
+fn boxes(tab: BrowserTab, selector: Str) -> List<BoundingBox> {
+  if tab.count(css(selector)) == 0 { [] } else { tab.bounding_boxes(css(selector)) }
+}
+
+// The straight pieces of a polyline, whose points are percentages of the chart.
+fn pieces(tab: BrowserTab, selector: Str) -> List<BoundingBox> {
+  chart = tab.bounding_box(css(".chart > svg"))
+  written = tab.attribute(css(selector), "points") else never
+  points = written.words().list().map(point => {
+    [x, y] = point.split(',').list().map(it => (it.to_float() else never) / 100.0) else never
+    (chart.x + x * chart.width, chart.y + y * chart.height)
+  })
+
+  List.filled_by(points.size - 1, i => {
+    ((x1, y1), (x2, y2)) = (points[i], points[i + 1])
+    BoundingBox { x: min(x1, x2), y: min(y1, y2), width: (x2 - x1).abs(), height: (y2 - y1).abs() }
+  })
+}
+
+// Returns the numbers that touch a line, a dot or any other text.
+fn obscured(tab: BrowserTab) -> List<Text> {
+  thick = pieces(tab, "polyline.billed") + boxes(tab, ".billed.ahead")
+  thin = pieces(tab, "polyline.count") + boxes(tab, ".edge, .count.ahead, .today, .chart circle")
+  ink = thick.map(it => grown(it, 3.5)) + thin.map(it => grown(it, 1.0))
+  (texts, labels) = (boxes(tab, ".chart text"), boxes(tab, ".bound, text.asked"))
+
+  var found = List<Text>()
+  for i, text in tab.texts(css(".bound, text.asked")) {
+    label = labels[i]
+    if ink.any(it => it.overlaps(label)) or texts.count(it => it.overlaps(label)) > 1 {
+      found.push(text)
+    }
+  }
+
+  found
+}
+
+fn check_clear(tab: BrowserTab) {
+  for width in [1200, 390, 320] {
+    tab.resize(width, 900)
+    expect obscured(tab) == []
+  }
+}
+
+test "the labels are clear of the lines when the top of the range is below the least billed" {
+  set_time_limit(2m)
+  play(() => {
+    (caterer, ann, id) = anns_wedding()
+    wait_until(march(7, 9))
+    send_count(ann, id, 50)
+    wait_until(march(11, 9))
+    tab = ann.open_tab("/events/{id}")
+    expect tab.texts(css(".bound")) == ["120", "80", "55", "80", "50", "80"]
+    expect boxes(tab, ".edge, .ahead, .today").size == 7
+    check_clear(tab)
+    for guests in [70, 90] {
+      grant(caterer, ann, id, guests)
+      tab.reload()
+      expect tab.texts(css(".bound")).has("{guests}")
+      check_clear(tab)
+    }
+  })
+}
