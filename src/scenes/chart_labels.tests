@@ -1,8 +1,8 @@
 // Measures the chart in a real browser, to see that each of its numbers can be read.
 import test_tabs { BoundingBox, BrowserTab, css }
-import server/scenarios
+import server/scenarios { wait }
 import ../bookings { anns_wedding }
-import ../counts { send_count, wait_until }
+import ../counts { position, send_count, wait_until }
 import ../event { march }
 import ../main { play }
 import ../requests { grant }
@@ -80,4 +80,64 @@ test "the labels are clear of the lines when the top of the range is below the l
       check_clear(tab)
     }
   })
+}
+
+type Hours = Int where 0 <= it <= 80
+type Sent = Int where 0 <= it <= 300
+data Move { guests: Sent, is_accepted: Bool = false, then_hours: Hours }
+type Moves = List<Move> where it.size <= 4
+
+fn check_chart_after(moves: [Move]) {
+  (caterer, ann, id) = anns_wedding()
+  wait_until(march(6, 9))
+  for move in moves {
+    if move.is_accepted and move.guests > position(ann, id).standing.top() {
+      grant(caterer, ann, id, move.guests)
+    } else {
+      send_count(ann, id, move.guests)
+    }
+
+    wait(1h * move.then_hours)
+  }
+
+  tab = ann.open_tab("/events/{id}")
+  check_clear(tab)
+
+  // Leaving a label out would keep it clear too, so today's have to be there.
+  (now, shown) = (position(ann, id), tab.texts(css(".bound")))
+  expect shown.has("{now.standing.top()}") and shown.has("{now.standing.floor}")
+  expect tab.count(css("text.asked")) == if now.request is none { 0 } else { 1 }
+}
+
+test "today's range is labeled, and every label is clear, whatever the count has done" (
+  moves: Moves,
+) {
+  set_time_limit(5m)
+  play(() => check_chart_after(moves))
+}
+
+test "the labels are clear where the lines crowd together" {
+  set_time_limit(2m)
+  moves: List<Move> = match each(0..3) {
+    // The top is 77 and the least billed is 80, with today in the middle of their stage.
+    0 => [
+      Move { guests: 70, then_hours: 80 },
+      Move { guests: 70, then_hours: 80 },
+      Move { guests: 79, then_hours: 35 },
+    ]
+    // A request is granted an hour before a checkpoint.
+    1 => [
+      Move { guests: 100, then_hours: 80 },
+      Move { guests: 105, then_hours: 30 },
+      Move { guests: 150, is_accepted: true, then_hours: 0 },
+    ]
+    // A wide scale squeezes the ranges.
+    else => [
+      Move { guests: 0, then_hours: 50 },
+      Move { guests: 75, then_hours: 80 },
+      Move { guests: 300, then_hours: 70 },
+    ]
+  }
+
+  play(() => check_chart_after(moves))
 }
