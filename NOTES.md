@@ -81,5 +81,7 @@ A *host* is a client. The *caterer* is anyone on the staff, or an admin. One ser
   which ends the one before. A disabled host is sent neither.
 - Mail waits for up to three days if the relay is down. It's dropped if its reader may no longer see
   the event, or if it's a reminder of a checkpoint that has gone.
+- The chart moves a label to keep it clear of the lines. Today's range and a waiting request are always
+  labeled, and any other number is left out if there's no room for it.
 - A booking or an edit that's half entered stays on that device until it's saved or canceled, or its
   author signs out.

@@ -1,3 +1,4 @@
+/* chart_labels.stet goes by the chart's least size, and by the size of its labels. */
 .chart { margin: 0; padding: 1.5rem 1.1rem 0 2.4rem; direction: ltr }
 .chart > svg { display: block; width: 100%; height: 19rem }
 svg { overflow: visible }
@@ -17,7 +18,8 @@ text { font-size: 0.75rem; fill: var(--muted-foreground); text-anchor: middle }
 .bound, text.asked { font-size: 0.82rem; font-weight: 600; paint-order: stroke; stroke: var(--background); stroke-width: 3 }
 .bound { fill: var(--primary-text) }
 .minimum { fill: var(--billed) }
-.asked { fill: var(--asked); text-anchor: end }
+.asked { fill: var(--asked) }
+.for-phone { visibility: hidden }
 
 .count, .billed { fill: none; stroke-linejoin: round; vector-effect: non-scaling-stroke }
 .count { stroke: var(--foreground); stroke-width: 2 }
@@ -38,4 +40,6 @@ i { width: 1.1rem; height: 0.75rem }
 @media (width < 40rem) {
   .chart > svg { height: 15rem }
   text { font-size: 0.68rem }
+  .for-phone { visibility: visible }
+  .for-desk { visibility: hidden }
 }

@@ -2,6 +2,7 @@
 import ../../share/history { HistoryLine }
 import ../../share/range { Guests, Stage, Standing }
 import ../../share/summary { Summary }
+import ./chart_labels { Label, Point, Screen, Stroke }
 import ./chart_scales { GuestScale, TimeScale }
 import ./page_clock
 import ./wording
@@ -13,6 +14,18 @@ pub view RangeChart(summary: Summary, lines: List<HistoryLine>, supposed: Guests
   live times = time_scale(summary, lines, @stages)
   live scale = guest_scale(summary, lines, @stages, supposed)
   live now_x = today_x(summary, lines, @times, page_clock.now)
+  live spans =
+    List.filled_by(@stages.size, i => spans_of(@stages[i], lines, @times, @times.edge_x(i + 2)))
+  live billed = steps(lines, @times, @scale, @now_x, it => it.billed())
+  live counted = steps(lines, @times, @scale, @now_x, it => it.count)
+  live labels = range_labels(summary, @spans, @scale) + request_labels(summary, @now_x, @scale)
+
+  // All that the labels have to keep clear of.
+  live strokes = pieces(@billed, thick)
+    + pieces(@counted, thin)
+    + @labels.map(it => it.line)
+    + today_strokes(summary, @ahead, @now_x, @scale)
+    + [Stroke.level(3.0, @times.edge_x(1) - 3.0, 95.5, 16.0)]  // "No limit"
 
   <figure class="chart">
     <svg role="img" aria-label={description(@stages)}>
@@ -27,11 +40,10 @@ pub view RangeChart(summary: Summary, lines: List<HistoryLine>, supposed: Guests
       <text x="{@times.edge_x(1) / 2.0}%" y="100%" dy="-8">"No limit"</text>
       for i, stage in @stages key i {
         has_passed = i < summary.passed.size
-        (left, right) = (@times.edge_x(i + 1), @times.edge_x(i + 2))
+        left = @times.edge_x(i + 1)
         <g class="stage" class.projected={not has_passed}>
-          for j, span in spans(stage, lines, @times, right) key j {
+          for j, span in @spans[i] key j {
             <Band span={span} scale={@scale}/>
-            <Floor span={span} scale={@scale}/>
           }
         </g>
         <line class="grid" x1="{left}%" x2="{left}%" y1="0" y2="100%"/>
@@ -41,11 +53,14 @@ pub view RangeChart(summary: Summary, lines: List<HistoryLine>, supposed: Guests
       <text class="date" x="100%" y="100%" dy="18">"Event"</text>
 
       <svg viewBox="0 0 100 100" preserveAspectRatio="none">
-        <polyline class="billed" points={steps(lines, @times, @scale, @now_x, it => it.billed())}/>
-        <polyline class="count" points={steps(lines, @times, @scale, @now_x, it => it.count)}/>
+        <polyline class="billed" points={written(@billed)}/>
+        <polyline class="count" points={written(@counted)}/>
       </svg>
       if summary.status is :open {
         <Today summary={summary} ahead={@ahead} x={@now_x} scale={@scale}/>
+      }
+      for screen in Screen.all {
+        <Labels labels={@labels} strokes={@strokes} screen={screen}/>
       }
     </svg>
     <Legend summary={summary}/>
@@ -56,7 +71,7 @@ pub view RangeChart(summary: Summary, lines: List<HistoryLine>, supposed: Guests
 data Span { left: F64, right: F64, standing: Standing }
 
 // Splits a stage wherever an accepted request has lifted its range.
-fn spans(stage: Stage, lines: [HistoryLine], times: TimeScale, right: F64) -> List<Span> {
+fn spans_of(stage: Stage, lines: [HistoryLine], times: TimeScale, right: F64) -> List<Span> {
   var finished = List<Span>()
   var current = Span { left: times.x(stage.checkpoint.at), right, standing: stage.standing }
   for line in lines.filter(it => it.change is :accepted and it.at >= stage.checkpoint.at) {
@@ -77,21 +92,8 @@ view Band(span: Span, scale: GuestScale) {
 
   <rect class="band" x="{left}%" y="{y}%" width="{right - left}%" height="{height}%"/>
   <line class="edge" x1="{left}%" x2="{right}%" y1="{y}%" y2="{y}%"/>
-  <text class="bound" x="{(left + right) / 2.0}%" y="{y}%" dy="-8">
-    {standing.top().with_commas()}
-  </text>
-}
-
-view Floor(span: Span, scale: GuestScale) {
-  Span { left, right, standing } = span
-  (floor, middle) = (standing.floor, (left + right) / 2.0)
-  y = scale.y(floor)
-
-  if floor < standing.top() {
-    <line class="edge" x1="{left}%" x2="{right}%" y1="{y}%" y2="{y}%"/>
-    <text class="bound" x="{middle}%" y="{y}%" dy="17">{floor.with_commas()}</text>
-  } else if floor > standing.top() {
-    <text class="bound minimum" x="{middle}%" y="{y}%" dy="-8">{floor.with_commas()}</text>
+  if standing.floor < standing.top() {
+    <line class="edge" x1="{left}%" x2="{right}%" y1="{y + height}%" y2="{y + height}%"/>
   }
 }
 
@@ -103,12 +105,19 @@ view Today(summary: Summary, ahead: Standing, x: F64, scale: GuestScale) {
   <line class="count ahead" x1="{x}%" x2="100%" y1="{count_y}%" y2="{count_y}%"/>
   <circle class="count-dot" cx="{x}%" cy="{count_y}%" r="5.5"/>
   if summary.position.request is some(request) {
-    y = scale.y(request.guests)
-    <circle class="asked" cx="{x}%" cy="{y}%" r="5.5"/>
-    <text class="asked" x="{x}%" y="{y}%" dx="-10" dy="4">
-      "Asked for {request.guests.with_commas()}"
-    </text>
+    <circle class="asked" cx="{x}%" cy="{scale.y(request.guests)}%" r="5.5"/>
   }
+}
+
+// The style sheet shows just the labels that were placed for the reader's screen.
+view Labels(labels: List<Label>, strokes: List<Stroke>, screen: Screen) {
+  <g class="for-{screen.name}">
+    for i, placed in chart_labels.place(labels, strokes, screen) key i {
+      <text class={placed.label.kind.class} x="{placed.center.x}%" y="{placed.center.y}%" dy="4.5">
+        {placed.label.text}
+      </text>
+    }
+  </g>
 }
 
 view Legend(summary: Summary) {
@@ -158,15 +167,78 @@ fn steps(
   scale: GuestScale,
   end_x: F64,
   figure: fn(Standing) -> Int,
-) -> Text {
-  var points = List<Text>()
+) -> List<Point> {
+  var points = List<Point>()
   for i, line in lines {
-    y = scale.y(figure(line.standing)).to_fixed(1)
+    y = scale.y(figure(line.standing))
     until_x = if lines.get(i + 1) is some(next) { times.x(next.at) } else { end_x }
-    points.push("{times.x(line.at).to_fixed(1)},{y} {until_x.to_fixed(1)},{y}")
+    points.extend([Point { x: times.x(line.at), y }, Point { x: until_x, y }])
   }
 
-  points.join(" ")
+  points
+}
+
+fn written(points: [Point]) -> Text {
+  points.map(it => "{it.x.to_fixed(1)},{it.y.to_fixed(1)}").join(" ")
+}
+
+// The widths in pixels of the billed line, of any other, and of a dot.
+const thick = 7.5
+const thin = 3.0
+const dot = 15.0
+
+fn pieces(points: [Point], thickness: F64) -> List<Stroke> {
+  var strokes = List<Stroke>()
+  for i in 1..points.size {
+    strokes.push(Stroke { from: points[i - 1], to: points[i], thickness })
+  }
+
+  strokes
+}
+
+fn today_strokes(summary: Summary, ahead: Standing, x: F64, scale: GuestScale) -> List<Stroke> {
+  if summary.status is not :open { return [] }
+  [
+    Stroke { from: Point { x, y: 0.0 }, to: Point { x, y: 100.0 }, thickness: thin },
+    Stroke.level(x, 100.0, scale.y(ahead.billed()), thick),
+    Stroke.level(x, 100.0, scale.y(ahead.count), thin),
+    Stroke.level(x, x, scale.y(ahead.count), dot),
+  ]
+}
+
+// `spans` has a list for each stage. One that ended too soon to be seen gets no labels.
+fn range_labels(summary: Summary, spans: [List<Span>], scale: GuestScale) -> List<Label> {
+  var labels = List<Label>()
+  for i, stage in spans {
+    for j, span in stage {
+      is_last = j == stage.size - 1
+      if is_last or span.right - span.left >= 1.0 {
+        labels.append(
+          span_labels(span, scale, is_current: is_last and i == summary.passed.size - 1)
+        )
+      }
+    }
+  }
+
+  labels
+}
+
+fn span_labels(span: Span, scale: GuestScale, is_current: Bool) -> List<Label> {
+  (floor, top) = (span.standing.floor, span.standing.top())
+  ends: List<Guests> = if floor == top { [top] } else { [top, floor] }
+  ends.map(guests => Label {
+    text: guests.with_commas(),
+    kind: if guests > top { :minimum } else { :bound },
+    line: Stroke.level(span.left, span.right, scale.y(guests), thin),
+    side: if guests == max(floor, top) { :above } else { :below },
+    is_current,
+  })
+}
+
+fn request_labels(summary: Summary, x: F64, scale: GuestScale) -> List<Label> {
+  guests = summary.position.request?.guests else return []
+  (text, line) = ("Asked for {guests.with_commas()}", Stroke.level(x, x, scale.y(guests), dot))
+  [Label { text, kind: :asked, line, side: :beside, is_current: true }]
 }
 
 fn description(stages: [Stage]) -> Text {

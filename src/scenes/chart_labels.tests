@@ -56,7 +56,7 @@ fn obscured(tab: BrowserTab) -> List<Text> {
 }
 
 fn check_clear(tab: BrowserTab) {
-  for width in [1200, 390, 320] {
+  for width in [1200, 900, 390, 320] {
     tab.resize(width, 900)
     expect obscured(tab) == []
   }
@@ -106,19 +106,19 @@ fn check_chart_after(moves: [Move]) {
   // Leaving a label out would keep it clear too, so today's have to be there.
   (now, shown) = (position(ann, id), tab.texts(css(".bound")))
   expect shown.has("{now.standing.top()}") and shown.has("{now.standing.floor}")
-  expect tab.count(css("text.asked")) == if now.request is none { 0 } else { 1 }
+  expect tab.texts(css("text.asked")).size == if now.request is none { 0 } else { 1 }
 }
 
 test "today's range is labeled, and every label is clear, whatever the count has done" (
   moves: Moves,
 ) {
-  set_time_limit(5m)
+  set_time_limit(2m)
   play(() => check_chart_after(moves))
 }
 
 test "the labels are clear where the lines crowd together" {
   set_time_limit(2m)
-  moves: List<Move> = match each(0..3) {
+  moves: List<Move> = match each(0..4) {
     // The top is 77 and the least billed is 80, with today in the middle of their stage.
     0 => [
       Move { guests: 70, then_hours: 80 },
@@ -131,6 +131,8 @@ test "the labels are clear where the lines crowd together" {
       Move { guests: 105, then_hours: 30 },
       Move { guests: 150, is_accepted: true, then_hours: 0 },
     ]
+    // The next top, 73, is a label's height below the billed line.
+    2 => [Move { guests: 67, then_hours: 0 }]
     // A wide scale squeezes the ranges.
     else => [
       Move { guests: 0, then_hours: 50 },

@@ -176,7 +176,8 @@ test "a host is told the least that a request would bill, and it binds them only
 
     tab.reload()
     expect tally(tab)[2] == if is_accepted { "110–150" } else { "80–120" }
-    expect tab.texts(css(".stage:not(.projected) .bound")).has("110") == is_accepted
+    expect tab.texts(css(".bound"))[2..4]
+      == if is_accepted { ["150", "110"] } else { ["110", "90"] }
     line = "Admin accepted the request for 150 guests, with at least 110 to be billed"
     expect tab.is_visible(line) == is_accepted
   })
