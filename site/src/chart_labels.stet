@@ -30,7 +30,7 @@ pub table Side | drop: F64 {
   below        | 12.0
 }
 
-// One that isn't current is left out if there's no room for it.
+// One that isn't current is left out if there's no room for it, or its line is too short to see.
 pub data Label { text: Text, kind: Kind, line: Stroke, side: Side, is_current: Bool }
 pub data Placed { label: Label, center: Point }
 
@@ -85,6 +85,9 @@ table glyph_width(glyph: u8) -> Int {
 
 // A current label goes further if it has to. If the whole chart is full, it's drawn over a line.
 fn area_for(label: Label, taken: [Area], screen: Screen) -> Area? {
+  is_sliver = label.line.to.x - label.line.from.x < 1.0
+  if is_sliver and not label.is_current { return none }
+
   close = clear_area(label, taken, screen, rows: 9)
   if close is not none or not label.is_current { return close }
   clear_area(label, taken, screen, rows: 60) else clear_area(label, [], screen, rows: 9)
@@ -95,7 +98,7 @@ fn clear_area(label: Label, taken: [Area], screen: Screen, rows: Int) -> Area? {
   (line, width) = (label.line.area(screen), text_width(label.text))
   columns = rows / 3 + ((line.width + width) / 6.0).to_int_clamped(0, 100)
   reach = Area { ..line, width: F64(columns * 6) + width, height: F64(rows * 6) + text_height }
-  nearby = taken.filter(it => it.overlaps(reach))
+  var nearby = taken.filter(it => it.overlaps(reach))
 
   var best: Area? = none
   var least_stray = screen.width + screen.height
@@ -104,7 +107,11 @@ fn clear_area(label: Label, taken: [Area], screen: Screen, rows: Int) -> Area? {
       (x, y) = (line.x + F64(column * 3), line.y + F64(row * 3))
       area = Area { x, y, width, height: text_height }
       distance = stray(area, line, label.side)
-      if distance < least_stray and area.fits(screen) and not nearby.any(it => it.overlaps(area)) {
+      if distance >= least_stray or not area.fits(screen) { continue }
+      if nearby.find_where(it => it.overlaps(area)) is some(blocker) {
+        // It probably blocks the next place too, and there may be thousands.
+        nearby.swap(0, blocker)
+      } else {
         best = area
         least_stray = distance
       }

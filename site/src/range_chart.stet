@@ -206,17 +206,13 @@ fn today_strokes(summary: Summary, ahead: Standing, x: F64, scale: GuestScale) -
   ]
 }
 
-// `spans` has a list for each stage. One that ended too soon to be seen gets no labels.
+// `spans` has a list for each stage.
 fn range_labels(summary: Summary, spans: [List<Span>], scale: GuestScale) -> List<Label> {
   var labels = List<Label>()
   for i, stage in spans {
     for j, span in stage {
-      is_last = j == stage.size - 1
-      if is_last or span.right - span.left >= 1.0 {
-        labels.append(
-          span_labels(span, scale, is_current: is_last and i == summary.passed.size - 1)
-        )
-      }
+      is_current = i == summary.passed.size - 1 and j == stage.size - 1
+      labels.append(span_labels(span, scale, is_current))
     }
   }
 
