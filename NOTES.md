@@ -1,7 +1,15 @@
 # Notes
 
 ## Open questions
-None.
+The rules allow each of these today.
+
+- **Should an event with no checkpoints have its price fixed too?** None ever passes, so $42.50 can
+  still become $425 on the day. The caterer can also get there by removing them all before the first
+  one passes. We could treat the start as a checkpoint for this.
+- **Does bringing the start forward need notice?** An edit can remove the coming checkpoints and move
+  the event to tonight, which makes the count final then.
+- **May a checkpoint that's near excuse a second one?** With 10% due tonight, an edit may add 10% for
+  tomorrow night. A host who goes from 100 to 110 in between is then billed for at least 99, and not 90.
 
 ## Rules that always hold
 A *host* is a client. The *caterer* is anyone on the staff, or an admin. One server is one business.
@@ -78,7 +86,7 @@ A *host* is a client. The *caterer* is anyone on the staff, or an admin. One ser
   cancellation, once they've accepted their invitation.
 - A host is reminded by mail two days before each checkpoint, or at once if it's set later than that.
 - Checkpoints bind a host who hasn't joined. Each reminder is followed by a new invitation for them,
-  which ends the one before. A disabled host is sent neither.
+  which ends the one before, and keeps any role that they've been given. A disabled host is sent neither.
 - Mail waits for up to three days if the relay is down. It's dropped if its reader may no longer see
   the event, or if it's a reminder of a checkpoint that has gone.
 - The chart moves a label to keep it clear of the lines. Today's range and a waiting request are always
