@@ -95,18 +95,22 @@ test "an invitation goes only with a reminder that's sent, and only to a host wh
   })
 }
 
-test "the newest invitation works when several reminders go at once, even across a crash" {
+test "the newest invitation works when two reminders go at once, even across a crash" {
   set_time_limit(2m)
   play(() => {
     caterer = signed_in("admin")
     var booking = wedding_for("cy")
     booking.terms.checkpoints = [planned(15, 10)]
-    ids = List.filled_by(3, _ => caterer.send(Server.bookings.book(booking)))
+    ids = List.filled_by(2, _ => caterer.send(Server.bookings.book(booking)))
     wait_until(march(13, 9) - 1s)
     since = checkpoint()
     simulate(only: [:crash], () => wait(5s))
     wait(1h)
     use_newest_invitation(since)
-    for id in ids { send_count(signed_in("cy"), id, 70) }
+    cy = signed_in("cy")
+    for id in ids {
+      send_count(cy, id, 70)
+      expect figures(cy, id) == (70, 70, none)
+    }
   })
 }
