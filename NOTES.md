@@ -3,13 +3,13 @@
 ## Open questions
 The rules allow each of these today.
 
-- **Should an event with no checkpoints have its price fixed too?** None ever passes, so $42.50 can
-  still become $425 on the day. The caterer can also get there by removing them all before the first
-  one passes. We could treat the start as a checkpoint for this.
-- **Does bringing the start forward need notice?** An edit can remove the coming checkpoints and move
-  the event to tonight, which makes the count final then.
-- **May a checkpoint that's near excuse a second one?** With 10% due tonight, an edit may add 10% for
-  tomorrow night. A host who goes from 100 to 110 in between is then billed for at least 99, and not 90.
+- **Does an earlier hour need notice too?** "An earlier date" goes by the event's own calendar. So a
+  late edit can still move 18:00 to 00:30 that day, or choose a time zone further east. The caterer can
+  also move a start that's 47 hours away to later that day, agree a new price, and move it back.
+- **Should a meal that's added late lower the bill?** Guests billed beyond the count are charged at the
+  menu's lowest price, so adding a free "Baby" meal makes them free, down to the least amount.
+- **Should a meal that's added late by mistake be removable?** Once prices are bound, it can't be
+  renamed or removed, even if nobody has chosen it, and it takes one of the eight places.
 
 ## Rules that always hold
 A *host* is a client. The *caterer* is anyone on the staff, or an admin. One server is one business.
@@ -17,8 +17,9 @@ A *host* is a client. The *caterer* is anyone on the staff, or an admin. One ser
 **Who may do what**
 - A host sees and changes only their own events. Someone else's looks as if it doesn't exist.
 - The caterer sees every event. Only they book, edit, cancel or delete one, or answer a request.
-- Only its host moves an event's count. All that the caterer can do to it is accept the very number
-  that the host asked for.
+- Only its host moves an event's count or chooses its meals. All that the caterer can do to them is
+  accept the very count and meals that the host asked for.
+- Only the caterer gets the kitchen sheet.
 - Nobody answers their own request. A host who joins the staff is still just the host of their events.
 - An event keeps its host.
 - Only someone who has been invited can join.
@@ -33,25 +34,42 @@ A *host* is a client. The *caterer* is anyone on the staff, or an admin. One ser
   accepted count. A bottom that's already above that count stays.
 - Only a checkpoint or an accepted request raises the least billed, and never to more than the count
   that it leaves. Nothing lowers it.
-- A count within the range is saved at once. A rise beyond it becomes a request, and changes neither
-  the meals nor the bill until it's accepted. Nor does a checkpoint measure from it.
+- A save that's above neither the range nor a cap is made at once. Any other becomes a request, whole,
+  and changes neither the meals nor the bill until it's accepted. Nor does a checkpoint measure from it.
 - A request waits until it's answered, withdrawn or replaced, or the event begins or is canceled. A new
   booking has none.
 - Dropping below the range lowers the meals prepared, but never the number billed. That's the count,
   or the bottom of the range if that's higher.
 
-**The price and the checkpoints**
-- An event's agreed price and currency start as those of its booking. An edit sets them anew only if
-  no checkpoint has passed and it leaves none less than 48 hours away.
+**The meals and the amount**
+- A menu has one to eight meals. Their names have up to 40 characters, aren't blank, and differ, ignoring
+  case and outer spaces. The first is the main meal, at the event's price, and can't be removed.
+- The meals add up to the count. Whoever has no other meal has the main one, as everyone does at booking.
+- A checkpoint caps each meal, the main one too, at its saved number plus as many guests as its limit
+  lets the whole count rise. Earlier caps still count, and a meal that's added later counts as having had 0.
+- No meal goes over its cap without an accepted request, which lifts that cap to the meal's number.
+- Each passed checkpoint and accepted request guarantees the cheapest of the meals that it left saved,
+  at today's prices, as many as the bottom of the range that it left, or all if there are fewer. The
+  largest such sum is the *least amount*. Only a price cut lowers it.
+- The amount billed is the cost of the saved meals, plus the menu's lowest price for each guest billed
+  beyond the count, or the least amount if that's higher. A checkpoint's passing never changes it, and
+  taking a guest off never raises it.
+- With one meal, the amount is the price times the number billed.
+
+**The prices and the notice**
+- An event's agreed prices and currency start as those of its booking. An edit sets them anew only if
+  no checkpoint has passed, and it leaves neither a checkpoint nor the start less than 48 hours away.
+  Only such an edit may rename a meal, or remove one, and then only one that no guest has.
 - Any other edit may set any price up to the agreed one, in the agreed currency, so a discount can be
   given and taken back. Otherwise it's refused, with a message that gives the agreed price.
-- Once a checkpoint has passed, the agreed price and currency never change, and no guest is billed at
-  more.
+- Any edit may add a meal, at a price that's then its agreed one.
+- Once a checkpoint has passed, no agreed price changes, nor the currency, and no meal is billed at more.
+- No edit moves an event to an earlier date and leaves its start less than 48 hours away.
 - No edit gives a host an earlier or stricter checkpoint at less than 48 hours' notice. It may leave
   one that near only if the event already had a coming one at least as strict: no later, and either
   allowing no change, or with no larger a fall and no larger a rise in the same unit. This goes by
   their moments, so a new time zone counts. A refusal names the checkpoint's day.
-- A new booking may have a checkpoint tonight.
+- A new booking may have a checkpoint tonight, and a near checkpoint may excuse a second one.
 
 **The record**
 - A checkpoint that has passed can't be changed or removed, and none can be added in the past.
@@ -68,14 +86,25 @@ A *host* is a client. The *caterer* is anyone on the staff, or an admin. One ser
 - A checkpoint takes effect at the midnight that ends its day, in the event's time zone.
 - An event has up to six checkpoints, each on its own day, before the day of the event.
 - A limit is a percentage or a number of guests. A percentage is rounded down to whole guests.
+- A cap goes by the checkpoint's own limit, even if an earlier checkpoint leaves the count less room.
+- A change to a name's case or spaces is a renaming. A meal's number that's left blank is 0.
 - An event has at most one request waiting. Any new number from the host replaces it. One that's
   unanswered when the event begins lapses.
 - A host who has made 50 changes to an event in 24 hours has to wait ten minutes before each new number.
 - The host sees what the least billed would become before sending a request, and both sides see it
   while the request waits, by the range as it then stands. Once it's accepted, the chart, the history
   and the host's mail give it.
-- A request that an earlier release accepted keeps the range that it left. For an event that such a
-  release saved, the price and currency that it was left with are the agreed ones.
+- With several meals, both sides also see which meals a request puts over their caps, and the least
+  amount that it would leave. The history gives each line's meals, by the names that they had then, and
+  so does the mail about a request or its answer. Those leave out a meal that nobody has.
+- The page credits a checkpoint with the range or the minimum only if a checkpoint's own limit gives it.
+  Otherwise it says that an accepted request set it.
+- A request that an earlier release accepted keeps the range that it left, and guarantees the bottom of
+  that range in main meals. For an event from before agreed prices, the price and currency that it was
+  left with are the agreed ones.
+- The kitchen sheet starts from today by the reader's device, and keeps events that have begun. A day's
+  events are in the order that they really start, each with its time zone. Its totals go from the largest
+  down, and a name that's spelled several ways is shown with its capitals.
 - Within the rules above, the caterer edits an event without the host's consent. The history shows the
   host what changed. A refused edit saves nothing, and the form keeps what was typed.
 - A canceled event keeps the number that was billable when it was canceled. Its fee is left to the
