@@ -12,20 +12,31 @@ const notice = 48h
 // Gives the event new terms. The checkpoints that are due have to be passed already.
 pub fn revise(edit event: Event, details: Details, schedule: Schedule, now: Moment) {
   spec was = old event
-  spec is_free = was.passed.is_empty() and schedule.upcoming.all(it => it.at - now >= 48h)
+  spec is_free = was.passed.is_empty()
+    and schedule.upcoming.all(it => it.at - now >= 48h)
+    and schedule.starts - now >= 48h
+  spec keeps_date = details.day >= was.details.day or schedule.starts - now >= 48h
   spec is_as_agreed =
     details.currency == was.details.currency and details.price <= was.agreed_price()
 
   // A fair edit is never refused, and only one that's made in time agrees a new price.
   claim succeeds
-    == (is_expected(was.upcoming, schedule.upcoming, now) and (is_free or is_as_agreed))
+    == (is_expected(was.upcoming, schedule.upcoming, now)
+      and keeps_date
+      and (is_free or is_as_agreed))
   claim if succeeds {
     event.details == details
       and event.agreed_price() == if is_free { details.price } else { was.agreed_price() }
   }
 
+  starts_soon = schedule.starts - now < notice
+  if starts_soon and details.day < event.details.day {
+    fail calls.invalid("That date is too soon. The host needs 48 hours' notice of an earlier one.")
+  }
+
   check_notice(event.upcoming, schedule.upcoming, now)
-  is_bound = not event.passed.is_empty() or schedule.upcoming.any(it => is_near(it, now))
+  is_bound =
+    starts_soon or not event.passed.is_empty() or schedule.upcoming.any(it => is_near(it, now))
   event.discount = if is_bound { discount_for(event, details) } else { 0 }
   event.details = details
   event.starts = schedule.starts

@@ -187,3 +187,42 @@ test "the form gives the agreed price, and keeps what was typed" with scenarios,
     expect caterer.send(Server.events.one(id)).details.venue == "The Old Mill"
   })
 }
+
+// ## A start that's near
+
+test "within 48 hours of the start, neither the price rises nor the date comes forward"
+    with scenarios {
+  play(() => {
+    (caterer, ann, id) = anns_wedding()
+    change_terms(caterer, id, terms => terms.checkpoints.clear())
+    wait_until(march(18, 12))
+    expect charge(caterer, id, 45) == ""
+    expect change_terms(caterer, id, terms => { terms.details.day = on_march(19) }) fails e
+      and e.message.contains("The host needs 48 hours' notice")
+
+    wait_until(march(19, 12))
+    expect charge(caterer, id, 45.01).contains("$45.00")
+    change_terms(caterer, id, terms => {
+      terms.details.start_time = terms.details.start_time.plus(-1h)
+    })
+
+    expect ann.send(Server.events.one(id)).starts == march(20, 17)
+  })
+}
+
+test "it's the start that an edit leaves that counts" with scenarios {
+  play(() => {
+    (caterer, ann, id) = anns_wedding()
+    change_terms(caterer, id, terms => terms.checkpoints.clear())
+    wait_until(march(19, 12))
+    for (day, price) in [(27, Price(50)), (21, Price(55))] {
+      change_terms(caterer, id, terms => {
+        terms.details.day = on_march(day)
+        terms.details.price = price
+      })
+
+      saved = ann.send(Server.events.one(id))
+      expect saved.starts == march(day, 18) and saved.details.price == price
+    }
+  })
+}

@@ -45,9 +45,13 @@ pub fn EventEdit.keeps_the_past(self) -> Bool {
   @saved.passed == @was.passed and lies_ahead(@saved, @now)
 }
 
-// The agreed price is settled once a checkpoint has passed, or is less than 48 hours away.
+// Prices are settled once a checkpoint has passed, or it or the start is less than 48 hours away.
+fn EventEdit.may_agree_prices(self) -> Bool {
+  @was.passed.is_empty() and @saved.upcoming.all(it => it.at - @now >= 48h) and @saved.starts - @now >= 48h
+}
+
 pub fn EventEdit.keeps_agreed_price(self) -> Bool {
-  if @was.passed.is_empty() and @saved.upcoming.all(it => it.at - @now >= 48h) { return true }
+  if @may_agree_prices() { return true }
   @saved.agreed_price() == @was.agreed_price()
     and @saved.details.price <= @was.agreed_price()
     and @saved.details.currency == @was.details.currency
@@ -60,6 +64,10 @@ pub fn EventEdit.gives_notice(self) -> Bool {
     left.at - @now >= 48h
       or @was.upcoming.any(had => had.at <= left.at and allows_as_much(left.limit, had.limit))
   })
+}
+
+pub fn EventEdit.gives_notice_of_date(self) -> Bool {
+  @saved.details.day >= @was.details.day or @saved.starts - @now >= 48h
 }
 
 fn allows_as_much(limit: Limit, expected: Limit) -> Bool {

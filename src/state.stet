@@ -148,6 +148,10 @@ pub State is saved_state.Stored {
     kept_notice = tx.keeps_rule("an earlier or stricter checkpoint needs notice", gives_notice)
     proved require kept_notice
 
+    gives_notice_of_date = all_edits(before, after, tx, it => it.gives_notice_of_date())
+    kept_date = tx.keeps_rule("an earlier date needs notice", gives_notice_of_date)
+    proved require kept_date
+
     keeps_agreed_price = all_edits(before, after, tx, it => it.keeps_agreed_price())
     kept_price = tx.keeps_rule("the price is agreed before the count is bound", keeps_agreed_price)
     proved require kept_price

@@ -1,7 +1,7 @@
 // These tests break each rule in `State.rules` on purpose. The mutations never do, so nothing else
 // would notice if a rule were weakened or removed.
 import ../share/summary { Request }
-import ./event { march, wedding }
+import ./event { march, on_march, wedding }
 
 // Ann's wedding has passed one checkpoint, and she has asked for 140. By March 12 a second one is
 // due, which narrows her range from 80–120 to 90–110.
@@ -199,6 +199,15 @@ test "an earlier or stricter checkpoint needs notice" {
   }).contains("notice")
 }
 
+test "an earlier date needs notice" {
+  (starts, rule) = each((march(14), ""), (march(14) - 1ms, "an earlier date needs notice"))
+  expect broken_by_revising(event => {
+    event.details.day = on_march(13)
+    event.starts = starts
+    event.upcoming = []
+  }) == rule
+}
+
 test "the price is agreed before the count is bound" {
   expect broken_by_revising(event => {
     event.details.price = 40
@@ -216,13 +225,14 @@ test "the price is agreed before the count is bound" {
   }).contains("agreed")
 }
 
-test "a new price is agreed at least 48 hours before the first checkpoint" {
-  var dearer = wedding()
+test "a new price is agreed at least 48 hours before the first checkpoint, and the start" {
+  was = each(wedding(), Event { ..wedding(), starts: march(6), upcoming: [] })
+  var dearer = copy was
   dearer.details.price = 45
   (now, rule) =
     each((march(4), ""), (march(4) + 1ms, "the price is agreed before the count is bound"))
-  line = entry_by("cook", :revised(wedding().terms(), dearer.terms()), dearer, now)
-  expect broken_rule("cook", wedding(), now, current => {
+  line = entry_by("cook", :revised(was.terms(), dearer.terms()), dearer, now)
+  expect broken_rule("cook", was, now, current => {
     current.events.put("1", Private("ann", dearer))
     add_line(edit current, "1", line)
   }) == rule

@@ -63,7 +63,9 @@ fn Model.one_more(self) -> Int { min(@high, 200) + 1 }
 // A step is taken just after midnight, so tomorrow ends in a little under 48 hours.
 fn Model.is_near(self, day: Int) -> Bool { day <= @today + 1 }
 
-fn Model.may_agree(self) -> Bool { @passed.is_empty() and not @coming.any(it => @is_near(it.0)) }
+fn Model.may_agree(self) -> Bool {
+  @passed.is_empty() and not @coming.any(it => @is_near(it.0)) and not @is_near(20)
+}
 
 // Returns whether the server should allow it.
 fn Model.act(edit self, action: Action) -> Bool {
