@@ -55,6 +55,10 @@ pub fn Standing.billed(self) -> Guests {
 // The highest count that the host can save without asking.
 pub fn Standing.top(self) -> Guests { @ceiling else max_guests }
 
+pub fn Standing.has_range_of(self, other: Standing) -> Bool {
+  @floor == other.floor and @ceiling == other.ceiling
+}
+
 // Moves the count. One that's above the range lifts both of its ends, so the caller has to have the
 // caterer's leave for that.
 pub fn Standing.with_count(self, count: Guests) -> Standing {
@@ -116,6 +120,10 @@ pub fn Standing.as_of(self, checkpoints: [Checkpoint], now: Moment) -> Standing 
 
 // A checkpoint, with the count that it measures from and the range that it leaves.
 pub data Stage { checkpoint: Checkpoint, standing: Standing }
+
+// Whether that end of the range is the checkpoint's own, and not one that it kept from before.
+pub fn Stage.gives_floor(self) -> Bool { @standing.floor == @checkpoint.limit.lowest(@standing.count) }
+pub fn Stage.gives_top(self) -> Bool { @standing.top() == @checkpoint.limit.highest(@standing.count) }
 
 // What each of these checkpoints does if the count stays as it is.
 pub fn Standing.stages(self, checkpoints: [Checkpoint]) -> List<Stage> {

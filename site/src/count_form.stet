@@ -74,10 +74,12 @@ fn effect(summary: Summary, guests: Guests) -> Text {
   if guests > standing.top() {
     "More than {standing.top().with_commas()} needs your caterer's approval. If they accept, you'll be {bill}, and for at least {moved.floor.with_commas()} even if your count drops."
   } else if guests < standing.floor {
-    reason = if standing.floor > standing.top() {
+    reason = if standing.floor <= standing.top() {
+      "That's below the range."
+    } else if summary.passed.any(it => it.standing.floor == standing.floor and it.gives_floor()) {
       "An earlier checkpoint set your minimum."
     } else {
-      "That's below the range."
+      "An accepted request set your minimum."
     }
 
     "{reason} We'll prepare {guests.with_noun("meal", "meals")}, but you'll still be {bill}."

@@ -1,4 +1,5 @@
 // An event's main figures.
+import ../../share/range { Stage, Standing }
 import ../../share/summary { Status, Summary }
 import ./page_clock
 import ./wording
@@ -34,13 +35,7 @@ pub view Tally(summary: Summary) {
       <div class="range">
         <dt>"Allowed range"</dt>
         <dd class="figure">{wording.allowed(@standing)}</dd>
-        <dd>
-          if summary.passed.last() is some(stage) {
-            "Since the {wording.day(stage.checkpoint.day)} checkpoint"
-          } else {
-            "No checkpoint has passed"
-          }
-        </dd>
+        <dd>{origin(@standing, summary.passed)}</dd>
       </div>
       <div class="next">
         <dt>"Next checkpoint"</dt>
@@ -56,4 +51,12 @@ pub view Tally(summary: Summary) {
       </div>
     }
   </dl>
+}
+
+// A checkpoint that only kept the range that a request had set isn't credited with it.
+fn origin(standing: Standing, passed: [Stage]) -> Text {
+  last = passed.last() else return "No checkpoint has passed"
+  is_from_checkpoint = passed.any(it => it.standing.has_range_of(standing) and (it.gives_floor() or it.gives_top()))
+  if not is_from_checkpoint { return "Since a request was accepted" }
+  "Since the {wording.day(last.checkpoint.day)} checkpoint"
 }

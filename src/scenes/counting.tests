@@ -4,10 +4,10 @@ import test_tabs { BrowserTab, css }
 import server/scenarios { becomes_true, wait }
 import ../bookings { anns_wedding }
 import ../counts { figures, position, send_count, wait_until }
-import ../event { march }
+import ../event { march, planned }
 import ../events
 import ../main { play }
-import ../requests { ann_has_asked }
+import ../requests { ann_has_asked, grant }
 import ../revisions { change_terms }
 import ./event_screen { tally }
 
@@ -201,5 +201,37 @@ test "both sides see the least that a waiting request would bill, as the range n
 
     caterer.send(Server.requests.accept(Seen.of(position(caterer, id))))
     expect becomes_true(15s, () => tally(tabs[0])[2] == "130–150")
+  })
+}
+
+test "a range that a request set isn't credited to a checkpoint, until one narrows it" {
+  play(() => {
+    (caterer, ann, id) = anns_wedding()
+    change_terms(caterer, id, terms => { terms.checkpoints[1] = planned(10, 50) })
+    wait_until(march(7, 9))
+    grant(caterer, ann, id, 150)
+    for (day, range, origin) in [
+      (8, "110–150", "Since a request was accepted"),
+      (11, "110–150", "Since a request was accepted"),
+      (18, "Fixed at 150", "Since the Mar 17 checkpoint"),
+    ] {
+      wait_until(march(day))
+      for tab in [ann.open_tab("/"), ann.open_tab("/events/{id}")] {
+        expect tab.texts(css(".range dd")) == [range, origin]
+        tab.close()
+      }
+    }
+  })
+}
+
+test "a minimum that a request set isn't credited to a checkpoint" {
+  play(() => {
+    (caterer, ann, id) = anns_wedding()
+    wait_until(march(7, 9))
+    grant(caterer, ann, id, 150)
+    send_count(ann, id, 90)
+    wait_until(march(11))
+    expect effect_of(ann.open_tab("/events/{id}"), 95)
+      .starts_with("An accepted request set your minimum.")
   })
 }
