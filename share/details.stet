@@ -1,6 +1,7 @@
 // What an event is, apart from its count and its checkpoints. A form shows the message that follows
 // each `where`.
 import time
+import unicode
 
 pub type Title = Text
   where not it.is_blank() and it.char_count() <= 80, "Name the event in up to 80 characters."
@@ -21,6 +22,16 @@ pub table Currency | code: Str {
   inr              | "INR"
 }
 
+pub const max_meals = 8
+
+pub type MealName = Text
+  where not unicode.trim(it).is_empty() and it.char_count() <= 40, "Name the meal in up to 40 characters."
+
+// A meal keeps its `id` when it's renamed.
+pub data Meal { key id: Int, name: MealName, price: Price }
+
+pub const main_id = 0
+
 // `day` and `start_time` are by the clocks in `zone`, which is a name such as America/Chicago.
 pub data Details {
   title: Title,
@@ -28,9 +39,17 @@ pub data Details {
   day: time.Date,
   start_time: time.TimeOfDay,
   zone: Text,
-  price: Price,  // for each guest
+  price: Price,  // for each guest who has the main meal
   currency: Currency,
+  main_meal: MealName = "Standard",
+  other_meals: List<Meal> = [],
 }
+
+pub fn Details.menu(self) -> List<Meal> {
+  [Meal { id: main_id, name: @main_meal, price: @price }] + @other_meals
+}
+
+pub fn Details.has_one_meal(self) -> Bool { @other_meals.is_empty() }
 
 pub fn Details.cost(self, guests: Int) -> Money {
   claim result.units == @price.units * guests

@@ -2,7 +2,7 @@
 import calls
 import locale
 import messages { Intl }
-import ../share/details { Details, Price }
+import ../share/details { Details, Money, Price }
 import ../share/range { Checkpoint, Guests }
 import ./event { Event }
 import ./schedule { Schedule }
@@ -16,8 +16,9 @@ pub fn revise(edit event: Event, details: Details, schedule: Schedule, now: Mome
     and schedule.upcoming.all(it => it.at - now >= 48h)
     and schedule.starts - now >= 48h
   spec keeps_date = details.day >= was.details.day or schedule.starts - now >= 48h
-  spec is_as_agreed =
-    details.currency == was.details.currency and details.price <= was.agreed_price()
+  spec is_as_agreed = details.currency == was.details.currency
+    and details.price <= was.agreed_price()
+    and keeps_meals(was, details)
 
   // A fair edit is never refused, and only one that's made in time agrees a new price.
   claim succeeds
@@ -37,7 +38,16 @@ pub fn revise(edit event: Event, details: Details, schedule: Schedule, now: Mome
   check_notice(event.upcoming, schedule.upcoming, now)
   is_bound =
     starts_soon or not event.passed.is_empty() or schedule.upcoming.any(it => is_near(it, now))
-  event.discount = if is_bound { discount_for(event, details) } else { 0 }
+  if is_bound {
+    check_meals_kept(event, details)
+    event.discount = discount_for(event, details)
+    added = details.other_meals.filter(meal => event.agreed_meals.all(it => it.id != meal.id))
+    event.agreed_meals += added
+  } else {
+    event.discount = 0
+    event.agreed_meals = details.other_meals
+  }
+
   event.details = details
   event.starts = schedule.starts
   event.upcoming = schedule.upcoming
@@ -46,13 +56,41 @@ pub fn revise(edit event: Event, details: Details, schedule: Schedule, now: Mome
 fn discount_for(event: Event, wanted: Details) -> Price {
   (agreed, currency) = (event.agreed_price(), event.details.currency)
   if wanted.price > agreed or wanted.currency != currency {
-    amount = with Intl = messages.English {} { locale.money(agreed, currency.code) }
-    fail calls.invalid(
-      "The agreed price is {amount} per guest. It's too late to charge more, or to change the currency."
-    )
+    fail calls.invalid(too_dear(event.details, event.details.main_meal, agreed))
   }
 
   agreed - wanted.price
+}
+
+fn too_dear(details: Details, meal_name: Str, agreed: Money) -> Text {
+  amount = with Intl = messages.English {} { locale.money(agreed, details.currency.code) }
+  which = if details.has_one_meal() { "" } else { " of {meal_name}" }
+  "The agreed price{which} is {amount} per guest. It's too late to charge more, or to change the currency."
+}
+
+spec fn keeps_meals(event: Event, wanted: Details) -> Bool {
+  wanted.main_meal == event.details.main_meal and every agreed in event.agreed_meals {
+    wanted.other_meals.first_where(it => it.id == agreed.id) is some(kept)
+      and kept.name == agreed.name
+      and kept.price <= agreed.price
+  }
+}
+
+fn check_meals_kept(event: Event, wanted: Details) {
+  claim succeeds == keeps_meals(event, wanted)
+
+  if wanted.main_meal != event.details.main_meal {
+    fail calls.invalid("It's too late to rename {event.details.main_meal}.")
+  }
+
+  for agreed in event.agreed_meals {
+    kept = wanted.other_meals.first_where(it => it.id == agreed.id)
+      else fail calls.invalid("It's too late to remove {agreed.name}.")
+    if kept.name != agreed.name { fail calls.invalid("It's too late to rename {agreed.name}.") }
+    if kept.price > agreed.price {
+      fail calls.invalid(too_dear(event.details, agreed.name, agreed.price))
+    }
+  }
 }
 
 fn is_near(checkpoint: Checkpoint, now: Moment) -> Bool { checkpoint.at - now < notice }

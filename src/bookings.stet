@@ -13,6 +13,7 @@ import ./account_mail
 import ./alarms
 import ./event { Event }
 import ./ledger
+import ./menus
 import ./roles
 import ./schedule { Schedule }
 import ./state { database, State }
@@ -35,8 +36,9 @@ NewEvent is backend.Change {
 
     Booking { guests, terms, .. } = @booking
     Schedule { starts, upcoming } = schedule.plan(terms, [], tx.now)
+    menus.check(terms.details)
     host_id = @find_or_invite_host(staff, edit db, edit tx)
-    event = Event { details: terms.details, starts, upcoming, standing: Standing { count: guests } }
+    event = Event { details: terms.details, starts, upcoming, standing: Standing { count: guests }, agreed_meals: terms.details.other_meals }
     found = Found { id: @id, host_id, event }
     found.check_side(tx.user_id, :caterer)
     ledger.record(edit db, edit tx, found, :booked)

@@ -1,5 +1,5 @@
 // An event as it's saved, and what can happen to it. access.stet says who may do each thing.
-import ../share/details { Details, Money, Price }
+import ../share/details { Details, Meal, Money, Price }
 import ../share/history { Change, Note }
 import ../share/range { Checkpoint, Guests, Stage, Standing }
 import ../share/summary { Request, Status }
@@ -16,6 +16,7 @@ pub data Event {
   request: Request? = none,
   is_canceled: Bool = false,
   discount: Price = 0,  // how far the price is below the agreed one
+  agreed_meals: List<Meal> = [],  // the other meals, at their agreed prices
 }
 
 // The agreed currency is always the one in `details`.

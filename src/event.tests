@@ -25,6 +25,19 @@ pub fn wedding_terms() -> Terms {
   Terms { details, checkpoints: [planned(5, 20), planned(10, 10), planned(17, 0)] }
 }
 
+// Tests of meals add a menu, whose main meal is Beef.
+pub const fish = Meal { id: 1, name: "Fish", price: 48 }
+pub const child = Meal { id: 2, name: "Child", price: 18 }
+pub const vegan = Meal { id: 3, name: "Vegan", price: 50 }
+
+pub fn with_menu(details: Details) -> Details {
+  Details { ..details, main_meal: "Beef", other_meals: [fish, child] }
+}
+
+pub fn wedding_with_menu() -> Event {
+  Event { ..wedding(), details: with_menu(wedding().details), agreed_meals: [fish, child] }
+}
+
 pub fn wedding() -> Event {
   terms = wedding_terms()
   schedule.Schedule { starts, upcoming } = schedule.plan(terms, [], march(1)) catch _ { never }

@@ -57,6 +57,19 @@ pub fn EventEdit.keeps_agreed_price(self) -> Bool {
     and @saved.details.currency == @was.details.currency
 }
 
+// From then on, a meal keeps its name and its agreed price, and a new one's price is its agreed one.
+pub fn EventEdit.keeps_agreed_meals(self) -> Bool {
+  (agreed, meals) = (@was.agreed_meals, @saved.details.other_meals)
+  if not @may_agree_prices() and @saved.details.main_meal != @was.details.main_meal { return false }
+  if meals == @was.details.other_meals and @saved.agreed_meals == agreed { return true }
+  if @may_agree_prices() { return @saved.agreed_meals == meals }
+
+  added = meals.filter(meal => agreed.all(it => it.id != meal.id))
+  @saved.agreed_meals == agreed + added and agreed.all(had => {
+    meals.any(it => it.id == had.id and it.name == had.name and it.price <= had.price)
+  })
+}
+
 // Within the next 48 hours, a host meets no checkpoint that's earlier or stricter than they
 // expected.
 pub fn EventEdit.gives_notice(self) -> Bool {
@@ -75,12 +88,12 @@ fn allows_as_much(limit: Limit, expected: Limit) -> Bool {
   limit.fall >= expected.fall and limit.rise >= expected.rise
 }
 
-// Whether a new event is open at its agreed price, with no limits or request yet, and nothing
+// Whether a new event is open at its agreed prices, with no limits or request yet, and nothing
 // that's dated in the past.
 pub fn starts_afresh(event: Event, now: Moment) -> Bool {
   has_no_limits = event.standing.floor == 0 and event.standing.ceiling is none
   has_no_past = event.passed.is_empty() and event.request is none and not event.is_canceled
-  is_as_agreed = event.agreed_price() == event.details.price
+  is_as_agreed = event.agreed_price() == event.details.price and event.agreed_meals == event.details.other_meals
   has_no_limits and has_no_past and is_as_agreed and lies_ahead(event, now)
 }
 

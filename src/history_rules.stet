@@ -41,6 +41,7 @@ pub fn NewLine.is_true(self) -> Bool {
         starts: saved.starts,
         upcoming: saved.upcoming,
         discount: saved.discount,
+        agreed_meals: saved.agreed_meals,
       }
     :canceled => saved == Event { ..settled, upcoming: [], is_canceled: true }
   }

@@ -7,6 +7,7 @@ import ./access
 import ./agreement
 import ./alarms
 import ./ledger
+import ./menus
 import ./schedule
 import ./state { State }
 
@@ -30,6 +31,7 @@ export mutation revise(
   wanted = change.over(was)
   passed_days = found.event.passed.map(stage => stage.checkpoint.day)
   planned = schedule.plan(wanted, passed_days, tx.now)
+  menus.check(wanted.details)
   agreement.revise(edit found.event, wanted.details, planned, tx.now)
 
   saved = found.event.terms()

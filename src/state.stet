@@ -156,6 +156,10 @@ pub State is saved_state.Stored {
     kept_price = tx.keeps_rule("the price is agreed before the count is bound", keeps_agreed_price)
     proved require kept_price
 
+    keeps_agreed_meals = all_edits(before, after, tx, it => it.keeps_agreed_meals())
+    kept_menu = tx.keeps_rule("the menu is agreed along with the price", keeps_agreed_meals)
+    proved require kept_menu
+
     is_recorded = events.all_changes(before.events, (id, _, new_row) => {
       new_row is none or history.count_under(id) > before.history.count_under(id)
     })

@@ -1,12 +1,15 @@
 // These tests break each rule in `State.rules` on purpose. The mutations never do, so nothing else
 // would notice if a rule were weakened or removed.
 import ../share/summary { Request }
-import ./event { march, on_march, wedding }
+import ./event { fish, march, on_march, vegan, wedding, wedding_with_menu }
 
 // Ann's wedding has passed one checkpoint, and she has asked for 140. By March 12 a second one is
 // due, which narrows her range from 80–120 to 90–110.
 pub fn saved_wedding() -> Event {
-  Event { ..wedding().as_of(march(7)), request: Request { guests: 140, note: "", at: march(7) } }
+  Event {
+    ..wedding_with_menu().as_of(march(7)),
+    request: Request { guests: 140, note: "", at: march(7) },
+  }
 }
 
 pub fn entry_by(user_id: Str, change: Change, event: Event, at: Moment = march(12)) -> Entry {
@@ -98,6 +101,7 @@ test "only the caterer books an event, and it starts with no limits or request" 
     Event { ..fresh, starts: march(12) },
     Event { ..fresh, is_canceled: true },
     Event { ..fresh, discount: 400 },
+    Event { ..fresh, agreed_meals: [fish] },
   )
   expect broken_rule("cook", current => put(edit current, "2", unfair)).contains("books")
 }
@@ -223,6 +227,26 @@ test "the price is agreed before the count is bound" {
       else => event.details.currency = :gbp
     }
   }).contains("agreed")
+}
+
+test "the menu is agreed along with the price" {
+  expect broken_by_revising(event => {
+    event.details.other_meals[0].price = 40
+    event.details.other_meals.push(vegan)
+    event.agreed_meals.push(vegan)
+  }) == ""
+
+  slip = each(0..6)
+  expect broken_by_revising(event => {
+    match slip {
+      0 => event.details.other_meals[0].price = 48.01
+      1 => event.details.other_meals[0].name = "Cod"
+      2 => event.details.main_meal = "Pork"
+      3 => event.details.other_meals.clear()
+      4 => event.details.other_meals.push(vegan)  // It would have no agreed price.
+      else => event.agreed_meals[0].price = 60
+    }
+  }).contains("menu is agreed")
 }
 
 test "a new price is agreed at least 48 hours before the first checkpoint, and the start" {

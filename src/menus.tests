@@ -1,0 +1,122 @@
+import server/scenarios { TestClient, kill, start }
+import ../share/details { MealName }
+import ./account { joined, signed_in }
+import ./bookings { anns_wedding, wedding_for }
+import ./counts { wait_until }
+import ./event { child, fish, march, vegan, with_menu }
+import ./events
+import ./main { play }
+import ./revisions { change_terms }
+
+with scenarios
+
+// Returns the caterer, Ann, and the id of her wedding, which has Beef, Fish and Child.
+pub fn anns_menu() -> (TestClient, TestClient, Text) {
+  (caterer, ann) = (signed_in("admin"), joined("ann"))
+  var booking = wedding_for("ann")
+  booking.terms.details = with_menu(booking.terms.details)
+  id = caterer.send(Server.bookings.book(booking))
+  (caterer, ann, id)
+}
+
+// Returns the refusal, or "" if the edit is saved.
+pub fn edit_menu(caterer: TestClient, id: Str, make_edit: fn(edit Details)) -> Text {
+  was = caterer.send(Server.events.one(id))
+  var wanted = copy was.details
+  make_edit(edit wanted)
+  change_terms(caterer, id, terms => { terms.details = copy wanted }) catch e {
+    expect e.kind is :invalid and caterer.send(Server.events.one(id)) == was
+    return e.message
+  }
+
+  expect caterer.send(Server.events.one(id)).details == wanted
+  ""
+}
+
+fn extra_meals(count: Int) -> List<Meal> {
+  List.filled_by(count, i => Meal { id: 10 + i, name: "Meal {i}", price: 20 })
+}
+
+test "an event has just Standard, at its price, unless it's given a menu" {
+  play(() => {
+    (_, ann, id) = anns_wedding()
+    expect ann.send(Server.events.one(id)).details.menu()
+      == [Meal { id: 0, name: "Standard", price: 42.50 }]
+  })
+}
+
+test "a name has up to 40 characters, and isn't blank" {
+  expect MealName.of("é".repeat(40)) is not none
+  expect MealName.of(each("", " ", "\u{a0}", "e".repeat(41))) is none
+}
+
+test "a booking or an edit has up to eight meals, each with its own name and id" {
+  play(() => {
+    (caterer, _, id) = anns_menu()
+    refusals: List<(List<Meal>, Text)> = [
+      ([Meal { ..vegan, name: " fish" }], "has “fish” twice"),
+      ([Meal { ..vegan, name: "BEEF " }], "has “BEEF” twice"),
+      ([Meal { ..vegan, name: "Pâté" }, Meal { id: 4, name: "PÂTÉ", price: 9 }], "twice"),
+      ([Meal { ..vegan, id: fish.id }], "its own id"),
+      ([Meal { ..vegan, id: 0 }], "its own id"),
+      (extra_meals(6), "up to 8 meals"),
+    ]
+    for (added, reason) in refusals {
+      expect edit_menu(caterer, id, it => it.other_meals.extend(added)).contains(reason)
+      var booking = wedding_for("ann")
+      booking.terms.details = with_menu(booking.terms.details)
+      booking.terms.details.other_meals.extend(added)
+      expect caterer.send(Server.bookings.book(booking)) fails e and e.message.contains(reason)
+    }
+
+    expect edit_menu(caterer, id, it => it.other_meals.extend(extra_meals(5))) == ""
+  })
+}
+
+test "in time, a meal can be renamed, removed or agreed at a new price" {
+  play(() => {
+    (caterer, _, id) = anns_menu()
+    expect edit_menu(caterer, id, it => {
+      it.main_meal = "Lamb"
+      it.other_meals = [Meal { ..fish, name: "Cod", price: 55 }]
+    }) == ""
+
+    wait_until(march(7))
+    expect edit_menu(caterer, id, it => { it.other_meals[0].price = 56 })
+      .contains("of Cod is $55.00")
+  })
+}
+
+test "once prices are bound, a meal can be discounted or added, and nothing else" {
+  play(() => {
+    (caterer, _, id) = anns_menu()
+    now = each(march(4, 12), march(18), march(19))
+    if now == march(19) {
+      change_terms(caterer, id, terms => terms.checkpoints.clear())
+    }
+
+    wait_until(now)
+    expect edit_menu(caterer, id, it => { it.other_meals[0].price = 48.01 })
+      .starts_with("The agreed price of Fish is $48.00 per guest.")
+    expect edit_menu(caterer, id, it => { it.price = 43 }).contains("of Beef is $42.50")
+    expect edit_menu(caterer, id, it => { it.other_meals[0].name = "Cod" })
+      == "It's too late to rename Fish."
+    expect edit_menu(caterer, id, it => { it.main_meal = "beef" }).contains("rename Beef")
+    expect edit_menu(caterer, id, it => { it.other_meals = [fish] }).contains("remove Child")
+
+    // Nor can it be put back as a new meal, at a new price.
+    expect edit_menu(caterer, id, it => { it.other_meals[0] = Meal { ..fish, id: 9, price: 60 } })
+      .contains("remove Fish")
+
+    for meal in [Meal { ..fish, price: 40 }, fish] {
+      expect edit_menu(caterer, id, it => { it.other_meals = [vegan, child, meal] }) == ""
+    }
+
+    expect edit_menu(caterer, id, it => { it.other_meals[0].price = 30 }) == ""
+    kill()
+    start([])
+    expect edit_menu(caterer, id, it => { it.other_meals[0].price = 50.01 })
+      .contains("of Vegan is $50.00")
+    expect edit_menu(caterer, id, it => { it.other_meals[0].price = 50 }) == ""
+  })
+}
