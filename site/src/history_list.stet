@@ -1,5 +1,6 @@
 // Everything that has happened to an event, newest first.
 import locale
+import ../../share/details { Details }
 import ../../share/history { HistoryLine }
 import ../../share/range { Stage }
 import ../../share/summary { Summary }
@@ -77,6 +78,36 @@ fn differences(was: Terms, saved: Terms) -> List<Text> {
     if text != old_parts[i].1 { changes.push("the {name} from {old_parts[i].1} to {text}") }
   }
 
+  changes + menu_differences(was.details, saved.details)
+}
+
+// The main meal's price is one of the `parts`.
+fn menu_differences(was: Details, saved: Details) -> List<Text> {
+  var changes = List<Text>()
+  if saved.main_meal != was.main_meal {
+    changes.push("the main meal from “{was.main_meal}” to “{saved.main_meal}”")
+  }
+
+  for had in was.other_meals {
+    kept = saved.other_meals.first_where(it => it.id == had.id) else {
+      changes.push("the menu to remove {had.name}")
+      continue
+    }
+
+    if kept.name != had.name { changes.push("the meal “{had.name}” to “{kept.name}”") }
+    (old_price, price) = (wording.money(was, had.price), wording.money(saved, kept.price))
+    if price != old_price { changes.push("the price of {kept.name} from {old_price} to {price}") }
+  }
+
+  (old_ids, ids) = (was.other_meals.map(it => it.id), saved.other_meals.map(it => it.id))
+  for added in saved.other_meals.filter(it => not old_ids.has(it.id)) {
+    changes.push("the menu to add {added.name} at {wording.money(saved, added.price)}")
+  }
+
+  if ids.filter(id => old_ids.has(id)) != old_ids.filter(id => ids.has(id)) {
+    changes.push("the order of the meals")
+  }
+
   changes
 }
 
@@ -84,12 +115,13 @@ fn differences(was: Terms, saved: Terms) -> List<Text> {
 fn parts(terms: Terms) -> List<(Text, Text)> {
   details = terms.details
   limits = terms.checkpoints.map(it => "{locale.date(it.day)} ({wording.exact_leeway(it.limit)})")
+  price_name = if details.has_one_meal() { "price" } else { "price of {details.main_meal}" }
   [
     ("name", "“{details.title}”"),
     ("venue", "“{details.venue}”"),
     ("start", wording.start(details)),
     ("time zone", wording.zone_name(details.zone)),
-    ("price", wording.cost(details, 1)),
+    (price_name, wording.money(details, details.price)),
     ("coming checkpoints", if limits.is_empty() { "none" } else { limits.join("; ") }),
   ]
 }

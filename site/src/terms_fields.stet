@@ -3,7 +3,7 @@ import editing { Draft }
 import icons { Icon }
 import text_search
 import widgets/combobox { Combobox }
-import ../../share/details { Currency, Details }
+import ../../share/details { Currency, Details, Meal, max_meals }
 import ../../share/terms { Planned, Terms, max_checkpoints }
 import ../../src/bookings
 import ./layout { Field }
@@ -38,6 +38,7 @@ pub view TermsFields(edit terms: Draft<Terms>, first_template: Template? = none)
     details={edit @terms.details}
     on.move={if @template is some(chosen) { fill_in(chosen) }}
   />
+  <MenuFields details={edit @terms.details}/>
   <div class="card stack">
     <div class="row">
       <h2>"Checkpoints"</h2>
@@ -78,7 +79,8 @@ pub view TermsFields(edit terms: Draft<Terms>, first_template: Template? = none)
   </div>
 }
 
-fn new_row_id() -> Int { Random.below(1 << 50) }
+// This is never 0, which is the main meal's.
+fn new_row_id() -> Int { 1 + Random.below(1 << 50) }
 
 // `on.move` says that the event's date has changed.
 view DetailsFields(edit details: Draft<Details>, on.move) {
@@ -93,7 +95,14 @@ view DetailsFields(edit details: Draft<Details>, on.move) {
       <Field label="Starts at" type="time" value={edit @details.start_time} required/>
       <ZoneField zone={edit @details.zone}/>
     </div>
+  </div>
+}
+
+view MenuFields(edit details: Draft<Details>) {
+  <div class="card stack">
+    <h2>"The menu"</h2>
     <div class="fields">
+      <Field label="Main meal" value={edit @details.main_meal} required/>
       <Field label="Price per guest" inputmode="decimal" value={edit @details.price} required/>
       <label>
         "Currency"
@@ -102,6 +111,27 @@ view DetailsFields(edit details: Draft<Details>, on.move) {
         </select>
       </label>
     </div>
+    for i, meal in @details.other_meals {
+      <MealFields meal={edit @details.other_meals[i]} number={i + 2} on.remove={_ = @details.other_meals.remove(i)}/>
+    }
+    <p class="muted">"Each guest has the main meal, unless the host chooses another for them."</p>
+    if 1 + @details.other_meals.size < max_meals {
+      <div>
+        <button type="button" on.click={@details.other_meals.add().id.set(new_row_id())}>
+          <Icon name={icons.plus}/>"Add a meal"
+        </button>
+      </div>
+    }
+  </div>
+}
+
+view MealFields(edit meal: Draft<Meal>, number: Int, on.remove) {
+  <div class="meal">
+    <Field label="Meal {number}" value={edit @meal.name} required/>
+    <Field label="Price" aria-label="Price of meal {number}" inputmode="decimal" value={edit @meal.price} required/>
+    <button type="button" class="icon ghost" aria-label="Remove meal {number}" on.click={on.remove()}>
+      <Icon name={icons.x}/>
+    </button>
   </div>
 }
 

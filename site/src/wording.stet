@@ -1,14 +1,14 @@
 // How figures are put into words, so that every screen says them alike.
 import locale
 import time
-import ../../share/details { Details }
+import ../../share/details { Details, Money }
 import ../../share/range { Limit, Standing }
 
 pub fn guests(count: Int) -> Text { count.with_noun("guest", "guests") }
 
-pub fn cost(details: Details, count: Int) -> Text {
-  locale.money(details.cost(count), details.currency.code)
-}
+pub fn money(details: Details, amount: Money) -> Text { locale.money(amount, details.currency.code) }
+
+pub fn cost(details: Details, count: Int) -> Text { money(details, details.cost(count)) }
 
 pub fn day(date: time.Date) -> Text { locale.date(date, :month_and_day) }
 

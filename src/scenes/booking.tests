@@ -27,6 +27,13 @@ fn fill_in_gala() -> BrowserTab {
   tab
 }
 
+fn add_meal(tab: BrowserTab, name: Str, price: Str) {
+  tab.click("Add a meal")
+  number = 1 + tab.count(css(".meal"))
+  tab.type("Meal {number}", name)
+  tab.type("Price of meal {number}", price)
+}
+
 test "a booking gets the standard checkpoints, apart from those whose days have passed" {
   play(() => {
     tab = fill_in_gala()
@@ -99,6 +106,9 @@ fn entries(tab: BrowserTab) -> List<Text> {
     labels.extend(["Checkpoint {n} may fall", "Checkpoint {n} may rise"])
   }
 
+  labels.push("Main meal")
+  for n in 2..2 + tab.count(css(".meal")) { labels.extend(["Meal {n}", "Price of meal {n}"]) }
+
   labels.map(label => tab.value(label))
 }
 
@@ -114,6 +124,8 @@ test "each form keeps all that's entered in it until it's saved or canceled" {
 
     tab.type("Venue", "The Barn")
     tab.type("Currency", "EUR")
+    tab.type("Main meal", "Beef")
+    add_meal(tab, "Fish", "48")
     tab.type("Time zone", "new york")
     tab.press("enter")
     tab.click("Flexible")
@@ -199,5 +211,45 @@ test "the caterer cancels an event, which closes the host's form, and then delet
     office.click("Delete event")
     office.click("Yes, delete it")
     expect office.address() == "/" and ann.send(Server.events.list()).is_empty()
+  })
+}
+
+test "the caterer books a menu and edits it, and the history says how" {
+  play(() => {
+    tab = fill_in_gala()
+    expect tab.value("Main meal") == "Standard"
+    add_meal(tab, "Fish", "48")
+    add_meal(tab, " fish", "18")
+    tab.click("Book event")
+    expect tab.is_visible("The menu has “fish” twice. Give each meal its own name.")
+    tab.type("Meal 3", "Child")
+    tab.click("Book event")
+
+    tab.click("Edit event")
+    tab.type("Main meal", "Beef")
+    tab.type("Price per guest", "60")
+    tab.type("Meal 2", "Cod")
+    tab.type("Price of meal 2", "45")
+    tab.click("Remove meal 3")
+    add_meal(tab, "Vegan", "50")
+    tab.click("Save changes")
+    expect tab.texts(css(".history p"))[0].split_text(", and ").list() == [
+      "Admin changed the price of Beef from $61.25 to $60.00",
+      "the main meal from “Standard” to “Beef”",
+      "the meal “Fish” to “Cod”",
+      "the price of Cod from $48.00 to $45.00",
+      "the menu to remove Child",
+      "the menu to add Vegan at $50.00",
+    ]
+  })
+}
+
+test "the form offers no ninth meal" {
+  play(() => {
+    tab = fill_in_gala()
+    for n in 2..=8 { add_meal(tab, "Dish {n}", "20") }
+    expect not tab.is_visible("Add a meal")
+    tab.click("Book event")
+    expect signed_in("admin").send(Server.events.list())[0].details.menu().size == 8
   })
 }

@@ -8,6 +8,7 @@ import ../bookings { anns_wedding }
 import ../counts { send_count, wait_until }
 import ../event { march, on_march }
 import ../main { play }
+import ../menus { anns_menu }
 import ../revisions { change_terms }
 
 with scenarios, test_tabs
@@ -87,6 +88,18 @@ test "the history describes the smallest change that can be saved to each of the
     tab.click("Show all {saved + 1}")
     expect saved == 11
     expect tab.texts(css(".history p")).count(it => it.starts_with("Admin changed the ")) == saved
+  })
+}
+
+test "the history describes a change to the menu that leaves its names and prices alone" {
+  play(() => {
+    (caterer, ann, id) = anns_menu()
+    change_terms(caterer, id, terms => terms.details.other_meals.reverse())
+    change_terms(caterer, id, terms => { terms.details.other_meals[0].id = 9 })
+    expect ann.open_tab("/events/{id}").texts(css(".history p"))[..2] == [
+      "Admin changed the menu to remove Child, and the menu to add Child at $18.00",
+      "Admin changed the order of the meals",
+    ]
   })
 }
 
