@@ -25,7 +25,8 @@ pub table Currency | code: Str {
 pub const max_meals = 8
 
 pub type MealName = Text
-  where not unicode.trim(it).is_empty() and it.char_count() <= 40, "Name the meal in up to 40 characters."
+  where not unicode.trim(it).is_empty() and it.char_count() <= 40,
+    "Name the meal in up to 40 characters."
 
 // A meal keeps its `id` when it's renamed.
 pub data Meal { key id: Int, name: MealName, price: Price }
@@ -45,8 +46,13 @@ pub data Details {
   other_meals: List<Meal> = [],
 }
 
-pub fn Details.menu(self) -> List<Meal> {
-  [Meal { id: main_id, name: @main_meal, price: @price }] + @other_meals
+pub fn Details.main(self) -> Meal { Meal { id: main_id, name: @main_meal, price: @price } }
+
+pub fn Details.menu(self) -> List<Meal> { [@main()] + @other_meals }
+
+// Any id that isn't another meal's stands for the main one.
+pub fn Details.meal(self, id: Int) -> Meal {
+  @other_meals.first_where(it => it.id == id) else @main()
 }
 
 pub fn Details.has_one_meal(self) -> Bool { @other_meals.is_empty() }

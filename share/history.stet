@@ -1,4 +1,5 @@
 // What an event's history records.
+import ./meals { Choices }
 import ./range { Guests, Standing }
 import ./terms { Terms }
 
@@ -15,4 +16,12 @@ pub type Change =
   | canceled
 
 // `by` is a person's name, and `standing` is how the change left the count and its range.
-pub data HistoryLine { at: Moment, by: Text, change: Change, note: Note, standing: Standing }
+// `requested` has the choices of a request that the change made, withdrew or declined.
+pub data HistoryLine {
+  at: Moment,
+  by: Text,
+  change: Change,
+  note: Note,
+  standing: Standing,
+  requested: Choices,
+}

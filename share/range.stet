@@ -1,6 +1,7 @@
 // How checkpoints narrow the range that a count may move in, and how many guests are billed. The
 // server decides with these functions, and the page uses the same ones to look ahead.
 import time
+import ./meals { Choices, Meals, chosen }
 
 pub const max_guests = 100_000
 
@@ -18,8 +19,14 @@ pub fn Checkpoint.day_name(self) -> Text { "{time.month_names[@day.month - 1]} {
 
 // The range is from `floor` to `ceiling`, and has no top until the first checkpoint. The count can
 // be below the floor. If a checkpoint then measures from it, the ceiling can be too.
-pub data Standing { count: Guests, floor: Guests = 0, ceiling: Guests? = none }
-  where count <= (ceiling else max_guests)
+pub data Standing {
+  count: Guests,
+  floor: Guests = 0,
+  ceiling: Guests? = none,
+  choices: Choices = [],
+} where count <= (ceiling else max_guests) and chosen(choices) <= count
+
+pub fn Standing.meals(self) -> Meals { Meals { count: @count, choices: @choices } }
 
 fn Unit.in_guests(self, amount: Amount, count: Guests) -> Int {
   match self {
@@ -59,10 +66,11 @@ pub fn Standing.has_range_of(self, other: Standing) -> Bool {
   @floor == other.floor and @ceiling == other.ceiling
 }
 
-// Moves the count. One that's above the range lifts both of its ends, so the caller has to have the
-// caterer's leave for that.
-pub fn Standing.with_count(self, count: Guests) -> Standing {
-  claim result.count == count and result.top() == max(@top(), count)
+// Replaces the count and the choices. A count that's above the range lifts both of its ends, so the
+// caller has to have the caterer's leave for that.
+pub fn Standing.with_count(self, count: Guests, choices: Choices = []) -> Standing {
+  require chosen(choices) <= count
+  claim result.count == count and result.choices == choices and result.top() == max(@top(), count)
 
   // The bottom rises as far as the top does, unless it reaches the count first or is above it.
   spec top_rise = result.top() - @top()
@@ -74,15 +82,15 @@ pub fn Standing.with_count(self, count: Guests) -> Standing {
     result.floor == count or (result.floor < count and floor_rise == top_rise)
   }
 
-  if count <= @top() { return Standing { ..self, count } }
+  if count <= @top() { return Standing { ..self, count, choices } }
   lifted = min(count, @floor + count - @top())
-  Standing { count, floor: max(@floor, lifted), ceiling: count }
+  Standing { count, floor: max(@floor, lifted), ceiling: count, choices }
 }
 
 // Passes one checkpoint. The earlier ones still count, so the range can't widen.
-pub fn Standing.narrowed(self, limit: Limit) -> Standing {
+pub fn Standing.narrowed(take self, limit: Limit) -> Standing {
   Standing {
-    count: @count,
+    ..self,
     floor: max(@floor, limit.lowest(@count)),
     ceiling: min(@top(), limit.highest(@count)),
   }
@@ -90,6 +98,8 @@ pub fn Standing.narrowed(self, limit: Limit) -> Standing {
 
 // Passes the checkpoints that are due by `now`, with the count staying as it is.
 pub fn Standing.as_of(self, checkpoints: [Checkpoint], now: Moment) -> Standing {
+  claim result.choices == @choices
+
   // The range is inside the old one and inside each limit that's due.
   claim result.count == @count and result.floor >= @floor and result.top() <= @top()
   claim every due in checkpoints {
@@ -122,8 +132,13 @@ pub fn Standing.as_of(self, checkpoints: [Checkpoint], now: Moment) -> Standing 
 pub data Stage { checkpoint: Checkpoint, standing: Standing }
 
 // Whether that end of the range is the checkpoint's own, and not one that it kept from before.
-pub fn Stage.gives_floor(self) -> Bool { @standing.floor == @checkpoint.limit.lowest(@standing.count) }
-pub fn Stage.gives_top(self) -> Bool { @standing.top() == @checkpoint.limit.highest(@standing.count) }
+pub fn Stage.gives_floor(self) -> Bool {
+  @standing.floor == @checkpoint.limit.lowest(@standing.count)
+}
+
+pub fn Stage.gives_top(self) -> Bool {
+  @standing.top() == @checkpoint.limit.highest(@standing.count)
+}
 
 // What each of these checkpoints does if the count stays as it is.
 pub fn Standing.stages(self, checkpoints: [Checkpoint]) -> List<Stage> {

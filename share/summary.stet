@@ -1,13 +1,17 @@
 // An event as the page is given it.
 import ./details { Details }
 import ./history { Note }
+import ./meals { Choices, Meals, chosen }
 import ./range { Checkpoint, Guests, Stage, Standing }
 
 pub type Side = host | caterer
 pub type Status = open | begun | canceled
 
 // A rise beyond the range, which is waiting for the caterer's answer.
-pub data Request { guests: Guests, note: Note, at: Moment }
+pub data Request { guests: Guests, note: Note, at: Moment, choices: Choices = [] }
+  where chosen(choices) <= guests
+
+pub fn Request.meals(self) -> Meals { Meals { count: @guests, choices: @choices } }
 
 // What someone was looking at when they acted. `revision` goes up with each saved change, and
 // `standing` also moves as checkpoints pass.

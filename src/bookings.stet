@@ -38,7 +38,14 @@ NewEvent is backend.Change {
     Schedule { starts, upcoming } = schedule.plan(terms, [], tx.now)
     menus.check(terms.details)
     host_id = @find_or_invite_host(staff, edit db, edit tx)
-    event = Event { details: terms.details, starts, upcoming, standing: Standing { count: guests }, agreed_meals: terms.details.other_meals }
+    event = Event {
+      details: terms.details,
+      starts,
+      upcoming,
+      standing: Standing { count: guests },
+      agreed_meals: terms.details.other_meals,
+    }
+
     found = Found { id: @id, host_id, event }
     found.check_side(tx.user_id, :caterer)
     ledger.record(edit db, edit tx, found, :booked)

@@ -1,7 +1,8 @@
-// A host's changes to their count.
+// A host's changes to their count and their meals.
 import calls { Seen }
 import server/backend { Tx, User }
 import ../share/history { Change, Note }
+import ../share/meals { Choices, Meals, are_on_menu, chosen }
 import ../share/range { Guests }
 import ../share/summary { Position }
 import ./access
@@ -25,6 +26,7 @@ export mutation submit(
   seen: Seen<Position>,
   guests: Guests,
   note: Note,
+  choices: Choices = [],
 ) -> Receipt {
   // A host is never surprised: the outcome follows from the range that they were looking at.
   spec shown = seen.value.standing
@@ -37,7 +39,8 @@ export mutation submit(
   }
 
   // Nor are they locked out: only what they did themselves in the last ten minutes can delay them.
-  claim if is_up_to_date(old db, user, old tx, seen.value)
+  claim if is_up_to_date(old db, user, old tx, seen.value, choices)
+      and chosen(choices) <= guests
       and has_rested(old db, user, seen.value.id, old tx.now) {
     succeeds
   }
@@ -45,14 +48,20 @@ export mutation submit(
   var found = access.event_to_change(db, user, seen.value.id, :host, tx)
   seen.check_unchanged(ledger.position(db, found), message: ledger.out_of_date)
   check_pace(db, user, found.id, tx.now)
+  if not are_on_menu(choices, found.event.details) {
+    fail calls.invalid("That meal isn't on the menu.")
+  }
 
-  change = found.event.submit(guests, note, tx.now)
-  ledger.record(edit db, edit tx, found, change, note: note)
+  if chosen(choices) > guests { fail calls.invalid(meals.too_many) }
+
+  change = found.event.submit(Meals { count: guests, choices }, note, tx.now)
+  requested = found.event.request?.choices else []
+  ledger.record(edit db, edit tx, found, change, note: note, requested: copy requested)
   Receipt { change, billed: found.event.standing.billed() }
 }
 
-// Whether the user is the host of an open event, and is looking at its current position.
-spec fn is_up_to_date(db: State, user: User, tx: Tx, shown: Position) -> Bool {
+// Whether the user is the host of an open event, and is going by its current position and menu.
+spec fn is_up_to_date(db: State, user: User, tx: Tx, shown: Position, choices: Choices) -> Bool {
   stored = db.events.row(shown.id) else return false
   saved = access.open(user, stored) else return false
   event = saved.as_of(tx.now)
@@ -63,6 +72,7 @@ spec fn is_up_to_date(db: State, user: User, tx: Tx, shown: Position) -> Bool {
     and shown.revision == db.history.count_under(shown.id)
     and shown.standing == event.standing
     and shown.request == event.request
+    and are_on_menu(choices, event.details)
 }
 
 spec fn has_rested(db: State, user: User, id: Text, now: Moment) -> Bool {

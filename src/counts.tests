@@ -15,8 +15,14 @@ pub fn position(client: TestClient, id: Str) -> Position {
   client.send(Server.events.one(id)).position
 }
 
-pub fn send_count(host: TestClient, id: Str, guests: Guests, note: Note = "") {
-  _ = host.send(Server.counts.submit(Seen.of(position(host, id)), guests, note))
+pub fn send_count(
+  host: TestClient,
+  id: Str,
+  guests: Guests,
+  note: Note = "",
+  choices: Choices = [],
+) {
+  _ = host.send(Server.counts.submit(Seen.of(position(host, id)), guests, note, choices))
 }
 
 // Returns the meals, the number billed, and the number that's been asked for.

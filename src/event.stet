@@ -1,6 +1,7 @@
 // An event as it's saved, and what can happen to it. access.stet says who may do each thing.
 import ../share/details { Details, Meal, Money, Price }
 import ../share/history { Change, Note }
+import ../share/meals { Meals }
 import ../share/range { Checkpoint, Guests, Stage, Standing }
 import ../share/summary { Request, Status }
 import ../share/terms { Planned, Terms }
@@ -15,7 +16,7 @@ pub data Event {
   upcoming: List<Checkpoint>,  // soonest first
   request: Request? = none,
   is_canceled: Bool = false,
-  discount: Price = 0,  // how far the price is below the agreed one
+  discount: Price = 0,            // how far the price is below the agreed one
   agreed_meals: List<Meal> = [],  // the other meals, at their agreed prices
 }
 
@@ -74,24 +75,25 @@ pub fn Event.terms(self) -> Terms {
   Terms { details: @details, checkpoints }
 }
 
-// Takes a number from the host, in place of any that they were waiting on.
-pub fn Event.submit(edit self, guests: Guests, note: Note, now: Moment) -> Change {
-  claim if guests <= old @standing.top() {
-    @standing == Standing { ..old @standing, count: guests } and @request is none
+// Takes a count and its meals from the host, in place of any that they were waiting on.
+pub fn Event.submit(edit self, wanted: Meals, note: Note, now: Moment) -> Change {
+  claim if wanted.count <= old @standing.top() {
+    @standing.meals() == wanted and @standing.has_range_of(old @standing) and @request is none
   } else {
-    @standing == old @standing and @request?.guests == guests
+    @standing == old @standing and @request is some(request) and request.meals() == wanted
   }
 
   // Telling the caterer of fewer guests never costs a host more.
-  claim if guests <= old @standing.count { @standing.billed() <= old @standing.billed() }
+  claim if wanted.count <= old @standing.count { @standing.billed() <= old @standing.billed() }
 
+  (guests, choices) = (wanted.count, wanted.choices)
   if guests > @standing.top() {
-    @request = Request { guests, note, at: now }
+    @request = Request { guests, note, at: now, choices }
     return :asked(guests)
   }
 
   was = @standing.count
-  @standing = @standing.with_count(guests)
+  @standing = @standing.with_count(guests, choices)
   @request = none
   :counted(was)
 }

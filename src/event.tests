@@ -1,6 +1,7 @@
 // Most tests use one wedding for 100 guests, at 18:00 UTC on March 20. Its checkpoints allow 20%
 // after March 5, 10% after March 10, and no change after March 17.
 import time
+import ../share/meals { Choice, Choices }
 import ../share/range { Amount, Limit }
 import ./schedule
 
@@ -29,6 +30,12 @@ pub fn wedding_terms() -> Terms {
 pub const fish = Meal { id: 1, name: "Fish", price: 48 }
 pub const child = Meal { id: 2, name: "Child", price: 18 }
 pub const vegan = Meal { id: 3, name: "Vegan", price: 50 }
+
+pub fn choosing(fishes: Int, children: Int, vegans: Int = 0) -> Choices {
+  [(fish.id, fishes), (child.id, children), (vegan.id, vegans)]
+    .filter(it => it.1 > 0)
+    .map(((meal, guests)) => Choice { meal, guests })
+}
 
 pub fn with_menu(details: Details) -> Details {
   Details { ..details, main_meal: "Beef", other_meals: [fish, child] }
@@ -120,7 +127,7 @@ test "the meals, the bill and the range match the model's" (moves: List<Move>) {
   for move in moves {
     now += 1h * move.hours_later
     event = event.as_of(now)
-    if event.submit(move.guests, "", now) is :asked(_) and move.is_accepted {
+    if event.submit(Meals { count: move.guests }, "", now) is :asked(_) and move.is_accepted {
       event.standing = event.standing.with_count(move.guests)
     }
 

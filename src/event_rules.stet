@@ -1,4 +1,6 @@
 // What any edit of a saved event has to respect. `State.rules` asks these after every change.
+import ../share/details { Details, main_id }
+import ../share/meals { are_on_menu }
 import ../share/range { Limit }
 import ./event { Event }
 
@@ -8,7 +10,8 @@ pub data EventEdit { was: Event, saved: Event, by_host: Bool, now: Moment }
 pub fn EventEdit.is_in_time(self) -> Bool { not @was.is_canceled and @now < @was.starts }
 
 fn EventEdit.accepts_request(self) -> Bool {
-  not @by_host and @was.request?.guests == @saved.standing.count and @saved.request is none
+  request = @was.request else return false
+  not @by_host and request.meals() == @saved.standing.meals() and @saved.request is none
 }
 
 pub fn EventEdit.keeps_floor(self) -> Bool {
@@ -34,7 +37,7 @@ pub fn EventEdit.keeps_ceiling(self) -> Bool {
 pub fn EventEdit.leaves_count_to_host(self) -> Bool {
   if @by_host or @accepts_request() { return true }
   asks_nothing = @saved.request is none or @saved.request == @was.request
-  @saved.standing.count == @was.standing.count and asks_nothing
+  @saved.standing.meals() == @was.standing.meals() and asks_nothing
 }
 
 pub fn EventEdit.leaves_terms_to_caterer(self) -> Bool {
@@ -47,7 +50,9 @@ pub fn EventEdit.keeps_the_past(self) -> Bool {
 
 // Prices are settled once a checkpoint has passed, or it or the start is less than 48 hours away.
 fn EventEdit.may_agree_prices(self) -> Bool {
-  @was.passed.is_empty() and @saved.upcoming.all(it => it.at - @now >= 48h) and @saved.starts - @now >= 48h
+  @was.passed.is_empty()
+    and @saved.upcoming.all(it => it.at - @now >= 48h)
+    and @saved.starts - @now >= 48h
 }
 
 pub fn EventEdit.keeps_agreed_price(self) -> Bool {
@@ -57,7 +62,8 @@ pub fn EventEdit.keeps_agreed_price(self) -> Bool {
     and @saved.details.currency == @was.details.currency
 }
 
-// From then on, a meal keeps its name and its agreed price, and a new one's price is its agreed one.
+// From then on, a meal keeps its name and its agreed price, and a new one's price is its agreed
+// one.
 pub fn EventEdit.keeps_agreed_meals(self) -> Bool {
   (agreed, meals) = (@was.agreed_meals, @saved.details.other_meals)
   if not @may_agree_prices() and @saved.details.main_meal != @was.details.main_meal { return false }
@@ -88,17 +94,35 @@ fn allows_as_much(limit: Limit, expected: Limit) -> Bool {
   limit.fall >= expected.fall and limit.rise >= expected.rise
 }
 
-// Whether a new event is open at its agreed prices, with no limits or request yet, and nothing
-// that's dated in the past.
+// Whether a new event is open at its agreed prices, with no limits, choices or request yet, and
+// nothing that's dated in the past.
 pub fn starts_afresh(event: Event, now: Moment) -> Bool {
   has_no_limits = event.standing.floor == 0 and event.standing.ceiling is none
   has_no_past = event.passed.is_empty() and event.request is none and not event.is_canceled
-  is_as_agreed = event.agreed_price() == event.details.price and event.agreed_meals == event.details.other_meals
-  has_no_limits and has_no_past and is_as_agreed and lies_ahead(event, now)
+  is_as_agreed =
+    event.agreed_price() == event.details.price and event.agreed_meals == event.details.other_meals
+  has_no_limits
+    and has_no_past
+    and event.standing.choices.is_empty()
+    and is_as_agreed
+    and lies_ahead(event, now)
 }
 
 fn lies_ahead(event: Event, now: Moment) -> Bool {
   event.starts > now and event.upcoming.all(it => it.at > now)
+}
+
+pub fn has_distinct_ids(details: Details) -> Bool {
+  meals = details.other_meals
+  every i in 0..meals.size {
+    meals[i].id != main_id and every j in 0..i { meals[j].id != meals[i].id }
+  }
+}
+
+pub fn serves_its_choices(event: Event) -> Bool {
+  has_distinct_ids(event.details)
+    and are_on_menu(event.standing.choices, event.details)
+    and are_on_menu(event.request?.choices else [], event.details)
 }
 
 // Whether time has nothing left to do to this event once it has begun or been canceled. An event

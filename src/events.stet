@@ -32,6 +32,7 @@ export query history(user: User, db: State, id: Text) -> List<HistoryLine> {
     change: entry.change,
     note: entry.note,
     standing: entry.standing,
+    requested: entry.requested,
   })
 }
 

@@ -1,5 +1,6 @@
 // What a new line of history has to say. `State.rules` asks these of each one. They work from the
 // event as it was and as it's saved, and don't call the code that writes the line.
+import ../share/meals { Choices, chosen }
 import ../share/summary { Request }
 import ../share/terms { Terms }
 import ./event { Event }
@@ -20,6 +21,7 @@ pub fn is_hosts(entry: Entry) -> Bool {
 pub fn NewLine.is_true(self) -> Bool {
   NewLine { entry, saved, .. } = self
   if entry.standing != saved.standing { return false }
+  if entry.requested != @requested() { return false }
   was = @was else return entry.change is :booked
   if was.is_canceled or entry.at >= was.starts { return false }
 
@@ -30,9 +32,13 @@ pub fn NewLine.is_true(self) -> Bool {
     :booked => false
     :counted(count) => count == was.standing.count and saved == recounted
     :asked(guests) => guests > was.standing.top()
-      and saved == Event { ..was, request: Request { guests, note: entry.note, at: entry.at } }
+      and chosen(entry.requested) <= guests
+      and saved == Event {
+        ..was,
+        request: Request { guests, note: entry.note, at: entry.at, choices: entry.requested },
+      }
     :withdrew(guests) | :declined(guests) => asked_for == guests and saved == settled
-    :accepted => asked_for == saved.standing.count and saved == recounted
+    :accepted => was.request?.meals() == saved.standing.meals() and saved == recounted
     :revised(old_terms, new_terms) => are_terms_of(old_terms, was)
       and are_terms_of(new_terms, saved)
       and saved == Event {
@@ -44,6 +50,14 @@ pub fn NewLine.is_true(self) -> Bool {
         agreed_meals: saved.agreed_meals,
       }
     :canceled => saved == Event { ..settled, upcoming: [], is_canceled: true }
+  }
+}
+
+fn NewLine.requested(self) -> Choices {
+  match @entry.change {
+    :asked(_) => @saved.request?.choices else []
+    :withdrew(_) | :declined(_) => @was?.request?.choices else []
+    else => []
   }
 }
 

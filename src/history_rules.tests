@@ -2,7 +2,7 @@
 // and Ann has 100 guests, a range of 90 to 110, and a request for 140.
 import server/private_rows { Private }
 import ../share/history { Change }
-import ./event { march }
+import ./event { choosing, march }
 import ./state {
   add_line, broken_by_edit, broken_by_revising, broken_rule, entry_by, saved_wedding, set_count,
 }
@@ -72,6 +72,7 @@ test "a line has the right figures" {
   expect broken_by("cook", :declined(141), settled()) == untrue
   stale = Entry { ..confirmation(), standing: saved_wedding().standing }
   expect broken_by_line("ann", stale) == untrue
+  expect broken_by_line("ann", Entry { ..confirmation(), requested: choosing(1, 0) }) == untrue
 }
 
 test "a number within the range isn't made to wait for an answer" {

@@ -2,14 +2,30 @@
 import server/backend { Tx }
 import server/private_rows { Private }
 import ../share/history { Change, Note }
+import ../share/meals { Choices }
 import ../share/summary { Position }
 import ./access { Found }
 import ./notices
 import ./state { Entry, State }
 
-pub fn record(edit db: State, edit tx: Tx, found: Found, change: Change, note: Note = "") {
+pub fn record(
+  edit db: State,
+  edit tx: Tx,
+  found: Found,
+  change: Change,
+  note: Note = "",
+  requested: Choices = [],
+) {
   Found { id, host_id, event, .. } = found
-  entry = Entry { at: tx.now, user_id: tx.user_id, change, note, standing: event.standing }
+  entry = Entry {
+    at: tx.now,
+    user_id: tx.user_id,
+    change,
+    note,
+    standing: event.standing,
+    requested,
+  }
+
   db.history.insert((id, db.history.count_under(id)), Private(host_id, entry))
   db.events.put(id, Private(host_id, event))
   notices.announce(edit tx, found, change, note)

@@ -2,6 +2,8 @@
 import calls
 import unicode
 import ../share/details { Details, Meal, max_meals }
+import ../share/meals { are_on_menu }
+import ./event { Event }
 
 pub fn check(details: Details) {
   menu = details.menu()
@@ -23,4 +25,14 @@ pub fn check(details: Details) {
 
 fn have_one_name(meal: Meal, other: Meal) -> Bool {
   unicode.name_key(meal.name) == unicode.name_key(other.name)
+}
+
+// `event` has been edited from `was`. A waiting request's guests count too.
+pub fn check_removals(event: Event, was: Details) {
+  for choices in [event.standing.choices, event.request?.choices else []] {
+    if are_on_menu(choices, event.details) { continue }
+    lost = choices.filter(choice => event.details.other_meals.all(it => it.id != choice.meal))
+    names = lost.map(it => was.meal(it.meal).name).join(" and ")
+    fail calls.invalid("Some guests have {names}. A meal can only be removed once nobody has it.")
+  }
 }

@@ -1,9 +1,11 @@
+import calls { Edit, Seen }
+import tasks
 import server/scenarios { TestClient, kill, start }
 import ../share/details { MealName }
 import ./account { joined, signed_in }
 import ./bookings { anns_wedding, wedding_for }
-import ./counts { wait_until }
-import ./event { child, fish, march, vegan, with_menu }
+import ./counts { position, send_count, wait_until }
+import ./event { child, choosing, fish, march, vegan, with_menu }
 import ./events
 import ./main { play }
 import ./revisions { change_terms }
@@ -17,6 +19,20 @@ pub fn anns_menu() -> (TestClient, TestClient, Text) {
   booking.terms.details = with_menu(booking.terms.details)
   id = caterer.send(Server.bookings.book(booking))
   (caterer, ann, id)
+}
+
+// It's March 2, and Ann has saved 100 guests, with 20 Fish and 10 Child.
+pub fn ann_has_chosen() -> (TestClient, TestClient, Text) {
+  (caterer, ann, id) = anns_menu()
+  wait_until(march(2, 9))
+  send_count(ann, id, 100, choices: choosing(20, 10))
+  (caterer, ann, id)
+}
+
+// In the menu's order.
+pub fn numbers(client: TestClient, id: Str) -> List<Int> {
+  summary = client.send(Server.events.one(id))
+  summary.details.menu().map(it => summary.position.standing.meals().number(it.id))
 }
 
 // Returns the refusal, or "" if the edit is saved.
@@ -118,5 +134,61 @@ test "once prices are bound, a meal can be discounted or added, and nothing else
     expect edit_menu(caterer, id, it => { it.other_meals[0].price = 50.01 })
       .contains("of Vegan is $50.00")
     expect edit_menu(caterer, id, it => { it.other_meals[0].price = 50 }) == ""
+  })
+}
+
+// ## Choosing
+
+test "whoever has no other meal has the main one, and choices can't exceed the count" {
+  play(() => {
+    (_, ann, id) = anns_menu()
+    expect numbers(ann, id) == [100, 0, 0]
+    send_count(ann, id, 100, choices: choosing(20, 10))
+    expect send_count(ann, id, 29, choices: choosing(20, 10)) fails e
+      and e.message == "You've chosen more meals than you have guests."
+    expect send_count(ann, id, 100, choices: choosing(20, 10, 1)) fails e
+      and e.message == "That meal isn't on the menu."
+    expect numbers(ann, id) == [70, 20, 10]
+    send_count(ann, id, 30, choices: choosing(20, 10))
+    expect numbers(ann, id) == [0, 20, 10]
+  })
+}
+
+test "only the host chooses the meals" {
+  play(() => {
+    (caterer, ann, id) = ann_has_chosen()
+    saving = Server.counts.submit(Seen.of(position(ann, id)), 100, "", choosing(100, 0))
+    expect caterer.send(saving) fails e and e.kind is :forbidden
+    expect joined("bo").send(saving) fails e and e.kind is :not_found
+    expect numbers(ann, id) == [70, 20, 10]
+  })
+}
+
+test "a meal can't be removed until no guest has it" {
+  play(() => {
+    (caterer, ann, id) = ann_has_chosen()
+    wait_until(march(3, 9))
+    expect edit_menu(caterer, id, it => { it.other_meals = [fish] })
+      .starts_with("Some guests have Child.")
+    send_count(ann, id, 100, choices: choosing(20, 0))
+    expect edit_menu(caterer, id, it => { it.other_meals = [fish] }) == ""
+    expect numbers(ann, id) == [80, 20]
+  })
+}
+
+test "if a meal is chosen and removed at once, just one of those happens" {
+  play(() => {
+    (caterer, ann, id) = anns_menu()
+    (seen, was) = (Seen.of(position(ann, id)), caterer.send(Server.revisions.current_terms(id)))
+    var wanted = copy was
+    wanted.details.other_meals = [fish]
+    replies = simulate(only: [], () => tasks.map_index(2, i => match i {
+      0 => ann.post_call(Server.counts.submit(seen, 100, "", choosing(0, 10)))
+      else => caterer.post_call(Server.revisions.revise(id, Edit.of(was, wanted)))
+    }))
+
+    expect replies.count(it => it.status() == 200) == 1
+    expected: List<Int> = if replies[0].status() == 200 { [90, 0, 10] } else { [100, 0] }
+    expect numbers(ann, id) == expected
   })
 }

@@ -10,7 +10,7 @@ import ./state { State }
 export mutation accept(staff: Staff, edit db: State, edit tx: Tx, seen: Seen<Position>) {
   var found = access.event_to_change(db, User.of_staff(staff), seen.value.id, :caterer, tx)
   request = take_request(db, edit found, seen)
-  found.event.standing = found.event.standing.with_count(request.guests)
+  found.event.standing = found.event.standing.with_count(request.guests, request.choices)
   ledger.record(edit db, edit tx, found, :accepted)
 }
 
@@ -23,19 +23,26 @@ export mutation decline(
 ) {
   var found = access.event_to_change(db, User.of_staff(staff), seen.value.id, :caterer, tx)
   request = take_request(db, edit found, seen)
-  ledger.record(edit db, edit tx, found, :declined(request.guests), note: note)
+  ledger.record(
+    edit db,
+    edit tx,
+    found,
+    :declined(request.guests),
+    note: note,
+    requested: request.choices,
+  )
 }
 
 export mutation withdraw(user: User, edit db: State, edit tx: Tx, seen: Seen<Position>) {
   var found = access.event_to_change(db, user, seen.value.id, :host, tx)
   request = take_request(db, edit found, seen)
-  ledger.record(edit db, edit tx, found, :withdrew(request.guests))
+  ledger.record(edit db, edit tx, found, :withdrew(request.guests), requested: request.choices)
 }
 
 // Takes the request off the event, as long as it's the one that the person was looking at.
 fn take_request(db: State, edit found: Found, seen: Seen<Position>) -> Request {
   claim if succeeds {
-    (old found).event.request?.guests == result.guests and found.event.request is none
+    (old found).event.request == result and found.event.request is none
   }
 
   request = found.event.request

@@ -33,6 +33,7 @@ export mutation revise(
   planned = schedule.plan(wanted, passed_days, tx.now)
   menus.check(wanted.details)
   agreement.revise(edit found.event, wanted.details, planned, tx.now)
+  menus.check_removals(found.event, was.details)
 
   saved = found.event.terms()
   if saved != was { ledger.record(edit db, edit tx, found, :revised(was, saved)) }

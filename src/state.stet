@@ -5,6 +5,7 @@ import server/private_rows { Private }
 import server/saved_state
 import server/store
 import ../share/history { Change, Note }
+import ../share/meals { Choices }
 import ../share/range { Checkpoint, Standing }
 import ./event { Event }
 import ./event_rules { EventEdit }
@@ -15,8 +16,16 @@ import ./roles { Role }
 pub type UserName = Text
   where not it.is_blank() and it.char_count() <= 100, "Enter a name of up to 100 characters."
 
-// `standing` is how the change left the count and its range.
-pub data Entry { at: Moment, user_id: Text, change: Change, note: Note, standing: Standing }
+// `standing` is how the change left the count and its range. `requested` has the choices of a
+// request that the change made, withdrew or declined.
+pub data Entry {
+  at: Moment,
+  user_id: Text,
+  change: Change,
+  note: Note,
+  standing: Standing,
+  requested: Choices = [],
+}
 
 pub data EventIndexes { host: store.Index<Text> }
 
@@ -118,7 +127,8 @@ pub State is saved_state.Stored {
     proved require kept_commitment
 
     leaves_count_to_host = all_edits(before, after, tx, it => it.leaves_count_to_host())
-    kept_count = tx.keeps_rule("only the host chooses the count", leaves_count_to_host)
+    kept_count =
+      tx.keeps_rule("only the host chooses the count and the meals", leaves_count_to_host)
     proved require kept_count
 
     leaves_terms_to_caterer = all_edits(before, after, tx, it => it.leaves_terms_to_caterer())
@@ -129,14 +139,7 @@ pub State is saved_state.Stored {
     kept_closed = tx.keeps_rule("an event is final once it has begun or been canceled", is_in_time)
     proved require kept_closed
 
-    // A proof starts from any rows at all, even those that `invariants` won't let a server start
-    // on.
-    comes_to_rest = events.all_changes(before.events, (_, old_row, new_row) => {
-      saved = new_row else return true
-      if old_row is some(was) and not event_rules.comes_to_rest(contents(was)) { return true }
-      event_rules.comes_to_rest(contents(saved))
-    })
-
+    comes_to_rest = stays_true(before, after, it => event_rules.comes_to_rest(it))
     kept_rest = tx.keeps_rule("no checkpoint or request outlasts its event", comes_to_rest)
     proved require kept_rest
 
@@ -159,6 +162,10 @@ pub State is saved_state.Stored {
     keeps_agreed_meals = all_edits(before, after, tx, it => it.keeps_agreed_meals())
     kept_menu = tx.keeps_rule("the menu is agreed along with the price", keeps_agreed_meals)
     proved require kept_menu
+
+    serves_its_choices = stays_true(before, after, it => event_rules.serves_its_choices(it))
+    kept_choices = tx.keeps_rule("each chosen meal is on the menu, once", serves_its_choices)
+    proved require kept_choices
 
     is_recorded = events.all_changes(before.events, (id, _, new_row) => {
       new_row is none or history.count_under(id) > before.history.count_under(id)
@@ -225,6 +232,16 @@ pub State is saved_state.Stored {
 // This looks inside anyone's row, so a claim in main.stet keeps it for the rules.
 fn contents<T: Copy>(stored: Private<T>) -> T {
   stored.read(private_rows.read_as(stored.owner)) else panic("an owner can read their own row")
+}
+
+// Whether that's true of a new event, and of an edited one if it was before. A proof starts from
+// any rows at all, even those that no release could have saved.
+fn stays_true(before: State, after: State, holds: pure fn(Event) -> Bool) -> Bool {
+  after.events.all_changes(before.events, (_, old_row, new_row) => {
+    saved = new_row else return true
+    if old_row is some(was) and not holds(contents(was)) { return true }
+    holds(contents(saved))
+  })
 }
 
 fn all_edits(

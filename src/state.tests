@@ -1,7 +1,7 @@
 // These tests break each rule in `State.rules` on purpose. The mutations never do, so nothing else
 // would notice if a rule were weakened or removed.
 import ../share/summary { Request }
-import ./event { fish, march, on_march, vegan, wedding, wedding_with_menu }
+import ./event { choosing, fish, march, on_march, vegan, wedding, wedding_with_menu }
 
 // Ann's wedding has passed one checkpoint, and she has asked for 140. By March 12 a second one is
 // due, which narrows her range from 80–120 to 90–110.
@@ -101,6 +101,7 @@ test "only the caterer books an event, and it starts with no limits or request" 
     Event { ..fresh, starts: march(12) },
     Event { ..fresh, is_canceled: true },
     Event { ..fresh, discount: 400 },
+    Event { ..fresh, standing: Standing { count: 100, choices: choosing(1, 0) } },
     Event { ..fresh, agreed_meals: [fish] },
   )
   expect broken_rule("cook", current => put(edit current, "2", unfair)).contains("books")
@@ -150,6 +151,28 @@ test "only the host chooses the count" {
   expect broken_by_edit("cook", event => set_count(edit event, 105)).contains("chooses")
   made_up = Request { guests: 500, note: "", at: march(12) }
   expect broken_by_edit("cook", event => { event.request = made_up }).contains("chooses")
+}
+
+test "only the host chooses the meals" {
+  expect broken_by_edit("cook", event => { event.standing.choices = choosing(1, 0) })
+    .contains("chooses")
+
+  // This is the count that she asked for, with other meals, so it's no acceptance.
+  expect broken_by_edit("cook", saying: :accepted, event => {
+    set_count(edit event, 140)
+    event.standing.choices = choosing(1, 0)
+  }).contains("by a request")
+}
+
+test "each chosen meal is on the menu, once" {
+  (choices, rule) =
+    each((choosing(1, 1), ""), (choosing(1, 1, 1), "each chosen meal is on the menu, once"))
+  expect broken_by_edit("ann", saying: :counted(100), event => {
+    event.standing.choices = choices
+    event.request = none
+  }) == rule
+
+  expect broken_by_revising(event => event.details.other_meals.push(fish)).contains("once")
 }
 
 test "a host who joins the staff is still just the host of their events" {

@@ -96,7 +96,9 @@ fn menu_differences(was: Details, saved: Details) -> List<Text> {
 
     if kept.name != had.name { changes.push("the meal “{had.name}” to “{kept.name}”") }
     (old_price, price) = (wording.money(was, had.price), wording.money(saved, kept.price))
-    if price != old_price { changes.push("the price of {kept.name} from {old_price} to {price}") }
+    if price != old_price {
+      changes.push("the price of {kept.name} from {old_price} to {price}")
+    }
   }
 
   (old_ids, ids) = (was.other_meals.map(it => it.id), saved.other_meals.map(it => it.id))

@@ -56,7 +56,8 @@ pub view Tally(summary: Summary) {
 // A checkpoint that only kept the range that a request had set isn't credited with it.
 fn origin(standing: Standing, passed: [Stage]) -> Text {
   last = passed.last() else return "No checkpoint has passed"
-  is_from_checkpoint = passed.any(it => it.standing.has_range_of(standing) and (it.gives_floor() or it.gives_top()))
+  is_from_checkpoint =
+    passed.any(it => it.standing.has_range_of(standing) and (it.gives_floor() or it.gives_top()))
   if not is_from_checkpoint { return "Since a request was accepted" }
   "Since the {wording.day(last.checkpoint.day)} checkpoint"
 }

@@ -112,7 +112,11 @@ view MenuFields(edit details: Draft<Details>) {
       </label>
     </div>
     for i, meal in @details.other_meals {
-      <MealFields meal={edit @details.other_meals[i]} number={i + 2} on.remove={_ = @details.other_meals.remove(i)}/>
+      <MealFields
+        meal={edit @details.other_meals[i]}
+        number={i + 2}
+        on.remove={_ = @details.other_meals.remove(i)}
+      />
     }
     <p class="muted">"Each guest has the main meal, unless the host chooses another for them."</p>
     if 1 + @details.other_meals.size < max_meals {
@@ -128,8 +132,19 @@ view MenuFields(edit details: Draft<Details>) {
 view MealFields(edit meal: Draft<Meal>, number: Int, on.remove) {
   <div class="meal">
     <Field label="Meal {number}" value={edit @meal.name} required/>
-    <Field label="Price" aria-label="Price of meal {number}" inputmode="decimal" value={edit @meal.price} required/>
-    <button type="button" class="icon ghost" aria-label="Remove meal {number}" on.click={on.remove()}>
+    <Field
+      label="Price"
+      aria-label="Price of meal {number}"
+      inputmode="decimal"
+      value={edit @meal.price}
+      required
+    />
+    <button
+      type="button"
+      class="icon ghost"
+      aria-label="Remove meal {number}"
+      on.click={on.remove()}
+    >
       <Icon name={icons.x}/>
     </button>
   </div>

@@ -6,7 +6,9 @@ import ../../share/range { Limit, Standing }
 
 pub fn guests(count: Int) -> Text { count.with_noun("guest", "guests") }
 
-pub fn money(details: Details, amount: Money) -> Text { locale.money(amount, details.currency.code) }
+pub fn money(details: Details, amount: Money) -> Text {
+  locale.money(amount, details.currency.code)
+}
 
 pub fn cost(details: Details, count: Int) -> Text { money(details, details.cost(count)) }
 
