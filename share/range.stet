@@ -53,6 +53,13 @@ pub fn Limit.highest(self, count: Guests) -> Guests {
   min(max_guests, count + @unit.in_guests(@rise, count))
 }
 
+// How many guests this limit, by itself, lets a count rise by.
+pub fn Limit.headroom(self, count: Guests) -> Int {
+  claim every n: Int { (n <= result) == is_within(n, @rise, @unit, count) }
+
+  @unit.in_guests(@rise, count)
+}
+
 pub fn Standing.billed(self) -> Guests {
   claim result == if @count < @floor { @floor } else { @count }
 

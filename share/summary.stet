@@ -2,20 +2,27 @@
 import ./details { Details }
 import ./history { Note }
 import ./meals { Choices, Meals, chosen }
+import ./order { Cap, Grant, Order }
 import ./range { Checkpoint, Guests, Stage, Standing }
 
 pub type Side = host | caterer
 pub type Status = open | begun | canceled
 
-// A rise beyond the range, which is waiting for the caterer's answer.
+// A rise beyond the range or a cap, which is waiting for the caterer's answer.
 pub data Request { guests: Guests, note: Note, at: Moment, choices: Choices = [] }
   where chosen(choices) <= guests
 
 pub fn Request.meals(self) -> Meals { Meals { count: @guests, choices: @choices } }
 
 // What someone was looking at when they acted. `revision` goes up with each saved change, and
-// `standing` also moves as checkpoints pass.
-pub data Position { id: Text, revision: Int, standing: Standing, request: Request? }
+// the rest also moves as checkpoints pass.
+pub data Position {
+  id: Text,
+  revision: Int,
+  standing: Standing,
+  request: Request?,
+  caps: List<Cap>,
+}
 
 // `side` is the reader's.
 pub data Summary {
@@ -27,5 +34,10 @@ pub data Summary {
   starts: Moment,
   position: Position,
   passed: List<Stage>,
+  granted: List<Grant>,
   upcoming: List<Checkpoint>,
+}
+
+pub fn Summary.order(self) -> Order {
+  Order { details: @details, standing: @position.standing, passed: @passed, granted: @granted }
 }

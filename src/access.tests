@@ -96,7 +96,14 @@ test "a host can't tell that another's event exists" with scenarios {
       () => caterer.post_call(Server.bookings.book(wedding_for("ann"))),
     )
     id = json.decode<Text>(booked.body)
-    seen = Seen.of(Position { id, revision: 1, standing: Standing { count: 100 }, request: none })
+    seen = Seen.of(Position {
+      id,
+      revision: 1,
+      standing: Standing { count: 100 },
+      request: none,
+      caps: [],
+    })
+
     expect bo.send(Server.counts.submit(seen, 61, "")) fails e and e.kind is :not_found
     expect bo.send(Server.requests.withdraw(seen)) fails e and e.kind is :not_found
     try_password_links(bo)

@@ -28,13 +28,14 @@ export mutation submit(
   note: Note,
   choices: Choices = [],
 ) -> Receipt {
-  // A host is never surprised: the outcome follows from the range that they were looking at.
+  // A host is never surprised: the outcome follows from the range and the caps that they were
+  // looking at.
   spec shown = seen.value.standing
-  claim if succeeds and guests <= shown.top() {
+  claim if succeeds and is_within(seen.value, guests, choices) {
     result.change == :counted(shown.count) and result.billed == max(guests, shown.floor)
   }
 
-  claim if succeeds and guests > shown.top() {
+  claim if succeeds and not is_within(seen.value, guests, choices) {
     result.change == :asked(guests) and result.billed == shown.billed()
   }
 
@@ -58,6 +59,11 @@ export mutation submit(
   requested = found.event.request?.choices else []
   ledger.record(edit db, edit tx, found, change, note: note, requested: copy requested)
   Receipt { change, billed: found.event.standing.billed() }
+}
+
+spec fn is_within(shown: Position, count: Guests, choices: Choices) -> Bool {
+  chosen(choices) <= count <= shown.standing.top()
+    and every cap in shown.caps { Meals { count, choices }.number(cap.meal) <= cap.guests }
 }
 
 // Whether the user is the host of an open event, and is going by its current position and menu.

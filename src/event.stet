@@ -1,7 +1,9 @@
 // An event as it's saved, and what can happen to it. access.stet says who may do each thing.
+import server/store
 import ../share/details { Details, Meal, Money, Price }
 import ../share/history { Change, Note }
 import ../share/meals { Meals }
+import ../share/order { Grant, Order }
 import ../share/range { Checkpoint, Guests, Stage, Standing }
 import ../share/summary { Request, Status }
 import ../share/terms { Planned, Terms }
@@ -18,6 +20,53 @@ pub data Event {
   is_canceled: Bool = false,
   discount: Price = 0,            // how far the price is below the agreed one
   agreed_meals: List<Meal> = [],  // the other meals, at their agreed prices
+  granted: List<Grant> = [],
+}
+
+pub Event is store.Row {
+  version = 2
+
+  fn upgrade(take old: EventV1) -> Event {
+    Event {
+      granted: grants_behind(old.standing, old.passed.size),
+      details: old.details,
+      starts: old.starts,
+      standing: old.standing,
+      passed: old.passed,
+      upcoming: old.upcoming,
+      request: old.request,
+      is_canceled: old.is_canceled,
+      discount: old.discount,
+    }
+  }
+}
+
+// An event from before menus, which didn't keep its accepted requests.
+data EventV1 {
+  details: Details,
+  starts: Moment,
+  standing: Standing,
+  passed: List<Stage> = [],
+  upcoming: List<Checkpoint>,
+  request: Request? = none,
+  is_canceled: Bool = false,
+  discount: Price = 0,
+}
+
+pub EventV1 is store.Row
+
+// With one meal, a range shows all that its requests did. They guarantee its bottom, and have
+// lifted the cap to its top. That takes two grants, since the bottom may be above the top.
+fn grants_behind(range: Standing, checkpoints: Size) -> List<Grant> {
+  top = range.ceiling else return []
+  [
+    Grant { checkpoints: 0, standing: Standing { count: range.floor, floor: range.floor, choices: [] } },
+    Grant { checkpoints, standing: Standing { count: top } },
+  ]
+}
+
+pub fn Event.order(self) -> Order {
+  Order { details: @details, standing: @standing, passed: @passed, granted: @granted }
 }
 
 // The agreed currency is always the one in `details`.
@@ -33,6 +82,7 @@ pub fn Event.as_of(self, now: Moment) -> Event {
   claim result.standing == @standing.as_of(@upcoming, now)
   claim result.upcoming == @upcoming.filter(it => now < it.at)
   claim (result.details, result.starts, result.is_canceled) == (@details, @starts, @is_canceled)
+  claim result.granted == @granted
 
   // A request waits, however many checkpoints pass, and lapses only as the event begins.
   claim if now < @starts { result.request == @request } else { result.request is none }
@@ -77,7 +127,7 @@ pub fn Event.terms(self) -> Terms {
 
 // Takes a count and its meals from the host, in place of any that they were waiting on.
 pub fn Event.submit(edit self, wanted: Meals, note: Note, now: Moment) -> Change {
-  claim if wanted.count <= old @standing.top() {
+  claim if (old self).order().allows(wanted) {
     @standing.meals() == wanted and @standing.has_range_of(old @standing) and @request is none
   } else {
     @standing == old @standing and @request is some(request) and request.meals() == wanted
@@ -87,7 +137,7 @@ pub fn Event.submit(edit self, wanted: Meals, note: Note, now: Moment) -> Change
   claim if wanted.count <= old @standing.count { @standing.billed() <= old @standing.billed() }
 
   (guests, choices) = (wanted.count, wanted.choices)
-  if guests > @standing.top() {
+  if not @order().allows(wanted) {
     @request = Request { guests, note, at: now, choices }
     return :asked(guests)
   }
@@ -96,4 +146,9 @@ pub fn Event.submit(edit self, wanted: Meals, note: Note, now: Moment) -> Change
   @standing = @standing.with_count(guests, choices)
   @request = none
   :counted(was)
+}
+
+pub fn Event.grant(edit self, wanted: Meals) {
+  Order { standing, granted, .. } = @order().granting(wanted)
+  (@standing, @granted) = (standing, granted)
 }

@@ -128,7 +128,7 @@ test "the meals, the bill and the range match the model's" (moves: List<Move>) {
     now += 1h * move.hours_later
     event = event.as_of(now)
     if event.submit(Meals { count: move.guests }, "", now) is :asked(_) and move.is_accepted {
-      event.standing = event.standing.with_count(move.guests)
+      event.grant(Meals { count: move.guests })
     }
 
     is_beyond = move.guests > model_top(counts, now)
@@ -140,5 +140,6 @@ test "the meals, the bill and the range match the model's" (moves: List<Move>) {
     meals = counts[counts.size - 1].guests
     expect (event.standing.floor, event.standing.top()) == (low, high)
     expect event.standing.count == meals and event.standing.billed() == max(meals, low)
+    expect event.order().cap(0) == if now < march(6) { none } else { some(high) }
   }
 }

@@ -1,6 +1,7 @@
 // What any edit of a saved event has to respect. `State.rules` asks these after every change.
 import ../share/details { Details, main_id }
 import ../share/meals { are_on_menu }
+import ../share/order { Grant }
 import ../share/range { Limit }
 import ./event { Event }
 
@@ -32,6 +33,16 @@ pub fn EventEdit.keeps_ceiling(self) -> Bool {
   top = @saved.standing.top()
   top == @was.standing.top()
     or (@accepts_request() and top == @saved.standing.count and top > @was.standing.top())
+}
+
+// Caps are worked out from the checkpoints and the grants, so only a new grant can lift one.
+pub fn EventEdit.keeps_caps(self) -> Bool {
+  grant = Grant { checkpoints: @was.passed.size, standing: @saved.standing }
+  if @accepts_request() and @saved.granted == @was.granted + [grant] { return true }
+
+  meals = @saved.standing.meals()
+  is_within = @was.order().caps().all(cap => meals.number(cap.meal) <= cap.guests)
+  @saved.granted == @was.granted and (meals == @was.standing.meals() or is_within)
 }
 
 pub fn EventEdit.leaves_count_to_host(self) -> Bool {
@@ -98,7 +109,10 @@ fn allows_as_much(limit: Limit, expected: Limit) -> Bool {
 // nothing that's dated in the past.
 pub fn starts_afresh(event: Event, now: Moment) -> Bool {
   has_no_limits = event.standing.floor == 0 and event.standing.ceiling is none
-  has_no_past = event.passed.is_empty() and event.request is none and not event.is_canceled
+  has_no_past = event.passed.is_empty()
+    and event.granted.is_empty()
+    and event.request is none
+    and not event.is_canceled
   is_as_agreed =
     event.agreed_price() == event.details.price and event.agreed_meals == event.details.other_meals
   has_no_limits

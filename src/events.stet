@@ -47,6 +47,7 @@ fn summarize(db: State, user: User, found: Found, now: Moment) -> Summary {
     starts: event.starts,
     position: ledger.position(db, found),
     passed: event.passed,
+    granted: event.granted,
     upcoming: event.upcoming,
   }
 }

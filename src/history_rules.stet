@@ -1,6 +1,7 @@
 // What a new line of history has to say. `State.rules` asks these of each one. They work from the
 // event as it was and as it's saved, and don't call the code that writes the line.
-import ../share/meals { Choices, chosen }
+import ../share/meals { Choices, Meals, chosen }
+import ../share/order { Grant }
 import ../share/summary { Request }
 import ../share/terms { Terms }
 import ./event { Event }
@@ -28,17 +29,19 @@ pub fn NewLine.is_true(self) -> Bool {
   asked_for = was.request?.guests
   settled = Event { ..was, request: none }
   recounted = Event { ..settled, standing: saved.standing }
+  grant = Grant { checkpoints: was.passed.size, standing: saved.standing }
   match entry.change {
     :booked => false
     :counted(count) => count == was.standing.count and saved == recounted
-    :asked(guests) => guests > was.standing.top()
-      and chosen(entry.requested) <= guests
+    :asked(guests) => chosen(entry.requested) <= guests
+      and not was.order().allows(Meals { count: guests, choices: entry.requested })
       and saved == Event {
         ..was,
         request: Request { guests, note: entry.note, at: entry.at, choices: entry.requested },
       }
     :withdrew(guests) | :declined(guests) => asked_for == guests and saved == settled
-    :accepted => was.request?.meals() == saved.standing.meals() and saved == recounted
+    :accepted => was.request?.meals() == saved.standing.meals()
+      and saved == Event { ..recounted, granted: was.granted + [grant] }
     :revised(old_terms, new_terms) => are_terms_of(old_terms, was)
       and are_terms_of(new_terms, saved)
       and saved == Event {

@@ -75,6 +75,10 @@ test "a line has the right figures" {
   expect broken_by_line("ann", Entry { ..confirmation(), requested: choosing(1, 0) }) == untrue
 }
 
+test "an accepted request is kept with its event" {
+  expect broken_by("cook", :accepted, Event { ..counting(140), granted: [] }) != ""
+}
+
 test "a number within the range isn't made to wait for an answer" {
   expect broken_by("ann", :asked(110), asking(110)) == untrue
 }

@@ -42,5 +42,6 @@ pub fn position(db: State, found: Found) -> Position {
     revision: db.history.count_under(id),
     standing: event.standing,
     request: event.request,
+    caps: event.order().caps(),
   }
 }

@@ -1,4 +1,4 @@
-// The ways that a request for more guests is settled.
+// The ways that a request for more guests or meals is settled.
 import calls { Seen }
 import server/backend { Staff, Tx, User }
 import ../share/history { Note }
@@ -10,7 +10,7 @@ import ./state { State }
 export mutation accept(staff: Staff, edit db: State, edit tx: Tx, seen: Seen<Position>) {
   var found = access.event_to_change(db, User.of_staff(staff), seen.value.id, :caterer, tx)
   request = take_request(db, edit found, seen)
-  found.event.standing = found.event.standing.with_count(request.guests, request.choices)
+  found.event.grant(request.meals())
   ledger.record(edit db, edit tx, found, :accepted)
 }
 

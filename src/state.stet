@@ -131,6 +131,10 @@ pub State is saved_state.Stored {
       tx.keeps_rule("only the host chooses the count and the meals", leaves_count_to_host)
     proved require kept_count
 
+    keeps_caps = all_edits(before, after, tx, it => it.keeps_caps())
+    kept_caps = tx.keeps_rule("a meal only goes over its cap by a request", keeps_caps)
+    proved require kept_caps
+
     leaves_terms_to_caterer = all_edits(before, after, tx, it => it.leaves_terms_to_caterer())
     kept_terms = tx.keeps_rule("only the caterer changes the terms", leaves_terms_to_caterer)
     proved require kept_terms

@@ -1,5 +1,6 @@
 // These tests break each rule in `State.rules` on purpose. The mutations never do, so nothing else
 // would notice if a rule were weakened or removed.
+import ../share/meals { Meals }
 import ../share/summary { Request }
 import ./event { choosing, fish, march, on_march, vegan, wedding, wedding_with_menu }
 
@@ -79,7 +80,12 @@ fn delete(edit current: State) {
 }
 
 pub fn set_count(edit event: Event, count: Int) {
-  event.standing = event.standing.with_count(count)
+  if count > event.standing.top() {
+    event.grant(Meals { count })
+  } else {
+    event.standing.count = count
+  }
+
   event.request = none
 }
 
@@ -162,6 +168,18 @@ test "only the host chooses the meals" {
     set_count(edit event, 140)
     event.standing.choices = choosing(1, 0)
   }).contains("by a request")
+}
+
+test "a meal only goes over its cap by a request" {
+  over_cap = "a meal only goes over its cap by a request"
+  for (fishes, rule) in [(10, ""), (11, over_cap)] {
+    expect broken_by_edit("ann", saying: :counted(100), event => {
+      event.standing.choices = choosing(fishes, 0)
+      event.request = none
+    }) == rule
+  }
+
+  expect broken_by_edit(each("ann", "cook"), event => event.grant(Meals { count: 100 })) == over_cap
 }
 
 test "each chosen meal is on the menu, once" {

@@ -1,17 +1,22 @@
-// Starts this build on old_store/, which commit 4c6bfe8 saved in a scene. There, Ann made her own
-// account, and her request for 150 guests was accepted at 09:00 on March 7.
+// Starts this build on stores that earlier ones saved in a scene.
 import test_tabs { css }
-import server/scenarios { TestClient, kill, start, write_file }
+import server/scenarios { TestClient, kill, remove_file, start, write_file }
 import ../account { signed_in }
 import ../counts { figures, send_count, wait_until }
-import ../event { march }
+import ../event { child, choosing, march }
 import ../events
 import ../main { play }
+import ../menus { edit_menu, numbers }
 import ../requests { grant, range_of }
 import ../revisions { change_terms }
+import ./caps { accept, caps }
 import ./event_screen { tally }
 
 with scenarios, test_tabs
+
+// ## From before agreed prices
+// Commit 4c6bfe8 saved old_store/. There, Ann made her own account, and her request for 150 guests
+// was accepted at 09:00 on March 7.
 
 const first_log: [u8] = embed "old_store/state.0"
 const second_log: [u8] = embed "old_store/state.1"
@@ -59,5 +64,68 @@ test "the price that an earlier release saved is the agreed one" {
       and e.message.contains("$42.50")
     change_terms(caterer, id, terms => { terms.details.price = 40 })
     change_terms(caterer, id, terms => { terms.details.price = 42.50 })
+  })
+}
+
+// ## From before menus
+// Commit f8c5bd8 saved store_before_menus/. On March 7, Ann was granted 150 guests and then saved
+// 90, and her price was cut to $40. Bo has the same booking, and has asked for 140.
+
+const first_log_before_menus: [u8] = embed "store_before_menus/state.0"
+const second_log_before_menus: [u8] = embed "store_before_menus/state.1"
+const repeats_before_menus: [u8] = embed "store_before_menus/state.repeats"
+
+// Returns the caterer, that host, and the id of their wedding.
+fn bring_in_menus(name: Str) -> (TestClient, TestClient, Text) {
+  kill()
+  wait_until(march(8, 9))
+  write_file("data/state.0", first_log_before_menus)
+  write_file("data/state.1", second_log_before_menus)
+  write_file("data/state.repeats", repeats_before_menus)
+  start([])
+  host = signed_in(name)
+  id = copy host.send(Server.events.list())[0].id
+  (signed_in("admin"), host, id)
+}
+
+test "an event from before menus has Standard, with its range, bill, history and agreed price" {
+  play(() => {
+    (caterer, ann, id) = bring_in_menus("ann")
+    expect ann.send(Server.events.one(id)).details.menu().map(it => it.name) == ["Standard"]
+    expect numbers(ann, id) == [90] and caps(ann, id) == [150]
+    tab = ann.open_tab("/events/{id}")
+    expect tally(tab) == ["110 guests", "90", "110–150", "Mar 10"]
+    expect tab.is_visible("$4,400.00 at $40.00 each")
+    expect tab.is_visible("Since a request was accepted")
+    expect tab.texts(css(".history p")) == [
+      "Admin changed the price from $42.50 to $40.00",
+      "ann changed the count from 150 to 90",
+      "Admin accepted the request for 150 guests, with at least 110 to be billed",
+      "ann asked for 150 guests",
+      "A checkpoint passed at 100 guests",
+      "Admin booked the event for 100 guests",
+    ]
+
+    expect edit_menu(caterer, id, it => { it.price = 42.51 }).contains("$42.50")
+    expect edit_menu(caterer, id, it => { it.price = 42.50 }) == ""
+  })
+}
+
+test "an event from before menus stays bound when it gets a second meal" {
+  play(() => {
+    (caterer, ann, id) = bring_in_menus("ann")
+    expect edit_menu(caterer, id, it => it.other_meals.push(child)) == ""
+    send_count(ann, id, 90, choices: choosing(0, 20))
+    kill()
+    start([])
+    expect numbers(ann, id) == [70, 20] and caps(ann, id) == [150, 20]
+  })
+}
+
+test "a request from before menus can be accepted, as all Standard" {
+  play(() => {
+    (caterer, bo, id) = bring_in_menus("bo")
+    accept(caterer, id)
+    expect numbers(bo, id) == [140] and caps(bo, id) == [140] and range_of(bo, id) == (100, 140)
   })
 }
