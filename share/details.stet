@@ -57,7 +57,7 @@ pub fn Details.meal(self, id: Int) -> Meal {
 
 pub fn Details.has_one_meal(self) -> Bool { @other_meals.is_empty() }
 
-pub fn Details.cost(self, guests: Int) -> Money {
+pub fn Meal.cost(self, guests: Int) -> Money {
   claim result.units == @price.units * guests
 
   @price * guests

@@ -50,6 +50,12 @@ pub fn Order.allows(self, wanted: Meals) -> Bool {
   wanted.count <= @standing.top() and not @caps().any(it => it.is_exceeded_by(wanted))
 }
 
+// The order once the host has sent that, and the caterer has accepted it if they have to.
+pub fn Order.after(self, wanted: Meals) -> Order {
+  if not @allows(wanted) { return @granting(wanted) }
+  Order { ..self, standing: @standing.with_count(wanted.count, wanted.choices) }
+}
+
 // The order once a request for that has been accepted.
 pub fn Order.granting(self, wanted: Meals) -> Order {
   standing = @standing.with_count(wanted.count, wanted.choices)

@@ -1,5 +1,5 @@
 // An event as the page is given it.
-import ./details { Details }
+import ./details { Details, Money }
 import ./history { Note }
 import ./meals { Choices, Meals, chosen }
 import ./order { Cap, Grant, Order }
@@ -21,7 +21,7 @@ pub data Position {
   revision: Int,
   standing: Standing,
   request: Request?,
-  caps: List<Cap>,
+  caps: List<Cap>, least_amount: Money,
 }
 
 // `side` is the reader's.

@@ -1,6 +1,7 @@
 // Saves an event along with the line of history that explains the change, and tells the other side.
 import server/backend { Tx }
 import server/private_rows { Private }
+import ../share/bill
 import ../share/history { Change, Note }
 import ../share/meals { Choices }
 import ../share/summary { Position }
@@ -37,11 +38,13 @@ pub const out_of_date =
 
 pub fn position(db: State, found: Found) -> Position {
   Found { id, event, .. } = found
+  order = event.order()
   Position {
     id,
     revision: db.history.count_under(id),
     standing: event.standing,
     request: event.request,
-    caps: event.order().caps(),
+    caps: order.caps(),
+    least_amount: bill.least_amount(order),
   }
 }

@@ -1,5 +1,6 @@
 import tasks
 import server/scenarios { TestClient }
+import ../share/bill { Bill }
 import ./account { joined, signed_in }
 import ./bookings { anns_wedding }
 import ./counts { figures, position, send_count, wait_until }
@@ -35,7 +36,7 @@ test "a host who is fixed at 100, is granted 300 and drops back, pays for 300" {
     grant(caterer, ann, id, 300)
     send_count(ann, id, 100)
     expect figures(ann, id) == (100, 300, none)
-    expect ann.send(Server.events.one(id)).details.cost(300) == 12_750
+    expect Bill(ann.send(Server.events.one(id)).order()).amount() == 12_750
   })
 }
 

@@ -3,6 +3,7 @@ import calls
 import icons { Icon }
 import widgets/toasts
 import ../../share/history { Note }
+import ../../share/meals { Meals }
 import ../../share/range { Guests }
 import ../../share/summary { Summary }
 import ../../src/counts { Receipt }
@@ -70,7 +71,7 @@ fn effect(summary: Summary, guests: Guests) -> Text {
   standing = summary.position.standing
   moved = standing.with_count(guests)
   billed = moved.billed()
-  bill = "billed for {wording.guests(billed)} ({wording.cost(summary.details, billed)})"
+  bill = "billed for {wording.guests(billed)} ({wording.amount(summary.order().after(Meals { count: guests }))})"
   if guests > standing.top() {
     "More than {standing.top().with_commas()} needs your caterer's approval. If they accept, you'll be {bill}, and for at least {moved.floor.with_commas()} even if your count drops."
   } else if guests < standing.floor {

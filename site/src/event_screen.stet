@@ -2,6 +2,7 @@
 import ../../share/range { Guests }
 import ../../share/summary { Summary }
 import ../../src/events
+import ./bill_table { BillTable }
 import ./checkpoint_table { CheckpointTable }
 import ./count_form { CountForm }
 import ./event_actions { EventActions }
@@ -57,6 +58,12 @@ view EventScreen(id: Text) at "/events/{id}" in Shell {
       <RangeChart summary={@summary} lines={@lines} supposed={@supposed}/>
     </div>
   </div>
+  if not @summary.details.has_one_meal() {
+    <section class="bill">
+      <h2>"Meals"</h2>
+      <BillTable order={@summary.order()}/>
+    </section>
+  }
   <div class="columns">
     <section>
       <h2>"Checkpoints"</h2>

@@ -3,6 +3,7 @@ import fields
 import locale
 import time
 import extra/data_table { DataTable, column }
+import ../../share/bill { Bill }
 import ../../share/details { Money }
 import ../../share/summary { Status, Summary }
 import ./wording
@@ -35,7 +36,7 @@ fn Row.new(summary: Summary) -> Row {
     asked: summary.position.request?.guests,
     meals: standing.count,
     billed: standing.billed(),
-    amount: details.cost(standing.billed()),
+    amount: Bill(summary.order()).amount(),
     currency: details.currency.code,
   }
 }

@@ -2,6 +2,7 @@
 import calls
 import locale
 import widgets/dialog
+import ../../share/bill { Bill }
 import ../../share/summary { Request, Summary }
 import ../../src/requests
 import ./layout { Field }
@@ -60,8 +61,8 @@ fn consequence(summary: Summary, request: Request) -> Text {
   standing = summary.position.standing
   beyond = (request.guests - standing.top()).with_commas()
   meals = (request.guests - standing.count).with_noun("meal", "meals")
-  cost =
-    wording.cost(summary.details, standing.with_count(request.guests).billed() - standing.billed())
+  order = summary.order()
+  cost = wording.money(summary.details, Bill(order.granting(request.meals())).amount() - Bill(order).amount())
   "That's {beyond} above the range, and would add {meals} and {cost}. Until it's accepted, the count stays at {standing.count.with_commas()}."
 }
 

@@ -19,7 +19,8 @@ pub view Tally(summary: Summary) {
       <dt>{billed_label(summary.status)}</dt>
       <dd class="figure">{wording.guests(@standing.billed())}</dd>
       <dd>
-        "{wording.cost(summary.details, @standing.billed())} at {wording.cost(summary.details, 1)} each"
+        {wording.amount(summary.order())}
+        if summary.details.has_one_meal() { " at {wording.money(summary.details, summary.details.price)} each" } else { " in all" }
       </dd>
     </div>
     <div>

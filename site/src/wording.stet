@@ -1,7 +1,9 @@
 // How figures are put into words, so that every screen says them alike.
 import locale
 import time
+import ../../share/bill { Bill }
 import ../../share/details { Details, Money }
+import ../../share/order { Order }
 import ../../share/range { Limit, Standing }
 
 pub fn guests(count: Int) -> Text { count.with_noun("guest", "guests") }
@@ -10,7 +12,7 @@ pub fn money(details: Details, amount: Money) -> Text {
   locale.money(amount, details.currency.code)
 }
 
-pub fn cost(details: Details, count: Int) -> Text { money(details, details.cost(count)) }
+pub fn amount(order: Order) -> Text { money(order.details, Bill(order).amount()) }
 
 pub fn day(date: time.Date) -> Text { locale.date(date, :month_and_day) }
 

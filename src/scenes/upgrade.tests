@@ -9,6 +9,7 @@ import ../main { play }
 import ../menus { edit_menu, numbers }
 import ../requests { grant, range_of }
 import ../revisions { change_terms }
+import ./amounts { amounts }
 import ./caps { accept, caps }
 import ./event_screen { tally }
 
@@ -119,6 +120,7 @@ test "an event from before menus stays bound when it gets a second meal" {
     kill()
     start([])
     expect numbers(ann, id) == [70, 20] and caps(ann, id) == [150, 20]
+    expect amounts(ann, id) == "4400.00, least 4400.00"
   })
 }
 
