@@ -5,7 +5,7 @@ import ./order { Order }
 import ./range { Standing }
 
 pub data Bill {
-  meals: Money,  // what the saved meals cost
+  meals: Money,       // what the saved meals cost
   extra_guests: Int,  // those who are billed beyond the count
   lowest_price: Price,
   least_amount: Money,
@@ -43,7 +43,10 @@ pub fn least_amount(order: Order) -> Money {
 
 // In cents. `left` is what a checkpoint or an accepted request left saved.
 fn guarantee(details: Details, left: Standing) -> Int {
-  cost_of_first(servings(details, left.meals()).sorted_by(it => it.cents), min(left.floor, left.count))
+  cost_of_first(
+    servings(details, left.meals()).sorted_by(it => it.cents),
+    min(left.floor, left.count),
+  )
 }
 
 // Some guests who have the same meal, and its price.
@@ -51,12 +54,17 @@ data Serving { guests: Int, cents: Int }
 
 fn servings(details: Details, meals: Meals) -> List<Serving> {
   [Serving { guests: meals.number(main_id), cents: details.price.units }]
-    + meals.choices.map(it => Serving { guests: it.guests, cents: details.meal(it.meal).price.units })
+    + meals.choices.map(it => Serving {
+      guests: it.guests,
+      cents: details.meal(it.meal).price.units,
+    })
 }
 
 fn cost(served: [Serving]) -> Int { served.sum(it => it.guests * it.cents) }
 
 fn cost_of_first(served: [Serving], guests: Int) -> Int {
+  claim terminates
+
   first = served.first() else return 0
   taken = min(guests, first.guests)
   taken * first.cents + cost_of_first(served[1..], guests - taken)

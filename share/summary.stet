@@ -21,7 +21,8 @@ pub data Position {
   revision: Int,
   standing: Standing,
   request: Request?,
-  caps: List<Cap>, least_amount: Money,
+  caps: List<Cap>,
+  least_amount: Money,
 }
 
 // `side` is the reader's.

@@ -101,7 +101,8 @@ test "a host can't tell that another's event exists" with scenarios {
       revision: 1,
       standing: Standing { count: 100 },
       request: none,
-      caps: [], least_amount: 0,
+      caps: [],
+      least_amount: 0,
     })
 
     expect bo.send(Server.counts.submit(seen, 61, "")) fails e and e.kind is :not_found

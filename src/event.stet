@@ -60,7 +60,10 @@ pub EventV1 is store.Row
 fn grants_behind(range: Standing, checkpoints: Size) -> List<Grant> {
   top = range.ceiling else return []
   [
-    Grant { checkpoints: 0, standing: Standing { count: range.floor, floor: range.floor, choices: [] } },
+    Grant {
+      checkpoints: 0,
+      standing: Standing { count: range.floor, floor: range.floor, choices: [] },
+    },
     Grant { checkpoints, standing: Standing { count: top } },
   ]
 }

@@ -70,6 +70,12 @@ fn closing_rows(order: Order, bill: Bill) -> List<Row> {
   }
 
   guests = order.standing.billed().with_commas()
-  rows.push(Row { id: "total", item: "Total", guests, amount: wording.money(details, bill.amount()) })
+  rows.push(Row {
+    id: "total",
+    item: "Total",
+    guests,
+    amount: wording.money(details, bill.amount()),
+  })
+
   rows
 }

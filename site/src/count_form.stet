@@ -1,9 +1,13 @@
-// Where a host updates their count, and is told what a number will do before they send it.
+// Where a host updates their count and meals, and is told what they will do before sending them.
 import calls
 import icons { Icon }
 import widgets/toasts
+import ../../share/bill { Bill }
+import ../../share/details { Meal, main_id }
 import ../../share/history { Note }
-import ../../share/meals { Meals }
+import ../../share/meal_words
+import ../../share/meals { Choice, Choices, Meals, chosen, too_many }
+import ../../share/order { Order }
 import ../../share/range { Guests }
 import ../../share/summary { Summary }
 import ../../src/counts { Receipt }
@@ -12,15 +16,30 @@ import ./wording
 pub view CountForm(summary: Summary, edit typed: Guests?) {
   live standing = summary.position.standing
   live decision = calls.deciding_on(summary.position)
-  live is_request = (@typed else 0) > @standing.top()
+  live order = summary.order()
   var typed_note = ""
+
+  // By meal. A field follows the saved number, unless the host has typed in it.
+  var typed_meals = Map<Int, Text>()
+  live choices = read_choices(@order, @typed_meals)
+  live wanted = if @typed is some(count)
+      and @choices is some(choices)
+      and chosen(choices) <= count {
+    some(Meals { count, choices })
+  } else {
+    none
+  }
+
+  live is_request = @wanted is some(wanted) and not @order.allows(wanted)
 
   fn step(by: Int) {
     if Guests.of((@typed else @standing.count) + by) is some(guests) { @typed = guests }
   }
 
   fn send(guests: Guests, note: Note) {
-    receipt = await Server.counts.submit(@decision.seen, guests, note)
+    entered = @choices else fail calls.invalid(not_a_number)
+    receipt = await Server.counts.submit(@decision.seen, guests, note, entered)
+    @typed_meals.clear()
     if receipt.change is :asked(_) { @typed = @standing.count }
     toasts.show(confirmation(receipt), kind: :success)
   }
@@ -44,12 +63,35 @@ pub view CountForm(summary: Summary, edit typed: Guests?) {
         <Icon name={icons.plus}/>
       </button>
     </div>
+    if not summary.details.has_one_meal() {
+      <MealField order={@order} meal={summary.details.main()}>
+        <output>{@wanted?.number(main_id).with_commas() else "–"}</output>
+      </MealField>
+    }
+    for meal in summary.details.other_meals {
+      <MealField order={@order} meal={meal}>
+        <input
+          aria-label="Guests having {meal.name}"
+          inputmode="numeric"
+          value={meal_text(@order, @typed_meals, meal.id)}
+          on.input={@typed_meals[meal.id] = value}
+        />
+      </MealField>
+    }
     <p
       class="effect"
       class.outside={@is_request or (@typed else 0) < @standing.floor}
       role="status"
     >
-      if @typed is some(guests) { {effect(summary, guests)} } else { "Enter a number of guests." }
+      if @wanted is some(wanted) {
+        {effect(@order, wanted)}
+      } else if @typed is none {
+        "Enter a number of guests."
+      } else if @choices is none {
+        {not_a_number}
+      } else {
+        {too_many}
+      }
     </p>
     <div>
       <label>
@@ -67,23 +109,63 @@ pub view CountForm(summary: Summary, edit typed: Guests?) {
   </form>
 }
 
-fn effect(summary: Summary, guests: Guests) -> Text {
-  standing = summary.position.standing
-  moved = standing.with_count(guests)
-  billed = moved.billed()
-  bill = "billed for {wording.guests(billed)} ({wording.amount(summary.order().after(Meals { count: guests }))})"
-  if guests > standing.top() {
+view MealField(order: Order, meal: Meal, children: view()) {
+  <label class="choice">
+    <span>
+      {meal.name}
+      <small>
+        {wording.money(order.details, meal.price)}
+        if order.cap(meal.id) is some(cap) { " · up to {cap.with_commas()}" }
+      </small>
+    </span>
+    children()
+  </label>
+}
+
+const not_a_number = "Enter a whole number of guests for each meal."
+
+fn meal_text(order: Order, typed: Map<Int, Text>, meal: Int) -> Text {
+  typed.get(meal) else "{order.standing.meals().number(meal)}"
+}
+
+fn read_choices(order: Order, typed: Map<Int, Text>) -> Choices? {
+  var choices = List<Choice>()
+  for meal in order.details.other_meals {
+    text = meal_text(order, typed, meal.id)
+    if text.is_blank() { continue }
+    guests = try Guests.of(try text.trim().to_int())
+    if guests > 0 { choices.push(Choice { meal: meal.id, guests }) }
+  }
+
+  Choices.of(choices)
+}
+
+fn effect(order: Order, wanted: Meals) -> Text {
+  (standing, guests, after) = (order.standing, wanted.count, order.after(wanted))
+  (moved, owed) = (after.standing, Bill(after))
+  bill = "billed for {wording.guests(moved.billed())} ({wording.amount(after)})"
+  if not order.allows(wanted) and not order.details.has_one_meal() {
+    var reasons = meal_words.over_caps(order, wanted)
+    if guests > standing.top() {
+      reasons.insert(0, "The range ends at {standing.top().with_commas()}.")
+    }
+
+    least = wording.money(order.details, owed.least_amount)
+    "{reasons.join(" ")} That needs your caterer's approval. If they accept, you'll be {bill}, and for at least {wording.guests(moved.floor)} and at least {least} even if your count drops."
+  } else if guests > standing.top() {
     "More than {standing.top().with_commas()} needs your caterer's approval. If they accept, you'll be {bill}, and for at least {moved.floor.with_commas()} even if your count drops."
   } else if guests < standing.floor {
     reason = if standing.floor <= standing.top() {
       "That's below the range."
-    } else if summary.passed.any(it => it.standing.floor == standing.floor and it.gives_floor()) {
+    } else if order.passed.any(it => it.standing.floor == standing.floor and it.gives_floor()) {
       "An earlier checkpoint set your minimum."
     } else {
       "An accepted request set your minimum."
     }
 
     "{reason} We'll prepare {guests.with_noun("meal", "meals")}, but you'll still be {bill}."
+  } else if owed.shortfall() > 0 {
+    "These meals come to {wording.money(order.details, owed.meals)}, which is below your least amount, so you'll be {bill}."
   } else {
     "At this count, you'll be {bill}."
   }

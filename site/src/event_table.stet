@@ -15,7 +15,7 @@ data Row {
   day: time.Date,
   range: Text,
   next_checkpoint: time.Date?,
-  asked: Int?,
+  asked: Text?,
   meals: Int,
   billed: Int,
   amount: Money,
@@ -33,7 +33,7 @@ fn Row.new(summary: Summary) -> Row {
     day: details.day,
     range: wording.allowed(standing),
     next_checkpoint: summary.upcoming.first()?.day,
-    asked: summary.position.request?.guests,
+    asked: wording.asked(summary.position),
     meals: standing.count,
     billed: standing.billed(),
     amount: Bill(summary.order()).amount(),
@@ -66,8 +66,8 @@ pub view EventTable(status: Status, summaries: List<Summary>) {
       match field {
         "title" => {
           <a class="row-link" href="/events/{row.id}">{row.title}</a>
-          if row.asked is some(guests) {
-            " " <span class="badge asking">"Asks for {guests.with_commas()}"</span>
+          if row.asked is some(asked) {
+            " " <span class="badge asking">"Asks {asked}"</span>
           }
         }
         "day" => "{locale.date(row.day)}"

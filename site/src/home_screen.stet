@@ -36,8 +36,8 @@ view HostEvent(summary: Summary) {
         <h2><a href="/events/{summary.id}">{summary.details.title}</a></h2>
         <p>{wording.start(summary.details)}</p>
       </hgroup>
-      if summary.position.request is some(request) {
-        <span class="badge asking">"You've asked for {request.guests.with_commas()}"</span>
+      if wording.asked(summary.position) is some(asked) {
+        <span class="badge asking">"You've asked {asked}"</span>
       }
       if summary.status is :open {
         <a class="button primary" href="/events/{summary.id}">"Update the count"</a>

@@ -77,6 +77,7 @@ fn spans_of(stage: Stage, lines: [HistoryLine], times: TimeScale, right: F64) ->
   for line in lines.filter(it => it.change is :accepted and it.at >= stage.checkpoint.at) {
     x = times.x(line.at)
     if x >= right { break }
+    if line.standing.has_range_of(current.standing) { continue }
     finished.push(Span { ..current, right: x })
     current = Span { left: x, right, standing: line.standing }
   }

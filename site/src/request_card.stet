@@ -3,6 +3,7 @@ import calls
 import locale
 import widgets/dialog
 import ../../share/bill { Bill }
+import ../../share/meal_words
 import ../../share/summary { Request, Summary }
 import ../../src/requests
 import ./layout { Field }
@@ -19,7 +20,12 @@ pub view RequestCard(summary: Summary, request: Request, children: view()) {
       children()
       <h3>{headline(summary, request)}</h3>
       if not request.note.is_blank() { <q>{request.note}</q> }
-      <p>{consequence(summary, request)}</p>
+      if summary.details.has_one_meal() {
+        <p>{consequence(summary, request)}</p>
+      } else {
+        <p><strong>{meal_words.listed(summary.details, request.meals())}</strong></p>
+        <p>{consequence_of_meals(summary, request)}</p>
+      }
       <p>{commitment(summary, request)}</p>
       <small class="muted">"Sent {locale.date_time(request.at, zone: summary.details.zone)}"</small>
     </div>
@@ -62,11 +68,32 @@ fn consequence(summary: Summary, request: Request) -> Text {
   beyond = (request.guests - standing.top()).with_commas()
   meals = (request.guests - standing.count).with_noun("meal", "meals")
   order = summary.order()
-  cost = wording.money(summary.details, Bill(order.granting(request.meals())).amount() - Bill(order).amount())
+  cost = wording.money(
+    summary.details,
+    Bill(order.granting(request.meals())).amount() - Bill(order).amount(),
+  )
   "That's {beyond} above the range, and would add {meals} and {cost}. Until it's accepted, the count stays at {standing.count.with_commas()}."
 }
 
+// Such a request may be within the range, and may lower the count or the amount.
+fn consequence_of_meals(summary: Summary, request: Request) -> Text {
+  order = summary.order()
+  var reasons = meal_words.over_caps(order, request.meals())
+  beyond = request.guests - order.standing.top()
+  if beyond > 0 {
+    reasons.insert(0, "That's {beyond.with_commas()} above the range.")
+  }
+
+  amount = wording.amount(order.granting(request.meals()))
+  "{reasons.join(" ")} The amount would be {amount}, and is {wording.amount(order)} now. Until it's accepted, the count and the meals stay as they are."
+}
+
 fn commitment(summary: Summary, request: Request) -> Text {
-  least = summary.position.standing.with_count(request.guests).floor
-  "If it's accepted, at least {wording.guests(least)} will be billed, even if the count drops."
+  granted = summary.order().granting(request.meals())
+  var least = wording.guests(granted.standing.floor)
+  if not summary.details.has_one_meal() {
+    least.add(" and at least {wording.money(summary.details, Bill(granted).least_amount)}")
+  }
+
+  "If it's accepted, at least {least} will be billed, even if the count drops."
 }

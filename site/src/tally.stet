@@ -20,7 +20,11 @@ pub view Tally(summary: Summary) {
       <dd class="figure">{wording.guests(@standing.billed())}</dd>
       <dd>
         {wording.amount(summary.order())}
-        if summary.details.has_one_meal() { " at {wording.money(summary.details, summary.details.price)} each" } else { " in all" }
+        if summary.details.has_one_meal() {
+          " at {wording.money(summary.details, summary.details.price)} each"
+        } else {
+          " in all"
+        }
       </dd>
     </div>
     <div>

@@ -5,6 +5,7 @@ import ../../share/bill { Bill }
 import ../../share/details { Details, Money }
 import ../../share/order { Order }
 import ../../share/range { Limit, Standing }
+import ../../share/summary { Position }
 
 pub fn guests(count: Int) -> Text { count.with_noun("guest", "guests") }
 
@@ -35,6 +36,12 @@ pub fn allowed(standing: Standing) -> Text {
   (low, high) = (standing.floor.with_commas(), ceiling.with_commas())
   if standing.floor > ceiling { return "Up to {high}" }
   if standing.floor == ceiling { "Fixed at {high}" } else { "{low}–{high}" }
+}
+
+// What a waiting request asks, to follow "asks" or "asked".
+pub fn asked(position: Position) -> Text? {
+  count = try position.request?.guests
+  if count > position.standing.top() { "for {count.with_commas()}" } else { "to change meals" }
 }
 
 pub fn leeway(limit: Limit) -> Text {

@@ -1,0 +1,128 @@
+// A host chooses meals through the page, and the caterer answers.
+import test_tabs { BrowserTab, css }
+import server/scenarios { becomes_true }
+import ../bookings { anns_wedding }
+import ../counts { send_count, wait_until }
+import ../event { choosing, march, vegan }
+import ../main { play }
+import ../menus { ann_has_chosen, anns_menu, edit_menu, numbers }
+
+with scenarios, test_tabs
+
+// Returns what the host is then told.
+fn enter(tab: BrowserTab, guests: Int, fishes: Int, children: Int) -> Text {
+  tab.type("Guests", "{guests}")
+  tab.type("Guests having Fish", "{fishes}")
+  tab.type("Guests having Child", "{children}")
+  tab.texts(css(".effect")).join("")
+}
+
+test "with one meal, there's nothing to choose or itemize" {
+  play(() => {
+    (_, ann, id) = anns_wedding()
+    tab = ann.open_tab("/events/{id}")
+    expect tab.count(css(".choice, .bill")) == 0 and not tab.screen().contains("Standard")
+  })
+}
+
+test "a host sees the main meal and the amount follow their choices, and saves them" {
+  play(() => {
+    (_, ann, id) = anns_menu()
+    tab = ann.open_tab("/events/{id}")
+    expect enter(tab, 100, 20, 10) == "At this count, you'll be billed for 100 guests ($4,115.00)."
+    expect tab.texts(css("output")) == ["70"]
+    tab.click("Save count")
+    expect numbers(ann, id) == [70, 20, 10] and tab.value("Guests having Fish") == "20"
+
+    tab.type("Guests having Child", "")
+    tab.click("Save count")
+    expect numbers(ann, id) == [80, 20, 0]
+  })
+}
+
+test "choices that exceed the count, or aren't numbers, are explained and not saved" {
+  play(() => {
+    (_, ann, id) = ann_has_chosen()
+    tab = ann.open_tab("/events/{id}")
+    (text, reason) = each(
+      ("91", "more meals than you have guests"),
+      ("two", "whole number"),
+      ("-1", "whole number"),
+    )
+    tab.type("Guests having Fish", text)
+    expect tab.has_text(css(".effect"), reason)
+    tab.click("Save count")
+    expect tab.has_text(css(".form-error"), reason) and tab.value("Guests having Fish") == text
+    expect numbers(ann, id) == [70, 20, 10]
+  })
+}
+
+test "a host is told of the caps, and when they'd pay for more than their meals" {
+  play(() => {
+    (_, ann, id) = ann_has_chosen()
+    wait_until(march(7, 9))
+    tab = ann.open_tab("/events/{id}")
+    expect tab.texts(css(".choice small"))
+      == ["$42.50 · up to 90", "$48.00 · up to 40", "$18.00 · up to 30"]
+    expect enter(tab, 80, 0, 30)
+      == "These meals come to $2,665.00, which is below your least amount, so you'll be billed for 80 guests ($3,155.00)."
+    expect enter(tab, 75, 40, 0).ends_with("you'll still be billed for 80 guests ($3,497.50).")
+    expect tab.is_visible("Save count")
+  })
+}
+
+test "both sides see which meal is over its cap, and what accepting would bill" {
+  play(() => {
+    (caterer, ann, id) = ann_has_chosen()
+    wait_until(march(7, 9))
+    home = ann.open_tab("/events/{id}")
+    expect enter(home, 100, 41, 10)
+      == "Fish is over its cap of 40. That needs your caterer's approval. If they accept, you'll be billed for 100 guests ($4,230.50), and for at least 80 guests and at least $3,270.50 even if your count drops."
+    home.click("Send request")
+    expect home.value("Guests having Fish") == "20"
+    expect ann.open_tab("/").is_visible("You've asked to change meals")
+
+    office = caterer.open_tab("/")
+    expect office.is_visible("Asks to change meals")
+    for tab in [home, office, caterer.open_tab("/events/{id}")] {
+      expect tab.texts(css(".request h3 ~ p")) == [
+        "49 Beef, 41 Fish, 10 Child",
+        "Fish is over its cap of 40. The amount would be $4,230.50, and is $4,115.00 now. Until it's accepted, the count and the meals stay as they are.",
+        "If it's accepted, at least 80 guests and at least $3,270.50 will be billed, even if the count drops.",
+      ]
+    }
+
+    office.click("Accept 100 for Wedding")
+    expect becomes_true(15s, () => home.is_visible("$4,230.50 in all"))
+    expect home.value("Guests having Fish") == "41"
+    expect home.texts(css(".bound")) == ["120", "80", "110", "90", "100"]
+  })
+}
+
+test "a host is told the new least amount before asking for more guests" {
+  play(() => {
+    (_, ann, id) = ann_has_chosen()
+    wait_until(march(18, 9))
+    send_count(ann, id, 0)
+    tab = ann.open_tab("/events/{id}")
+    told = enter(tab, 110, 30, 10)
+    expect told.starts_with("The range ends at 100. Fish is over its cap of 20. That needs")
+    expect told.contains("at least $4,595.00")
+    tab.click("Send request")
+    expect tab.has_text(css(".request"), "That's 10 above the range. Fish is over its cap of 20.")
+  })
+}
+
+test "what a host is typing stays as a meal is added, which they then have to ask for" {
+  play(() => {
+    (caterer, ann, id) = ann_has_chosen()
+    wait_until(march(18, 9))
+    tab = ann.open_tab("/events/{id}")
+    tab.type("Guests having Fish", "19")
+    expect edit_menu(caterer, id, it => it.other_meals.push(vegan)) == ""
+    expect becomes_true(15s, () => tab.is_visible("Guests having Vegan"))
+    tab.type("Guests having Vegan", "1")
+    expect tab.value("Guests having Fish") == "19" and tab.is_visible("Send request")
+    expect tab.texts(css(".effect"))[0].starts_with("Vegan is over its cap of 0. That needs")
+  })
+}
