@@ -67,5 +67,7 @@ fn cost_of_first(served: [Serving], guests: Int) -> Int {
 
   first = served.first() else return 0
   taken = min(guests, first.guests)
+
+  // allow(deep-input): A menu has at most eight meals.
   taken * first.cents + cost_of_first(served[1..], guests - taken)
 }

@@ -1,5 +1,5 @@
 // What an event's history records.
-import ./meals { Choices }
+import ./meals { Choices, Meals }
 import ./range { Guests, Standing }
 import ./terms { Terms }
 
@@ -14,6 +14,15 @@ pub type Change =
   | declined(Guests)
   | revised(was: Terms, saved: Terms)
   | canceled
+
+// The meals that a change was about, given the rest of its line.
+pub fn Change.meals(self, left: Standing, requested: Choices) -> Meals? {
+  match self {
+    :booked | :counted(_) | :accepted => left.meals()
+    :asked(count) | :withdrew(count) | :declined(count) => Meals { count, choices: requested }
+    :revised(_, _) | :canceled => none
+  }
+}
 
 // `by` is a person's name, and `standing` is how the change left the count and its range.
 // `requested` has the choices of a request that the change made, withdrew or declined.

@@ -29,7 +29,7 @@ pub fn record(
 
   db.history.insert((id, db.history.count_under(id)), Private(host_id, entry))
   db.events.put(id, Private(host_id, event))
-  notices.announce(edit tx, found, change, note)
+  notices.announce(edit tx, found, change, note, requested)
 }
 
 // What a person is told if the position that they saw is no longer the current one.

@@ -2,12 +2,18 @@
 // it, so a crash can't lose it.
 import error
 import json { Json }
+import locale
+import messages { Intl }
 import smtp
 import server/backend { Tx }
 import server/jobs
 import server/mail
 import server/password_reset
+import ../share/bill
 import ../share/history { Change, Note }
+import ../share/meal_words
+import ../share/meals { Choices }
+import ../share/order { Order }
 import ./access { Found }
 import ./alarms
 import ./mail_settings
@@ -35,7 +41,7 @@ Notices is jobs.Queue {
 
 pub fn queue(edit tx: Tx, notice: Notice) { Notices {}.add(edit tx, notice.user_id, notice) }
 
-pub fn announce(edit tx: Tx, found: Found, change: Change, note: Note) {
+pub fn announce(edit tx: Tx, found: Found, change: Change, note: Note, requested: Choices) {
   news = headline(change) else return
   standing = found.event.standing
 
@@ -49,14 +55,33 @@ pub fn announce(edit tx: Tx, found: Found, change: Change, note: Note) {
     ""
   }
 
+  meals = about_meals(found.event.order(), change, requested)
   for user_id in recipients(tx, found.host_id, change) {
     queue(edit tx, Notice {
       user_id,
       event_id: found.id,
       host_id: found.host_id,
       subject: "{title}: {news}",
-      text: "{quote}{figures}{commitment}",
+      text: "{quote}{figures}{commitment}{meals}",
     })
+  }
+}
+
+// A paragraph for the mail about a request or its answer, if there's more than one meal.
+fn about_meals(order: Order, change: Change, requested: Choices) -> Text {
+  if order.details.has_one_meal() { return "" }
+  wanted = change.meals(order.standing, requested) else return ""
+  listed = meal_words.listed(order.details, wanted)
+  match change {
+    :asked(_) =>
+      (["\n\nThe request is for: {listed}."] + meal_words.over_caps(order, wanted)).join(" ")
+    :declined(_) => "\n\nThe request was for: {listed}. The meals stay as they were."
+    :accepted => {
+      (least, currency) = (bill.least_amount(order), order.details.currency)
+      amount = with Intl = messages.English {} { locale.money(least, currency.code) }
+      "\n\nThe meals are now: {listed}. The amount billed will be at least {amount}."
+    }
+    else => ""
   }
 }
 

@@ -2,8 +2,10 @@ import calls { Seen }
 import server/scenarios { Checkpoint, checkpoint, last_as_reply, set_peer, wait }
 import ./account { joined, signed_in }
 import ./bookings { anns_wedding, wedding_for }
-import ./counts { position, send_count }
+import ./counts { position, send_count, wait_until }
+import ./event { choosing, march }
 import ./main { play }
+import ./menus { ann_has_chosen }
 import ./people { invited }
 import ./requests { ann_has_asked }
 import ./revisions { change_terms }
@@ -91,5 +93,24 @@ test "a request isn't mailed to someone who left the staff while the relay was d
     set_peer("smtp", :ok)
     expect last_mail("admin", since).contains("And the choir")
     expect last_mail("cook", since) == ""
+  })
+}
+
+test "the mail about a request and its answer gives the meals, and those that are over their caps" {
+  play(() => {
+    (caterer, ann, id) = ann_has_chosen()
+    wait_until(march(7, 9))
+    since = checkpoint()
+    send_count(ann, id, 100, choices: choosing(41, 10))
+    expect last_mail("admin", since)
+      .contains("The request is for: 49 Beef, 41 Fish, 10 Child. Fish is over its cap of 40.\n")
+
+    (is_accepted, seen) = (each(true, false), Seen.of(position(caterer, id)))
+    caterer.send(
+      if is_accepted { Server.requests.accept(seen) } else { Server.requests.decline(seen, "") }
+    )
+    answer = last_mail("ann", since)
+    expect answer.contains("49 Beef, 41 Fish, 10 Child")
+    expect answer.contains("at least $3,270.50") == is_accepted
   })
 }

@@ -2,6 +2,8 @@
 import locale
 import ../../share/details { Details }
 import ../../share/history { HistoryLine }
+import ../../share/meal_words
+import ../../share/meals { Meals }
 import ../../share/range { Stage }
 import ../../share/summary { Summary }
 import ../../share/terms { Terms }
@@ -9,12 +11,19 @@ import ./wording
 
 const shown_at_first = 6
 
-data Happening { at: Moment, when: Text, text: Text, note: Text = "", billed: Int }
+data Happening {
+  at: Moment,
+  when: Text,
+  text: Text,
+  meals: Text? = none,
+  note: Text = "",
+  billed: Int,
+}
 
 pub view HistoryList(summary: Summary, lines: List<HistoryLine>) {
   live happenings = (
-    summary.passed.map(stage => passing(stage))
-      + lines.map(line => happening(line, summary.details.zone))
+    summary.passed.map(stage => passing(stage, details_before(stage.checkpoint.at, summary, lines)))
+      + deeds(summary, lines)
   )
     .sorted_by(it => it.at)
     .reversed()
@@ -25,6 +34,7 @@ pub view HistoryList(summary: Summary, lines: List<HistoryLine>) {
       <li>
         <div>
           <p>{item.text}</p>
+          if item.meals is some(meals) { <small class="meals">{meals}</small> }
           if not item.note.is_blank() { <q>{item.note}</q> }
           <small>{item.when}</small>
         </div>
@@ -37,29 +47,54 @@ pub view HistoryList(summary: Summary, lines: List<HistoryLine>) {
   }
 }
 
-fn passing(stage: Stage) -> Happening {
+// The menu may have been edited since.
+fn details_before(at: Moment, summary: Summary, lines: [HistoryLine]) -> Details {
+  for line in lines {
+    if line.at >= at and line.change is :revised(was, _) { return was.details }
+  }
+
+  summary.details
+}
+
+fn listed(details: Details, meals: Meals?) -> Text? {
+  if details.has_one_meal() { none } else { meal_words.listed(details, try meals) }
+}
+
+fn passing(stage: Stage, details: Details) -> Happening {
   Happening {
     at: stage.checkpoint.at,
     when: "{locale.date(stage.checkpoint.day)}, end of day",
     text: "A checkpoint passed at {wording.guests(stage.standing.count)}",
+    meals: listed(details, stage.standing.meals()),
     billed: stage.standing.billed(),
   }
 }
 
-fn happening(line: HistoryLine, zone: Str) -> Happening {
-  Happening {
-    at: line.at,
-    when: locale.date_time(line.at, zone: zone),
-    text: "{line.by} {deed(line)}",
-    note: line.note,
-    billed: line.standing.billed(),
+fn deeds(summary: Summary, lines: [HistoryLine]) -> List<Happening> {
+  var details = details_before(Moment.epoch(), summary, lines)
+  var happenings = List<Happening>()
+  for i, line in lines {
+    if line.change is :revised(_, saved) { details = copy saved.details }
+    (had, left) = (lines[max(0, i - 1)].standing.meals(), line.standing.meals())
+    moves_meals = details.other_meals.any(it => had.number(it.id) != left.number(it.id))
+    happenings.push(Happening {
+      at: line.at,
+      when: locale.date_time(line.at, zone: summary.details.zone),
+      text: "{line.by} {deed(line, moves_meals)}",
+      meals: listed(details, line.change.meals(line.standing, line.requested)),
+      note: line.note,
+      billed: line.standing.billed(),
+    })
   }
+
+  happenings
 }
 
-fn deed(line: HistoryLine) -> Text {
+fn deed(line: HistoryLine, moves_meals: Bool) -> Text {
   count = line.standing.count
   match line.change {
     :booked => "booked the event for {wording.guests(count)}"
+    :counted(was) if was == count and moves_meals => "changed the meals for {wording.guests(count)}"
     :counted(was) if was == count => "confirmed {wording.guests(count)}"
     :counted(was) => "changed the count from {was.with_commas()} to {count.with_commas()}"
     :asked(guests) => "asked for {wording.guests(guests)}"

@@ -1,11 +1,14 @@
 // A host chooses meals through the page, and the caterer answers.
+import calls { Seen }
 import test_tabs { BrowserTab, css }
 import server/scenarios { becomes_true }
 import ../bookings { anns_wedding }
-import ../counts { send_count, wait_until }
+import ../counts { position, send_count, wait_until }
 import ../event { choosing, march, vegan }
 import ../main { play }
 import ../menus { ann_has_chosen, anns_menu, edit_menu, numbers }
+import ../requests
+import ./caps { accept }
 
 with scenarios, test_tabs
 
@@ -124,5 +127,47 @@ test "what a host is typing stays as a meal is added, which they then have to as
     tab.type("Guests having Vegan", "1")
     expect tab.value("Guests having Fish") == "19" and tab.is_visible("Send request")
     expect tab.texts(css(".effect"))[0].starts_with("Vegan is over its cap of 0. That needs")
+  })
+}
+
+test "the history gives the meals of each save, checkpoint and request" {
+  play(() => {
+    (caterer, ann, id) = ann_has_chosen()
+    wait_until(march(7, 9))
+    send_count(ann, id, 100, choices: choosing(43, 10))
+    ann.send(Server.requests.withdraw(Seen.of(position(ann, id))))
+    send_count(ann, id, 42, choices: choosing(42, 0))
+    caterer.send(Server.requests.decline(Seen.of(position(ann, id)), ""))
+    send_count(ann, id, 100, choices: choosing(41, 10))
+    accept(caterer, id)
+    send_count(ann, id, 100, choices: choosing(41, 10))
+
+    tab = ann.open_tab("/events/{id}")
+    tab.click("Show all 10")
+    (texts, meals) = (tab.texts(css(".history p")), tab.texts(css(".history .meals")))
+    expect List.filled_by(10, i => "{texts[i]}: {meals[i]}") == [
+      "ann confirmed 100 guests: 49 Beef, 41 Fish, 10 Child",
+      "Admin accepted the request for 100 guests, with at least 80 to be billed: 49 Beef, 41 Fish, 10 Child",
+      "ann asked for 100 guests: 49 Beef, 41 Fish, 10 Child",
+      "Admin declined the request for 42 guests: 42 Fish",
+      "ann asked for 42 guests: 42 Fish",
+      "ann withdrew the request for 100 guests: 47 Beef, 43 Fish, 10 Child",
+      "ann asked for 100 guests: 47 Beef, 43 Fish, 10 Child",
+      "A checkpoint passed at 100 guests: 70 Beef, 20 Fish, 10 Child",
+      "ann changed the meals for 100 guests: 70 Beef, 20 Fish, 10 Child",
+      "Admin booked the event for 100 guests: 100 Beef",
+    ]
+  })
+}
+
+test "the history keeps the name of a meal that's since been renamed or removed" {
+  play(() => {
+    (caterer, ann, id) = ann_has_chosen()
+    expect edit_menu(caterer, id, it => { it.other_meals[0].name = "Cod" }) == ""
+    send_count(ann, id, 100, choices: choosing(5, 0))
+    send_count(ann, id, 0)
+    expect edit_menu(caterer, id, it => it.other_meals.clear()) == ""
+    expect ann.open_tab("/events/{id}").texts(css(".history .meals"))
+      == ["No meals", "95 Beef, 5 Cod", "70 Beef, 20 Fish, 10 Child", "100 Beef"]
   })
 }
