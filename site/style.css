@@ -38,3 +38,8 @@ h1 { font-size: 1.9rem; overflow-wrap: anywhere }
 .sign-in-again > .row { order: -1 }
 .sign-in-again::backdrop { background: var(--background) }
 fieldset[name=code] { display: contents }
+
+/* The look leaves the nav off a printout, but not the rest of the bar. */
+@media print {
+  .shell:has(.day) > header { display: none }
+}

@@ -8,10 +8,12 @@ import ../share/range { Standing }
 import ../share/summary { Position }
 import ../share/terms { Terms }
 import ./account { joined, mailed_code, signed_in }
-import ./bookings { anns_wedding, wedding_for }
+import ./bookings { wedding_for }
 import ./counts { position, send_count }
-import ./event { planned }
+import ./event { choosing, planned, with_menu }
+import ./kitchen
 import ./main { play }
+import ./menus { anns_menu }
 import ./people { invited }
 import ./requests
 import ./reset
@@ -62,6 +64,7 @@ fn try_staff_calls(
   revising = Server.revisions.revise(seen.value.id, Edit.of(terms, guess))
   expect outsider.send(revising) fails e and e.kind == refusal
   expect outsider.send(Server.bookings.book(wedding_for(name))) fails e and e.kind == refusal
+  expect outsider.send(Server.kitchen.sheet(terms.details.day)) fails e and e.kind == refusal
   for call in [Server.requests.accept(seen), Server.revisions.delete(seen.value.id)] {
     expect outsider.send(call) fails e and e.kind == refusal
   }
@@ -70,14 +73,14 @@ fn try_staff_calls(
 test "one host learns nothing from what another does" with scenarios {
   set_time_limit(5m)
   two_worlds.run(play, worlds => {
-    ((caterer, ann, id), bo) = (anns_wedding(), joined("bo"))
+    ((caterer, ann, id), bo) = (anns_menu(), joined("bo"))
     _ = book_and_ask(caterer, bo, "bo")
     seen = Seen.of(position(ann, id))
     _ = worlds.secretly_either(
       owner: ann,
       outsiders: [bo, anonymous()],
-      () => ann.post_call(Server.counts.submit(seen, 61, "Fewer")),
-      () => ann.post_call(Server.counts.submit(seen, 187, "More")),
+      () => ann.post_call(Server.counts.submit(seen, 61, "Fewer", choosing(7, 0))),
+      () => ann.post_call(Server.counts.submit(seen, 187, "More", choosing(0, 23))),
     )
     expect bo.send(Server.counts.submit(seen, 61, "")) fails e and e.kind is :not_found
     expect bo.send(Server.requests.withdraw(seen)) fails e and e.kind is :not_found
@@ -145,7 +148,7 @@ fn set_up_users(name: Str) -> Customer {
     staff: [copy admin, copy clerk],  // They may see every user's data.
     staff_only: [
       "/_calls/people/*", "/_calls/bookings/*", "/_calls/revisions/*", "/_calls/requests/accept",
-      "/_calls/requests/decline",
+      "/_calls/requests/decline", "/_calls/kitchen/*",
     ],
     refused: [(signed_out, "/_calls/account/my_name"), (clerk, only_for_admins)],
     leavers: [(leaver, admin.new_call(Server.people.set_disabled(leaver_id, true)))],
@@ -157,11 +160,13 @@ fn set_up_users(name: Str) -> Customer {
 fn book_and_ask(caterer: TestClient, host: TestClient, name: Str) -> Text {
   var booking = wedding_for(name)
   booking.terms.details.title = "{name}'s wedding"
+  booking.terms.details = with_menu(booking.terms.details)
+  booking.terms.details.other_meals[0].name = "{name}'s fish"
   booking.terms.checkpoints[0] = planned(time.date(Clock.now()).day, 20)
   id = caterer.send(Server.bookings.book(booking))
   wait(24h)
   send_count(host, id, 130)
   host.send(Server.requests.withdraw(Seen.of(position(host, id))))
-  send_count(host, id, 140, note: "{name}'s cousins")
+  send_count(host, id, 140, note: "{name}'s cousins", choices: choosing(30, 0))
   id
 }

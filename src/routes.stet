@@ -7,6 +7,7 @@ import ./alarms
 import ./bookings
 import ./counts
 import ./events
+import ./kitchen
 import ./notices
 import ./people
 import ./requests
@@ -27,6 +28,7 @@ pub fn add(edit router: backend.Router) {
   bookings.add_routes(edit router)
   counts.add_routes(edit router)
   events.add_routes(edit router)
+  kitchen.add_routes(edit router)
   people.add_routes(edit router)
   requests.add_routes(edit router)
   reset.add_routes(edit router)

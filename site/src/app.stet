@@ -8,6 +8,7 @@ import ./booking_screen
 import ./edit_screen
 import ./event_screen
 import ./home_screen
+import ./kitchen_screen
 import ./people_screen
 import ./reset_screens
 import ./sign_in { SignInForm }

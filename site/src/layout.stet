@@ -49,6 +49,9 @@ pub view Shell(children: view()) in Layout {
           <Icon name={icons.calendar_days}/>"Events"
         </a>
         if @is_staff {
+          <a href="/kitchen" aria-current={if @section == "kitchen" { "page" }}>
+            <Icon name={icons.chef_hat}/>"Kitchen"
+          </a>
           <a href="/people" aria-current={if @section == "people" { "page" }}>
             <Icon name={icons.users}/>"People"
           </a>
