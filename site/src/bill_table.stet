@@ -23,7 +23,7 @@ pub view BillTable(order: Order) {
   <data_table.Table table={@table} label="Meals">
     view cell(row, field) {
       text = @table.cell_text(row, field)
-      if row.id == "total" { <strong>{text}</strong> } else { {text} }
+      if row.id == "total" and not text.is_empty() { <strong>{text}</strong> } else { {text} }
     }
   </data_table.Table>
   <p class="muted">

@@ -7,6 +7,6 @@ button.primary { width: 100% }
 .effect { min-height: calc(4lh + 1.2rem); padding: 0.6rem 0.8rem; border-radius: var(--radius); background: var(--muted); align-content: center }
 .effect.outside { background: var(--billed-wash); color: var(--billed) }
 
-.choice { grid-template-columns: 1fr 5.5rem; align-items: center; gap: 0.75rem; overflow-wrap: anywhere }
+.choice { display: grid; grid-template-columns: 1fr 5.5rem; align-items: center; gap: 0.75rem; overflow-wrap: anywhere }
 .choice small { display: block; font-weight: normal; color: var(--muted-foreground) }
 .choice :is(input, output) { width: 100%; text-align: center }

@@ -110,16 +110,17 @@ pub view CountForm(summary: Summary, edit typed: Guests?) {
 }
 
 view MealField(order: Order, meal: Meal, children: view()) {
-  <label class="choice">
+  <div class="choice">
     <span>
       {meal.name}
+      if meal.id == main_id { " (everyone else)" }
       <small>
         {wording.money(order.details, meal.price)}
         if order.cap(meal.id) is some(cap) { " · up to {cap.with_commas()}" }
       </small>
     </span>
     children()
-  </label>
+  </div>
 }
 
 const not_a_number = "Enter a whole number of guests for each meal."

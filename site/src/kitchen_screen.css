@@ -5,7 +5,7 @@ li { margin: 0 }
 .picker input { width: auto }
 
 @media (width < 40rem) {
-  .day :global(td:has(ul)) { grid-column: 1 / -1; width: 100% }
+  .day :global(td:last-child) { flex-basis: 100% }
 }
 
 @media print {

@@ -40,6 +40,8 @@ test "a host sees the main meal and the amount follow their choices, and saves t
     tab.type("Guests having Child", "")
     tab.click("Save count")
     expect numbers(ann, id) == [80, 20, 0]
+    tab.reload()
+    expect tab.value("Guests having Fish") == "20" and not tab.screen().contains("You had typed")
   })
 }
 
