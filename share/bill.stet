@@ -1,8 +1,10 @@
 // The amount that an order is billed. Every amount that's shown comes from here.
 import ./details { Details, Money, Price, main_id }
-import ./meals { Meals }
+import ./meals { Meals, are_on_menu, guests_having, sum_by_meal }
 import ./order { Order }
-import ./range { Standing }
+import ./range { Guests, Standing }
+
+part proofs/bill
 
 pub data Bill {
   meals: Money,       // what the saved meals cost
@@ -29,12 +31,22 @@ pub fn Bill.amount(self) -> Money { max(@meals + @for_extra_guests(), @least_amo
 pub fn Bill.shortfall(self) -> Money { @amount() - @meals - @for_extra_guests() }
 
 fn lowest_price(details: Details) -> Price {
+  claim result <= details.price and details.other_meals.all(it => result <= it.price)
+  claim result == details.price or details.other_meals.any(it => result == it.price)
+
   var lowest = details.price
   for meal in details.other_meals { lowest = min(lowest, meal.price) }
   lowest
 }
 
 pub fn least_amount(order: Order) -> Money {
+  claim result >= 0
+  claim every stage in order.passed { guarantee(order.details, stage.standing) <= result.units }
+  claim every grant in order.granted { guarantee(order.details, grant.standing) <= result.units }
+  claim result == 0
+    or any stage in order.passed { guarantee(order.details, stage.standing) == result.units }
+    or any grant in order.granted { guarantee(order.details, grant.standing) == result.units }
+
   var cents = 0
   for stage in order.passed { cents = max(cents, guarantee(order.details, stage.standing)) }
   for grant in order.granted { cents = max(cents, guarantee(order.details, grant.standing)) }
@@ -43,31 +55,144 @@ pub fn least_amount(order: Order) -> Money {
 
 // In cents. `left` is what a checkpoint or an accepted request left saved.
 fn guarantee(details: Details, left: Standing) -> Int {
-  cost_of_first(
-    servings(details, left.meals()).sorted_by(it => it.cents),
-    min(left.floor, left.count),
-  )
+  cost_of_cheapest(servings(details, left.meals()), min(left.floor, left.count))
 }
 
 // Some guests who have the same meal, and its price.
-data Serving { guests: Int, cents: Int }
+data Serving { guests: Guests, price: Price }
 
 fn servings(details: Details, meals: Meals) -> List<Serving> {
-  [Serving { guests: meals.number(main_id), cents: details.price.units }]
-    + meals.choices.map(it => Serving {
-      guests: it.guests,
-      cents: details.meal(it.meal).price.units,
-    })
+  [Serving { guests: meals.number(main_id), price: details.price }]
+    + meals.choices.map(it => Serving { guests: it.guests, price: details.meal(it.meal).price })
 }
 
-fn cost(served: [Serving]) -> Int { served.sum(it => it.guests * it.cents) }
+fn cost(served: [Serving]) -> Int { served.sum(it => it.guests * it.price.units) }
 
-fn cost_of_first(served: [Serving], guests: Int) -> Int {
-  claim terminates
+fn cost_of_cheapest(served: [Serving], guests: Guests) -> Int {
+  claim result == cost_of_first(served.sorted_by(it => it.price.units), guests)
 
-  first = served.first() else return 0
-  taken = min(guests, first.guests)
+  in_order = served.sorted_by(it => it.price.units)
+  var cents = 0, left: Guests = guests
+  for at, serving in in_order {
+    invariant cents + cost_of_first(in_order[at..], left) == cost_of_first(in_order, guests)
+    invariant 0 <= cents <= (guests - left) * 10_000_000
 
-  // allow(deep-input): A menu has at most eight meals.
-  taken * first.cents + cost_of_first(served[1..], guests - taken)
+    taken = min(left, serving.guests)
+    cents += taken * serving.price.units
+    left -= taken
+  }
+
+  cents
+}
+
+// ## What a host and the caterer can rely on
+
+// The lines of an itemized bill add up to the cost of its meals.
+pub proof fn meals_cost_their_prices(order: Order) {
+  require order.details.has_distinct_ids() and are_on_menu(order.standing.choices, order.details)
+  claim Bill(order).meals.units
+    == order.details.menu().sum(it => order.standing.meals().number(it.id) * it.price.units)
+
+  cost_by_menu(order.details, order.standing.meals(), 0)
+}
+
+// Whether the main meal costs less than it did, or another that `left` has.
+pub spec fn has_price_cut(was: Details, now: Details, left: Standing) -> Bool {
+  now.price < was.price
+    or any it in left.choices { now.meal(it.meal).price < was.meal(it.meal).price }
+}
+
+pub proof fn least_amount_holds(was: Order, now: Order) {
+  require every it in was.passed {
+    now.passed.has(it) and not has_price_cut(was.details, now.details, it.standing)
+  }
+
+  require every it in was.granted {
+    now.granted.has(it) and not has_price_cut(was.details, now.details, it.standing)
+  }
+
+  claim least_amount(now) >= least_amount(was)
+
+  prove every it in was.passed {
+    guarantee(was.details, it.standing) <= guarantee(now.details, it.standing)
+  } by {
+    guarantee_follows_prices(was.details, now.details, it.standing)
+  }
+
+  prove every it in was.granted {
+    guarantee(was.details, it.standing) <= guarantee(now.details, it.standing)
+  } by {
+    guarantee_follows_prices(was.details, now.details, it.standing)
+  }
+}
+
+// `now` has passed more checkpoints, each with the meals that are saved.
+pub proof fn checkpoints_keep_amount(was: Order, now: Order) {
+  require now.details == was.details and now.granted == was.granted
+  require now.standing.meals() == was.standing.meals()
+    and now.standing.billed() == was.standing.billed()
+  require every it in was.passed { now.passed.has(it) }
+  require every it in now.passed {
+    was.passed.has(it) or it.standing.meals() == was.standing.meals()
+  }
+
+  claim Bill(now).amount() == Bill(was).amount() and least_amount(now) >= least_amount(was)
+
+  prove every it in now.passed {
+    guarantee(now.details, it.standing) <= cost(servings(now.details, it.standing.meals()))
+  } by {
+    guarantee_is_within_cost(now.details, it.standing)
+  }
+}
+
+// Taking guests off, whichever meals they had, never raises the amount.
+pub proof fn fewer_guests_cost_no_more(order: Order, fewer: Meals) {
+  require order.details.has_distinct_ids()
+  require are_on_menu(order.standing.choices, order.details)
+    and are_on_menu(fewer.choices, order.details)
+  require fewer.count <= order.standing.count
+  require every meal: Int { fewer.number(meal) <= order.standing.meals().number(meal) }
+  claim Bill(Order { ..order, standing: order.standing.with_count(fewer.count, fewer.choices) })
+      .amount()
+    <= Bill(order).amount()
+
+  (details, saved) = (order.details, order.standing.meals())
+  lowest = lowest_price(details).units
+  cost_by_menu(details, saved, lowest)
+  cost_by_menu(details, fewer, lowest)
+  prove every it in details.other_meals {
+    guests_having(fewer.choices, it.id) * (it.price.units - lowest)
+      <= guests_having(saved.choices, it.id) * (it.price.units - lowest)
+  } by {
+    prove fewer.number(it.id) <= saved.number(it.id)
+  }
+
+  prove cost_above(details, fewer, lowest) <= cost_above(details, saved, lowest)
+
+  after = Order { ..order, standing: order.standing.with_count(fewer.count, fewer.choices) }
+  prove after.standing.meals() == fewer and least_amount(after) == least_amount(order)
+  prove after.standing.billed() * lowest <= order.standing.billed() * lowest
+  prove Bill(after).meals.units + Bill(after).for_extra_guests().units
+    <= Bill(order).meals.units + Bill(order).for_extra_guests().units
+}
+
+pub spec fn floor_has_only_risen(order: Order) -> Bool {
+  floor = order.standing.floor
+  order.passed.all(it => it.standing.floor <= floor)
+    and order.granted.all(it => it.standing.floor <= floor)
+}
+
+pub proof fn one_meal_is_billed_by_the_guest(order: Order) {
+  require order.details.has_one_meal() and floor_has_only_risen(order)
+  claim Bill(order).amount().units == order.details.price.units * order.standing.billed()
+
+  (details, most) = (order.details, order.standing.floor * order.details.price.units)
+  at_one_price(details, order.standing)
+  prove every it in order.passed { guarantee(details, it.standing) <= most } by {
+    at_one_price(details, it.standing)
+  }
+
+  prove every it in order.granted { guarantee(details, it.standing) <= most } by {
+    at_one_price(details, it.standing)
+  }
 }

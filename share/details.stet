@@ -57,6 +57,13 @@ pub fn Details.meal(self, id: Int) -> Meal {
 
 pub fn Details.has_one_meal(self) -> Bool { @other_meals.is_empty() }
 
+pub fn Details.has_distinct_ids(self) -> Bool {
+  meals = @other_meals
+  every i in 0..meals.size {
+    meals[i].id != main_id and every j in 0..i { meals[j].id != meals[i].id }
+  }
+}
+
 pub fn Meal.cost(self, guests: Int) -> Money {
   claim result.units == @price.units * guests
 

@@ -22,8 +22,22 @@ fn cap_at(stage: Stage, meal: Int) -> Int {
 
 // There's none until the first checkpoint.
 pub fn Order.cap(self, meal: Int) -> Int? {
+  claim (result is none) == @passed.is_empty()
+  claim if result is some(most) {
+    every guests: Int {
+      (guests <= most) == every i in 0..@passed.size { @lets_through(i, meal, guests) }
+    }
+  }
+
   var cap: Int? = none
   for i, stage in @passed {
+    invariant (cap is none) == (i == 0)
+    invariant if cap is some(most) {
+      every guests: Int {
+        (guests <= most) == every j in 0..i { @lets_through(j, meal, guests) }
+      }
+    }
+
     lifted = lifted_by(@granted, i, meal, cap_at(stage, meal))
     cap = min(cap else lifted, lifted)
   }
@@ -31,8 +45,27 @@ pub fn Order.cap(self, meal: Int) -> Int? {
   cap
 }
 
+// Whether that checkpoint, or a request that's been accepted since, allows that many of the meal.
+spec fn Order.lets_through(self, checkpoint: Int, meal: Int, guests: Int) -> Bool {
+  require 0 <= checkpoint < @passed.size
+
+  (limit, left) = (@passed[checkpoint].checkpoint.limit, @passed[checkpoint].standing)
+  (guests <= 100_000 and guests - left.meals().number(meal) <= limit.headroom(left.count))
+    or any it in @granted {
+      checkpoint < it.checkpoints and guests <= it.standing.meals().number(meal)
+    }
+}
+
 // A request lifts the caps of the checkpoints before it.
 fn lifted_by(granted: [Grant], checkpoint: Int, meal: Int, cap: Int) -> Int {
+  claim result >= cap and every it in granted {
+    checkpoint >= it.checkpoints or result >= it.standing.meals().number(meal)
+  }
+
+  claim result == cap or any it in granted {
+    checkpoint < it.checkpoints and result == it.standing.meals().number(meal)
+  }
+
   var lifted = cap
   for grant in granted {
     if checkpoint < grant.checkpoints { lifted = max(lifted, grant.standing.meals().number(meal)) }
@@ -42,11 +75,22 @@ fn lifted_by(granted: [Grant], checkpoint: Int, meal: Int, cap: Int) -> Int {
 }
 
 pub fn Order.caps(self) -> List<Cap> {
+  claim every meal in @details.menu() {
+    if @cap(meal.id) is some(guests) { result.has(Cap { meal: meal.id, guests }) }
+  }
+
+  claim every cap in result { @cap(cap.meal) == cap.guests }
+
   @details.menu().filter_map(meal => Cap { meal: meal.id, guests: try @cap(meal.id) })
 }
 
 // Whether the host can save that without asking.
 pub fn Order.allows(self, wanted: Meals) -> Bool {
+  claim result
+    == (wanted.count <= @standing.top() and every meal in @details.menu() {
+      if @cap(meal.id) is some(most) { wanted.number(meal.id) <= most }
+    })
+
   wanted.count <= @standing.top() and not @caps().any(it => it.is_exceeded_by(wanted))
 }
 
@@ -60,4 +104,19 @@ pub fn Order.after(self, wanted: Meals) -> Order {
 pub fn Order.granting(self, wanted: Meals) -> Order {
   standing = @standing.with_count(wanted.count, wanted.choices)
   Order { ..self, standing, granted: @granted + [Grant { checkpoints: @passed.size, standing }] }
+}
+
+// Accepting lifts each exceeded cap to its meal's number, and moves no other.
+pub proof fn granting_lifts_caps(order: Order, wanted: Meals, meal: Int) {
+  claim if order.cap(meal) is some(cap) {
+    order.granting(wanted).cap(meal) == max(cap, wanted.number(meal))
+  }
+
+  after = order.granting(wanted)
+  prove every guests: Int {
+    every i in 0..order.passed.size {
+      after.lets_through(i, meal, guests)
+        == (order.lets_through(i, meal, guests) or guests <= wanted.number(meal))
+    }
+  }
 }

@@ -30,6 +30,21 @@ pub fn revise(edit event: Event, details: Details, schedule: Schedule, now: Mome
       and event.agreed_price() == if is_free { details.price } else { was.agreed_price() }
   }
 
+  // A meal that's added at any time is agreed at its price, and nothing else changes.
+  spec new_meals = details.other_meals.filter(meal => was.agreed_meals.all(it => it.id != meal.id))
+  claim if succeeds and is_free { event.agreed_meals == details.other_meals }
+  claim if succeeds and not is_free { event.agreed_meals == was.agreed_meals + new_meals }
+  claim if succeeds {
+    event == Event {
+      ..was,
+      details,
+      starts: schedule.starts,
+      upcoming: schedule.upcoming,
+      discount: event.discount,
+      agreed_meals: event.agreed_meals,
+    }
+  }
+
   starts_soon = schedule.starts - now < notice
   if starts_soon and details.day < event.details.day {
     fail calls.invalid("That date is too soon. The host needs 48 hours' notice of an earlier one.")

@@ -1,6 +1,7 @@
 // A host's changes to their count and their meals.
 import calls { Seen }
 import server/backend { Tx, User }
+import ../share/bill
 import ../share/history { Change, Note }
 import ../share/meals { Choices, Meals, are_on_menu, chosen }
 import ../share/range { Guests }
@@ -78,6 +79,8 @@ spec fn is_up_to_date(db: State, user: User, tx: Tx, shown: Position, choices: C
     and shown.revision == db.history.count_under(shown.id)
     and shown.standing == event.standing
     and shown.request == event.request
+    and shown.caps == event.order().caps()
+    and shown.least_amount == bill.least_amount(event.order())
     and are_on_menu(choices, event.details)
 }
 

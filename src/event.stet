@@ -7,6 +7,7 @@ import ../share/order { Grant, Order }
 import ../share/range { Checkpoint, Guests, Stage, Standing }
 import ../share/summary { Request, Status }
 import ../share/terms { Planned, Terms }
+import ./event_rules { EventEdit }
 
 // Nothing has to run at midnight for a checkpoint to count. It stays in `upcoming` until the next
 // change, and whoever reads or changes the event first brings it up to date with `as_of`.
@@ -138,6 +139,11 @@ pub fn Event.submit(edit self, wanted: Meals, note: Note, now: Moment) -> Change
 
   // Telling the caterer of fewer guests never costs a host more.
   claim if wanted.count <= old @standing.count { @standing.billed() <= old @standing.billed() }
+
+  // The proofs of `State.rules` rest on this.
+  claim if event_rules.is_current(old self, now) {
+    event_rules.breaks_no_rule(EventEdit { was: old self, saved: self, by_host: true, now })
+  }
 
   (guests, choices) = (wanted.count, wanted.choices)
   if not @order().allows(wanted) {

@@ -1,5 +1,4 @@
 // What any edit of a saved event has to respect. `State.rules` asks these after every change.
-import ../share/details { Details, main_id }
 import ../share/meals { are_on_menu }
 import ../share/order { Grant }
 import ../share/range { Limit }
@@ -7,6 +6,34 @@ import ./event { Event }
 
 // `was` is the event just before the edit, with the checkpoints that were due by `now` passed.
 pub data EventEdit { was: Event, saved: Event, by_host: Bool, now: Moment }
+
+// This is opaque, so that a mutation's proof can take it whole from a helper's claim.
+pub spec fn breaks_no_rule(made: EventEdit) -> Bool {
+  opaque
+
+  made.keeps_every_rule()
+}
+
+pub fn EventEdit.is_fair(self) -> Bool {
+  claim result == breaks_no_rule(self)
+
+  @keeps_every_rule()
+}
+
+fn EventEdit.keeps_every_rule(self) -> Bool {
+  @keeps_floor()
+    and @keeps_ceiling()
+    and @commits_host()
+    and @leaves_count_to_host()
+    and @keeps_caps()
+    and @leaves_terms_to_caterer()
+    and @is_in_time()
+    and @keeps_the_past()
+    and @gives_notice()
+    and @gives_notice_of_date()
+    and @keeps_agreed_price()
+    and @keeps_agreed_meals()
+}
 
 pub fn EventEdit.is_in_time(self) -> Bool { not @was.is_canceled and @now < @was.starts }
 
@@ -37,12 +64,16 @@ pub fn EventEdit.keeps_ceiling(self) -> Bool {
 
 // Caps are worked out from the checkpoints and the grants, so only a new grant can lift one.
 pub fn EventEdit.keeps_caps(self) -> Bool {
-  grant = Grant { checkpoints: @was.passed.size, standing: @saved.standing }
-  if @accepts_request() and @saved.granted == @was.granted + [grant] { return true }
-
+  if @saved.granted != @was.granted { return @accepts_request() and @adds_its_grant() }
   meals = @saved.standing.meals()
-  is_within = @was.order().caps().all(cap => meals.number(cap.meal) <= cap.guests)
-  @saved.granted == @was.granted and (meals == @was.standing.meals() or is_within)
+  meals == @was.standing.meals() or @was.order().allows(meals)
+}
+
+fn EventEdit.adds_its_grant(self) -> Bool {
+  (had, has) = (@was.granted, @saved.granted)
+  has.size == had.size + 1
+    and has[..had.size] == had
+    and has[had.size] == Grant { checkpoints: @was.passed.size, standing: @saved.standing }
 }
 
 pub fn EventEdit.leaves_count_to_host(self) -> Bool {
@@ -122,19 +153,17 @@ pub fn starts_afresh(event: Event, now: Moment) -> Bool {
     and lies_ahead(event, now)
 }
 
+// Whether an event is open, and has passed the checkpoints that are due.
+pub spec fn is_current(event: Event, now: Moment) -> Bool {
+  not event.is_canceled and lies_ahead(event, now)
+}
+
 fn lies_ahead(event: Event, now: Moment) -> Bool {
   event.starts > now and event.upcoming.all(it => it.at > now)
 }
 
-pub fn has_distinct_ids(details: Details) -> Bool {
-  meals = details.other_meals
-  every i in 0..meals.size {
-    meals[i].id != main_id and every j in 0..i { meals[j].id != meals[i].id }
-  }
-}
-
 pub fn serves_its_choices(event: Event) -> Bool {
-  has_distinct_ids(event.details)
+  event.details.has_distinct_ids()
     and are_on_menu(event.standing.choices, event.details)
     and are_on_menu(event.request?.choices else [], event.details)
 }

@@ -1,7 +1,6 @@
 // What a new line of history has to say. `State.rules` asks these of each one. They work from the
 // event as it was and as it's saved, and don't call the code that writes the line.
 import ../share/meals { Choices, Meals, chosen }
-import ../share/order { Grant }
 import ../share/summary { Request }
 import ../share/terms { Terms }
 import ./event { Event }
@@ -29,7 +28,6 @@ pub fn NewLine.is_true(self) -> Bool {
   asked_for = was.request?.guests
   settled = Event { ..was, request: none }
   recounted = Event { ..settled, standing: saved.standing }
-  grant = Grant { checkpoints: was.passed.size, standing: saved.standing }
   match entry.change {
     :booked => false
     :counted(count) => count == was.standing.count and saved == recounted
@@ -41,7 +39,8 @@ pub fn NewLine.is_true(self) -> Bool {
       }
     :withdrew(guests) | :declined(guests) => asked_for == guests and saved == settled
     :accepted => was.request?.meals() == saved.standing.meals()
-      and saved == Event { ..recounted, granted: was.granted + [grant] }
+      and saved == Event { ..recounted, granted: saved.granted }
+      and saved.granted.size == was.granted.size + 1
     :revised(old_terms, new_terms) => are_terms_of(old_terms, was)
       and are_terms_of(new_terms, saved)
       and saved == Event {

@@ -14,7 +14,8 @@ import server/private_rows
 import server/saved_state
 import ./access
 import ./people
-import ./privacy  // so that its proofs are checked
+import ./privacy   // so that its proofs are checked
+import ./promises  // likewise
 import ./routes
 import ./state { database }
 

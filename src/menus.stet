@@ -6,6 +6,9 @@ import ../share/meals { are_on_menu }
 import ./event { Event }
 
 pub fn check(details: Details) {
+  claim succeeds == is_valid(details.menu())
+  claim if succeeds { details.has_distinct_ids() }
+
   menu = details.menu()
   if menu.size > max_meals {
     fail calls.invalid("An event can have up to {max_meals} meals.")
@@ -23,12 +26,26 @@ pub fn check(details: Details) {
   }
 }
 
+spec fn is_valid(menu: [Meal]) -> Bool {
+  opaque
+
+  menu.size <= 8 and every i in 0..menu.size {
+    every j in 0..i {
+      menu[j].id != menu[i].id and not have_one_name(menu[j], menu[i])
+    }
+  }
+}
+
 fn have_one_name(meal: Meal, other: Meal) -> Bool {
   unicode.name_key(meal.name) == unicode.name_key(other.name)
 }
 
 // `event` has been edited from `was`. A waiting request's guests count too.
 pub fn check_removals(event: Event, was: Details) {
+  claim succeeds
+    == (are_on_menu(event.standing.choices, event.details)
+      and are_on_menu(event.request?.choices else [], event.details))
+
   for choices in [event.standing.choices, event.request?.choices else []] {
     if are_on_menu(choices, event.details) { continue }
     lost = choices.filter(choice => event.details.other_meals.all(it => it.id != choice.meal))

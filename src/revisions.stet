@@ -6,6 +6,8 @@ import ../share/terms { Terms }
 import ./access
 import ./agreement
 import ./alarms
+import ./event { Event }
+import ./event_rules { EventEdit }
 import ./ledger
 import ./menus
 import ./schedule
@@ -28,16 +30,36 @@ export mutation revise(
 ) -> Terms {
   var found = access.event_to_change(db, User.of_staff(staff), id, :caterer, tx)
   was = found.event.terms()
-  wanted = change.over(was)
-  passed_days = found.event.passed.map(stage => stage.checkpoint.day)
-  planned = schedule.plan(wanted, passed_days, tx.now)
-  menus.check(wanted.details)
-  agreement.revise(edit found.event, wanted.details, planned, tx.now)
-  menus.check_removals(found.event, was.details)
+  found.event = revised(found.event, change.over(was), tx.now)
 
   saved = found.event.terms()
   if saved != was { ledger.record(edit db, edit tx, found, :revised(was, saved)) }
   alarms.set(edit db, found, tx.now)
+  saved
+}
+
+fn revised(was: Event, wanted: Terms, now: Moment) -> Event {
+  // The proofs of `State.rules` rest on these.
+  claim if succeeds and event_rules.is_current(was, now) {
+    event_rules.breaks_no_rule(EventEdit { was, saved: result, by_host: false, now })
+  }
+
+  claim if succeeds { event_rules.serves_its_choices(result) }
+
+  planned = schedule.plan(wanted, was.passed.map(stage => stage.checkpoint.day), now)
+  menus.check(wanted.details)
+  var saved = copy was
+  agreement.revise(edit saved, wanted.details, planned, now)
+  menus.check_removals(saved, was.details)
+
+  spec made = EventEdit { was, saved, by_host: false, now }
+  prove made.keeps_floor() and made.keeps_ceiling() and made.commits_host()
+  prove made.leaves_count_to_host()
+  prove made.keeps_caps()
+  prove made.keeps_the_past()
+  prove made.gives_notice() and made.gives_notice_of_date()
+  prove made.keeps_agreed_price()
+  prove made.keeps_agreed_meals()
   saved
 }
 

@@ -113,33 +113,41 @@ pub State is saved_state.Stored {
     kept_hosts = tx.keeps_rule("an event keeps its host, and no other host changes it", is_theirs)
     proved require kept_hosts
 
-    keeps_floor = all_edits(before, after, tx, it => it.keeps_floor())
+    // The rules on edits are tested and proved together, and only taken singly to name a broken
+    // one.
+    are_fair = all_edits(before, after, tx, it => it.is_fair())
+    if not tx.skips_proof {
+      proved require are_fair
+    }
+
+    keeps_floor = are_fair or all_edits(before, after, tx, it => it.keeps_floor())
     kept_floor =
       tx.keeps_rule("the least billed only rises, at a checkpoint or by a request", keeps_floor)
     proved require kept_floor
 
-    keeps_ceiling = all_edits(before, after, tx, it => it.keeps_ceiling())
+    keeps_ceiling = are_fair or all_edits(before, after, tx, it => it.keeps_ceiling())
     kept_ceiling = tx.keeps_rule("a rise beyond the range has to be accepted", keeps_ceiling)
     proved require kept_ceiling
 
-    commits_host = all_edits(before, after, tx, it => it.commits_host())
+    commits_host = are_fair or all_edits(before, after, tx, it => it.commits_host())
     kept_commitment = tx.keeps_rule("a request that's granted commits its host", commits_host)
     proved require kept_commitment
 
-    leaves_count_to_host = all_edits(before, after, tx, it => it.leaves_count_to_host())
+    leaves_count_to_host = are_fair or all_edits(before, after, tx, it => it.leaves_count_to_host())
     kept_count =
       tx.keeps_rule("only the host chooses the count and the meals", leaves_count_to_host)
     proved require kept_count
 
-    keeps_caps = all_edits(before, after, tx, it => it.keeps_caps())
+    keeps_caps = are_fair or all_edits(before, after, tx, it => it.keeps_caps())
     kept_caps = tx.keeps_rule("a meal only goes over its cap by a request", keeps_caps)
     proved require kept_caps
 
-    leaves_terms_to_caterer = all_edits(before, after, tx, it => it.leaves_terms_to_caterer())
+    leaves_terms_to_caterer =
+      are_fair or all_edits(before, after, tx, it => it.leaves_terms_to_caterer())
     kept_terms = tx.keeps_rule("only the caterer changes the terms", leaves_terms_to_caterer)
     proved require kept_terms
 
-    is_in_time = all_edits(before, after, tx, it => it.is_in_time())
+    is_in_time = are_fair or all_edits(before, after, tx, it => it.is_in_time())
     kept_closed = tx.keeps_rule("an event is final once it has begun or been canceled", is_in_time)
     proved require kept_closed
 
@@ -147,23 +155,23 @@ pub State is saved_state.Stored {
     kept_rest = tx.keeps_rule("no checkpoint or request outlasts its event", comes_to_rest)
     proved require kept_rest
 
-    keeps_the_past = all_edits(before, after, tx, it => it.keeps_the_past())
+    keeps_the_past = are_fair or all_edits(before, after, tx, it => it.keeps_the_past())
     kept_past = tx.keeps_rule("nothing is backdated, and no checkpoint is undone", keeps_the_past)
     proved require kept_past
 
-    gives_notice = all_edits(before, after, tx, it => it.gives_notice())
+    gives_notice = are_fair or all_edits(before, after, tx, it => it.gives_notice())
     kept_notice = tx.keeps_rule("an earlier or stricter checkpoint needs notice", gives_notice)
     proved require kept_notice
 
-    gives_notice_of_date = all_edits(before, after, tx, it => it.gives_notice_of_date())
+    gives_notice_of_date = are_fair or all_edits(before, after, tx, it => it.gives_notice_of_date())
     kept_date = tx.keeps_rule("an earlier date needs notice", gives_notice_of_date)
     proved require kept_date
 
-    keeps_agreed_price = all_edits(before, after, tx, it => it.keeps_agreed_price())
+    keeps_agreed_price = are_fair or all_edits(before, after, tx, it => it.keeps_agreed_price())
     kept_price = tx.keeps_rule("the price is agreed before the count is bound", keeps_agreed_price)
     proved require kept_price
 
-    keeps_agreed_meals = all_edits(before, after, tx, it => it.keeps_agreed_meals())
+    keeps_agreed_meals = are_fair or all_edits(before, after, tx, it => it.keeps_agreed_meals())
     kept_menu = tx.keeps_rule("the menu is agreed along with the price", keeps_agreed_meals)
     proved require kept_menu
 
