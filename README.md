@@ -2,10 +2,12 @@
 
 A caterer's client page, where the guest count can move less and less as the event nears, and the billable number is always in view.
 
-The caterer books an event with checkpoints, each limiting how far the count may then fall or rise. The host updates the count as replies come in, sees what a number will cost before saving it, and watches the range narrow on a chart. A rise beyond the range goes to the caterer as a request, which commits the host if it's accepted. A drop below it lowers the meals, but not the bill. The caterer is held to the agreed price, and has to give 48 hours' notice of a stricter checkpoint. NOTES.md has the rules, and the open questions.
+The caterer books an event with checkpoints, each limiting how far the count may then fall or rise. The host updates the count as replies come in, sees what a number will cost before saving it, and watches the range narrow on a chart. A rise beyond the range goes to the caterer as a request, which commits the host if it's accepted. A drop below it lowers the meals, but not the bill. The caterer is held to the agreed price, and has to give 48 hours' notice of a stricter checkpoint or an earlier date.
+
+An event can have up to eight meals, each with its price. The host says how many guests have each. Checkpoints cap every meal, and guarantee a least amount. Staff get a kitchen sheet of seven days, to read on a phone or print. NOTES.md has the rules, and the open questions.
 
 ## Starting it
-It's written in Stet, and its tests and `stet run` need Node 22.15 or later. The tests of the chart's labels need Chromium too.
+It's written in Stet, and its tests and `stet run` need Node 22.15 or later. The tests of the chart's labels and the kitchen sheet need Chromium too.
 
     ADMIN_EMAIL=you@example.com ADMIN_PASSWORD=… stet run --watch    # http://127.0.0.1:8081
     stet prove --thorough && stet test --thorough --scripts          # checks everything
@@ -17,20 +19,29 @@ These hold for every input, and for every change that this build can save.
 
 **The count and the bill**
 - A checkpoint narrows the range to within its limit of the count saved before it, no further, and not before its moment. Its passing never changes the number billed. It's recorded once, with that count and the range that it left.
-- The number billed is the count, or the bottom of the range if that's higher. Only a checkpoint or an accepted request raises that bottom, and never above the count that it leaves. Nothing lowers it. A cost is exactly the price times the guests.
-- Given a host's number, an event takes it as the count if it's no higher than the range, and otherwise as a request. Their receipt follows from the range that they were looking at.
-- A host's number isn't refused if their event is open, their screen is up to date, and they haven't changed that event themselves in the last ten minutes.
+- The number billed is the count, or the bottom of the range if that's higher. Only a checkpoint or an accepted request raises that bottom, and never above the count that it leaves. Nothing lowers it.
+- Given a host's count and meals, an event saves them if they're above neither the range nor a cap, and otherwise takes them whole as a request. Their receipt follows from the range and the caps that they were looking at.
+- A host's number isn't refused if their event is open, their screen is up to date, their choices are on the menu and don't exceed it, and they haven't changed that event themselves in the last ten minutes.
 - The top of the range only rises when someone on the staff, other than the host, accepts that very number. The bottom then rises as far, but not above that number, and stays if it's already above it.
 - A request waits, however many checkpoints pass, until the event begins or a line of history says what ended it.
 
-**The price and the notice**
-- A booking's price is its agreed one. An edit sets that anew if no checkpoint has passed and it leaves none less than 48 hours away. No other change moves the agreed price or the currency, or sets a price above it.
+**The meals and the amount**
+- The meals add up to the count, and each one that's chosen or asked for is on the menu. They cost exactly each meal's price times its number.
+- A meal's cap is the most that every checkpoint allows: its number then plus that checkpoint's rise, or its number in a request that's been accepted since. Accepting lifts each exceeded cap to its meal's number, and moves no other.
+- The saved meals only change within the caps, or to exactly those of a request that's accepted.
+- The least amount is the largest sum that a passed checkpoint or an accepted request guarantees. Only a price cut lowers it.
+- The passing of time never changes the amount billed, and taking guests off never raises it.
+- With one meal, the amount is exactly the price times the number billed.
+
+**The prices and the notice**
+- A booking's prices are its agreed ones. An edit sets them anew if no checkpoint has passed, and it leaves neither a checkpoint nor the start less than 48 hours away. No other change moves an agreed price or the currency, sets a price above its agreed one, or renames or removes a meal. A meal that's added is agreed at its price.
+- No edit moves an event to an earlier date and leaves its start less than 48 hours away.
 - An edit leaves a checkpoint less than 48 hours away only if the event had a coming one that was no later, and allowed no larger a fall or rise from any count.
-- Those two rules never refuse an edit that keeps or removes checkpoints and stays within the agreed price and currency.
+- Those three rules never refuse an edit that keeps or removes checkpoints, keeps the date and each meal's name, and stays within the agreed prices and currency, whatever meals it adds.
 
 **Who may do what**
 - No host changes another's event or adds to its history, or changes the terms of their own.
-- The caterer can't choose a count after booking, or make up a request, even in a new booking.
+- The caterer can't choose a count after booking, choose meals, or make up a request, even in a new booking.
 - Only staff can set someone else's name.
 - An event and its history open for its host and the staff, and for nobody else. No one else's list has it. The compiler checks that queries have no other way into the private rows.
 - When a host asks for an event or a history, the reply or refusal is the same whether or not another host's event is saved, and whatever is in it.
@@ -45,7 +56,8 @@ These hold for every input, and for every change that this build can save.
 - They trust Stet's store, its sign-in and the machine's clock. If the clock is set back, an event that had begun is open again, and a checkpoint that has passed since the event's last change is still to come, so a price may be agreed anew.
 - Apart from a host's number and the rules on price and notice, they say what can't be saved, and not that a fair change is accepted.
 - They go by the saved moment of a checkpoint or a start, and don't tie that to the date and time zone that people are shown.
-- They put no limit on the price of an event that has no checkpoints, or on bringing a start forward.
+- They put no limit on bringing a start forward within its own date.
+- The rule on one meal's amount is proved from the booking on. For an event from before menus, it rests on the upgrade, which is only tested.
 - History shows an account by its name, and two people can have the same one.
 - The proof that replies are the same covers the two queries for one event, and varies only the other event's own row. It leaves out lists, mutations, the other tables, mail and timing.
 
@@ -56,15 +68,18 @@ These hold for every input, and for every change that this build can save.
 
 ## What's only tested
 - Turning the caterer's dates into moments in a time zone, that each checkpoint has its own day, and that a host is slowed down after 50 changes in a day, and no sooner.
+- That a guaranteed sum is that of the cheapest meals, and that the amount adds the lowest price for each missing guest. src/scenes/life_of_a_menu.tests compares the amounts with a plain model.
+- That a menu's size and names are checked at each booking and edit, and that a lone meal's cap is the top of the range.
+- The kitchen sheet, and that only staff get it.
 - That any other fair change is accepted, that a change saves what was asked, and that a query sends the figures and history that are saved. src/scenes/life_of_an_event.tests compares those with a plain model.
 - That hosts learn nothing of each other from any other reply or refusal.
 - Screens that are out of date, people acting at once, lost replies, crashes and restarts.
 - Accounts and roles, that only invited people join, all mail, reminders and invitations, and the words of each refusal.
-- Everything on the page, including the least billed that it shows for a request.
-- That the last release's data opens with its ranges, history and prices as they were. src/scenes/old_store/ is a store that it saved.
+- Everything on the page, including the least billed and the amounts that it shows for a request.
+- That earlier releases' data opens with its ranges, history, prices and amounts as they were. src/scenes/upgrade.tests starts on two stores that they saved.
 
 ## Reading the code
-Start with share/range.stet, which has the arithmetic, and src/event.stet. src/state.stet has the tables and the rules, which src/event_rules.stet and src/history_rules.stet spell out. src/access.stet says who may do what, and src/agreement.stet what an edit may still change. The page starts in site/src/app.stet, and src/scenes/ tests it against the real server. Run `stet accept` after changing a saved type.
+Start with share/range.stet, which has the range, share/order.stet, which has the caps, share/bill.stet, which has the amount, and src/event.stet. src/state.stet has the tables and the rules, which src/event_rules.stet and src/history_rules.stet spell out, and src/promises.stet proves what they mean for the amount. src/access.stet says who may do what, and src/agreement.stet what an edit may still change. The page starts in site/src/app.stet, and src/scenes/ tests it against the real server. Run `stet accept` after changing a saved type.
 
 The page uses Stet's look, data_table, tabs, dialog, toasts, combobox, drafts, avatar and icons. The chart is our own SVG, since there's no part for one. We left tooltips, since the chart prints its numbers where a phone can read them.
 
@@ -74,6 +89,6 @@ Stet's pages are experimental, and `stet doc KNOWN.pages` lists their known bugs
 For a hosting service, run `stet release --verify --target x86_64-linux-gnu` and then `stet deploy docker`, which adds a Dockerfile and out/backup. Ship everything in out/, and give it these settings. `stet doc DEPLOY BACKUPS` has the rest.
 - HOST=0.0.0.0 serves other machines, and PORT is 8080 by default. HOSTS lists the names that people call it by, separated by commas, such as notes.example.com or a router's nas.lan or nas.fritz.box. The server refuses any other, apart from an address or a local name such as localhost.
 - STET_BEHIND_PROXY=https says that a proxy in front of it handles TLS. With no proxy, as on a local network, set it to `none`. Passwords and cookies then travel unencrypted.
-- DATA is the folder that it saves in, which has to be on a disk that lasts. After the first start, set DATA_THERE=1, so that it won't start empty if that disk is missing. Back it up with `out/backup --from FOLDER --to NEW_FOLDER`, and never with cp. Do that before an upgrade, since a release from before agreed prices may refuse what this one saves.
+- DATA is the folder that it saves in, which has to be on a disk that lasts. After the first start, set DATA_THERE=1, so that it won't start empty if that disk is missing. Back it up with `out/backup --from FOLDER --to NEW_FOLDER`, and never with cp. Do that before an upgrade, since a release from before menus refuses what this one saves.
 - ADMIN_EMAIL and ADMIN_PASSWORD add an admin. Use an address that's yours, since its mail can reset the password. If no admin can sign in, a new address adds another.
 - SMTP is the mail relay's HOST:PORT, and SMTP_LOGIN is user:password@HOST if it needs a login. MAIL_FROM is the sender's address, and SITE_URL is where a mail's links lead.
