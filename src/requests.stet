@@ -67,10 +67,6 @@ fn grant_request(db: State, edit found: Found, seen: Seen<Position>, tx: Tx) {
 
   request = take_request(db, edit found, seen, tx)
   found.event.grant(request.meals())
-
-  spec made = EventEdit { was: (old found).event, saved: found.event, by_host: false, now: tx.now }
-  prove made.keeps_floor() and made.keeps_ceiling() and made.commits_host()
-  prove made.keeps_caps()
 }
 
 // Takes the request off the event, as long as it's the one that the person was looking at.

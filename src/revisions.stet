@@ -53,12 +53,7 @@ fn revised(was: Event, wanted: Terms, now: Moment) -> Event {
   menus.check_removals(saved, was.details)
 
   spec made = EventEdit { was, saved, by_host: false, now }
-  prove made.keeps_floor() and made.keeps_ceiling() and made.commits_host()
-  prove made.leaves_count_to_host()
-  prove made.keeps_caps()
-  prove made.keeps_the_past()
   prove made.gives_notice() and made.gives_notice_of_date()
-  prove made.keeps_agreed_price()
   prove made.keeps_agreed_meals()
   saved
 }

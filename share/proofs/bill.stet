@@ -75,7 +75,9 @@ proof fn guarantee_follows_prices(was: Details, now: Details, left: Standing) {
   guests = min(left.floor, left.count)
   (before, after) = (servings(was, left.meals()), servings(now, left.meals()))
   everyone_is_served(was, left.meals())
-  everyone_is_served(now, left.meals())
+  everyone_is_served(now, left.meals())  // So each list has enough meals to take from.
+
+  // The two lists may sort differently, so both are measured from the last price that was taken.
   cents = last_price(before.sorted_by(it => it.price.units), guests)
   cheapest_cost_that(before.sorted_by(it => it.price.units), guests)
   none_cost_less(after.sorted_by(it => it.price.units), guests, cents)
