@@ -3,11 +3,13 @@ import calls { Seen }
 import test_tabs { BrowserTab, css }
 import server/scenarios { TestClient }
 import ../../share/bill { Bill }
+import ../../share/details { Meal }
+import ../../share/meals { Choice }
 import ../counts { figures, position, send_count, wait_until }
 import ../event { choosing, march, planned, vegan }
 import ../events
 import ../main { play }
-import ../menus { ann_has_chosen, edit_menu }
+import ../menus { ann_has_chosen, anns_menu, edit_menu }
 import ../revisions { change_terms }
 import ./caps { accept }
 
@@ -121,5 +123,32 @@ test "meals aren't sent from a screen that has missed a rise in the least amount
     expect (position(ann, id).standing, position(ann, id).caps)
       == (seen.value.standing, seen.value.caps)
     expect ann.send(Server.counts.submit(seen, 80, "")) fails e and e.code == "changed_elsewhere"
+  })
+}
+
+test "the most guests, meals and checkpoints are billed exactly, at the highest price" {
+  play(() => {
+    (caterer, ann, id) = anns_menu()
+    change_terms(caterer, id, terms => {
+      terms.details.price = 99_999.99
+      terms.details.other_meals =
+        List.filled_by(7, i => Meal { id: i + 1, name: "{i}".repeat(40), price: 100_000 })
+      terms.checkpoints = List.filled_by(6, i => planned(5 + i, if i < 5 { 100_000 } else { 0 }))
+    })
+
+    send_count(ann, id, 100_000, choices: List.filled_by(7, i => Choice {
+      meal: i + 1,
+      guests: 12_500,
+    }))
+
+    wait_until(march(12))
+    send_count(ann, id, 0)
+    listed = items(ann.open_tab("/events/{id}"))
+    expect listed[0] == "Beef | 0 | 12,500 | $99,999.99 | $0.00"
+    expect listed[8..] == [
+      "Billed beyond the count | 100,000 | $99,999.99 | $9,999,999,000.00",
+      "To reach the least amount | $875.00",
+      "Total | 100,000 | $9,999,999,875.00",
+    ]
   })
 }
