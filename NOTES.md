@@ -1,15 +1,15 @@
 # Notes
 
 ## Open questions
-The rules allow each of these today.
+Each says what the app does today.
 
-- **Does an earlier hour need notice too?** "An earlier date" goes by the event's own calendar. So a
-  late edit can still move 18:00 to 00:30 that day, or choose a time zone further east. The caterer can
-  also move a start that's 47 hours away to later that day, agree a new price, and move it back.
-- **Should a meal that's added late lower the bill?** Guests billed beyond the count are charged at the
-  menu's lowest price, so adding a free "Baby" meal makes them free, down to the least amount.
-- **Should a meal that's added late by mistake be removable?** Once prices are bound, it can't be
-  renamed or removed, even if nobody has chosen it, and it takes one of the eight places.
+- **Should removing the cheapest meal raise the bill?** Guests billed beyond the count are charged at the
+  menu's lowest price. So removing Child at $18, with no notice, moves each of them up to Beef at $42.50.
+- **Should the last other meal be removable when the host has guaranteed dearer ones?** With one meal the
+  amount is the price times the number billed, and only a price cut lowers the least amount. Where a
+  removal can't keep both of those rules, it's refused, though no guest has the meal.
+- **Should a removed meal be able to come back at a higher price?** That would get around its agreed
+  price, so it's refused, even if the first price was a typing mistake. It needs another name then.
 
 ## Rules that always hold
 A *host* is a client. The *caterer* is anyone on the staff, or an admin. One server is one business.
@@ -44,25 +44,32 @@ A *host* is a client. The *caterer* is anyone on the staff, or an admin. One ser
 **The meals and the amount**
 - A menu has one to eight meals. Their names have up to 40 characters, aren't blank, and differ, ignoring
   case and outer spaces. The first is the main meal, at the event's price, and can't be removed.
+- Only the caterer removes a meal, and never one that a guest has or that a waiting request asks for.
+  Any edit may remove one, with no notice. A refusal names the meal.
+- A removed meal can't be chosen, and earlier lines of history still give it by name.
 - The meals add up to the count. Whoever has no other meal has the main one, as everyone does at booking.
 - A checkpoint caps each meal, the main one too, at its saved number plus as many guests as its limit
   lets the whole count rise. Earlier caps still count, and a meal that's added later counts as having had 0.
 - No meal goes over its cap without an accepted request, which lifts that cap to the meal's number.
 - Each passed checkpoint and accepted request guarantees the cheapest of the meals that it left saved,
   at today's prices, as many as the bottom of the range that it left, or all if there are fewer. The
-  largest such sum is the *least amount*. Only a price cut lowers it.
+  largest such sum is the *least amount*. Only a price cut lowers it. A meal that's since been removed
+  counts at the price that it last had.
 - The amount billed is the cost of the saved meals, plus the menu's lowest price for each guest billed
   beyond the count, or the least amount if that's higher. A checkpoint's passing never changes it, and
   taking a guest off never raises it.
-- With one meal, the amount is the price times the number billed.
+- With one meal, the amount is the price times the number billed. So the last other meal can't be removed
+  while the least amount is above the main meal's price times the bottom of the range. A later discount
+  brings the least amount down to that, for as long as there's one meal.
 
 **The prices and the notice**
 - An event's agreed prices and currency start as those of its booking. An edit sets them anew only if
   no checkpoint has passed, and it leaves neither a checkpoint nor the start less than 48 hours away.
-  Only such an edit may rename a meal, or remove one, and then only one that no guest has.
+  Only such an edit may rename a meal.
 - Any other edit may set any price up to the agreed one, in the agreed currency, so a discount can be
   given and taken back. Otherwise it's refused, with a message that gives the agreed price.
-- Any edit may add a meal, at a price that's then its agreed one.
+- Any edit may add a meal, at a price that's then its agreed one. A removed meal's agreed price still
+  limits any meal that's added under its name, until prices are agreed anew.
 - Once a checkpoint has passed, no agreed price changes, nor the currency, and no meal is billed at more.
 - No edit moves an event to an earlier date and leaves its start less than 48 hours away.
 - No edit gives a host an earlier or stricter checkpoint at less than 48 hours' notice. It may leave
@@ -86,10 +93,19 @@ A *host* is a client. The *caterer* is anyone on the staff, or an admin. One ser
 - A checkpoint takes effect at the midnight that ends its day, in the event's time zone.
 - An event has up to six checkpoints, each on its own day, before the day of the event.
 - A limit is a percentage or a number of guests. A percentage is rounded down to whole guests.
+- "An earlier date" goes by the event's own calendar, so a late edit may change the hour or the time zone.
+- An edit that puts the start far enough off may agree new prices, even if it's then moved back.
+- A cheap meal that's added late may lower the bill.
+- Removing a meal moves no other's cap. So a main meal that's left alone may be capped below the top of
+  the range, and the page and the mail then say so.
 - A cap goes by the checkpoint's own limit, even if an earlier checkpoint leaves the count less room.
 - A change to a name's case or spaces is a renaming. A meal's number that's left blank is 0.
 - An event has at most one request waiting. Any new number from the host replaces it. One that's
   unanswered when the event begins lapses.
+- A request that keeps the count is called a request to change meals, all over the event's page and in
+  the mail's subject.
+- If a meal is removed while the host has a number typed for it, their next save is stopped once to say so.
+- On a phone, each meal takes two lines of the itemized bill at most, unless its name is long.
 - A host who has made 50 changes to an event in 24 hours has to wait ten minutes before each new number.
 - The host sees what the least billed would become before sending a request, and both sides see it
   while the request waits, by the range as it then stands. Once it's accepted, the chart, the history
