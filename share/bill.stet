@@ -40,16 +40,18 @@ fn lowest_price(details: Details) -> Price {
 }
 
 pub fn least_amount(order: Order) -> Money {
+  spec prices = order.price_list()
   claim result >= 0
-  claim every stage in order.passed { guarantee(order.details, stage.standing) <= result.units }
-  claim every grant in order.granted { guarantee(order.details, grant.standing) <= result.units }
+  claim every stage in order.passed { guarantee(prices, stage.standing) <= result.units }
+  claim every grant in order.granted { guarantee(prices, grant.standing) <= result.units }
   claim result == 0
-    or any stage in order.passed { guarantee(order.details, stage.standing) == result.units }
-    or any grant in order.granted { guarantee(order.details, grant.standing) == result.units }
+    or any stage in order.passed { guarantee(prices, stage.standing) == result.units }
+    or any grant in order.granted { guarantee(prices, grant.standing) == result.units }
 
+  price_list = order.price_list()
   var cents = 0
-  for stage in order.passed { cents = max(cents, guarantee(order.details, stage.standing)) }
-  for grant in order.granted { cents = max(cents, guarantee(order.details, grant.standing)) }
+  for stage in order.passed { cents = max(cents, guarantee(price_list, stage.standing)) }
+  for grant in order.granted { cents = max(cents, guarantee(price_list, grant.standing)) }
   Money.units(cents)
 }
 

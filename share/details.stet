@@ -55,6 +55,8 @@ pub fn Details.meal(self, id: Int) -> Meal {
   @other_meals.first_where(it => it.id == id) else @main()
 }
 
+pub fn Details.has_other_meal(self, id: Int) -> Bool { @other_meals.any(it => it.id == id) }
+
 pub fn Details.has_one_meal(self) -> Bool { @other_meals.is_empty() }
 
 pub fn Details.has_distinct_ids(self) -> Bool {

@@ -1,13 +1,24 @@
 // What a host has ordered, and how the checkpoints and accepted requests so far bind their meals.
 // The server decides with these functions, and the page uses the same ones to look ahead.
-import ./details { Details }
+import ./details { Details, Meal }
 import ./meals { Meals }
 import ./range { Stage, Standing, max_guests }
 
 // An accepted request, with how many checkpoints had passed by then, and what it left saved.
 pub data Grant { checkpoints: Size, standing: Standing }
 
-pub data Order { details: Details, standing: Standing, passed: List<Stage>, granted: List<Grant> }
+pub data Order {
+  details: Details,
+  standing: Standing,
+  passed: List<Stage>,
+  granted: List<Grant>,
+  removed_meals: List<Meal>,
+}
+
+// A checkpoint or a grant may have a meal that's since been removed. It keeps its last price.
+pub fn Order.price_list(self) -> Details {
+  Details { ..@details, other_meals: @details.other_meals + @removed_meals }
+}
 
 // ## Caps
 

@@ -1,5 +1,5 @@
 // An event as the page is given it.
-import ./details { Details, Money }
+import ./details { Details, Meal, Money }
 import ./history { Note }
 import ./meals { Choices, Meals, chosen }
 import ./order { Cap, Grant, Order }
@@ -36,9 +36,10 @@ pub data Summary {
   position: Position,
   passed: List<Stage>,
   granted: List<Grant>,
+  removed_meals: List<Meal>,
   upcoming: List<Checkpoint>,
 }
 
 pub fn Summary.order(self) -> Order {
-  Order { details: @details, standing: @position.standing, passed: @passed, granted: @granted }
+  Order { details: @details, standing: @position.standing, passed: @passed, granted: @granted, removed_meals: @removed_meals }
 }

@@ -42,6 +42,7 @@ pub fn revise(edit event: Event, details: Details, schedule: Schedule, now: Mome
       upcoming: schedule.upcoming,
       discount: event.discount,
       agreed_meals: event.agreed_meals,
+      removed_meals: (was.details.other_meals + was.removed_meals).filter(it => not details.has_other_meal(it.id)),
     }
   }
 
@@ -63,6 +64,8 @@ pub fn revise(edit event: Event, details: Details, schedule: Schedule, now: Mome
     event.agreed_meals = details.other_meals
   }
 
+  known_meals = event.details.other_meals + event.removed_meals
+  event.removed_meals = known_meals.filter(it => not details.has_other_meal(it.id))
   event.details = details
   event.starts = schedule.starts
   event.upcoming = schedule.upcoming

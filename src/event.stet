@@ -22,6 +22,7 @@ pub data Event {
   discount: Price = 0,            // how far the price is below the agreed one
   agreed_meals: List<Meal> = [],  // the other meals, at their agreed prices
   granted: List<Grant> = [],
+  removed_meals: List<Meal> = [],  // at the prices that they last had
 }
 
 pub Event is store.Row {
@@ -70,7 +71,13 @@ fn grants_behind(range: Standing, checkpoints: Size) -> List<Grant> {
 }
 
 pub fn Event.order(self) -> Order {
-  Order { details: @details, standing: @standing, passed: @passed, granted: @granted }
+  Order {
+    details: @details,
+    standing: @standing,
+    passed: @passed,
+    granted: @granted,
+    removed_meals: @removed_meals,
+  }
 }
 
 // The agreed currency is always the one in `details`.
@@ -86,7 +93,7 @@ pub fn Event.as_of(self, now: Moment) -> Event {
   claim result.standing == @standing.as_of(@upcoming, now)
   claim result.upcoming == @upcoming.filter(it => now < it.at)
   claim (result.details, result.starts, result.is_canceled) == (@details, @starts, @is_canceled)
-  claim result.granted == @granted
+  claim result.granted == @granted and result.removed_meals == @removed_meals
 
   // A request waits, however many checkpoints pass, and lapses only as the event begins.
   claim if now < @starts { result.request == @request } else { result.request is none }

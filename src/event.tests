@@ -1,6 +1,7 @@
 // Most tests use one wedding for 100 guests, at 18:00 UTC on March 20. Its checkpoints allow 20%
 // after March 5, 10% after March 10, and no change after March 17.
 import time
+import ../share/bill
 import ../share/meals { Choice, Choices }
 import ../share/range { Amount, Limit }
 import ./schedule
@@ -76,6 +77,14 @@ test "a request waits until the event begins, however many checkpoints pass at o
 test "a clock that's set back doesn't undo a checkpoint that's been recorded" {
   event = wedding().as_of(march(6))
   expect event.as_of(march(5)) == event
+}
+
+test "a checkpoint's guarantee counts a removed meal at its last price, and not the main one's" {
+  var event = wedding_with_menu()
+  _ = event.submit(Meals { count: 100, choices: choosing(20, 10) }, "", march(2))
+  event = event.as_of(march(18))
+  (event.details.other_meals, event.removed_meals) = ([vegan], [fish, child])
+  expect bill.least_amount(event.order()) == 4115
 }
 
 // ## A plain model

@@ -33,6 +33,7 @@ fn EventEdit.keeps_every_rule(self) -> Bool {
     and @gives_notice_of_date()
     and @keeps_agreed_price()
     and @keeps_agreed_meals()
+    and @keeps_removed_meals()
 }
 
 pub fn EventEdit.is_in_time(self) -> Bool { not @was.is_canceled and @now < @was.starts }
@@ -118,6 +119,13 @@ pub fn EventEdit.keeps_agreed_meals(self) -> Bool {
   })
 }
 
+// The least amount may rest on a meal that's left the menu, so the event keeps its last price.
+pub fn EventEdit.keeps_removed_meals(self) -> Bool {
+  (had, meals) = (@was.details.other_meals, @saved.details.other_meals)
+  if meals == had and @saved.removed_meals == @was.removed_meals { return true }
+  @saved.removed_meals == (had + @was.removed_meals).filter(meal => meals.all(it => it.id != meal.id))
+}
+
 // Within the next 48 hours, a host meets no checkpoint that's earlier or stricter than they
 // expected.
 pub fn EventEdit.gives_notice(self) -> Bool {
@@ -142,6 +150,7 @@ pub fn starts_afresh(event: Event, now: Moment) -> Bool {
   has_no_limits = event.standing.floor == 0 and event.standing.ceiling is none
   has_no_past = event.passed.is_empty()
     and event.granted.is_empty()
+    and event.removed_meals.is_empty()
     and event.request is none
     and not event.is_canceled
   is_as_agreed =

@@ -50,6 +50,7 @@ pub fn NewLine.is_true(self) -> Bool {
         upcoming: saved.upcoming,
         discount: saved.discount,
         agreed_meals: saved.agreed_meals,
+        removed_meals: saved.removed_meals,
       }
     :canceled => saved == Event { ..settled, upcoming: [], is_canceled: true }
   }

@@ -175,6 +175,10 @@ pub State is saved_state.Stored {
     kept_menu = tx.keeps_rule("the menu is agreed along with the price", keeps_agreed_meals)
     proved require kept_menu
 
+    keeps_removed_meals = are_fair or all_edits(before, after, tx, it => it.keeps_removed_meals())
+    kept_removed = tx.keeps_rule("a removed meal keeps its last price", keeps_removed_meals)
+    proved require kept_removed
+
     serves_its_choices = stays_true(before, after, it => event_rules.serves_its_choices(it))
     kept_choices = tx.keeps_rule("each chosen meal is on the menu, once", serves_its_choices)
     proved require kept_choices

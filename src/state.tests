@@ -1,8 +1,9 @@
 // These tests break each rule in `State.rules` on purpose. The mutations never do, so nothing else
 // would notice if a rule were weakened or removed.
+import ../share/details { Meal }
 import ../share/meals { Meals }
 import ../share/summary { Request }
-import ./event { choosing, fish, march, on_march, vegan, wedding, wedding_with_menu }
+import ./event { child, choosing, fish, march, on_march, vegan, wedding, wedding_with_menu }
 
 // Ann's wedding has passed one checkpoint, and she has asked for 140. By March 12 a second one is
 // due, which narrows her range from 80–120 to 90–110.
@@ -109,6 +110,7 @@ test "only the caterer books an event, and it starts with no limits or request" 
     Event { ..fresh, discount: 400 },
     Event { ..fresh, standing: Standing { count: 100, choices: choosing(1, 0) } },
     Event { ..fresh, agreed_meals: [fish] },
+    Event { ..fresh, removed_meals: [fish] },
   )
   expect broken_rule("cook", current => put(edit current, "2", unfair)).contains("books")
 }
@@ -288,6 +290,26 @@ test "the menu is agreed along with the price" {
       else => event.agreed_meals[0].price = 60
     }
   }).contains("menu is agreed")
+}
+
+test "a removed meal keeps its last price" {
+  was = wedding_with_menu()
+  var saved = Event { ..was, agreed_meals: [child] }
+  saved.details.other_meals = [child]
+  line = entry_by("cook", :revised(was.terms(), saved.terms()), saved, march(2))
+  for removed_meals in [
+    [fish],
+    [Meal { ..fish, price: 47 }],
+    [Meal { ..fish, id: 9 }],
+    List<Meal>(),
+  ] {
+    expect broken_rule("cook", was, march(2), current => {
+      current.events.put("1", Private("ann", Event { ..saved, removed_meals }))
+      add_line(edit current, "1", line)
+    }) == if removed_meals == [fish] { "" } else { "a removed meal keeps its last price" }
+  }
+
+  expect broken_by_revising(event => event.removed_meals.push(vegan)).contains("last price")
 }
 
 test "a new price is agreed at least 48 hours before the first checkpoint, and the start" {
