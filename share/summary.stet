@@ -41,5 +41,11 @@ pub data Summary {
 }
 
 pub fn Summary.order(self) -> Order {
-  Order { details: @details, standing: @position.standing, passed: @passed, granted: @granted, removed_meals: @removed_meals }
+  Order {
+    details: @details,
+    standing: @position.standing,
+    passed: @passed,
+    granted: @granted,
+    removed_meals: @removed_meals,
+  }
 }

@@ -2,9 +2,10 @@
 import calls
 import locale
 import messages { Intl }
-import ../share/details { Details, Money, Price }
+import ../share/details { Currency, Details, Money, Price }
 import ../share/range { Checkpoint, Guests }
 import ./event { Event }
+import ./menus { have_one_name }
 import ./schedule { Schedule }
 
 const notice = 48h
@@ -42,7 +43,9 @@ pub fn revise(edit event: Event, details: Details, schedule: Schedule, now: Mome
       upcoming: schedule.upcoming,
       discount: event.discount,
       agreed_meals: event.agreed_meals,
-      removed_meals: (was.details.other_meals + was.removed_meals).filter(it => not details.has_other_meal(it.id)),
+      removed_meals: (was.details.other_meals + was.removed_meals).filter(
+        it => not details.has_other_meal(it.id)
+      ),
     }
   }
 
@@ -74,26 +77,29 @@ pub fn revise(edit event: Event, details: Details, schedule: Schedule, now: Mome
 fn discount_for(event: Event, wanted: Details) -> Price {
   (agreed, currency) = (event.agreed_price(), event.details.currency)
   if wanted.price > agreed or wanted.currency != currency {
-    fail calls.invalid(too_dear(event.details, event.details.main_meal, agreed))
+    name: Str? = if event.details.has_one_meal() { none } else { event.details.main_meal }
+    fail calls.invalid(too_dear(name, agreed, currency))
   }
 
   agreed - wanted.price
 }
 
-fn too_dear(details: Details, meal_name: Str, agreed: Money) -> Text {
-  amount = with Intl = messages.English {} { locale.money(agreed, details.currency.code) }
-  which = if details.has_one_meal() { "" } else { " of {meal_name}" }
+fn too_dear(meal_name: Str?, agreed: Money, currency: Currency) -> Text {
+  amount = with Intl = messages.English {} { locale.money(agreed, currency.code) }
+  which = if meal_name is some(name) { " of {name}" } else { "" }
   "The agreed price{which} is {amount} per guest. It's too late to charge more, or to change the currency."
 }
 
 spec fn keeps_meals(event: Event, wanted: Details) -> Bool {
-  wanted.main_meal == event.details.main_meal and every agreed in event.agreed_meals {
-    wanted.other_meals.first_where(it => it.id == agreed.id) is some(kept)
-      and kept.name == agreed.name
-      and kept.price <= agreed.price
+  wanted.main_meal == event.details.main_meal and every meal in wanted.other_meals {
+    every agreed in event.agreed_meals {
+      (meal.id != agreed.id or meal.name == agreed.name)
+        and (meal.price <= agreed.price or not have_one_name(meal, agreed))
+    }
   }
 }
 
+// Prices are compared by name, so that a meal can't be removed and then put back at a higher one.
 fn check_meals_kept(event: Event, wanted: Details) {
   claim succeeds == keeps_meals(event, wanted)
 
@@ -101,12 +107,16 @@ fn check_meals_kept(event: Event, wanted: Details) {
     fail calls.invalid("It's too late to rename {event.details.main_meal}.")
   }
 
-  for agreed in event.agreed_meals {
-    kept = wanted.other_meals.first_where(it => it.id == agreed.id)
-      else fail calls.invalid("It's too late to remove {agreed.name}.")
-    if kept.name != agreed.name { fail calls.invalid("It's too late to rename {agreed.name}.") }
-    if kept.price > agreed.price {
-      fail calls.invalid(too_dear(event.details, agreed.name, agreed.price))
+  for meal in wanted.other_meals {
+    if event.agreed_meals.first_where(it => it.id == meal.id and it.name != meal.name)
+        is some(agreed) {
+      fail calls.invalid("It's too late to rename {agreed.name}.")
+    }
+
+    // Of the prices that one name has been agreed at, the last is the lowest.
+    if event.agreed_meals.last_where(it => it.price < meal.price and have_one_name(meal, it))
+        is some(agreed) {
+      fail calls.invalid(too_dear(agreed.name, agreed.price, event.details.currency))
     }
   }
 }

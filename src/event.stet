@@ -20,7 +20,7 @@ pub data Event {
   request: Request? = none,
   is_canceled: Bool = false,
   discount: Price = 0,            // how far the price is below the agreed one
-  agreed_meals: List<Meal> = [],  // the other meals, at their agreed prices
+  agreed_meals: List<Meal> = [],  // the other meals, even those removed since, at agreed prices
   granted: List<Grant> = [],
   removed_meals: List<Meal> = [],  // at the prices that they last had
 }

@@ -1,4 +1,5 @@
 // What any edit of a saved event has to respect. `State.rules` asks these after every change.
+import unicode
 import ../share/meals { are_on_menu }
 import ../share/order { Grant }
 import ../share/range { Limit }
@@ -106,7 +107,7 @@ pub fn EventEdit.keeps_agreed_price(self) -> Bool {
 }
 
 // From then on, a meal keeps its name and its agreed price, and a new one's price is its agreed
-// one.
+// one. A meal may be removed, but its agreed price stays for any that takes its name.
 pub fn EventEdit.keeps_agreed_meals(self) -> Bool {
   (agreed, meals) = (@was.agreed_meals, @saved.details.other_meals)
   if not @may_agree_prices() and @saved.details.main_meal != @was.details.main_meal { return false }
@@ -115,7 +116,11 @@ pub fn EventEdit.keeps_agreed_meals(self) -> Bool {
 
   added = meals.filter(meal => agreed.all(it => it.id != meal.id))
   @saved.agreed_meals == agreed + added and agreed.all(had => {
-    meals.any(it => it.id == had.id and it.name == had.name and it.price <= had.price)
+    meals.all(it => if it.id == had.id {
+      it.name == had.name and it.price <= had.price
+    } else {
+      it.price <= had.price or unicode.name_key(it.name) != unicode.name_key(had.name)
+    })
   })
 }
 
@@ -123,7 +128,8 @@ pub fn EventEdit.keeps_agreed_meals(self) -> Bool {
 pub fn EventEdit.keeps_removed_meals(self) -> Bool {
   (had, meals) = (@was.details.other_meals, @saved.details.other_meals)
   if meals == had and @saved.removed_meals == @was.removed_meals { return true }
-  @saved.removed_meals == (had + @was.removed_meals).filter(meal => meals.all(it => it.id != meal.id))
+  @saved.removed_meals
+    == (had + @was.removed_meals).filter(meal => meals.all(it => it.id != meal.id))
 }
 
 // Within the next 48 hours, a host meets no checkpoint that's earlier or stricter than they

@@ -2,7 +2,7 @@
 import calls
 import unicode
 import ../share/details { Details, Meal, max_meals }
-import ../share/meals { are_on_menu }
+import ../share/meals { Choices, are_on_menu }
 import ./event { Event }
 
 pub fn check(details: Details) {
@@ -36,7 +36,7 @@ spec fn is_valid(menu: [Meal]) -> Bool {
   }
 }
 
-fn have_one_name(meal: Meal, other: Meal) -> Bool {
+pub fn have_one_name(meal: Meal, other: Meal) -> Bool {
   unicode.name_key(meal.name) == unicode.name_key(other.name)
 }
 
@@ -46,10 +46,18 @@ pub fn check_removals(event: Event, was: Details) {
     == (are_on_menu(event.standing.choices, event.details)
       and are_on_menu(event.request?.choices else [], event.details))
 
-  for choices in [event.standing.choices, event.request?.choices else []] {
-    if are_on_menu(choices, event.details) { continue }
-    lost = choices.filter(choice => event.details.other_meals.all(it => it.id != choice.meal))
-    names = lost.map(it => was.meal(it.meal).name).join(" and ")
+  if missing(event.standing.choices, event.details, was) is some(names) {
     fail calls.invalid("Some guests have {names}. A meal can only be removed once nobody has it.")
   }
+
+  if missing(event.request?.choices else [], event.details, was) is some(names) {
+    fail calls.invalid("A waiting request asks for {names}. Answer the request first.")
+  }
+}
+
+// Names the meals that are chosen, and no longer on the menu.
+fn missing(choices: Choices, details: Details, was: Details) -> Text? {
+  if are_on_menu(choices, details) { return none }
+  lost = choices.filter(it => not details.has_other_meal(it.meal))
+  lost.map(it => was.meal(it.meal).name).join(" and ")
 }

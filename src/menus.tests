@@ -13,17 +13,18 @@ import ./revisions { change_terms }
 with scenarios
 
 // Returns the caterer, Ann, and the id of her wedding, which has Beef, Fish and Child.
-pub fn anns_menu() -> (TestClient, TestClient, Text) {
+pub fn anns_menu(also: List<Meal> = []) -> (TestClient, TestClient, Text) {
   (caterer, ann) = (signed_in("admin"), joined("ann"))
   var booking = wedding_for("ann")
   booking.terms.details = with_menu(booking.terms.details)
+  booking.terms.details.other_meals.extend(also)
   id = caterer.send(Server.bookings.book(booking))
   (caterer, ann, id)
 }
 
 // It's March 2, and Ann has saved 100 guests, with 20 Fish and 10 Child.
-pub fn ann_has_chosen() -> (TestClient, TestClient, Text) {
-  (caterer, ann, id) = anns_menu()
+pub fn ann_has_chosen(also: List<Meal> = []) -> (TestClient, TestClient, Text) {
+  (caterer, ann, id) = anns_menu(also)
   wait_until(march(2, 9))
   send_count(ann, id, 100, choices: choosing(20, 10))
   (caterer, ann, id)
@@ -103,7 +104,7 @@ test "in time, a meal can be renamed, removed or agreed at a new price" {
   })
 }
 
-test "once prices are bound, a meal can be discounted or added, and nothing else" {
+test "once prices are bound, a meal can be discounted, added or removed, and nothing else" {
   play(() => {
     (caterer, _, id) = anns_menu()
     now = each(march(4, 12), march(18), march(19))
@@ -118,11 +119,11 @@ test "once prices are bound, a meal can be discounted or added, and nothing else
     expect edit_menu(caterer, id, it => { it.other_meals[0].name = "Cod" })
       == "It's too late to rename Fish."
     expect edit_menu(caterer, id, it => { it.main_meal = "beef" }).contains("rename Beef")
-    expect edit_menu(caterer, id, it => { it.other_meals = [fish] }).contains("remove Child")
+    expect edit_menu(caterer, id, it => { it.other_meals = [fish] }) == ""
 
     // Nor can it be put back as a new meal, at a new price.
     expect edit_menu(caterer, id, it => { it.other_meals[0] = Meal { ..fish, id: 9, price: 60 } })
-      .contains("remove Fish")
+      .contains("of Fish is $48.00")
 
     for meal in [Meal { ..fish, price: 40 }, fish] {
       expect edit_menu(caterer, id, it => { it.other_meals = [vegan, child, meal] }) == ""
@@ -179,6 +180,7 @@ test "a meal can't be removed until no guest has it" {
 test "if a meal is chosen and removed at once, just one of those happens" {
   play(() => {
     (caterer, ann, id) = anns_menu()
+    wait_until(each(march(2), march(7), march(18)))
     (seen, was) = (Seen.of(position(ann, id)), caterer.send(Server.revisions.current_terms(id)))
     var wanted = copy was
     wanted.details.other_meals = [fish]
@@ -188,7 +190,9 @@ test "if a meal is chosen and removed at once, just one of those happens" {
     }))
 
     expect replies.count(it => it.status() == 200) == 1
-    expected: List<Int> = if replies[0].status() == 200 { [90, 0, 10] } else { [100, 0] }
+    with_child: List<Int> = if Clock.now() < march(18) { [90, 0, 10] } else { [100, 0, 0] }
+    expected: List<Int> = if replies[0].status() == 200 { with_child } else { [100, 0] }
     expect numbers(ann, id) == expected
+    expect (position(ann, id).request is not none) == (expected == [100, 0, 0])
   })
 }

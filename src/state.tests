@@ -272,6 +272,30 @@ test "the price is agreed before the count is bound" {
   }).contains("agreed")
 }
 
+fn remove_fish(edit event: Event) {
+  event.details.other_meals = [child]
+  event.removed_meals = [fish]
+}
+
+test "only the caterer removes a meal, and never one that's chosen or asked for" {
+  expect broken_by_revising(remove_fish) == ""
+  expect broken_by_edit("ann", remove_fish) == "only the caterer changes the terms"
+
+  var was = saved_wedding().as_of(march(12))
+  if each(true, false) {
+    was.standing.choices = choosing(1, 0)
+  } else {
+    was.request = Request { guests: 140, note: "", at: march(7), choices: choosing(1, 0) }
+  }
+
+  var saved = copy was
+  remove_fish(edit saved)
+  expect broken_rule("cook", was, current => {
+    current.events.put("1", Private("ann", saved))
+    add_line(edit current, "1", entry_by("cook", :revised(was.terms(), saved.terms()), saved))
+  }) == "each chosen meal is on the menu, once"
+}
+
 test "the menu is agreed along with the price" {
   expect broken_by_revising(event => {
     event.details.other_meals[0].price = 40
@@ -279,14 +303,22 @@ test "the menu is agreed along with the price" {
     event.agreed_meals.push(vegan)
   }) == ""
 
-  slip = each(0..6)
+  slip = each(0..7)
   expect broken_by_revising(event => {
     match slip {
       0 => event.details.other_meals[0].price = 48.01
       1 => event.details.other_meals[0].name = "Cod"
       2 => event.details.main_meal = "Pork"
-      3 => event.details.other_meals.clear()
+      3 => {  // It could then come back at any price.
+        remove_fish(edit event)
+        event.agreed_meals = [child]
+      }
       4 => event.details.other_meals.push(vegan)  // It would have no agreed price.
+      5 => {
+        remove_fish(edit event)
+        event.details.other_meals.push(Meal { id: 9, name: "fish", price: 48.01 })
+        event.agreed_meals.push(event.details.other_meals[1])
+      }
       else => event.agreed_meals[0].price = 60
     }
   }).contains("menu is agreed")

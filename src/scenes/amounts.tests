@@ -21,7 +21,7 @@ pub fn amounts(client: TestClient, id: Str) -> Text {
   "{owed.amount()}, least {owed.least_amount}"
 }
 
-fn items(tab: BrowserTab) -> List<Text> {
+pub fn items(tab: BrowserTab) -> List<Text> {
   List.filled_by(tab.count(css(".bill tbody tr")), i => {
     selector: Text = ".bill tbody tr:nth-child({i + 1}) > *"
     tab.texts(css(selector)).filter(it => not it.is_empty()).join(" | ")

@@ -1,0 +1,190 @@
+// The caterer takes meals off Ann's menu once its prices are bound. The figures here were worked
+// out by hand.
+import calls { Seen }
+import test_tabs { css }
+import server/scenarios { TestClient, checkpoint, kill, start }
+import ../../share/details { Meal }
+import ../../share/meals { Choice }
+import ../counts { position, send_count, wait_until }
+import ../event { child, choosing, fish, march, vegan }
+import ../events
+import ../main { play }
+import ../menus { ann_has_chosen, edit_menu, numbers }
+import ../notices { last_mail }
+import ../requests
+import ./amounts { amounts, items }
+import ./caps { accept, caps }
+
+with scenarios, test_tabs
+
+const duck = Meal { id: 4, name: "Duck", price: 55 }
+
+// Each of these returns the refusal, or "" if the edit is saved.
+pub fn add(caterer: TestClient, id: Str, meal: Meal) -> Text {
+  edit_menu(caterer, id, it => it.other_meals.push(meal))
+}
+
+pub fn remove(caterer: TestClient, id: Str, meals: [Meal]) -> Text {
+  edit_menu(caterer, id, it => it.other_meals.retain(had => meals.all(meal => meal.id != had.id)))
+}
+
+test "a meal that's added late can be removed, and the host is told of both" {
+  play(() => {
+    (caterer, ann, id) = ann_has_chosen()
+    wait_until(march(7, 9))
+    for is_adding in [true, false] {
+      since = checkpoint()
+      refusal = if is_adding { add(caterer, id, vegan) } else { remove(caterer, id, [vegan]) }
+      expect refusal == ""
+        and last_mail("ann", since).contains("your caterer has changed the booking")
+    }
+
+    tab = ann.open_tab("/events/{id}")
+    expect tab.texts(css(".history p"))[..2]
+      == ["Admin changed the menu to remove Vegan", "Admin changed the menu to add Vegan at $50.00"]
+    expect items(tab) == [
+      "Beef | 70 | 90 | $42.50 | $2,975.00",
+      "Fish | 20 | 40 | $48.00 | $960.00",
+      "Child | 10 | 30 | $18.00 | $180.00",
+      "Total | 100 | $4,115.00",
+    ]
+  })
+}
+
+test "an hour before the start, a meal leaves the host's form, the bill and the kitchen sheet" {
+  play(() => {
+    (caterer, ann, id) = ann_has_chosen(also: [duck])
+    wait_until(march(20, 17))
+    office = caterer.open_tab("/events/{id}/edit")
+    office.click("Remove meal 4")
+    office.click("Save changes")
+    expect office.is_visible("Admin changed the menu to remove Duck")
+
+    home = ann.open_tab("/events/{id}")
+    expect home.count(css(".choice")) == 3 and home.is_visible("$4,115.00 in all")
+    expect not home.has_text(css(".entry"), "Duck") and not home.has_text(css(".bill"), "Duck")
+    office.visit("/kitchen?from=2027-03-20")
+    expect office.texts(css(".totals li")) == ["100 meals in all", "70 Beef", "20 Fish", "10 Child"]
+    expect not office.screen().contains("Duck")
+  })
+}
+
+test "an edit that also removes a meal that guests have is refused whole, and so is a renaming" {
+  play(() => {
+    (caterer, ann, id) = ann_has_chosen(also: [duck])
+    wait_until(march(7, 9))
+    since = checkpoint()
+    expect remove(caterer, id, [duck, fish]).starts_with("Some guests have Fish.")
+    expect remove(caterer, id, [fish, child]).starts_with("Some guests have Fish and Child.")
+    expect edit_menu(caterer, id, it => { it.other_meals[2].name = "Goose" })
+      == "It's too late to rename Duck."
+    expect numbers(ann, id) == [70, 20, 10, 0] and last_mail("ann", since) == ""
+  })
+}
+
+test "a meal stays while a request asks for it, and the request's lines go on naming it" {
+  play(() => {
+    (caterer, ann, id) = ann_has_chosen()
+    wait_until(march(18, 9))
+    expect add(caterer, id, vegan) == ""
+    send_count(ann, id, 100, choices: choosing(20, 10, 1))
+    expect remove(caterer, id, [vegan]).starts_with("A waiting request asks for Vegan.")
+    caterer.send(Server.requests.decline(Seen.of(position(caterer, id)), ""))
+    expect remove(caterer, id, [vegan]) == ""
+    expect ann.open_tab("/events/{id}").texts(css(".history .meals"))[..2]
+      == ["69 Beef, 20 Fish, 10 Child, 1 Vegan", "69 Beef, 20 Fish, 10 Child, 1 Vegan"]
+  })
+}
+
+test "a meal can go once the host has given it up, and can't then be chosen" {
+  play(() => {
+    (caterer, ann, id) = ann_has_chosen()
+    wait_until(march(7, 9))
+    expect add(caterer, id, vegan) == ""
+    send_count(ann, id, 100, choices: choosing(20, 10, 5))
+    expect amounts(ann, id) == "4152.50, least 3155.00"
+    expect remove(caterer, id, [vegan]).starts_with("Some guests have Vegan.")
+    send_count(ann, id, 100, choices: choosing(20, 10))
+    seen = Seen.of(position(ann, id))
+    expect remove(caterer, id, [vegan]) == ""
+
+    was = ann.send(Server.events.one(id))
+    expect ann.send(Server.counts.submit(seen, 100, "", choosing(20, 10, 2))) fails e
+      and e.code == "changed_elsewhere"
+    expect send_count(ann, id, 100, choices: choosing(20, 10, 2)) fails e
+      and e.message == "That meal isn't on the menu."
+    expect ann.send(Server.events.one(id)) == was
+  })
+}
+
+test "a removed meal's place is free for another, even in the same edit" {
+  play(() => {
+    (caterer, ann, id) = ann_has_chosen()
+    wait_until(march(7, 9))
+    for i in 0..5 {
+      expect add(caterer, id, Meal { id: 10 + i, name: "Dish {i}", price: 60 }) == ""
+    }
+
+    tart = Meal { id: 20, name: "Tart", price: 30 }
+    expect add(caterer, id, tart) == "An event can have up to 8 meals."
+    expect edit_menu(caterer, id, it => { it.other_meals[6] = tart }) == ""
+    expect items(ann.open_tab("/events/{id}"))[7] == "Tart | 0 | 20 | $30.00 | $0.00"
+  })
+}
+
+// ## What a removal leaves as it was
+
+test "removing a meal that a checkpoint counted moves neither the least amount nor a cap" {
+  play(() => {
+    (caterer, ann, id) = ann_has_chosen()
+    wait_until(march(11, 9))
+    (meal, choices, caps_left) =
+      each((fish, choosing(0, 10), [80, 20]), (child, choosing(10, 0), [80, 30]))
+    send_count(ann, id, 80, choices: choices)
+    expect amounts(ann, id).ends_with("least 3635.00") and remove(caterer, id, [meal]) == ""
+    kill()
+    start([])
+    expect amounts(ann, id).ends_with("least 3635.00") and caps(ann, id) == caps_left
+    expect ann.open_tab("/events/{id}").texts(css(".history .meals"))[1]
+      == "70 Beef, 20 Fish, 10 Child"
+  })
+}
+
+test "an accepted request's guarantee keeps the discount that a removed meal had" {
+  play(() => {
+    (caterer, ann, id) = ann_has_chosen(also: [duck])
+    wait_until(march(18, 9))
+    send_count(ann, id, 100, choices: choosing(20, 10) + [Choice { meal: duck.id, guests: 10 }])
+    accept(caterer, id)
+    send_count(ann, id, 100, choices: choosing(20, 10))
+    expect edit_menu(caterer, id, it => { it.other_meals[2].price = 50 }) == ""
+    expect amounts(ann, id) == "4190.00, least 4190.00"
+    expect remove(caterer, id, [duck]) == ""
+    expect items(ann.open_tab("/events/{id}"))[3..]
+      == ["To reach the least amount | $75.00", "Total | 100 | $4,190.00"]
+  })
+}
+
+test "guests who are billed beyond the count go by the lowest price that's left on the menu" {
+  play(() => {
+    (caterer, ann, id) = ann_has_chosen()
+    wait_until(march(7, 9))
+    send_count(ann, id, 75, choices: choosing(40, 0))
+    expect amounts(ann, id) == "3497.50, least 3155.00"
+    expect remove(caterer, id, [child]) == ""
+    expect amounts(ann, id) == "3620.00, least 3155.00"
+  })
+}
+
+test "a removed meal can come back, but not above its agreed price" {
+  play(() => {
+    (caterer, _, id) = ann_has_chosen(also: [duck])
+    wait_until(march(7, 9))
+    expect remove(caterer, id, [duck]) == ""
+    expect add(caterer, id, Meal { ..duck, name: "Goose" }) == "It's too late to rename Duck."
+    again = each(duck, Meal { ..duck, id: 9 }, Meal { ..duck, id: 9, name: " DUCK" })
+    expect add(caterer, id, Meal { ..again, price: 55.01 })
+      .starts_with("The agreed price of Duck is $55.00 per guest.")
+    expect add(caterer, id, again) == ""
+  })
+}
