@@ -39,7 +39,14 @@ fn lowest_price(details: Details) -> Price {
   lowest
 }
 
+// One meal is billed by the guest, even if it's been discounted below others that were removed.
 pub fn least_amount(order: Order) -> Money {
+  largest = largest_guarantee(order)
+  if not order.details.has_one_meal() { return largest }
+  min(largest, order.details.main().cost(order.standing.floor))
+}
+
+fn largest_guarantee(order: Order) -> Money {
   spec prices = order.price_list()
   claim result >= 0
   claim every stage in order.passed { guarantee(prices, stage.standing) <= result.units }

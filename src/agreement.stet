@@ -2,6 +2,7 @@
 import calls
 import locale
 import messages { Intl }
+import ../share/bill
 import ../share/details { Currency, Details, Money, Price }
 import ../share/range { Checkpoint, Guests }
 import ./event { Event }
@@ -84,10 +85,27 @@ fn discount_for(event: Event, wanted: Details) -> Price {
   agreed - wanted.price
 }
 
+// One meal is billed by the guest, so removing the rest mustn't undo a guarantee of dearer ones.
+pub fn check_least_amount(event: Event, wanted: Details) {
+  had = event.details
+  if had.has_one_meal() or not wanted.has_one_meal() { return }
+
+  least = bill.least_amount(event.order())
+  if least > max(had.price, wanted.price) * event.standing.floor {
+    names = had.other_meals.map(it => it.name).join(" or ")
+    fail calls.invalid(
+      "Keep {names} on the menu, or add another meal. The host has guaranteed {money(least, had.currency)}, and {had.main_meal} alone could come to less."
+    )
+  }
+}
+
+fn money(amount: Money, currency: Currency) -> Text {
+  with Intl = messages.English {} { locale.money(amount, currency.code) }
+}
+
 fn too_dear(meal_name: Str?, agreed: Money, currency: Currency) -> Text {
-  amount = with Intl = messages.English {} { locale.money(agreed, currency.code) }
   which = if meal_name is some(name) { " of {name}" } else { "" }
-  "The agreed price{which} is {amount} per guest. It's too late to charge more, or to change the currency."
+  "The agreed price{which} is {money(agreed, currency)} per guest. It's too late to charge more, or to change the currency."
 }
 
 spec fn keeps_meals(event: Event, wanted: Details) -> Bool {

@@ -1,5 +1,6 @@
 // What any edit of a saved event has to respect. `State.rules` asks these after every change.
 import unicode
+import ../share/bill
 import ../share/meals { are_on_menu }
 import ../share/order { Grant }
 import ../share/range { Limit }
@@ -35,6 +36,7 @@ fn EventEdit.keeps_every_rule(self) -> Bool {
     and @keeps_agreed_price()
     and @keeps_agreed_meals()
     and @keeps_removed_meals()
+    and @keeps_least_amount()
 }
 
 pub fn EventEdit.is_in_time(self) -> Bool { not @was.is_canceled and @now < @was.starts }
@@ -130,6 +132,13 @@ pub fn EventEdit.keeps_removed_meals(self) -> Bool {
   if meals == had and @saved.removed_meals == @was.removed_meals { return true }
   @saved.removed_meals
     == (had + @was.removed_meals).filter(meal => meals.all(it => it.id != meal.id))
+}
+
+// With one meal, the least amount is at most its price times the bottom of the range.
+pub fn EventEdit.keeps_least_amount(self) -> Bool {
+  (had, left) = (@was.details, @saved.details)
+  if had.has_one_meal() or not left.has_one_meal() { return true }
+  bill.least_amount(@was.order()) <= max(had.price, left.price) * @was.standing.floor
 }
 
 // Within the next 48 hours, a host meets no checkpoint that's earlier or stricter than they

@@ -51,6 +51,7 @@ fn revised(was: Event, wanted: Terms, now: Moment) -> Event {
   var saved = copy was
   agreement.revise(edit saved, wanted.details, planned, now)
   menus.check_removals(saved, was.details)
+  agreement.check_least_amount(was, wanted.details)
 
   spec made = EventEdit { was, saved, by_host: false, now }
   prove made.gives_notice() and made.gives_notice_of_date()

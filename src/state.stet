@@ -179,6 +179,11 @@ pub State is saved_state.Stored {
     kept_removed = tx.keeps_rule("a removed meal keeps its last price", keeps_removed_meals)
     proved require kept_removed
 
+    keeps_least_amount = are_fair or all_edits(before, after, tx, it => it.keeps_least_amount())
+    kept_least =
+      tx.keeps_rule("leaving one meal doesn't lower the least amount", keeps_least_amount)
+    proved require kept_least
+
     serves_its_choices = stays_true(before, after, it => event_rules.serves_its_choices(it))
     kept_choices = tx.keeps_rule("each chosen meal is on the menu, once", serves_its_choices)
     proved require kept_choices

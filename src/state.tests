@@ -344,6 +344,18 @@ test "a removed meal keeps its last price" {
   expect broken_by_revising(event => event.removed_meals.push(vegan)).contains("last price")
 }
 
+test "leaving one meal doesn't lower the least amount" {
+  (fishes, rule) = each((20, ""), (21, "leaving one meal doesn't lower the least amount"))
+  var was = Event { ..saved_wedding(), upcoming: [] }
+  was.passed[0].standing.choices = choosing(fishes, 0)
+  var saved = Event { ..was, removed_meals: [fish, child] }
+  saved.details.other_meals = []
+  expect broken_rule("cook", was, current => {
+    current.events.put("1", Private("ann", saved))
+    add_line(edit current, "1", entry_by("cook", :revised(was.terms(), saved.terms()), saved))
+  }) == rule
+}
+
 test "a new price is agreed at least 48 hours before the first checkpoint, and the start" {
   was = each(wedding(), Event { ..wedding(), starts: march(6), upcoming: [] })
   var dearer = copy was

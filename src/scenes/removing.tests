@@ -188,3 +188,42 @@ test "a removed meal can come back, but not above its agreed price" {
     expect add(caterer, id, again) == ""
   })
 }
+
+// ## Leaving one meal
+
+test "the last other meal stays while the host has guaranteed more than the main one would cover" {
+  play(() => {
+    (caterer, ann, id) = ann_has_chosen()
+    send_count(ann, id, 100, choices: choosing(20, 0))
+    wait_until(march(18, 9))
+    send_count(ann, id, 80)
+    expect amounts(ann, id) == "4360.00, least 4360.00"
+    expect remove(caterer, id, [fish, child])
+      == "Keep Fish or Child on the menu, or add another meal. The host has guaranteed $4,360.00, and Beef alone could come to less."
+
+    if each(true, false) {
+      expect remove(caterer, id, [fish]) == ""
+      expect remove(caterer, id, [child]).starts_with("Keep Child on the menu")
+      expect edit_menu(caterer, id, it => { it.other_meals = [vegan] }) == ""
+      expect amounts(ann, id) == "4360.00, least 4360.00"
+    } else {
+      expect edit_menu(caterer, id, it => { it.other_meals[0].price = 42.50 }) == ""
+      expect remove(caterer, id, [fish, child]) == ""
+      expect amounts(ann, id) == "4250.00, least 4250.00"
+    }
+  })
+}
+
+test "a meal that's left alone is billed by the guest, with or without a discount" {
+  play(() => {
+    (caterer, ann, id) = ann_has_chosen()
+    wait_until(march(18, 9))
+    send_count(ann, id, 70)
+    expect remove(caterer, id, [fish, child]) == ""
+    expect amounts(ann, id) == "4250.00, least 4115.00"
+    expect edit_menu(caterer, id, it => { it.price = 30 }) == ""
+    expect ann.open_tab("/events/{id}").is_visible("$3,000.00 at $30.00 each")
+    expect edit_menu(caterer, id, it => { it.price = 42.50 }) == ""
+    expect amounts(ann, id) == "4250.00, least 4115.00"
+  })
+}
