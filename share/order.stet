@@ -1,6 +1,6 @@
 // What a host has ordered, and how the checkpoints and accepted requests so far bind their meals.
 // The server decides with these functions, and the page uses the same ones to look ahead.
-import ./details { Details, Meal }
+import ./details { Details, Meal, main_id }
 import ./meals { Meals }
 import ./range { Stage, Standing, max_guests }
 
@@ -93,6 +93,12 @@ pub fn Order.caps(self) -> List<Cap> {
   claim every cap in result { @cap(cap.meal) == cap.guests }
 
   @details.menu().filter_map(meal => Cap { meal: meal.id, guests: try @cap(meal.id) })
+}
+
+// Whether the range says it all. It may not once the other meals are removed, since the main one
+// keeps its cap.
+pub fn Order.is_just_a_count(self) -> Bool {
+  @details.has_one_meal() and @cap(main_id) == @standing.ceiling
 }
 
 // Whether the host can save that without asking.

@@ -67,9 +67,9 @@ pub fn announce(edit tx: Tx, found: Found, change: Change, note: Note, requested
   }
 }
 
-// A paragraph for the mail about a request or its answer, if there's more than one meal.
+// A paragraph for the mail about a request or its answer, if there's more to it than the count.
 fn about_meals(order: Order, change: Change, requested: Choices) -> Text {
-  if order.details.has_one_meal() { return "" }
+  if order.is_just_a_count() { return "" }
   wanted = change.meals(order.standing, requested) else return ""
   listed = meal_words.listed(order.details, wanted)
   match change {

@@ -63,7 +63,7 @@ pub view CountForm(summary: Summary, edit typed: Guests?) {
         <Icon name={icons.plus}/>
       </button>
     </div>
-    if not summary.details.has_one_meal() {
+    if not @order.is_just_a_count() {
       <MealField order={@order} meal={summary.details.main()}>
         <output>{@wanted?.number(main_id).with_commas() else "–"}</output>
       </MealField>
@@ -113,7 +113,7 @@ view MealField(order: Order, meal: Meal, children: view()) {
   <div class="choice">
     <span>
       {meal.name}
-      if meal.id == main_id { " (everyone else)" }
+      if meal.id == main_id and not order.details.has_one_meal() { " (everyone else)" }
       <small>
         {wording.money(order.details, meal.price)}
         if order.cap(meal.id) is some(cap) { " · up to {cap.with_commas()}" }
@@ -145,7 +145,7 @@ fn effect(order: Order, wanted: Meals) -> Text {
   (standing, guests, after) = (order.standing, wanted.count, order.after(wanted))
   (moved, owed) = (after.standing, Bill(after))
   bill = "billed for {wording.guests(moved.billed())} ({wording.amount(after)})"
-  if not order.allows(wanted) and not order.details.has_one_meal() {
+  if not order.allows(wanted) and not order.is_just_a_count() {
     var reasons = meal_words.over_caps(order, wanted)
     if guests > standing.top() {
       reasons.insert(0, "The range ends at {standing.top().with_commas()}.")

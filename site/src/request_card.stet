@@ -20,7 +20,7 @@ pub view RequestCard(summary: Summary, request: Request, children: view()) {
       children()
       <h3>{headline(summary, request)}</h3>
       if not request.note.is_blank() { <q>{request.note}</q> }
-      if summary.details.has_one_meal() {
+      if summary.order().is_just_a_count() {
         <p>{consequence(summary, request)}</p>
       } else {
         <p><strong>{meal_words.listed(summary.details, request.meals())}</strong></p>

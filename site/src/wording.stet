@@ -5,7 +5,7 @@ import ../../share/bill { Bill }
 import ../../share/details { Details, Money }
 import ../../share/order { Order }
 import ../../share/range { Limit, Standing }
-import ../../share/summary { Position }
+import ../../share/summary { Summary }
 
 pub fn guests(count: Int) -> Text { count.with_noun("guest", "guests") }
 
@@ -39,9 +39,10 @@ pub fn allowed(standing: Standing) -> Text {
 }
 
 // What a waiting request asks, to follow "asks" or "asked".
-pub fn asked(position: Position) -> Text? {
-  count = try position.request?.guests
-  if count > position.standing.top() { "for {count.with_commas()}" } else { "to change meals" }
+pub fn asked(summary: Summary) -> Text? {
+  count = try summary.position.request?.guests
+  is_for_guests = count > summary.position.standing.top() or summary.details.has_one_meal()
+  if is_for_guests { "for {count.with_commas()}" } else { "to change meals" }
 }
 
 pub fn leeway(limit: Limit) -> Text {

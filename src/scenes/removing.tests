@@ -227,3 +227,30 @@ test "a meal that's left alone is billed by the guest, with or without a discoun
     expect amounts(ann, id) == "4250.00, least 4115.00"
   })
 }
+
+test "a meal that's left alone keeps its cap, and both sides are told why more is a request" {
+  play(() => {
+    (caterer, ann, id) = ann_has_chosen()
+    wait_until(march(7, 9))
+    send_count(ann, id, 90)
+    expect remove(caterer, id, [fish, child]) == ""
+    (home, since) = (ann.open_tab("/events/{id}"), checkpoint())
+    expect home.texts(css(".choice small")) == ["$42.50 · up to 90"]
+    home.type("Guests", "95")
+    expect home.has_text(css(".effect"), "Beef is over its cap of 90. That needs your caterer's")
+    home.click("Send request")
+    expect last_mail("admin", since).contains("95 Beef. Beef is over its cap of 90.")
+
+    office = caterer.open_tab("/")
+    expect office.is_visible("Asks for 95")
+    for tab in [home, office] {
+      expect tab.has_text(
+        css(".request"),
+        "Beef is over its cap of 90. The amount would be $4,037.50",
+      )
+    }
+
+    office.click("Accept 95 for Wedding")
+    expect numbers(ann, id) == [95] and caps(ann, id) == [95]
+  })
+}
