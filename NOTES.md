@@ -104,7 +104,6 @@ A *host* is a client. The *caterer* is anyone on the staff, or an admin. One ser
   unanswered when the event begins lapses.
 - A request that keeps the count is called a request to change meals, all over the event's page and in
   the mail's subject.
-- If a meal is removed while the host has a number typed for it, their next save is stopped once to say so.
 - On a phone, each meal takes two lines of the itemized bill at most, unless its name is long.
 - A host who has made 50 changes to an event in 24 hours has to wait ten minutes before each new number.
 - The host sees what the least billed would become before sending a request, and both sides see it

@@ -38,7 +38,7 @@ export mutation revise(
   saved
 }
 
-fn revised(was: Event, wanted: Terms, now: Moment) -> Event {
+pub fn revised(was: Event, wanted: Terms, now: Moment) -> Event {
   // The proofs of `State.rules` rest on these.
   claim if succeeds and event_rules.is_current(was, now) {
     event_rules.breaks_no_rule(EventEdit { was, saved: result, by_host: false, now })

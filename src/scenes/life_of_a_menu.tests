@@ -1,16 +1,16 @@
 // Takes a wedding's meals through generated steps, in the real code and in a plain model. The model
 // has one plate for each guest, and moves its caps as each thing happens.
 import ../../share/bill { Bill }
-import ../../share/details { Money }
+import ../../share/details { Meal, Money }
 import ../../share/meals { Meals }
-import ../agreement
-import ../event { Event, choosing, march, vegan, wedding_with_menu }
-import ../schedule { Schedule }
+import ../event { Event, child, choosing, fish, march, vegan, wedding_with_menu }
+import ../revisions
 
 type Beefs = Int where 0 <= it <= 110
 type Others = Int where 0 <= it <= 35
 type Nudge = Int where -12 <= it <= 12
 type Which = Int where 0 <= it <= 3
+type Other = Int where 1 <= it <= 3
 type Dollars = Int where 0 <= it <= 55
 type Days = Int where 0 <= it <= 3
 
@@ -19,16 +19,18 @@ type Action =
   | nudge(meal: Which, by: Nudge)
   | accept
   | charge(meal: Which, dollars: Dollars)
-  | add_vegan
+  | add(meal: Other)
+  | remove(meal: Other, is_given_up: Bool)
 
 data Step { days_later: Days, action: Action }
 
-// Each list has Beef, Fish, Child and Vegan, but Vegan has no price until it's added.
+// Each list has Beef, Fish, Child and Vegan, whether or not they're on the menu.
 data Model {
   today: Int = 1,
   numbers: List<Int> = [100, 0, 0, 0],
-  cents: List<Int> = [4250, 4800, 1800],
-  agreed: List<Int> = [4250, 4800, 1800],
+  menu: List<Int> = [0, 1, 2],
+  cents: List<Int> = [4250, 4800, 1800, 5000],
+  agreed: List<Int> = [4250, 4800, 1800, 5000],
   caps: List<Int> = [100_000, 100_000, 100_000, 100_000],
   low: Int = 0,
   high: Int = 100_000,
@@ -43,13 +45,18 @@ fn Model.plates(self, numbers: [Int]) -> List<Int> {
 }
 
 fn Model.least(self) -> Int {
-  @guarantees.map(((numbers, low)) => @plates(numbers)[..min(low, numbers.sum())].sum()).max()
-    else 0
+  sums = @guarantees.map(((numbers, low)) => @plates(numbers)[..min(low, numbers.sum())].sum())
+  largest = sums.max() else 0
+  if @menu.size == 1 { min(largest, @cents[0] * @low) } else { largest }
 }
 
 fn Model.amount(self) -> Int {
+  if @menu.size == 1 { return @cents[0] * max(@low, @numbers.sum()) }
   missing = max(0, @low - @numbers.sum())
-  max(@plates(@numbers).sum() + missing * (@cents.min() else never), @least())
+  max(
+    @plates(@numbers).sum() + missing * (@menu.map(meal => @cents[meal]).min() else never),
+    @least(),
+  )
 }
 
 fn Model.end_day(edit self) {
@@ -88,18 +95,26 @@ fn Model.charge(edit self, meal: Int, cents: Int) {
   if is_in_time { @agreed = @cents }
 }
 
-fn send(edit event: Event, edit model: Model, numbers: List<Int>) {
+fn Model.remove(edit self, meal: Int) {
+  is_wanted = @numbers[meal] > 0 or (@asked is some(asked) and asked[meal] > 0)
+  var after = copy self
+  after.menu.retain(it => it != meal)
+  if not is_wanted and after.least() == @least() { @menu = after.menu }
+}
+
+fn send(edit event: Event, edit model: Model, entered: [Int]) {
+  numbers = List.filled_by(4, meal => if model.menu.has(meal) { entered[meal] } else { 0 })
   wanted = Meals { count: numbers.sum(), choices: choosing(numbers[1], numbers[2], numbers[3]) }
   _ = event.submit(wanted, "", march(model.today, 12))
   model.send(numbers)
 }
 
 fn act(edit event: Event, edit model: Model, action: Action) {
-  var details = copy event.details
+  var terms = event.terms(), numbers = copy model.numbers
+  edit details = terms.details
   match action {
     :send(beefs, fishes, children) => send(edit event, edit model, [beefs, fishes, children, 0])
-    :nudge(meal, by) => if meal < model.cents.size {
-      var numbers = copy model.numbers
+    :nudge(meal, by) => {
       numbers[meal] = max(0, numbers[meal] + by)
       send(edit event, edit model, numbers)
     }
@@ -107,26 +122,39 @@ fn act(edit event: Event, edit model: Model, action: Action) {
       if event.request.take() is some(request) { event.grant(request.meals()) }
       model.accept()
     }
-    :charge(meal, dollars) => if meal < model.cents.size {
+    :charge(meal, dollars) => if model.menu.find(meal) is some(at) {
       price = Money.units(dollars * 100)
-      if meal == 0 { details.price = price } else { details.other_meals[meal - 1].price = price }
+      if at == 0 { details.price = price } else { details.other_meals[at - 1].price = price }
       model.charge(meal, dollars * 100)
     }
-    :add_vegan => if model.cents.size == 3 {
-      details.other_meals.push(vegan)
-      model.cents.push(5000)
-      model.agreed.push(5000)
+    :add(meal) => if not model.menu.has(meal) {
+      price = Money.units(model.agreed[meal])
+      details.other_meals.push(Meal { ..[fish, child, vegan][meal - 1], price })
+      model.menu.push(meal)
+      model.cents[meal] = model.agreed[meal]
+    }
+    :remove(meal, is_given_up) => {
+      numbers[meal] = 0
+      if is_given_up { send(edit event, edit model, numbers) }
+      details.other_meals.retain(it => it.id != meal)
+      model.remove(meal)
     }
   }
 
-  // An edit that's refused shows in the prices.
-  dates = Schedule { starts: event.starts, upcoming: event.upcoming }
-  agreement.revise(edit event, details, dates, march(model.today, 12)) catch e {
-    expect e.message.starts_with("The agreed price")
+  // An edit that's refused shows in the menu and its prices.
+  event = revisions.revised(event, terms, march(model.today, 12)) catch e {
+    reasons: List<Text> = if action is :remove(_, _) {
+      ["Some guests have", "A waiting request", "Keep"]
+    } else {
+      ["The agreed price"]
+    }
+
+    expect reasons.any(it => e.message.starts_with(it))
+    return
   }
 }
 
-test "the meals, caps and amounts match the model's" (steps: List<Step>) {
+fn compare(steps: [Step]) {
   var wedding = wedding_with_menu(), model = Model {}
   for step in steps {
     before = Bill(wedding.order())
@@ -137,16 +165,34 @@ test "the meals, caps and amounts match the model's" (steps: List<Step>) {
     act(edit wedding, edit model, step.action)
     (order, menu) = (wedding.order(), wedding.details.menu())
     after = Bill(order)
-    expect menu.map(it => it.price.units) == model.cents
-    expect menu.map(it => order.standing.meals().number(it.id)) == model.numbers[..menu.size]
-    expect menu.map(it => order.cap(it.id) else 100_000) == model.caps[..menu.size]
+    expect menu.map(it => (it.id, it.price.units)) == model.menu.map(it => (it, model.cents[it]))
+    expect List.filled_by(4, meal => order.standing.meals().number(meal)) == model.numbers
+    expect menu.map(it => order.cap(it.id) else 100_000) == model.menu.map(it => model.caps[it])
     expect (order.standing.floor, order.standing.top()) == (model.low, model.high)
     expect (wedding.request is none) == (model.asked is none)
     expect (after.amount().units, after.least_amount.units) == (model.amount(), model.least())
 
     if step.action is not :charge(_, _) { expect after.least_amount >= before.least_amount }
-    if step.action is :nudge(meal, by) and by < 0 and meal < menu.size {
+    if step.action is :nudge(_, by) and by < 0 {
       expect after.amount() <= before.amount() and wedding.request is none
     }
   }
+}
+
+test "the meals, caps and amounts match the model's" (steps: List<Step>) { compare(steps) }
+
+// Few of those steps would leave one meal after a checkpoint has counted others.
+test "they match once the menu has been cut down late" (
+  fishes: Others,
+  children: Others,
+  steps: List<Step>,
+) {
+  actions: List<Action> = [
+    :send(70, fishes, children),
+    :accept,
+    :accept,
+    :remove(1, true),
+    :remove(2, true),
+  ]
+  compare(actions.map(action => Step { days_later: 3, action }) + steps)
 }

@@ -2,7 +2,7 @@
 // out by hand.
 import calls { Seen }
 import test_tabs { css }
-import server/scenarios { TestClient, checkpoint, kill, start }
+import server/scenarios { TestClient, checkpoint, kill, start, wait }
 import ../../share/details { Meal }
 import ../../share/meals { Choice }
 import ../counts { position, send_count, wait_until }
@@ -114,6 +114,31 @@ test "a meal can go once the host has given it up, and can't then be chosen" {
     expect send_count(ann, id, 100, choices: choosing(20, 10, 2)) fails e
       and e.message == "That meal isn't on the menu."
     expect ann.send(Server.events.one(id)) == was
+  })
+}
+
+test "a save is stopped if its meal has gone since it was typed, whether or not the page has heard" {
+  play(() => {
+    (caterer, ann, id) = ann_has_chosen(also: [vegan])
+    wait_until(march(7, 9))
+    tab = ann.open_tab("/events/{id}")
+    tab.type("Guests having Vegan", "2")
+    has_heard = each(true, false)
+    if not has_heard { tab.set_network(:offline) }
+    expect remove(caterer, id, [vegan]) == ""
+    was = ann.send(Server.events.one(id))
+    if has_heard { wait(1m) }
+    expect tab.is_visible("Guests having Vegan") != has_heard
+
+    tab.click("Save count")
+    tab.set_network(:ok)
+    wait(1m)
+    expect ann.send(Server.events.one(id)) == was
+    expect tab.has_text(css(".form-error"), "has changed since you")
+    expect not tab.is_visible("Guests having Vegan")
+    tab.click("Save count")
+    expect position(ann, id).revision == was.position.revision + 1
+    expect numbers(ann, id) == [70, 20, 10]
   })
 }
 

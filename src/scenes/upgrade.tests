@@ -1,9 +1,10 @@
 // Starts this build on stores that earlier ones saved in a scene.
 import test_tabs { css }
 import server/scenarios { TestClient, kill, remove_file, start, write_file }
+import ../../share/details { Meal }
 import ../account { signed_in }
 import ../counts { figures, send_count, wait_until }
-import ../event { child, choosing, march }
+import ../event { child, choosing, fish, march }
 import ../events
 import ../main { play }
 import ../menus { edit_menu, numbers }
@@ -12,6 +13,7 @@ import ../revisions { change_terms }
 import ./amounts { amounts }
 import ./caps { accept, caps }
 import ./event_screen { tally }
+import ./removing { add, remove }
 
 with scenarios, test_tabs
 
@@ -129,5 +131,30 @@ test "a request from before menus can be accepted, as all Standard" {
     (caterer, bo, id) = bring_in_menus("bo")
     accept(caterer, id)
     expect numbers(bo, id) == [140] and caps(bo, id) == [140] and range_of(bo, id) == (100, 140)
+  })
+}
+
+// ## From before late removals
+// Commit 2910d88 saved store_before_removals/. Ann had 20 Fish and 10 Child at two checkpoints. On
+// March 11, Fish was cut to $45, and she saved 80 Beef and 10 Child.
+
+const first_log_before_removals: [u8] = embed "store_before_removals/state.0"
+const second_log_before_removals: [u8] = embed "store_before_removals/state.1"
+const repeats_before_removals: [u8] = embed "store_before_removals/state.repeats"
+
+test "an event from before late removals loses a meal, and keeps its amounts and agreed prices" {
+  play(() => {
+    kill()
+    wait_until(march(12, 9))
+    write_file("data/state.0", first_log_before_removals)
+    write_file("data/state.1", second_log_before_removals)
+    write_file("data/state.repeats", repeats_before_removals)
+    start([])
+    (caterer, ann) = (signed_in("admin"), signed_in("ann"))
+    id = copy ann.send(Server.events.list())[0].id
+    expect amounts(ann, id) == "3605.00, least 3605.00"
+    expect remove(caterer, id, [fish]) == ""
+    expect amounts(ann, id) == "3605.00, least 3605.00" and numbers(ann, id) == [80, 10]
+    expect add(caterer, id, Meal { ..fish, id: 9, price: 49 }).contains("of Fish is $48.00")
   })
 }
