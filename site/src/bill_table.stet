@@ -20,7 +20,7 @@ pub view BillTable(order: Order) {
   ]
   live table = data_table.table(@rows, row => row.id, @columns)
 
-  <data_table.Table table={@table} label="Meals">
+  <data_table.Table table={@table} label="Meals" class="items">
     view cell(row, field) {
       text = @table.cell_text(row, field)
       if row.id == "total" and not text.is_empty() { <strong>{text}</strong> } else { {text} }

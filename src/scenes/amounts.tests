@@ -152,3 +152,48 @@ test "the most guests, meals and checkpoints are billed exactly, at the highest 
     ]
   })
 }
+
+fn check_two_lines_a_meal(tab: BrowserTab) {
+  tab.resize(390, 800)
+  for row in 1..=3 {
+    selector: Text = ".bill tbody tr:nth-child({row}) > *"
+    [name, guests, cap, price, amount] = tab.bounding_boxes(css(selector)) else never
+    expect [name, guests, cap, price, amount].all(
+      it => 0.0 < it.height < 30.0 and it.x + it.width <= 390.0
+    )
+    for (left, right) in [(name, amount), (guests, cap), (cap, price)] {
+      expect (left.y - right.y).abs() < 5.0 and left.x + left.width <= right.x
+    }
+
+    expect name.y + name.height <= guests.y
+  }
+
+  expect not tab.overflows_horizontally(css("html"))
+    and not tab.overflows_horizontally(css(".items"))
+}
+
+test "on a phone, each meal takes two lines of the bill, with all of its figures" {
+  set_time_limit(2m)
+  play(() => {
+    (caterer, ann, id) = ann_has_chosen()
+    wait_until(march(7, 9))
+    tab = each(ann, caterer).open_tab("/events/{id}")
+    check_two_lines_a_meal(tab)
+    expect items(tab)[..3] == [
+      "Beef | 70 | 90 | $42.50 | $2,975.00",
+      "Fish | 20 | 40 | $48.00 | $960.00",
+      "Child | 10 | 30 | $18.00 | $180.00",
+    ]
+  })
+}
+
+test "the widest figures take two lines too, and a long name wraps" {
+  set_time_limit(2m)
+  play(() => {
+    (caterer, ann, id) = anns_menu(also: [Meal { ..vegan, name: "W".repeat(40) }])
+    expect edit_menu(caterer, id, it => { (it.price, it.currency) = (100_000, :chf) }) == ""
+    send_count(ann, id, 100_000)
+    wait_until(march(7, 9))
+    check_two_lines_a_meal(ann.open_tab("/events/{id}"))
+  })
+}
