@@ -42,8 +42,8 @@ Notices is jobs.Queue {
 pub fn queue(edit tx: Tx, notice: Notice) { Notices {}.add(edit tx, notice.user_id, notice) }
 
 pub fn announce(edit tx: Tx, found: Found, change: Change, note: Note, requested: Choices) {
-  news = headline(change) else return
   standing = found.event.standing
+  news = headline(change, standing.count) else return
 
   // A subject has to be one line, whatever the title has in it.
   title = found.event.details.title.words().list().join(" ")
@@ -86,9 +86,10 @@ fn about_meals(order: Order, change: Change, requested: Choices) -> Text {
 }
 
 // Returns none for a change that isn't worth a mail.
-fn headline(change: Change) -> Text? {
+fn headline(change: Change, count: Int) -> Text? {
   match change {
     :booked => "your event is booked"
+    :asked(guests) if guests == count => "a request to change meals"
     :asked(guests) => "a request for {guests} guests"
     :accepted => "your request was accepted"
     :declined(_) => "your request was declined"

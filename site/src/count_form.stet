@@ -41,7 +41,7 @@ pub view CountForm(summary: Summary, edit typed: Guests?) {
     receipt = await Server.counts.submit(@decision.seen, guests, note, entered)
     @typed_meals.clear()
     if receipt.change is :asked(_) { @typed = @standing.count }
-    toasts.show(confirmation(receipt), kind: :success)
+    toasts.show(confirmation(receipt, @standing.count), kind: :success)
   }
 
   <form
@@ -103,7 +103,7 @@ pub view CountForm(summary: Summary, edit typed: Guests?) {
     </button>
     if summary.position.request is some(request) {
       <small class="muted">
-        "This replaces your request for {wording.guests(request.guests)}."
+        "This replaces your request {wording.request(request.guests, @standing.count)}."
       </small>
     }
   </form>
@@ -172,9 +172,9 @@ fn effect(order: Order, wanted: Meals) -> Text {
   }
 }
 
-fn confirmation(receipt: Receipt) -> Text {
+fn confirmation(receipt: Receipt, count: Guests) -> Text {
   match receipt.change {
-    :asked(guests) => "Your request for {wording.guests(guests)} has been sent."
+    :asked(guests) => "Your request {wording.request(guests, count)} has been sent."
     else => "Saved. You're billed for {wording.guests(receipt.billed)} today."
   }
 }

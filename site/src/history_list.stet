@@ -80,7 +80,7 @@ fn deeds(summary: Summary, lines: [HistoryLine]) -> List<Happening> {
     happenings.push(Happening {
       at: line.at,
       when: locale.date_time(line.at, zone: summary.details.zone),
-      text: "{line.by} {deed(line, moves_meals)}",
+      text: "{line.by} {deed(line, had.count, moves_meals)}",
       meals: listed(details, line.change.meals(line.standing, line.requested)),
       note: line.note,
       billed: line.standing.billed(),
@@ -90,17 +90,17 @@ fn deeds(summary: Summary, lines: [HistoryLine]) -> List<Happening> {
   happenings
 }
 
-fn deed(line: HistoryLine, moves_meals: Bool) -> Text {
+fn deed(line: HistoryLine, old_count: Int, moves_meals: Bool) -> Text {
   count = line.standing.count
   match line.change {
     :booked => "booked the event for {wording.guests(count)}"
     :counted(was) if was == count and moves_meals => "changed the meals for {wording.guests(count)}"
     :counted(was) if was == count => "confirmed {wording.guests(count)}"
     :counted(was) => "changed the count from {was.with_commas()} to {count.with_commas()}"
-    :asked(guests) => "asked for {wording.guests(guests)}"
-    :withdrew(guests) => "withdrew the request for {wording.guests(guests)}"
-    :accepted => "accepted the request for {wording.guests(count)}, with at least {line.standing.floor.with_commas()} to be billed"
-    :declined(guests) => "declined the request for {wording.guests(guests)}"
+    :asked(guests) => "asked {wording.request(guests, count)}"
+    :withdrew(guests) => "withdrew the request {wording.request(guests, count)}"
+    :accepted => "accepted the request {wording.request(count, old_count)}, with at least {line.standing.floor.with_commas()} to be billed"
+    :declined(guests) => "declined the request {wording.request(guests, count)}"
     :revised(was, saved) => "changed {differences(was, saved).join(", and ")}"
     :canceled => "canceled the event"
   }

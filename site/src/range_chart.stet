@@ -234,7 +234,9 @@ fn span_labels(span: Span, scale: GuestScale, is_current: Bool) -> List<Label> {
 
 fn request_labels(summary: Summary, x: F64, scale: GuestScale) -> List<Label> {
   guests = summary.position.request?.guests else return []
-  (text, line) = ("Asked for {guests.with_commas()}", Stroke.level(x, x, scale.y(guests), dot))
+  keeps_count = guests == summary.position.standing.count
+  text = if keeps_count { "Meal request" } else { "Asked for {guests.with_commas()}" }
+  line = Stroke.level(x, x, scale.y(guests), dot)
   [Label { text, kind: :asked, line, side: :beside, is_current: true }]
 }
 

@@ -13,6 +13,8 @@ import ./wording
 pub view RequestCard(summary: Summary, request: Request, children: view()) {
   live decision = calls.deciding_on(summary.position)
   live title = summary.details.title
+  live keeps_count = request.guests == summary.position.standing.count
+  live accept_label = if @keeps_count { "Accept meals" } else { "Accept {request.guests}" }
   var is_declining = false
 
   <div class="request">
@@ -35,16 +37,22 @@ pub view RequestCard(summary: Summary, request: Request, children: view()) {
       <button aria-label="Decline for {@title}" on.click={@is_declining = true}>"Decline"</button>
       <button
         class="primary"
-        aria-label="Accept {request.guests} for {@title}"
+        aria-label="{@accept_label} for {@title}"
         on.click={await Server.requests.accept(@decision.seen)}
       >
-        "Accept {request.guests}"
+        {@accept_label}
       </button>
     }
     if @is_declining {
       <dialog.Dialog aria-label="Decline this request?" on.close={@is_declining = false}>
         <form on.submit={await Server.requests.decline(@decision.seen, form)}>
-          <h2>"Decline {wording.guests(request.guests)}?"</h2>
+          <h2>
+            if @keeps_count {
+              "Decline the request to change meals?"
+            } else {
+              "Decline {wording.guests(request.guests)}?"
+            }
+          </h2>
           <Field label="Reason for {summary.host} (optional)" name="note" autofocus/>
           <footer>
             <button type="button" on.click={@is_declining = false}>"Back"</button>
@@ -57,8 +65,10 @@ pub view RequestCard(summary: Summary, request: Request, children: view()) {
 }
 
 fn headline(summary: Summary, request: Request) -> Text {
+  count = summary.position.standing.count
   match summary.side {
-    :host => "Your request for {wording.guests(request.guests)} is with your caterer"
+    :host => "Your request {wording.request(request.guests, count)} is with your caterer"
+    :caterer if request.guests == count => "{summary.host} has sent a request to change meals"
     :caterer => "{summary.host} asks for {wording.guests(request.guests)}"
   }
 }

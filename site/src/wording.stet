@@ -38,6 +38,11 @@ pub fn allowed(standing: Standing) -> Text {
   if standing.floor == ceiling { "Fixed at {high}" } else { "{low}–{high}" }
 }
 
+// To follow "request" or "asked". One that keeps the count can only be about its meals.
+pub fn request(asked_for: Int, count: Int) -> Text {
+  if asked_for == count { "to change meals" } else { "for {guests(asked_for)}" }
+}
+
 // What a waiting request asks, to follow "asks" or "asked".
 pub fn asked(summary: Summary) -> Text? {
   count = try summary.position.request?.guests

@@ -3,8 +3,9 @@ import test_tabs { BoundingBox, BrowserTab, css }
 import server/scenarios { wait }
 import ../bookings { anns_wedding }
 import ../counts { position, send_count, wait_until }
-import ../event { march }
+import ../event { choosing, march }
 import ../main { play }
+import ../menus { ann_has_chosen }
 import ../requests { grant }
 
 with scenarios, test_tabs
@@ -79,6 +80,18 @@ test "the labels are clear of the lines when the top of the range is below the l
       expect tab.texts(css(".bound")).has("{guests}")
       check_clear(tab)
     }
+  })
+}
+
+test "the label of a request to change meals is clear, though its dot is on the count's line" {
+  set_time_limit(2m)
+  play(() => {
+    (_, ann, id) = ann_has_chosen()
+    wait_until(march(each(7, 11, 18), 9))
+    send_count(ann, id, 100, choices: choosing(41, 10))
+    tab = ann.open_tab("/events/{id}")
+    expect tab.texts(css("text.asked")) == ["Meal request"]
+    check_clear(tab)
   })
 }
 

@@ -1,12 +1,13 @@
 // A host chooses meals through the page, and the caterer answers.
 import calls { Seen }
 import test_tabs { BrowserTab, css }
-import server/scenarios { becomes_true }
+import server/scenarios { becomes_true, checkpoint }
 import ../bookings { anns_wedding }
 import ../counts { position, send_count, wait_until }
 import ../event { choosing, march, vegan }
 import ../main { play }
 import ../menus { ann_has_chosen, anns_menu, edit_menu, numbers }
+import ../notices { last_mail }
 import ../requests
 import ./caps { accept }
 
@@ -97,10 +98,37 @@ test "both sides see which meal is over its cap, and what accepting would bill" 
       ]
     }
 
-    office.click("Accept 100 for Wedding")
+    office.click("Accept meals for Wedding")
     expect becomes_true(15s, () => home.is_visible("$4,230.50 in all"))
     expect home.value("Guests having Fish") == "41"
     expect home.texts(css(".bound")) == ["120", "80", "110", "90", "100"]
+  })
+}
+
+test "only a request that keeps the count is called a request to change meals" {
+  play(() => {
+    (caterer, ann, id) = ann_has_chosen()
+    wait_until(march(7, 9))
+    (guests, called, heading, label) = each(
+      (100, "request to change meals", "ann has sent a request to change meals", "Meal request"),
+      (130, "request for 130 guests", "ann asks for 130 guests", "Asked for 130"),
+      (99, "request for 99 guests", "ann asks for 99 guests", "Asked for 99"),
+    )
+    (home, since) = (ann.open_tab("/events/{id}"), checkpoint())
+    _ = enter(home, guests, 41, 10)
+    home.click("Send request")
+    expect home.is_visible("Your {called} has been sent.")
+    expect home.is_visible("Your {called} is with your caterer")
+    expect home.is_visible("This replaces your {called}.")
+    expect last_mail("admin", since).contains("Wedding: a {called}.")
+
+    office = caterer.open_tab("/events/{id}")
+    expect office.texts(css(".request h3")) == [heading]
+    expect office.texts(css("text.asked")) == [label]
+    office.click("Decline for Wedding")
+    expect office.is_visible("Decline the request to change meals?") == (guests == 100)
+    office.click("Decline request")
+    expect office.is_visible("Admin declined the {called}")
   })
 }
 
@@ -149,12 +177,12 @@ test "the history gives the meals of each save, checkpoint and request" {
     (texts, meals) = (tab.texts(css(".history p")), tab.texts(css(".history .meals")))
     expect List.filled_by(10, i => "{texts[i]}: {meals[i]}") == [
       "ann confirmed 100 guests: 49 Beef, 41 Fish, 10 Child",
-      "Admin accepted the request for 100 guests, with at least 80 to be billed: 49 Beef, 41 Fish, 10 Child",
-      "ann asked for 100 guests: 49 Beef, 41 Fish, 10 Child",
+      "Admin accepted the request to change meals, with at least 80 to be billed: 49 Beef, 41 Fish, 10 Child",
+      "ann asked to change meals: 49 Beef, 41 Fish, 10 Child",
       "Admin declined the request for 42 guests: 42 Fish",
       "ann asked for 42 guests: 42 Fish",
-      "ann withdrew the request for 100 guests: 47 Beef, 43 Fish, 10 Child",
-      "ann asked for 100 guests: 47 Beef, 43 Fish, 10 Child",
+      "ann withdrew the request to change meals: 47 Beef, 43 Fish, 10 Child",
+      "ann asked to change meals: 47 Beef, 43 Fish, 10 Child",
       "A checkpoint passed at 100 guests: 70 Beef, 20 Fish, 10 Child",
       "ann changed the meals for 100 guests: 70 Beef, 20 Fish, 10 Child",
       "Admin booked the event for 100 guests: 100 Beef",
