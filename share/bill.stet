@@ -16,7 +16,7 @@ pub data Bill {
 pub fn Bill.new(order: Order) -> Bill {
   Order { details, standing, .. } = order
   Bill {
-    meals: Money.units(cost(servings(details, standing.meals()))),
+    meals: Money.units(cost(servings(order, standing.meals()))),
     extra_guests: standing.billed() - standing.count,
     lowest_price: lowest_price(details),
     least_amount: least_amount(order),
@@ -46,33 +46,31 @@ pub fn least_amount(order: Order) -> Money {
   min(largest, order.details.main().cost(order.standing.floor))
 }
 
-fn largest_guarantee(order: Order) -> Money {
-  spec prices = order.price_list()
+pub fn largest_guarantee(order: Order) -> Money {
   claim result >= 0
-  claim every stage in order.passed { guarantee(prices, stage.standing) <= result.units }
-  claim every grant in order.granted { guarantee(prices, grant.standing) <= result.units }
+  claim every stage in order.passed { guarantee(order, stage.standing) <= result.units }
+  claim every grant in order.granted { guarantee(order, grant.standing) <= result.units }
   claim result == 0
-    or any stage in order.passed { guarantee(prices, stage.standing) == result.units }
-    or any grant in order.granted { guarantee(prices, grant.standing) == result.units }
+    or any stage in order.passed { guarantee(order, stage.standing) == result.units }
+    or any grant in order.granted { guarantee(order, grant.standing) == result.units }
 
-  price_list = order.price_list()
   var cents = 0
-  for stage in order.passed { cents = max(cents, guarantee(price_list, stage.standing)) }
-  for grant in order.granted { cents = max(cents, guarantee(price_list, grant.standing)) }
+  for stage in order.passed { cents = max(cents, guarantee(order, stage.standing)) }
+  for grant in order.granted { cents = max(cents, guarantee(order, grant.standing)) }
   Money.units(cents)
 }
 
 // In cents. `left` is what a checkpoint or an accepted request left saved.
-fn guarantee(details: Details, left: Standing) -> Int {
-  cost_of_cheapest(servings(details, left.meals()), min(left.floor, left.count))
+fn guarantee(order: Order, left: Standing) -> Int {
+  cost_of_cheapest(servings(order, left.meals()), min(left.floor, left.count))
 }
 
 // Some guests who have the same meal, and its price.
 data Serving { guests: Guests, price: Price }
 
-fn servings(details: Details, meals: Meals) -> List<Serving> {
-  [Serving { guests: meals.number(main_id), price: details.price }]
-    + meals.choices.map(it => Serving { guests: it.guests, price: details.meal(it.meal).price })
+fn servings(order: Order, meals: Meals) -> List<Serving> {
+  [Serving { guests: meals.number(main_id), price: order.details.price }]
+    + meals.choices.map(it => Serving { guests: it.guests, price: order.price(it.meal) })
 }
 
 fn cost(served: [Serving]) -> Int { served.sum(it => it.guests * it.price.units) }
@@ -102,42 +100,51 @@ pub proof fn meals_cost_their_prices(order: Order) {
   claim Bill(order).meals.units
     == order.details.menu().sum(it => order.standing.meals().number(it.id) * it.price.units)
 
-  cost_by_menu(order.details, order.standing.meals(), 0)
+  cost_by_menu(order, order.standing.meals(), 0)
 }
 
-// Whether the main meal costs less than it did, or another that `left` has.
-pub spec fn has_price_cut(was: Details, now: Details, left: Standing) -> Bool {
-  now.price < was.price
-    or any it in left.choices { now.meal(it.meal).price < was.meal(it.meal).price }
+// Whether the main meal costs less than it did, or another that `left` has. Removing one is no cut.
+pub spec fn has_price_cut(was: Order, now: Details, left: Standing) -> Bool {
+  now.price < was.details.price or any it in left.choices {
+    now.has_other_meal(it.meal) and now.meal(it.meal).price < was.price(it.meal)
+  }
 }
 
-pub proof fn least_amount_holds(was: Order, now: Order) {
+// Whether each meal that's off the menu has the price that it had, or was never known at all.
+pub spec fn keeps_last_prices(was: Order, now: Order) -> Bool {
+  every id: Int {
+    now.details.has_other_meal(id)
+      or now.price(id) == was.price(id)
+      or (now.price(id) == now.details.price and was.price(id) == was.details.price)
+  }
+}
+
+pub proof fn guarantees_hold(was: Order, now: Order) {
+  require keeps_last_prices(was, now)
   require every it in was.passed {
-    now.passed.has(it) and not has_price_cut(was.details, now.details, it.standing)
+    now.passed.has(it) and not has_price_cut(was, now.details, it.standing)
   }
 
   require every it in was.granted {
-    now.granted.has(it) and not has_price_cut(was.details, now.details, it.standing)
+    now.granted.has(it) and not has_price_cut(was, now.details, it.standing)
   }
 
-  claim least_amount(now) >= least_amount(was)
+  claim largest_guarantee(now) >= largest_guarantee(was)
 
-  prove every it in was.passed {
-    guarantee(was.details, it.standing) <= guarantee(now.details, it.standing)
-  } by {
-    guarantee_follows_prices(was.details, now.details, it.standing)
+  prove every it in was.passed { guarantee(was, it.standing) <= guarantee(now, it.standing) } by {
+    guarantee_follows_prices(was, now, it.standing)
   }
 
-  prove every it in was.granted {
-    guarantee(was.details, it.standing) <= guarantee(now.details, it.standing)
-  } by {
-    guarantee_follows_prices(was.details, now.details, it.standing)
+  prove every it in was.granted { guarantee(was, it.standing) <= guarantee(now, it.standing) } by {
+    guarantee_follows_prices(was, now, it.standing)
   }
 }
 
 // `now` has passed more checkpoints, each with the meals that are saved.
 pub proof fn checkpoints_keep_amount(was: Order, now: Order) {
   require now.details == was.details and now.granted == was.granted
+  require now.removed_meals == was.removed_meals and are_on_menu(was.standing.choices, was.details)
+  require now.standing.floor >= was.standing.floor
   require now.standing.meals() == was.standing.meals()
     and now.standing.billed() == was.standing.billed()
   require every it in was.passed { now.passed.has(it) }
@@ -147,10 +154,15 @@ pub proof fn checkpoints_keep_amount(was: Order, now: Order) {
 
   claim Bill(now).amount() == Bill(was).amount() and least_amount(now) >= least_amount(was)
 
+  if now.details.has_one_meal() {
+    one_meal_is_billed_by_the_guest(was)
+    one_meal_is_billed_by_the_guest(now)
+  }
+
   prove every it in now.passed {
-    guarantee(now.details, it.standing) <= cost(servings(now.details, it.standing.meals()))
+    guarantee(now, it.standing) <= cost(servings(now, it.standing.meals()))
   } by {
-    guarantee_is_within_cost(now.details, it.standing)
+    guarantee_is_within_cost(now, it.standing)
   }
 }
 
@@ -167,8 +179,8 @@ pub proof fn fewer_guests_cost_no_more(order: Order, fewer: Meals) {
 
   (details, saved) = (order.details, order.standing.meals())
   lowest = lowest_price(details).units
-  cost_by_menu(details, saved, lowest)
-  cost_by_menu(details, fewer, lowest)
+  cost_by_menu(order, saved, lowest)
+  cost_by_menu(order, fewer, lowest)
   prove every it in details.other_meals {
     guests_having(fewer.choices, it.id) * (it.price.units - lowest)
       <= guests_having(saved.choices, it.id) * (it.price.units - lowest)
@@ -192,16 +204,23 @@ pub spec fn floor_has_only_risen(order: Order) -> Bool {
 }
 
 pub proof fn one_meal_is_billed_by_the_guest(order: Order) {
-  require order.details.has_one_meal() and floor_has_only_risen(order)
+  require order.details.has_one_meal() and are_on_menu(order.standing.choices, order.details)
   claim Bill(order).amount().units == order.details.price.units * order.standing.billed()
+}
 
-  (details, most) = (order.details, order.standing.floor * order.details.price.units)
-  at_one_price(details, order.standing)
-  prove every it in order.passed { guarantee(details, it.standing) <= most } by {
-    at_one_price(details, it.standing)
+// Only a meal that's been left alone by removals can have a guarantee above its least amount.
+pub proof fn least_amount_is_the_largest_guarantee(order: Order) {
+  require floor_has_only_risen(order)
+  require not order.details.has_one_meal() or order.removed_meals.is_empty()
+  claim least_amount(order) == largest_guarantee(order)
+
+  if not order.details.has_one_meal() { return }
+  most = order.standing.floor * order.details.price.units
+  prove every it in order.passed { guarantee(order, it.standing) <= most } by {
+    at_one_price(order, it.standing)
   }
 
-  prove every it in order.granted { guarantee(details, it.standing) <= most } by {
-    at_one_price(details, it.standing)
+  prove every it in order.granted { guarantee(order, it.standing) <= most } by {
+    at_one_price(order, it.standing)
   }
 }

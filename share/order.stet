@@ -1,6 +1,6 @@
 // What a host has ordered, and how the checkpoints and accepted requests so far bind their meals.
 // The server decides with these functions, and the page uses the same ones to look ahead.
-import ./details { Details, Meal, main_id }
+import ./details { Details, Meal, Price, main_id }
 import ./meals { Meals }
 import ./range { Stage, Standing, max_guests }
 
@@ -16,8 +16,9 @@ pub data Order {
 }
 
 // A checkpoint or a grant may have a meal that's since been removed. It keeps its last price.
-pub fn Order.price_list(self) -> Details {
-  Details { ..@details, other_meals: @details.other_meals + @removed_meals }
+pub fn Order.price(self, meal: Int) -> Price {
+  if @details.has_other_meal(meal) { return @details.meal(meal).price }
+  @removed_meals.first_where(it => it.id == meal)?.price else @details.price
 }
 
 // ## Caps

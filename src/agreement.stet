@@ -6,6 +6,7 @@ import ../share/bill
 import ../share/details { Currency, Details, Money, Price }
 import ../share/range { Checkpoint, Guests }
 import ./event { Event }
+import ./event_rules { EventEdit }
 import ./menus { have_one_name }
 import ./schedule { Schedule }
 
@@ -50,6 +51,12 @@ pub fn revise(edit event: Event, details: Details, schedule: Schedule, now: Mome
     }
   }
 
+  // The proofs of `State.rules` rest on this.
+  claim if succeeds {
+    made = EventEdit { was, saved: event, by_host: false, now }
+    made.keeps_agreed_meals() returns _ and made.keeps_agreed_meals()
+  }
+
   starts_soon = schedule.starts - now < notice
   if starts_soon and details.day < event.details.day {
     fail calls.invalid("That date is too soon. The host needs 48 hours' notice of an earlier one.")
@@ -87,6 +94,14 @@ fn discount_for(event: Event, wanted: Details) -> Price {
 
 // One meal is billed by the guest, so removing the rest mustn't undo a guarantee of dearer ones.
 pub fn check_least_amount(event: Event, wanted: Details) {
+  // A removal is only refused for this if the least amount would fall even with no cut in price.
+  spec covered = max(event.details.price, wanted.price).units * event.standing.floor
+  claim if not wanted.has_one_meal() or event.details.has_one_meal() {
+    succeeds
+  } else {
+    succeeds == (bill.least_amount(event.order()).units <= covered)
+  }
+
   had = event.details
   if had.has_one_meal() or not wanted.has_one_meal() { return }
 
@@ -111,13 +126,12 @@ fn too_dear(meal_name: Str?, agreed: Money, currency: Currency) -> Text {
 spec fn keeps_meals(event: Event, wanted: Details) -> Bool {
   wanted.main_meal == event.details.main_meal and every meal in wanted.other_meals {
     every agreed in event.agreed_meals {
-      (meal.id != agreed.id or meal.name == agreed.name)
+      (meal.id != agreed.id or (meal.name == agreed.name and meal.price <= agreed.price))
         and (meal.price <= agreed.price or not have_one_name(meal, agreed))
     }
   }
 }
 
-// Prices are compared by name, so that a meal can't be removed and then put back at a higher one.
 fn check_meals_kept(event: Event, wanted: Details) {
   claim succeeds == keeps_meals(event, wanted)
 
@@ -125,17 +139,14 @@ fn check_meals_kept(event: Event, wanted: Details) {
     fail calls.invalid("It's too late to rename {event.details.main_meal}.")
   }
 
-  for meal in wanted.other_meals {
-    if event.agreed_meals.first_where(it => it.id == meal.id and it.name != meal.name)
-        is some(agreed) {
+  for agreed in event.agreed_meals {
+    if wanted.other_meals.any(it => it.id == agreed.id and it.name != agreed.name) {
       fail calls.invalid("It's too late to rename {agreed.name}.")
     }
+  }
 
-    // Of the prices that one name has been agreed at, the last is the lowest.
-    if event.agreed_meals.last_where(it => it.price < meal.price and have_one_name(meal, it))
-        is some(agreed) {
-      fail calls.invalid(too_dear(agreed.name, agreed.price, event.details.currency))
-    }
+  if menus.exceeded_price(event.agreed_meals, wanted.other_meals) is some(agreed) {
+    fail calls.invalid(too_dear(agreed.name, agreed.price, event.details.currency))
   }
 }
 

@@ -1,10 +1,10 @@
 // What any edit of a saved event has to respect. `State.rules` asks these after every change.
-import unicode
 import ../share/bill
 import ../share/meals { are_on_menu }
 import ../share/order { Grant }
 import ../share/range { Limit }
 import ./event { Event }
+import ./menus
 
 // `was` is the event just before the edit, with the checkpoints that were due by `now` passed.
 pub data EventEdit { was: Event, saved: Event, by_host: Bool, now: Moment }
@@ -117,13 +117,11 @@ pub fn EventEdit.keeps_agreed_meals(self) -> Bool {
   if @may_agree_prices() { return @saved.agreed_meals == meals }
 
   added = meals.filter(meal => agreed.all(it => it.id != meal.id))
-  @saved.agreed_meals == agreed + added and agreed.all(had => {
-    meals.all(it => if it.id == had.id {
-      it.name == had.name and it.price <= had.price
-    } else {
-      it.price <= had.price or unicode.name_key(it.name) != unicode.name_key(had.name)
-    })
-  })
+  @saved.agreed_meals == agreed + added
+    and agreed.all(
+      had => meals.all(it => it.id != had.id or (it.name == had.name and it.price <= had.price))
+    )
+    and menus.exceeded_price(agreed, meals) is none
 }
 
 // The least amount may rest on a meal that's left the menu, so the event keeps its last price.

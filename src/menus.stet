@@ -40,6 +40,21 @@ pub fn have_one_name(meal: Meal, other: Meal) -> Bool {
   unicode.name_key(meal.name) == unicode.name_key(other.name)
 }
 
+// Finds an agreed meal that's on the menu at a higher price. This goes by name too, so that a meal
+// can't be removed and put back for more. Of the prices agreed for one name, the last is the
+// lowest.
+pub fn exceeded_price(agreed: [Meal], meals: [Meal]) -> Meal? {
+  claim (result is none) == every had in agreed {
+    every meal in meals {
+      meal.price <= had.price or (meal.id != had.id and not have_one_name(meal, had))
+    }
+  }
+
+  agreed.last_where(
+    had => meals.any(it => it.price > had.price and (it.id == had.id or have_one_name(it, had)))
+  )
+}
+
 // `event` has been edited from `was`. A waiting request's guests count too.
 pub fn check_removals(event: Event, was: Details) {
   claim succeeds

@@ -56,6 +56,8 @@ pub fn revised(was: Event, wanted: Terms, now: Moment) -> Event {
   spec made = EventEdit { was, saved, by_host: false, now }
   prove made.gives_notice() and made.gives_notice_of_date()
   prove made.keeps_agreed_meals()
+  prove made.keeps_removed_meals()
+  prove made.keeps_least_amount()
   saved
 }
 

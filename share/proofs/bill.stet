@@ -54,22 +54,22 @@ proof fn some_cost_no_more_than_all(served: [Serving], guests: Int) {
   }
 }
 
-proof fn everyone_is_served(details: Details, meals: Meals) {
-  claim servings(details, meals).sum(it => it.guests) == meals.count
+proof fn everyone_is_served(order: Order, meals: Meals) {
+  claim servings(order, meals).sum(it => it.guests) == meals.count
 }
 
-proof fn guarantee_is_within_cost(details: Details, left: Standing) {
-  claim guarantee(details, left) <= cost(servings(details, left.meals()))
+proof fn guarantee_is_within_cost(order: Order, left: Standing) {
+  claim guarantee(order, left) <= cost(servings(order, left.meals()))
 
   some_cost_no_more_than_all(
-    servings(details, left.meals()).sorted_by(it => it.price.units),
+    servings(order, left.meals()).sorted_by(it => it.price.units),
     min(left.floor, left.count),
   )
 }
 
-proof fn guarantee_follows_prices(was: Details, now: Details, left: Standing) {
-  require was.price <= now.price
-  require every it in left.choices { was.meal(it.meal).price <= now.meal(it.meal).price }
+proof fn guarantee_follows_prices(was: Order, now: Order, left: Standing) {
+  require was.details.price <= now.details.price
+  require every it in left.choices { was.price(it.meal) <= now.price(it.meal) }
   claim guarantee(was, left) <= guarantee(now, left)
 
   guests = min(left.floor, left.count)
@@ -111,26 +111,26 @@ spec fn cost_above(details: Details, meals: Meals, cents: Int) -> Int {
     + details.other_meals.sum(it => guests_having(meals.choices, it.id) * (it.price.units - cents))
 }
 
-proof fn cost_by_menu(details: Details, saved: Meals, cents: Int) {
-  require details.has_distinct_ids() and are_on_menu(saved.choices, details)
-  claim cost(servings(details, saved)) == saved.count * cents + cost_above(details, saved, cents)
+proof fn cost_by_menu(order: Order, saved: Meals, cents: Int) {
+  require order.details.has_distinct_ids() and are_on_menu(saved.choices, order.details)
+  claim cost(servings(order, saved))
+    == saved.count * cents + cost_above(order.details, saved, cents)
 
+  details = order.details
   sum_by_meal(details, saved.choices, it => it.price.units - cents)
   prove saved.choices.sum(it => it.guests * (details.meal(it.meal).price.units - cents))
     == saved.choices.sum(it => it.guests * details.meal(it.meal).price.units)
       - saved.choices.sum(it => it.guests) * cents
 }
 
-proof fn at_one_price(details: Details, left: Standing) {
-  require details.has_one_meal()
-  claim guarantee(details, left) <= left.floor * details.price.units
-  claim cost(servings(details, left.meals())) == left.count * details.price.units
+proof fn at_one_price(order: Order, left: Standing) {
+  require order.details.has_one_meal() and order.removed_meals.is_empty()
+  claim guarantee(order, left) <= left.floor * order.details.price.units
 
-  served = servings(details, left.meals())
-  everyone_is_served(details, left.meals())
+  everyone_is_served(order, left.meals())
   all_at_one_price(
-    served.sorted_by(it => it.price.units),
+    servings(order, left.meals()).sorted_by(it => it.price.units),
     min(left.floor, left.count),
-    details.price,
+    order.details.price,
   )
 }
