@@ -102,8 +102,8 @@ A *host* is a client. The *caterer* is anyone on the staff, or an admin. One ser
 - A change to a name's case or spaces is a renaming. A meal's number that's left blank is 0.
 - An event has at most one request waiting. Any new number from the host replaces it. One that's
   unanswered when the event begins lapses.
-- A request that keeps the count is called a request to change meals, all over the event's page and in
-  the mail's subject.
+- A request that keeps the count is called a request to change meals on the event's page, its history
+  too, and in the mail's subject. The chart labels it "Meal request".
 - On a phone, each meal takes two lines of the itemized bill at most, unless its name is long.
 - A host who has made 50 changes to an event in 24 hours has to wait ten minutes before each new number.
 - The host sees what the least billed would become before sending a request, and both sides see it

@@ -4,10 +4,10 @@ A caterer's client page, where the guest count can move less and less as the eve
 
 The caterer books an event with checkpoints, each limiting how far the count may then fall or rise. The host updates the count as replies come in, sees what a number will cost before saving it, and watches the range narrow on a chart. A rise beyond the range goes to the caterer as a request, which commits the host if it's accepted. A drop below it lowers the meals, but not the bill. The caterer is held to the agreed price, and has to give 48 hours' notice of a stricter checkpoint or an earlier date.
 
-An event can have up to eight meals, each with its price. The host says how many guests have each. Checkpoints cap every meal, and guarantee a least amount. Staff get a kitchen sheet of seven days, to read on a phone or print. NOTES.md has the rules, and the open questions.
+An event can have up to eight meals, each with its price. The host says how many guests have each. Checkpoints cap every meal, and guarantee a least amount. The caterer can take a meal that nobody has off the menu, however near the event is. Staff get a kitchen sheet of seven days, to read on a phone or print. NOTES.md has the rules, and the open questions.
 
 ## Starting it
-It's written in Stet, and its tests and `stet run` need Node 22.15 or later. The tests of the chart's labels and the kitchen sheet need Chromium too.
+It's written in Stet, and its tests and `stet run` need Node 22.15 or later. The tests of the chart's labels, the bill on a phone and the kitchen sheet need Chromium too.
 
     ADMIN_EMAIL=you@example.com ADMIN_PASSWORD=… stet run --watch    # http://127.0.0.1:8081
     stet prove --thorough && stet test --thorough --scripts          # checks everything
@@ -29,15 +29,16 @@ These hold for every input, and for every change that this build can save.
 - The meals add up to the count, and each one that's chosen or asked for is on the menu. They cost exactly each meal's price times its number.
 - A meal's cap is the most that every checkpoint allows: its number then plus that checkpoint's rise, or its number in a request that's been accepted since. Accepting lifts each exceeded cap to its meal's number, and moves no other.
 - The saved meals only change within the caps, or to exactly those of a request that's accepted.
-- The least amount is the largest sum that a passed checkpoint or an accepted request guarantees. Only a price cut lowers it.
+- Only the caterer's edit removes a meal, and never one that a guest has or that a waiting request asks for.
+- The least amount is the largest sum that a passed checkpoint or an accepted request guarantees, unless removals have left just one meal. Only a price cut lowers it, and removing meals leaves it exactly as it was.
 - The passing of time never changes the amount billed, and taking guests off never raises it.
 - With one meal, the amount is exactly the price times the number billed.
 
 **The prices and the notice**
-- A booking's prices are its agreed ones. An edit sets them anew if no checkpoint has passed, and it leaves neither a checkpoint nor the start less than 48 hours away. No other change moves an agreed price or the currency, sets a price above its agreed one, or renames or removes a meal. A meal that's added is agreed at its price.
+- A booking's prices are its agreed ones. An edit sets them anew if no checkpoint has passed, and it leaves neither a checkpoint nor the start less than 48 hours away. No other change moves an agreed price or the currency, sets a price above its agreed one, or renames a meal. A meal that's added is agreed at its price, which can't be above that of one with the same name that was removed since prices were last set.
 - No edit moves an event to an earlier date and leaves its start less than 48 hours away.
 - An edit leaves a checkpoint less than 48 hours away only if the event had a coming one that was no later, and allowed no larger a fall or rise from any count.
-- Those three rules never refuse an edit that keeps or removes checkpoints, keeps the date and each meal's name, and stays within the agreed prices and currency, whatever meals it adds.
+- Those three rules never refuse an edit that keeps or removes checkpoints, keeps the date, renames no meal, and stays within the agreed prices and currency, whatever meals it removes and whatever new names it adds.
 
 **Who may do what**
 - No host changes another's event or adds to its history, or changes the terms of their own.
@@ -57,7 +58,8 @@ These hold for every input, and for every change that this build can save.
 - Apart from a host's number and the rules on price and notice, they say what can't be saved, and not that a fair change is accepted.
 - They go by the saved moment of a checkpoint or a start, and don't tie that to the date and time zone that people are shown.
 - They put no limit on bringing a start forward within its own date.
-- The rule on one meal's amount is proved from the booking on. For an event from before menus, it rests on the upgrade, which is only tested.
+- That one meal's least amount is its largest guarantee is proved from the booking on. For an event from before menus, it rests on the upgrade, which is only tested.
+- Removing the cheapest meal can raise the amount, since guests billed beyond the count go by the lowest price on the menu. NOTES.md asks about that.
 - History shows an account by its name, and two people can have the same one.
 - The proof that replies are the same covers the two queries for one event, and varies only the other event's own row. It leaves out lists, mutations, the other tables, mail and timing.
 
@@ -69,17 +71,18 @@ These hold for every input, and for every change that this build can save.
 ## What's only tested
 - Turning the caterer's dates into moments in a time zone, that each checkpoint has its own day, and that a host is slowed down after 50 changes in a day, and no sooner.
 - That a guaranteed sum is that of the cheapest meals, and that the amount adds the lowest price for each missing guest. src/scenes/life_of_a_menu.tests compares the amounts with a plain model.
-- That a menu's size and names are checked at each booking and edit, and that a lone meal's cap is the top of the range.
+- That a menu's size and names are checked at each booking and edit, and that the cap of a meal that has always been alone is the top of the range.
+- That earlier lines of history give a removed meal by name, and that it leaves the host's form, the bill and the kitchen sheet.
 - The kitchen sheet, and that only staff get it.
 - That any other fair change is accepted, that a change saves what was asked, and that a query sends the figures and history that are saved. src/scenes/life_of_an_event.tests compares those with a plain model.
 - That hosts learn nothing of each other from any other reply or refusal.
 - Screens that are out of date, people acting at once, lost replies, crashes and restarts.
 - Accounts and roles, that only invited people join, all mail, reminders and invitations, and the words of each refusal.
 - Everything on the page, including the least billed and the amounts that it shows for a request.
-- That earlier releases' data opens with its ranges, history, prices and amounts as they were. src/scenes/upgrade.tests starts on two stores that they saved.
+- That earlier releases' data opens with its ranges, history, prices and amounts as they were. src/scenes/upgrade.tests starts on three stores that they saved.
 
 ## Reading the code
-Start with share/range.stet, which has the range, share/order.stet, which has the caps, share/bill.stet, which has the amount, and src/event.stet. src/state.stet has the tables and the rules, which src/event_rules.stet and src/history_rules.stet spell out, and src/promises.stet proves what they mean for the amount. src/access.stet says who may do what, and src/agreement.stet what an edit may still change. The page starts in site/src/app.stet, and src/scenes/ tests it against the real server. Run `stet accept` after changing a saved type.
+Start with share/range.stet, which has the range, share/order.stet, which has the caps, share/bill.stet, which has the amount, and src/event.stet. src/state.stet has the tables and the rules, which src/event_rules.stet and src/history_rules.stet spell out, and src/promises.stet proves what they mean for the amount and the menu. src/access.stet says who may do what, and src/agreement.stet what an edit may still change. The page starts in site/src/app.stet, and src/scenes/ tests it against the real server. Run `stet accept` after changing a saved type.
 
 The page uses Stet's look, data_table, tabs, dialog, toasts, combobox, drafts, avatar and icons. The chart is our own SVG, since there's no part for one. We left tooltips, since the chart prints its numbers where a phone can read them.
 
@@ -89,6 +92,6 @@ Stet's pages are experimental, and `stet doc KNOWN.pages` lists their known bugs
 For a hosting service, run `stet release --verify --target x86_64-linux-gnu` and then `stet deploy docker`, which adds a Dockerfile and out/backup. Ship everything in out/, and give it these settings. `stet doc DEPLOY BACKUPS` has the rest.
 - HOST=0.0.0.0 serves other machines, and PORT is 8080 by default. HOSTS lists the names that people call it by, separated by commas, such as notes.example.com or a router's nas.lan or nas.fritz.box. The server refuses any other, apart from an address or a local name such as localhost.
 - STET_BEHIND_PROXY=https says that a proxy in front of it handles TLS. With no proxy, as on a local network, set it to `none`. Passwords and cookies then travel unencrypted.
-- DATA is the folder that it saves in, which has to be on a disk that lasts. After the first start, set DATA_THERE=1, so that it won't start empty if that disk is missing. Back it up with `out/backup --from FOLDER --to NEW_FOLDER`, and never with cp. Do that before an upgrade, since a release from before menus refuses what this one saves.
+- DATA is the folder that it saves in, which has to be on a disk that lasts. After the first start, set DATA_THERE=1, so that it won't start empty if that disk is missing. Back it up with `out/backup --from FOLDER --to NEW_FOLDER`, and never with cp. Do that before an upgrade, since a release from before late removals refuses what this one saves.
 - ADMIN_EMAIL and ADMIN_PASSWORD add an admin. Use an address that's yours, since its mail can reset the password. If no admin can sign in, a new address adds another.
 - SMTP is the mail relay's HOST:PORT, and SMTP_LOGIN is user:password@HOST if it needs a login. MAIL_FROM is the sender's address, and SITE_URL is where a mail's links lead.
