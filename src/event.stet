@@ -114,6 +114,9 @@ pub fn Event.as_of(self, now: Moment) -> Event {
     stage.standing.count == @standing.count and stage.standing.billed() == @standing.billed()
   }
 
+  // The proofs of `State.rules` rest on this.
+  claim if event_rules.comes_to_rest(self) { event_rules.comes_to_rest(result) }
+
   due = @upcoming.filter(checkpoint => checkpoint.at <= now)
   Event {
     ..self,
@@ -147,7 +150,11 @@ pub fn Event.submit(edit self, wanted: Meals, note: Note, now: Moment) -> Change
   // Telling the caterer of fewer guests never costs a host more.
   claim if wanted.count <= old @standing.count { @standing.billed() <= old @standing.billed() }
 
-  // The proofs of `State.rules` rest on this.
+  // The proofs of `State.rules` rest on these.
+  claim if event_rules.comes_to_rest(old self) and not @is_canceled {
+    event_rules.comes_to_rest(self)
+  }
+
   claim if event_rules.is_current(old self, now) {
     event_rules.breaks_no_rule(EventEdit { was: old self, saved: self, by_host: true, now })
   }
