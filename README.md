@@ -4,7 +4,7 @@ A caterer's client page, where the guest count can move less and less as the eve
 
 The caterer books an event with checkpoints, each limiting how far the count may then fall or rise. The host updates the count as replies come in, sees what a number will cost before saving it, and watches the range narrow on a chart. A rise beyond the range goes to the caterer as a request, which commits the host if it's accepted. A drop below it lowers the meals, but not the bill. The caterer is held to the agreed price, and has to give 48 hours' notice of a stricter checkpoint or an earlier date.
 
-An event can have up to eight meals, each with its price. The host says how many guests have each. Checkpoints cap every meal, and guarantee a least amount. The caterer can take a meal that nobody has off the menu, however near the event is. Staff get a kitchen sheet of seven days, to read on a phone or print. NOTES.md has the rules, and the open questions.
+An event can have up to eight meals, each with its price. The host says how many guests have each. Checkpoints cap every meal, and guarantee a least amount. The caterer can take a meal that nobody has off the menu, however near the event is, unless the main meal would be left alone and wouldn't cover the least amount. Staff get a kitchen sheet of seven days, to read on a phone or print. NOTES.md has the rules, and the open questions.
 
 ## Starting it
 It's written in Stet, and its tests and `stet run` need Node 22.15 or later. The tests of the chart's labels, the bill on a phone and the kitchen sheet need Chromium too.
@@ -18,10 +18,10 @@ Sign in as that admin, and book an event. Its host is invited by mail, which `st
 These hold for every input, and for every change that this build can save.
 
 **The count and the bill**
-- A checkpoint narrows the range to within its limit of the count saved before it, no further, and not before its moment. Its passing never changes the number billed. It's recorded once, with that count and the range that it left.
+- As a checkpoint passes, and no sooner, it narrows the range to just its limit around the count saved before it. Earlier limits still apply, and the number billed doesn't change. It's recorded once, with that count and the range that it left.
 - The number billed is the count, or the bottom of the range if that's higher. Only a checkpoint or an accepted request raises that bottom, and never above the count that it leaves. Nothing lowers it.
-- Given a host's count and meals, an event saves them if they're above neither the range nor a cap, and otherwise takes them whole as a request. Their receipt follows from the range and the caps that they were looking at.
-- A host's number isn't refused if their event is open, their screen is up to date, their choices are on the menu and don't exceed it, and they haven't changed that event themselves in the last ten minutes.
+- A host's count and meals are saved at once if they're above neither the range nor a cap. Otherwise they become a request, whole. That goes by the range and the caps that were on the host's screen.
+- A host's number isn't refused if their event is open, their screen is up to date, their meals are on the menu and don't outnumber their guests, and they haven't changed that event themselves in the last ten minutes.
 - The top of the range only rises when someone on the staff, other than the host, accepts that very number. The bottom then rises as far, but not above that number, and stays if it's already above it.
 - A request waits, however many checkpoints pass, until the event begins or a line of history says what ended it.
 
@@ -30,36 +30,40 @@ These hold for every input, and for every change that this build can save.
 - A meal's cap is the most that every checkpoint allows: its number then plus that checkpoint's rise, or its number in a request that's been accepted since. Accepting lifts each exceeded cap to its meal's number, and moves no other.
 - The saved meals only change within the caps, or to exactly those of a request that's accepted.
 - Only the caterer's edit removes a meal, and never one that a guest has or that a waiting request asks for.
-- The least amount is the largest sum that a passed checkpoint or an accepted request guarantees, unless removals have left just one meal. Only a price cut lowers it, and removing meals leaves it exactly as it was.
+- Each passed checkpoint and accepted request guarantees a sum. The *least amount* is the largest of those, though it can be lower once removals have left just one meal. Only a price cut lowers it, and removing meals leaves it exactly as it was. How big each sum is, and that the bill is never below the least amount, are only tested.
 - The passing of time never changes the amount billed, and taking guests off never raises it.
-- With one meal, the amount is exactly the price times the number billed.
+- With one meal, the amount is exactly the price times the number billed. With several, adding it up is only tested.
 
 **The prices and the notice**
-- A booking's prices are its agreed ones. An edit sets them anew if no checkpoint has passed, and it leaves neither a checkpoint nor the start less than 48 hours away. No other change moves an agreed price or the currency, sets a price above its agreed one, or renames a meal. A meal that's added is agreed at its price, which can't be above that of one with the same name that was removed since prices were last set.
+- A booking's prices are its agreed ones. An edit sets them anew if no checkpoint has passed, and it leaves neither a checkpoint nor the start less than 48 hours away. No other change moves an agreed price or the currency, sets a price above its agreed one, or renames a meal.
+- A meal that's added is agreed at its price. One that's been removed can't come back under its name at more than its agreed price, until prices are set anew.
 - No edit moves an event to an earlier date and leaves its start less than 48 hours away.
 - An edit leaves a checkpoint less than 48 hours away only if the event had a coming one that was no later, and allowed no larger a fall or rise from any count.
-- Those three rules never refuse an edit that keeps or removes checkpoints, keeps the date, renames no meal, and stays within the agreed prices and currency, whatever meals it removes and whatever new names it adds.
+- These rules on price and notice never refuse an edit that only keeps or removes checkpoints, keeps the date, renames no meal, and stays within the agreed prices and currency. It may add or remove meals, though the rules on the menu can still refuse that.
 
 **Who may do what**
 - No host changes another's event or adds to its history, or changes the terms of their own.
 - The caterer can't choose a count after booking, choose meals, or make up a request, even in a new booking.
 - Only staff can set someone else's name.
-- An event and its history open for its host and the staff, and for nobody else. No one else's list has it. The compiler checks that queries have no other way into the private rows.
+- An event and its history open for its host and the staff, and for nobody else. It's in no one else's list, and no query can read it without that check.
 - When a host asks for an event or a history, the reply or refusal is the same whether or not another host's event is saved, and whatever is in it.
 
 **The record**
 - No checkpoint or start is set in the past, and no checkpoint is undone. None is after the start, and a canceled event has no checkpoint or request left.
 - Once an event has begun or been canceled, neither an edit nor the passing of time changes it. Only a canceled one is deleted, and its history goes with it.
-- Every booking or edit adds one line to the end of the event's history. That has its author's account, and the real time and figures. It says what changed, and nothing else changes beside it, apart from the moments that an edit's dates stand for. No line is changed or removed while the event exists.
-- A schedule that's accepted has the days and limits that were entered, in order and before the event's day, and no more than six.
+- A booking, and each change that someone makes to it, adds one line to the end of the event's history. The line says who did it, when, and all that they changed, with the real figures. No line is changed or removed while the event exists.
+- The checkpoints that the caterer enters are refused if there are more than six, or one isn't before the event's day. Those that are accepted are put in order, with their days and limits unchanged.
 
 ## Where the proofs stop
 - They trust Stet's store, its sign-in and the machine's clock. If the clock is set back, an event that had begun is open again, and a checkpoint that has passed since the event's last change is still to come, so a price may be agreed anew.
 - Apart from a host's number and the rules on price and notice, they say what can't be saved, and not that a fair change is accepted.
+- They cover each rule, but not the whole way from a form to the screen. That the numbers and dates that someone typed are the ones saved and shown is only tested.
 - They go by the saved moment of a checkpoint or a start, and don't tie that to the date and time zone that people are shown.
-- They put no limit on bringing a start forward within its own date.
-- That one meal's least amount is its largest guarantee is proved from the booking on. For an event from before menus, it rests on the upgrade, which is only tested.
-- Removing the cheapest meal can raise the amount, since guests billed beyond the count go by the lowest price on the menu. NOTES.md asks about that.
+- An edit that keeps the date can still bring the start forward without notice, by changing the hour or the time zone. The two together can come to more than a day.
+- A checkpoint that's near lets the caterer add a second one like it at short notice. That measures from a later count, so it can narrow the range further.
+- They limit each meal's price, but not what an edit does to the amount. Removing the cheapest meal can raise it a lot, since guests billed beyond the count go by the lowest price on the menu. Adding a meal can raise it too, if the main one had been left alone and discounted. REVIEWS.md has examples.
+- While prices can still be set anew, a meal that guests have can be renamed as a different dish.
+- For an event from before menus, the least amount also relies on the upgrade, which is only tested.
 - History shows an account by its name, and two people can have the same one.
 - The proof that replies are the same covers the two queries for one event, and varies only the other event's own row. It leaves out lists, mutations, the other tables, mail and timing.
 
@@ -70,7 +74,7 @@ These hold for every input, and for every change that this build can save.
 
 ## What's only tested
 - Turning the caterer's dates into moments in a time zone, that each checkpoint has its own day, and that a host is slowed down after 50 changes in a day, and no sooner.
-- That a guaranteed sum is that of the cheapest meals, and that the amount adds the lowest price for each missing guest. src/scenes/life_of_a_menu.tests compares the amounts with a plain model.
+- That a guaranteed sum is that of the cheapest meals, as many as the bottom of the range. That the amount for several meals is their cost plus the lowest price for each missing guest, or the least amount if that's higher. src/scenes/life_of_a_menu.tests compares the amounts with a plain model.
 - That a menu's size and names are checked at each booking and edit, and that the cap of a meal that has always been alone is the top of the range.
 - That earlier lines of history give a removed meal by name, and that it leaves the host's form, the bill and the kitchen sheet.
 - The kitchen sheet, and that only staff get it.
