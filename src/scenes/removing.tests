@@ -9,7 +9,7 @@ import ../counts { position, send_count, wait_until }
 import ../event { child, choosing, fish, march, vegan }
 import ../events
 import ../main { play }
-import ../menus { ann_has_chosen, edit_menu, numbers }
+import ../menus { ann_has_chosen, anns_menu, edit_menu, numbers }
 import ../notices { last_mail }
 import ../requests
 import ./amounts { amounts, items }
@@ -211,6 +211,89 @@ test "a removed meal can come back, but not above its agreed price" {
     expect add(caterer, id, Meal { ..again, price: 55.01 })
       .starts_with("The agreed price of Duck is $55.00 per guest.")
     expect add(caterer, id, again) == ""
+  })
+}
+
+// ## Removals that would raise the bill
+
+// Ann had 20 Beef and 80 Child at every checkpoint, and has dropped the children with an hour to
+// go.
+fn ann_has_dropped_the_children() -> (TestClient, TestClient, Text) {
+  (caterer, ann, id) = ann_has_chosen()
+  send_count(ann, id, 100, choices: choosing(0, 80))
+  wait_until(march(20, 17))
+  send_count(ann, id, 20)
+  (caterer, ann, id)
+}
+
+const child_stays = "Child can't be removed, since the bill would rise from $2,290.00 to $4,250.00"
+
+test "the cheapest meal stays while missing guests are billed at it, unless one as cheap is added" {
+  play(() => {
+    (caterer, ann, id) = ann_has_dropped_the_children()
+    expect remove(caterer, id, [child]) == "{child_stays}."
+    expect remove(caterer, id, [fish, child]) == "{child_stays}."
+    expect remove(caterer, id, [fish]) == ""
+    pasta = Meal { id: 5, name: "Pasta", price: 18 }
+    expect edit_menu(caterer, id, it => { it.other_meals = [Meal { ..pasta, price: 19 }] })
+      == "Child can't be removed, since the bill would rise from $2,290.00 to $2,370.00."
+    expect amounts(ann, id) == "2290.00, least 2290.00"
+    expect edit_menu(caterer, id, it => { it.other_meals = [pasta] }) == ""
+    expect amounts(ann, id) == "2290.00, least 2290.00"
+  })
+}
+
+test "a discount that could be taken back doesn't let the cheapest meal go" {
+  play(() => {
+    (caterer, ann, id) = ann_has_dropped_the_children()
+    refusal: Text = "{child_stays} with every discount taken back."
+    expect edit_menu(caterer, id, it => { (it.price, it.other_meals) = (18, [fish]) }) == refusal
+    expect edit_menu(caterer, id, it => { it.price = 18 }) == ""
+    expect amounts(ann, id) == "1800.00, least 1800.00"
+    expect remove(caterer, id, [child]) == refusal
+    expect edit_menu(caterer, id, it => { it.price = 42.50 }) == ""
+    expect amounts(ann, id) == "2290.00, least 2290.00"
+  })
+}
+
+test "a meal that's only the cheapest by a discount stays too" {
+  play(() => {
+    (caterer, ann, id) = ann_has_chosen()
+    wait_until(march(7, 9))
+    send_count(ann, id, 75, choices: choosing(0, 0))
+    expect edit_menu(caterer, id, it => { it.other_meals[0].price = 10 }) == ""
+    expect remove(caterer, id, [fish])
+      == "Fish can't be removed, since the bill would rise from $3,237.50 to $3,277.50."
+  })
+}
+
+test "the cheapest meal can go once no guest is billed at its price" {
+  play(() => {
+    (caterer, ann, id) = ann_has_chosen()
+    wait_until(march(7, 9))
+    send_count(ann, id, 70, choices: choosing(20, 0))
+    office = caterer.open_tab("/events/{id}/edit")
+    office.click("Remove meal 3")
+    office.click("Save changes")
+    expect office.texts(css(".form-error"))
+      == ["Child can't be removed, since the bill would rise from $3,265.00 to $3,510.00."]
+    expect amounts(ann, id) == "3265.00, least 3155.00"
+
+    send_count(ann, id, 80, choices: choosing(20, 0))
+    expect amounts(ann, id) == "3510.00, least 3155.00"
+    office.click("Save changes")
+    expect numbers(ann, id) == [60, 20] and amounts(ann, id) == "3510.00, least 3155.00"
+  })
+}
+
+test "the cheapest meal can go if the host has guaranteed the whole amount anyway" {
+  play(() => {
+    (caterer, ann, id) = anns_menu()
+    wait_until(march(18, 9))
+    send_count(ann, id, 70)
+    expect amounts(ann, id) == "4250.00, least 4250.00"
+    expect remove(caterer, id, [fish, child]) == ""
+    expect amounts(ann, id) == "4250.00, least 4250.00"
   })
 }
 
