@@ -140,6 +140,23 @@ pub proof fn guarantees_hold(was: Order, now: Order) {
   }
 }
 
+// The order of a menu makes no difference to the amount.
+pub proof fn same_menu_same_amount(was: Order, now: Order) {
+  require (now.standing, now.passed, now.granted) == (was.standing, was.passed, was.granted)
+  require now.details.price == was.details.price
+  require every meal in was.details.other_meals { now.details.other_meals.has(meal) }
+  require every meal in now.details.other_meals { was.details.other_meals.has(meal) }
+  require every id: Int { now.price(id) == was.price(id) }
+  claim Bill(now).amount() == Bill(was).amount()
+
+  guarantees_hold(was, now)
+  guarantees_hold(now, was)
+  prove was.details.has_one_meal() == now.details.has_one_meal()
+  prove least_amount(now) == least_amount(was)
+  prove lowest_price(now.details) == lowest_price(was.details)
+  prove servings(now, was.standing.meals()) == servings(was, was.standing.meals())
+}
+
 // `now` has passed more checkpoints, each with the meals that are saved.
 pub proof fn checkpoints_keep_amount(was: Order, now: Order) {
   require now.details == was.details and now.granted == was.granted

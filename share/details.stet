@@ -57,6 +57,10 @@ pub fn Details.meal(self, id: Int) -> Meal {
 
 pub fn Details.has_other_meal(self, id: Int) -> Bool { @other_meals.any(it => it.id == id) }
 
+pub fn Details.meals_missing_from(self, other: Details) -> List<Meal> {
+  @other_meals.filter(it => not other.has_other_meal(it.id))
+}
+
 pub fn Details.has_one_meal(self) -> Bool { @other_meals.is_empty() }
 
 pub fn Details.has_distinct_ids(self) -> Bool {

@@ -1,5 +1,6 @@
 // An event as it's saved, and what can happen to it. access.stet says who may do each thing.
 import server/store
+import ../share/bill { Bill }
 import ../share/details { Details, Meal, Money, Price }
 import ../share/history { Change, Note }
 import ../share/meals { Meals }
@@ -82,6 +83,24 @@ pub fn Event.order(self) -> Order {
 
 // The agreed currency is always the one in `details`.
 pub fn Event.agreed_price(self) -> Money { @details.price + @discount }
+
+pub fn Event.amount(self) -> Money { Bill(@order()).amount() }
+
+// The event with every discount taken back. A meal that's off the menu keeps its last price.
+pub fn Event.undiscounted(self) -> Event {
+  other_meals =
+    @details.other_meals.map(meal => @agreed_meals.first_where(it => it.id == meal.id) else meal)
+  Event {
+    ..self,
+    details: Details { ..@details, price: @agreed_price(), other_meals },
+    discount: 0,
+  }
+}
+
+// The event with those meals back on its menu.
+pub fn Event.offering(self, meals: List<Meal>) -> Event {
+  Event { ..self, details: Details { ..@details, other_meals: @details.other_meals + meals } }
+}
 
 pub fn Event.status(self, now: Moment) -> Status {
   if @is_canceled { :canceled } else if now >= @starts { :begun } else { :open }

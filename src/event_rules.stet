@@ -37,6 +37,7 @@ fn EventEdit.keeps_every_rule(self) -> Bool {
     and @keeps_agreed_meals()
     and @keeps_removed_meals()
     and @keeps_least_amount()
+    and @keeps_amount()
 }
 
 pub fn EventEdit.is_in_time(self) -> Bool { not @was.is_canceled and @now < @was.starts }
@@ -137,6 +138,16 @@ pub fn EventEdit.keeps_least_amount(self) -> Bool {
   (had, left) = (@was.details, @saved.details)
   if had.has_one_meal() or not left.has_one_meal() { return true }
   bill.least_amount(@was.order()) <= max(had.price, left.price) * @was.standing.floor
+}
+
+// An event costs no more without the meals that an edit removes than it would with them. That goes
+// for the agreed prices too, since a discount can be taken back.
+pub fn EventEdit.keeps_amount(self) -> Bool {
+  removed = @was.details.meals_missing_from(@saved.details)
+  if removed.is_empty() { return true }
+  kept = @saved.offering(removed)
+  @saved.amount() <= kept.amount()
+    and @saved.undiscounted().amount() <= kept.undiscounted().amount()
 }
 
 // Within the next 48 hours, a host meets no checkpoint that's earlier or stricter than they

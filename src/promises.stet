@@ -53,6 +53,32 @@ pub proof fn removing_meals_keeps_the_least_amount(change: EventEdit) {
   bill.guarantees_hold(saved.order(), was.order())
 }
 
+// A host never owes more because meals have been taken off the menu.
+pub proof fn removing_meals_never_raises_the_amount(change: EventEdit) {
+  spec (was, saved) = (change.was, change.saved)
+
+  require change.keeps_removed_meals() and change.keeps_amount()
+  require (saved.standing, saved.passed, saved.granted) == (was.standing, was.passed, was.granted)
+  require was.details.has_distinct_ids() and saved.details.price == was.details.price
+  require every meal in saved.details.other_meals { was.details.other_meals.has(meal) }
+
+  claim Bill(saved.order()).amount() <= Bill(was.order()).amount()
+
+  removed = was.details.meals_missing_from(saved.details)
+  kept = saved.offering(removed)
+  prove Bill(saved.order()).amount() <= Bill(kept.order()).amount() by {
+    if removed.is_empty() {
+      prove identical(kept.details.other_meals, saved.details.other_meals)
+    }
+  }
+
+  prove every meal in was.details.other_meals { kept.details.other_meals.has(meal) }
+  prove every meal in kept.details.other_meals { was.details.other_meals.has(meal) }
+  last_prices_are_kept(change)
+  prove every id: Int { kept.order().price(id) == was.order().price(id) }
+  bill.same_menu_same_amount(was.order(), kept.order())
+}
+
 // Only a line that's the caterer's to write takes a meal off the menu, and nobody then wants it.
 pub proof fn only_an_unwanted_meal_is_removed(line: NewLine, was: Event, meal: Int) {
   require line.was == was and line.is_true() and event_rules.serves_its_choices(line.saved)

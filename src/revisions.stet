@@ -58,6 +58,7 @@ pub fn revised(was: Event, wanted: Terms, now: Moment) -> Event {
   prove made.keeps_agreed_meals()
   prove made.keeps_removed_meals()
   prove made.keeps_least_amount()
+  prove made.keeps_amount()
   saved
 }
 

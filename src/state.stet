@@ -184,6 +184,10 @@ pub State is saved_state.Stored {
       tx.keeps_rule("leaving one meal doesn't lower the least amount", keeps_least_amount)
     proved require kept_least
 
+    keeps_amount = are_fair or all_edits(before, after, tx, it => it.keeps_amount())
+    kept_amount = tx.keeps_rule("removing a meal doesn't raise the amount", keeps_amount)
+    proved require kept_amount
+
     serves_its_choices = stays_true(before, after, it => event_rules.serves_its_choices(it))
     kept_choices = tx.keeps_rule("each chosen meal is on the menu, once", serves_its_choices)
     proved require kept_choices

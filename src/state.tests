@@ -356,6 +356,20 @@ test "leaving one meal doesn't lower the least amount" {
   }) == rule
 }
 
+test "removing a meal doesn't raise the amount, now or once a discount is taken back" {
+  (count, rule) = each((80, ""), (79, "removing a meal doesn't raise the amount"))
+  var was = Event { ..saved_wedding(), upcoming: [] }
+  was.passed[0].standing.choices = choosing(0, 10)
+  was.standing.count = count
+  var saved = Event { ..was, removed_meals: [child] }
+  saved.details.other_meals = [fish]
+  if each(false, true) { (saved.details.price, saved.discount) = (18, 24.50) }
+  expect broken_rule("cook", was, current => {
+    current.events.put("1", Private("ann", saved))
+    add_line(edit current, "1", entry_by("cook", :revised(was.terms(), saved.terms()), saved))
+  }) == rule
+}
+
 test "a new price is agreed at least 48 hours before the first checkpoint, and the start" {
   was = each(wedding(), Event { ..wedding(), starts: march(6), upcoming: [] })
   var dearer = copy was

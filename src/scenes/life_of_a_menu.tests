@@ -99,7 +99,15 @@ fn Model.remove(edit self, meal: Int) {
   is_wanted = @numbers[meal] > 0 or (@asked is some(asked) and asked[meal] > 0)
   var after = copy self
   after.menu.retain(it => it != meal)
-  if not is_wanted and after.least() == @least() { @menu = after.menu }
+  raises_bill =
+    after.amount() > @amount() or after.undiscounted().amount() > @undiscounted().amount()
+  if not is_wanted and after.least() == @least() and not raises_bill { @menu = after.menu }
+}
+
+fn Model.undiscounted(self) -> Model {
+  var model = copy self
+  for meal in @menu { model.cents[meal] = @agreed[meal] }
+  model
 }
 
 fn send(edit event: Event, edit model: Model, entered: [Int]) {
@@ -150,6 +158,7 @@ fn act(edit event: Event, edit model: Model, action: Action) {
     }
 
     expect reasons.any(it => e.message.starts_with(it))
+      or (action is :remove(_, _) and e.message.contains("the bill would rise"))
     return
   }
 }
@@ -173,6 +182,7 @@ fn compare(steps: [Step]) {
     expect (after.amount().units, after.least_amount.units) == (model.amount(), model.least())
 
     if step.action is not :charge(_, _) { expect after.least_amount >= before.least_amount }
+    if step.action is :remove(_, _) { expect after.amount() <= before.amount() }
     if step.action is :nudge(_, by) and by < 0 {
       expect after.amount() <= before.amount() and wedding.request is none
     }
@@ -180,6 +190,23 @@ fn compare(steps: [Step]) {
 }
 
 test "the meals, caps and amounts match the model's" (steps: List<Step>) { compare(steps) }
+
+// Nor would many of them remove a meal while guests are billed beyond the count.
+test "they match once a host has dropped below the range" (
+  fishes: Others,
+  children: Others,
+  beefs_left: Beefs,
+  discounts: List<(Which, Dollars)>,
+  removals: List<Other>,
+) {
+  start: List<Action> = [:send(70, fishes, children), :add(3), :send(beefs_left, 0, 0)]
+  edits = discounts.map(((meal, dollars)) => Action.charge(meal, dollars))
+    + removals.map(meal => Action.remove(meal, false))
+  compare(
+    start.map(action => Step { days_later: 3, action })
+      + edits.map(action => Step { days_later: 0, action })
+  )
+}
 
 // Few of those steps would leave one meal after a checkpoint has counted others.
 test "they match once the menu has been cut down late" (
