@@ -1,15 +1,7 @@
 # Notes
 
 ## Open questions
-Each says what the app does today.
-
-- **Should removing the cheapest meal raise the bill?** Guests billed beyond the count are charged at the
-  menu's lowest price. So removing Child at $18, with no notice, moves each of them up to Beef at $42.50.
-- **Should the last other meal be removable when the host has guaranteed dearer ones?** With one meal the
-  amount is the price times the number billed, and only a price cut lowers the least amount. Where a
-  removal can't keep both of those rules, it's refused, though no guest has the meal.
-- **Should a removed meal be able to come back at a higher price?** That would get around its agreed
-  price, so it's refused, even if the first price was a typing mistake. It needs another name then.
+There are none.
 
 ## Rules that always hold
 A *host* is a client. The *caterer* is anyone on the staff, or an admin. One server is one business.
@@ -45,7 +37,10 @@ A *host* is a client. The *caterer* is anyone on the staff, or an admin. One ser
 - A menu has one to eight meals. Their names have up to 40 characters, aren't blank, and differ, ignoring
   case and outer spaces. The first is the main meal, at the event's price, and can't be removed.
 - Only the caterer removes a meal, and never one that a guest has or that a waiting request asks for.
-  Any edit may remove one, with no notice. A refusal names the meal.
+  It needs no notice. A refusal names the meal.
+- Removing a meal never raises the amount billed. An edit is refused, whole, if the amount would be
+  higher without the meals that it removes than with them, either at the prices that it leaves or with
+  every discount taken back.
 - A removed meal can't be chosen, and earlier lines of history still give it by name.
 - The meals add up to the count. Whoever has no other meal has the main one, as everyone does at booking.
 - A checkpoint caps each meal, the main one too, at its saved number plus as many guests as its limit
@@ -59,8 +54,8 @@ A *host* is a client. The *caterer* is anyone on the staff, or an admin. One ser
   beyond the count, or the least amount if that's higher. A checkpoint's passing never changes it, and
   taking a guest off never raises it.
 - With one meal, the amount is the price times the number billed. So the last other meal can't be removed
-  while the least amount is above the main meal's price times the bottom of the range. A later discount
-  brings the least amount down to that, for as long as there's one meal.
+  while the least amount is above the main meal's price times the bottom of the range, even if no
+  guest has it. A later discount brings the least amount down to that, for as long as there's one meal.
 
 **The prices and the notice**
 - An event's agreed prices and currency start as those of its booking. An edit sets them anew only if
@@ -69,7 +64,8 @@ A *host* is a client. The *caterer* is anyone on the staff, or an admin. One ser
 - Any other edit may set any price up to the agreed one, in the agreed currency, so a discount can be
   given and taken back. Otherwise it's refused, with a message that gives the agreed price.
 - Any edit may add a meal, at a price that's then its agreed one. A removed meal's agreed price still
-  limits any meal that's added under its name, until prices are agreed anew.
+  limits any meal that's added under its name, until prices are agreed anew. That's so even if the
+  first price was a typing mistake, and the meal then needs another name.
 - Once a checkpoint has passed, no agreed price changes, nor the currency, and no meal is billed at more.
 - No edit moves an event to an earlier date and leaves its start less than 48 hours away.
 - No edit gives a host an earlier or stricter checkpoint at less than 48 hours' notice. It may leave
@@ -96,6 +92,8 @@ A *host* is a client. The *caterer* is anyone on the staff, or an admin. One ser
 - "An earlier date" goes by the event's own calendar, so a late edit may change the hour or the time zone.
 - An edit that puts the start far enough off may agree new prices, even if it's then moved back.
 - A cheap meal that's added late may lower the bill.
+- A removal that would raise the bill is refused by the name of the cheapest meal that it removes, and
+  with both amounts. A meal that was removed earlier has no discount to take back.
 - Removing a meal moves no other's cap. So a main meal that's left alone may be capped below the top of
   the range, and the page and the mail then say so.
 - A cap goes by the checkpoint's own limit, even if an earlier checkpoint leaves the count less room.

@@ -4,7 +4,7 @@ A caterer's client page, where the guest count can move less and less as the eve
 
 The caterer books an event with checkpoints, each limiting how far the count may then fall or rise. The host updates the count as replies come in, sees what a number will cost before saving it, and watches the range narrow on a chart. A rise beyond the range goes to the caterer as a request, which commits the host if it's accepted. A drop below it lowers the meals, but not the bill. The caterer is held to the agreed price, and has to give 48 hours' notice of a stricter checkpoint or an earlier date.
 
-An event can have up to eight meals, each with its price. The host says how many guests have each. Checkpoints cap every meal, and guarantee a least amount. The caterer can take a meal that nobody has off the menu, however near the event is, unless the main meal would be left alone and wouldn't cover the least amount. Staff get a kitchen sheet of seven days, to read on a phone or print. NOTES.md has the rules, and the open questions.
+An event can have up to eight meals, each with its price. The host says how many guests have each. Checkpoints cap every meal, and guarantee a least amount. The caterer can take a meal that nobody has off the menu, however near the event is, unless that would raise the bill, or the main meal would be left alone and wouldn't cover the least amount. Staff get a kitchen sheet of seven days, to read on a phone or print. NOTES.md has the rules.
 
 ## Starting it
 It's written in Stet, and its tests and `stet run` need Node 22.15 or later. The tests of the chart's labels, the bill on a phone and the kitchen sheet need Chromium too.
@@ -31,6 +31,7 @@ These hold for every input, and for every change that this build can save.
 - The saved meals only change within the caps, or to exactly those of a request that's accepted.
 - Only the caterer's edit removes a meal, and never one that a guest has or that a waiting request asks for.
 - Each passed checkpoint and accepted request guarantees a sum. The *least amount* is the largest of those, though it can be lower once removals have left just one meal. Only a price cut lowers it, and removing meals leaves it exactly as it was. How big each sum is, and that the bill is never below the least amount, are only tested.
+- An edit that only removes meals never raises the amount billed. One that changes more is saved only if the amount is no higher without those meals than with them, at the prices that it leaves and with every discount taken back. No other edit is refused for that reason. Working out the prices with no discounts is only tested.
 - The passing of time never changes the amount billed, and taking guests off never raises it.
 - With one meal, the amount is exactly the price times the number billed. With several, adding it up is only tested.
 
@@ -61,7 +62,7 @@ These hold for every input, and for every change that this build can save.
 - They go by the saved moment of a checkpoint or a start, and don't tie that to the date and time zone that people are shown.
 - An edit that keeps the date can still bring the start forward without notice, by changing the hour or the time zone. The two together can come to more than a day.
 - A checkpoint that's near lets the caterer add a second one like it at short notice. That measures from a later count, so it can narrow the range further.
-- They limit each meal's price, but not what an edit does to the amount. Removing the cheapest meal can raise it a lot, since guests billed beyond the count go by the lowest price on the menu. Adding a meal can raise it too, if the main one had been left alone and discounted. REVIEWS.md has examples.
+- They don't limit what adding a meal does to the amount. That can raise it, if the main one had been left alone and discounted. REVIEWS.md has an example.
 - While prices can still be set anew, a meal that guests have can be renamed as a different dish.
 - For an event from before menus, the least amount also relies on the upgrade, which is only tested.
 - History shows an account by its name, and two people can have the same one.

@@ -114,6 +114,34 @@ pub fn check_least_amount(event: Event, wanted: Details) {
   }
 }
 
+// Guests who are billed beyond the count go by the menu's lowest price, which a removal may raise.
+pub fn check_amount(was: Event, saved: Event) {
+  // Nothing else is refused for this.
+  claim every now: Moment {
+    succeeds == EventEdit { was, saved, by_host: false, now }.keeps_amount()
+  }
+
+  removed = was.details.meals_missing_from(saved.details)
+  if removed.is_empty() { return }
+
+  kept = saved.offering(removed)
+  check_no_rise(kept, saved, "")
+  check_no_rise(kept.undiscounted(), saved.undiscounted(), " with every discount taken back")
+}
+
+fn check_no_rise(kept: Event, saved: Event, condition: Str) {
+  claim succeeds == (saved.amount() <= kept.amount())
+
+  if saved.amount() <= kept.amount() { return }
+  cheapest = kept.details.meals_missing_from(saved.details).min_by(it => it.price)
+    else panic("the two only differ in the meals that are removed")
+  (from, to) =
+    (money(kept.amount(), kept.details.currency), money(saved.amount(), saved.details.currency))
+  fail calls.invalid(
+    "{cheapest.name} can't be removed, since the bill would rise from {from} to {to}{condition}."
+  )
+}
+
 fn money(amount: Money, currency: Currency) -> Text {
   with Intl = messages.English {} { locale.money(amount, currency.code) }
 }

@@ -52,6 +52,7 @@ pub fn revised(was: Event, wanted: Terms, now: Moment) -> Event {
   agreement.revise(edit saved, wanted.details, planned, now)
   menus.check_removals(saved, was.details)
   agreement.check_least_amount(was, wanted.details)
+  agreement.check_amount(was, saved)
 
   spec made = EventEdit { was, saved, by_host: false, now }
   prove made.gives_notice() and made.gives_notice_of_date()

@@ -212,11 +212,12 @@ test "they match once a host has dropped below the range" (
 test "they match once the menu has been cut down late" (
   fishes: Others,
   children: Others,
+  is_refilled: Bool,
   steps: List<Step>,
 ) {
   actions: List<Action> = [
     :send(70, fishes, children),
-    :accept,
+    if is_refilled { :send(110, 0, 0) } else { :accept },
     :accept,
     :remove(1, true),
     :remove(2, true),

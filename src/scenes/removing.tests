@@ -163,9 +163,9 @@ test "removing a meal that a checkpoint counted moves neither the least amount n
   play(() => {
     (caterer, ann, id) = ann_has_chosen()
     wait_until(march(11, 9))
-    (meal, choices, caps_left) =
-      each((fish, choosing(0, 10), [80, 20]), (child, choosing(10, 0), [80, 30]))
-    send_count(ann, id, 80, choices: choices)
+    (meal, guests, choices, caps_left) =
+      each((fish, 80, choosing(0, 10), [80, 20]), (child, 90, choosing(10, 0), [80, 30]))
+    send_count(ann, id, guests, choices: choices)
     expect amounts(ann, id).ends_with("least 3635.00") and remove(caterer, id, [meal]) == ""
     kill()
     start([])
@@ -194,9 +194,9 @@ test "guests who are billed beyond the count go by the lowest price that's left 
   play(() => {
     (caterer, ann, id) = ann_has_chosen()
     wait_until(march(7, 9))
-    send_count(ann, id, 75, choices: choosing(40, 0))
-    expect amounts(ann, id) == "3497.50, least 3155.00"
+    send_count(ann, id, 80, choices: choosing(40, 0))
     expect remove(caterer, id, [child]) == ""
+    send_count(ann, id, 75, choices: choosing(40, 0))
     expect amounts(ann, id) == "3620.00, least 3155.00"
   })
 }
@@ -326,13 +326,15 @@ test "a meal that's left alone is billed by the guest, with or without a discoun
   play(() => {
     (caterer, ann, id) = ann_has_chosen()
     wait_until(march(18, 9))
-    send_count(ann, id, 70)
+    send_count(ann, id, 100)
+    accept(caterer, id)
     expect remove(caterer, id, [fish, child]) == ""
-    expect amounts(ann, id) == "4250.00, least 4115.00"
+    send_count(ann, id, 70)
+    expect amounts(ann, id) == "4250.00, least 4250.00"
     expect edit_menu(caterer, id, it => { it.price = 30 }) == ""
     expect ann.open_tab("/events/{id}").is_visible("$3,000.00 at $30.00 each")
     expect edit_menu(caterer, id, it => { it.price = 42.50 }) == ""
-    expect amounts(ann, id) == "4250.00, least 4115.00"
+    expect amounts(ann, id) == "4250.00, least 4250.00"
   })
 }
 
