@@ -1,14 +1,17 @@
 // The order that mail arrives in, once the relay has held some of it up.
 import calls { Seen }
-import server/scenarios { Checkpoint, TestClient, checkpoint, kill, set_peer, start, wait }
-import ../bookings { wedding_for }
+import tasks
+import server/scenarios {
+  Behavior, Checkpoint, TestClient, checkpoint, kill, set_peer, set_peer_behavior, start, wait,
+}
+import ../bookings { anns_wedding, wedding_for }
 import ../counts { position, send_count, wait_until }
-import ../event { choosing, march }
+import ../event { choosing, march, planned }
 import ../main { play }
 import ../menus { ann_has_chosen }
 import ../people { invited }
 import ../requests
-import ../revisions
+import ../revisions { change_terms }
 import ./caps { accept }
 
 with scenarios
@@ -82,5 +85,85 @@ test "a reminder that's dropped doesn't hold up the cancellation" {
     set_peer("smtp", :ok)
     wait(15m)
     expect inbox("ann", since) == [canceled]
+  })
+}
+
+// ## Whatever the relay does
+
+const revised = "Wedding: your caterer has changed the booking"
+
+// The relay answers with that status for mail to Ann.
+fn answer_for_ann(status: Int) {
+  set_peer_behavior(
+    "smtp",
+    Behavior { response: :status(status), path: "ann@example.com" },
+    optional: true,
+  )
+}
+
+fn edit_venue(caterer: TestClient, id: Str) {
+  change_terms(caterer, id, terms => terms.details.venue.add("!"))
+}
+
+type Deed = ask | decline | accept | edit_venue | cancel | restart
+type Relay = up | down | defers_ann
+type Pause = Int where 0 <= it <= 3
+data Step { relay: Relay, pause: Pause, deed: Deed }
+type Steps = List<Step> where it.size <= 8
+
+test "each person's mail arrives once, in the order that things happened" (steps: Steps) {
+  set_time_limit(2m)
+  play(() => {
+    (caterer, ann, id) = anns_wedding()
+    wait_until(march(8, 9) - 5m)
+    since = checkpoint()
+    reminder = "Check your guest count by March 10"
+    var to_ann = List<Text>(), to_staff = List<Text>()
+    for i, step in steps + [Step { relay: :up, pause: 2, deed: :edit_venue }] {
+      set_peer("smtp", if step.relay is :down { :down } else { :ok }, optional: true)
+      answer_for_ann(if step.relay is :defers_ann { 450 } else { 250 })
+      wait([1s, 40s, 11m, 1h][step.pause])
+      if Clock.now() > march(8, 9) and not to_ann.has(reminder) { to_ann.push(reminder) }
+
+      is_waiting = position(ann, id).request is not none
+      match step.deed {
+        :ask => {
+          send_count(ann, id, 130 + i)
+          to_staff.push("Wedding: a request for {130 + i} guests")
+        }
+        :decline if is_waiting => {
+          decline(caterer, id)
+          to_ann.push(declined)
+        }
+        :accept if is_waiting => {
+          accept(caterer, id)
+          to_ann.push(accepted)
+        }
+        :cancel => {
+          cancel(caterer, id)
+          to_ann.push(canceled)
+          break
+        }
+        :restart => {
+          kill()
+          start([])
+        }
+        else => {
+          edit_venue(caterer, id)
+          to_ann.push(revised)
+        }
+      }
+    }
+
+    set_peer("smtp", :ok)
+    answer_for_ann(250)
+    wait(15m)
+
+    // A cancellation drops the reminder if that's still waiting.
+    if to_ann.has(canceled) and not inbox("ann", since).has(reminder) {
+      to_ann.retain(it => it != reminder)
+    }
+
+    expect inbox("ann", since) == to_ann and inbox("admin", since) == to_staff
   })
 }
