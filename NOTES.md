@@ -82,6 +82,12 @@ A *host* is a client. The *caterer* is anyone on the staff, or an admin. One ser
 - Every change is in the event's history, with who made it, when, and just what it did. That's never
   rewritten. Only a canceled event can be deleted, and its history goes with it.
 
+**The mail**
+- Nobody is sent a mail about an event after one about something that happened to it later. That goes
+  for reminders and for the staff too, and across a restart.
+- A mail that's been dropped or given up holds up no other, and one person's mail doesn't wait for
+  another's.
+
 ## Other rules
 - Until its first checkpoint, a count moves freely. It's from 0 to 100,000.
 - An event starts on a whole minute.
@@ -130,7 +136,9 @@ A *host* is a client. The *caterer* is anyone on the staff, or an admin. One ser
 - Checkpoints bind a host who hasn't joined. Each reminder is followed by a new invitation for them,
   which ends the one before, and keeps any role that they've been given. A disabled host is sent neither.
 - Mail waits for up to three days if the relay is down. It's dropped if its reader may no longer see
-  the event, or if it's a reminder of a checkpoint that has gone.
+  the event, or if it's a reminder of a checkpoint that has gone. The three days are each mail's own,
+  and include any time behind an earlier one.
+- Mail about one event doesn't wait for mail about another, unless an earlier release left that waiting.
 - The chart moves a label to keep it clear of the lines. Today's range and a waiting request are always
   labeled, and any other number is left out if there's no room for it.
 - A booking or an edit that's half entered stays on that device until it's saved or canceled, or its

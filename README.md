@@ -83,8 +83,9 @@ These hold for every input, and for every change that this build can save.
 - That hosts learn nothing of each other from any other reply or refusal.
 - Screens that are out of date, people acting at once, lost replies, crashes and restarts.
 - Accounts and roles, that only invited people join, all mail, reminders and invitations, and the words of each refusal.
+- That each person gets an event's mail in order. src/scenes/mail_order.tests tries that with outages, restarts and crashes. A mail that the relay took without confirming it may come twice.
 - Everything on the page, including the least billed and the amounts that it shows for a request.
-- That earlier releases' data opens with its ranges, history, prices and amounts as they were. src/scenes/upgrade.tests starts on three stores that they saved.
+- That earlier releases' data opens with its ranges, history, prices and amounts as they were. src/scenes/upgrade.tests starts on four stores that they saved, one with mail still waiting.
 
 ## Reading the code
 Start with share/range.stet, which has the range, share/order.stet, which has the caps, share/bill.stet, which has the amount, and src/event.stet. src/state.stet has the tables and the rules, which src/event_rules.stet and src/history_rules.stet spell out, and src/promises.stet proves what they mean for the amount and the menu. src/access.stet says who may do what, and src/agreement.stet what an edit may still change. The page starts in site/src/app.stet, and src/scenes/ tests it against the real server. Run `stet accept` after changing a saved type.
@@ -97,6 +98,6 @@ Stet's pages are experimental, and `stet doc KNOWN.pages` lists their known bugs
 For a hosting service, run `stet release --verify --target x86_64-linux-gnu` and then `stet deploy docker`, which adds a Dockerfile and out/backup. Ship everything in out/, and give it these settings. `stet doc DEPLOY BACKUPS` has the rest.
 - HOST=0.0.0.0 serves other machines, and PORT is 8080 by default. HOSTS lists the names that people call it by, separated by commas, such as notes.example.com or a router's nas.lan or nas.fritz.box. The server refuses any other, apart from an address or a local name such as localhost.
 - STET_BEHIND_PROXY=https says that a proxy in front of it handles TLS. With no proxy, as on a local network, set it to `none`. Passwords and cookies then travel unencrypted.
-- DATA is the folder that it saves in, which has to be on a disk that lasts. After the first start, set DATA_THERE=1, so that it won't start empty if that disk is missing. Back it up with `out/backup --from FOLDER --to NEW_FOLDER`, and never with cp. Do that before an upgrade, since a release from before late removals refuses what this one saves.
+- DATA is the folder that it saves in, which has to be on a disk that lasts. After the first start, set DATA_THERE=1, so that it won't start empty if that disk is missing. Back it up with `out/backup --from FOLDER --to NEW_FOLDER`, and never with cp. Do that before an upgrade, since an earlier release may refuse what this one saves, or leave its mail unsent.
 - ADMIN_EMAIL and ADMIN_PASSWORD add an admin. Use an address that's yours, since its mail can reset the password. If no admin can sign in, a new address adds another.
 - SMTP is the mail relay's HOST:PORT, and SMTP_LOGIN is user:password@HOST if it needs a login. MAIL_FROM is the sender's address, and SITE_URL is where a mail's links lead.

@@ -1,16 +1,20 @@
 // The order that mail arrives in, once the relay has held some of it up.
-import calls { Seen }
+import calls { Edit, Seen }
 import tasks
 import server/scenarios {
-  Behavior, Checkpoint, TestClient, checkpoint, kill, set_peer, set_peer_behavior, start, wait,
+  Behavior, Checkpoint, PeerResponse, TestClient, checkpoint, kill, move_clock, set_peer,
+  set_peer_behavior, start, wait,
 }
+import ../../share/details { Details }
+import ../../share/terms { Terms }
 import ../bookings { anns_wedding, wedding_for }
 import ../counts { position, send_count, wait_until }
 import ../event { choosing, march, planned }
 import ../main { play }
 import ../menus { ann_has_chosen }
 import ../people { invited }
-import ../requests
+import ../requests { ann_has_asked }
+import ../events
 import ../revisions { change_terms }
 import ./caps { accept }
 
@@ -103,6 +107,148 @@ fn answer_for_ann(status: Int) {
 
 fn edit_venue(caterer: TestClient, id: Str) {
   change_terms(caterer, id, terms => terms.details.venue.add("!"))
+}
+
+test "one person's mail doesn't wait for another's" {
+  play(() => {
+    (caterer, ann, id) = ann_has_asked()
+    wait(1m)
+    since = checkpoint()
+    answer_for_ann(450)
+    decline(caterer, id)
+    wait(1m)
+    send_count(ann, id, 125)
+    wait(5s)
+    expect inbox("admin", since) == ["Wedding: a request for 125 guests"]
+    expect inbox("ann", since).is_empty()
+  })
+}
+
+test "each mail waits for its own three days, and then holds up no other" {
+  play(() => {
+    (caterer, _, id) = ann_has_asked()
+    wait(1m)
+    since = checkpoint()
+    set_peer("smtp", :down)
+    decline(caterer, id)
+    wait(24h)
+    cancel(caterer, id)
+    outcomes: List<(Duration, List<Text>)> = [
+      (47h, [declined, canceled]),
+      (49h, [canceled]),
+      (71h, [canceled]),
+      (73h, []),
+    ]
+    (longer, sent) = each(outcomes)
+    wait(longer)
+    set_peer("smtp", :ok)
+    wait(15m)
+    expect inbox("ann", since) == sent
+  })
+}
+
+test "a mail that the relay refuses holds up no other" {
+  play(() => {
+    (caterer, _, id) = ann_has_asked()
+    wait(1m)
+    since = checkpoint()
+    answer_for_ann(450)
+    decline(caterer, id)
+    wait(20m)
+    answer_for_ann(550)
+    edit_venue(caterer, id)
+    wait(1s)
+    answer_for_ann(250)
+    cancel(caterer, id)
+    wait(1s)
+    expect inbox("ann", since) == [canceled]
+    wait(15m)
+    expect inbox("ann", since) == [canceled]
+  })
+}
+
+test "reminders that fell due while the server was down arrive in order" {
+  play(() => {
+    (caterer, _, id) = anns_wedding()
+    change_terms(caterer, id, terms => {
+      terms.checkpoints = [planned(8, 20), planned(9, 10), planned(10, 0)]
+    })
+
+    wait(1m)
+    kill()
+    wait_until(march(8, 12))
+    since = checkpoint()
+    set_peer("smtp", each(PeerResponse.ok, :down))
+    start([])
+    wait(40s)
+    set_peer("smtp", :ok)
+    wait(15m)
+    expect inbox("ann", since) == [8, 9, 10].map(it => "Check your guest count by March {it}")
+  })
+}
+
+test "mail stays in order if the clock is set back while it waits" {
+  play(() => {
+    (caterer, _, id) = ann_has_asked()
+    wait(1m)
+    since = checkpoint()
+    set_peer("smtp", :down)
+    decline(caterer, id)
+    move_clock(-1h)
+    cancel(caterer, id)
+    set_peer("smtp", :ok)
+    wait(2h)
+    expect inbox("ann", since) == [declined, canceled]
+  })
+}
+
+test "mail stays in order when both sides act at once, and the server crashes as it's sent" {
+  set_time_limit(2m)
+  play(() => {
+    (caterer, ann, id) = ann_has_asked()
+    wait(1m)
+    since = checkpoint()
+    set_peer("smtp", :down)
+    decline(caterer, id)
+    send_count(ann, id, 130)
+    wait(40s)
+    (seen, was) = (Seen.of(position(ann, id)), caterer.send(Server.revisions.current_terms(id)))
+    moved = Terms { ..was, details: Details { ..was.details, venue: "The Barn" } }
+    set_peer("smtp", :ok)
+    simulate(only: [:crash], () => {
+      _ = tasks.map_index(3, i => match i {
+        0 => ann.post_call(Server.counts.submit(seen, 125, ""))
+        1 => caterer.post_call(Server.requests.accept(seen))
+        else => caterer.post_call(Server.revisions.revise(id, Edit.of(was, moved)))
+      })
+
+      wait(5s)
+    })
+
+    wait(15m)
+    changes = ann.send(Server.events.history(id))[2..].map(it => it.change)
+    expect without_repeats(inbox("admin", since)) == changes.filter_map(change => {
+      :asked(guests) = change else return none
+      "Wedding: a request for {guests} guests"
+    })
+
+    expect without_repeats(inbox("ann", since)) == changes.filter_map(change => match change {
+      :declined(_) => some(Text(declined))
+      :accepted => some(Text(accepted))
+      :revised(_, _) => some(Text(revised))
+      else => none
+    })
+  })
+}
+
+// A mail that the relay took just before a crash is sent again.
+fn without_repeats(subjects: [Text]) -> List<Text> {
+  var kept = List<Text>()
+  for subject in subjects {
+    if kept.last() != subject { kept.push(subject) }
+  }
+
+  kept
 }
 
 type Deed = ask | decline | accept | edit_venue | cancel | restart

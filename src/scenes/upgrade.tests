@@ -1,6 +1,8 @@
 // Starts this build on stores that earlier ones saved in a scene.
 import test_tabs { css }
-import server/scenarios { TestClient, kill, remove_file, start, write_file }
+import server/scenarios {
+  PeerResponse, TestClient, checkpoint, kill, remove_file, set_peer, start, wait, write_file,
+}
 import ../../share/details { Meal }
 import ../account { signed_in }
 import ../counts { figures, send_count, wait_until }
@@ -13,6 +15,7 @@ import ../revisions { change_terms }
 import ./amounts { amounts }
 import ./caps { accept, caps }
 import ./event_screen { tally }
+import ./mail_order { inbox }
 import ./removing { add, remove }
 
 with scenarios, test_tabs
@@ -156,5 +159,38 @@ test "an event from before late removals loses a meal, and keeps its amounts and
     expect remove(caterer, id, [fish]) == ""
     expect amounts(ann, id) == "3605.00, least 3605.00" and numbers(ann, id) == [80, 10]
     expect add(caterer, id, Meal { ..fish, id: 9, price: 49 }).contains("of Fish is $48.00")
+  })
+}
+
+// ## From before mail was kept in order
+// Commit af7524d saved store_before_ordered_mail/. With the relay down on March 6, Ann's request
+// for 130 was declined at 09:00, and one for 125 was accepted at 09:10. The later mail is due
+// first.
+
+const first_log_with_mail: [u8] = embed "store_before_ordered_mail/state.0"
+const second_log_with_mail: [u8] = embed "store_before_ordered_mail/state.1"
+const repeats_with_mail: [u8] = embed "store_before_ordered_mail/state.repeats"
+
+test "mail that an earlier release left waiting goes in order, and before any that's new" {
+  play(() => {
+    kill()
+    wait_until(march(6, 9) + 11m)
+    write_file("data/state.0", first_log_with_mail)
+    write_file("data/state.1", second_log_with_mail)
+    write_file("data/state.repeats", repeats_with_mail)
+    since = checkpoint()
+    set_peer("smtp", each(PeerResponse.ok, :down))
+    start([])
+    caterer = signed_in("admin")
+    id = copy caterer.send(Server.events.list())[0].id
+    change_terms(caterer, id, terms => { terms.details.venue = "The Barn" })
+    set_peer("smtp", :ok)
+    wait(15m)
+    expect inbox("admin", since) == [130, 125].map(it => "Wedding: a request for {it} guests")
+    expect inbox("ann", since) == [
+      "Wedding: your request was declined",
+      "Wedding: your request was accepted",
+      "Wedding: your caterer has changed the booking",
+    ]
   })
 }
