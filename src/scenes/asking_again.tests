@@ -2,6 +2,7 @@
 import calls { Seen }
 import test_tabs { BrowserTab, css }
 import server/scenarios { TestClient, becomes_true, checkpoint, wait }
+import ../../share/details { Meal }
 import ../counts { position, send_count, wait_until }
 import ../event { choosing, march }
 import ../main { play }
@@ -9,6 +10,8 @@ import ../menus { ann_has_chosen }
 import ../notices { last_mail }
 import ../requests
 import ./amounts { amounts }
+import ./caps { accept }
+import ./removing { add }
 
 with scenarios, test_tabs
 
@@ -80,4 +83,77 @@ test "a number that's typed and not sent stays as the request ends, and the othe
     if each(true, false) { decline(caterer, id) } else { tab.click("Withdraw request") }
     expect becomes_true(15s, () => tab.count(css(".request")) == 0) and shown(tab) == left
   })
+}
+
+// ## Whatever happens to the request
+
+// On March 10, some of these are within the range and the caps, and some aren't.
+type Count = Int where 90 <= it <= 140
+type Fishes = Int where 0 <= it <= 45
+
+type Step =
+  | send_here(Count, Fishes)
+  | send_elsewhere(Count, Fishes)
+  | accept
+  | decline
+  | withdraw
+  | add_a_meal
+  | pass_checkpoint
+  | reload
+  | look_away
+
+type Steps = List<Step> where it.size <= 4
+
+test "sending the form with no number changed never loses a request, or changes one" (
+  steps: Steps,
+) {
+  set_time_limit(2m)
+  play(() => {
+    (caterer, ann, id) = ann_has_chosen()
+    wait_until(march(11) - 3m)
+    send_count(ann, id, 130, choices: choosing(25, 10))
+    tab = ann.open_tab("/events/{id}")
+    for i, step in steps {
+      is_waiting = position(ann, id).request is not none
+      match step {
+        :send_here(count, fishes) => {
+          enter(tab, [count, fishes])
+          press_until_sent(tab, ann, id)
+        }
+        :send_elsewhere(count, fishes) => send_count(ann, id, count, choices: choosing(fishes, 5))
+        :accept => if is_waiting { accept(caterer, id) }
+        :decline => if is_waiting { decline(caterer, id) }
+        :withdraw => if is_waiting {
+          ann.send(Server.requests.withdraw(Seen.of(position(ann, id))))
+        }
+        :add_a_meal =>
+          expect add(caterer, id, Meal { id: 10 + i, name: "Dish {i}", price: 20 }) == ""
+        :pass_checkpoint => wait(3m)
+        :reload => tab.reload()
+        :look_away => {
+          tab.click("Account")
+          tab.back()
+        }
+      }
+
+      wait(15s)
+    }
+
+    was = position(ann, id)
+    tab.type(note_field, cousins)
+    press_until_sent(tab, ann, id)
+    left = position(ann, id)
+    expect left.request?.meals() == was.request?.meals() and left.standing == was.standing
+    if left.request is some(request) { expect request.note == cousins }
+  })
+}
+
+// The first press is stopped if the event has changed under the host's eyes.
+fn press_until_sent(tab: BrowserTab, host: TestClient, id: Str) {
+  revision = position(host, id).revision
+  for _ in 0..2 {
+    if position(host, id).revision == revision { tab.click(css(".entry button.primary")) }
+  }
+
+  expect position(host, id).revision == revision + 1
 }
