@@ -30,6 +30,7 @@ A *host* is a client. The *caterer* is anyone on the staff, or an admin. One ser
   and changes neither the meals nor the bill until it's accepted. Nor does a checkpoint measure from it.
 - A request waits until it's answered, withdrawn or replaced, or the event begins or is canceled. A new
   booking has none.
+- A host who changes no number on their form never loses a waiting request by sending it.
 - Dropping below the range lowers the meals prepared, but never the number billed. That's the count,
   or the bottom of the range if that's higher.
 
@@ -106,6 +107,10 @@ A *host* is a client. The *caterer* is anyone on the staff, or an admin. One ser
 - A change to a name's case or spaces is a renaming. A meal's number that's left blank is 0.
 - An event has at most one request waiting. Any new number from the host replaces it. One that's
   unanswered when the event begins lapses.
+- The host's form starts from a waiting request's count and meals, or else from the saved ones, and
+  follows those as they change. A number that's typed and not sent stays. The note starts blank.
+- Sending a request again replaces its note, and mails the staff again. Until the host types another
+  count, the chart looks ahead from the saved one.
 - A request that keeps the count is called a request to change meals on the event's page, its history
   too, and in the mail's subject. The chart labels it "Meal request".
 - On a phone, each meal takes two lines of the itemized bill at most, unless its name is long.

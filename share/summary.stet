@@ -25,6 +25,9 @@ pub data Position {
   least_amount: Money,
 }
 
+// What the host wants as things stand, which their form starts from.
+pub fn Position.wanted(self) -> Meals { @request?.meals() else @standing.meals() }
+
 // `side` is the reader's.
 pub data Summary {
   key id: Text,

@@ -3,7 +3,7 @@ import calls
 import icons { Icon }
 import widgets/toasts
 import ../../share/bill { Bill }
-import ../../share/details { Meal, main_id }
+import ../../share/details { Details, Meal, main_id }
 import ../../share/history { Note }
 import ../../share/meal_words
 import ../../share/meals { Choice, Choices, Meals, chosen, too_many }
@@ -17,11 +17,12 @@ pub view CountForm(summary: Summary, edit typed: Guests?) {
   live standing = summary.position.standing
   live decision = calls.deciding_on(summary.position)
   live order = summary.order()
+  live starting = summary.position.wanted()
   var typed_note = ""
 
-  // By meal. A field follows the saved number, unless the host has typed in it.
+  // By meal. A field follows its starting number, unless the host has typed in it.
   var typed_meals = Map<Int, Text>()
-  live choices = read_choices(@order, @typed_meals)
+  live choices = read_choices(summary.details, @starting, @typed_meals)
   live wanted = if @typed is some(count)
       and @choices is some(choices)
       and chosen(choices) <= count {
@@ -33,14 +34,14 @@ pub view CountForm(summary: Summary, edit typed: Guests?) {
   live is_request = @wanted is some(wanted) and not @order.allows(wanted)
 
   fn step(by: Int) {
-    if Guests.of((@typed else @standing.count) + by) is some(guests) { @typed = guests }
+    if Guests.of((@typed else @starting.count) + by) is some(guests) { @typed = guests }
   }
 
   fn send(guests: Guests, note: Note) {
     entered = @choices else fail calls.invalid(not_a_number)
     receipt = await Server.counts.submit(@decision.seen, guests, note, entered)
     @typed_meals.clear()
-    if receipt.change is :asked(_) { @typed = @standing.count }
+    @typed = @starting.count
     toasts.show(confirmation(receipt, @standing.count), kind: :success)
   }
 
@@ -73,7 +74,7 @@ pub view CountForm(summary: Summary, edit typed: Guests?) {
         <input
           aria-label="Guests having {meal.name}"
           inputmode="numeric"
-          value={meal_text(@order, @typed_meals, meal.id)}
+          value={meal_text(@starting, @typed_meals, meal.id)}
           on.input={@typed_meals[meal.id] = value}
         />
       </MealField>
@@ -125,14 +126,14 @@ view MealField(order: Order, meal: Meal, children: view()) {
 
 const not_a_number = "Enter a whole number of guests for each meal."
 
-fn meal_text(order: Order, typed: Map<Int, Text>, meal: Int) -> Text {
-  typed.get(meal) else "{order.standing.meals().number(meal)}"
+fn meal_text(starting: Meals, typed: Map<Int, Text>, meal: Int) -> Text {
+  typed.get(meal) else "{starting.number(meal)}"
 }
 
-fn read_choices(order: Order, typed: Map<Int, Text>) -> Choices? {
+fn read_choices(details: Details, starting: Meals, typed: Map<Int, Text>) -> Choices? {
   var choices = List<Choice>()
-  for meal in order.details.other_meals {
-    text = meal_text(order, typed, meal.id)
+  for meal in details.other_meals {
+    text = meal_text(starting, typed, meal.id)
     if text.is_blank() { continue }
     guests = try Guests.of(try text.trim().to_int())
     if guests > 0 { choices.push(Choice { meal: meal.id, guests }) }

@@ -18,16 +18,19 @@ view EventScreen(id: Text) at "/events/{id}" in Shell {
   live lines = await Server.events.history(id)
   live count = @summary.position.standing.count
   live may_count = @summary.side is :host and @summary.status is :open
-  var typed: Guests? = @count
-  var last_count = @count
-  live supposed = if @may_count { @typed else @count } else { @count }
+  live wanted = @summary.position.wanted().count
+  var typed: Guests? = @wanted
+  var last_wanted = @wanted
 
-  // The field follows the saved count, unless the host has typed another.
-  task follow_saved_count {
-    restart on @count
+  // No checkpoint measures from a request, so the chart only looks ahead from a new number.
+  live supposed = if @may_count and @typed != @wanted { @typed else @count } else { @count }
 
-    if @typed == @last_count { @typed = @count }
-    @last_count = @count
+  // The field follows a waiting request or else the saved count, unless the host has typed another.
+  task follow_wanted_count {
+    restart on @wanted
+
+    if @typed == @last_wanted { @typed = @wanted }
+    @last_wanted = @wanted
   }
 
   <title>"{@summary.details.title} · Head Count"</title>

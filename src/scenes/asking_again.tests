@@ -85,6 +85,39 @@ test "a number that's typed and not sent stays as the request ends, and the othe
   })
 }
 
+test "the form follows a request whose reply is lost, or that's answered at once" {
+  play(() => {
+    (caterer, ann, id) = ann_has_chosen()
+    wait_until(march(7, 9))
+    tab = ann.open_tab("/events/{id}")
+    enter(tab, [130, 25, 10])
+    tab.set_network(each(:lost_request(1), :lost_reply(1), :repeat(5s)))
+    tab.click("Send request")
+    expect becomes_true(45s, () => position(ann, id).request is not none)
+    is_declined = each(false, true)
+    if is_declined { decline(caterer, id) }
+    wait(45s)
+    expect shown(tab) == if is_declined { [100, 20, 10] } else { [130, 25, 10] }
+  })
+}
+
+test "a page that hasn't heard of a request can't end it" {
+  play(() => {
+    (_, ann, id) = ann_has_chosen()
+    wait_until(march(7, 9))
+    tab = ann.open_tab("/events/{id}")
+    tab.type(note_field, cousins)
+    tab.set_network(:offline)
+    send_count(ann, id, 130, choices: choosing(25, 10))
+    tab.click("Save count")
+    tab.set_network(:ok)
+    wait(1m)
+    expect position(ann, id).request?.guests == 130 and shown(tab) == [130, 25, 10]
+    press_until_sent(tab, ann, id)
+    expect position(ann, id).request?.note == cousins
+  })
+}
+
 // ## Whatever happens to the request
 
 // On March 10, some of these are within the range and the caps, and some aren't.

@@ -85,7 +85,7 @@ test "both sides see which meal is over its cap, and what accepting would bill" 
     expect enter(home, 100, 41, 10)
       == "Fish is over its cap of 40. That needs your caterer's approval. If they accept, you'll be billed for 100 guests ($4,230.50), and for at least 80 guests and at least $3,270.50 even if your count drops."
     home.click("Send request")
-    expect home.value("Guests having Fish") == "20"
+    expect home.value("Guests having Fish") == "41"
     expect ann.open_tab("/").is_visible("You've asked to change meals")
 
     office = caterer.open_tab("/")

@@ -69,7 +69,7 @@ test "a request reaches the caterer's open screen, and their answer reaches the 
     home.type("Guests", "130")
     home.click("Send request")
     expect home.is_visible("Your request for 130 guests is with your caterer")
-    expect tally(home)[0] == "100 guests" and home.value("Guests") == "100"
+    expect tally(home)[0] == "100 guests" and home.value("Guests") == "130"
     expect becomes_true(15s, () => office.is_visible("ann asks for 130 guests"))
     expect office.has_text(
       css(".request"),
