@@ -68,3 +68,54 @@ test "checkpoints that were changed by hand stay as they were typed" {
     expect tab.value("Checkpoint 1 may fall") == "7" and chosen(tab).is_empty()
   })
 }
+
+// ## Whatever is done to the form
+
+// On March 3 no template has a checkpoint left, so the rows can't tell them apart.
+const dates: List<Text> = ["2027-03-03", "2027-03-25", "2027-04-10", "2027-09-10"]
+const templates: List<Text> = ["Flexible", "Standard", "Strict"]
+
+type WhichDate = Int where 0 <= it <= 3
+type WhichTemplate = Int where 0 <= it <= 2
+type Deed = move(WhichDate) | choose(WhichTemplate) | change_limit | add_row | remove_row
+type Absence = kitchen | reload | link_back
+type Steps = List<(Deed, Absence)> where it.size <= 3
+
+fn act(tab: BrowserTab, deed: Deed) {
+  has_rows = tab.count(css(".checkpoint")) > 0
+  match deed {
+    :move(date) => move_to(tab, dates[date])
+    :choose(template) => tab.click(templates[template])
+    :change_limit => if has_rows { tab.type("Checkpoint 1 may rise", "7") }
+    :add_row => if tab.is_visible("Add a checkpoint") { tab.click("Add a checkpoint") }
+    :remove_row => if has_rows { tab.click("Remove checkpoint 1") }
+  }
+}
+
+test "a form that's left and come back to acts like one that never was" (
+  is_edit: Bool,
+  steps: Steps,
+) {
+  set_time_limit(2m)
+  play(() => {
+    (caterer, _, id) = anns_wedding()
+    address: Text = if is_edit { "/events/{id}/edit" } else { "/book" }
+    (steady, restless) = (caterer.open_tab(address), caterer.open_tab(address, browser: "phone"))
+    for (deed, absence) in steps {
+      for tab in [steady, restless] { act(tab, deed) }
+      match absence {
+        :kitchen => look_at_kitchen(restless)
+        :reload => restless.reload()
+        :link_back => {
+          restless.click("Events")
+          restless.visit(address)
+        }
+      }
+
+      expect (chosen(restless), days(restless)) == (chosen(steady), days(steady))
+    }
+
+    for tab in [steady, restless] { move_to(tab, "2027-10-10") }
+    expect (chosen(restless), days(restless)) == (chosen(steady), days(steady))
+  })
+}
