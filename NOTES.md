@@ -147,4 +147,6 @@ A *host* is a client. The *caterer* is anyone on the staff, or an admin. One ser
 - The chart moves a label to keep it clear of the lines. Today's range and a waiting request are always
   labeled, and any other number is left out if there's no room for it.
 - A booking or an edit that's half entered stays on that device until it's saved or canceled, or its
-  author signs out.
+  author signs out. It goes on following its template, if it was, and shows that as chosen.
+- A form's checkpoints follow its date for as long as they're just those that its template filled in.
+  A booking starts with Standard chosen, and an edit with none.

@@ -15,14 +15,15 @@ table Template.steps(self) -> List<(Int, Amount)> {
   :strict   => [(60, 15), (30, 10), (14, 5), (7, 0)]
 }
 
-// Leaves out the days that have passed, as some have for an event that's booked late.
+// Leaves out the days that have passed, as some have for an event that's booked late. There are
+// none until the event has a date.
 pub fn Template.checkpoints(
   self,
-  event_day: time.Date,
+  event_day: time.Date?,
   today: time.Date,
 ) -> List<(time.Date, Limit)> {
   @steps().filter_map(((days_before, percent)) => {
-    day = try event_day.plus_days(-days_before)
+    day = try (try event_day).plus_days(-days_before)
     if day < today { none } else { some((day, Limit { fall: percent, rise: percent })) }
   })
 }

@@ -4,7 +4,7 @@ import icons { Icon }
 import text_search
 import widgets/combobox { Combobox }
 import ../../share/details { Currency, Details, Meal, max_meals }
-import ../../share/terms { Planned, Terms, max_checkpoints }
+import ../../share/terms { Filling, Planned, Terms, max_checkpoints }
 import ../../src/bookings
 import ./layout { Field }
 import ./page_clock
@@ -13,23 +13,17 @@ import ./wording
 
 // While a template is chosen, the checkpoints follow the event's date. Editing one lets go of it.
 pub view TermsFields(edit terms: Draft<Terms>, first_template: Template? = none) {
-  var picked = first_template
-  var filled_in: List<Planned> = []
-
-  // This goes by the rows, since a draft that's brought back has those but not these vars.
-  live template = if @terms.checkpoints.value() == @filled_in { @picked } else { none }
+  live template = followed(@terms.filling.value(), @terms.checkpoints.value(), first_template)
 
   fn fill_in(choice: Template) {
-    @picked = choice
-    @filled_in = []
-    if @terms.details.day.value() is some(event_day) {
-      today = page_clock.today(@terms.details.zone.text())
-      for (day, limit) in choice.checkpoints(event_day, today) {
-        @filled_in.push(Planned { id: new_row_id(), day, limit })
-      }
+    (event_day, today) = (@terms.details.day.value(), page_clock.today(@terms.details.zone.text()))
+    var rows = List<Planned>()
+    for (day, limit) in choice.checkpoints(event_day, today) {
+      rows.push(Planned { id: new_row_id(), day, limit })
     }
 
-    @terms.checkpoints.set(@filled_in)
+    @terms.checkpoints.set(rows)
+    @terms.filling.set(Filling { template: choice.name, event_day, today })
   }
 
   fn add_checkpoint() { @terms.checkpoints.add().id.set(new_row_id()) }
@@ -77,6 +71,14 @@ pub view TermsFields(edit terms: Draft<Terms>, first_template: Template? = none)
       </div>
     }
   </div>
+}
+
+// A template is followed for as long as the rows are those that it filled in.
+fn followed(filling: Filling?, rows: List<Planned>?, first: Template?) -> Template? {
+  shown = (try rows).map(it => (it.day, it.limit))
+  last = filling else return if shown.is_empty() { first } else { none }
+  template = try Template.from_name(last.template)
+  if shown == template.checkpoints(last.event_day, last.today) { template } else { none }
 }
 
 // This is never 0, which is the main meal's.

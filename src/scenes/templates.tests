@@ -1,6 +1,6 @@
 // A form's checkpoints follow its date while a template is chosen.
 import test_tabs { BrowserTab, css }
-import server/scenarios
+import server/scenarios { wait }
 import ../account { signed_in }
 import ../bookings { anns_wedding }
 import ../events
@@ -66,6 +66,39 @@ test "checkpoints that were changed by hand stay as they were typed" {
     move_to(tab, "2027-09-10")
     expect days(tab) == ["2027-03-11", "2027-03-27", "2027-04-03", "2027-04-07"]
     expect tab.value("Checkpoint 1 may fall") == "7" and chosen(tab).is_empty()
+  })
+}
+
+test "a draft still follows its template on a later day, when that would leave out a checkpoint" {
+  play(() => {
+    tab = signed_in("admin").open_tab("/book")
+    move_to(tab, "2027-03-31")
+    expect days(tab)[0] == "2027-03-01"
+    tab.click("Kitchen")
+    wait(48h)
+    tab.back()
+    move_to(tab, "2027-04-01")
+    expect days(tab) == ["2027-03-18", "2027-03-25", "2027-03-29"] and chosen(tab) == ["Standard"]
+  })
+}
+
+test "a template goes with its draft, and isn't saved with the event" {
+  play(() => {
+    (caterer, ann, id) = anns_wedding()
+    tab = caterer.open_tab("/events/{id}/edit")
+    move_to(tab, "2027-09-10")
+    expect days(tab)[0] == "2027-03-05"
+    tab.click("Flexible")
+    tab.reload()
+    ending = each("Save changes", "Cancel")
+    tab.click(ending)
+    tab.click("Edit event")
+    expect chosen(tab).is_empty()
+    expect days(tab)[0] == if ending == "Cancel" { "2027-03-05" } else { "2027-08-27" }
+    expect ann.send(Server.events.history(id)).all(line => {
+      :revised(was, saved) = line.change else return true
+      was.filling is none and saved.filling is none
+    })
   })
 }
 
