@@ -113,6 +113,7 @@ A *host* is a client. The *caterer* is anyone on the staff, or an admin. One ser
   count, the chart looks ahead from the saved one.
 - A request that keeps the count is called a request to change meals on the event's page, its history
   too, and in the mail's subject. The chart labels it "Meal request".
+- Every line of history can be read whole at any width, with nothing scrolling sideways.
 - On a phone, each meal takes two lines of the itemized bill at most, unless its name is long.
 - A host who has made 50 changes to an event in 24 hours has to wait ten minutes before each new number.
 - The host sees what the least billed would become before sending a request, and both sides see it

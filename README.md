@@ -7,7 +7,7 @@ The caterer books an event with checkpoints, each limiting how far the count may
 An event can have up to eight meals, each with its price. The host says how many guests have each. Checkpoints cap every meal, and guarantee a least amount. The caterer can take a meal that nobody has off the menu, however near the event is, unless that would raise the bill, or the main meal would be left alone and wouldn't cover the least amount. Staff get a kitchen sheet of seven days, to read on a phone or print. NOTES.md has the rules.
 
 ## Starting it
-It's written in Stet, and its tests and `stet run` need Node 22.15 or later. The tests of the chart's labels, the bill on a phone and the kitchen sheet need Chromium too.
+It's written in Stet, and its tests and `stet run` need Node 22.15 or later. The tests of the chart's labels, the bill on a phone, the history's layout and the kitchen sheet need Chromium too.
 
     ADMIN_EMAIL=you@example.com ADMIN_PASSWORD=… stet run --watch    # http://127.0.0.1:8081
     stet prove --thorough && stet test --thorough --scripts          # checks everything

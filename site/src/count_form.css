@@ -4,7 +4,7 @@
 button.primary { width: 100% }
 
 /* It has room for its longest wording, so the button below doesn't move as a number is typed. */
-.effect { min-height: calc(4lh + 1.2rem); padding: 0.6rem 0.8rem; border-radius: var(--radius); background: var(--muted); align-content: center }
+.effect { min-height: calc(4lh + 1.2rem); padding: 0.6rem 0.8rem; border-radius: var(--radius); background: var(--muted); align-content: center; overflow-wrap: anywhere }
 .effect.outside { background: var(--billed-wash); color: var(--billed) }
 
 .choice { display: grid; grid-template-columns: 1fr 5.5rem; align-items: center; gap: 0.75rem; overflow-wrap: anywhere }

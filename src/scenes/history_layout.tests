@@ -18,7 +18,7 @@ fn check_is_whole(tab: BrowserTab, widths: [Int]) {
   for width in widths {
     tab.resize(width, 800)
     expect not tab.overflows_horizontally(css(".history, .history li > div > *"))
-    expect not tab.overflows_horizontally(css("html"))
+    expect not tab.overflows_horizontally(css("html, .bill div, .bill table, .entry form"))
   }
 }
 
