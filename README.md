@@ -31,7 +31,7 @@ These hold for every input, and for every change that this build can save.
 - The saved meals only change within the caps, or to exactly those of a request that's accepted.
 - Only the caterer's edit removes a meal, and never one that a guest has or that a waiting request asks for.
 - Each passed checkpoint and accepted request guarantees a sum. The *least amount* is the largest of those, though it can be lower once removals have left just one meal. Only a price cut lowers it, and removing meals leaves it exactly as it was. How big each sum is, and that the bill is never below the least amount, are only tested.
-- An edit that only removes meals never raises the amount billed. One that changes more is saved only if the amount is no higher without those meals than with them, at the prices that it leaves and with every discount taken back. No other edit is refused for that reason. Working out the prices with no discounts is only tested.
+- An edit that only removes meals never raises the amount billed. One that changes more is saved only if the amount is no higher without those meals than with them, at the prices that it leaves and with every discount taken back. Working out the amounts for that comparison is only tested.
 - The passing of time never changes the amount billed, and taking guests off never raises it.
 - With one meal, the amount is exactly the price times the number billed. With several, adding it up is only tested.
 
@@ -84,7 +84,7 @@ These hold for every input, and for every change that this build can save.
 - Screens that are out of date, people acting at once, lost replies, crashes and restarts.
 - Accounts and roles, that only invited people join, all mail, reminders and invitations, and the words of each refusal.
 - That each person gets an event's mail in order. src/scenes/mail_order.tests tries that with outages, restarts and crashes. A mail that the relay took without confirming it may come twice.
-- Everything on the page, including the least billed and the amounts that it shows for a request.
+- Everything on the page, including the least billed and the amounts that it shows for a request. So it's only tested that sending the form with no number changed keeps a waiting request, that a draft goes on following its template, and that the history fits the screen.
 - That earlier releases' data opens with its ranges, history, prices and amounts as they were. src/scenes/upgrade.tests starts on four stores that they saved, one with mail still waiting.
 
 ## Reading the code
