@@ -143,6 +143,7 @@ pub fn EventEdit.keeps_least_amount(self) -> Bool {
 // An event costs no more without the meals that an edit removes than it would with them. That goes
 // for the agreed prices too, since a discount can be taken back.
 pub fn EventEdit.keeps_amount(self) -> Bool {
+  if @saved.details == @was.details { return true }
   removed = @was.details.meals_missing_from(@saved.details)
   if removed.is_empty() { return true }
   kept = @saved.offering(removed)
