@@ -54,6 +54,7 @@ pub fn revised(was: Event, wanted: Terms, now: Moment) -> Event {
   agreement.check_least_amount(was, wanted.details)
   agreement.check_amount(was, saved)
 
+  // The rules that the checks above are there to keep.
   spec made = EventEdit { was, saved, by_host: false, now }
   prove made.gives_notice() and made.gives_notice_of_date()
   prove made.keeps_agreed_meals()
