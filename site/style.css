@@ -37,7 +37,6 @@ h1 { font-size: 1.9rem; overflow-wrap: anywhere }
 .sign-in-again[open] { display: grid; gap: 1rem }
 .sign-in-again > .row { order: -1 }
 .sign-in-again::backdrop { background: var(--background) }
-fieldset[name=code] { display: contents }
 
 /* The look leaves the nav off a printout, but not the rest of the bar. */
 @media print {

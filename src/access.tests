@@ -126,7 +126,7 @@ fn try_password_links(host: TestClient) {
   }
 }
 
-// List what a lower role may use after `except`, so that a route that's added later is refused too.
+// What staff may use follows `except`, so that a route that's added later is expected to refuse them.
 const only_for_admins = """
   /_calls/people/* except /_calls/people/list /_calls/people/invite /_calls/people/withdraw
   /_calls/people/set_disabled

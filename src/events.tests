@@ -1,12 +1,12 @@
 import test_tabs { open_tab }
 import server/scenarios { anonymous }
-import ./account { join_by_form }
+import ./account { joined, sign_in_by_form }
 import ./main { play }
 
 test "a new host has no events, and a sign-out clears every tab" with scenarios, test_tabs {
   play(() => {
-    tab = open_tab("/")
-    join_by_form(tab, "ann")
+    (tab, _) = (open_tab("/"), joined("ann"))
+    sign_in_by_form(tab, "ann", "a-password")
     expect tab.is_visible("No events yet")
     open_tab("/").click("Sign out")
     expect tab.is_visible("Sign in") and not tab.is_visible("No events yet")
