@@ -7,14 +7,15 @@ import server/two_worlds
 import ../share/range { Standing }
 import ../share/summary { Position }
 import ../share/terms { Terms }
-import ./account { joined, mailed_code, signed_in }
-import ./bookings { wedding_for }
+import ./bookings
 import ./counts { position, send_count }
-import ./event { choosing, planned, with_menu }
+import ./helpers/accounts { invited, joined, signed_in }
+import ./helpers/mailbox { mailed_code }
+import ./helpers/wedding { choosing, fish, planned, wedding_for, with_menu }
 import ./kitchen
 import ./main { play }
 import ./menus { anns_menu }
-import ./people { invited }
+import ./people
 import ./requests
 import ./reset
 import ./revisions
@@ -126,7 +127,8 @@ fn try_password_links(host: TestClient) {
   }
 }
 
-// What staff may use follows `except`, so that a route that's added later is expected to refuse them.
+// What staff may use follows `except`, so that a route that's added later is expected to refuse
+// them.
 const only_for_admins = """
   /_calls/people/* except /_calls/people/list /_calls/people/invite /_calls/people/withdraw
   /_calls/people/set_disabled

@@ -2,13 +2,13 @@ import test_tabs { css }
 import server/scenarios { TestClient, checkpoint, kill, start, stored_rows }
 import ../share/details { Currency }
 import ../share/range { Limit }
-import ./account { signed_in }
-import ./bookings { anns_wedding, wedding_for }
+import ./bookings { anns_wedding }
 import ./counts { wait_until }
-import ./event { march, on_march, planned }
 import ./events
+import ./helpers/accounts { signed_in }
+import ./helpers/mailbox { last_mail }
+import ./helpers/wedding { march, on_march, planned, wedding_for }
 import ./main { play }
-import ./notices { last_mail }
 import ./revisions { change_terms }
 
 // ## Notice of a checkpoint

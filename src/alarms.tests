@@ -1,14 +1,13 @@
 import calls { Seen }
 import test_tabs { css }
 import server/scenarios { Checkpoint, becomes_true, checkpoint, kill, set_peer, start, wait }
-import ./account { joined, signed_in }
-import ./bookings { anns_wedding, wedding_for }
+import ./bookings { anns_wedding }
 import ./counts { position, wait_until }
-import ./event { march, on_march, planned }
+import ./helpers/accounts { joined, signed_in }
+import ./helpers/mailbox { last_mail }
+import ./helpers/wedding { march, midnight, on_march, planned, wedding_for }
 import ./main { play }
-import ./notices { last_mail }
 import ./revisions { change_terms }
-import ./schedule { midnight }
 
 with scenarios
 

@@ -1,16 +1,13 @@
 import server/scenarios { TestClient, anonymous, checkpoint, kill, start }
-import ./account { joined, mailed_code, signed_in }
-import ./event { planned, wedding_terms }
-import ./main { play }
-import ./people { invited }
 import ./events
+import ./helpers/accounts { invited, joined, signed_in }
+import ./helpers/mailbox { mailed_code }
+import ./helpers/wedding { planned, wedding_for }
+import ./main { play }
+import ./people
 import ./reset
 
 with scenarios
-
-pub fn wedding_for(name: Str) -> Booking {
-  Booking { host_name: name, host_email: "{name}@example.com", guests: 100, terms: wedding_terms() }
-}
 
 // Returns the caterer, Ann, and the id of her wedding.
 pub fn anns_wedding() -> (TestClient, TestClient, Text) {

@@ -1,9 +1,9 @@
 import tasks
 import server/scenarios { TestClient, kill, start, wait }
-import ./account { joined }
 import ./bookings { anns_wedding }
-import ./event { march }
 import ./events
+import ./helpers/accounts { joined }
+import ./helpers/wedding { march }
 import ./main { play }
 import ./revisions { change_terms }
 

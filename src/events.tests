@@ -1,6 +1,6 @@
 import test_tabs { open_tab }
 import server/scenarios { anonymous }
-import ./account { joined, sign_in_by_form }
+import ./helpers/accounts { joined, sign_in_by_form }
 import ./main { play }
 
 test "a new host has no events, and a sign-out clears every tab" with scenarios, test_tabs {

@@ -2,7 +2,7 @@
 // and Ann has 100 guests, a range of 90 to 110, and a request for 140.
 import server/private_rows { Private }
 import ../share/history { Change }
-import ./event { choosing, march }
+import ./helpers/wedding { choosing, march, wedding }
 import ./state {
   add_line, broken_by_edit, broken_by_revising, broken_rule, entry_by, saved_wedding, set_count,
 }
@@ -107,7 +107,7 @@ test "nothing else happens under cover of a true line" {
 }
 
 test "a history begins with the booking" {
-  fresh = Event { ..event.wedding(), upcoming: [] }
+  fresh = Event { ..wedding(), upcoming: [] }
   expect broken_rule("cook", current => {
     current.events.put("2", Private("ann", fresh))
     add_line(edit current, "2", entry_by("cook", :accepted, fresh))

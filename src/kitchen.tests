@@ -2,10 +2,10 @@ import calls { Seen }
 import test_tabs { css, open_blank_tab }
 import server/scenarios { TestClient, anonymous }
 import ../share/details { Details }
-import ./account { sign_in_by_form, signed_in }
-import ./bookings { wedding_for }
+import ./bookings
 import ./counts { position, send_count, wait_until }
-import ./event { choosing, march, on_march }
+import ./helpers/accounts { sign_in_by_form, signed_in }
+import ./helpers/wedding { child, choosing, fish, march, on_march, wedding_for }
 import ./main { play }
 import ./menus { ann_has_chosen }
 import ./revisions

@@ -2,11 +2,11 @@ import calls { Edit, Seen }
 import tasks
 import server/scenarios { TestClient, kill, start }
 import ../share/details { MealName }
-import ./account { joined, signed_in }
-import ./bookings { anns_wedding, wedding_for }
+import ./bookings { anns_wedding }
 import ./counts { position, send_count, wait_until }
-import ./event { child, choosing, fish, march, vegan, with_menu }
 import ./events
+import ./helpers/accounts { joined, signed_in }
+import ./helpers/wedding { child, choosing, fish, march, vegan, wedding_for, with_menu }
 import ./main { play }
 import ./revisions { change_terms }
 

@@ -1,23 +1,17 @@
 import calls { Seen }
-import server/scenarios { Checkpoint, checkpoint, last_as_reply, set_peer, wait }
-import ./account { joined, signed_in }
-import ./bookings { anns_wedding, wedding_for }
+import server/scenarios { checkpoint, set_peer, wait }
+import ./bookings { anns_wedding }
 import ./counts { position, send_count, wait_until }
-import ./event { choosing, march }
+import ./helpers/accounts { invited, joined, signed_in }
+import ./helpers/mailbox { last_mail }
+import ./helpers/wedding { choosing, march, wedding_for }
 import ./main { play }
 import ./menus { ann_has_chosen }
-import ./people { invited }
+import ./people
 import ./requests { ann_has_asked }
 import ./revisions { change_terms }
 
 with scenarios
-
-// Returns the text of the newest mail to them, or "".
-pub fn last_mail(name: Str, since: Checkpoint) -> Text {
-  wait(1m)
-  mails = since.outgoing_calls("MAIL {name}@example.com")
-  if mails.is_empty() { "" } else { last_as_reply(mails).body }
-}
 
 test "a request is mailed to the staff who are still there, and its answer to the host" {
   play(() => {

@@ -1,13 +1,13 @@
 import tasks
 import server/scenarios { TestClient }
 import ../share/bill { Bill }
-import ./account { joined, signed_in }
 import ./bookings { anns_wedding }
 import ./counts { figures, position, send_count, wait_until }
-import ./event { march }
-import ./main { play }
-import ./people { id_of }
 import ./events
+import ./helpers/accounts { id_of, joined, signed_in }
+import ./helpers/wedding { march }
+import ./main { play }
+import ./people
 
 with scenarios
 

@@ -1,8 +1,8 @@
 import server/scenarios { TestClient }
-import ./bookings { anns_wedding, wedding_for }
+import ./bookings { anns_wedding }
 import ./counts { figures, position, send_count, wait_until }
-import ./event { march, on_march, planned }
 import ./events
+import ./helpers/wedding { march, on_march, planned, wedding_for }
 import ./main { play }
 import ./requests { ann_has_asked }
 

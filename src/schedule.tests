@@ -1,4 +1,4 @@
-import ./event { march, on_march, planned, wedding_terms }
+import ./helpers/wedding { march, midnight, on_march, planned, wedding_terms }
 
 fn refusal(terms: Terms, passed_days: [time.Date] = []) -> Text {
   _ = plan(terms, passed_days, march(2, 9)) catch e { return e.message }
@@ -57,5 +57,3 @@ test "a checkpoint can be on the eve of a midnight start, wherever the clocks ch
 
   expect tried > 200
 }
-
-pub fn midnight() -> time.TimeOfDay { time.TimeOfDay.of(0, 0, 0) else never }

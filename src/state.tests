@@ -3,7 +3,9 @@
 import ../share/details { Meal }
 import ../share/meals { Meals }
 import ../share/summary { Request }
-import ./event { child, choosing, fish, march, on_march, vegan, wedding, wedding_with_menu }
+import ./helpers/wedding {
+  child, choosing, fish, march, on_march, vegan, wedding, wedding_with_menu,
+}
 
 // Ann's wedding has passed one checkpoint, and she has asked for 140. By March 12 a second one is
 // due, which narrows her range from 80–120 to 90–110.

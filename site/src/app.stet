@@ -1,4 +1,5 @@
-// The page. Each screen is a view with an address, in a file of its own that has to be imported here.
+// The page. Each screen is a view with an address, in a file of its own that has to be imported
+// here.
 import calls { CallError }
 import site
 import ./layout { Doorway, Layout }

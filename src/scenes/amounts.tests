@@ -6,8 +6,8 @@ import ../../share/bill { Bill }
 import ../../share/details { Meal }
 import ../../share/meals { Choice }
 import ../counts { figures, position, send_count, wait_until }
-import ../event { choosing, march, planned, vegan }
 import ../events
+import ../helpers/wedding { child, choosing, march, planned, vegan }
 import ../main { play }
 import ../menus { ann_has_chosen, anns_menu, edit_menu }
 import ../revisions { change_terms }

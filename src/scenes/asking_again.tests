@@ -4,10 +4,10 @@ import test_tabs { BrowserTab, css }
 import server/scenarios { TestClient, becomes_true, checkpoint, wait }
 import ../../share/details { Meal }
 import ../counts { position, send_count, wait_until }
-import ../event { choosing, march }
+import ../helpers/mailbox { last_mail }
+import ../helpers/wedding { choosing, march }
 import ../main { play }
 import ../menus { ann_has_chosen }
-import ../notices { last_mail }
 import ../requests
 import ./amounts { amounts }
 import ./caps { accept }

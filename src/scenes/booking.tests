@@ -1,11 +1,11 @@
 // The caterer books, edits and cancels an event through the page.
 import test_tabs { BrowserTab, css, open_blank_tab }
 import server/scenarios
-import ../account { joined, sign_in_by_form, signed_in }
 import ../bookings { anns_wedding }
 import ../counts { wait_until }
-import ../event { march }
 import ../events
+import ../helpers/accounts { joined, sign_in_by_form, signed_in }
+import ../helpers/wedding { child, fish, march }
 import ../main { play }
 import ./event_screen { tally }
 

@@ -3,7 +3,7 @@ import calls { Seen }
 import server/scenarios { TestClient }
 import ../../share/range { Limit }
 import ../counts { figures, position, send_count, wait_until }
-import ../event { choosing, march, planned, vegan }
+import ../helpers/wedding { choosing, march, planned, vegan }
 import ../main { play }
 import ../menus { ann_has_chosen, edit_menu, numbers }
 import ../requests { range_of }

@@ -4,7 +4,7 @@ import test_tabs { BrowserTab, css }
 import server/scenarios
 import ../bookings { anns_wedding }
 import ../counts { position, send_count, wait_until }
-import ../event { march }
+import ../helpers/wedding { march }
 import ../main { play }
 import ../requests { ann_has_asked }
 import ../revisions

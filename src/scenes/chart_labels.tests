@@ -3,7 +3,7 @@ import test_tabs { BoundingBox, BrowserTab, css }
 import server/scenarios { wait }
 import ../bookings { anns_wedding }
 import ../counts { position, send_count, wait_until }
-import ../event { choosing, march }
+import ../helpers/wedding { choosing, march }
 import ../main { play }
 import ../menus { ann_has_chosen }
 import ../requests { grant }

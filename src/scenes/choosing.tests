@@ -4,10 +4,10 @@ import test_tabs { BrowserTab, css }
 import server/scenarios { becomes_true, checkpoint }
 import ../bookings { anns_wedding }
 import ../counts { position, send_count, wait_until }
-import ../event { choosing, march, vegan }
+import ../helpers/mailbox { last_mail }
+import ../helpers/wedding { choosing, march, vegan }
 import ../main { play }
 import ../menus { ann_has_chosen, anns_menu, edit_menu, numbers }
-import ../notices { last_mail }
 import ../requests
 import ./caps { accept }
 

@@ -4,8 +4,8 @@ import test_tabs { BrowserTab, css }
 import server/scenarios { becomes_true, wait }
 import ../bookings { anns_wedding }
 import ../counts { figures, position, send_count, wait_until }
-import ../event { march, planned }
 import ../events
+import ../helpers/wedding { march, planned }
 import ../main { play }
 import ../requests { ann_has_asked, grant }
 import ../revisions { change_terms }

@@ -3,10 +3,10 @@ import calls { Edit }
 import test_tabs { BrowserTab, css }
 import server/scenarios
 import ../../share/terms { Terms }
-import ../account { joined }
 import ../bookings { anns_wedding }
 import ../counts { send_count, wait_until }
-import ../event { march, on_march }
+import ../helpers/accounts { joined }
+import ../helpers/wedding { child, march, on_march }
 import ../main { play }
 import ../menus { anns_menu }
 import ../revisions { change_terms }

@@ -5,7 +5,7 @@ import server/scenarios
 import ../../share/details { Meal }
 import ../../share/meals { Choice, Choices }
 import ../counts { position, send_count, wait_until }
-import ../event { choosing, march }
+import ../helpers/wedding { choosing, march }
 import ../main { play }
 import ../menus { anns_menu, edit_menu }
 import ../requests

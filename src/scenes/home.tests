@@ -3,12 +3,12 @@ import calls { Seen }
 import test_tabs { BrowserTab, css }
 import time
 import server/scenarios { TestClient }
-import ../account { signed_in }
-import ../bookings { wedding_for }
+import ../bookings
 import ../counts { position, send_count, wait_until }
-import ../event { march, on_march }
+import ../helpers/accounts { id_of, signed_in }
+import ../helpers/wedding { child, march, on_march, wedding_for }
 import ../main { play }
-import ../people { id_of }
+import ../people
 import ../requests { ann_has_asked }
 import ../revisions
 import ./event_screen { tally }

@@ -1,12 +1,12 @@
 // Cy is a new host, who is booked on March 1 and leaves the invitation unopened.
 import calls { Seen }
 import server/scenarios { Checkpoint, anonymous, checkpoint, kill, set_peer, start, wait }
-import ../account { signed_in }
-import ../bookings { wedding_for }
+import ../bookings
 import ../counts { figures, position, send_count, wait_until }
-import ../event { march, on_march, planned }
+import ../helpers/accounts { id_of, signed_in }
+import ../helpers/wedding { march, on_march, planned, wedding_for }
 import ../main { play }
-import ../people { id_of }
+import ../people
 import ../reset
 import ../revisions
 

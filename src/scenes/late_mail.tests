@@ -4,10 +4,11 @@ import calls { Seen }
 import server/scenarios { Checkpoint, TestClient, checkpoint, kill, set_peer, start, wait }
 import ../bookings { anns_wedding }
 import ../counts { position, send_count, wait_until }
-import ../event { march, on_march }
 import ../events
+import ../helpers/accounts { invited }
+import ../helpers/wedding { march, on_march }
 import ../main { play }
-import ../people { invited }
+import ../people
 import ../revisions { change_terms }
 import ../roles { Role }
 

@@ -3,7 +3,8 @@
 import ../../share/bill { Bill }
 import ../../share/details { Meal, Money }
 import ../../share/meals { Meals }
-import ../event { Event, child, choosing, fish, march, vegan, wedding_with_menu }
+import ../event { Event }
+import ../helpers/wedding { child, choosing, fish, march, vegan, wedding_with_menu }
 import ../revisions
 
 type Beefs = Int where 0 <= it <= 110

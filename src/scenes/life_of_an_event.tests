@@ -5,8 +5,8 @@ import server/scenarios { TestClient, kill, start }
 import ../../share/details { Money }
 import ../bookings { anns_wedding }
 import ../counts { position, send_count, wait_until }
-import ../event { march, planned }
 import ../events
+import ../helpers/wedding { march, planned }
 import ../main { play }
 import ../requests
 import ../revisions { change_terms }

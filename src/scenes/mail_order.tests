@@ -2,28 +2,24 @@
 import calls { Edit, Seen }
 import tasks
 import server/scenarios {
-  Behavior, Checkpoint, PeerResponse, TestClient, checkpoint, kill, move_clock, set_peer,
-  set_peer_behavior, start, wait,
+  Behavior, PeerResponse, TestClient, checkpoint, kill, move_clock, set_peer, set_peer_behavior,
+  start, wait,
 }
 import ../../share/details { Details }
 import ../../share/terms { Terms }
-import ../bookings { anns_wedding, wedding_for }
+import ../bookings { anns_wedding }
 import ../counts { position, send_count, wait_until }
-import ../event { choosing, march, planned }
+import ../events
+import ../helpers/accounts { invited }
+import ../helpers/mailbox { inbox }
+import ../helpers/wedding { choosing, march, planned, wedding_for }
 import ../main { play }
 import ../menus { ann_has_chosen }
-import ../people { invited }
 import ../requests { ann_has_asked }
-import ../events
 import ../revisions { change_terms }
 import ./caps { accept }
 
 with scenarios
-
-// The subject of each mail that has reached them, oldest first.
-pub fn inbox(name: Str, since: Checkpoint) -> List<Text> {
-  since.outgoing_calls("MAIL {name}@example.com").map(mail => mail.header("subject"))
-}
 
 fn decline(caterer: TestClient, id: Str) {
   caterer.send(Server.requests.decline(Seen.of(position(caterer, id)), ""))

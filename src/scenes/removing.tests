@@ -6,18 +6,16 @@ import server/scenarios { TestClient, checkpoint, kill, start, wait }
 import ../../share/details { Meal }
 import ../../share/meals { Choice }
 import ../counts { position, send_count, wait_until }
-import ../event { child, choosing, fish, march, vegan }
 import ../events
+import ../helpers/mailbox { last_mail }
+import ../helpers/wedding { child, choosing, duck, fish, march, vegan }
 import ../main { play }
 import ../menus { ann_has_chosen, anns_menu, edit_menu, numbers }
-import ../notices { last_mail }
 import ../requests
 import ./amounts { amounts, items }
 import ./caps { accept, caps }
 
 with scenarios, test_tabs
-
-const duck = Meal { id: 4, name: "Duck", price: 55 }
 
 // Each of these returns the refusal, or "" if the edit is saved.
 pub fn add(caterer: TestClient, id: Str, meal: Meal) -> Text {

@@ -1,13 +1,14 @@
 // Starts this build on stores that earlier ones saved in a scene.
 import test_tabs { css }
 import server/scenarios {
-  PeerResponse, TestClient, checkpoint, kill, remove_file, set_peer, start, wait, write_file,
+  PeerResponse, TestClient, checkpoint, kill, set_peer, start, wait, write_file,
 }
 import ../../share/details { Meal }
-import ../account { signed_in }
 import ../counts { figures, send_count, wait_until }
-import ../event { child, choosing, fish, march }
 import ../events
+import ../helpers/accounts { signed_in }
+import ../helpers/mailbox { inbox }
+import ../helpers/wedding { child, choosing, fish, march }
 import ../main { play }
 import ../menus { edit_menu, numbers }
 import ../requests { grant, range_of }
@@ -15,7 +16,6 @@ import ../revisions { change_terms }
 import ./amounts { amounts }
 import ./caps { accept, caps }
 import ./event_screen { tally }
-import ./mail_order { inbox }
 import ./removing { add, remove }
 
 with scenarios, test_tabs
