@@ -8,13 +8,15 @@ import ../share/range { Standing }
 import ../share/summary { Position }
 import ../share/terms { Terms }
 import ./bookings
-import ./counts { position, send_count }
+import ./counts
 import ./helpers/accounts { invited, joined, signed_in }
 import ./helpers/mailbox { mailed_code }
+import ./helpers/readings { position }
+import ./helpers/starts { anns_menu }
+import ./helpers/steps { send_count }
 import ./helpers/wedding { choosing, fish, planned, wedding_for, with_menu }
 import ./kitchen
 import ./main { play }
-import ./menus { anns_menu }
 import ./people
 import ./requests
 import ./reset

@@ -2,14 +2,15 @@ import test_tabs { css }
 import server/scenarios { TestClient, checkpoint, kill, start, stored_rows }
 import ../share/details { Currency }
 import ../share/range { Limit }
-import ./bookings { anns_wedding }
-import ./counts { wait_until }
+import ./bookings
 import ./events
 import ./helpers/accounts { signed_in }
 import ./helpers/mailbox { last_mail }
+import ./helpers/starts { anns_wedding }
+import ./helpers/steps { change_terms, wait_until }
 import ./helpers/wedding { march, on_march, planned, wedding_for }
 import ./main { play }
-import ./revisions { change_terms }
+import ./revisions
 
 // ## Notice of a checkpoint
 

@@ -1,13 +1,15 @@
 import calls { Seen }
 import test_tabs { css }
 import server/scenarios { Checkpoint, becomes_true, checkpoint, kill, set_peer, start, wait }
-import ./bookings { anns_wedding }
-import ./counts { position, wait_until }
+import ./bookings
 import ./helpers/accounts { joined, signed_in }
 import ./helpers/mailbox { last_mail }
+import ./helpers/readings { position }
+import ./helpers/starts { anns_wedding }
+import ./helpers/steps { change_terms, wait_until }
 import ./helpers/wedding { march, midnight, on_march, planned, wedding_for }
 import ./main { play }
-import ./revisions { change_terms }
+import ./revisions
 
 with scenarios
 

@@ -1,20 +1,14 @@
-import server/scenarios { TestClient, anonymous, checkpoint, kill, start }
+import server/scenarios { anonymous, checkpoint, kill, start }
 import ./events
 import ./helpers/accounts { invited, joined, signed_in }
 import ./helpers/mailbox { mailed_code }
+import ./helpers/starts { anns_wedding }
 import ./helpers/wedding { planned, wedding_for }
 import ./main { play }
 import ./people
 import ./reset
 
 with scenarios
-
-// Returns the caterer, Ann, and the id of her wedding.
-pub fn anns_wedding() -> (TestClient, TestClient, Text) {
-  (caterer, ann) = (signed_in("admin"), joined("ann"))
-  id = caterer.send(Server.bookings.book(wedding_for("ann")))
-  (caterer, ann, id)
-}
 
 test "an event is shown to its host and the caterer, and to nobody else" {
   play(() => {

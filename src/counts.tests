@@ -1,35 +1,14 @@
 import tasks
-import server/scenarios { TestClient, kill, start, wait }
-import ./bookings { anns_wedding }
+import server/scenarios { kill, start, wait }
 import ./events
 import ./helpers/accounts { joined }
+import ./helpers/readings { figures, position }
+import ./helpers/starts { anns_wedding }
+import ./helpers/steps { change_terms, send_count, wait_until }
 import ./helpers/wedding { march }
 import ./main { play }
-import ./revisions { change_terms }
 
 with scenarios
-
-pub fn wait_until(moment: Moment) { wait(moment - Clock.now()) }
-
-pub fn position(client: TestClient, id: Str) -> Position {
-  client.send(Server.events.one(id)).position
-}
-
-pub fn send_count(
-  host: TestClient,
-  id: Str,
-  guests: Guests,
-  note: Note = "",
-  choices: Choices = [],
-) {
-  _ = host.send(Server.counts.submit(Seen.of(position(host, id)), guests, note, choices))
-}
-
-// Returns the meals, the number billed, and the number that's been asked for.
-pub fn figures(client: TestClient, id: Str) -> (Int, Int, Int?) {
-  Position { standing, request, .. } = position(client, id)
-  (standing.count, standing.billed(), request?.guests)
-}
 
 test "a count moves freely until the first checkpoint, which measures from the last one saved" {
   play(() => {

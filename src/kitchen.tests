@@ -3,11 +3,12 @@ import test_tabs { css, open_blank_tab }
 import server/scenarios { TestClient, anonymous }
 import ../share/details { Details }
 import ./bookings
-import ./counts { position, send_count, wait_until }
 import ./helpers/accounts { sign_in_by_form, signed_in }
+import ./helpers/readings { position }
+import ./helpers/starts { ann_has_chosen }
+import ./helpers/steps { send_count, wait_until }
 import ./helpers/wedding { child, choosing, fish, march, on_march, wedding_for }
 import ./main { play }
-import ./menus { ann_has_chosen }
 import ./revisions
 
 with scenarios, test_tabs

@@ -1,54 +1,19 @@
 import calls { Edit, Seen }
 import tasks
-import server/scenarios { TestClient, kill, start }
+import server/scenarios { kill, start }
 import ../share/details { MealName }
-import ./bookings { anns_wedding }
-import ./counts { position, send_count, wait_until }
+import ./bookings
+import ./counts
 import ./events
-import ./helpers/accounts { joined, signed_in }
+import ./helpers/accounts { joined }
+import ./helpers/readings { numbers, position }
+import ./helpers/starts { ann_has_chosen, anns_menu, anns_wedding }
+import ./helpers/steps { change_terms, edit_menu, send_count, wait_until }
 import ./helpers/wedding { child, choosing, fish, march, vegan, wedding_for, with_menu }
 import ./main { play }
-import ./revisions { change_terms }
+import ./revisions
 
 with scenarios
-
-// Returns the caterer, Ann, and the id of her wedding, which has Beef, Fish and Child.
-pub fn anns_menu(also: List<Meal> = []) -> (TestClient, TestClient, Text) {
-  (caterer, ann) = (signed_in("admin"), joined("ann"))
-  var booking = wedding_for("ann")
-  booking.terms.details = with_menu(booking.terms.details)
-  booking.terms.details.other_meals.extend(also)
-  id = caterer.send(Server.bookings.book(booking))
-  (caterer, ann, id)
-}
-
-// It's March 2, and Ann has saved 100 guests, with 20 Fish and 10 Child.
-pub fn ann_has_chosen(also: List<Meal> = []) -> (TestClient, TestClient, Text) {
-  (caterer, ann, id) = anns_menu(also)
-  wait_until(march(2, 9))
-  send_count(ann, id, 100, choices: choosing(20, 10))
-  (caterer, ann, id)
-}
-
-// In the menu's order.
-pub fn numbers(client: TestClient, id: Str) -> List<Int> {
-  summary = client.send(Server.events.one(id))
-  summary.details.menu().map(it => summary.position.standing.meals().number(it.id))
-}
-
-// Returns the refusal, or "" if the edit is saved.
-pub fn edit_menu(caterer: TestClient, id: Str, make_edit: fn(edit Details)) -> Text {
-  was = caterer.send(Server.events.one(id))
-  var wanted = copy was.details
-  make_edit(edit wanted)
-  change_terms(caterer, id, terms => { terms.details = copy wanted }) catch e {
-    expect e.kind is :invalid and caterer.send(Server.events.one(id)) == was
-    return e.message
-  }
-
-  expect caterer.send(Server.events.one(id)).details == wanted
-  ""
-}
 
 fn extra_meals(count: Int) -> List<Meal> {
   List.filled_by(count, i => Meal { id: 10 + i, name: "Meal {i}", price: 20 })

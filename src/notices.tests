@@ -1,15 +1,16 @@
 import calls { Seen }
 import server/scenarios { checkpoint, set_peer, wait }
-import ./bookings { anns_wedding }
-import ./counts { position, send_count, wait_until }
+import ./bookings
 import ./helpers/accounts { invited, joined, signed_in }
 import ./helpers/mailbox { last_mail }
+import ./helpers/readings { position }
+import ./helpers/starts { ann_has_asked, ann_has_chosen, anns_wedding }
+import ./helpers/steps { change_terms, send_count, wait_until }
 import ./helpers/wedding { choosing, march, wedding_for }
 import ./main { play }
-import ./menus { ann_has_chosen }
 import ./people
-import ./requests { ann_has_asked }
-import ./revisions { change_terms }
+import ./requests
+import ./revisions
 
 with scenarios
 

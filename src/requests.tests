@@ -1,33 +1,16 @@
 import tasks
-import server/scenarios { TestClient }
+import server/scenarios
 import ../share/bill { Bill }
-import ./bookings { anns_wedding }
-import ./counts { figures, position, send_count, wait_until }
 import ./events
 import ./helpers/accounts { id_of, joined, signed_in }
+import ./helpers/readings { figures, position, range_of }
+import ./helpers/starts { ann_has_asked, anns_wedding }
+import ./helpers/steps { grant, send_count, wait_until }
 import ./helpers/wedding { march }
 import ./main { play }
 import ./people
 
 with scenarios
-
-// Ann has 100 guests and a range of 80 to 120, and has asked for 140.
-pub fn ann_has_asked() -> (TestClient, TestClient, Text) {
-  (caterer, ann, id) = anns_wedding()
-  wait_until(march(6, 9))
-  send_count(ann, id, 140, note: "The cousins are coming")
-  (caterer, ann, id)
-}
-
-pub fn grant(caterer: TestClient, host: TestClient, id: Str, guests: Int) {
-  send_count(host, id, guests)
-  caterer.send(Server.requests.accept(Seen.of(position(caterer, id))))
-}
-
-pub fn range_of(client: TestClient, id: Str) -> (Int, Int) {
-  standing = position(client, id).standing
-  (standing.floor, standing.top())
-}
 
 test "a host who is fixed at 100, is granted 300 and drops back, pays for 300" {
   play(() => {

@@ -1,19 +1,13 @@
-import server/scenarios { TestClient }
-import ./bookings { anns_wedding }
-import ./counts { figures, position, send_count, wait_until }
+import server/scenarios
+import ./bookings
 import ./events
+import ./helpers/readings { figures, position }
+import ./helpers/starts { ann_has_asked, anns_wedding }
+import ./helpers/steps { change_terms, send_count, wait_until }
 import ./helpers/wedding { march, on_march, planned, wedding_for }
 import ./main { play }
-import ./requests { ann_has_asked }
 
 with scenarios
-
-pub fn change_terms(caterer: TestClient, id: Str, make_edit: fn(edit Terms)) {
-  was = caterer.send(Server.revisions.current_terms(id))
-  var wanted = copy was
-  make_edit(edit wanted)
-  _ = caterer.send(Server.revisions.revise(id, Edit.of(was, wanted)))
-}
 
 test "the caterer can replace the checkpoints to come, but one that has passed still counts" {
   play(() => {

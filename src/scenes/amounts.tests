@@ -1,32 +1,18 @@
 // The amounts of Ann's wedding with its menu. The figures here were worked out by hand.
 import calls { Seen }
 import test_tabs { BrowserTab, css }
-import server/scenarios { TestClient }
-import ../../share/bill { Bill }
+import server/scenarios
 import ../../share/details { Meal }
 import ../../share/meals { Choice }
-import ../counts { figures, position, send_count, wait_until }
-import ../events
+import ../counts
+import ../helpers/readings { amounts, figures, position }
+import ../helpers/screens { items }
+import ../helpers/starts { ann_has_chosen, anns_menu }
+import ../helpers/steps { accept, change_terms, edit_menu, send_count, wait_until }
 import ../helpers/wedding { child, choosing, march, planned, vegan }
 import ../main { play }
-import ../menus { ann_has_chosen, anns_menu, edit_menu }
-import ../revisions { change_terms }
-import ./caps { accept }
 
 with scenarios, test_tabs
-
-// The amount billed, and the least amount.
-pub fn amounts(client: TestClient, id: Str) -> Text {
-  owed = Bill(client.send(Server.events.one(id)).order())
-  "{owed.amount()}, least {owed.least_amount}"
-}
-
-pub fn items(tab: BrowserTab) -> List<Text> {
-  List.filled_by(tab.count(css(".bill tbody tr")), i => {
-    selector: Text = ".bill tbody tr:nth-child({i + 1}) > *"
-    tab.texts(css(selector)).filter(it => not it.is_empty()).join(" | ")
-  })
-}
 
 test "each meal is billed at its own price, on every screen" {
   play(() => {

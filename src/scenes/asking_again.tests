@@ -3,15 +3,13 @@ import calls { Seen }
 import test_tabs { BrowserTab, css }
 import server/scenarios { TestClient, becomes_true, checkpoint, wait }
 import ../../share/details { Meal }
-import ../counts { position, send_count, wait_until }
 import ../helpers/mailbox { last_mail }
+import ../helpers/readings { amounts, position }
+import ../helpers/starts { ann_has_chosen }
+import ../helpers/steps { accept, add, send_count, wait_until }
 import ../helpers/wedding { choosing, march }
 import ../main { play }
-import ../menus { ann_has_chosen }
 import ../requests
-import ./amounts { amounts }
-import ./caps { accept }
-import ./removing { add }
 
 with scenarios, test_tabs
 

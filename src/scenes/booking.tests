@@ -1,13 +1,13 @@
 // The caterer books, edits and cancels an event through the page.
 import test_tabs { BrowserTab, css, open_blank_tab }
 import server/scenarios
-import ../bookings { anns_wedding }
-import ../counts { wait_until }
 import ../events
 import ../helpers/accounts { joined, sign_in_by_form, signed_in }
+import ../helpers/screens { tally }
+import ../helpers/starts { anns_wedding }
+import ../helpers/steps { wait_until }
 import ../helpers/wedding { child, fish, march }
 import ../main { play }
-import ./event_screen { tally }
 
 with scenarios, test_tabs
 

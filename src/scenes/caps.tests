@@ -1,23 +1,16 @@
 // Ann has 70 Beef, 20 Fish and 10 Child when her first checkpoint passes.
 import calls { Seen }
-import server/scenarios { TestClient }
+import server/scenarios
 import ../../share/range { Limit }
-import ../counts { figures, position, send_count, wait_until }
+import ../counts
+import ../helpers/readings { caps, figures, numbers, position, range_of }
+import ../helpers/starts { ann_has_chosen }
+import ../helpers/steps { accept, change_terms, edit_menu, send_count, wait_until }
 import ../helpers/wedding { choosing, march, planned, vegan }
 import ../main { play }
-import ../menus { ann_has_chosen, edit_menu, numbers }
-import ../requests { range_of }
-import ../revisions { change_terms }
+import ../requests
 
 with scenarios
-
-pub fn caps(client: TestClient, id: Str) -> List<Int> {
-  position(client, id).caps.map(it => it.guests)
-}
-
-pub fn accept(caterer: TestClient, id: Str) {
-  caterer.send(Server.requests.accept(Seen.of(position(caterer, id))))
-}
 
 test "a meal over its cap makes a request, and accepting lifts just that cap" {
   play(() => {

@@ -2,11 +2,12 @@
 import calls { Seen }
 import test_tabs { BrowserTab, css }
 import server/scenarios
-import ../bookings { anns_wedding }
-import ../counts { position, send_count, wait_until }
+import ../helpers/readings { position }
+import ../helpers/starts { ann_has_asked, anns_wedding }
+import ../helpers/steps { send_count, wait_until }
 import ../helpers/wedding { march }
 import ../main { play }
-import ../requests { ann_has_asked }
+import ../requests
 import ../revisions
 
 with scenarios, test_tabs

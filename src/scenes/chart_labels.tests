@@ -1,12 +1,11 @@
 // Measures the chart in a real browser, to see that each of its numbers can be read.
 import test_tabs { BoundingBox, BrowserTab, css }
 import server/scenarios { wait }
-import ../bookings { anns_wedding }
-import ../counts { position, send_count, wait_until }
+import ../helpers/readings { position }
+import ../helpers/starts { ann_has_chosen, anns_wedding }
+import ../helpers/steps { grant, send_count, wait_until }
 import ../helpers/wedding { choosing, march }
 import ../main { play }
-import ../menus { ann_has_chosen }
-import ../requests { grant }
 
 with scenarios, test_tabs
 

@@ -2,14 +2,13 @@
 import calls { Seen }
 import test_tabs { BrowserTab, css }
 import server/scenarios { becomes_true, checkpoint }
-import ../bookings { anns_wedding }
-import ../counts { position, send_count, wait_until }
 import ../helpers/mailbox { last_mail }
+import ../helpers/readings { numbers, position }
+import ../helpers/starts { ann_has_chosen, anns_menu, anns_wedding }
+import ../helpers/steps { accept, edit_menu, send_count, wait_until }
 import ../helpers/wedding { choosing, march, vegan }
 import ../main { play }
-import ../menus { ann_has_chosen, anns_menu, edit_menu, numbers }
 import ../requests
-import ./caps { accept }
 
 with scenarios, test_tabs
 

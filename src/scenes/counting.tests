@@ -2,14 +2,14 @@
 import calls { Seen }
 import test_tabs { BrowserTab, css }
 import server/scenarios { becomes_true, wait }
-import ../bookings { anns_wedding }
-import ../counts { figures, position, send_count, wait_until }
 import ../events
+import ../helpers/readings { figures, position }
+import ../helpers/screens { tally }
+import ../helpers/starts { ann_has_asked, anns_wedding }
+import ../helpers/steps { change_terms, grant, send_count, wait_until }
 import ../helpers/wedding { march, planned }
 import ../main { play }
-import ../requests { ann_has_asked, grant }
-import ../revisions { change_terms }
-import ./event_screen { tally }
+import ../requests
 
 with scenarios, test_tabs
 

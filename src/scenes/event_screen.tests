@@ -1,19 +1,17 @@
 // What an event's screen shows. The figures here were worked out by hand.
 import calls { Edit }
-import test_tabs { BrowserTab, css }
+import test_tabs { css }
 import server/scenarios
 import ../../share/terms { Terms }
-import ../bookings { anns_wedding }
-import ../counts { send_count, wait_until }
 import ../helpers/accounts { joined }
+import ../helpers/screens { tally }
+import ../helpers/starts { anns_menu, anns_wedding }
+import ../helpers/steps { change_terms, send_count, wait_until }
 import ../helpers/wedding { child, march, on_march }
 import ../main { play }
-import ../menus { anns_menu }
-import ../revisions { change_terms }
+import ../revisions
 
 with scenarios, test_tabs
-
-pub fn tally(tab: BrowserTab) -> List<Text> { tab.texts(css(".tally .figure")) }
 
 test "before any checkpoint, the range is open and the coming ones are worked out" {
   play(() => {

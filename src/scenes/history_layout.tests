@@ -4,13 +4,12 @@ import test_tabs { BrowserTab, css }
 import server/scenarios
 import ../../share/details { Meal }
 import ../../share/meals { Choice, Choices }
-import ../counts { position, send_count, wait_until }
+import ../helpers/readings { position }
+import ../helpers/starts { anns_menu }
+import ../helpers/steps { change_terms, edit_menu, remove, send_count, wait_until }
 import ../helpers/wedding { choosing, march }
 import ../main { play }
-import ../menus { anns_menu, edit_menu }
 import ../requests
-import ../revisions { change_terms }
-import ./removing { remove }
 
 with scenarios, test_tabs
 

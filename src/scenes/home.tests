@@ -4,14 +4,15 @@ import test_tabs { BrowserTab, css }
 import time
 import server/scenarios { TestClient }
 import ../bookings
-import ../counts { position, send_count, wait_until }
 import ../helpers/accounts { id_of, signed_in }
+import ../helpers/readings { position }
+import ../helpers/screens { tally }
+import ../helpers/starts { ann_has_asked }
+import ../helpers/steps { send_count, wait_until }
 import ../helpers/wedding { child, march, on_march, wedding_for }
 import ../main { play }
 import ../people
-import ../requests { ann_has_asked }
 import ../revisions
-import ./event_screen { tally }
 
 with scenarios, test_tabs
 

@@ -2,8 +2,9 @@
 import calls { Seen }
 import server/scenarios { Checkpoint, anonymous, checkpoint, kill, set_peer, start, wait }
 import ../bookings
-import ../counts { figures, position, send_count, wait_until }
 import ../helpers/accounts { id_of, signed_in }
+import ../helpers/readings { figures, position }
+import ../helpers/steps { send_count, wait_until }
 import ../helpers/wedding { march, on_march, planned, wedding_for }
 import ../main { play }
 import ../people

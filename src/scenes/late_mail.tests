@@ -2,14 +2,15 @@
 // then sent with what the server tells the same people.
 import calls { Seen }
 import server/scenarios { Checkpoint, TestClient, checkpoint, kill, set_peer, start, wait }
-import ../bookings { anns_wedding }
-import ../counts { position, send_count, wait_until }
 import ../events
 import ../helpers/accounts { invited }
+import ../helpers/readings { position }
+import ../helpers/starts { anns_wedding }
+import ../helpers/steps { change_terms, send_count, wait_until }
 import ../helpers/wedding { march, on_march }
 import ../main { play }
 import ../people
-import ../revisions { change_terms }
+import ../revisions
 import ../roles { Role }
 
 with scenarios

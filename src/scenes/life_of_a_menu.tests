@@ -4,6 +4,7 @@ import ../../share/bill { Bill }
 import ../../share/details { Meal, Money }
 import ../../share/meals { Meals }
 import ../event { Event }
+import ../helpers/steps { add, remove }
 import ../helpers/wedding { child, choosing, fish, march, vegan, wedding_with_menu }
 import ../revisions
 

@@ -3,13 +3,14 @@
 import calls { Seen }
 import server/scenarios { TestClient, kill, start }
 import ../../share/details { Money }
-import ../bookings { anns_wedding }
-import ../counts { position, send_count, wait_until }
 import ../events
+import ../helpers/readings { position }
+import ../helpers/starts { anns_wedding }
+import ../helpers/steps { change_terms, send_count, wait_until }
 import ../helpers/wedding { march, planned }
 import ../main { play }
 import ../requests
-import ../revisions { change_terms }
+import ../revisions
 
 type Sent = Int where 40 <= it <= 160
 type Percent = Int where 0 <= it <= 30

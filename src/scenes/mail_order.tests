@@ -7,17 +7,18 @@ import server/scenarios {
 }
 import ../../share/details { Details }
 import ../../share/terms { Terms }
-import ../bookings { anns_wedding }
-import ../counts { position, send_count, wait_until }
+import ../bookings
+import ../counts
 import ../events
 import ../helpers/accounts { invited }
 import ../helpers/mailbox { inbox }
+import ../helpers/readings { position }
+import ../helpers/starts { ann_has_asked, ann_has_chosen, anns_wedding }
+import ../helpers/steps { accept, change_terms, send_count, wait_until }
 import ../helpers/wedding { choosing, march, planned, wedding_for }
 import ../main { play }
-import ../menus { ann_has_chosen }
-import ../requests { ann_has_asked }
-import ../revisions { change_terms }
-import ./caps { accept }
+import ../requests
+import ../revisions
 
 with scenarios
 

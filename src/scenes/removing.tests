@@ -5,26 +5,18 @@ import test_tabs { css }
 import server/scenarios { TestClient, checkpoint, kill, start, wait }
 import ../../share/details { Meal }
 import ../../share/meals { Choice }
-import ../counts { position, send_count, wait_until }
+import ../counts
 import ../events
 import ../helpers/mailbox { last_mail }
+import ../helpers/readings { amounts, caps, numbers, position }
+import ../helpers/screens { items }
+import ../helpers/starts { ann_has_chosen, anns_menu }
+import ../helpers/steps { accept, add, edit_menu, remove, send_count, wait_until }
 import ../helpers/wedding { child, choosing, duck, fish, march, vegan }
 import ../main { play }
-import ../menus { ann_has_chosen, anns_menu, edit_menu, numbers }
 import ../requests
-import ./amounts { amounts, items }
-import ./caps { accept, caps }
 
 with scenarios, test_tabs
-
-// Each of these returns the refusal, or "" if the edit is saved.
-pub fn add(caterer: TestClient, id: Str, meal: Meal) -> Text {
-  edit_menu(caterer, id, it => it.other_meals.push(meal))
-}
-
-pub fn remove(caterer: TestClient, id: Str, meals: [Meal]) -> Text {
-  edit_menu(caterer, id, it => it.other_meals.retain(had => meals.all(meal => meal.id != had.id)))
-}
 
 test "a meal that's added late can be removed, and the host is told of both" {
   play(() => {

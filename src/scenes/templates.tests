@@ -1,9 +1,9 @@
 // A form's checkpoints follow its date while a template is chosen.
 import test_tabs { BrowserTab, css }
 import server/scenarios { wait }
-import ../bookings { anns_wedding }
 import ../events
 import ../helpers/accounts { signed_in }
+import ../helpers/starts { anns_wedding }
 import ../main { play }
 
 with scenarios, test_tabs

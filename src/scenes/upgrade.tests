@@ -4,19 +4,16 @@ import server/scenarios {
   PeerResponse, TestClient, checkpoint, kill, set_peer, start, wait, write_file,
 }
 import ../../share/details { Meal }
-import ../counts { figures, send_count, wait_until }
 import ../events
 import ../helpers/accounts { signed_in }
 import ../helpers/mailbox { inbox }
+import ../helpers/readings { amounts, caps, figures, numbers, range_of }
+import ../helpers/screens { tally }
+import ../helpers/steps {
+  accept, add, change_terms, edit_menu, grant, remove, send_count, wait_until,
+}
 import ../helpers/wedding { child, choosing, fish, march }
 import ../main { play }
-import ../menus { edit_menu, numbers }
-import ../requests { grant, range_of }
-import ../revisions { change_terms }
-import ./amounts { amounts }
-import ./caps { accept, caps }
-import ./event_screen { tally }
-import ./removing { add, remove }
 
 with scenarios, test_tabs
 
