@@ -13,7 +13,7 @@ import ./helpers/accounts { invited, joined, signed_in }
 import ./helpers/mailbox { mailed_code }
 import ./helpers/readings { position }
 import ./helpers/starts { anns_menu }
-import ./helpers/steps { send_count }
+import ./helpers/steps { send_count, withdraw }
 import ./helpers/wedding { choosing, fish, planned, wedding_for, with_menu }
 import ./kitchen
 import ./main { play }
@@ -170,7 +170,7 @@ fn book_and_ask(caterer: TestClient, host: TestClient, name: Str) -> Text {
   id = caterer.send(Server.bookings.book(booking))
   wait(24h)
   send_count(host, id, 130)
-  host.send(Server.requests.withdraw(Seen.of(position(host, id))))
+  withdraw(host, id)
   send_count(host, id, 140, note: "{name}'s cousins", choices: choosing(30, 0))
   id
 }

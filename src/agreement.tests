@@ -7,7 +7,7 @@ import ./events
 import ./helpers/accounts { signed_in }
 import ./helpers/mailbox { last_mail }
 import ./helpers/starts { anns_wedding }
-import ./helpers/steps { change_terms, wait_until }
+import ./helpers/steps { change_terms, edit_menu, wait_until }
 import ./helpers/wedding { march, on_march, planned, wedding_for }
 import ./main { play }
 import ./revisions
@@ -117,15 +117,7 @@ test "the form says why a checkpoint is refused, and keeps what was typed"
 
 // Returns the refusal, or "" if the new price is saved.
 fn charge(caterer: TestClient, id: Str, price: Price, currency: Currency = :usd) -> Text {
-  was = caterer.send(Server.events.one(id))
-  wanted = Details { ..was.details, price, currency }
-  change_terms(caterer, id, terms => { terms.details = copy wanted }) catch e {
-    expect caterer.send(Server.events.one(id)) == was
-    return e.message
-  }
-
-  expect caterer.send(Server.events.one(id)).details == wanted
-  ""
+  edit_menu(caterer, id, it => { (it.price, it.currency) = (price, currency) })
 }
 
 test "a price that's agreed in time can be discounted and restored, but not raised" with scenarios {

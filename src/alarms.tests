@@ -1,15 +1,12 @@
-import calls { Seen }
 import test_tabs { css }
 import server/scenarios { Checkpoint, becomes_true, checkpoint, kill, set_peer, start, wait }
 import ./bookings
 import ./helpers/accounts { joined, signed_in }
 import ./helpers/mailbox { last_mail }
-import ./helpers/readings { position }
 import ./helpers/starts { anns_wedding }
-import ./helpers/steps { change_terms, wait_until }
+import ./helpers/steps { cancel, change_terms, wait_until }
 import ./helpers/wedding { march, midnight, on_march, planned, wedding_for }
 import ./main { play }
-import ./revisions
 
 with scenarios
 
@@ -68,10 +65,7 @@ test "no reminder is sent for a canceled event, or after its checkpoint has pass
   play(() => {
     (caterer, _, id) = anns_wedding()
     is_canceled = each(true, false)
-    if is_canceled {
-      caterer.send(Server.revisions.cancel(Seen.of(position(caterer, id))))
-    }
-
+    if is_canceled { cancel(caterer, id) }
     wait_until(march(2))
     since = checkpoint()
     kill()
@@ -87,7 +81,7 @@ test "a reminder that the relay held up isn't sent once the event is canceled" {
     wait_until(march(3, 9) - 1m)
     set_peer("smtp", :down)
     wait(2m)
-    caterer.send(Server.revisions.cancel(Seen.of(position(caterer, id))))
+    cancel(caterer, id)
     since = checkpoint()
     set_peer("smtp", :ok)
     wait(15m)

@@ -1,15 +1,12 @@
-import calls { Seen }
 import test_tabs { css, open_blank_tab }
 import server/scenarios { TestClient, anonymous }
 import ../share/details { Details }
 import ./bookings
 import ./helpers/accounts { sign_in_by_form, signed_in }
-import ./helpers/readings { position }
 import ./helpers/starts { ann_has_chosen }
-import ./helpers/steps { send_count, wait_until }
+import ./helpers/steps { cancel, send_count, wait_until }
 import ./helpers/wedding { child, choosing, fish, march, on_march, wedding_for }
 import ./main { play }
-import ./revisions
 
 with scenarios, test_tabs
 
@@ -34,7 +31,7 @@ fn busy_march_20() -> (TestClient, TestClient) {
   })
 
   picnic = book(caterer, "Picnic", 13, 500, _ => {})
-  caterer.send(Server.revisions.cancel(Seen.of(position(caterer, picnic))))
+  cancel(caterer, picnic)
   wait_until(march(7, 9))
   send_count(ann, id, 100, choices: choosing(41, 10))
   (caterer, ann)

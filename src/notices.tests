@@ -1,16 +1,12 @@
-import calls { Seen }
 import server/scenarios { checkpoint, set_peer, wait }
 import ./bookings
 import ./helpers/accounts { invited, joined, signed_in }
 import ./helpers/mailbox { last_mail }
-import ./helpers/readings { position }
 import ./helpers/starts { ann_has_asked, ann_has_chosen, anns_wedding }
-import ./helpers/steps { change_terms, send_count, wait_until }
+import ./helpers/steps { accept, cancel, change_terms, decline, send_count, wait_until }
 import ./helpers/wedding { choosing, march, wedding_for }
 import ./main { play }
 import ./people
-import ./requests
-import ./revisions
 
 with scenarios
 
@@ -26,7 +22,7 @@ test "a request is mailed to the staff who are still there, and its answer to th
     }
 
     expect ["ann", "bo", "left"].all(name => last_mail(name, since) == "")
-    caterer.send(Server.requests.accept(Seen.of(position(caterer, id))))
+    accept(caterer, id)
     answer = last_mail("ann", since)
     expect answer.contains("your request was accepted") and answer.contains("number is 150")
     expect answer.contains("At least 110 will be billed")
@@ -38,12 +34,12 @@ test "a refusal, an edit and a cancellation are each mailed to the host, and to 
   play(() => {
     ((caterer, _, id), _) = (ann_has_asked(), joined("bo"))
     since = checkpoint()
-    caterer.send(Server.requests.decline(Seen.of(position(caterer, id)), "The room is full"))
+    decline(caterer, id, note: "The room is full")
     refusal = last_mail("ann", since)
     expect refusal.contains("your request was declined") and refusal.contains("The room is full")
     change_terms(caterer, id, terms => { terms.details.price = 40 })
     expect last_mail("ann", since).contains("your caterer has changed the booking")
-    caterer.send(Server.revisions.cancel(Seen.of(position(caterer, id))))
+    cancel(caterer, id)
     expect last_mail("ann", since).contains("your event has been canceled")
     expect last_mail("bo", since) == ""
   })
@@ -100,10 +96,8 @@ test "the mail about a request and its answer gives the meals, and those that ar
     expect last_mail("admin", since)
       .contains("The request is for: 49 Beef, 41 Fish, 10 Child. Fish is over its cap of 40.\n")
 
-    (is_accepted, seen) = (each(true, false), Seen.of(position(caterer, id)))
-    caterer.send(
-      if is_accepted { Server.requests.accept(seen) } else { Server.requests.decline(seen, "") }
-    )
+    is_accepted = each(true, false)
+    if is_accepted { accept(caterer, id) } else { decline(caterer, id) }
     answer = last_mail("ann", since)
     expect answer.contains("49 Beef, 41 Fish, 10 Child")
     expect answer.contains("at least $3,270.50") == is_accepted

@@ -5,7 +5,7 @@ import ./events
 import ./helpers/accounts { id_of, joined, signed_in }
 import ./helpers/readings { figures, position, range_of }
 import ./helpers/starts { ann_has_asked, anns_wedding }
-import ./helpers/steps { grant, send_count, wait_until }
+import ./helpers/steps { accept, grant, send_count, wait_until }
 import ./helpers/wedding { march }
 import ./main { play }
 import ./people
@@ -53,7 +53,7 @@ test "an accepted request sets the count, and lifts the range just that far" {
   play(() => {
     (caterer, ann, id) = ann_has_asked()
     expect figures(ann, id) == (100, 100, 140)
-    caterer.send(Server.requests.accept(Seen.of(position(caterer, id))))
+    accept(caterer, id)
     expect figures(ann, id) == (140, 140, none)
     for guests in [85, 140, 141] { send_count(ann, id, guests) }
     expect figures(ann, id) == (140, 140, 141)

@@ -3,7 +3,7 @@ import ./bookings
 import ./events
 import ./helpers/readings { figures, position }
 import ./helpers/starts { ann_has_asked, anns_wedding }
-import ./helpers/steps { change_terms, send_count, wait_until }
+import ./helpers/steps { cancel, change_terms, send_count, wait_until }
 import ./helpers/wedding { march, on_march, planned, wedding_for }
 import ./main { play }
 
@@ -63,7 +63,7 @@ test "a revision is in the history, unless it changes nothing" {
 test "a canceled event keeps its numbers, and takes no more changes" {
   play(() => {
     (caterer, ann, id) = ann_has_asked()
-    caterer.send(Server.revisions.cancel(Seen.of(position(caterer, id))))
+    cancel(caterer, id)
     wait_until(march(18))
     expect figures(ann, id) == (100, 100, none) and position(ann, id).standing.floor == 80
     expect send_count(ann, id, 90) fails e and e.message == "This event has been canceled."
@@ -76,7 +76,7 @@ test "only a canceled event can be deleted, and the others keep their history" {
     (caterer, ann, id) = anns_wedding()
     other_id = caterer.send(Server.bookings.book(wedding_for("ann")))
     expect caterer.send(Server.revisions.delete(id)) fails e and e.message.contains("Cancel")
-    caterer.send(Server.revisions.cancel(Seen.of(position(caterer, id))))
+    cancel(caterer, id)
     caterer.send(Server.revisions.delete(id))
     expect ann.send(Server.events.history(id)) fails e and e.kind is :not_found
     expect ann.send(Server.events.history(other_id)).size == 1

@@ -28,9 +28,22 @@ pub fn accept(caterer: TestClient, id: Str) {
   caterer.send(Server.requests.accept(Seen.of(position(caterer, id))))
 }
 
+pub fn decline(caterer: TestClient, id: Str, note: Note = "") {
+  caterer.send(Server.requests.decline(Seen.of(position(caterer, id)), note))
+}
+
+pub fn withdraw(host: TestClient, id: Str) {
+  host.send(Server.requests.withdraw(Seen.of(position(host, id))))
+}
+
+// The host asks for that many, and the caterer accepts.
 pub fn grant(caterer: TestClient, host: TestClient, id: Str, guests: Int) {
   send_count(host, id, guests)
-  caterer.send(Server.requests.accept(Seen.of(position(caterer, id))))
+  accept(caterer, id)
+}
+
+pub fn cancel(caterer: TestClient, id: Str) {
+  caterer.send(Server.revisions.cancel(Seen.of(position(caterer, id))))
 }
 
 pub fn change_terms(caterer: TestClient, id: Str, make_edit: fn(edit Terms)) {

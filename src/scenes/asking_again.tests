@@ -1,31 +1,18 @@
 // The host's form while a request is waiting, and once it has ended.
-import calls { Seen }
 import test_tabs { BrowserTab, css }
 import server/scenarios { TestClient, becomes_true, checkpoint, wait }
 import ../../share/details { Meal }
 import ../helpers/mailbox { last_mail }
 import ../helpers/readings { amounts, position }
+import ../helpers/screens { enter, entered, note_field, number_fields }
 import ../helpers/starts { ann_has_chosen }
-import ../helpers/steps { accept, add, send_count, wait_until }
+import ../helpers/steps { accept, add, decline, send_count, wait_until, withdraw }
 import ../helpers/wedding { choosing, march }
 import ../main { play }
-import ../requests
 
 with scenarios, test_tabs
 
-const fields: List<Text> = ["Guests", "Guests having Fish", "Guests having Child"]
-const note_field = "Note for your caterer (optional)"
 const cousins = "The extra 30 are my cousins"
-
-fn shown(tab: BrowserTab) -> List<Int> { fields.map(it => tab.value(it).to_int() else -1) }
-
-fn enter(tab: BrowserTab, numbers: [Int]) {
-  for i, number in numbers { tab.type(fields[i], "{number}") }
-}
-
-fn decline(caterer: TestClient, id: Str) {
-  caterer.send(Server.requests.decline(Seen.of(position(caterer, id)), ""))
-}
 
 // It's March 7. Returns the caterer, Ann, her wedding's id, and the tab that she has asked in.
 fn ann_has_asked_by_form() -> (TestClient, TestClient, Text, BrowserTab) {
@@ -48,7 +35,7 @@ test "a host who only adds a note makes the same request again" {
     }
 
     if way == "reloads" { tab.reload() }
-    expect shown(tab) == [130, 25, 10] and tab.texts(css("output")) == ["95"]
+    expect entered(tab) == [130, 25, 10] and tab.texts(css("output")) == ["95"]
     expect tab.is_visible("The dashed part shows what's ahead with 100 guests.")
 
     since = checkpoint()
@@ -59,7 +46,7 @@ test "a host who only adds a note makes the same request again" {
     expect amounts(ann, id).starts_with("4115.00")
 
     decline(caterer, id)
-    expect becomes_true(15s, () => shown(tab) == [100, 20, 10]) and tab.is_visible("Save count")
+    expect becomes_true(15s, () => entered(tab) == [100, 20, 10]) and tab.is_visible("Save count")
   })
 }
 
@@ -69,7 +56,7 @@ test "a host who types their saved numbers is warned, and ends the request" {
     enter(tab, [100, 20, 10])
     expect tab.is_visible("This replaces your request for 130 guests.")
     tab.click("Save count")
-    expect position(ann, id).request is none and shown(tab) == [100, 20, 10]
+    expect position(ann, id).request is none and entered(tab) == [100, 20, 10]
   })
 }
 
@@ -77,9 +64,9 @@ test "a number that's typed and not sent stays as the request ends, and the othe
   play(() => {
     (caterer, _, id, tab) = ann_has_asked_by_form()
     (field, text, left) = each((0, "128", [128, 20, 10]), (1, "27", [100, 27, 10]))
-    tab.type(fields[field], text)
+    tab.type(number_fields[field], text)
     if each(true, false) { decline(caterer, id) } else { tab.click("Withdraw request") }
-    expect becomes_true(15s, () => tab.count(css(".request")) == 0) and shown(tab) == left
+    expect becomes_true(15s, () => tab.count(css(".request")) == 0) and entered(tab) == left
   })
 }
 
@@ -95,7 +82,7 @@ test "the form follows a request whose reply is lost, or that's answered at once
     is_declined = each(false, true)
     if is_declined { decline(caterer, id) }
     wait(45s)
-    expect shown(tab) == if is_declined { [100, 20, 10] } else { [130, 25, 10] }
+    expect entered(tab) == if is_declined { [100, 20, 10] } else { [130, 25, 10] }
   })
 }
 
@@ -110,7 +97,7 @@ test "a page that hasn't heard of a request can't end it" {
     tab.click("Save count")
     tab.set_network(:ok)
     wait(1m)
-    expect position(ann, id).request?.guests == 130 and shown(tab) == [130, 25, 10]
+    expect position(ann, id).request?.guests == 130 and entered(tab) == [130, 25, 10]
     press_until_sent(tab, ann, id)
     expect position(ann, id).request?.note == cousins
   })
@@ -154,9 +141,7 @@ test "sending the form with no number changed never loses a request, or changes 
         :send_elsewhere(count, fishes) => send_count(ann, id, count, choices: choosing(fishes, 5))
         :accept => if is_waiting { accept(caterer, id) }
         :decline => if is_waiting { decline(caterer, id) }
-        :withdraw => if is_waiting {
-          ann.send(Server.requests.withdraw(Seen.of(position(ann, id))))
-        }
+        :withdraw => if is_waiting { withdraw(ann, id) }
         :add_a_meal =>
           expect add(caterer, id, Meal { id: 10 + i, name: "Dish {i}", price: 20 }) == ""
         :pass_checkpoint => wait(3m)

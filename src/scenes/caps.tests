@@ -5,10 +5,9 @@ import ../../share/range { Limit }
 import ../counts
 import ../helpers/readings { caps, figures, numbers, position, range_of }
 import ../helpers/starts { ann_has_chosen }
-import ../helpers/steps { accept, change_terms, edit_menu, send_count, wait_until }
+import ../helpers/steps { accept, change_terms, decline, edit_menu, send_count, wait_until }
 import ../helpers/wedding { choosing, march, planned, vegan }
 import ../main { play }
-import ../requests
 
 with scenarios
 
@@ -35,7 +34,7 @@ test "the main meal has a cap too, and a request that's declined lifts nothing" 
     wait_until(march(7, 9))
     send_count(ann, id, 91)
     expect figures(ann, id) == (100, 100, 91)
-    caterer.send(Server.requests.decline(Seen.of(position(caterer, id)), ""))
+    decline(caterer, id)
     expect numbers(ann, id) == [70, 20, 10] and caps(ann, id) == [90, 40, 30]
     send_count(ann, id, 90)
     expect numbers(ann, id) == [90, 0, 0]

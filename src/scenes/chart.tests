@@ -1,14 +1,10 @@
 // Reads the chart back. The positions here were worked out by hand.
-import calls { Seen }
 import test_tabs { BrowserTab, css }
 import server/scenarios
-import ../helpers/readings { position }
 import ../helpers/starts { ann_has_asked, anns_wedding }
-import ../helpers/steps { send_count, wait_until }
+import ../helpers/steps { accept, cancel, send_count, wait_until }
 import ../helpers/wedding { march }
 import ../main { play }
-import ../requests
-import ../revisions
 
 with scenarios, test_tabs
 
@@ -56,7 +52,7 @@ test "a request is marked, and lifts the band once it's accepted" {
   play(() => {
     (caterer, ann, id) = ann_has_asked()
     expect ann.open_tab("/events/{id}").texts(css("text.asked")) == ["Asked for 140"]
-    caterer.send(Server.requests.accept(Seen.of(position(caterer, id))))
+    accept(caterer, id)
 
     // The scale runs from 152 down to 68, and it's nine hours into the second quarter's five days.
     tab = ann.open_tab("/events/{id}")
@@ -70,10 +66,7 @@ test "the count's line ends at the event, or where it was canceled" {
     (caterer, ann, id) = anns_wedding()
     wait_until(march(13, 9))  // That's 57 of the 234 hours in what will be the last third.
     (is_canceled, end) = each((false, "100.0"), (true, "74.8"))
-    if is_canceled {
-      caterer.send(Server.revisions.cancel(Seen.of(position(caterer, id))))
-    }
-
+    if is_canceled { cancel(caterer, id) }
     wait_until(march(22))
     tab = ann.open_tab("/events/{id}")
     expect (tab.attribute(css("polyline.count"), "points") else "").ends_with(" {end},50.0")

@@ -1,24 +1,15 @@
 // A host chooses meals through the page, and the caterer answers.
-import calls { Seen }
-import test_tabs { BrowserTab, css }
+import test_tabs { css }
 import server/scenarios { becomes_true, checkpoint }
 import ../helpers/mailbox { last_mail }
-import ../helpers/readings { numbers, position }
+import ../helpers/readings { numbers }
+import ../helpers/screens { effect_of, enter }
 import ../helpers/starts { ann_has_chosen, anns_menu, anns_wedding }
-import ../helpers/steps { accept, edit_menu, send_count, wait_until }
+import ../helpers/steps { accept, decline, edit_menu, send_count, wait_until, withdraw }
 import ../helpers/wedding { choosing, march, vegan }
 import ../main { play }
-import ../requests
 
 with scenarios, test_tabs
-
-// Returns what the host is then told.
-fn enter(tab: BrowserTab, guests: Int, fishes: Int, children: Int) -> Text {
-  tab.type("Guests", "{guests}")
-  tab.type("Guests having Fish", "{fishes}")
-  tab.type("Guests having Child", "{children}")
-  tab.texts(css(".effect")).join("")
-}
 
 test "with one meal, there's nothing to choose or itemize" {
   play(() => {
@@ -32,7 +23,8 @@ test "a host sees the main meal and the amount follow their choices, and saves t
   play(() => {
     (_, ann, id) = anns_menu()
     tab = ann.open_tab("/events/{id}")
-    expect enter(tab, 100, 20, 10) == "At this count, you'll be billed for 100 guests ($4,115.00)."
+    expect effect_of(tab, [100, 20, 10])
+      == "At this count, you'll be billed for 100 guests ($4,115.00)."
     expect tab.texts(css("output")) == ["70"]
     tab.click("Save count")
     expect numbers(ann, id) == [70, 20, 10] and tab.value("Guests having Fish") == "20"
@@ -69,9 +61,10 @@ test "a host is told of the caps, and when they'd pay for more than their meals"
     tab = ann.open_tab("/events/{id}")
     expect tab.texts(css(".choice small"))
       == ["$42.50 · up to 90", "$48.00 · up to 40", "$18.00 · up to 30"]
-    expect enter(tab, 80, 0, 30)
+    expect effect_of(tab, [80, 0, 30])
       == "These meals come to $2,665.00, which is below your least amount, so you'll be billed for 80 guests ($3,155.00)."
-    expect enter(tab, 75, 40, 0).ends_with("you'll still be billed for 80 guests ($3,497.50).")
+    expect effect_of(tab, [75, 40, 0])
+      .ends_with("you'll still be billed for 80 guests ($3,497.50).")
     expect tab.is_visible("Save count")
   })
 }
@@ -81,7 +74,7 @@ test "both sides see which meal is over its cap, and what accepting would bill" 
     (caterer, ann, id) = ann_has_chosen()
     wait_until(march(7, 9))
     home = ann.open_tab("/events/{id}")
-    expect enter(home, 100, 41, 10)
+    expect effect_of(home, [100, 41, 10])
       == "Fish is over its cap of 40. That needs your caterer's approval. If they accept, you'll be billed for 100 guests ($4,230.50), and for at least 80 guests and at least $3,270.50 even if your count drops."
     home.click("Send request")
     expect home.value("Guests having Fish") == "41"
@@ -114,7 +107,7 @@ test "only a request that keeps the count is called a request to change meals" {
       (99, "request for 99 guests", "ann asks for 99 guests", "Asked for 99"),
     )
     (home, since) = (ann.open_tab("/events/{id}"), checkpoint())
-    _ = enter(home, guests, 41, 10)
+    enter(home, [guests, 41, 10])
     home.click("Send request")
     expect home.is_visible("Your {called} has been sent.")
     expect home.is_visible("Your {called} is with your caterer")
@@ -137,7 +130,7 @@ test "a host is told the new least amount before asking for more guests" {
     wait_until(march(18, 9))
     send_count(ann, id, 0)
     tab = ann.open_tab("/events/{id}")
-    told = enter(tab, 110, 30, 10)
+    told = effect_of(tab, [110, 30, 10])
     expect told.starts_with("The range ends at 100. Fish is over its cap of 20. That needs")
     expect told.contains("at least $4,595.00")
     tab.click("Send request")
@@ -164,9 +157,9 @@ test "the history gives the meals of each save, checkpoint and request" {
     (caterer, ann, id) = ann_has_chosen()
     wait_until(march(7, 9))
     send_count(ann, id, 100, choices: choosing(43, 10))
-    ann.send(Server.requests.withdraw(Seen.of(position(ann, id))))
+    withdraw(ann, id)
     send_count(ann, id, 42, choices: choosing(42, 0))
-    caterer.send(Server.requests.decline(Seen.of(position(ann, id)), ""))
+    decline(caterer, id)
     send_count(ann, id, 100, choices: choosing(41, 10))
     accept(caterer, id)
     send_count(ann, id, 100, choices: choosing(41, 10))

@@ -1,35 +1,28 @@
 // A host and the caterer, each with the event open, as the count changes.
-import calls { Seen }
-import test_tabs { BrowserTab, css }
+import test_tabs { css }
 import server/scenarios { becomes_true, wait }
 import ../events
-import ../helpers/readings { figures, position }
-import ../helpers/screens { tally }
+import ../helpers/readings { figures }
+import ../helpers/screens { effect_of, note_field, tally }
 import ../helpers/starts { ann_has_asked, anns_wedding }
-import ../helpers/steps { change_terms, grant, send_count, wait_until }
+import ../helpers/steps { accept, change_terms, decline, grant, send_count, wait_until }
 import ../helpers/wedding { march, planned }
 import ../main { play }
-import ../requests
 
 with scenarios, test_tabs
-
-fn effect_of(tab: BrowserTab, guests: Int) -> Text {
-  tab.type("Guests", "{guests}")
-  tab.texts(css(".effect")).join("")
-}
 
 test "a host is told what a number will do before they send it" {
   play(() => {
     (_, ann, id) = anns_wedding()
     wait_until(march(6))
     tab = ann.open_tab("/events/{id}")
-    expect effect_of(tab, 80) == "At this count, you'll be billed for 80 guests ($3,400.00)."
-    expect effect_of(tab, 120).starts_with("At this count") and tab.is_visible("Save count")
+    expect effect_of(tab, [80]) == "At this count, you'll be billed for 80 guests ($3,400.00)."
+    expect effect_of(tab, [120]).starts_with("At this count") and tab.is_visible("Save count")
     tab.click("One more")
     expect tab.value("Guests") == "121" and tab.is_visible("Send request")
-    expect effect_of(tab, 130)
+    expect effect_of(tab, [130])
       == "More than 120 needs your caterer's approval. If they accept, you'll be billed for 130 guests ($5,525.00), and for at least 90 even if your count drops."
-    expect effect_of(tab, 79)
+    expect effect_of(tab, [79])
       == "That's below the range. We'll prepare 79 meals, but you'll still be billed for 80 guests ($3,400.00)."
     tab.click("One fewer")
     tab.click("Save count")
@@ -87,14 +80,13 @@ test "what a host is typing stays as their event changes" {
   play(() => {
     (caterer, ann, id) = ann_has_asked()
     wait_until(march(11) - 30s)
-    (tab, seen) = (ann.open_tab("/events/{id}"), Seen.of(position(ann, id)))
-    note_field = "Note for your caterer (optional)"
+    tab = ann.open_tab("/events/{id}")
     tab.type("Guests", "133")
     tab.type(note_field, "Seven can't come")
     history = tab.texts(css(".history p"))
     match each(0..5) {
-      0 => caterer.send(Server.requests.accept(seen))
-      1 => caterer.send(Server.requests.decline(seen, ""))
+      0 => accept(caterer, id)
+      1 => decline(caterer, id)
       2 => change_terms(caterer, id, terms => { terms.details.price = 40 })
       3 => send_count(ann, id, 90)  // from another device
       else => wait(30s)             // for the checkpoint
@@ -153,8 +145,8 @@ test "a rise from below the range only costs the guests who aren't billed alread
     send_count(ann, id, 60)
     wait_until(march(12))
     tab = ann.open_tab("/events/{id}")
-    expect effect_of(tab, 66).starts_with("An earlier checkpoint set your minimum.")
-    expect effect_of(tab, 70)
+    expect effect_of(tab, [66]).starts_with("An earlier checkpoint set your minimum.")
+    expect effect_of(tab, [70])
       .ends_with("billed for 80 guests ($3,400.00), and for at least 80 even if your count drops.")
     tab.type("Guests", "85")
     tab.click("Send request")
@@ -167,13 +159,10 @@ test "a host is told the least that a request would bill, and it binds them only
     (caterer, ann, id) = anns_wedding()
     wait_until(march(7, 9))
     tab = ann.open_tab("/events/{id}")
-    expect effect_of(tab, 150).contains("for at least 110 ")
+    expect effect_of(tab, [150]).contains("for at least 110 ")
     tab.click("Send request")
-    (is_accepted, seen) = (each(false, true), Seen.of(position(caterer, id)))
-    caterer.send(
-      if is_accepted { Server.requests.accept(seen) } else { Server.requests.decline(seen, "") }
-    )
-
+    is_accepted = each(false, true)
+    if is_accepted { accept(caterer, id) } else { decline(caterer, id) }
     tab.reload()
     expect tally(tab)[2] == if is_accepted { "110–150" } else { "80–120" }
     expect tab.texts(css(".bound"))[2..4]
@@ -199,7 +188,7 @@ test "both sides see the least that a waiting request would bill, as the range n
       expect tab.has_text(css(".request"), "at least 130 guests will be billed")
     }
 
-    caterer.send(Server.requests.accept(Seen.of(position(caterer, id))))
+    accept(caterer, id)
     expect becomes_true(15s, () => tally(tabs[0])[2] == "130–150")
   })
 }
@@ -231,7 +220,7 @@ test "a minimum that a request set isn't credited to a checkpoint" {
     grant(caterer, ann, id, 150)
     send_count(ann, id, 90)
     wait_until(march(11))
-    expect effect_of(ann.open_tab("/events/{id}"), 95)
+    expect effect_of(ann.open_tab("/events/{id}"), [95])
       .starts_with("An accepted request set your minimum.")
   })
 }

@@ -1,15 +1,14 @@
 // The history can be read whole, however narrow the screen is.
-import calls { Seen }
 import test_tabs { BrowserTab, css }
 import server/scenarios
 import ../../share/details { Meal }
 import ../../share/meals { Choice, Choices }
-import ../helpers/readings { position }
 import ../helpers/starts { anns_menu }
-import ../helpers/steps { change_terms, edit_menu, remove, send_count, wait_until }
+import ../helpers/steps {
+  accept, change_terms, decline, edit_menu, remove, send_count, wait_until, withdraw,
+}
 import ../helpers/wedding { choosing, march }
 import ../main { play }
-import ../requests
 
 with scenarios, test_tabs
 
@@ -61,11 +60,10 @@ test "every kind of line is whole at any width, with the longest names, notes an
     wait_until(march(7, 9))
     for ending in 0..4 {
       send_count(ann, id, 99_997 + ending, note: wide(300), choices: choices)
-      seen = Seen.of(position(ann, id))
       match ending {
-        0 => ann.send(Server.requests.withdraw(seen))
-        1 => caterer.send(Server.requests.decline(seen, wide(300)))
-        2 => caterer.send(Server.requests.accept(seen))
+        0 => withdraw(ann, id)
+        1 => decline(caterer, id, note: wide(300))
+        2 => accept(caterer, id)
         else => {}
       }
     }

@@ -1,18 +1,15 @@
 // The first screen, for a host and for the caterer.
-import calls { Seen }
 import test_tabs { BrowserTab, css }
 import time
 import server/scenarios { TestClient }
 import ../bookings
 import ../helpers/accounts { id_of, signed_in }
-import ../helpers/readings { position }
 import ../helpers/screens { tally }
 import ../helpers/starts { ann_has_asked }
-import ../helpers/steps { send_count, wait_until }
+import ../helpers/steps { cancel, send_count, wait_until }
 import ../helpers/wedding { child, march, on_march, wedding_for }
 import ../main { play }
 import ../people
-import ../revisions
 
 with scenarios, test_tabs
 
@@ -50,7 +47,7 @@ test "the caterer's week counts meals and not bills, and leaves out what's past,
     }
 
     picnic = book(caterer, "bo", "Picnic", 17, 500)
-    caterer.send(Server.revisions.cancel(Seen.of(position(caterer, picnic))))
+    cancel(caterer, picnic)
     wait_until(march(15))
     tab = caterer.open_tab("/")
     expect tab.texts(css(".stats dd")) == ["2", "95", "0"]

@@ -1,15 +1,13 @@
 // Cy is a new host, who is booked on March 1 and leaves the invitation unopened.
-import calls { Seen }
 import server/scenarios { Checkpoint, anonymous, checkpoint, kill, set_peer, start, wait }
 import ../bookings
 import ../helpers/accounts { id_of, signed_in }
-import ../helpers/readings { figures, position }
-import ../helpers/steps { send_count, wait_until }
+import ../helpers/readings { figures }
+import ../helpers/steps { cancel, send_count, wait_until }
 import ../helpers/wedding { march, on_march, planned, wedding_for }
 import ../main { play }
 import ../people
 import ../reset
-import ../revisions
 
 with scenarios
 
@@ -81,7 +79,7 @@ test "an invitation goes only with a reminder that's sent, and only to a host wh
       :stays_away => {}
       :joins => use_newest_invitation(since_booking)
       :is_disabled => caterer.send(Server.people.set_disabled(id_of(caterer, "cy"), true))
-      :is_canceled => caterer.send(Server.revisions.cancel(Seen.of(position(caterer, id))))
+      :is_canceled => cancel(caterer, id)
     }
 
     since = checkpoint()

@@ -1,12 +1,10 @@
 // Mail waits while the relay is down, and anything can happen in the meantime. This compares what's
 // then sent with what the server tells the same people.
-import calls { Seen }
 import server/scenarios { Checkpoint, TestClient, checkpoint, kill, set_peer, start, wait }
 import ../events
 import ../helpers/accounts { invited }
-import ../helpers/readings { position }
 import ../helpers/starts { anns_wedding }
-import ../helpers/steps { change_terms, send_count, wait_until }
+import ../helpers/steps { cancel, change_terms, send_count, wait_until }
 import ../helpers/wedding { march, on_march }
 import ../main { play }
 import ../people
@@ -31,7 +29,7 @@ fn cause(upset: Upset, caterer: TestClient, id: Str, cook_id: Str) {
     :give_cook(role) => caterer.send(Server.people.set_role(cook_id, role))
     :disable_cook(is_disabled) => caterer.send(Server.people.set_disabled(cook_id, is_disabled))
     :cancel | :delete => {
-      caterer.send(Server.revisions.cancel(Seen.of(position(caterer, id))))
+      cancel(caterer, id)
       if upset is :delete { caterer.send(Server.revisions.delete(id)) }
     }
     :change_price => change_terms(caterer, id, terms => { terms.details.price = 40 })

@@ -1,16 +1,12 @@
 // Takes Ann's wedding through generated steps, on the real server and in a plain model. The rules'
 // proofs would pass a server that refused everything, or sent the wrong figures, and this wouldn't.
-import calls { Seen }
 import server/scenarios { TestClient, kill, start }
 import ../../share/details { Money }
 import ../events
-import ../helpers/readings { position }
 import ../helpers/starts { anns_wedding }
-import ../helpers/steps { change_terms, send_count, wait_until }
+import ../helpers/steps { accept, cancel, change_terms, decline, send_count, wait_until, withdraw }
 import ../helpers/wedding { march, planned }
 import ../main { play }
-import ../requests
-import ../revisions
 
 type Sent = Int where 40 <= it <= 160
 type Percent = Int where 0 <= it <= 30
@@ -115,19 +111,18 @@ fn Model.take_number(edit self, guests: Int) {
 }
 
 fn perform(caterer: TestClient, ann: TestClient, id: Str, model: Model, action: Action) {
-  seen = Seen.of(position(ann, id))
   match action {
     :send(guests) => send_count(ann, id, guests)
     :ask_for_one_more => send_count(ann, id, model.one_more())
-    :accept => caterer.send(Server.requests.accept(seen))
-    :decline => caterer.send(Server.requests.decline(seen, ""))
-    :withdraw => ann.send(Server.requests.withdraw(seen))
+    :accept => accept(caterer, id)
+    :decline => decline(caterer, id)
+    :withdraw => withdraw(ann, id)
     :reschedule(days_ahead, percent) => change_terms(caterer, id, terms => {
       terms.checkpoints = [planned(model.today + days_ahead, percent)]
     })
     :charge(dollars) =>
       change_terms(caterer, id, terms => { terms.details.price = Money.units(dollars * 100) })
-    :cancel => caterer.send(Server.revisions.cancel(seen))
+    :cancel => cancel(caterer, id)
     :restart => {
       kill()
       start([])

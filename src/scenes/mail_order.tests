@@ -14,21 +14,13 @@ import ../helpers/accounts { invited }
 import ../helpers/mailbox { inbox }
 import ../helpers/readings { position }
 import ../helpers/starts { ann_has_asked, ann_has_chosen, anns_wedding }
-import ../helpers/steps { accept, change_terms, send_count, wait_until }
+import ../helpers/steps { accept, cancel, change_terms, decline, send_count, wait_until }
 import ../helpers/wedding { choosing, march, planned, wedding_for }
 import ../main { play }
 import ../requests
 import ../revisions
 
 with scenarios
-
-fn decline(caterer: TestClient, id: Str) {
-  caterer.send(Server.requests.decline(Seen.of(position(caterer, id)), ""))
-}
-
-fn cancel(caterer: TestClient, id: Str) {
-  caterer.send(Server.revisions.cancel(Seen.of(position(caterer, id))))
-}
 
 const declined = "Wedding: your request was declined"
 const accepted = "Wedding: your request was accepted"

@@ -11,10 +11,9 @@ import ../helpers/mailbox { last_mail }
 import ../helpers/readings { amounts, caps, numbers, position }
 import ../helpers/screens { items }
 import ../helpers/starts { ann_has_chosen, anns_menu }
-import ../helpers/steps { accept, add, edit_menu, remove, send_count, wait_until }
+import ../helpers/steps { accept, add, decline, edit_menu, remove, send_count, wait_until }
 import ../helpers/wedding { child, choosing, duck, fish, march, vegan }
 import ../main { play }
-import ../requests
 
 with scenarios, test_tabs
 
@@ -79,7 +78,7 @@ test "a meal stays while a request asks for it, and the request's lines go on na
     expect add(caterer, id, vegan) == ""
     send_count(ann, id, 100, choices: choosing(20, 10, 1))
     expect remove(caterer, id, [vegan]).starts_with("A waiting request asks for Vegan.")
-    caterer.send(Server.requests.decline(Seen.of(position(caterer, id)), ""))
+    decline(caterer, id)
     expect remove(caterer, id, [vegan]) == ""
     expect ann.open_tab("/events/{id}").texts(css(".history .meals"))[..2]
       == ["69 Beef, 20 Fish, 10 Child, 1 Vegan", "69 Beef, 20 Fish, 10 Child, 1 Vegan"]
