@@ -1,10 +1,7 @@
 // The order that mail arrives in, once the relay has held some of it up.
 import calls { Edit, Seen }
 import tasks
-import server/scenarios {
-  Behavior, PeerResponse, TestClient, checkpoint, kill, move_clock, set_peer, set_peer_behavior,
-  start, wait,
-}
+import server/scenarios { Behavior, PeerResponse, TestClient, checkpoint, kill, move_clock, set_peer, set_peer_behavior, start, wait }
 import ../../share/details { Details }
 import ../../share/terms { Terms }
 import ../bookings

@@ -17,32 +17,30 @@ import ../main { play }
 
 with scenarios, test_tabs
 
+// Stops the server until that time, and replaces its store with those files.
+fn put_store(files: [(Str, [u8])], now: Moment) {
+  kill()
+  wait_until(now)
+  for (name, bytes) in files { write_file("data/{name}", bytes) }
+}
+
+// Starts on that store. Returns the caterer, that host, and the id of their wedding.
+fn upgrade(files: [(Str, [u8])], now: Moment, name: Str = "ann") -> (TestClient, TestClient, Text) {
+  put_store(files, now)
+  start([])
+  host = signed_in(name)
+  (signed_in("admin"), host, copy host.send(Server.events.list())[0].id)
+}
+
 // ## From before agreed prices
 // Commit 4c6bfe8 saved old_store/. There, Ann made her own account, and her request for 150 guests
 // was accepted at 09:00 on March 7.
 
-const first_log: [u8] = embed "old_store/state.0"
-const second_log: [u8] = embed "old_store/state.1"
-const log_end: [u8] = embed "old_store/state.end"
-const repeats: [u8] = embed "old_store/state.repeats"
-
-// Returns the caterer, Ann, and the id of her wedding.
-fn upgrade_on_march_8() -> (TestClient, TestClient, Text) {
-  kill()
-  wait_until(march(8, 9))
-  write_file("data/state.0", first_log)
-  write_file("data/state.1", second_log)
-  write_file("data/state.end", log_end)
-  write_file("data/state.repeats", repeats)
-  start([])
-  ann = signed_in("ann")
-  id = copy ann.send(Server.events.list())[0].id
-  (signed_in("admin"), ann, id)
-}
+const before_agreed_prices = embed "old_store/"
 
 test "a request that an earlier release accepted keeps its range and its history" {
   play(() => {
-    (caterer, ann, id) = upgrade_on_march_8()
+    (caterer, ann, id) = upgrade(before_agreed_prices, march(8, 9))
     tab = ann.open_tab("/events/{id}")
     expect tally(tab) == ["150 guests", "150", "80–150", "Mar 10"]
     expect tab.texts(css(".history p")) == [
@@ -62,7 +60,7 @@ test "a request that an earlier release accepted keeps its range and its history
 
 test "the price that an earlier release saved is the agreed one" {
   play(() => {
-    (caterer, _, id) = upgrade_on_march_8()
+    (caterer, _, id) = upgrade(before_agreed_prices, march(8, 9))
     expect change_terms(caterer, id, terms => { terms.details.price = 43 }) fails e
       and e.message.contains("$42.50")
     change_terms(caterer, id, terms => { terms.details.price = 40 })
@@ -74,26 +72,11 @@ test "the price that an earlier release saved is the agreed one" {
 // Commit f8c5bd8 saved store_before_menus/. On March 7, Ann was granted 150 guests and then saved
 // 90, and her price was cut to $40. Bo has the same booking, and has asked for 140.
 
-const first_log_before_menus: [u8] = embed "store_before_menus/state.0"
-const second_log_before_menus: [u8] = embed "store_before_menus/state.1"
-const repeats_before_menus: [u8] = embed "store_before_menus/state.repeats"
-
-// Returns the caterer, that host, and the id of their wedding.
-fn bring_in_menus(name: Str) -> (TestClient, TestClient, Text) {
-  kill()
-  wait_until(march(8, 9))
-  write_file("data/state.0", first_log_before_menus)
-  write_file("data/state.1", second_log_before_menus)
-  write_file("data/state.repeats", repeats_before_menus)
-  start([])
-  host = signed_in(name)
-  id = copy host.send(Server.events.list())[0].id
-  (signed_in("admin"), host, id)
-}
+const before_menus = embed "store_before_menus/"
 
 test "an event from before menus has Standard, with its range, bill, history and agreed price" {
   play(() => {
-    (caterer, ann, id) = bring_in_menus("ann")
+    (caterer, ann, id) = upgrade(before_menus, march(8, 9))
     expect ann.send(Server.events.one(id)).details.menu().map(it => it.name) == ["Standard"]
     expect numbers(ann, id) == [90] and caps(ann, id) == [150]
     tab = ann.open_tab("/events/{id}")
@@ -116,7 +99,7 @@ test "an event from before menus has Standard, with its range, bill, history and
 
 test "an event from before menus stays bound when it gets a second meal" {
   play(() => {
-    (caterer, ann, id) = bring_in_menus("ann")
+    (caterer, ann, id) = upgrade(before_menus, march(8, 9))
     expect edit_menu(caterer, id, it => it.other_meals.push(child)) == ""
     send_count(ann, id, 90, choices: choosing(0, 20))
     kill()
@@ -128,7 +111,7 @@ test "an event from before menus stays bound when it gets a second meal" {
 
 test "a request from before menus can be accepted, as all Standard" {
   play(() => {
-    (caterer, bo, id) = bring_in_menus("bo")
+    (caterer, bo, id) = upgrade(before_menus, march(8, 9), name: "bo")
     accept(caterer, id)
     expect numbers(bo, id) == [140] and caps(bo, id) == [140] and range_of(bo, id) == (100, 140)
   })
@@ -138,20 +121,11 @@ test "a request from before menus can be accepted, as all Standard" {
 // Commit 2910d88 saved store_before_removals/. Ann had 20 Fish and 10 Child at two checkpoints. On
 // March 11, Fish was cut to $45, and she saved 80 Beef and 10 Child.
 
-const first_log_before_removals: [u8] = embed "store_before_removals/state.0"
-const second_log_before_removals: [u8] = embed "store_before_removals/state.1"
-const repeats_before_removals: [u8] = embed "store_before_removals/state.repeats"
+const before_removals = embed "store_before_removals/"
 
 test "an event from before late removals loses a meal, and keeps its amounts and agreed prices" {
   play(() => {
-    kill()
-    wait_until(march(12, 9))
-    write_file("data/state.0", first_log_before_removals)
-    write_file("data/state.1", second_log_before_removals)
-    write_file("data/state.repeats", repeats_before_removals)
-    start([])
-    (caterer, ann) = (signed_in("admin"), signed_in("ann"))
-    id = copy ann.send(Server.events.list())[0].id
+    (caterer, ann, id) = upgrade(before_removals, march(12, 9))
     expect amounts(ann, id) == "3605.00, least 3605.00"
     expect remove(caterer, id, [fish]) == ""
     expect amounts(ann, id) == "3605.00, least 3605.00" and numbers(ann, id) == [80, 10]
@@ -164,17 +138,11 @@ test "an event from before late removals loses a meal, and keeps its amounts and
 // for 130 was declined at 09:00, and one for 125 was accepted at 09:10. The later mail is due
 // first.
 
-const first_log_with_mail: [u8] = embed "store_before_ordered_mail/state.0"
-const second_log_with_mail: [u8] = embed "store_before_ordered_mail/state.1"
-const repeats_with_mail: [u8] = embed "store_before_ordered_mail/state.repeats"
+const before_ordered_mail = embed "store_before_ordered_mail/"
 
 test "mail that an earlier release left waiting goes in order, and before any that's new" {
   play(() => {
-    kill()
-    wait_until(march(6, 9) + 11m)
-    write_file("data/state.0", first_log_with_mail)
-    write_file("data/state.1", second_log_with_mail)
-    write_file("data/state.repeats", repeats_with_mail)
+    put_store(before_ordered_mail, march(6, 9) + 11m)
     since = checkpoint()
     set_peer("smtp", each(PeerResponse.ok, :down))
     start([])
