@@ -2,12 +2,12 @@
 import test_tabs { BrowserTab, css }
 import server/scenarios { TestClient, becomes_true, checkpoint, wait }
 import ../../share/details { Meal }
-import ../helpers/mailbox { last_mail }
+import ../helpers/mailbox { inbox, last_mail }
 import ../helpers/readings { amounts, position }
-import ../helpers/screens { enter, entered, note_field, number_fields }
+import ../helpers/screens { enter, entered, note_field, number_fields, tally }
 import ../helpers/starts { ann_has_chosen }
 import ../helpers/steps { accept, add, decline, send_count, wait_until, withdraw }
-import ../helpers/wedding { choosing, march }
+import ../helpers/wedding { child, choosing, march }
 import ../main { play }
 
 with scenarios, test_tabs
@@ -47,6 +47,49 @@ test "a host who only adds a note makes the same request again" {
 
     decline(caterer, id)
     expect becomes_true(15s, () => entered(tab) == [100, 20, 10]) and tab.is_visible("Save count")
+  })
+}
+
+test "a request that's sent again loses its note, and a count that's typed outlasts its answer" {
+  play(() => {
+    (caterer, ann, id) = ann_has_chosen()
+    wait_until(march(7, 9))
+    (tab, since) = (ann.open_tab("/events/{id}"), checkpoint())
+    enter(tab, [130])
+    tab.type(note_field, "My cousins")
+    tab.click("Send request")
+    expect tab.value(note_field) == "" and tab.texts(css(".request q")) == ["My cousins"]
+    tab.click("Send request")
+    expect tab.count(css(".request q")) == 0
+    expect tab.texts(css(".history p"))[..2] == List.filled(2, Text("ann asked for 130 guests"))
+    expect tab.texts(css(".history q")) == ["My cousins"]
+    expect tab.texts(css(".history li:nth-child(2) q")) == ["My cousins"]
+    wait(1m)
+    expect inbox("admin", since) == List.filled(2, Text("Wedding: a request for 130 guests"))
+
+    tab.click("One more")
+    expect tab.is_visible("The dashed part shows what's ahead with 131 guests.")
+    accept(caterer, id)
+    expect becomes_true(15s, () => tally(tab)[2] == "90–130")
+    expect tab.value("Guests") == "131" and tab.is_visible("Send request")
+  })
+}
+
+test "a count follows again once it's the same as the request's, but a typed meal doesn't" {
+  play(() => {
+    (caterer, ann, id, tab) = ann_has_asked_by_form()
+    enter(tab, [128, 27])
+    if each(true, false) {
+      enter(tab, [130, 25])
+    } else {
+      send_count(ann, id, 128, choices: choosing(27, 10))
+      wait(15s)
+    }
+
+    fishes = entered(tab)[1]
+    decline(caterer, id)
+    wait(15s)
+    expect entered(tab) == [100, fishes, 10]
   })
 }
 

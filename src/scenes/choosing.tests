@@ -1,7 +1,7 @@
 // A host chooses meals through the page, and the caterer answers.
 import test_tabs { css }
-import server/scenarios { becomes_true, checkpoint }
-import ../helpers/mailbox { last_mail }
+import server/scenarios { becomes_true, checkpoint, wait }
+import ../helpers/mailbox { inbox, last_mail }
 import ../helpers/readings { numbers }
 import ../helpers/screens { effect_of, enter }
 import ../helpers/starts { ann_has_chosen, anns_menu, anns_wedding }
@@ -121,6 +121,26 @@ test "only a request that keeps the count is called a request to change meals" {
     expect office.is_visible("Decline the request to change meals?") == (guests == 100)
     office.click("Decline request")
     expect office.is_visible("Admin declined the {called}")
+  })
+}
+
+// README.md gives this as a known fault.
+test "the badges say that a request within the range is to change meals, whatever its count" {
+  play(() => {
+    (caterer, ann, id) = ann_has_chosen()
+    wait_until(march(7, 9))
+    send_count(ann, id, 100, choices: choosing(0, 10))
+    since = checkpoint()
+    send_count(ann, id, 105, choices: choosing(0, 10))
+    (home, office) = (ann.open_tab("/events/{id}"), caterer.open_tab("/"))
+    expect home.is_visible("Your request for 105 guests is with your caterer")
+    expect home.has_text(css(".request"), "Beef is over its cap of 90.")
+    expect home.texts(css("text.asked")) == ["Asked for 105"]
+    wait(1m)
+    expect inbox("admin", since) == ["Wedding: a request for 105 guests"]
+    expect office.texts(css(".request .primary")) == ["Accept 105"]
+    expect ann.open_tab("/").texts(css(".badge")) == ["You've asked to change meals"]
+    expect office.texts(css(".badge")) == ["Asks to change meals"]
   })
 }
 

@@ -1,7 +1,10 @@
 // The order that mail arrives in, once the relay has held some of it up.
 import calls { Edit, Seen }
 import tasks
-import server/scenarios { Behavior, PeerResponse, TestClient, checkpoint, kill, move_clock, set_peer, set_peer_behavior, start, wait }
+import server/scenarios {
+  Behavior, PeerResponse, TestClient, checkpoint, kill, move_clock, set_peer, set_peer_behavior,
+  start, wait,
+}
 import ../../share/details { Details }
 import ../../share/terms { Terms }
 import ../bookings
@@ -21,6 +24,7 @@ with scenarios
 
 const declined = "Wedding: your request was declined"
 const accepted = "Wedding: your request was accepted"
+const revised = "Wedding: your caterer has changed the booking"
 const booked = "Wedding: your event is booked"
 const canceled = "Wedding: your event has been canceled"
 
@@ -78,9 +82,29 @@ test "a reminder that's dropped doesn't hold up the cancellation" {
   })
 }
 
-// ## Whatever the relay does
+test "held-up mail arrives once and in order, even if its event has been deleted" {
+  play(() => {
+    (caterer, ann, id) = ann_has_chosen()
+    wait_until(march(6, 9))
+    since = checkpoint()
+    set_peer("smtp", :down)
+    send_count(ann, id, 130, choices: choosing(20, 10))
+    decline(caterer, id)
+    wait(10m)
+    send_count(ann, id, 125, choices: choosing(20, 10))
+    accept(caterer, id)
+    wait(1m)
+    edit_venue(caterer, id)
+    wait(10s)
+    set_peer("smtp", :ok)
+    cancel(caterer, id)
+    caterer.send(Server.revisions.delete(id))
+    wait(15m)
+    expect inbox("ann", since) == [declined, accepted, revised, canceled]
+  })
+}
 
-const revised = "Wedding: your caterer has changed the booking"
+// ## Whatever the relay does
 
 // The relay answers with that status for mail to Ann.
 fn answer_for_ann(status: Int) {

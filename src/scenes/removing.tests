@@ -3,7 +3,7 @@
 import calls { Seen }
 import test_tabs { css }
 import server/scenarios { TestClient, checkpoint, kill, start, wait }
-import ../../share/details { Meal }
+import ../../share/details { Details, Meal, Price }
 import ../../share/meals { Choice }
 import ../counts
 import ../events
@@ -11,7 +11,9 @@ import ../helpers/mailbox { last_mail }
 import ../helpers/readings { amounts, caps, numbers, position }
 import ../helpers/screens { items }
 import ../helpers/starts { ann_has_chosen, anns_menu }
-import ../helpers/steps { accept, add, decline, edit_menu, remove, send_count, wait_until }
+import ../helpers/steps {
+  accept, add, change_terms, decline, edit_menu, grant, remove, send_count, wait_until,
+}
 import ../helpers/wedding { child, choosing, duck, fish, march, vegan }
 import ../main { play }
 
@@ -203,6 +205,76 @@ test "a removed meal can come back, but not above its agreed price" {
   })
 }
 
+test "a name that's been removed twice is held to the price that it was last agreed at" {
+  play(() => {
+    (caterer, ann, id) = ann_has_chosen()
+    wait_until(march(11, 9))
+    send_count(ann, id, 80, choices: choosing(0, 10))
+    expect amounts(ann, id) == "3635.00, least 3635.00" and caps(ann, id) == [80, 30, 20]
+    cheaper = Meal { ..fish, id: 9, price: 45 }
+    expect remove(caterer, id, [fish]) == "" and add(caterer, id, cheaper) == ""
+    expect amounts(ann, id) == "3635.00, least 3635.00" and caps(ann, id) == [80, 20, 10]
+    expect remove(caterer, id, [cheaper]) == ""
+    expect add(caterer, id, Meal { ..fish, id: 10, price: each(Price(46), 49) })
+      .starts_with("The agreed price of Fish is $45.00 per guest.")
+    expect add(caterer, id, Meal { ..cheaper, id: 10 }) == ""
+  })
+}
+
+test "a removed meal's agreed price ends when prices are agreed anew" {
+  play(() => {
+    (caterer, _, id) = ann_has_chosen(also: [duck])
+    wait_until(march(4, 9))
+    dearer = Meal { ..duck, id: each(duck.id, 9), price: 60 }
+    expect remove(caterer, id, [duck]) == ""
+    expect add(caterer, id, dearer).starts_with("The agreed price of Duck is $55.00 per guest.")
+    change_terms(caterer, id, terms => { _ = terms.checkpoints.remove(0) })
+    if each(false, true) { wait_until(march(11, 9)) }
+    expect add(caterer, id, dearer) == ""
+    wait_until(march(11, 10))
+    expect edit_menu(caterer, id, it => { it.other_meals[2].price = 61 })
+      .starts_with("The agreed price of Duck is $60.00 per guest.")
+  })
+}
+
+// ## Several reasons at once
+
+test "an edit is refused for a price, then for a guest's meal, and then for a request's" {
+  play(() => {
+    (caterer, ann, id) = ann_has_chosen()
+    wait_until(march(7, 9))
+    send_count(ann, id, 70, choices: choosing(20, 0))
+    send_count(ann, id, 130, choices: choosing(20, 5))
+    expect edit_menu(caterer, id, it => { (it.price, it.other_meals) = (43, []) })
+      .starts_with("The agreed price of Beef is $42.50 per guest.")
+    expect remove(caterer, id, [fish, child]).starts_with("Some guests have Fish.")
+    expect remove(caterer, id, [child]).starts_with("A waiting request asks for Child.")
+  })
+}
+
+test "a refusal gives the first meal that's renamed, or else the last that's too dear" {
+  play(() => {
+    (caterer, _, id) = ann_has_chosen(also: [duck])
+    wait_until(march(7, 9))
+    expect remove(caterer, id, [duck]) == "" and add(caterer, id, vegan) == ""
+    (cod, tofu) = (Meal { ..fish, name: "Cod" }, Meal { ..vegan, name: "Tofu" })
+    (dear_fish, dear_duck, dear_vegan) =
+      (Meal { ..fish, price: 99 }, Meal { ..duck, id: 9, price: 99 }, Meal { ..vegan, price: 99 })
+    refusals: List<(Text, List<Meal>, Text)> = [
+      ("Pork", [tofu, cod], "rename Beef"),
+      ("Beef", [tofu, cod, dear_duck], "rename Fish"),
+      ("Beef", [dear_vegan, dear_duck, dear_fish], "price of Vegan"),
+      ("Beef", [dear_duck, dear_fish], "price of Duck"),
+      ("Beef", [dear_fish], "price of Fish"),
+    ]
+    for (main_meal, other_meals, reason) in refusals {
+      expect edit_menu(caterer, id, it => {
+        it = Details { ..it, price: 99, currency: :gbp, main_meal, other_meals }
+      }).contains(reason)
+    }
+  })
+}
+
 // ## Removals that would raise the bill
 
 // Ann had 20 Beef and 80 Child at every checkpoint, and has dropped the children with an hour to
@@ -324,6 +396,20 @@ test "a meal that's left alone is billed by the guest, with or without a discoun
     expect ann.open_tab("/events/{id}").is_visible("$3,000.00 at $30.00 each")
     expect edit_menu(caterer, id, it => { it.price = 42.50 }) == ""
     expect amounts(ann, id) == "4250.00, least 4250.00"
+  })
+}
+
+test "a meal that's added beside a discounted one brings back the whole least amount, and stays" {
+  play(() => {
+    (caterer, ann, id) = ann_has_chosen()
+    wait_until(march(18, 9))
+    grant(caterer, ann, id, 100)
+    expect amounts(ann, id) == "4250.00, least 4250.00"
+    expect remove(caterer, id, [fish, child]) == ""
+    expect edit_menu(caterer, id, it => { it.price = 30 }) == ""
+    expect amounts(ann, id) == "3000.00, least 3000.00"
+    expect add(caterer, id, duck) == "" and amounts(ann, id) == "3240.00, least 3240.00"
+    expect remove(caterer, id, [duck]).starts_with("Keep Duck on the menu")
   })
 }
 
