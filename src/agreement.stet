@@ -118,7 +118,7 @@ pub fn check_least_amount(event: Event, wanted: Details) {
 pub fn check_amount(was: Event, saved: Event) {
   // Nothing else is refused for this.
   claim every now: Moment {
-    succeeds == EventEdit { was, saved, by_host: false, now }.keeps_amount()
+    succeeds == EventEdit { was, saved, by_host: false, now }.removal_adds_no_cost()
   }
 
   removed = was.details.meals_missing_from(saved.details)

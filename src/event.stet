@@ -175,7 +175,7 @@ pub fn Event.submit(edit self, wanted: Meals, note: Note, now: Moment) -> Change
   }
 
   claim if event_rules.is_current(old self, now) {
-    event_rules.breaks_no_rule(EventEdit { was: old self, saved: self, by_host: true, now })
+    EventEdit { was: old self, saved: self, by_host: true, now }.is_fair()
   }
 
   (guests, choices) = (wanted.count, wanted.choices)

@@ -9,38 +9,39 @@ import ./menus
 // `was` is the event just before the edit, with the checkpoints that were due by `now` passed.
 pub data EventEdit { was: Event, saved: Event, by_host: Bool, now: Moment }
 
+// Every rule on edits. The log gives the label of the first that's broken.
+pub table EditRule | is_kept_by: fn(EventEdit) -> Bool    | label: Literal {
+  floor            | EventEdit.keeps_floor                | "the least billed only rises, at a checkpoint or by a request"
+  ceiling          | EventEdit.keeps_ceiling              | "a rise beyond the range has to be accepted"
+  commitment       | EventEdit.commits_host               | "a request that's granted commits its host"
+  count            | EventEdit.leaves_count_to_host       | "only the host chooses the count and the meals"
+  caps             | EventEdit.keeps_caps                 | "a meal only goes over its cap by a request"
+  terms            | EventEdit.leaves_terms_to_caterer    | "only the caterer changes the terms"
+  in_time          | EventEdit.is_in_time                 | "an event is final once it has begun or been canceled"
+  past             | EventEdit.keeps_the_past             | "nothing is backdated, and no checkpoint is undone"
+  notice           | EventEdit.gives_notice               | "an earlier or stricter checkpoint needs notice"
+  date             | EventEdit.gives_notice_of_date       | "an earlier date needs notice"
+  price            | EventEdit.keeps_agreed_price         | "the price is agreed before the count is bound"
+  menu             | EventEdit.keeps_agreed_meals         | "the menu is agreed along with the price"
+  removed          | EventEdit.keeps_removed_meals        | "a removed meal keeps its last price"
+  least            | EventEdit.removal_keeps_least_amount | "leaving one meal doesn't lower the least amount"
+  amount           | EventEdit.removal_adds_no_cost       | "removing a meal doesn't raise the amount"
+}
+
+pub fn EventEdit.broken_rule(self) -> EditRule? {
+  claim (result is none) == @is_fair()
+
+  EditRule.all.first_where(rule => not (rule.is_kept_by)(self))
+}
+
 // This is opaque, so that a mutation's proof can take it whole from a helper's claim.
-pub spec fn breaks_no_rule(made: EventEdit) -> Bool {
+pub spec fn EventEdit.is_fair(self) -> Bool {
   opaque
 
-  made.keeps_every_rule()
+  EditRule.all.all(rule => (rule.is_kept_by)(self))
 }
 
-pub fn EventEdit.is_fair(self) -> Bool {
-  claim result == breaks_no_rule(self)
-
-  @keeps_every_rule()
-}
-
-fn EventEdit.keeps_every_rule(self) -> Bool {
-  @keeps_floor()
-    and @keeps_ceiling()
-    and @commits_host()
-    and @leaves_count_to_host()
-    and @keeps_caps()
-    and @leaves_terms_to_caterer()
-    and @is_in_time()
-    and @keeps_the_past()
-    and @gives_notice()
-    and @gives_notice_of_date()
-    and @keeps_agreed_price()
-    and @keeps_agreed_meals()
-    and @keeps_removed_meals()
-    and @keeps_least_amount()
-    and @keeps_amount()
-}
-
-pub fn EventEdit.is_in_time(self) -> Bool { not @was.is_canceled and @now < @was.starts }
+fn EventEdit.is_in_time(self) -> Bool { not @was.is_canceled and @now < @was.starts }
 
 fn EventEdit.accepts_request(self) -> Bool {
   request = @was.request else return false
@@ -54,14 +55,14 @@ pub fn EventEdit.keeps_floor(self) -> Bool {
 }
 
 // The bottom of the range rises with its top, as far as the count.
-pub fn EventEdit.commits_host(self) -> Bool {
+fn EventEdit.commits_host(self) -> Bool {
   (was, saved) = (@was.standing, @saved.standing)
   room = max(0, saved.count - was.floor)
   saved.floor - was.floor == min(saved.top() - was.top(), room)
 }
 
 // A Standing's count is never above its top, so this limits the count too.
-pub fn EventEdit.keeps_ceiling(self) -> Bool {
+fn EventEdit.keeps_ceiling(self) -> Bool {
   top = @saved.standing.top()
   top == @was.standing.top()
     or (@accepts_request() and top == @saved.standing.count and top > @was.standing.top())
@@ -81,13 +82,13 @@ fn EventEdit.adds_its_grant(self) -> Bool {
     and has[had.size] == Grant { checkpoints: @was.passed.size, standing: @saved.standing }
 }
 
-pub fn EventEdit.leaves_count_to_host(self) -> Bool {
+fn EventEdit.leaves_count_to_host(self) -> Bool {
   if @by_host or @accepts_request() { return true }
   asks_nothing = @saved.request is none or @saved.request == @was.request
   @saved.standing.meals() == @was.standing.meals() and asks_nothing
 }
 
-pub fn EventEdit.leaves_terms_to_caterer(self) -> Bool {
+fn EventEdit.leaves_terms_to_caterer(self) -> Bool {
   not @by_host or @saved == Event { ..@was, standing: @saved.standing, request: @saved.request }
 }
 
@@ -102,7 +103,7 @@ fn EventEdit.may_agree_prices(self) -> Bool {
     and @saved.starts - @now >= 48h
 }
 
-pub fn EventEdit.keeps_agreed_price(self) -> Bool {
+fn EventEdit.keeps_agreed_price(self) -> Bool {
   if @may_agree_prices() { return true }
   @saved.agreed_price() == @was.agreed_price()
     and @saved.details.price <= @was.agreed_price()
@@ -134,7 +135,7 @@ pub fn EventEdit.keeps_removed_meals(self) -> Bool {
 }
 
 // With one meal, the least amount is at most its price times the bottom of the range.
-pub fn EventEdit.keeps_least_amount(self) -> Bool {
+pub fn EventEdit.removal_keeps_least_amount(self) -> Bool {
   (had, left) = (@was.details, @saved.details)
   if had.has_one_meal() or not left.has_one_meal() { return true }
   bill.least_amount(@was.order()) <= max(had.price, left.price) * @was.standing.floor
@@ -142,7 +143,7 @@ pub fn EventEdit.keeps_least_amount(self) -> Bool {
 
 // An event costs no more without the meals that an edit removes than it would with them. That goes
 // for the agreed prices too, since a discount can be taken back.
-pub fn EventEdit.keeps_amount(self) -> Bool {
+pub fn EventEdit.removal_adds_no_cost(self) -> Bool {
   if @saved.details == @was.details { return true }
   removed = @was.details.meals_missing_from(@saved.details)
   if removed.is_empty() { return true }

@@ -2,7 +2,9 @@
 // and Ann has 100 guests, a range of 90 to 110, and a request for 140.
 import server/private_rows { Private }
 import ../share/history { Change }
-import ./helpers/rules { add_line, broken_by_edit, broken_by_revising, broken_rule, entry_by, saved_wedding, set_count }
+import ./helpers/rules {
+  add_line, broken_by_edit, broken_by_revising, broken_rule, entry_by, saved_wedding, set_count,
+}
 import ./helpers/wedding { choosing, march, wedding }
 
 const misplaced = "a line goes at the end of a real event's history"

@@ -16,7 +16,7 @@ pub proof fn time_never_changes_the_amount(was: Event, now: Moment) {
 
 pub proof fn only_a_price_cut_lowers_the_least_amount(change: EventEdit) {
   require change.keeps_the_past() and change.keeps_caps() and change.keeps_floor()
-  require change.keeps_removed_meals() and change.keeps_least_amount()
+  require change.keeps_removed_meals() and change.removal_keeps_least_amount()
   claim least_amount(change.saved.order()) >= least_amount(change.was.order())
     or cuts_a_price(change)
 
@@ -41,7 +41,7 @@ proof fn last_prices_are_kept(change: EventEdit) {
 pub proof fn removing_meals_keeps_the_least_amount(change: EventEdit) {
   spec (was, saved) = (change.was, change.saved)
 
-  require change.keeps_removed_meals() and change.keeps_least_amount()
+  require change.keeps_removed_meals() and change.removal_keeps_least_amount()
   require (saved.standing, saved.passed, saved.granted) == (was.standing, was.passed, was.granted)
   require was.details.has_distinct_ids() and saved.details.price == was.details.price
   require every meal in saved.details.other_meals { was.details.other_meals.has(meal) }
@@ -57,7 +57,7 @@ pub proof fn removing_meals_keeps_the_least_amount(change: EventEdit) {
 pub proof fn removing_meals_never_raises_the_amount(change: EventEdit) {
   spec (was, saved) = (change.was, change.saved)
 
-  require change.keeps_removed_meals() and change.keeps_amount()
+  require change.keeps_removed_meals() and change.removal_adds_no_cost()
   require (saved.standing, saved.passed, saved.granted) == (was.standing, was.passed, was.granted)
   require was.details.has_distinct_ids() and saved.details.price == was.details.price
   require every meal in saved.details.other_meals { was.details.other_meals.has(meal) }

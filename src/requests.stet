@@ -58,7 +58,7 @@ fn grant_request(db: State, edit found: Found, seen: Seen<Position>, tx: Tx) {
 
   // The proofs of `State.rules` rest on these.
   claim if succeeds and event_rules.is_current(was, tx.now) {
-    event_rules.breaks_no_rule(EventEdit { was, saved: found.event, by_host: false, now: tx.now })
+    EventEdit { was, saved: found.event, by_host: false, now: tx.now }.is_fair()
   }
 
   claim if succeeds and event_rules.serves_its_choices(was) {
@@ -77,12 +77,12 @@ fn take_request(db: State, edit found: Found, seen: Seen<Position>, tx: Tx) -> R
 
   // The proofs of `State.rules` rest on this.
   claim if succeeds and event_rules.is_current((old found).event, tx.now) {
-    event_rules.breaks_no_rule(EventEdit {
+    EventEdit {
       was: (old found).event,
       saved: found.event,
       by_host: found.host_id == tx.user_id,
       now: tx.now,
-    })
+    }.is_fair()
   }
 
   request = found.event.request

@@ -41,7 +41,7 @@ export mutation revise(
 pub fn revised(was: Event, wanted: Terms, now: Moment) -> Event {
   // The proofs of `State.rules` rest on these.
   claim if succeeds and event_rules.is_current(was, now) {
-    event_rules.breaks_no_rule(EventEdit { was, saved: result, by_host: false, now })
+    EventEdit { was, saved: result, by_host: false, now }.is_fair()
   }
 
   claim if succeeds { event_rules.serves_its_choices(result) }
@@ -59,8 +59,8 @@ pub fn revised(was: Event, wanted: Terms, now: Moment) -> Event {
   prove made.gives_notice() and made.gives_notice_of_date()
   prove made.keeps_agreed_meals()
   prove made.keeps_removed_meals()
-  prove made.keeps_least_amount()
-  prove made.keeps_amount()
+  prove made.removal_keeps_least_amount()
+  prove made.removal_adds_no_cost()
   saved
 }
 

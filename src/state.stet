@@ -8,7 +8,7 @@ import ../share/history { Change, Note }
 import ../share/meals { Choices }
 import ../share/range { Checkpoint, Standing }
 import ./event { Event }
-import ./event_rules { EventEdit }
+import ./event_rules { EditRule, EventEdit }
 import ./history_rules { NewLine }
 import ./roles { Role }
 
@@ -113,80 +113,15 @@ pub State is saved_state.Stored {
     kept_hosts = tx.keeps_rule("an event keeps its host, and no other host changes it", is_theirs)
     proved require kept_hosts
 
-    // The rules on edits are tested and proved together, and only taken singly to name a broken
-    // one.
-    are_fair = all_edits(before, after, tx, it => it.is_fair())
-    if not tx.skips_proof {
-      proved require are_fair
-    }
-
-    keeps_floor = are_fair or all_edits(before, after, tx, it => it.keeps_floor())
-    kept_floor =
-      tx.keeps_rule("the least billed only rises, at a checkpoint or by a request", keeps_floor)
-    proved require kept_floor
-
-    keeps_ceiling = are_fair or all_edits(before, after, tx, it => it.keeps_ceiling())
-    kept_ceiling = tx.keeps_rule("a rise beyond the range has to be accepted", keeps_ceiling)
-    proved require kept_ceiling
-
-    commits_host = are_fair or all_edits(before, after, tx, it => it.commits_host())
-    kept_commitment = tx.keeps_rule("a request that's granted commits its host", commits_host)
-    proved require kept_commitment
-
-    leaves_count_to_host = are_fair or all_edits(before, after, tx, it => it.leaves_count_to_host())
-    kept_count =
-      tx.keeps_rule("only the host chooses the count and the meals", leaves_count_to_host)
-    proved require kept_count
-
-    keeps_caps = are_fair or all_edits(before, after, tx, it => it.keeps_caps())
-    kept_caps = tx.keeps_rule("a meal only goes over its cap by a request", keeps_caps)
-    proved require kept_caps
-
-    leaves_terms_to_caterer =
-      are_fair or all_edits(before, after, tx, it => it.leaves_terms_to_caterer())
-    kept_terms = tx.keeps_rule("only the caterer changes the terms", leaves_terms_to_caterer)
-    proved require kept_terms
-
-    is_in_time = are_fair or all_edits(before, after, tx, it => it.is_in_time())
-    kept_closed = tx.keeps_rule("an event is final once it has begun or been canceled", is_in_time)
-    proved require kept_closed
+    // The rules on edits are proved together, and only taken singly to name a broken one.
+    are_fair = all_edits(before, after, tx, it => it.broken_rule() is none)
+    if not are_fair { name_broken_rule(before, after, edit tx) }
+    kept_edits = tx.keeps_rule("an edit keeps every rule on edits", are_fair)
+    proved require kept_edits
 
     comes_to_rest = stays_true(before, after, it => event_rules.comes_to_rest(it))
     kept_rest = tx.keeps_rule("no checkpoint or request outlasts its event", comes_to_rest)
     proved require kept_rest
-
-    keeps_the_past = are_fair or all_edits(before, after, tx, it => it.keeps_the_past())
-    kept_past = tx.keeps_rule("nothing is backdated, and no checkpoint is undone", keeps_the_past)
-    proved require kept_past
-
-    gives_notice = are_fair or all_edits(before, after, tx, it => it.gives_notice())
-    kept_notice = tx.keeps_rule("an earlier or stricter checkpoint needs notice", gives_notice)
-    proved require kept_notice
-
-    gives_notice_of_date = are_fair or all_edits(before, after, tx, it => it.gives_notice_of_date())
-    kept_date = tx.keeps_rule("an earlier date needs notice", gives_notice_of_date)
-    proved require kept_date
-
-    keeps_agreed_price = are_fair or all_edits(before, after, tx, it => it.keeps_agreed_price())
-    kept_price = tx.keeps_rule("the price is agreed before the count is bound", keeps_agreed_price)
-    proved require kept_price
-
-    keeps_agreed_meals = are_fair or all_edits(before, after, tx, it => it.keeps_agreed_meals())
-    kept_menu = tx.keeps_rule("the menu is agreed along with the price", keeps_agreed_meals)
-    proved require kept_menu
-
-    keeps_removed_meals = are_fair or all_edits(before, after, tx, it => it.keeps_removed_meals())
-    kept_removed = tx.keeps_rule("a removed meal keeps its last price", keeps_removed_meals)
-    proved require kept_removed
-
-    keeps_least_amount = are_fair or all_edits(before, after, tx, it => it.keeps_least_amount())
-    kept_least =
-      tx.keeps_rule("leaving one meal doesn't lower the least amount", keeps_least_amount)
-    proved require kept_least
-
-    keeps_amount = are_fair or all_edits(before, after, tx, it => it.keeps_amount())
-    kept_amount = tx.keeps_rule("removing a meal doesn't raise the amount", keeps_amount)
-    proved require kept_amount
 
     serves_its_choices = stays_true(before, after, it => event_rules.serves_its_choices(it))
     kept_choices = tx.keeps_rule("each chosen meal is on the menu, once", serves_its_choices)
@@ -267,6 +202,12 @@ fn stays_true(before: State, after: State, holds: pure fn(Event) -> Bool) -> Boo
     if old_row is some(was) and not holds(contents(was)) { return true }
     holds(contents(saved))
   })
+}
+
+fn name_broken_rule(before: State, after: State, edit tx: saved_state.Tx) {
+  for rule in EditRule.all {
+    tx.guard_rule(rule.label, all_edits(before, after, tx, it => (rule.is_kept_by)(it)))
+  }
 }
 
 fn all_edits(

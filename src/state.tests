@@ -3,8 +3,13 @@
 import ../share/details { Meal }
 import ../share/meals { Meals }
 import ../share/summary { Request }
-import ./helpers/rules { add_line, broken_by_edit, broken_by_revising, broken_rule, entry_by, put, saved_wedding, set_count }
-import ./helpers/wedding { child, choosing, fish, march, on_march, vegan, wedding, wedding_with_menu }
+import ./helpers/rules {
+  add_line, broken_by_edit, broken_by_revising, broken_rule, entry_by, put, saved_wedding,
+  set_count,
+}
+import ./helpers/wedding {
+  child, choosing, fish, march, on_march, vegan, wedding, wedding_with_menu,
+}
 
 fn broken_by_accepting(floor: Int) -> Text {
   broken_by_edit("cook", saying: :accepted, event => {

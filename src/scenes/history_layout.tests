@@ -4,7 +4,9 @@ import server/scenarios
 import ../../share/details { Meal }
 import ../../share/meals { Choice, Choices }
 import ../helpers/starts { anns_menu }
-import ../helpers/steps { accept, change_terms, decline, edit_menu, remove, send_count, wait_until, withdraw }
+import ../helpers/steps {
+  accept, change_terms, decline, edit_menu, remove, send_count, wait_until, withdraw,
+}
 import ../helpers/wedding { choosing, march }
 import ../main { play }
 

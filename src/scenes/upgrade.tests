@@ -1,13 +1,17 @@
 // Starts this build on stores that earlier ones saved in a scene.
 import test_tabs { css }
-import server/scenarios { PeerResponse, TestClient, checkpoint, kill, set_peer, start, wait, write_file }
+import server/scenarios {
+  PeerResponse, TestClient, checkpoint, kill, set_peer, start, wait, write_file,
+}
 import ../../share/details { Meal }
 import ../events
 import ../helpers/accounts { signed_in }
 import ../helpers/mailbox { inbox }
 import ../helpers/readings { amounts, caps, figures, numbers, range_of }
 import ../helpers/screens { tally }
-import ../helpers/steps { accept, add, change_terms, edit_menu, grant, remove, send_count, wait_until }
+import ../helpers/steps {
+  accept, add, change_terms, edit_menu, grant, remove, send_count, wait_until,
+}
 import ../helpers/wedding { child, choosing, fish, march }
 import ../main { play }
 
