@@ -1,10 +1,8 @@
 // What the caterer may still change, now that the host is relying on the booking.
 import calls
-import locale
-import messages { Intl }
-import ../share/bill
 import ../share/details { Currency, Details, Money, Price }
 import ../share/range { Checkpoint, Guests }
+import ./english { money }
 import ./event { Event }
 import ./event_rules { EventEdit }
 import ./menus { have_one_name }
@@ -90,60 +88,6 @@ fn discount_for(event: Event, wanted: Details) -> Price {
   }
 
   agreed - wanted.price
-}
-
-// One meal is billed by the guest, so removing the rest mustn't undo a guarantee of dearer ones.
-pub fn check_least_amount(event: Event, wanted: Details) {
-  // A removal is only refused for this if the least amount would fall even with no cut in price.
-  spec covered = max(event.details.price, wanted.price).units * event.standing.floor
-  claim if not wanted.has_one_meal() or event.details.has_one_meal() {
-    succeeds
-  } else {
-    succeeds == (bill.least_amount(event.order()).units <= covered)
-  }
-
-  had = event.details
-  if had.has_one_meal() or not wanted.has_one_meal() { return }
-
-  least = bill.least_amount(event.order())
-  if least > max(had.price, wanted.price) * event.standing.floor {
-    names = had.other_meals.map(it => it.name).join(" or ")
-    fail calls.invalid(
-      "Keep {names} on the menu, or add another meal. The host has guaranteed {money(least, had.currency)}, and {had.main_meal} alone could come to less."
-    )
-  }
-}
-
-// Guests who are billed beyond the count go by the menu's lowest price, which a removal may raise.
-pub fn check_amount(was: Event, saved: Event) {
-  // Nothing else is refused for this.
-  claim every now: Moment {
-    succeeds == EventEdit { was, saved, by_host: false, now }.removal_adds_no_cost()
-  }
-
-  removed = was.details.meals_missing_from(saved.details)
-  if removed.is_empty() { return }
-
-  kept = saved.offering(removed)
-  check_no_rise(kept, saved, "")
-  check_no_rise(kept.undiscounted(), saved.undiscounted(), " with every discount taken back")
-}
-
-fn check_no_rise(kept: Event, saved: Event, condition: Str) {
-  claim succeeds == (saved.amount() <= kept.amount())
-
-  if saved.amount() <= kept.amount() { return }
-  cheapest = kept.details.meals_missing_from(saved.details).min_by(it => it.price)
-    else panic("the two only differ in the meals that are removed")
-  (from, to) =
-    (money(kept.amount(), kept.details.currency), money(saved.amount(), saved.details.currency))
-  fail calls.invalid(
-    "{cheapest.name} can't be removed, since the bill would rise from {from} to {to}{condition}."
-  )
-}
-
-fn money(amount: Money, currency: Currency) -> Text {
-  with Intl = messages.English {} { locale.money(amount, currency.code) }
 }
 
 fn too_dear(meal_name: Str?, agreed: Money, currency: Currency) -> Text {

@@ -2,8 +2,6 @@
 import calls
 import unicode
 import ../share/details { Details, Meal, max_meals }
-import ../share/meals { Choices, are_on_menu }
-import ./event { Event }
 
 pub fn check(details: Details) {
   claim succeeds == is_valid(details.menu())
@@ -53,26 +51,4 @@ pub fn exceeded_price(agreed: [Meal], meals: [Meal]) -> Meal? {
   agreed.last_where(
     had => meals.any(it => it.price > had.price and (it.id == had.id or have_one_name(it, had)))
   )
-}
-
-// `event` has been edited from `was`. A waiting request's guests count too.
-pub fn check_removals(event: Event, was: Details) {
-  claim succeeds
-    == (are_on_menu(event.standing.choices, event.details)
-      and are_on_menu(event.request?.choices else [], event.details))
-
-  if missing(event.standing.choices, event.details, was) is some(names) {
-    fail calls.invalid("Some guests have {names}. A meal can only be removed once nobody has it.")
-  }
-
-  if missing(event.request?.choices else [], event.details, was) is some(names) {
-    fail calls.invalid("A waiting request asks for {names}. Answer the request first.")
-  }
-}
-
-// Names the meals that are chosen, and no longer on the menu.
-fn missing(choices: Choices, details: Details, was: Details) -> Text? {
-  if are_on_menu(choices, details) { return none }
-  lost = choices.filter(it => not details.has_other_meal(it.meal))
-  lost.map(it => was.meal(it.meal).name).join(" and ")
 }

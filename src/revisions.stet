@@ -10,6 +10,7 @@ import ./event { Event }
 import ./event_rules { EventEdit }
 import ./ledger
 import ./menus
+import ./removals
 import ./schedule
 import ./state { State }
 
@@ -50,9 +51,7 @@ pub fn revised(was: Event, wanted: Terms, now: Moment) -> Event {
   menus.check(wanted.details)
   var saved = copy was
   agreement.revise(edit saved, wanted.details, planned, now)
-  menus.check_removals(saved, was.details)
-  agreement.check_least_amount(was, wanted.details)
-  agreement.check_amount(was, saved)
+  removals.check(was, saved)
 
   // The rules that the checks above are there to keep.
   spec made = EventEdit { was, saved, by_host: false, now }
