@@ -106,7 +106,7 @@ pub proof fn meals_cost_their_prices(order: Order) {
 // Whether the main meal costs less than it did, or another that `left` has. Removing one is no cut.
 pub spec fn has_price_cut(was: Order, now: Details, left: Standing) -> Bool {
   now.price < was.details.price or any it in left.choices {
-    now.has_other_meal(it.meal) and now.meal(it.meal).price < was.price(it.meal)
+    now.other_meal(it.meal) is some(meal) and meal.price < was.price(it.meal)
   }
 }
 

@@ -50,10 +50,8 @@ pub fn Details.main(self) -> Meal { Meal { id: main_id, name: @main_meal, price:
 
 pub fn Details.menu(self) -> List<Meal> { [@main()] + @other_meals }
 
-// Any id that isn't another meal's stands for the main one.
-pub fn Details.meal(self, id: Int) -> Meal {
-  @other_meals.first_where(it => it.id == id) else @main()
-}
+// Gives none for the main meal, and for one that isn't on the menu.
+pub fn Details.other_meal(self, id: Int) -> Meal? { @other_meals.first_where(it => it.id == id) }
 
 pub fn Details.has_other_meal(self, id: Int) -> Bool { @other_meals.any(it => it.id == id) }
 

@@ -1,7 +1,7 @@
 // How meals are put into words, so that the page and the mail say them alike.
 import ./details { Details }
 import ./meals { Meals }
-import ./order { Order }
+import ./order { Cap, Order }
 
 pub fn listed(details: Details, meals: Meals) -> Text {
   served = details.menu().filter(it => meals.number(it.id) > 0)
@@ -11,9 +11,9 @@ pub fn listed(details: Details, meals: Meals) -> Text {
 
 // Gives a sentence for each meal that `wanted` puts over its cap.
 pub fn over_caps(order: Order, wanted: Meals) -> List<Text> {
-  order.caps()
-    .filter(cap => cap.is_exceeded_by(wanted))
-    .map(
-      cap => "{order.details.meal(cap.meal).name} is over its cap of {cap.guests.with_commas()}."
-    )
+  order.details.menu().filter_map(meal => {
+    cap = Cap { meal: meal.id, guests: try order.cap(meal.id) }
+    if not cap.is_exceeded_by(wanted) { return none }
+    "{meal.name} is over its cap of {cap.guests.with_commas()}."
+  })
 }

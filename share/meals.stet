@@ -35,7 +35,7 @@ pub proof fn sum_by_meal(details: Details, choices: [Choice], weight: fn(Meal) -
   require details.has_distinct_ids()
   require every choice in choices { details.other_meals.any(it => it.id == choice.meal) }
   claim details.other_meals.sum(meal => guests_having(choices, meal.id) * weight(meal))
-    == choices.sum(it => it.guests * weight(details.meal(it.meal)))
+    == choices.sum(it => it.guests * weight(details.other_meal(it.meal) else never))
 
   if choices.size > 0 {
     first = choices[0]

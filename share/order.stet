@@ -15,9 +15,10 @@ pub data Order {
   removed_meals: List<Meal>,
 }
 
-// A checkpoint or a grant may have a meal that's since been removed. It keeps its last price.
+// A checkpoint or a grant may have a meal that's since been removed. It keeps its last price. The
+// only id that's in neither list is the main meal's.
 pub fn Order.price(self, meal: Int) -> Price {
-  if @details.has_other_meal(meal) { return @details.meal(meal).price }
+  if @details.other_meal(meal) is some(offered) { return offered.price }
   @removed_meals.first_where(it => it.id == meal)?.price else @details.price
 }
 

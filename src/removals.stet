@@ -32,7 +32,8 @@ fn check_unwanted(was: Event, saved: Event) {
 fn removed_from(choices: Choices, was: Event, saved: Event) -> Text? {
   if are_on_menu(choices, saved.details) { return none }
   lost = choices.filter(it => not saved.details.has_other_meal(it.meal))
-  lost.map(it => was.details.meal(it.meal).name).join(" and ")
+  meals = lost.map(it => was.details.other_meal(it.meal) else panic("a choice was on the menu"))
+  meals.map(it => it.name).join(" and ")
 }
 
 // One meal is billed by the guest, so removing the rest mustn't undo a guarantee of dearer ones.

@@ -118,8 +118,8 @@ proof fn cost_by_menu(order: Order, saved: Meals, cents: Int) {
 
   details = order.details
   sum_by_meal(details, saved.choices, it => it.price.units - cents)
-  prove saved.choices.sum(it => it.guests * (details.meal(it.meal).price.units - cents))
-    == saved.choices.sum(it => it.guests * details.meal(it.meal).price.units)
+  prove saved.choices.sum(it => it.guests * (order.price(it.meal).units - cents))
+    == saved.choices.sum(it => it.guests * order.price(it.meal).units)
       - saved.choices.sum(it => it.guests) * cents
 }
 

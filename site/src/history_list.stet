@@ -124,7 +124,7 @@ fn menu_differences(was: Details, saved: Details) -> List<Text> {
   }
 
   for had in was.other_meals {
-    kept = saved.other_meals.first_where(it => it.id == had.id) else {
+    kept = saved.other_meal(had.id) else {
       changes.push("the menu to remove {had.name}")
       continue
     }
