@@ -112,11 +112,13 @@ pub spec fn has_price_cut(was: Order, now: Details, left: Standing) -> Bool {
 
 // Whether each meal that's off the menu has the price that it had, or was never known at all.
 pub spec fn keeps_last_prices(was: Order, now: Order) -> Bool {
-  every id: Int {
-    now.details.has_other_meal(id)
-      or now.price(id) == was.price(id)
-      or (now.price(id) == now.details.price and was.price(id) == was.details.price)
-  }
+  every id: Int { keeps_last_price(was, now, id) }
+}
+
+pub spec fn keeps_last_price(was: Order, now: Order, id: Int) -> Bool {
+  now.details.has_other_meal(id)
+    or now.price(id) == was.price(id)
+    or (now.price(id) == now.details.price and was.price(id) == was.details.price)
 }
 
 pub proof fn guarantees_hold(was: Order, now: Order) {

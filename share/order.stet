@@ -15,9 +15,10 @@ pub data Order {
   removed_meals: List<Meal>,
 }
 
-// A checkpoint or a grant may have a meal that's since been removed. It keeps its last price. The
-// only id that's in neither list is the main meal's.
+// A checkpoint or a grant may have a meal that's since been removed, which keeps its last price.
+// None of them has an id that was never on the menu, so the price for one of those doesn't matter.
 pub fn Order.price(self, meal: Int) -> Price {
+  if meal == main_id { return @details.price }
   if @details.other_meal(meal) is some(offered) { return offered.price }
   @removed_meals.first_where(it => it.id == meal)?.price else @details.price
 }

@@ -1,6 +1,6 @@
 // What the caterer may still change, now that the host is relying on the booking.
 import calls
-import ../share/details { Currency, Details, Money, Price }
+import ../share/details { Details, Meal, main_id }
 import ../share/range { Checkpoint, Guests }
 import ./english { money }
 import ./event { Event }
@@ -17,42 +17,47 @@ pub fn revise(edit event: Event, details: Details, schedule: Schedule, now: Mome
     and schedule.upcoming.all(it => it.at - now >= 48h)
     and schedule.starts - now >= 48h
   spec keeps_date = details.day >= was.details.day or schedule.starts - now >= 48h
-  spec is_as_agreed = details.currency == was.details.currency
-    and details.price <= was.agreed_price()
-    and keeps_meals(was, details)
+
+  require event.prices.covers(event.details)
 
   // A fair edit is never refused, and only one that's made in time agrees a new price.
   claim succeeds
     == (is_expected(was.upcoming, schedule.upcoming, now)
       and keeps_date
-      and (is_free or is_as_agreed))
-  claim if succeeds {
-    event.details == details
-      and event.agreed_price() == if is_free { details.price } else { was.agreed_price() }
-  }
+      and (is_free or is_as_agreed(was, details)))
+  claim if succeeds and is_free { event.prices.agreed_meals() == details.menu() }
 
   // A meal that's added at any time is agreed at its price, and nothing else changes.
-  spec new_meals = details.other_meals.filter(meal => was.agreed_meals.all(it => it.id != meal.id))
-  claim if succeeds and is_free { event.agreed_meals == details.other_meals }
-  claim if succeeds and not is_free { event.agreed_meals == was.agreed_meals + new_meals }
+  spec agreed = was.prices.agreed_meals()
+  spec added = details.menu().filter(meal => agreed.all(it => it.id != meal.id))
+  claim if succeeds and not is_free { event.prices.agreed_meals() == agreed + added }
   claim if succeeds {
     event == Event {
       ..was,
       details,
       starts: schedule.starts,
       upcoming: schedule.upcoming,
-      discount: event.discount,
-      agreed_meals: event.agreed_meals,
-      removed_meals: (was.details.other_meals + was.removed_meals).filter(
-        it => not details.has_other_meal(it.id)
-      ),
+      prices: event.prices,
     }
   }
 
-  // The proofs of `State.rules` rest on this.
+  // So the next edit meets the `require` above.
+  claim if succeeds and event.prices.covers(details) returns is_covered { is_covered }
+
+  // The proofs of `State.rules` rest on these. The last says that a removed meal keeps its price.
+  claim if succeeds {
+    made = EventEdit { was, saved: event, by_host: false, now }
+    made.keeps_agreed_prices() returns _ and made.keeps_agreed_prices()
+  }
+
   claim if succeeds {
     made = EventEdit { was, saved: event, by_host: false, now }
     made.keeps_agreed_meals() returns _ and made.keeps_agreed_meals()
+  }
+
+  claim if succeeds {
+    made = EventEdit { was, saved: event, by_host: false, now }
+    made.keeps_removed_meals() returns _ and made.keeps_removed_meals()
   }
 
   starts_soon = schedule.starts - now < notice
@@ -63,63 +68,44 @@ pub fn revise(edit event: Event, details: Details, schedule: Schedule, now: Mome
   check_notice(event.upcoming, schedule.upcoming, now)
   is_bound =
     starts_soon or not event.passed.is_empty() or schedule.upcoming.any(it => is_near(it, now))
-  if is_bound {
-    check_meals_kept(event, details)
-    event.discount = discount_for(event, details)
-    added = details.other_meals.filter(meal => event.agreed_meals.all(it => it.id != meal.id))
-    event.agreed_meals += added
-  } else {
-    event.discount = 0
-    event.agreed_meals = details.other_meals
-  }
+  if is_bound { check_as_agreed(event, details) } else { event.prices = event.prices.lapsed() }
 
-  known_meals = event.details.other_meals + event.removed_meals
-  event.removed_meals = known_meals.filter(it => not details.has_other_meal(it.id))
+  event.prices = event.prices.following(event.details, details)
   event.details = details
   event.starts = schedule.starts
   event.upcoming = schedule.upcoming
 }
 
-fn discount_for(event: Event, wanted: Details) -> Price {
-  (agreed, currency) = (event.agreed_price(), event.details.currency)
-  if wanted.price > agreed or wanted.currency != currency {
-    name: Str? = if event.details.has_one_meal() { none } else { event.details.main_meal }
-    fail calls.invalid(too_dear(name, agreed, currency))
-  }
-
-  agreed - wanted.price
-}
-
-fn too_dear(meal_name: Str?, agreed: Money, currency: Currency) -> Text {
-  which = if meal_name is some(name) { " of {name}" } else { "" }
-  "The agreed price{which} is {money(agreed, currency)} per guest. It's too late to charge more, or to change the currency."
-}
-
-spec fn keeps_meals(event: Event, wanted: Details) -> Bool {
-  wanted.main_meal == event.details.main_meal and every meal in wanted.other_meals {
-    every agreed in event.agreed_meals {
+spec fn is_as_agreed(event: Event, wanted: Details) -> Bool {
+  wanted.currency == event.details.currency and every meal in wanted.menu() {
+    every agreed in event.prices.agreed_meals() {
       (meal.id != agreed.id or (meal.name == agreed.name and meal.price <= agreed.price))
         and (meal.price <= agreed.price or not have_one_name(meal, agreed))
     }
   }
 }
 
-fn check_meals_kept(event: Event, wanted: Details) {
-  claim succeeds == keeps_meals(event, wanted)
+fn check_as_agreed(event: Event, wanted: Details) {
+  claim succeeds == is_as_agreed(event, wanted)
 
-  if wanted.main_meal != event.details.main_meal {
-    fail calls.invalid("It's too late to rename {event.details.main_meal}.")
-  }
-
-  for agreed in event.agreed_meals {
-    if wanted.other_meals.any(it => it.id == agreed.id and it.name != agreed.name) {
-      fail calls.invalid("It's too late to rename {agreed.name}.")
+  (agreed, menu) = (event.prices.agreed_meals(), wanted.menu())
+  for had in agreed {
+    if menu.any(it => it.id == had.id and it.name != had.name) {
+      fail calls.invalid("It's too late to rename {had.name}.")
     }
   }
 
-  if menus.exceeded_price(event.agreed_meals, wanted.other_meals) is some(agreed) {
-    fail calls.invalid(too_dear(agreed.name, agreed.price, event.details.currency))
+  if menus.exceeded_price(agreed, menu) is some(had) { fail too_dear(had, event.details) }
+  if wanted.currency != event.details.currency {
+    fail too_dear(event.undiscounted().details.main(), event.details)
   }
+}
+
+fn too_dear(agreed: Meal, details: Details) -> calls.CallError {
+  which = if agreed.id == main_id and details.has_one_meal() { "" } else { " of {agreed.name}" }
+  calls.invalid(
+    "The agreed price{which} is {money(agreed.price, details.currency)} per guest. It's too late to charge more, or to change the currency."
+  )
 }
 
 fn is_near(checkpoint: Checkpoint, now: Moment) -> Bool { checkpoint.at - now < notice }

@@ -1,6 +1,6 @@
 import test_tabs { css }
 import server/scenarios { TestClient, checkpoint, kill, start, stored_rows }
-import ../share/details { Currency }
+import ../share/details { Currency, Price }
 import ../share/range { Limit }
 import ./bookings
 import ./events

@@ -14,6 +14,7 @@ import ./alarms
 import ./event { Event }
 import ./ledger
 import ./menus
+import ./prices { PriceList }
 import ./roles
 import ./schedule { Schedule }
 import ./state { database, State }
@@ -43,7 +44,7 @@ NewEvent is backend.Change {
       starts,
       upcoming,
       standing: Standing { count: guests },
-      agreed_meals: terms.details.other_meals,
+      prices: PriceList(terms.details),
     }
 
     found = Found { id: @id, host_id, event }

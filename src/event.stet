@@ -1,7 +1,7 @@
 // An event as it's saved, and what can happen to it. access.stet says who may do each thing.
 import server/store
 import ../share/bill { Bill }
-import ../share/details { Details, Meal, Money, Price }
+import ../share/details { Details, Meal, Money, main_id }
 import ../share/history { Change, Note }
 import ../share/meals { Meals }
 import ../share/order { Grant, Order }
@@ -9,6 +9,8 @@ import ../share/range { Checkpoint, Guests, Stage, Standing }
 import ../share/summary { Request, Status }
 import ../share/terms { Planned, Terms }
 import ./event_rules { EventEdit }
+import ./old_events { EventV2 }
+import ./prices { PriceList }
 
 // Nothing has to run at midnight for a checkpoint to count. It stays in `upcoming` until the next
 // change, and whoever reads or changes the event first brings it up to date with `as_of`.
@@ -20,18 +22,16 @@ pub data Event {
   upcoming: List<Checkpoint>,  // soonest first
   request: Request? = none,
   is_canceled: Bool = false,
-  discount: Price = 0,            // how far the price is below the agreed one
-  agreed_meals: List<Meal> = [],  // the other meals, even those removed since, at agreed prices
   granted: List<Grant> = [],
-  removed_meals: List<Meal> = [],  // at the prices that they last had
+  prices: PriceList,
 }
 
 pub Event is store.Row {
-  version = 2
+  version = 3
 
-  fn upgrade(take old: EventV1) -> Event {
+  fn upgrade(take old: EventV2) -> Event {
     Event {
-      granted: grants_behind(old.standing, old.passed.size),
+      prices: old.price_list(),
       details: old.details,
       starts: old.starts,
       standing: old.standing,
@@ -39,36 +39,9 @@ pub Event is store.Row {
       upcoming: old.upcoming,
       request: old.request,
       is_canceled: old.is_canceled,
-      discount: old.discount,
+      granted: old.granted,
     }
   }
-}
-
-// An event from before menus, which didn't keep its accepted requests.
-data EventV1 {
-  details: Details,
-  starts: Moment,
-  standing: Standing,
-  passed: List<Stage> = [],
-  upcoming: List<Checkpoint>,
-  request: Request? = none,
-  is_canceled: Bool = false,
-  discount: Price = 0,
-}
-
-pub EventV1 is store.Row
-
-// With one meal, a range shows all that its requests did. They guarantee its bottom, and have
-// lifted the cap to its top. That takes two grants, since the bottom may be above the top.
-fn grants_behind(range: Standing, checkpoints: Size) -> List<Grant> {
-  top = range.ceiling else return []
-  [
-    Grant {
-      checkpoints: 0,
-      standing: Standing { count: range.floor, floor: range.floor, choices: [] },
-    },
-    Grant { checkpoints, standing: Standing { count: top } },
-  ]
 }
 
 pub fn Event.order(self) -> Order {
@@ -77,24 +50,19 @@ pub fn Event.order(self) -> Order {
     standing: @standing,
     passed: @passed,
     granted: @granted,
-    removed_meals: @removed_meals,
+    removed_meals: @prices.removed_meals(),
   }
 }
-
-// The agreed currency is always the one in `details`.
-pub fn Event.agreed_price(self) -> Money { @details.price + @discount }
 
 pub fn Event.amount(self) -> Money { Bill(@order()).amount() }
 
 // The event with every discount taken back. A meal that's off the menu keeps its last price.
 pub fn Event.undiscounted(self) -> Event {
+  agreed = @prices.agreed_meals()
+  price = agreed.first_where(it => it.id == main_id)?.price else @details.price
   other_meals =
-    @details.other_meals.map(meal => @agreed_meals.first_where(it => it.id == meal.id) else meal)
-  Event {
-    ..self,
-    details: Details { ..@details, price: @agreed_price(), other_meals },
-    discount: 0,
-  }
+    @details.other_meals.map(meal => agreed.first_where(it => it.id == meal.id) else meal)
+  Event { ..self, details: Details { ..@details, price, other_meals } }
 }
 
 // The event with those meals back on its menu.
@@ -112,7 +80,7 @@ pub fn Event.as_of(self, now: Moment) -> Event {
   claim result.standing == @standing.as_of(@upcoming, now)
   claim result.upcoming == @upcoming.filter(it => now < it.at)
   claim (result.details, result.starts, result.is_canceled) == (@details, @starts, @is_canceled)
-  claim result.granted == @granted and result.removed_meals == @removed_meals
+  claim result.granted == @granted and result.prices == @prices
 
   // A request waits, however many checkpoints pass, and lapses only as the event begins.
   claim if now < @starts { result.request == @request } else { result.request is none }

@@ -1,4 +1,5 @@
 import ../share/bill
+import ./helpers/rules { take_off_menu }
 import ./helpers/wedding { child, choosing, fish, march, vegan, wedding, wedding_with_menu }
 
 test "a checkpoint passes at the midnight that ends its day" {
@@ -32,7 +33,8 @@ test "a checkpoint's guarantee counts a removed meal at its last price, and not 
   var event = wedding_with_menu()
   _ = event.submit(Meals { count: 100, choices: choosing(20, 10) }, "", march(2))
   event = event.as_of(march(18))
-  (event.details.other_meals, event.removed_meals) = ([vegan], [fish, child])
+  event.details.other_meals.push(vegan)
+  for meal in [fish, child] { take_off_menu(edit event, meal) }
   expect bill.least_amount(event.order()) == 4115
 }
 

@@ -1,10 +1,12 @@
 // What any edit of a saved event has to respect. `State.rules` asks these after every change.
 import ../share/bill
+import ../share/details { Details, Meal, main_id }
 import ../share/meals { are_on_menu }
 import ../share/order { Grant }
 import ../share/range { Limit }
 import ./event { Event }
 import ./menus
+import ./prices { Listing }
 
 // `was` is the event just before the edit, with the checkpoints that were due by `now` passed.
 pub data EventEdit { was: Event, saved: Event, by_host: Bool, now: Moment }
@@ -21,24 +23,26 @@ pub table EditRule | is_kept_by: fn(EventEdit) -> Bool    | label: Literal {
   past             | EventEdit.keeps_the_past             | "nothing is backdated, and no checkpoint is undone"
   notice           | EventEdit.gives_notice               | "an earlier or stricter checkpoint needs notice"
   date             | EventEdit.gives_notice_of_date       | "an earlier date needs notice"
-  price            | EventEdit.keeps_agreed_price         | "the price is agreed before the count is bound"
+  price            | EventEdit.keeps_agreed_prices        | "the price is agreed before the count is bound"
   menu             | EventEdit.keeps_agreed_meals         | "the menu is agreed along with the price"
   removed          | EventEdit.keeps_removed_meals        | "a removed meal keeps its last price"
   least            | EventEdit.removal_keeps_least_amount | "leaving one meal doesn't lower the least amount"
   amount           | EventEdit.removal_adds_no_cost       | "removing a meal doesn't raise the amount"
 }
 
+pub fn EventEdit.keeps(self, rule: EditRule) -> Bool { (rule.is_kept_by)(self) }
+
 pub fn EventEdit.broken_rule(self) -> EditRule? {
   claim (result is none) == @is_fair()
 
-  EditRule.all.first_where(rule => not (rule.is_kept_by)(self))
+  EditRule.all.first_where(rule => not @keeps(rule))
 }
 
 // This is opaque, so that a mutation's proof can take it whole from a helper's claim.
 pub spec fn EventEdit.is_fair(self) -> Bool {
   opaque
 
-  EditRule.all.all(rule => (rule.is_kept_by)(self))
+  EditRule.all.all(rule => @keeps(rule))
 }
 
 fn EventEdit.is_in_time(self) -> Bool { not @was.is_canceled and @now < @was.starts }
@@ -103,35 +107,43 @@ fn EventEdit.may_agree_prices(self) -> Bool {
     and @saved.starts - @now >= 48h
 }
 
-fn EventEdit.keeps_agreed_price(self) -> Bool {
-  if @may_agree_prices() { return true }
-  @saved.agreed_price() == @was.agreed_price()
-    and @saved.details.price <= @was.agreed_price()
-    and @saved.details.currency == @was.details.currency
+fn EventEdit.leaves_prices_alone(self) -> Bool {
+  @saved.details == @was.details and @saved.prices == @was.prices
 }
 
-// From then on, a meal keeps its name and its agreed price, and a new one's price is its agreed
-// one. A meal may be removed, but its agreed price stays for any that takes its name.
-pub fn EventEdit.keeps_agreed_meals(self) -> Bool {
-  (agreed, meals) = (@was.agreed_meals, @saved.details.other_meals)
-  if not @may_agree_prices() and @saved.details.main_meal != @was.details.main_meal { return false }
-  if meals == @was.details.other_meals and @saved.agreed_meals == agreed { return true }
-  if @may_agree_prices() { return @saved.agreed_meals == meals }
+// From then on, no meal costs more than was agreed for it, or for a removed one of the same name.
+pub fn EventEdit.keeps_agreed_prices(self) -> Bool {
+  if @leaves_prices_alone() or @may_agree_prices() { return true }
+  @saved.details.currency == @was.details.currency
+    and menus.exceeded_price(@was.prices.agreed_meals(), @saved.details.menu()) is none
+}
 
-  added = meals.filter(meal => agreed.all(it => it.id != meal.id))
-  @saved.agreed_meals == agreed + added
-    and agreed.all(
-      had => meals.all(it => it.id != had.id or (it.name == had.name and it.price <= had.price))
-    )
-    and menus.exceeded_price(agreed, meals) is none
+// A meal then keeps its name and its agreed price, even if it's removed, and a new one's price is
+// its agreed one.
+pub fn EventEdit.keeps_agreed_meals(self) -> Bool {
+  if @leaves_prices_alone() { return true }
+  (agreed, menu) = (@was.prices.agreed_meals(), @saved.details.menu())
+  if @may_agree_prices() { return @saved.prices.agreed_meals() == menu }
+
+  added = menu.filter(meal => agreed.all(it => it.id != meal.id))
+  @saved.prices.agreed_meals() == agreed + added
+    and agreed.all(had => menu.all(it => it.id != had.id or it.name == had.name))
 }
 
 // The least amount may rest on a meal that's left the menu, so the event keeps its last price.
 pub fn EventEdit.keeps_removed_meals(self) -> Bool {
-  (had, meals) = (@was.details.other_meals, @saved.details.other_meals)
-  if meals == had and @saved.removed_meals == @was.removed_meals { return true }
-  @saved.removed_meals
-    == (had + @was.removed_meals).filter(meal => meals.all(it => it.id != meal.id))
+  if @leaves_prices_alone() { return true }
+  (had, left) = (@was.details, @saved.details)
+  @was.prices.covers(had)
+    and @saved.prices.removed_meals()
+      == @was.prices.listings.filter_map(it => off_menu(it, had, left))
+}
+
+// A listed meal at its last price, unless it's on the menu that an edit leaves.
+pub fn off_menu(listing: Listing, had: Details, left: Details) -> Meal? {
+  Listing { id, name, last_price, .. } = listing
+  if id == main_id or left.has_other_meal(id) { return none }
+  Meal { id, name, price: had.other_meal(id)?.price else try last_price }
 }
 
 // With one meal, the least amount is at most its price times the bottom of the range.
@@ -176,11 +188,10 @@ pub fn starts_afresh(event: Event, now: Moment) -> Bool {
   has_no_limits = event.standing.floor == 0 and event.standing.ceiling is none
   has_no_past = event.passed.is_empty()
     and event.granted.is_empty()
-    and event.removed_meals.is_empty()
+    and event.prices.removed_meals().is_empty()
     and event.request is none
     and not event.is_canceled
-  is_as_agreed =
-    event.agreed_price() == event.details.price and event.agreed_meals == event.details.other_meals
+  is_as_agreed = event.prices.agreed_meals() == event.details.menu()
   has_no_limits
     and has_no_past
     and event.standing.choices.is_empty()

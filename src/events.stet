@@ -48,7 +48,7 @@ fn summarize(db: State, user: User, found: Found, now: Moment) -> Summary {
     position: ledger.position(db, found),
     passed: event.passed,
     granted: event.granted,
-    removed_meals: event.removed_meals,
+    removed_meals: event.prices.removed_meals(),
     upcoming: event.upcoming,
   }
 }

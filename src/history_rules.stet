@@ -48,9 +48,7 @@ pub fn NewLine.is_true(self) -> Bool {
         details: saved.details,
         starts: saved.starts,
         upcoming: saved.upcoming,
-        discount: saved.discount,
-        agreed_meals: saved.agreed_meals,
-        removed_meals: saved.removed_meals,
+        prices: saved.prices,
       }
     :canceled => saved == Event { ..settled, upcoming: [], is_canceled: true }
   }

@@ -100,7 +100,7 @@ test "a revision's line has the terms as they were, and as they're saved" {
 test "nothing else happens under cover of a true line" {
   expect broken_by_revising(event => { event.request = none }) == untrue
   for deed in deeds().filter(it => it.by == "cook") {
-    var cheaper = Event { ..deed.saved, discount: 2.50 }
+    var cheaper = copy deed.saved
     cheaper.details.price = 40
     expect broken_by("cook", deed.change, cheaper) == untrue
   }

@@ -2,9 +2,12 @@
 // Nothing calls this.
 import ../share/bill { Bill, floor_has_only_risen, has_price_cut, keeps_last_prices, least_amount }
 import ../share/details { main_id }
+import ../share/order { Order }
+import ../share/range { Standing }
 import ./event { Event }
 import ./event_rules { EventEdit }
 import ./history_rules { NewLine }
+import ./prices
 
 pub proof fn time_never_changes_the_amount(was: Event, now: Moment) {
   require event_rules.serves_its_choices(was)  // `State.rules` keeps this true of every event.
@@ -35,6 +38,20 @@ spec fn cuts_a_price(change: EventEdit) -> Bool {
 proof fn last_prices_are_kept(change: EventEdit) {
   require change.keeps_removed_meals()
   claim keeps_last_prices(change.was.order(), change.saved.order())
+
+  (was, saved) = (change.was, change.saved)
+  prove every id: Int { bill.keeps_last_price(was.order(), saved.order(), id) } by {
+    prices.finds_last_price(was.prices.listings, was.details, saved.details, id)
+  }
+}
+
+proof fn prices_are_unchanged(was: Order, now: Order) {
+  require keeps_last_prices(was, now)
+  require was.details.has_distinct_ids() and now.details.price == was.details.price
+  require every meal in now.details.other_meals { was.details.other_meals.has(meal) }
+  claim every id: Int { now.price(id) == was.price(id) }
+  claim every left: Standing { not has_price_cut(was, now.details, left) }
+  claim every left: Standing { not has_price_cut(now, was.details, left) }
 }
 
 // Taking meals off the menu neither lets a host out of what they've guaranteed nor adds to it.
@@ -49,6 +66,7 @@ pub proof fn removing_meals_keeps_the_least_amount(change: EventEdit) {
   claim least_amount(saved.order()) == least_amount(was.order())
 
   last_prices_are_kept(change)
+  prices_are_unchanged(was.order(), saved.order())
   bill.guarantees_hold(was.order(), saved.order())
   bill.guarantees_hold(saved.order(), was.order())
 }
@@ -75,7 +93,8 @@ pub proof fn removing_meals_never_raises_the_amount(change: EventEdit) {
   prove every meal in was.details.other_meals { kept.details.other_meals.has(meal) }
   prove every meal in kept.details.other_meals { was.details.other_meals.has(meal) }
   last_prices_are_kept(change)
-  prove every id: Int { kept.order().price(id) == was.order().price(id) }
+  prove keeps_last_prices(was.order(), kept.order())
+  prices_are_unchanged(was.order(), kept.order())
   bill.same_menu_same_amount(was.order(), kept.order())
 }
 

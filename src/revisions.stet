@@ -56,6 +56,7 @@ pub fn revised(was: Event, wanted: Terms, now: Moment) -> Event {
   // The rules that the checks above are there to keep.
   spec made = EventEdit { was, saved, by_host: false, now }
   prove made.gives_notice() and made.gives_notice_of_date()
+  prove made.keeps_agreed_prices()
   prove made.keeps_agreed_meals()
   prove made.keeps_removed_meals()
   prove made.removal_keeps_least_amount()

@@ -115,8 +115,13 @@ pub State is saved_state.Stored {
 
     // The rules on edits are proved together, and only taken singly to name a broken one.
     are_fair = all_edits(before, after, tx, it => it.broken_rule() is none)
-    if not are_fair { name_broken_rule(before, after, edit tx) }
-    kept_edits = tx.keeps_rule("an edit keeps every rule on edits", are_fair)
+    label = if are_fair {
+      "an edit keeps every rule"
+    } else {
+      first_broken(before, after, tx).label
+    }
+
+    kept_edits = tx.keeps_rule(label, are_fair)
     proved require kept_edits
 
     comes_to_rest = stays_true(before, after, it => event_rules.comes_to_rest(it))
@@ -204,10 +209,9 @@ fn stays_true(before: State, after: State, holds: pure fn(Event) -> Bool) -> Boo
   })
 }
 
-fn name_broken_rule(before: State, after: State, edit tx: saved_state.Tx) {
-  for rule in EditRule.all {
-    tx.guard_rule(rule.label, all_edits(before, after, tx, it => (rule.is_kept_by)(it)))
-  }
+fn first_broken(before: State, after: State, tx: saved_state.Tx) -> EditRule {
+  EditRule.all.first_where(rule => not all_edits(before, after, tx, it => it.keeps(rule)))
+    else panic("an unfair edit breaks a rule")
 }
 
 fn all_edits(

@@ -1,21 +1,27 @@
 // These tests break each rule in `State.rules` on purpose. The mutations never do, so nothing else
 // would notice if a rule were weakened or removed.
-import ../share/details { Meal }
+import ../share/details { Details, Meal }
 import ../share/meals { Meals }
 import ../share/summary { Request }
 import ./helpers/rules {
   add_line, broken_by_edit, broken_by_revising, broken_rule, entry_by, put, saved_wedding,
-  set_count,
+  set_count, take_off_menu,
 }
 import ./helpers/wedding {
   child, choosing, fish, march, on_march, vegan, wedding, wedding_with_menu,
 }
+import ./prices { Listing, PriceList }
 
 fn broken_by_accepting(floor: Int) -> Text {
   broken_by_edit("cook", saying: :accepted, event => {
     set_count(edit event, 140)
     event.standing.floor = floor
   })
+}
+
+// A meal that was removed before prices were last agreed.
+fn lapsed(meal: Meal) -> Listing {
+  Listing { id: meal.id, name: meal.name, agreed_price: none, last_price: meal.price }
 }
 
 fn delete(edit current: State) {
@@ -40,10 +46,11 @@ test "only the caterer books an event, and it starts with no limits or request" 
     Event { ..fresh, request: Request { guests: 500, note: "", at: march(12) } },
     Event { ..fresh, starts: march(12) },
     Event { ..fresh, is_canceled: true },
-    Event { ..fresh, discount: 400 },
+    Event { ..fresh, prices: PriceList(Details { ..fresh.details, price: 442.50 }) },
     Event { ..fresh, standing: Standing { count: 100, choices: choosing(1, 0) } },
-    Event { ..fresh, agreed_meals: [fish] },
-    Event { ..fresh, removed_meals: [fish] },
+    Event { ..fresh, prices: PriceList { listings: [] } },
+    Event { ..fresh, prices: PriceList { listings: fresh.prices.listings + [Listing(fish)] } },
+    Event { ..fresh, prices: PriceList { listings: fresh.prices.listings + [lapsed(fish)] } },
   )
   expect broken_rule("cook", current => put(edit current, "2", unfair)).contains("books")
 }
@@ -189,25 +196,27 @@ test "an earlier date needs notice" {
 }
 
 test "the price is agreed before the count is bound" {
-  expect broken_by_revising(event => {
-    event.details.price = 40
-    event.discount = 2.50
-  }) == ""
+  expect broken_by_revising(event => { event.details.price = 40 }) == ""
 
   slip = each(0..4)
   expect broken_by_revising(event => {
     match slip {
       0 => event.details.price = 42.51
-      1 => event.details.price = 40  // The discount couldn't be taken back.
-      2 => event.discount = 400      // A later edit could charge that much more.
+      1 => event.details.other_meals[0].price = 48.01
+      2 => {
+        remove_fish(edit event)
+        add_meal(edit event, Meal { id: 9, name: "fish", price: 48.01 })
+      }
       else => event.details.currency = :gbp
     }
-  }).contains("agreed")
+  }) == "the price is agreed before the count is bound"
 }
 
-fn remove_fish(edit event: Event) {
-  event.details.other_meals = [child]
-  event.removed_meals = [fish]
+fn remove_fish(edit event: Event) { take_off_menu(edit event, fish) }
+
+fn add_meal(edit event: Event, meal: Meal) {
+  event.details.other_meals.push(meal)
+  event.prices.listings.push(Listing(meal))
 }
 
 test "only the caterer removes a meal, and never one that's chosen or asked for" {
@@ -232,57 +241,51 @@ test "only the caterer removes a meal, and never one that's chosen or asked for"
 test "the menu is agreed along with the price" {
   expect broken_by_revising(event => {
     event.details.other_meals[0].price = 40
-    event.details.other_meals.push(vegan)
-    event.agreed_meals.push(vegan)
+    add_meal(edit event, vegan)
   }) == ""
 
   slip = each(0..7)
   expect broken_by_revising(event => {
     match slip {
-      0 => event.details.other_meals[0].price = 48.01
-      1 => event.details.other_meals[0].name = "Cod"
-      2 => event.details.main_meal = "Pork"
-      3 => {  // It could then come back at any price.
+      0 => event.details.other_meals[0].name = "Cod"
+      1 => event.details.main_meal = "Pork"
+      2 => {  // It could then come back at any price.
         remove_fish(edit event)
-        event.agreed_meals = [child]
+        event.prices.listings[1].agreed_price = none
       }
-      4 => event.details.other_meals.push(vegan)  // It would have no agreed price.
-      5 => {
-        remove_fish(edit event)
-        event.details.other_meals.push(Meal { id: 9, name: "fish", price: 48.01 })
-        event.agreed_meals.push(event.details.other_meals[1])
+      3 => event.details.other_meals.push(vegan)  // It would have no agreed price.
+      4 => {                                      // The discount couldn't be taken back.
+        event.details.price = 40
+        event.prices.listings[0].agreed_price = 40
       }
-      else => event.agreed_meals[0].price = 60
+      5 => event.prices.listings[0].agreed_price = 442.50  // A later edit could charge that.
+      else => event.prices.listings[1].agreed_price = 60
     }
   }).contains("menu is agreed")
 }
 
 test "a removed meal keeps its last price" {
   was = wedding_with_menu()
-  var saved = Event { ..was, agreed_meals: [child] }
-  saved.details.other_meals = [child]
-  line = entry_by("cook", :revised(was.terms(), saved.terms()), saved, march(2))
-  for removed_meals in [
-    [fish],
-    [Meal { ..fish, price: 47 }],
-    [Meal { ..fish, id: 9 }],
-    List<Meal>(),
-  ] {
+  details = Details { ..was.details, other_meals: [child] }
+  line = entry_by("cook", :revised(was.terms(), Event { ..was, details }.terms()), was, march(2))
+  for removed in [[fish], [Meal { ..fish, price: 47 }], [Meal { ..fish, id: 9 }], List<Meal>()] {
+    prices = PriceList { listings: removed.map(lapsed) + PriceList(details).listings }
     expect broken_rule("cook", was, march(2), current => {
-      current.events.put("1", Private("ann", Event { ..saved, removed_meals }))
+      current.events.put("1", Private("ann", Event { ..was, details, prices }))
       add_line(edit current, "1", line)
-    }) == if removed_meals == [fish] { "" } else { "a removed meal keeps its last price" }
+    }) == if removed == [fish] { "" } else { "a removed meal keeps its last price" }
   }
 
-  expect broken_by_revising(event => event.removed_meals.push(vegan)).contains("last price")
+  expect broken_by_revising(event => event.prices.listings.push(lapsed(vegan)))
+    .contains("last price")
 }
 
 test "leaving one meal doesn't lower the least amount" {
   (fishes, rule) = each((20, ""), (21, "leaving one meal doesn't lower the least amount"))
   var was = Event { ..saved_wedding(), upcoming: [] }
   was.passed[0].standing.choices = choosing(fishes, 0)
-  var saved = Event { ..was, removed_meals: [fish, child] }
-  saved.details.other_meals = []
+  var saved = copy was
+  for meal in [fish, child] { take_off_menu(edit saved, meal) }
   expect broken_rule("cook", was, current => {
     current.events.put("1", Private("ann", saved))
     add_line(edit current, "1", entry_by("cook", :revised(was.terms(), saved.terms()), saved))
@@ -294,9 +297,9 @@ test "removing a meal doesn't raise the amount, now or once a discount is taken 
   var was = Event { ..saved_wedding(), upcoming: [] }
   was.passed[0].standing.choices = choosing(0, 10)
   was.standing.count = count
-  var saved = Event { ..was, removed_meals: [child] }
-  saved.details.other_meals = [fish]
-  if each(false, true) { (saved.details.price, saved.discount) = (18, 24.50) }
+  var saved = copy was
+  take_off_menu(edit saved, child)
+  if each(false, true) { saved.details.price = 18 }
   expect broken_rule("cook", was, current => {
     current.events.put("1", Private("ann", saved))
     add_line(edit current, "1", entry_by("cook", :revised(was.terms(), saved.terms()), saved))
@@ -307,6 +310,7 @@ test "a new price is agreed at least 48 hours before the first checkpoint, and t
   was = each(wedding(), Event { ..wedding(), starts: march(6), upcoming: [] })
   var dearer = copy was
   dearer.details.price = 45
+  dearer.prices = PriceList(dearer.details)
   (now, rule) =
     each((march(4), ""), (march(4) + 1ms, "the price is agreed before the count is bound"))
   line = entry_by("cook", :revised(was.terms(), dearer.terms()), dearer, now)

@@ -1,6 +1,7 @@
 // Puts changes to `State.rules` that no mutation would make.
 import server/private_rows { Private }
 import server/saved_state
+import ../../share/details { Meal }
 import ../../share/history { Change }
 import ../../share/meals { Meals }
 import ../../share/summary { Request }
@@ -80,4 +81,12 @@ pub fn set_count(edit event: Event, count: Int) {
   }
 
   event.request = none
+}
+
+// Takes a meal off the menu, and lists the price that it had.
+pub fn take_off_menu(edit event: Event, meal: Meal) {
+  event.details.other_meals.retain(it => it.id != meal.id)
+  for edit listing in event.prices.listings {
+    if listing.id == meal.id { listing.last_price = meal.price }
+  }
 }

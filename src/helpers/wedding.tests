@@ -7,6 +7,7 @@ import ../../share/range { Amount, Limit, Standing }
 import ../../share/terms { Planned, Terms }
 import ../bookings { Booking }
 import ../event { Event }
+import ../prices { PriceList }
 import ../schedule
 
 pub fn on_march(day: time.Day) -> time.Date { time.Date.of(2027, 3, day) else never }
@@ -47,13 +48,15 @@ pub fn with_menu(details: Details) -> Details {
 }
 
 pub fn wedding_with_menu() -> Event {
-  Event { ..wedding(), details: with_menu(wedding().details), agreed_meals: [fish, child] }
+  details = with_menu(wedding().details)
+  Event { ..wedding(), details, prices: PriceList(details) }
 }
 
 pub fn wedding() -> Event {
   terms = wedding_terms()
+  (details, prices) = (terms.details, PriceList(terms.details))
   schedule.Schedule { starts, upcoming } = schedule.plan(terms, [], march(1)) catch _ { never }
-  Event { details: terms.details, starts, upcoming, standing: Standing { count: 100 } }
+  Event { details, starts, upcoming, standing: Standing { count: 100 }, prices }
 }
 
 pub fn wedding_for(name: Str) -> Booking {

@@ -12,7 +12,7 @@ import ../helpers/screens { tally }
 import ../helpers/steps {
   accept, add, change_terms, edit_menu, grant, remove, send_count, wait_until,
 }
-import ../helpers/wedding { child, choosing, fish, march }
+import ../helpers/wedding { child, choosing, fish, march, vegan }
 import ../main { play }
 
 with scenarios, test_tabs
@@ -157,5 +157,31 @@ test "mail that an earlier release left waiting goes in order, and before any th
       "Wedding: your request was accepted",
       "Wedding: your caterer has changed the booking",
     ]
+  })
+}
+
+// ## From before the price list
+// Commit e480e0a saved store_before_price_list/. Vegan was removed on March 2. On March 11, Ann
+// saved 70 Beef and 10 Child. Fish was cut to $44 and removed, and so was a new Fish at $45. Then
+// Beef was cut to $40, and Child to $15.
+
+const before_price_list = embed "store_before_price_list/"
+
+test "an event from before the price list keeps its discounts, and its removed meals' prices" {
+  play(() => {
+    (caterer, ann, id) = upgrade(before_price_list, march(12, 9))
+    expect amounts(ann, id) == "3390.00, least 3390.00"
+    expect ann.send(Server.events.one(id)).removed_meals.sorted_by(it => it.id)
+      == [Meal { ..fish, price: 44 }, vegan, Meal { ..fish, id: 9, price: 45 }]
+
+    expect edit_menu(caterer, id, it => { it.price = 42.51 }).contains("of Beef is $42.50")
+    expect edit_menu(caterer, id, it => { it.other_meals[0].price = 19 })
+      .contains("Child is $18.00")
+    expect add(caterer, id, Meal { ..fish, id: 10, price: 49 }).contains("of Fish is $45.00")
+    expect add(caterer, id, Meal { ..vegan, price: 60 }) == ""
+    expect edit_menu(caterer, id, it => { (it.price, it.other_meals[0].price) = (42.50, 18) }) == ""
+    kill()
+    start([])
+    expect amounts(ann, id) == "3595.00, least 3595.00"
   })
 }
