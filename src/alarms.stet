@@ -3,14 +3,11 @@
 import server/backend { Tx }
 import server/jobs
 import ./access { Found }
-import ./notices { Notice }
+import ./notices
 import ./state { Alarm, database, State }
 
 // A checkpoint is at midnight, so this is about nine in the morning, two days before its day.
 const reminder_lead = 63h
-
-const advice =
-  "When that day ends, the count that you've saved sets how far it can still rise or fall."
 
 pub fn set(edit db: State, found: Found, now: Moment) {
   alarms = alarms_for(db, found, now)
@@ -58,13 +55,6 @@ fn ring(edit db: State, edit tx: Tx, key: (Text, Int)) {
   alarm = db.alarms.get(key) else panic("an alarm that's due is there")
   db.alarms.remove(key)
   if alarm.reminds_of is some(checkpoint) {
-    notices.queue(edit tx, Notice {
-      user_id: alarm.host_id,
-      event_id: key.0,
-      host_id: alarm.host_id,
-      subject: "Check your guest count by {checkpoint.day_name()}",
-      text: advice,
-      checkpoint_at: checkpoint.at,
-    })
+    notices.remind(edit tx, key.0, alarm.host_id, checkpoint)
   }
 }

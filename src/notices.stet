@@ -2,23 +2,20 @@
 // it, so a crash can't lose it. A person gets an event's mail in the order that it was queued.
 import error
 import json { Json }
-import locale
 import logging
-import messages { Intl }
 import smtp
 import server/backend { Tx }
 import server/jobs
 import server/mail
 import server/password_reset
 import server/rules
-import ../share/bill
 import ../share/history { Change, Note }
-import ../share/meal_words
 import ../share/meals { Choices }
-import ../share/order { Order }
+import ../share/range { Checkpoint }
 import ./access { Found }
 import ./alarms
 import ./mail_settings
+import ./notice_words { Words }
 import ./roles
 import ./state { database, State }
 
@@ -55,61 +52,16 @@ fn line_for(tx: Tx, notice: Notice) -> Text {
 }
 
 pub fn announce(edit tx: Tx, found: Found, change: Change, note: Note, requested: Choices) {
-  standing = found.event.standing
-  news = headline(change, standing.count) else return
-
-  // A subject has to be one line, whatever the title has in it.
-  title = found.event.details.title.words().list().join(" ")
-  quote = if note.is_blank() { "" } else { "“{note}”\n\n" }
-  figures = "The count is {standing.count}, and the billable number is {standing.billed()}."
-  commitment = if change is :accepted {
-    " At least {standing.floor} will be billed, even if the count drops."
-  } else {
-    ""
-  }
-
-  meals = about_meals(found.event.order(), change, requested)
+  Words { subject, text } = notice_words.news(found.event, change, note, requested) else return
   for user_id in recipients(tx, found.host_id, change) {
-    queue(edit tx, Notice {
-      user_id,
-      event_id: found.id,
-      host_id: found.host_id,
-      subject: "{title}: {news}",
-      text: "{quote}{figures}{commitment}{meals}",
-    })
+    queue(edit tx, Notice { user_id, event_id: found.id, host_id: found.host_id, subject, text })
   }
 }
 
-// A paragraph for the mail about a request or its answer, if there's more to it than the count.
-fn about_meals(order: Order, change: Change, requested: Choices) -> Text {
-  if order.is_just_a_count() { return "" }
-  wanted = change.meals(order.standing, requested) else return ""
-  listed = meal_words.listed(order.details, wanted)
-  match change {
-    :asked(_) =>
-      (["\n\nThe request is for: {listed}."] + meal_words.over_caps(order, wanted)).join(" ")
-    :declined(_) => "\n\nThe request was for: {listed}. The meals stay as they were."
-    :accepted => {
-      (least, currency) = (bill.least_amount(order), order.details.currency)
-      amount = with Intl = messages.English {} { locale.money(least, currency.code) }
-      "\n\nThe meals are now: {listed}. The amount billed will be at least {amount}."
-    }
-    else => ""
-  }
-}
-
-// Returns none for a change that isn't worth a mail.
-fn headline(change: Change, count: Int) -> Text? {
-  match change {
-    :booked => "your event is booked"
-    :asked(guests) if guests == count => "a request to change meals"
-    :asked(guests) => "a request for {guests} guests"
-    :accepted => "your request was accepted"
-    :declined(_) => "your request was declined"
-    :revised(_, _) => "your caterer has changed the booking"
-    :canceled => "your event has been canceled"
-    :counted(_) | :withdrew(_) => none
-  }
+pub fn remind(edit tx: Tx, event_id: Str, host_id: Str, checkpoint: Checkpoint) {
+  Words { subject, text } = notice_words.reminder(checkpoint)
+  checkpoint_at = checkpoint.at
+  queue(edit tx, Notice { user_id: host_id, event_id, host_id, subject, text, checkpoint_at })
 }
 
 // A host who has only been invited isn't told of changes, since they can't sign in yet.
@@ -206,7 +158,7 @@ fn try_send(job: jobs.Job<Notice>, to: Str) -> error.Verdict<Text> {
     sender: smtp.Mailbox { name: "Head Count", address: mailer.sender },
     to: [smtp.Mailbox { name: "", address }],
     subject: notice.subject,
-    text: "{notice.subject}.\n\n{notice.text}\n\n{link}\n",
+    text: notice_words.body(notice.subject, notice.text, link),
   }
 
   with mail.Transport = mailer.relay { mail.try_send(job.idempotency_key, message) }
