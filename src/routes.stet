@@ -8,7 +8,7 @@ import ./bookings
 import ./counts
 import ./events
 import ./kitchen
-import ./notices
+import ./outbox
 import ./people
 import ./requests
 import ./reset
@@ -34,7 +34,7 @@ pub fn add(edit router: backend.Router) {
   revisions.add_routes(edit router)
   backend.add_sign_out(edit router, database)
   router.background(() => account_mail.send_links(database))
-  router.background(() => notices.send_queued())
+  router.background(() => outbox.send_queued())
   router.background(() => alarms.ring_when_due())
 }
 
