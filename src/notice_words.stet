@@ -5,6 +5,7 @@ import ../share/meal_words
 import ../share/meals { Choices }
 import ../share/order { Order }
 import ../share/range { Checkpoint }
+import ../share/request_words { is_about_meals, over_caps }
 import ./english { money }
 import ./event { Event }
 
@@ -41,7 +42,7 @@ pub fn body(subject: Str, text: Str, link: Href) -> Text { "{subject}.\n\n{text}
 fn headline(change: Change, count: Int) -> Text? {
   match change {
     :booked => "your event is booked"
-    :asked(guests) if guests == count => "a request to change meals"
+    :asked(guests) if is_about_meals(guests, count) => "a request to change meals"
     :asked(guests) => "a request for {guests} guests"
     :accepted => "your request was accepted"
     :declined(_) => "your request was declined"
@@ -58,7 +59,7 @@ fn about_meals(order: Order, change: Change, requested: Choices) -> Text {
   listed = meal_words.listed(order.details, wanted)
   match change {
     :asked(_) =>
-      (["\n\nThe request is for: {listed}."] + meal_words.over_caps(order, wanted)).join(" ")
+      (["\n\nThe request is for: {listed}."] + over_caps(order, wanted)).join(" ")
     :declined(_) => "\n\nThe request was for: {listed}. The meals stay as they were."
     :accepted => {
       amount = money(bill.least_amount(order), order.details.currency)

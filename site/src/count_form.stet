@@ -5,10 +5,10 @@ import widgets/toasts
 import ../../share/bill { Bill }
 import ../../share/details { Details, Meal, main_id }
 import ../../share/history { Note }
-import ../../share/meal_words
 import ../../share/meals { Choice, Choices, Meals, chosen, too_many }
 import ../../share/order { Order }
 import ../../share/range { Guests }
+import ../../share/request_words
 import ../../share/summary { Summary }
 import ../../src/counts { Receipt }
 import ./wording
@@ -147,13 +147,10 @@ fn effect(order: Order, wanted: Meals) -> Text {
   (moved, owed) = (after.standing, Bill(after))
   bill = "billed for {wording.guests(moved.billed())} ({wording.amount(after)})"
   if not order.allows(wanted) and not order.is_just_a_count() {
-    var reasons = meal_words.over_caps(order, wanted)
-    if guests > standing.top() {
-      reasons.insert(0, "The range ends at {standing.top().with_commas()}.")
-    }
-
+    above_range = "The range ends at {standing.top().with_commas()}."
+    reasons = request_words.reasons(order, wanted, above_range)
     least = wording.money(order.details, owed.least_amount)
-    "{reasons.join(" ")} That needs your caterer's approval. If they accept, you'll be {bill}, and for at least {wording.guests(moved.floor)} and at least {least} even if your count drops."
+    "{reasons} That needs your caterer's approval. If they accept, you'll be {bill}, and for at least {wording.guests(moved.floor)} and at least {least} even if your count drops."
   } else if guests > standing.top() {
     "More than {standing.top().with_commas()} needs your caterer's approval. If they accept, you'll be {bill}, and for at least {moved.floor.with_commas()} even if your count drops."
   } else if guests < standing.floor {

@@ -33,7 +33,7 @@ fn Row.new(summary: Summary) -> Row {
     day: details.day,
     range: wording.allowed(standing),
     next_checkpoint: summary.upcoming.first()?.day,
-    asked: wording.asked(summary),
+    asked: wording.badge(summary),
     meals: standing.count,
     billed: standing.billed(),
     amount: Bill(summary.order()).amount(),

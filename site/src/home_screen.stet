@@ -36,7 +36,7 @@ view HostEvent(summary: Summary) {
         <h2><a href="/events/{summary.id}">{summary.details.title}</a></h2>
         <p>{wording.start(summary.details)}</p>
       </hgroup>
-      if wording.asked(summary) is some(asked) {
+      if wording.badge(summary) is some(asked) {
         <span class="badge asking">"You've asked {asked}"</span>
       }
       if summary.status is :open {

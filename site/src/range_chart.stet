@@ -1,6 +1,7 @@
 // Draws the range narrowing from the booking to the event, with the count and the number billed.
 import ../../share/history { HistoryLine }
 import ../../share/range { Guests, Stage, Standing }
+import ../../share/request_words { is_about_meals }
 import ../../share/summary { Summary }
 import ./chart_labels { Label, Point, Screen, Stroke }
 import ./chart_scales { GuestScale, TimeScale }
@@ -234,8 +235,8 @@ fn span_labels(span: Span, scale: GuestScale, is_current: Bool) -> List<Label> {
 
 fn request_labels(summary: Summary, x: F64, scale: GuestScale) -> List<Label> {
   guests = summary.position.request?.guests else return []
-  keeps_count = guests == summary.position.standing.count
-  text = if keeps_count { "Meal request" } else { "Asked for {guests.with_commas()}" }
+  count = summary.position.standing.count
+  text = if is_about_meals(guests, count) { "Meal request" } else { "Asked for {guests.with_commas()}" }
   line = Stroke.level(x, x, scale.y(guests), dot)
   [Label { text, kind: :asked, line, side: :beside, is_current: true }]
 }

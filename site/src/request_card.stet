@@ -4,6 +4,7 @@ import locale
 import widgets/dialog
 import ../../share/bill { Bill }
 import ../../share/meal_words
+import ../../share/request_words { is_about_meals }
 import ../../share/summary { Request, Summary }
 import ../../src/requests
 import ./layout { Field }
@@ -13,8 +14,8 @@ import ./wording
 pub view RequestCard(summary: Summary, request: Request, children: view()) {
   live decision = calls.deciding_on(summary.position)
   live title = summary.details.title
-  live keeps_count = request.guests == summary.position.standing.count
-  live accept_label = if @keeps_count { "Accept meals" } else { "Accept {request.guests}" }
+  live is_for_meals = is_about_meals(request.guests, summary.position.standing.count)
+  live accept_label = if @is_for_meals { "Accept meals" } else { "Accept {request.guests}" }
   var is_declining = false
 
   <div class="request">
@@ -47,7 +48,7 @@ pub view RequestCard(summary: Summary, request: Request, children: view()) {
       <dialog.Dialog aria-label="Decline this request?" on.close={@is_declining = false}>
         <form on.submit={await Server.requests.decline(@decision.seen, form)}>
           <h2>
-            if @keeps_count {
+            if @is_for_meals {
               "Decline the request to change meals?"
             } else {
               "Decline {wording.guests(request.guests)}?"
@@ -68,7 +69,7 @@ fn headline(summary: Summary, request: Request) -> Text {
   count = summary.position.standing.count
   match summary.side {
     :host => "Your request {wording.request(request.guests, count)} is with your caterer"
-    :caterer if request.guests == count => "{summary.host} has sent a request to change meals"
+    :caterer if is_about_meals(request.guests, count) => "{summary.host} has sent a request to change meals"
     :caterer => "{summary.host} asks for {wording.guests(request.guests)}"
   }
 }
@@ -88,14 +89,10 @@ fn consequence(summary: Summary, request: Request) -> Text {
 // Such a request may be within the range, and may lower the count or the amount.
 fn consequence_of_meals(summary: Summary, request: Request) -> Text {
   order = summary.order()
-  var reasons = meal_words.over_caps(order, request.meals())
-  beyond = request.guests - order.standing.top()
-  if beyond > 0 {
-    reasons.insert(0, "That's {beyond.with_commas()} above the range.")
-  }
-
+  beyond = (request.guests - order.standing.top()).with_commas()
+  reasons = request_words.reasons(order, request.meals(), "That's {beyond} above the range.")
   amount = wording.amount(order.granting(request.meals()))
-  "{reasons.join(" ")} The amount would be {amount}, and is {wording.amount(order)} now. Until it's accepted, the count and the meals stay as they are."
+  "{reasons} The amount would be {amount}, and is {wording.amount(order)} now. Until it's accepted, the count and the meals stay as they are."
 }
 
 fn commitment(summary: Summary, request: Request) -> Text {

@@ -5,6 +5,7 @@ import ../../share/bill { Bill }
 import ../../share/details { Details, Money }
 import ../../share/order { Order }
 import ../../share/range { Limit, Standing }
+import ../../share/request_words { is_about_meals, is_badged_as_meals }
 import ../../share/summary { Summary }
 
 pub fn guests(count: Int) -> Text { count.with_noun("guest", "guests") }
@@ -38,16 +39,16 @@ pub fn allowed(standing: Standing) -> Text {
   if standing.floor == ceiling { "Fixed at {high}" } else { "{low}–{high}" }
 }
 
-// To follow "request" or "asked". One that keeps the count can only be about its meals.
+// To follow "request" or "asked".
 pub fn request(asked_for: Int, count: Int) -> Text {
-  if asked_for == count { "to change meals" } else { "for {guests(asked_for)}" }
+  if is_about_meals(asked_for, count) { "to change meals" } else { "for {guests(asked_for)}" }
 }
 
-// What a waiting request asks, to follow "asks" or "asked".
-pub fn asked(summary: Summary) -> Text? {
+// What a waiting request's badge says, to follow "asks" or "asked".
+pub fn badge(summary: Summary) -> Text? {
   count = try summary.position.request?.guests
-  is_for_guests = count > summary.position.standing.top() or summary.details.has_one_meal()
-  if is_for_guests { "for {count.with_commas()}" } else { "to change meals" }
+  if is_badged_as_meals(count, summary.order()) { return "to change meals" }
+  "for {count.with_commas()}"
 }
 
 pub fn leeway(limit: Limit) -> Text {
