@@ -100,7 +100,10 @@ pub proof fn meals_cost_their_prices(order: Order) {
   claim Bill(order).meals.units
     == order.details.menu().sum(it => order.standing.meals().number(it.id) * it.price.units)
 
-  cost_by_menu(order, order.standing.meals(), 0)
+  (details, saved) = (order.details, order.standing.meals())
+  cost_by_menu(order, saved, 0)
+  prove details.other_meals.sum(it => saved.number(it.id) * it.price.units)
+    == details.other_meals.sum(it => guests_having(saved.choices, it.id) * (it.price.units - 0))
 }
 
 // Whether the main meal costs less than it did, or another that `left` has. Removing one is no cut.

@@ -25,8 +25,8 @@ pub data Position {
   least_amount: Money,
 }
 
-// What the host wants as things stand, which their form starts from.
-pub fn Position.wanted(self) -> Meals { @request?.meals() else @standing.meals() }
+// The count and meals that the host's form starts from.
+pub fn Position.asked_or_saved(self) -> Meals { @request?.meals() else @standing.meals() }
 
 // `side` is the reader's.
 pub data Summary {

@@ -6,6 +6,7 @@ import server/members { Member }
 import server/private_rows { Private }
 import ../share/summary { Side }
 import ./event { Event }
+import ./event_rules
 import ./roles
 import ./state { Entry, State }
 
@@ -86,6 +87,9 @@ pub fn Found.check_open(self, now: Moment) {
 
 // Returns the event if the user is on that side of it, and it can still be changed.
 pub fn event_to_change(db: State, user: User, id: Str, needed: Side, tx: Tx) -> Found {
+  // The proofs of `State.rules` rest on this.
+  claim if succeeds { event_rules.is_current(result.event, tx.now) }
+
   found = event(db, user, id, tx.now)
   found.check_side(tx.user_id, needed)
   found.check_open(tx.now)

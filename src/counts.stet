@@ -47,7 +47,12 @@ export mutation submit(
     succeeds
   }
 
+  // The proofs of `State.rules` rest on this.
+  claim if succeeds { state.edits_fairly(old db, db, old tx, seen.value.id) }
+
   var found = access.event_to_change(db, user, seen.value.id, :host, tx)
+  prove db.events.row(seen.value.id) is some(stored)
+    and identical(state.contents(stored).as_of(tx.now), found.event)
   seen.check_unchanged(ledger.position(db, found), message: ledger.out_of_date)
   check_pace(db, user, found.id, tx.now)
   if not are_on_menu(choices, found.event.details) {
@@ -59,6 +64,8 @@ export mutation submit(
   change = found.event.submit(Meals { count: guests, choices }, note, tx.now)
   requested = found.event.request?.choices else []
   ledger.record(edit db, edit tx, found, change, note: note, requested: copy requested)
+  prove db.events.row(seen.value.id) is some(saved)
+    and identical(state.contents(saved), found.event)
   Receipt { change, billed: found.event.standing.billed() }
 }
 

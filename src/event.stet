@@ -162,3 +162,13 @@ pub fn Event.grant(edit self, wanted: Meals) {
   Order { standing, granted, .. } = @order().granting(wanted)
   (@standing, @granted) = (standing, granted)
 }
+
+// The checkpoints that were still to come are dropped, so the numbers stay as they are now.
+pub fn Event.cancel(edit self, now: Moment) {
+  // The proofs of `State.rules` rest on this.
+  claim if event_rules.is_current(old self, now) {
+    EventEdit { was: old self, saved: self, by_host: false, now }.is_fair()
+  }
+
+  (@is_canceled, @request, @upcoming) = (true, none, [])
+}

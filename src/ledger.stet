@@ -28,7 +28,11 @@ pub fn record(
   }
 
   db.history.insert((id, db.history.count_under(id)), Private(host_id, entry))
-  db.events.put(id, Private(host_id, event))
+  stored = Private(host_id, event)
+
+  // So what's been proved of the event is known of the row that `State.rules` looks at.
+  prove identical(state.contents(stored), found.event)
+  db.events.put(id, stored)
   notices.announce(edit tx, found, change, note, requested)
 }
 

@@ -58,8 +58,7 @@ fn about_meals(order: Order, change: Change, requested: Choices) -> Text {
   wanted = change.meals(order.standing, requested) else return ""
   listed = meal_words.listed(order.details, wanted)
   match change {
-    :asked(_) =>
-      (["\n\nThe request is for: {listed}."] + over_caps(order, wanted)).join(" ")
+    :asked(_) => (["\n\nThe request is for: {listed}."] + over_caps(order, wanted)).join(" ")
     :declined(_) => "\n\nThe request was for: {listed}. The meals stay as they were."
     :accepted => {
       amount = money(bill.least_amount(order), order.details.currency)

@@ -75,9 +75,9 @@ fn ahead_of(job: Job<Notice>) -> List<Job<Notice>> {
   waiting.filter(it => place(it) < place(job)).sorted_by(place)
 }
 
-// Fails if the relay doesn't take the mail, and the queue then retries or gives up the job that it's
-// running. So a mail that only holds that one up has to be given up here: if it's refused, or on
-// the later one's last try, when its own three days are up too.
+// Fails if the relay doesn't take the mail, and the queue then retries or gives up the job that
+// it's running. So a mail that only holds that one up has to be given up here: if it's refused, or
+// on the later one's last try, when its own three days are up too.
 fn deliver(job: Job<Notice>, holds_up: Job<Notice>? = none) -> Outcome {
   address = notices.address_for(job.value) else return :dropped
   verdict = try_send(job, address)

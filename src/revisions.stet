@@ -64,13 +64,10 @@ pub fn revised(was: Event, wanted: Terms, now: Moment) -> Event {
   saved
 }
 
-// The checkpoints that were still to come are dropped, so the numbers stay as they are now.
 export mutation cancel(staff: Staff, edit db: State, edit tx: Tx, seen: Seen<Position>) {
   var found = access.event_to_change(db, User.of_staff(staff), seen.value.id, :caterer, tx)
   seen.check_unchanged(ledger.position(db, found), message: ledger.out_of_date)
-  found.event.is_canceled = true
-  found.event.request = none
-  found.event.upcoming = []
+  found.event.cancel(tx.now)
   ledger.record(edit db, edit tx, found, :canceled)
   alarms.set(edit db, found, tx.now)
 }

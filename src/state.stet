@@ -195,7 +195,7 @@ pub State is saved_state.Stored {
 }
 
 // This looks inside anyone's row, so a claim in main.stet keeps it for the rules.
-fn contents<T: Copy>(stored: Private<T>) -> T {
+pub fn contents<T: Copy>(stored: Private<T>) -> T {
   stored.read(private_rows.read_as(stored.owner)) else panic("an owner can read their own row")
 }
 
@@ -222,11 +222,21 @@ fn all_edits(
 ) -> Bool {
   after.events.all_changes(before.events, (_, old_row, new_row) => {
     (some(was), some(saved)) = (old_row, new_row) else return true
-    is_allowed(EventEdit {
-      was: contents(was).as_of(tx.now),
-      saved: contents(saved),
-      by_host: was.owner == tx.user_id,
-      now: tx.now,
-    })
+    is_allowed(edit_of(was, saved, tx))
   })
+}
+
+fn edit_of(was: Private<Event>, saved: Private<Event>, tx: saved_state.Tx) -> EventEdit {
+  EventEdit {
+    was: contents(was).as_of(tx.now),
+    saved: contents(saved),
+    by_host: was.owner == tx.user_id,
+    now: tx.now,
+  }
+}
+
+// Whether that's the only event that changes, and its edit is fair.
+pub spec fn edits_fairly(before: State, after: State, tx: saved_state.Tx, id: Text) -> Bool {
+  (some(was), some(saved)) = (before.events.row(id), after.events.row(id)) else return false
+  after.events.differs_only_at(before.events, id) and edit_of(was, saved, tx).is_fair()
 }

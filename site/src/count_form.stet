@@ -3,27 +3,26 @@ import calls
 import icons { Icon }
 import widgets/toasts
 import ../../share/bill { Bill }
-import ../../share/details { Details, Meal, main_id }
+import ../../share/details { Meal, main_id }
 import ../../share/history { Note }
-import ../../share/meals { Choice, Choices, Meals, chosen, too_many }
+import ../../share/meals { Meals, chosen, too_many }
 import ../../share/order { Order }
 import ../../share/range { Guests }
 import ../../share/request_words
 import ../../share/summary { Summary }
 import ../../src/counts { Receipt }
+import ./typing { Typing }
 import ./wording
 
-pub view CountForm(summary: Summary, edit typed: Guests?) {
+pub view CountForm(summary: Summary, edit typing: Typing) {
   live standing = summary.position.standing
   live decision = calls.deciding_on(summary.position)
   live order = summary.order()
-  live starting = summary.position.wanted()
+  live start = summary.position.asked_or_saved()
   var typed_note = ""
 
-  // By meal. A field follows its starting number, unless the host has typed in it.
-  var typed_meals = Map<Int, Text>()
-  live choices = read_choices(summary.details, @starting, @typed_meals)
-  live wanted = if @typed is some(count)
+  live choices = @typing.choices(summary.details)
+  live wanted = if @typing.count is some(count)
       and @choices is some(choices)
       and chosen(choices) <= count {
     some(Meals { count, choices })
@@ -33,15 +32,20 @@ pub view CountForm(summary: Summary, edit typed: Guests?) {
 
   live is_request = @wanted is some(wanted) and not @order.allows(wanted)
 
+  task follow_start {
+    restart on @start
+
+    @typing.follow(@start)
+  }
+
   fn step(by: Int) {
-    if Guests.of((@typed else @starting.count) + by) is some(guests) { @typed = guests }
+    if Guests.of((@typing.count else @start.count) + by) is some(guests) { @typing.count = guests }
   }
 
   fn send(guests: Guests, note: Note) {
     entered = @choices else fail calls.invalid(not_a_number)
     receipt = await Server.counts.submit(@decision.seen, guests, note, entered)
-    @typed_meals.clear()
-    @typed = @starting.count
+    @typing = Typing(@start)
     toasts.show(confirmation(receipt, @standing.count), kind: :success)
   }
 
@@ -58,7 +62,13 @@ pub view CountForm(summary: Summary, edit typed: Guests?) {
         <Icon name={icons.minus}/>
       </button>
       <div>
-        <input name="guests" aria-label="Guests" inputmode="numeric" value={edit @typed} required/>
+        <input
+          name="guests"
+          aria-label="Guests"
+          inputmode="numeric"
+          value={edit @typing.count}
+          required
+        />
       </div>
       <button type="button" class="icon" aria-label="One more" on.click={step(1)}>
         <Icon name={icons.plus}/>
@@ -74,19 +84,19 @@ pub view CountForm(summary: Summary, edit typed: Guests?) {
         <input
           aria-label="Guests having {meal.name}"
           inputmode="numeric"
-          value={meal_text(@starting, @typed_meals, meal.id)}
-          on.input={@typed_meals[meal.id] = value}
+          value={@typing.meal_text(meal.id)}
+          on.input={@typing.by_meal[meal.id] = value}
         />
       </MealField>
     }
     <p
       class="effect"
-      class.outside={@is_request or (@typed else 0) < @standing.floor}
+      class.outside={@is_request or (@typing.count else 0) < @standing.floor}
       role="status"
     >
       if @wanted is some(wanted) {
         {effect(@order, wanted)}
-      } else if @typed is none {
+      } else if @typing.count is none {
         "Enter a number of guests."
       } else if @choices is none {
         {not_a_number}
@@ -125,22 +135,6 @@ view MealField(order: Order, meal: Meal, children: view()) {
 }
 
 const not_a_number = "Enter a whole number of guests for each meal."
-
-fn meal_text(starting: Meals, typed: Map<Int, Text>, meal: Int) -> Text {
-  typed.get(meal) else "{starting.number(meal)}"
-}
-
-fn read_choices(details: Details, starting: Meals, typed: Map<Int, Text>) -> Choices? {
-  var choices = List<Choice>()
-  for meal in details.other_meals {
-    text = meal_text(starting, typed, meal.id)
-    if text.is_blank() { continue }
-    guests = try Guests.of(try text.trim().to_int())
-    if guests > 0 { choices.push(Choice { meal: meal.id, guests }) }
-  }
-
-  Choices.of(choices)
-}
 
 fn effect(order: Order, wanted: Meals) -> Text {
   (standing, guests, after) = (order.standing, wanted.count, order.after(wanted))

@@ -1,5 +1,4 @@
 // One event, as its host and the caterer both see it.
-import ../../share/range { Guests }
 import ../../share/summary { Summary }
 import ../../src/events
 import ./bill_table { BillTable }
@@ -11,6 +10,7 @@ import ./layout { Shell }
 import ./range_chart { RangeChart }
 import ./request_card { RequestCard }
 import ./tally { Tally }
+import ./typing { Typing }
 import ./wording
 
 view EventScreen(id: Text) at "/events/{id}" in Shell {
@@ -18,20 +18,10 @@ view EventScreen(id: Text) at "/events/{id}" in Shell {
   live lines = await Server.events.history(id)
   live count = @summary.position.standing.count
   live may_count = @summary.side is :host and @summary.status is :open
-  live wanted = @summary.position.wanted().count
-  var typed: Guests? = @wanted
-  var last_wanted = @wanted
+  var typing = Typing(@summary.position.asked_or_saved())
 
   // No checkpoint measures from a request, so the chart only looks ahead from a new number.
-  live supposed = if @may_count and @typed != @wanted { @typed else @count } else { @count }
-
-  // The field follows a waiting request or else the saved count, unless the host has typed another.
-  task follow_wanted_count {
-    restart on @wanted
-
-    if @typed == @last_wanted { @typed = @wanted }
-    @last_wanted = @wanted
-  }
+  live supposed = if @may_count { @typing.new_count() else @count } else { @count }
 
   <title>"{@summary.details.title} · Head Count"</title>
   <header>
@@ -51,7 +41,7 @@ view EventScreen(id: Text) at "/events/{id}" in Shell {
   }
   <div class="overview">
     if @may_count {
-      <div class="entry"><CountForm summary={@summary} typed={edit @typed}/></div>
+      <div class="entry"><CountForm summary={@summary} typing={edit @typing}/></div>
     }
     <div class="drawing">
       <h2>"How the range narrows"</h2>

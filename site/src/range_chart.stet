@@ -236,7 +236,12 @@ fn span_labels(span: Span, scale: GuestScale, is_current: Bool) -> List<Label> {
 fn request_labels(summary: Summary, x: F64, scale: GuestScale) -> List<Label> {
   guests = summary.position.request?.guests else return []
   count = summary.position.standing.count
-  text = if is_about_meals(guests, count) { "Meal request" } else { "Asked for {guests.with_commas()}" }
+  text = if is_about_meals(guests, count) {
+    "Meal request"
+  } else {
+    "Asked for {guests.with_commas()}"
+  }
+
   line = Stroke.level(x, x, scale.y(guests), dot)
   [Label { text, kind: :asked, line, side: :beside, is_current: true }]
 }

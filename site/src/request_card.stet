@@ -69,7 +69,8 @@ fn headline(summary: Summary, request: Request) -> Text {
   count = summary.position.standing.count
   match summary.side {
     :host => "Your request {wording.request(request.guests, count)} is with your caterer"
-    :caterer if is_about_meals(request.guests, count) => "{summary.host} has sent a request to change meals"
+    :caterer if is_about_meals(request.guests, count) =>
+      "{summary.host} has sent a request to change meals"
     :caterer => "{summary.host} asks for {wording.guests(request.guests)}"
   }
 }
