@@ -30,7 +30,7 @@ pub table EditRule | is_kept_by: fn(EventEdit) -> Bool    | label: Literal {
   amount           | EventEdit.removal_adds_no_cost       | "removing a meal doesn't raise the amount"
 }
 
-pub fn EventEdit.keeps(self, rule: EditRule) -> Bool { (rule.is_kept_by)(self) }
+fn EventEdit.keeps(self, rule: EditRule) -> Bool { (rule.is_kept_by)(self) }
 
 pub fn EventEdit.broken_rule(self) -> EditRule? {
   claim (result is none) == @is_fair()
