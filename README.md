@@ -1,18 +1,54 @@
 # Head Count
 
-A caterer's client page, where the guest count can move less and less as the event nears, and the billable number is always in view.
+Head Count is a web app in which a caterer and their clients keep track of how many guests are coming to each event. The number can move less and less as the day nears, and both sides can always see what would be billed.
 
-The caterer books an event with checkpoints, each limiting how far the count may then fall or rise. The host updates the count as replies come in, sees what a number will cost before saving it, and watches the range narrow on a chart. A rise beyond the range goes to the caterer as a request, which commits the host if it's accepted. A drop below it lowers the meals, but not the bill. The caterer is held to the agreed price, and has to give 48 hours' notice of a stricter checkpoint or an earlier date.
+## How it works
+The *caterer*, who is anyone on the staff, books an event for a client, who is its *host*. The host then updates the *count* of guests as replies come in.
 
-An event can have up to eight meals, each with its price. The host says how many guests have each. Checkpoints cap every meal, and guarantee a least amount. The caterer can take a meal that nobody has off the menu, however near the event is, unless that would raise the bill, or the main meal would be left alone and wouldn't cover the least amount. Staff get a kitchen sheet of seven days, to read on a phone or print. NOTES.md has the rules.
+The booking has *checkpoints*. Each is a day, and a limit on how far the count may fall or rise from where it stands when that day ends. The counts that are still allowed are the *range*. If there are 100 guests when a 20% checkpoint passes, the range is 80 to 120. A host who then drops to 70 gets 70 meals, but is billed for 80. A host who wants 130 sends a *request*, which the caterer accepts or declines. Accepting it raises both ends of the range.
 
-## Starting it
-It's written in Stet, and its tests and `stet run` need Node 22.15 or later. The tests of the chart's labels, the bill on a phone, the history's layout and the kitchen sheet need Chromium too.
+An event can have up to eight meals, each with its price. The host says how many guests have each, and everyone else has the *main meal*. A checkpoint then does two more things:
+- It gives each meal a *cap*, which is the most guests who can have it without a request. If 20 of those 100 guests had Fish, its cap is 40, since the whole count may rise by 20.
+- It guarantees the caterer the cost of the cheapest meals that were ordered, as many as the bottom of the range. An accepted request does that too. The largest such sum is the *least amount*, and the bill doesn't go below it.
 
-    ADMIN_EMAIL=you@example.com ADMIN_PASSWORD=… stet run --watch    # http://127.0.0.1:8081
-    stet prove --thorough && stet test --thorough --scripts          # checks everything
+The caterer is bound too. They can give a discount, but can't charge more than the *agreed price*, which is settled 48 hours before the first checkpoint. They have to give 48 hours' notice of a stricter checkpoint or an earlier date. They can take a meal that nobody wants off the menu, unless that would raise the bill or lower the least amount. They also get a kitchen sheet of the meals for seven days, to read on a phone or print. NOTES.md has the exact rules.
 
-Sign in as that admin, and book an event. Its host is invited by mail, which `stet run` prints. Nobody can join without an invitation. Add your staff under People. Admins give roles, and can demote or disable each other.
+## Trying it
+You need Stet, and Node 22.15 or later. In this folder, start the server with an admin's account:
+
+    ADMIN_EMAIL=you@example.com ADMIN_PASSWORD=a-long-password stet run
+
+It saves its data in data/, and prints each mail instead of sending it.
+
+1. Open http://127.0.0.1:8080, and sign in with that address and password.
+2. Press **Book an event**. Give Ann as the host's name, ann@example.com as her email, and 100 as the guests expected. Name the event Wedding, and have it start at 18:00 on June 16, 2040. Set the price per guest to 42.50. The Standard template fills in four checkpoints. Press **Book event**.
+3. The server prints Ann's invitation. Open its link, which begins `http://127.0.0.1:8080/reset#`. Type another-password, press **Set password** and then **Sign in with it**, and sign in as ann@example.com.
+4. Press **Update the count**, change 100 to 90, and press **Save count**.
+
+The page says "Saved. You're billed for 90 guests today." The bill at its top is "$3,825.00 at $42.50 each". No checkpoint has passed, so any count is still allowed, and the chart shows that the first one would narrow the range to 72–108.
+
+Nobody can join without an invitation, so add your staff under People. Admins give roles, and can demote or disable each other.
+
+To check everything, run the command below. The tests that measure the page need Chromium.
+
+    stet prove --thorough && stet test --thorough --scripts
+
+## Known faults and limits
+There are two small faults on the page.
+- The badges on the first screen say "change meals" for any request that's within the range, if the event has several meals. So a request for 105 guests that's only over a cap gets that badge, though its card, the chart and the mail say 105.
+- A meal's field refuses a number with a comma, such as 1,250, though the field for guests takes one.
+
+The rest is as the rules intend, but could surprise someone.
+- **Adding a meal can raise the bill,** if the main one had been left alone and discounted. Say that a host has guaranteed 100 Beef at $42.50. The caterer removes the other meals and discounts Beef to $30, for $3,000. But an earlier checkpoint had 70 Beef, 20 Fish at $48 and 10 Child at $18, and adding Duck at $55 brings back that guarantee. The bill is then $3,240, and Duck can't be removed.
+- **A removed meal can still be charged for,** since the least amount counts it at its last price, which can no longer be discounted.
+- **The caterer can get around the notice and the price.** A late edit that keeps the date can bring the start forward by more than a day, through the hour and the time zone. A checkpoint that's near lets them add a second one like it, which can narrow the range further. They can also cancel an event, delete it with its history, and book it again at any price.
+- **A host stays bound** if the event is moved to another date or venue, if their account is disabled, or if they haven't joined yet. The Standard template can fix a count on the night that it's booked.
+- **The mail says little.** It tells a host only that the booking has changed, even if a meal that their guests have was renamed as another dish while prices were still open. A reminder doesn't name its event.
+- **A request that waits commits its host to more** as checkpoints pass, and they aren't asked again. If nobody answers it, it lapses without a mail.
+- **A note may never be read.** One that's saved with a count goes only into the history. Sending a request again with a blank note clears the note on its card.
+- **A new booking starts in the currency of the furthest event,** even a canceled one.
+- **A mistyped address goes unnoticed,** since People lists that host as invited. Once their event has begun, they can't be deleted.
+- **Setting the server's clock back** reopens an event that had begun, and undoes a checkpoint that has passed since the event's last change. A price may then be agreed anew.
 
 ## What's proved
 These hold for every input, and for every change that this build can save.
@@ -30,7 +66,7 @@ These hold for every input, and for every change that this build can save.
 - A meal's cap is the most that every checkpoint allows: its number then plus that checkpoint's rise, or its number in a request that's been accepted since. Accepting lifts each exceeded cap to its meal's number, and moves no other.
 - The saved meals only change within the caps, or to exactly those of a request that's accepted.
 - Only the caterer's edit removes a meal, and never one that a guest has or that a waiting request asks for.
-- Each passed checkpoint and accepted request guarantees a sum. The *least amount* is the largest of those, though it can be lower once removals have left just one meal. Only a price cut lowers it, and removing meals leaves it exactly as it was. How big each sum is, and that the bill is never below the least amount, are only tested.
+- Each passed checkpoint and accepted request guarantees a sum. The least amount is the largest of those, though it can be lower once removals have left just one meal. Only a price cut lowers it, and removing meals leaves it exactly as it was. How big each sum is, and that the bill is never below the least amount, are only tested.
 - An edit that only removes meals never raises the amount billed. One that changes more is saved only if the amount is no higher without those meals than with them, at the prices that it leaves and with every discount taken back. Working out the amounts for that comparison is only tested.
 - The passing of time never changes the amount billed, and taking guests off never raises it.
 - With one meal, the amount is exactly the price times the number billed. With several, adding it up is only tested.
@@ -56,39 +92,43 @@ These hold for every input, and for every change that this build can save.
 - The checkpoints that the caterer enters are refused if there are more than six, or one isn't before the event's day. Those that are accepted are put in order, with their days and limits unchanged.
 
 ## Where the proofs stop
-- They trust Stet's store, its sign-in and the machine's clock. If the clock is set back, an event that had begun is open again, and a checkpoint that has passed since the event's last change is still to come, so a price may be agreed anew.
+- They trust Stet's store, its sign-in and the machine's clock.
 - Apart from a host's number and the rules on price and notice, they say what can't be saved, and not that a fair change is accepted.
 - They cover each rule, but not the whole way from a form to the screen. That the numbers and dates that someone typed are the ones saved and shown is only tested.
 - They go by the saved moment of a checkpoint or a start, and don't tie that to the date and time zone that people are shown.
-- An edit that keeps the date can still bring the start forward without notice, by changing the hour or the time zone. The two together can come to more than a day.
-- A checkpoint that's near lets the caterer add a second one like it at short notice. That measures from a later count, so it can narrow the range further.
-- They don't limit what adding a meal does to the amount. That can raise it, if the main one had been left alone and discounted. REVIEWS.md has an example.
-- While prices can still be set anew, a meal that guests have can be renamed as a different dish.
-- For an event from before menus, the least amount also relies on the upgrade, which is only tested.
+- They don't rule out the limits that are listed above. For one, they say nothing of what adding a meal does to the amount.
+- For an event that an earlier release saved, the agreed prices and the least amount also rely on its upgrade, which is only tested.
 - History shows an account by its name, and two people can have the same one.
 - The proof that replies are the same covers the two queries for one event, and varies only the other event's own row. It leaves out lists, mutations, the other tables, mail and timing.
 
 ## What's checked at run time
-- All of `State.rules`, on every change. Each is proved too.
-- That a checkpoint's moment is after now and no later than the start, each time a schedule is worked out from a time zone. It's refused otherwise.
-- That no stored event has a checkpoint after its start, or anything left to come once it's canceled. A new release won't start on such rows. The other rules aren't checked on what an earlier release saved.
+- Every change is checked against all of `State.rules`, each of which is proved too.
+- Each time a schedule is worked out from a time zone, it's refused unless every checkpoint's moment is after now and no later than the start.
+- An edit stops, and saves nothing, if a meal that's on the menu has no agreed price. It's proved that a booking and an edit give each one a price.
+- A new release won't start if a stored event has a checkpoint after its start, or anything left to come once it's canceled. The other rules aren't checked on what an earlier release saved.
 
 ## What's only tested
-- Turning the caterer's dates into moments in a time zone, that each checkpoint has its own day, and that a host is slowed down after 50 changes in a day, and no sooner.
-- That a guaranteed sum is that of the cheapest meals, as many as the bottom of the range. That the amount for several meals is their cost plus the lowest price for each missing guest, or the least amount if that's higher. src/scenes/life_of_a_menu.tests compares the amounts with a plain model.
-- That a menu's size and names are checked at each booking and edit, and that the cap of a meal that has always been alone is the top of the range.
-- That earlier lines of history give a removed meal by name, and that it leaves the host's form, the bill and the kitchen sheet.
-- The kitchen sheet, and that only staff get it.
-- That any other fair change is accepted, that a change saves what was asked, and that a query sends the figures and history that are saved. src/scenes/life_of_an_event.tests compares those with a plain model.
-- That hosts learn nothing of each other from any other reply or refusal.
-- Screens that are out of date, people acting at once, lost replies, crashes and restarts.
-- Accounts and roles, that only invited people join, all mail, reminders and invitations, and the words of each refusal.
-- That each person gets an event's mail in order. src/scenes/mail_order.tests tries that with outages, restarts and crashes. A mail that the relay took without confirming it may come twice.
-- Everything on the page, including the least billed and the amounts that it shows for a request. So it's only tested that sending the form with no number changed keeps a waiting request, that a draft goes on following its template, and that the history fits the screen.
-- That earlier releases' data opens with its ranges, history, prices and amounts as they were. src/scenes/upgrade.tests starts on four stores that they saved, one with mail still waiting.
+- Tests check that the caterer's dates become the right moments in a time zone, that each checkpoint has its own day, and that a host is slowed down after 50 changes in a day, and no sooner.
+- src/scenes/life_of_a_menu.tests compares the amounts with a plain model. That shows that a guaranteed sum is that of the cheapest meals, as many as the bottom of the range. It also shows that the amount for several meals is their cost plus the lowest price for each missing guest, or the least amount if that's higher.
+- Tests check that a menu's size and names are checked at each booking and edit, and that the cap of a meal that has always been alone is the top of the range.
+- They check that earlier lines of history give a removed meal by name, and that it leaves the host's form, the bill and the kitchen sheet.
+- The kitchen sheet is only tested, and so is the rule that only staff get it.
+- src/scenes/life_of_an_event.tests compares the server with a plain model. That shows that any other fair change is accepted, that a change saves what was asked, and that a query sends the figures and history that are saved.
+- Apart from the two queries that are proved, it's only tested that hosts learn nothing of each other from a reply or a refusal.
+- Scenes try screens that are out of date, people acting at once, lost replies, crashes and restarts.
+- Accounts, roles, invitations, reminders, all other mail and the words of each refusal are only tested. So is the rule that only invited people join.
+- src/scenes/mail_order.tests checks that each person gets an event's mail in order, through outages, restarts and crashes. A mail that the relay took without confirming it may come twice.
+- Everything on the page is only tested, including the least billed and the amounts that it shows for a request. That also covers the rules that sending the form with no number changed keeps a waiting request, that a draft goes on following its template, and that the history fits the screen.
+- src/scenes/upgrade.tests starts on five stores that earlier releases saved, one with mail still waiting. It checks that they open with their ranges, history, prices and amounts as they were.
 
 ## Reading the code
-Start with share/range.stet, which has the range, share/order.stet, which has the caps, share/bill.stet, which has the amount, and src/event.stet. src/state.stet has the tables and the rules, which src/event_rules.stet and src/history_rules.stet spell out, and src/promises.stet proves what they mean for the amount and the menu. src/access.stet says who may do what, and src/agreement.stet what an edit may still change. The page starts in site/src/app.stet, and src/scenes/ tests it against the real server. Run `stet accept` after changing a saved type.
+The server is in src/, the page is in site/, and what both use is in share/.
+- Start with share/range.stet, share/order.stet and share/bill.stet, which work out the range, the caps and the amount. Then read src/event.stet, and src/prices.stet, which keeps an event's agreed prices and its removed meals.
+- src/access.stet says who may do what. src/agreement.stet says what an edit may still change, and src/removals.stet says whether a meal may go.
+- src/state.stet has the tables and the rules, which src/event_rules.stet and src/history_rules.stet spell out. src/promises.stet proves what they mean for the amount and the menu.
+- src/notices.stet chooses who is mailed, src/notice_words.stet words the mail, and src/outbox.stet delivers it in order.
+- src/old_events.stet and src/old_notices.stet read what earlier releases saved. Run `stet accept` after changing a saved type.
+- The page starts in site/src/app.stet, and src/scenes/ tests it against the real server. The helpers that tests share are in src/helpers/.
 
 The page uses Stet's look, data_table, tabs, dialog, toasts, combobox, drafts, avatar and icons. The chart is our own SVG, since there's no part for one. We left tooltips, since the chart prints its numbers where a phone can read them.
 
