@@ -24,13 +24,12 @@ pub data EventV2 {
 pub fn EventV2.price_list(self) -> PriceList {
   // No release saved a sum that's too much for a price.
   main = Listing { ..Listing(@details.main()), agreed_price: Price.of(@details.price + @discount) }
-  others = @agreed_meals.map(meal => Listing {
-    ..Listing(meal),
-    last_price: @removed_meals.first_where(it => it.id == meal.id)?.price,
-  })
+  last_prices = Map.of(@removed_meals.reversed(), meal => (meal.id, meal.price))
+  others = @agreed_meals.map(it => Listing { ..Listing(it), last_price: last_prices.get(it.id) })
 
+  agreed_ids = Set.of(@agreed_meals.map(meal => meal.id))
   lapsed = @removed_meals
-    .filter(meal => @agreed_meals.all(it => it.id != meal.id))
+    .filter(meal => not agreed_ids.has(meal.id))
     .map(it => Listing { id: it.id, name: it.name, agreed_price: none, last_price: it.price })
   PriceList { listings: lapsed + [main] + others }
 }
